@@ -1,0 +1,38 @@
+// Which spots are joined by a passage. Two open spots can lie side by side with a wall between.
+import ./grid { Spot, are_neighbors, spot_count }
+
+pub type Tunnels { pub readonly exits: List<List<Spot>> } where exits.size == spot_count
+  // A passage joins two neighbors, and can be walked both ways.
+  claim every a in 0..spot_count {
+    every b in 0..spot_count {
+      if @exits[a].has(b) { are_neighbors(a, b) and @exits[b].has(a) }
+    }
+  }
+
+pub fn Tunnels.new() -> Tunnels { Tunnels { exits: List.filled(spot_count, List<Spot>()) } }
+
+pub fn Tunnels.joins(self, a: Spot, b: Spot) -> Bool { @exits[a].has(b) }
+pub fn Tunnels.is_open(self, spot: Spot) -> Bool { not @exits[spot].is_empty() }
+pub fn Tunnels.is_alcove(self, spot: Spot) -> Bool { @exits[spot].size == 1 }
+
+// Joins two neighbors, and returns whether that made a new passage.
+pub fn Tunnels.dig(edit self, from: Spot, to: Spot) -> ignorable Bool {
+  claim result == (are_neighbors(from, to) and not old @joins(from, to))
+
+  // Digging adds that one passage, and never closes another.
+  claim every a in 0..spot_count {
+    every b in 0..spot_count {
+      @joins(a, b)
+        == ((old self).joins(a, b) or (result and ((a, b) == (from, to) or (a, b) == (to, from))))
+    }
+  }
+
+  if not are_neighbors(from, to) or @joins(from, to) { return false }
+  @exits[from].push(to)
+  @exits[to].push(from)
+  true
+}
+
+pub fn Tunnels.dig_along(edit self, path: [Spot]) {
+  for k in 1..path.size { @dig(path[k - 1], path[k]) }
+}
