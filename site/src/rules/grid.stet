@@ -13,6 +13,7 @@ pub fn spot_at(column: Int, row: Int) -> Spot {
   row.clamp(0, rows - 1) * columns + column.clamp(0, columns - 1)
 }
 
+pub fn all_spots() -> List<Spot> { List.filled_by(spot_count, spot => Spot(spot)) }
 pub fn row_of(spot: Spot) -> Int { spot / columns }
 pub fn column_of(spot: Spot) -> Int { spot % columns }
 
@@ -29,4 +30,11 @@ pub fn neighbors(spot: Spot) -> List<Spot> {
   [-columns - 1, -columns, 1 - columns, -1, 1, columns - 1, columns, columns + 1]
     .filter_map(offset => Spot.of(spot + offset))
     .filter(other => are_neighbors(spot, other))
+}
+
+// How many steps apart two spots would be if there were no earth in the way.
+pub fn steps_between(a: Spot, b: Spot) -> Int {
+  across = (halves_across(a) - halves_across(b)).abs()
+  down = (row_of(a) - row_of(b)).abs()
+  max(down, (across + down) / 2)
 }

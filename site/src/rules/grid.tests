@@ -10,3 +10,9 @@ test "a spot's list of neighbors leaves none out" (spot: Spot) {
   listed = neighbors(spot)
   for other in 0..spot_count { expect listed.has(other) == are_neighbors(other, spot) }
 }
+
+test "only neighbors are one step apart" (spot: Spot) {
+  for other in 0..spot_count {
+    expect (steps_between(spot, other) == 1) == are_neighbors(spot, other)
+  }
+}

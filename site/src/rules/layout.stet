@@ -113,7 +113,7 @@ fn Builder.open_around(self, spot: Spot) -> Int {
 
 // Side rooms open off plain stretches of tunnel, where there's earth to spare.
 fn Builder.dig_side_rooms(edit self) {
-  var rooms = List.filled_by(spot_count, spot => Spot(spot)), dug = 0
+  var rooms = grid.all_spots(), dug = 0
   @rng.shuffle(edit rooms)
   for room in rooms {
     if row_of(room) < 2 or @tunnels.is_open(room) or @open_around(room) != 1 { continue }

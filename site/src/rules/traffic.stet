@@ -84,8 +84,8 @@ fn Search.make_room(edit self, spot: Spot, pushers_goal: Size, crowd: Crowd) -> 
   none
 }
 
-// A pushed badger would like best to carry on its own way. Failing that, it looks for somewhere
-// that's out of the pusher's way, then for somewhere empty, and then loses as little as it can.
+// A pushed badger would like to carry on its own way, or else to get out of the pusher's. If it can
+// do either without pushing anyone in turn, that's best, since it keeps chains short.
 fn reluctance(
   from: Spot,
   to: Spot,
@@ -93,5 +93,7 @@ fn reluctance(
   pushers: Routes,
   crowd: Crowd,
 ) -> (Bool, Bool, Bool, Int) {
-  (own.next[from] != to, pushers.next[from] == to, not crowd.is_free(to), own.costs[to])
+  (is_own_way, is_pushers_way) = (own.next[from] == to, pushers.next[from] == to)
+  is_easy = crowd.is_free(to) and (is_own_way or not is_pushers_way)
+  (not is_easy, not is_own_way, is_pushers_way, own.costs[to])
 }

@@ -15,6 +15,8 @@ pub fn Tunnels.joins(self, a: Spot, b: Spot) -> Bool { @exits[a].has(b) }
 pub fn Tunnels.is_open(self, spot: Spot) -> Bool { not @exits[spot].is_empty() }
 pub fn Tunnels.is_alcove(self, spot: Spot) -> Bool { @exits[spot].size == 1 }
 
+pub fn Tunnels.open_spots(self) -> List<Spot> { grid.all_spots().filter(spot => @is_open(spot)) }
+
 // Joins two neighbors, and returns whether that made a new passage.
 pub fn Tunnels.dig(edit self, from: Spot, to: Spot) -> ignorable Bool {
   claim result == (are_neighbors(from, to) and not old @joins(from, to))

@@ -1,0 +1,74 @@
+// The whole life of the burrow, one beat at a time. It's all in whole spots, and knows nothing of
+// how it's drawn.
+import random
+import ./crowd { Crowd }
+import ./errands { Chores, Errand }
+import ./grid { Spot }
+import ./layout { Site }
+import ./routes { Routes }
+import ./traffic { Chain, Wish }
+import ./tunnels { Tunnels }
+
+pub const badger_count = 200
+
+// There's one of `routes` for each site, and `chains` are the pushes of the latest beat.
+pub type Colony {
+  pub readonly tunnels: Tunnels,
+  pub readonly sites: List<Site>,
+  pub readonly routes: List<Routes>,
+  pub readonly crowd: Crowd,
+  pub readonly chores: Chores,
+  pub readonly chains: List<Chain> = [],
+  pub readonly beat: Int = 0,
+  pub readonly deliveries: Int = 0,
+}
+
+pub fn Colony.new(seed: Int) -> Colony {
+  layout.Layout { tunnels, sites } = layout.old_burrow(seed)
+  routes = sites.map(site => Routes.to(site.floor, tunnels.exits, (_, _) => traffic.plain_step))
+  var rng = random.stream(seed, 1), crowd = Crowd()
+  for spot in rng.sample(tunnels.open_spots(), badger_count) { crowd.add(spot) }
+
+  homes = crowd.strides.map(stride => nearest_chamber(stride.to, sites, routes))
+  Colony { tunnels, sites, routes, crowd, chores: Chores(sites, homes, rng) }
+}
+
+fn nearest_chamber(spot: Spot, sites: [Site], routes: [Routes]) -> Size {
+  chambers = List.filled_by(sites.size, k => k).filter(k => sites[k].kind == :chamber)
+  chambers.min_by(k => routes[k].costs[spot]) else panic("the burrow has no chambers")
+}
+
+pub fn Colony.errand(self, badger: Size) -> Errand { @chores.errands[badger] }
+
+fn Colony.wishes(self) -> List<Wish> {
+  @chores.errands.map(errand => Wish {
+    goal: errand.site,
+    since: errand.since,
+    is_resting: errand.task is :nap(_),
+  })
+}
+
+// The badger that has been trying longest, unless they're all asleep.
+pub fn Colony.eldest(self) -> Size? { traffic.pecking_order(@wishes()).first() }
+
+pub fn Colony.step(edit self) {
+  @beat += 1
+  for badger in 0..@crowd.strides.size {
+    if not @is_done(badger) { continue }
+    if @errand(badger).task == :deliver { @deliveries += 1 }
+    @chores.finish(badger, @sites, @beat)
+  }
+
+  @chains = traffic.advance(edit @crowd, @tunnels, @wishes(), @routes)
+}
+
+// A sleeper wakes early if it's pushed out of its chamber.
+fn Colony.is_done(self, badger: Size) -> Bool {
+  (errand, spot) = (@errand(badger), @crowd.spot_of(badger))
+  site = @sites[errand.site]
+  if errand.task is :nap(until) {
+    @beat >= until or not site.spots.has(spot)
+  } else {
+    site.floor.has(spot)
+  }
+}

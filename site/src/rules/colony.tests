@@ -1,0 +1,58 @@
+fn after(beats: Int, take colony: Colony) -> Colony {
+  for _ in 0..beats { colony.step() }
+  colony
+}
+
+fn spots_of(colony: Colony) -> List<Spot> { colony.crowd.strides.map(stride => stride.to) }
+
+// Plays a beat, and checks it from outside, by comparing where everyone was with where they are.
+fn step_and_check(edit colony: Colony) {
+  before = spots_of(colony)
+  colony.step()
+  now = spots_of(colony)
+  expect Set.of(now).size == badger_count
+  for badger, spot in now {
+    if spot == before[badger] { continue }
+    expect colony.tunnels.joins(before[badger], spot)
+    if before.find(spot) is some(other) { expect now[other] != before[badger] }
+  }
+
+  check_priority(colony, before)
+  check_loads(colony)
+}
+
+fn check_priority(colony: Colony, before: [Spot]) {
+  for chain in colony.chains {
+    for spot in chain.spots[1..chain.spots.size - 1] {
+      pushed = colony.errand(before.find(spot) else panic("a chain has a gap"))
+      expect pushed.task is :nap(_) or pushed.since >= colony.errand(chain.leader).since
+    }
+  }
+
+  if colony.eldest() is some(eldest) {
+    expect colony.chains[0].leader == eldest
+    expect colony.beat - colony.errand(eldest).since < 500
+  }
+}
+
+fn check_loads(colony: Colony) {
+  for badger, load in colony.chores.straw.loads {
+    expect load <= errands.armful
+    expect (load > 0) == (colony.errand(badger).task is :deliver | :air_out)
+  }
+}
+
+test "the eldest always gets on, nobody is pushed for a newcomer, and every errand ends" {
+  set_time_limit(120s)
+  var colony = Colony(each(1, 2, 3))
+  for _ in 0..1200 { step_and_check(edit colony) }
+  expect colony.deliveries > 1000
+}
+
+test "the straw keeps going round, and doesn't end up in one place" {
+  set_time_limit(120s)
+  straw = after(6000, Colony(4)).chores.straw
+  expect straw.fresh.all(count => 0 < count < 240)
+  expect straw.musty.all(count => count < errands.armful)
+  expect straw.loads.sum() > 200
+}

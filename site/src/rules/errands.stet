@@ -1,0 +1,88 @@
+// What a badger does next. Fresh straw is hauled to a distant chamber, goes musty as it's slept on,
+// and is hauled up to a haystack, where the air makes it fresh again.
+import random { Rng }
+import ./grid
+import ./layout { Site, SiteKind }
+import ./straw { Straw }
+
+pub const armful = 4
+
+// How much fresh straw a site likes to have for each spot of its floor.
+table fair_share(kind: SiteKind) -> Int {
+  :haystack => 80
+  :chamber  => 15
+}
+
+pub type Task = fetch | deliver | air_out | nap(until: Int)
+
+// `since` is the beat when the errand began.
+pub data Errand { task: Task, site: Size, since: Int }
+
+pub type Chores { pub readonly errands: List<Errand>, pub readonly straw: Straw, rng: Rng }
+
+// Each badger begins asleep at its home, and the straw is shared out among all the sites.
+pub fn Chores.new(sites: [Site], homes: [Size], take rng: Rng) -> Chores {
+  var stock = Straw(sites.size, homes.size)
+  for site in 1..sites.size {
+    stock.move(straw.supply / sites.size, :fresh(0), :fresh(site))
+  }
+
+  errands = homes.map(site => Errand { task: :nap(rng.below(120)), site, since: 0 })
+  Chores { errands, straw: stock, rng }
+}
+
+// Does what a badger came to its site to do, and gives it its next errand.
+pub fn Chores.finish(edit self, badger: Size, sites: [Site], now: Int) {
+  here = @errands[badger].site
+  (task, site) = match @errands[badger].task {
+    :fetch => @gather(badger, here, sites)
+    :deliver => {
+      @straw.move(armful, :load(badger), :fresh(here))
+      (Task.nap(now + @rng.between(20, 70)), here)
+    }
+    :nap(_) => @get_up(badger, here, sites)
+    :air_out => {
+      @straw.move(armful, :load(badger), :fresh(here))
+      @gather(badger, here, sites)
+    }
+  }
+
+  @errands[badger] = Errand { task, site, since: now }
+}
+
+// Someone else may have taken the last of the straw, and then the badger looks elsewhere.
+fn Chores.gather(edit self, badger: Size, here: Size, sites: [Site]) -> (Task, Size) {
+  if @straw.move(armful, :fresh(here), :load(badger)) == 0 { return @choose(:fetch, here, sites) }
+  @choose(:deliver, here, sites)
+}
+
+fn Chores.get_up(edit self, badger: Size, here: Size, sites: [Site]) -> (Task, Size) {
+  @straw.move(1, :fresh(here), :musty(here))
+  if @straw.musty[here] < armful { return @choose(:fetch, here, sites) }
+  @straw.move(armful, :musty(here), :load(badger))
+  @choose(:air_out, here, sites)
+}
+
+fn Chores.choose(edit self, task: Task, here: Size, sites: [Site]) -> (Task, Size) {
+  weights = List.filled_by(sites.size, k => {
+    distance = grid.steps_between(sites[here].floor[0], sites[k].floor[0])
+    if k == here { return 0.0 }
+
+    // Without this, they would all rush to the same site and jam its doors.
+    crowding = F64(1 + @errands.count(errand => errand.site == k)).powi(4)
+    appeal(task, sites[k], @straw.fresh[k], F64(distance)) / crowding
+  })
+
+  (task, @rng.weighted(weights) else panic("no site suits the task"))
+}
+
+// Badgers fetch from nearby sites that have plenty, and deliver to bare chambers some way off.
+fn appeal(task: Task, site: Site, fresh: Size, distance: F64) -> F64 {
+  plenty = F64(fresh + 5) / F64(site.floor.size * fair_share(site.kind))
+  match (task, site.kind) {
+    (:fetch, _) => plenty.powi(4) / distance.powi(4)
+    (:deliver, :chamber) => 1.0 / (plenty.powi(2) * (20.0 + (distance - 20.0).powi(2)))
+    (:air_out, :haystack) => 1.0 / (plenty.powi(2) * distance.powi(4))
+    else => 0.0
+  }
+}
