@@ -8,8 +8,10 @@ import ./layout { Site }
 import ./routes { Routes }
 import ./traffic { Chain, Wish }
 import ./tunnels { Tunnels }
+import ./wear { Wear }
 
 pub const badger_count = 200
+const beats_per_fade = 10
 
 // There's one of `routes` for each site, and `chains` are the pushes of the latest beat.
 pub type Colony {
@@ -18,6 +20,7 @@ pub type Colony {
   pub readonly routes: List<Routes>,
   pub readonly crowd: Crowd,
   pub readonly chores: Chores,
+  pub readonly wear: Wear,
   pub readonly chains: List<Chain> = [],
   pub readonly beat: Int = 0,
   pub readonly deliveries: Int = 0,
@@ -30,7 +33,7 @@ pub fn Colony.new(seed: Int) -> Colony {
   for spot in rng.sample(tunnels.open_spots(), badger_count) { crowd.add(spot) }
 
   homes = crowd.strides.map(stride => nearest_chamber(stride.to, sites, routes))
-  Colony { tunnels, sites, routes, crowd, chores: Chores(sites, homes, rng) }
+  Colony { tunnels, sites, routes, crowd, chores: Chores(sites, homes, rng), wear: Wear() }
 }
 
 fn nearest_chamber(spot: Spot, sites: [Site], routes: [Routes]) -> Size {
@@ -53,13 +56,39 @@ pub fn Colony.eldest(self) -> Size? { traffic.pecking_order(@wishes()).first() }
 
 pub fn Colony.step(edit self) {
   @beat += 1
+  @finish_errands()
+
+  // Each site's routes are found again in turn, as the scents change.
+  @survey(@beat % @sites.size)
+  @chains = traffic.advance(edit @crowd, @tunnels, @wishes(), @routes)
+  for badger, stride in @crowd.strides {
+    if @crowd.has_moved(badger) { @wear.tread(stride.from, stride.to, @is_reversing(badger)) }
+  }
+
+  if @beat % beats_per_fade == 0 { @wear.fade() }
+}
+
+// Whether a badger has just been pushed away from where it's going.
+pub fn Colony.is_reversing(self, badger: Size) -> Bool {
+  (errand, stride) = (@errand(badger), @crowd.strides[badger])
+  costs = @routes[errand.site].costs
+  errand.task is not :nap(_) and costs[stride.to] > costs[stride.from]
+}
+
+fn Colony.survey(edit self, site: Size) {
+  @routes[site] = Routes.to(
+    @sites[site].floor,
+    @tunnels.exits,
+    (from, to) => traffic.plain_step + @wear.toll(from, to),
+  )
+}
+
+fn Colony.finish_errands(edit self) {
   for badger in 0..@crowd.strides.size {
     if not @is_done(badger) { continue }
     if @errand(badger).task == :deliver { @deliveries += 1 }
     @chores.finish(badger, @sites, @beat)
   }
-
-  @chains = traffic.advance(edit @crowd, @tunnels, @wishes(), @routes)
 }
 
 // A sleeper wakes early if it's pushed out of its chamber.

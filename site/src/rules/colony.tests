@@ -23,6 +23,7 @@ fn step_and_check(edit colony: Colony) {
 
 fn check_priority(colony: Colony, before: [Spot]) {
   for chain in colony.chains {
+    expect not colony.is_reversing(chain.leader)
     for spot in chain.spots[1..chain.spots.size - 1] {
       pushed = colony.errand(before.find(spot) else panic("a chain has a gap"))
       expect pushed.task is :nap(_) or pushed.since >= colony.errand(chain.leader).since
@@ -55,4 +56,17 @@ test "the straw keeps going round, and doesn't end up in one place" {
   expect straw.fresh.all(count => 0 < count < 240)
   expect straw.musty.all(count => count < errands.armful)
   expect straw.loads.sum() > 200
+}
+
+test "walls are polished just where someone was pushed back" {
+  var colony = after(100, Colony(1))
+  before = colony.wear.polish
+  colony.step()
+  polished = grid.all_spots().filter(spot => colony.wear.polish[spot] > before[spot])
+  pushed_from = colony.chains.flat_map(chain => chain.spots[1..chain.spots.size - 1].list())
+  expect polished.size > 10
+  expect polished.all(spot => pushed_from.has(spot))
+  for badger, stride in colony.crowd.strides {
+    expect polished.has(stride.from) == colony.is_reversing(badger)
+  }
 }

@@ -1,0 +1,41 @@
+// What traffic leaves behind. Rumps polish the walls where badgers have to reverse, and scent tells
+// them which way a passage has lately been used, so that a loop can become two one-way lanes.
+import ./grid { Spot, spot_count }
+
+// What one reversal adds to a spot's polish, and one step to a passage's scent.
+pub const rub = 1000
+const whiff = 100
+
+// A smaller number sorts the whole burrow into one-way streets, where nobody has to give way.
+const scent_per_toll = 80
+
+pub type Wear { pub readonly polish: List<Size>, scents: Map<Int, Size> = Map() }
+  where polish.size == spot_count
+
+pub fn Wear.new() -> Wear { Wear { polish: List.filled(spot_count, 0) } }
+
+fn passage(from: Spot, to: Spot) -> Int { from * spot_count + to }
+
+pub fn Wear.tread(edit self, from: Spot, to: Spot, is_reversing: Bool) {
+  // Only reversing polishes a wall, and only where it happens.
+  claim every spot, before in old @polish {
+    @polish[spot] == (if is_reversing and spot == from { before + rub } else { before })
+  }
+
+  if is_reversing {
+    @polish[from] += rub
+  } else {
+    @scents.get_or_insert(passage(from, to), 0) += whiff
+  }
+}
+
+// The extra cost of going against the stream.
+pub fn Wear.toll(self, from: Spot, to: Spot) -> Int {
+  (@scents.get(passage(to, from)) else 0) / scent_per_toll
+}
+
+// Polish lasts much longer than scent. Half of it is gone after about 35 calls.
+pub fn Wear.fade(edit self) {
+  for edit polish in @polish { polish -= polish.ceil_div(50) }
+  for _, edit scent in @scents { scent -= scent.ceil_div(12) }
+}

@@ -1,0 +1,30 @@
+// Which part of the land is in the window.
+import shading { Camera2d, Vec2, vec2 }
+import extra/zoomable/zoom { Extent, Zoom }
+import ./land
+
+// The window is measured in CSS pixels, as the pointer is.
+pub type Camera { pub readonly zoom: Zoom = Zoom.new(), width: F64 = 1280.0, height: F64 = 800.0 }
+
+pub fn Camera.new() -> Camera { Camera {} }
+
+pub fn Camera.resize(edit self, width: F64, height: F64) {
+  (@width, @height) = (max(width, 1.0), max(height, 1.0))
+}
+
+// How many pixels there are to a unit when the whole land is shown.
+fn Camera.fit(self) -> F64 { min(@width / F64(land.size.x), @height / F64(land.size.y)) }
+
+fn Camera.across(self) -> Extent { Extent(@width, F64(land.size.x) * @fit()) }
+fn Camera.down(self) -> Extent { Extent(@height, F64(land.size.y) * @fit()) }
+
+pub fn Camera.point_under(self, x: F64, y: F64) -> Vec2 {
+  across = zoom.point_at(x, @zoom.x, @zoom.scale, @across())
+  down = zoom.point_at(y, @zoom.y, @zoom.scale, @down())
+  land.top_left + vec2(F32(across), F32(down)) * land.size
+}
+
+pub fn Camera.view(self) -> Camera2d {
+  top_left = @point_under(0.0, 0.0)
+  Camera2d { top_left, size: @point_under(@width, @height) - top_left }
+}
