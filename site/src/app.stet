@@ -1,16 +1,10 @@
 // The page: it draws the world on each frame.
 import browser
 import gpu
-import graphics
-import ./world { World }
-
-const first_seed = 2
+import ./play
 
 var screen: HTMLCanvasElement? = none
 var has_gpu: Bool? = none
-
-// The world keeps nothing on the GPU, so it outlasts the loss of one.
-var world = World(first_seed)
 
 // A browser may take its GPU away, as after a long sleep, and then have none for a while.
 task find_gpu {
@@ -25,19 +19,21 @@ task find_gpu {
   }
 }
 
-task play {
+task animate {
   run while @has_gpu == true and @screen is some(canvas)
 
+  var last_frame = await Window.next_frame()
   loop {
-    _ = await Window.next_frame()
-    graphics.resize_to_display(canvas)
-    @world.camera.resize(F64(canvas.client_width), F64(canvas.client_height))
-    @world.draw(canvas)
+    now = await Window.next_frame()
+
+    // A hidden tab gets no frames, so the gap is limited.
+    play.show_frame(canvas, min(now - last_frame, 250.0) / 1000.0)
+    last_frame = now
   }
 }
 
 view Page() {
-  <main>
+  <main on.keydown={if event.key == "p" { play.toggle_pause() }}>
     <canvas
       role="img"
       aria-label="A hill cut open to show a burrow, where badgers haul straw through narrow tunnels."

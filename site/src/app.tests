@@ -2,20 +2,26 @@
 // keep a twin of the page's world.
 import shading { Vec2, vec2 }
 import test_tabs { BrowserTab, TestColor, css, open_blank_tab, open_tab, wait }
+import ./play { first_seed }
 import ./rules/grid { Spot }
 import ./scene/land { center_of }
+import ./scene/poses { Pose }
+import ./world { World }
 
 with test_tabs
 
 const width = 960
 const height = 600
 
+// The page is paused before its first frame, so that it matches its twin.
 fn open_burrow() -> BrowserTab {
   tab = open_blank_tab()
   tab.add_gpu()
-  tab.resize(width, height)
+  tab.resize(width, height, pixel_ratio: 1.5)
   tab.set_frame_rate(20)
   tab.visit("/")
+  tab.set_gpu_drawing(false)
+  tab.press("p")
   look(tab)
   tab
 }
@@ -50,6 +56,21 @@ fn color_of(tab: BrowserTab, same: World, point: Vec2) -> TestColor {
 }
 
 fn is_dark(color: TestColor) -> Bool { color.r + color.g + color.b < 170 }
+
+fn is_gray(color: TestColor) -> Bool { 50 < color.r <= color.b + 4 < 200 }
+fn is_golden(color: TestColor) -> Bool { color.r > color.g > 140 and color.g > color.b + 60 }
+fn is_green(color: TestColor) -> Bool { color.g >= color.r and color.g > color.b + 20 }
+
+// A point of a badger's body, measured forward and down from its middle.
+fn part_of(pose: Pose, forward: F32, down: F32) -> Vec2 {
+  pose.at + vec2(forward, down).rotate(shading.direction(pose.pitch)) * vec2(pose.facing, 1)
+}
+
+fn badgers_in_view(same: World) -> List<Int> {
+  List
+    .filled_by(same.poses.size, badger => badger)
+    .filter(badger => is_in_view(same, same.colony.crowd.spot_of(badger)))
+}
 
 // The spots in view that are in a tunnel below the topsoil, with nobody in or beside them.
 fn empty_tunnel_spots(same: World) -> List<Spot> {
@@ -93,5 +114,32 @@ test "there's sky above, earth below, dark tunnels and lit chambers" {
   for spot in empty_ledges {
     lit = color_of(tab, same, center_of(spot) + vec2(0, 0.1))
     expect lit.r > 135 and lit.r > lit.b + 60
+  }
+}
+
+test "every badger is at its own spot, with a white cheek and the straw that it carries" {
+  set_time_limit(120s)
+  (tab, same) = (open_burrow(), twin())
+  expect badgers_in_view(same).size > 30
+  for badger in badgers_in_view(same) {
+    (pose, task) = (same.poses[badger], same.colony.errand(badger).task)
+    expect (pose.at - center_of(same.colony.crowd.spot_of(badger))).length() < 0.01
+    expect is_gray(color_of(tab, same, part_of(pose, -0.12, 0.02)))
+    if task is :nap(_) { continue }
+    expect color_of(tab, same, part_of(pose, 0.17, 0.09)).b > 200
+    sheaf = color_of(tab, same, part_of(pose, -0.25, -0.19))
+    expect is_golden(sheaf) == (task == :deliver)
+    if task == :air_out { expect is_green(sheaf) }
+  }
+}
+
+test "the same burrow comes back after the GPU is lost" {
+  set_time_limit(120s)
+  (tab, same) = (open_burrow(), twin())
+  tab.lose_gpu(1s)
+  wait(5s)
+  look(tab)
+  for badger in badgers_in_view(same)[..5] {
+    expect is_gray(color_of(tab, same, part_of(same.poses[badger], -0.12, 0.02)))
   }
 }

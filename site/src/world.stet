@@ -3,22 +3,63 @@ import browser
 import graphics { Frame }
 import shading
 import ./rules/colony { Colony }
+import ./scene/badgers
 import ./scene/camera { Camera }
 import ./scene/earth
 import ./scene/hollows
+import ./scene/poses { Pose }
 
-pub type World { pub readonly colony: Colony, pub camera: Camera }
+pub const beats_per_second = 2
 
-pub fn World.new(seed: Int) -> World { World { colony: Colony(seed), camera: Camera() } }
+// The burrow has been lived in before anyone looks, so it opens busy and with some polish.
+const head_start = 300
+
+// `phase` is how much of the colony's latest beat has been shown, from 0 to 1.
+pub type World {
+  pub readonly colony: Colony,
+  pub readonly poses: List<Pose>,
+  pub camera: Camera,
+  phase: F32 = 1,
+  time: F64 = 0.0,
+}
+
+pub fn World.new(seed: Int) -> World {
+  var colony = Colony(seed)
+  for _ in 0..head_start { colony.step() }
+  poses = List.filled_by(colony.crowd.strides.size, badger => Pose(colony, badger))
+  World { colony, poses, camera: Camera() }
+}
+
+// A paused world still finishes its beat, so that nobody stops between two spots.
+pub fn World.advance(edit self, seconds: F64, is_paused: Bool = false) {
+  beats = F32(seconds) * F32(beats_per_second)
+  if is_paused {
+    @phase = min(@phase + beats, 1)
+  } else {
+    @time += seconds
+    @phase += beats
+  }
+
+  while @phase > 1 {
+    @phase -= 1
+    @colony.step()
+  }
+
+  for badger, edit pose in @poses { pose.follow(@colony, badger, @phase, beats) }
+}
 
 pub fn World.draw(self, canvas: HTMLCanvasElement) {
   var frame = Frame.new(canvas)
   view = @camera.view()
   blur = view.size.y / F32(frame.height)
+
+  // The shaders' clock starts over each hour, since an F32 would get too coarse.
+  time = F32(@time % 3600.0)
   map = hollows.draw_map(edit frame, view, @colony)
   frame.render_to_screen(shading.srgb(0x8fb8d8), (edit pass) => {
     pass.camera = view
     earth.draw(edit pass, blur)
     hollows.draw(edit pass, map, blur)
+    badgers.draw(edit pass, @poses, time, blur)
   })
 }

@@ -10,7 +10,7 @@ import ./traffic { Chain, Wish }
 import ./tunnels { Tunnels }
 import ./wear { Wear }
 
-pub const badger_count = 200
+pub const badger_count = 240
 const beats_per_fade = 10
 
 // There's one of `routes` for each site, and `chains` are the pushes of the latest beat.

@@ -1,16 +1,32 @@
 // Which part of the land is in the window.
 import shading { Camera2d, Vec2, vec2 }
+import extra/gestures { Motion }
 import extra/zoomable/zoom { Extent, Zoom }
 import ./land
 
+const most_pixels_per_unit = 140.0
+
 // The window is measured in CSS pixels, as the pointer is.
-pub type Camera { pub readonly zoom: Zoom = Zoom.new(), width: F64 = 1280.0, height: F64 = 800.0 }
+pub type Camera {
+  pub readonly zoom: Zoom = Zoom.new(1.7, 0.5, 0.0),
+  width: F64 = 1280.0,
+  height: F64 = 800.0,
+}
 
 pub fn Camera.new() -> Camera { Camera {} }
 
 pub fn Camera.resize(edit self, width: F64, height: F64) {
   (@width, @height) = (max(width, 1.0), max(height, 1.0))
+
+  // Any motion, even this empty one, keeps the land's edges out of the window.
+  @follow(Motion { x: 0.0, y: 0.0 })
 }
+
+pub fn Camera.follow(edit self, motion: Motion) {
+  @zoom.follow(motion, @across(), @down(), @most_scale())
+}
+
+pub fn Camera.most_scale(self) -> F64 { max(most_pixels_per_unit / @fit(), 2.0) }
 
 // How many pixels there are to a unit when the whole land is shown.
 fn Camera.fit(self) -> F64 { min(@width / F64(land.size.x), @height / F64(land.size.y)) }

@@ -16,6 +16,8 @@ const back_wall = srgb(0x33211b)
 const packed_earth = srgb(0x5e3d2a)
 const lamplight = srgb(0xc9762e)
 
+const alcove_radius: F32 = 0.5
+
 // How far into the earth the map reaches.
 const reach: F32 = 0.6
 
@@ -25,6 +27,10 @@ data Hollow { from: Vec2, to: Vec2, radius: F32, floor: F32 = 9, lamp: F32 = 0 }
 fn hollows_of(colony: Colony) -> List<Hollow> {
   var hollows = colony.sites.filter(site => site.kind == :chamber).map(dome)
   for from, exits in colony.tunnels.exits {
+    if colony.tunnels.is_alcove(from) and grid.row_of(from) > 0 {
+      hollows.push(Hollow { from: center_of(from), to: center_of(from), radius: alcove_radius })
+    }
+
     for to in exits {
       // The path across the meadow is in the open air.
       if from < to and grid.row_of(to) > 0 {
