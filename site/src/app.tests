@@ -4,6 +4,7 @@ import shading { Vec2, vec2 }
 import test_tabs { BrowserTab, TestColor, css, open_blank_tab, open_tab, wait }
 import ./play { first_seed }
 import ./rules/grid { Spot }
+import ./rules/layout
 import ./scene/land { center_of }
 import ./scene/poses { Pose }
 import ./world { World }
@@ -58,7 +59,7 @@ fn color_of(tab: BrowserTab, same: World, point: Vec2) -> TestColor {
 fn is_dark(color: TestColor) -> Bool { color.r + color.g + color.b < 170 }
 
 fn is_gray(color: TestColor) -> Bool { 50 < color.r <= color.b + 4 < 200 }
-fn is_golden(color: TestColor) -> Bool { color.r > color.g > 140 and color.g > color.b + 60 }
+fn is_golden(color: TestColor) -> Bool { color.r > color.g > 110 and color.g > color.b + 60 }
 fn is_green(color: TestColor) -> Bool { color.g >= color.r and color.g > color.b + 20 }
 
 // A point of a badger's body, measured forward and down from its middle.
@@ -141,5 +142,18 @@ test "the same burrow comes back after the GPU is lost" {
   look(tab)
   for badger in badgers_in_view(same)[..5] {
     expect is_gray(color_of(tab, same, part_of(same.poses[badger], -0.12, 0.02)))
+  }
+}
+
+test "there's straw on the chambers' floors, and in stacks in the meadow" {
+  set_time_limit(120s)
+  (tab, same) = (open_burrow(), twin())
+  for kind in [layout.SiteKind.chamber, :haystack] {
+    middles = same.colony.sites.filter(site => site.kind == kind).map(site => site.floor[1])
+    clear = middles.filter(spot => is_in_view(same, spot) and same.colony.crowd.is_free(spot))
+    expect clear.size > 1
+    for spot in clear {
+      expect is_golden(color_of(tab, same, center_of(spot) + vec2(0, 0.08)))
+    }
   }
 }

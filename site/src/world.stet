@@ -4,10 +4,13 @@ import graphics { Frame }
 import shading
 import ./rules/colony { Colony }
 import ./scene/badgers
+import ./scene/bedding
 import ./scene/camera { Camera }
 import ./scene/earth
+import ./scene/furniture
 import ./scene/hollows
 import ./scene/poses { Pose }
+import ./scene/strokes
 
 pub const beats_per_second = 2
 
@@ -60,6 +63,8 @@ pub fn World.draw(self, canvas: HTMLCanvasElement) {
     pass.camera = view
     earth.draw(edit pass, blur)
     hollows.draw(edit pass, map, blur)
+    strokes.draw(edit pass, furniture.of_chambers(@colony.sites, time), blur)
+    bedding.draw(edit pass, @colony, blur)
     badgers.draw(edit pass, @poses, time, blur)
   })
 }
