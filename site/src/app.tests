@@ -6,6 +6,7 @@ import ./play { first_seed }
 import ./rules/grid { Spot }
 import ./rules/layout
 import ./scene/land { center_of }
+import ./scene/meadow
 import ./scene/poses { Pose }
 import ./world { World }
 
@@ -23,6 +24,7 @@ fn open_burrow() -> BrowserTab {
   tab.visit("/")
   tab.set_gpu_drawing(false)
   tab.press("p")
+  wait(200ms)
   look(tab)
   tab
 }
@@ -30,7 +32,7 @@ fn open_burrow() -> BrowserTab {
 // The GPU is slow here, so it only draws when a test is about to look.
 fn look(tab: BrowserTab) {
   tab.set_gpu_drawing(true)
-  wait(110ms)
+  wait(50ms)
   tab.set_gpu_drawing(false)
 }
 
@@ -156,4 +158,21 @@ test "there's straw on the chambers' floors, and in stacks in the meadow" {
       expect is_golden(color_of(tab, same, center_of(spot) + vec2(0, 0.08)))
     }
   }
+}
+
+test "an oak stands in the meadow, and night falls on it" {
+  set_time_limit(120s)
+  (tab, same) = (open_burrow(), twin())
+  x = meadow.oak_places[2]
+  trunk = color_of(tab, same, vec2(x, land.ground_level(x) - 0.8))
+  expect trunk.b < trunk.g < trunk.r < 100
+
+  tab.set_frame_rate(4)
+  tab.press("p")
+  wait(100s)
+  tab.set_frame_rate(20)
+  wait(1s)
+  look(tab)
+  sky = tab.color_at(css("canvas"), 400.0, 4.0)
+  expect sky.r < sky.b < 130
 }

@@ -9,7 +9,9 @@ import ./scene/camera { Camera }
 import ./scene/earth
 import ./scene/furniture
 import ./scene/hollows
+import ./scene/meadow { Meadow }
 import ./scene/poses { Pose }
+import ./scene/sky { Sky }
 import ./scene/strokes
 
 pub const beats_per_second = 2
@@ -22,6 +24,7 @@ pub type World {
   pub readonly colony: Colony,
   pub readonly poses: List<Pose>,
   pub camera: Camera,
+  meadow: Meadow,
   phase: F32 = 1,
   time: F64 = 0.0,
 }
@@ -30,7 +33,7 @@ pub fn World.new(seed: Int) -> World {
   var colony = Colony(seed)
   for _ in 0..head_start { colony.step() }
   poses = List.filled_by(colony.crowd.strides.size, badger => Pose(colony, badger))
-  World { colony, poses, camera: Camera() }
+  World { colony, poses, camera: Camera(), meadow: Meadow(seed) }
 }
 
 // A paused world still finishes its beat, so that nobody stops between two spots.
@@ -58,13 +61,17 @@ pub fn World.draw(self, canvas: HTMLCanvasElement) {
 
   // The shaders' clock starts over each hour, since an F32 would get too coarse.
   time = F32(@time % 3600.0)
+  sky = Sky(time)
   map = hollows.draw_map(edit frame, view, @colony)
-  frame.render_to_screen(shading.srgb(0x8fb8d8), (edit pass) => {
+  frame.render_to_screen(shading.black, (edit pass) => {
     pass.camera = view
-    earth.draw(edit pass, blur)
+    sky.draw(edit pass, blur)
+    strokes.draw(edit pass, @meadow.under(sky), blur)
+    earth.draw(edit pass, sky.light, blur)
+    strokes.draw(edit pass, @meadow.roots, blur)
     hollows.draw(edit pass, map, blur)
     strokes.draw(edit pass, furniture.of_chambers(@colony.sites, time), blur)
-    bedding.draw(edit pass, @colony, blur)
+    bedding.draw(edit pass, @colony, sky.light, blur)
     badgers.draw(edit pass, @poses, time, blur)
   })
 }

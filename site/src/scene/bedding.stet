@@ -10,9 +10,9 @@ import ./shapes
 import ./strokes { Stroke }
 
 // `base` is the middle of a mound's foot, and `across` reaches from there to its right edge.
-pub data Mound { base: Vec2, across: Vec2, height: F32, is_stack: Bool }
+pub data Mound { base: Vec2, across: Vec2, height: F32, is_stack: Bool, light: Rgb = shading.white }
 
-pub fn mound_at(colony: Colony, site: Size) -> Mound {
+fn mound_at(colony: Colony, site: Size, daylight: Rgb) -> Mound {
   (left, right) = land.ends_of(colony.sites[site].floor)
   (base, across) = (left.mix(right, 0.5) + vec2(0, 0.42), (right - left) / 2)
   count = F32(colony.chores.straw.fresh[site])
@@ -22,6 +22,7 @@ pub fn mound_at(colony: Colony, site: Size) -> Mound {
       across: across * sqrt(count) * 0.17,
       height: sqrt(count) * 0.3,
       is_stack: true,
+      light: daylight,
     }
     :chamber => {
       height = min(count * 0.017 / (across.length() + 0.5), 1.2)
@@ -30,8 +31,8 @@ pub fn mound_at(colony: Colony, site: Size) -> Mound {
   }
 }
 
-pub fn draw(edit pass: RenderPass, colony: Colony, blur: F32) {
-  mounds = List.filled_by(colony.sites.size, site => mound_at(colony, site))
+pub fn draw(edit pass: RenderPass, colony: Colony, daylight: Rgb, blur: F32) {
+  mounds = List.filled_by(colony.sites.size, site => mound_at(colony, site, daylight))
   pass.draw_quads(
     gpu.Buffer.of(mounds.filter(mound => mound.height > 0)),
     :alpha,
@@ -42,7 +43,7 @@ pub fn draw(edit pass: RenderPass, colony: Colony, blur: F32) {
     },
     (pixel, mound) => mound.color_at(vec2(pixel.uv.x * 2 - 1, 1 - pixel.uv.y), blur),
   )
-  strokes.draw(edit pass, loose_straws(colony), blur)
+  strokes.draw(edit pass, loose_straws(colony, daylight), blur)
 }
 
 // A point's x runs from -1 to 1 across the mound, and its y from 0 to 1 up it.
@@ -52,13 +53,13 @@ fn Mound.color_at(self, point: Vec2, blur: F32) -> Rgba {
   grain = noise((if @is_stack { thatch } else { weave }) + @base)
   edge = (point.length() - 1 + grain * 0.08) * @height
   shade = shading.rgb(0.42, 0.27, 0.2).mix(shading.gray(0.8), point.y * 0.7 + grain * 0.5 - 0.2)
-  (fresh_straw * shade).with_alpha(shapes.coverage(edge, blur))
+  (fresh_straw * shade * @light).with_alpha(shapes.coverage(edge, blur))
 }
 
-fn loose_straws(colony: Colony) -> List<Stroke> {
+fn loose_straws(colony: Colony, daylight: Rgb) -> List<Stroke> {
   var straws = List<Stroke>()
   for site, fresh in colony.chores.straw.fresh {
-    mound = mound_at(colony, site)
+    mound = mound_at(colony, site, daylight)
     for k in 0..fresh { straws.push(mound.straw(site * 10_000 + k, fresh_straw)) }
     for k in 0..colony.chores.straw.musty[site] {
       straws.push(mound.straw(site * 10_000 + 5000 + k, musty_straw))
@@ -78,6 +79,6 @@ fn Mound.straw(self, seed: Int, color: Rgb) -> Stroke {
     from: middle - half,
     to: middle + half,
     radius: 0.017,
-    color: (color * (0.65 + rise * 0.5)).opaque(),
+    color: (color * @light * (0.65 + rise * 0.5)).opaque(),
   }
 }

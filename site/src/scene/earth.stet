@@ -4,6 +4,7 @@ import shading { Rgb, Vec2, fract, noise, sin, smoothstep, srgb, vec2 }
 import ./land
 import ./shapes { cell_random, coverage, ellipse }
 
+const turf = srgb(0x5f8f38)
 const loam = srgb(0x4d3527)
 const subsoil = srgb(0x7a5336)
 const sand = srgb(0x8f6a40)
@@ -12,11 +13,15 @@ const marl = srgb(0x62403a)
 const slate = srgb(0x453c48)
 const flint = srgb(0x8d8076)
 
-pub fn draw(edit pass: RenderPass, blur: F32) {
+pub fn draw(edit pass: RenderPass, daylight: Rgb, blur: F32) {
   pass.fill_with_alpha(:alpha, pixel => {
     point = pixel.position_2d()
     cover = coverage(land.ground_level(point.x) - point.y, blur)
-    if cover > 0 { color_at(point, blur).with_alpha(cover) } else { shading.transparent }
+    if cover > 0 {
+      with_turf(color_at(point, blur), point, daylight, blur).with_alpha(cover)
+    } else {
+      shading.transparent
+    }
   })
 }
 
@@ -27,6 +32,11 @@ fn color_at(point: Vec2, blur: F32) -> Rgb {
   grit = (noise(point * 13) - 0.5) * smoothstep(0.09, 0.02, blur)
   soil = stratum(depth + fold) * (0.86 + smoothstep(0.4, 0.5, bands) * 0.14 + grit * 0.2)
   with_pebbles(with_pebbles(soil, point * 2.6, blur * 2.6), point * 0.8, blur * 0.8)
+}
+
+fn with_turf(soil: Rgb, point: Vec2, daylight: Rgb, blur: F32) -> Rgb {
+  underside = land.ground_level(point.x) + 0.12 + noise(vec2(point.x * 7, 0)) * 0.14
+  soil.mix(turf * daylight, coverage(point.y - underside, blur))
 }
 
 fn stratum(depth: F32) -> Rgb {
