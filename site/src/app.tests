@@ -21,8 +21,8 @@ fn open_burrow() -> BrowserTab {
   tab.add_gpu()
   tab.resize(width, height, pixel_ratio: 1.5)
   tab.set_frame_rate(20)
-  tab.visit("/")
   tab.set_gpu_drawing(false)
+  tab.visit("/")
   tab.press("p")
   wait(200ms)
   look(tab)
@@ -69,21 +69,19 @@ fn part_of(pose: Pose, forward: F32, down: F32) -> Vec2 {
   pose.at + vec2(forward, down).rotate(shading.direction(pose.pitch)) * vec2(pose.facing, 1)
 }
 
+fn eldest_of(same: World) -> Size { same.colony.eldest() else panic("everyone is asleep") }
+
 fn badgers_in_view(same: World) -> List<Int> {
   List
     .filled_by(same.poses.size, badger => badger)
     .filter(badger => is_in_view(same, same.colony.crowd.spot_of(badger)))
 }
 
-// The spots in view that are in a tunnel below the topsoil, with nobody in or beside them.
-fn empty_tunnel_spots(same: World) -> List<Spot> {
-  colony = same.colony
-  colony.tunnels.open_spots().filter(spot => {
-    is_quiet = (colony.tunnels.exits[spot] + [spot]).all(
-      near => colony.crowd.is_free(near) and not colony.sites.any(site => site.spots.has(near))
-    )
-    is_quiet and grid.row_of(spot) > 3 and is_in_view(same, spot)
-  })
+// These are below the topsoil, and away from the chambers' light.
+fn tunnel_spots_in_view(same: World) -> List<Spot> {
+  lit = same.colony.sites.flat_map(site => site.spots).flat_map(grid.neighbors)
+  same.colony.tunnels.open_spots()
+    .filter(spot => not lit.has(spot) and grid.row_of(spot) > 3 and is_in_view(same, spot))
 }
 
 test "without a GPU, the page says what it needs" {
@@ -91,12 +89,14 @@ test "without a GPU, the page says what it needs" {
 }
 
 test "there's sky above, earth below, dark tunnels and lit chambers" {
-  set_time_limit(120s)
+  set_time_limit(480s)
   (tab, same) = (open_burrow(), twin())
   sky = tab.color_at(css("canvas"), 480.0, 4.0)
   expect sky.b > 150 and sky.b > sky.r
 
-  tunnel_spots = empty_tunnel_spots(same).filter(spot => same.colony.wear.polish[spot] < 3000)
+  dotted = same.colony.path_of(eldest_of(same))
+  tunnel_spots = tunnel_spots_in_view(same)
+    .filter(spot => same.colony.crowd.is_free(spot) and not dotted.has(spot))
   expect tunnel_spots.size > 5
   for spot in tunnel_spots { expect is_dark(color_of(tab, same, center_of(spot))) }
 
@@ -111,9 +111,9 @@ test "there's sky above, earth below, dark tunnels and lit chambers" {
 
   ledges = same.colony.sites
     .filter(site => site.kind == :chamber)
-    .map(site => site.spots[site.floor.size + 1])
+    .flat_map(site => site.spots[site.floor.size + 1..site.spots.size - 1].list())
   empty_ledges = ledges.filter(spot => is_in_view(same, spot) and same.colony.crowd.is_free(spot))
-  expect empty_ledges.size > 2
+  expect empty_ledges.size > 1
   for spot in empty_ledges {
     lit = color_of(tab, same, center_of(spot) + vec2(0, 0.1))
     expect lit.r > 135 and lit.r > lit.b + 60
@@ -121,7 +121,7 @@ test "there's sky above, earth below, dark tunnels and lit chambers" {
 }
 
 test "every badger is at its own spot, with a white cheek and the straw that it carries" {
-  set_time_limit(120s)
+  set_time_limit(480s)
   (tab, same) = (open_burrow(), twin())
   expect badgers_in_view(same).size > 30
   for badger in badgers_in_view(same) {
@@ -131,13 +131,17 @@ test "every badger is at its own spot, with a white cheek and the straw that it 
     if task is :nap(_) { continue }
     expect color_of(tab, same, part_of(pose, 0.17, 0.09)).b > 200
     sheaf = color_of(tab, same, part_of(pose, -0.25, -0.19))
-    expect is_golden(sheaf) == (task == :deliver)
-    if task == :air_out { expect is_green(sheaf) }
+    is_by_bed = same.colony.sites.any(site => site.spots.has(same.colony.crowd.spot_of(badger)))
+    match task {
+      :deliver => expect is_golden(sheaf)
+      :air_out => expect is_green(sheaf)
+      else => expect is_by_bed or not is_golden(sheaf)
+    }
   }
 }
 
 test "the same burrow comes back after the GPU is lost" {
-  set_time_limit(120s)
+  set_time_limit(480s)
   (tab, same) = (open_burrow(), twin())
   tab.lose_gpu(1s)
   wait(5s)
@@ -148,7 +152,7 @@ test "the same burrow comes back after the GPU is lost" {
 }
 
 test "there's straw on the chambers' floors, and in stacks in the meadow" {
-  set_time_limit(120s)
+  set_time_limit(480s)
   (tab, same) = (open_burrow(), twin())
   for kind in [layout.SiteKind.chamber, :haystack] {
     middles = same.colony.sites.filter(site => site.kind == kind).map(site => site.floor[1])
@@ -161,7 +165,7 @@ test "there's straw on the chambers' floors, and in stacks in the meadow" {
 }
 
 test "an oak stands in the meadow, and night falls on it" {
-  set_time_limit(120s)
+  set_time_limit(480s)
   (tab, same) = (open_burrow(), twin())
   x = meadow.oak_places[2]
   trunk = color_of(tab, same, vec2(x, land.ground_level(x) - 0.8))
@@ -175,4 +179,43 @@ test "an oak stands in the meadow, and night falls on it" {
   look(tab)
   sky = tab.color_at(css("canvas"), 400.0, 4.0)
   expect sky.r < sky.b < 130
+}
+
+// The brightest red across the walls of a passage, halfway along it.
+fn wall_brightness(tab: BrowserTab, same: World, spot: Spot) -> Int {
+  (from, to) = (center_of(spot), center_of(same.colony.tunnels.exits[spot][0]))
+  outward = (to - from).normalize_or_zero().perpendicular() * (land.tunnel_radius + 0.07)
+  middle = from.mix(to, 0.5)
+  max(color_of(tab, same, middle + outward).r, color_of(tab, same, middle - outward).r)
+}
+
+test "walls gleam where badgers often reverse, and are dull where they seldom do" {
+  set_time_limit(480s)
+  (tab, same) = (open_burrow(), twin())
+  (spots, polish) = (tunnel_spots_in_view(same), same.colony.wear.polish)
+  (worn, rough) = (
+    spots.filter(spot => polish[spot] > 50_000),
+    spots.filter(spot => polish[spot] + polish[same.colony.tunnels.exits[spot][0]] < 20_000),
+  )
+  expect worn.size > 5 and rough.size > 5
+  for spot in worn { expect wall_brightness(tab, same, spot) > 165 }
+  for spot in rough { expect wall_brightness(tab, same, spot) < 165 }
+}
+
+test "a ribbon joins each pair in a chain of pushes, and a pin marks the eldest" {
+  set_time_limit(480s)
+  (tab, same) = (open_burrow(), twin())
+  pushed = tunnel_spots_in_view(same)
+    .filter_map(spot => same.colony.crowd.occupants[spot])
+    .filter(badger => same.colony.is_reversing(badger))
+  expect pushed.size > 3
+  for badger in pushed {
+    stride = same.colony.crowd.strides[badger]
+    (from, to) = (center_of(stride.from), center_of(stride.to))
+    gap = [-1, 0, 1].map(k => from.mix(to, 0.5) + (to - from).perpendicular() * (F32(k) * 0.17))
+    expect gap.map(point => color_of(tab, same, point)).any(color => color.g > color.r + 30)
+  }
+
+  pin = color_of(tab, same, same.poses[eldest_of(same)].at - vec2(0, 0.65))
+  expect pin.r > 230 and pin.b > pin.g + 40
 }

@@ -1,6 +1,6 @@
 // The colony and the scene that shows it.
 import browser
-import graphics { Frame }
+import graphics { Frame, RenderPass }
 import shading
 import ./rules/colony { Colony }
 import ./scene/badgers
@@ -11,13 +11,15 @@ import ./scene/furniture
 import ./scene/hollows
 import ./scene/meadow { Meadow }
 import ./scene/poses { Pose }
+import ./scene/pushes { Pushes }
 import ./scene/sky { Sky }
-import ./scene/strokes
+import ./scene/spotlight { Spotlight }
+import ./scene/strokes { Stroke }
 
 pub const beats_per_second = 2
 
 // The burrow has been lived in before anyone looks, so it opens busy and with some polish.
-const head_start = 300
+const head_start = 600
 
 // `phase` is how much of the colony's latest beat has been shown, from 0 to 1.
 pub type World {
@@ -25,6 +27,7 @@ pub type World {
   pub readonly poses: List<Pose>,
   pub camera: Camera,
   meadow: Meadow,
+  pushes: Pushes,
   phase: F32 = 1,
   time: F64 = 0.0,
 }
@@ -33,7 +36,7 @@ pub fn World.new(seed: Int) -> World {
   var colony = Colony(seed)
   for _ in 0..head_start { colony.step() }
   poses = List.filled_by(colony.crowd.strides.size, badger => Pose(colony, badger))
-  World { colony, poses, camera: Camera(), meadow: Meadow(seed) }
+  World { pushes: Pushes(colony), colony, poses, camera: Camera(), meadow: Meadow(seed) }
 }
 
 // A paused world still finishes its beat, so that nobody stops between two spots.
@@ -52,6 +55,7 @@ pub fn World.advance(edit self, seconds: F64, is_paused: Bool = false) {
   }
 
   for badger, edit pose in @poses { pose.follow(@colony, badger, @phase, beats) }
+  @pushes.follow(@colony, beats)
 }
 
 pub fn World.draw(self, canvas: HTMLCanvasElement) {
@@ -60,18 +64,37 @@ pub fn World.draw(self, canvas: HTMLCanvasElement) {
   blur = view.size.y / F32(frame.height)
 
   // The shaders' clock starts over each hour, since an F32 would get too coarse.
-  time = F32(@time % 3600.0)
-  sky = Sky(time)
+  sky = Sky(F32(@time % 3600.0))
   map = hollows.draw_map(edit frame, view, @colony)
   frame.render_to_screen(shading.black, (edit pass) => {
     pass.camera = view
-    sky.draw(edit pass, blur)
-    strokes.draw(edit pass, @meadow.under(sky), blur)
-    earth.draw(edit pass, sky.light, blur)
-    strokes.draw(edit pass, @meadow.roots, blur)
-    hollows.draw(edit pass, map, blur)
-    strokes.draw(edit pass, furniture.of_chambers(@colony.sites, time), blur)
-    bedding.draw(edit pass, @colony, sky.light, blur)
-    badgers.draw(edit pass, @poses, time, blur)
+    @draw_hill(edit pass, sky, blur)
+    hollows.draw(edit pass, map, sky.time, blur)
+    @draw_colony(edit pass, sky, blur)
   })
+}
+
+fn World.draw_hill(self, edit pass: RenderPass, sky: Sky, blur: F32) {
+  sky.draw(edit pass, blur)
+  strokes.draw(edit pass, @meadow.under(sky), blur)
+  earth.draw(edit pass, sky.light, blur)
+  strokes.draw(edit pass, @meadow.roots, blur)
+}
+
+fn World.draw_colony(self, edit pass: RenderPass, sky: Sky, blur: F32) {
+  (time, lights) = (sky.time, @spotlights())
+  strokes.draw(
+    edit pass,
+    furniture.of_chambers(@colony.sites, time) + @pushes.ribbons(@poses),
+    blur,
+  )
+  bedding.draw(edit pass, @colony, sky.light, blur)
+  strokes.draw(edit pass, lights.flat_map(light => light.trail(@colony, time)), blur)
+  badgers.draw(edit pass, @poses, time, blur)
+  strokes.draw(edit pass, lights.flat_map(light => light.pin(time)), blur)
+}
+
+fn World.spotlights(self) -> List<Spotlight> {
+  badger = @colony.eldest() else return []
+  [Spotlight { badger, at: @poses[badger].at, color: spotlight.eldest_color }]
 }

@@ -75,6 +75,15 @@ pub fn Colony.is_reversing(self, badger: Size) -> Bool {
   errand.task is not :nap(_) and costs[stride.to] > costs[stride.from]
 }
 
+// Who has just made a badger reverse, by taking its spot.
+pub fn Colony.pusher_of(self, badger: Size) -> Size? {
+  if @is_reversing(badger) { @crowd.occupants[@crowd.strides[badger].from] } else { none }
+}
+
+pub fn Colony.path_of(self, badger: Size) -> List<Spot> {
+  @routes[@errand(badger).site].path_from(@crowd.spot_of(badger))
+}
+
 fn Colony.survey(edit self, site: Size) {
   @routes[site] = Routes.to(
     @sites[site].floor,

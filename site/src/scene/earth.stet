@@ -34,9 +34,13 @@ fn color_at(point: Vec2, blur: F32) -> Rgb {
   with_pebbles(with_pebbles(soil, point * 2.6, blur * 2.6), point * 0.8, blur * 0.8)
 }
 
+// The cut face takes on some of the daylight, so that the lit chambers stand out at night.
 fn with_turf(soil: Rgb, point: Vec2, daylight: Rgb, blur: F32) -> Rgb {
   underside = land.ground_level(point.x) + 0.12 + noise(vec2(point.x * 7, 0)) * 0.14
-  soil.mix(turf * daylight, coverage(point.y - underside, blur))
+  (soil * daylight.mix(shading.gray(0.8), 0.55)).mix(
+    turf * daylight,
+    coverage(point.y - underside, blur),
+  )
 }
 
 fn stratum(depth: F32) -> Rgb {

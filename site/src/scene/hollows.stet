@@ -7,13 +7,17 @@ import shading {
   Camera2d, Quad, Rgb, Rgba, Vec2, exp, noise, rgba, saturate, smoothstep, srgb, vec2,
 }
 import ../rules/colony { Colony }
-import ../rules/grid
+import ../rules/grid { Spot }
 import ../rules/layout { Site }
+import ../rules/wear
 import ./land { center_of, tunnel_radius }
 import ./shapes { Brush }
 
-const back_wall = srgb(0x33211b)
+const back_wall = srgb(0x3a271f)
 const packed_earth = srgb(0x5e3d2a)
+const chestnut = srgb(0x733a16)
+const copper = srgb(0xf2a254)
+const gleam = srgb(0xfff3dc)
 const lamplight = srgb(0xc9762e)
 
 const alcove_radius: F32 = 0.5
@@ -21,26 +25,42 @@ const alcove_radius: F32 = 0.5
 // How far into the earth the map reaches.
 const reach: F32 = 0.6
 
-// A line with round ends, which is cut off flat at `floor` below its middle.
-data Hollow { from: Vec2, to: Vec2, radius: F32, floor: F32 = 9, lamp: F32 = 0 }
+// A line with round ends, which is cut off flat at `floor` below its middle. `shine` is how
+// polished each of its ends is.
+data Hollow {
+  from: Vec2,
+  to: Vec2,
+  radius: F32,
+  floor: F32 = 9,
+  lamp: F32 = 0,
+  shine: Vec2 = Vec2.zero(),
+}
 
 fn hollows_of(colony: Colony) -> List<Hollow> {
   var hollows = colony.sites.filter(site => site.kind == :chamber).map(dome)
   for from, exits in colony.tunnels.exits {
     if colony.tunnels.is_alcove(from) and grid.row_of(from) > 0 {
-      hollows.push(Hollow { from: center_of(from), to: center_of(from), radius: alcove_radius })
+      hollows.push(passage(colony, from, from, alcove_radius))
     }
 
     for to in exits {
       // The path across the meadow is in the open air.
       if from < to and grid.row_of(to) > 0 {
-        hollows.push(Hollow { from: center_of(from), to: center_of(to), radius: tunnel_radius })
+        hollows.push(passage(colony, from, to, tunnel_radius))
       }
     }
   }
 
   hollows
 }
+
+fn passage(colony: Colony, from: Spot, to: Spot, radius: F32) -> Hollow {
+  shine = vec2(shine_of(colony.wear.polish[from]), shine_of(colony.wear.polish[to]))
+  Hollow { from: center_of(from), to: center_of(to), radius, shine }
+}
+
+// A few reversals leave no mark, so that the worst places stand out.
+fn shine_of(polish: Size) -> F32 { smoothstep(12, 70, F32(polish) / F32(wear.rub)) }
 
 fn dome(chamber: Site) -> Hollow {
   (left, right) = land.ends_of(chamber.floor)
@@ -53,14 +73,15 @@ fn dome(chamber: Site) -> Hollow {
   }
 }
 
-// In the map, red is how near the wall is, and blue is lamplight.
+// In the map, red is how near the wall is, green is polish, and blue is lamplight.
 fn Hollow.measure(self, point: Vec2) -> Rgba {
   middle = @from.mix(@to, 0.5)
   below = (@to - @from).normalize_or_zero().cross(point - middle)
   distance = max(shapes.stroke(point, @from, @to, @radius), below - @floor)
   nearness = smoothstep(reach, 0, distance)
   light = @lamp * nearness * exp(-(point - middle + vec2(0, 0.7)).length() * 0.75)
-  rgba(reach - distance, 0, light, 0)
+  shine = shading.mix(@shine.x, @shine.y, shapes.progress(point, @from, @to))
+  rgba(reach - distance, shine * smoothstep(0.45, 0.2, distance), light, 0)
 }
 
 // Distances blend well, so the map needs only half the frame's width and height.
@@ -81,25 +102,38 @@ pub fn draw_map(edit frame: Frame, view: Camera2d, colony: Colony) -> Texture {
   )
 }
 
-pub fn draw(edit pass: RenderPass, map: Texture, blur: F32) {
+pub fn draw(edit pass: RenderPass, map: Texture, time: F32, blur: F32) {
   size = pass.camera.size
-  pass.fill_with_alpha(:premultiplied, pixel => color_at(pixel, map, size, blur))
+  pass.fill_with_alpha(:premultiplied, pixel => color_at(pixel, map, size, time, blur))
 }
 
-fn color_at(pixel: Fragment, map: Texture, view_size: Vec2, blur: F32) -> Rgba {
+fn color_at(pixel: Fragment, map: Texture, view_size: Vec2, time: F32, blur: F32) -> Rgba {
   (point, here) = (pixel.position_2d(), map.sample(pixel.uv))
   if here.r <= 0 { return shading.transparent }
-  roughness = noise(point * 3.1) - 0.5 + (noise(point * 9) - 0.5) * 0.5
-  distance = reach - here.r + roughness * 0.07
+  (shine, lamp) = (here.g, here.b)
+  roughness = (noise(point * 3.1) + noise(point * 9) * 0.5 - 0.75) * (1 - shine)
+  distance = reach - here.r + roughness * 0.09
 
-  // The ceiling casts a shadow on the back wall.
-  overhang = smoothstep(-0.12, 0.04, reach - map.sample(pixel.uv - vec2(0.06, 0.17) / view_size).r)
+  // The light comes from above, so the ceiling casts a shadow and the floor gleams.
+  above = reach - map.sample(pixel.uv - vec2(0.06, 0.17) / view_size).r
+  upturn = saturate((distance - above) * 2.8 + 0.5)
   daylight = exp(min(land.ground_level(point.x) - point.y, 0) * 0.9)
-  wall = back_wall * (1 + daylight * 2) + lamplight * here.b * 0.8
+  wall = back_wall.mix(chestnut * 0.55, shine) * (1 + daylight) + lamplight * lamp * 0.8
+  rim = (packed_earth * (1 + roughness * 0.5 + lamp * 3)).mix(
+    gloss(point, distance, upturn, time),
+    shine,
+  )
 
   var brush = Brush { blur }
-  brush.paint(distance - reach, shading.black, smoothstep(0.45, 0, distance) * 0.22)
-  brush.paint(distance - 0.08, packed_earth * (1 + roughness * 0.5 + here.b * 3))
-  brush.paint(distance, wall * (1 + roughness * 0.25) * (1 - overhang * 0.55))
+  brush.paint(distance - reach, shading.black, smoothstep(0.45, 0, distance) * (0.22 + shine * 0.6))
+  brush.paint(distance - 0.08 - shine * 0.1, rim)
+  brush.paint(distance, wall * (1 + roughness * 0.25) * (1 - smoothstep(-0.12, 0.04, above) * 0.55))
   brush.color * shapes.coverage(land.ground_level(point.x) - point.y, blur)
+}
+
+// A polished wall is as glossy as a conker, with a bright streak along which glints slide.
+fn gloss(point: Vec2, distance: F32, upturn: F32, time: F32) -> Rgb {
+  streak = smoothstep(0.075, 0.01, (distance - 0.07).abs())
+  glint = smoothstep(0.4, 0.85, noise(point * 1.6 + vec2(time * 0.35, time * 0.2)))
+  chestnut.mix(copper, streak * (0.5 + upturn * 0.5)) + gleam * (streak.powi(3) * glint)
 }
