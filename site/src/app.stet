@@ -1,6 +1,9 @@
-// The page: it draws the world on each frame.
+// The page: it finds a GPU, asks for frames, and passes on what the viewer does.
 import browser
 import gpu
+import extra/gestures
+import widgets/tooltips
+import ./controls
 import ./play
 
 var screen: HTMLCanvasElement? = none
@@ -33,12 +36,22 @@ task animate {
 }
 
 view Page() {
-  <main on.keydown={if event.key == "p" { play.toggle_pause() }}>
+  <main class="dark" on.keydown={controls.press_key(event)}>
     <canvas
       role="img"
       aria-label="A hill cut open to show a burrow, where badgers haul straw through narrow tunnels."
       on.mount={@screen = element}
+      on.pointerdown={play.press(event)}
+      on.pointermove={play.drag(event)}
+      on.pointerup={play.lift(event)}
+      on.pointercancel={play.cancel(event)}
+      on.wheel.prevent={play.move_camera(gestures.wheel(event, always_zooms: true))}
     ></canvas>
-    if @has_gpu == false { <p>"This page needs WebGPU."</p> }
+    if @has_gpu == false {
+      <p class="notice panel">"This page needs WebGPU."</p>
+    } else {
+      <controls.Toolbar/>
+    }
+    <tooltips.Tooltips/>
   </main>
 }

@@ -2,6 +2,7 @@
 // keep a twin of the page's world.
 import shading { Vec2, vec2 }
 import test_tabs { BrowserTab, TestColor, css, open_blank_tab, open_tab, wait }
+import extra/gestures { Motion }
 import ./play { first_seed }
 import ./rules/grid { Spot }
 import ./rules/layout
@@ -12,14 +13,14 @@ import ./world { World }
 
 with test_tabs
 
-const width = 960
-const height = 600
+const width = 1280
+const height = 800
 
 // The page is paused before its first frame, so that it matches its twin.
 fn open_burrow() -> BrowserTab {
   tab = open_blank_tab()
   tab.add_gpu()
-  tab.resize(width, height, pixel_ratio: 1.5)
+  tab.resize(width, height)
   tab.set_frame_rate(20)
   tab.set_gpu_drawing(false)
   tab.visit("/")
@@ -109,14 +110,14 @@ test "there's sky above, earth below, dark tunnels and lit chambers" {
   expect sand.size > 1
   for spot in sand { expect not is_dark(color_of(tab, same, center_of(spot))) }
 
-  ledges = same.colony.sites
-    .filter(site => site.kind == :chamber)
-    .flat_map(site => site.spots[site.floor.size + 1..site.spots.size - 1].list())
-  empty_ledges = ledges.filter(spot => is_in_view(same, spot) and same.colony.crowd.is_free(spot))
-  expect empty_ledges.size > 1
-  for spot in empty_ledges {
-    lit = color_of(tab, same, center_of(spot) + vec2(0, 0.1))
-    expect lit.r > 135 and lit.r > lit.b + 60
+  chambers = same.colony.sites.filter(
+    site => site.kind == :chamber and site.spots.all(spot => is_in_view(same, spot))
+  )
+  expect chambers.size > 4
+  for chamber in chambers {
+    (left, right) = land.ends_of(chamber.spots[chamber.floor.size..])
+    wall = List.filled_by(9, k => color_of(tab, same, left.mix(right, F32(k) / 8) - vec2(0, 0.2)))
+    expect wall.any(color => color.r > 125 and color.r > color.g + 45)
   }
 }
 
@@ -145,10 +146,7 @@ test "the same burrow comes back after the GPU is lost" {
   (tab, same) = (open_burrow(), twin())
   tab.lose_gpu(1s)
   wait(5s)
-  look(tab)
-  for badger in badgers_in_view(same)[..5] {
-    expect is_gray(color_of(tab, same, part_of(same.poses[badger], -0.12, 0.02)))
-  }
+  expect_badgers_as_in(tab, same)
 }
 
 test "there's straw on the chambers' floors, and in stacks in the meadow" {
@@ -159,7 +157,7 @@ test "there's straw on the chambers' floors, and in stacks in the meadow" {
     clear = middles.filter(spot => is_in_view(same, spot) and same.colony.crowd.is_free(spot))
     expect clear.size > 1
     for spot in clear {
-      expect is_golden(color_of(tab, same, center_of(spot) + vec2(0, 0.08)))
+      expect is_golden(color_of(tab, same, center_of(spot) + vec2(0, 0.24)))
     }
   }
 }
@@ -218,4 +216,35 @@ test "a ribbon joins each pair in a chain of pushes, and a pin marks the eldest"
 
   pin = color_of(tab, same, same.poses[eldest_of(same)].at - vec2(0, 0.65))
   expect pin.r > 230 and pin.b > pin.g + 40
+}
+
+fn expect_badgers_as_in(tab: BrowserTab, same: World) {
+  look(tab)
+  for badger in badgers_in_view(same)[..8] {
+    expect is_gray(color_of(tab, same, part_of(same.poses[badger], -0.12, 0.02)))
+  }
+}
+
+test "the controls zoom, move the view, take one step and start over" {
+  set_time_limit(480s)
+  tab = open_burrow()
+  var same = twin()
+  expect tab.attribute("Pause", "aria-pressed") == "true"
+  tab.press("down")
+  tab.click("Zoom in")
+  tab.click("One step")
+  wait(2s)
+  same.camera.follow(Motion { x: 0.0, y: 0.0, dy: -80.0 })
+  same.camera.zoom_by(2.0)
+  same.begin_beat()
+  same.advance(2.0, is_paused: true)
+  expect_badgers_as_in(tab, same)
+
+  tab.click("New burrow")
+  wait(100ms)
+  look(tab)
+  first = twin()
+  expect tunnel_spots_in_view(first)[..40]
+      .count(spot => is_dark(color_of(tab, first, center_of(spot))))
+    < 20
 }

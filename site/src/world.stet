@@ -58,6 +58,12 @@ pub fn World.advance(edit self, seconds: F64, is_paused: Bool = false) {
   @pushes.follow(@colony, beats)
 }
 
+// Plays the next beat, even in a world that's paused.
+pub fn World.begin_beat(edit self) {
+  @colony.step()
+  @phase = 0
+}
+
 pub fn World.draw(self, canvas: HTMLCanvasElement) {
   var frame = Frame.new(canvas)
   view = @camera.view()

@@ -4,22 +4,32 @@ import extra/gestures { Motion }
 import extra/zoomable/zoom { Extent, Zoom }
 import ./land
 
+const opening_pixels_per_unit = 30.0
 const most_pixels_per_unit = 140.0
 
 // The window is measured in CSS pixels, as the pointer is.
 pub type Camera {
-  pub readonly zoom: Zoom = Zoom.new(1.7, 0.5, 0.0),
-  width: F64 = 1280.0,
-  height: F64 = 800.0,
+  pub readonly zoom: Zoom = Zoom.new(),
+  width: F64 = 1.0,
+  height: F64 = 1.0,
+  has_opened: Bool = false,
 }
 
 pub fn Camera.new() -> Camera { Camera {} }
 
+// Whatever its size, the first window shows the meadow, near enough to make out a badger's stripes.
 pub fn Camera.resize(edit self, width: F64, height: F64) {
   (@width, @height) = (max(width, 1.0), max(height, 1.0))
+  if not replace(edit @has_opened, true) {
+    @zoom = Zoom(opening_pixels_per_unit / @fit(), 0.45, 0.0)
+  }
 
   // Any motion, even this empty one, keeps the land's edges out of the window.
-  @follow(Motion { x: 0.0, y: 0.0 })
+  @zoom_by(1.0)
+}
+
+pub fn Camera.zoom_by(edit self, scale: F64) {
+  @follow(Motion { x: @width / 2.0, y: @height / 2.0, scale })
 }
 
 pub fn Camera.follow(edit self, motion: Motion) {

@@ -1,0 +1,73 @@
+// The buttons, and the keys that do the same.
+import icons { Icon }
+import extra/gestures
+import extra/zoomable/buttons as zoom
+import widgets/shortcuts { Command }
+import ./play
+
+table Control | label: Str   | shortcut: Str {
+  pause       | "Pause"      | "p"
+  step        | "One step"   | "s"
+  hurry       | "Hurry"      | "h"
+  start_over  | "New burrow" | "n"
+}
+
+table icon_of(control: Control) -> icons.Drawing {
+  :pause      => icons.pause
+  :step       => icons.step_forward
+  :hurry      => icons.fast_forward
+  :start_over => icons.dices
+}
+
+live commands = Control.all.map(id => Command { id, label: id.label, keys: id.shortcut })
+var listener = shortcuts.Listener()
+
+fn run(control: Control) {
+  match control {
+    :pause => play.toggle_pause()
+    :step => play.take_one_step()
+    :hurry => play.toggle_hurry()
+    :start_over => play.start_over()
+  }
+}
+
+pub fn press_key(event: KeyEvent) {
+  (width, height) = Window.size()
+  if @listener.press(event, @commands) is some(control) {
+    run(control)
+  } else if gestures.key(event, F64(width), F64(height)) is some(motion) {
+    play.move_camera(motion)
+  }
+}
+
+pub view Toolbar() {
+  live scale = play.burrow.camera.zoom.scale
+  live most_scale = play.burrow.camera.most_scale()
+
+  <div class="toolbar panel" role="group" aria-label="Controls">
+    <Button control={:pause} is_on={play.is_paused}/>
+    <Button control={:step}/>
+    <Button control={:hurry} is_on={play.is_hurried}/>
+    <Button control={:start_over}/>
+  </div>
+  <div class="zoom">
+    <zoom.Buttons
+      can_zoom_in={@scale < @most_scale}
+      can_zoom_out={@scale > 1.0}
+      on.zoom={play.zoom_by(value)}
+    />
+  </div>
+}
+
+view Button(control: Control, is_on: Bool? = none) {
+  <button
+    class="ghost icon"
+    aria-label={control.label}
+    aria-pressed={is_on}
+    data-tip={control.label}
+    data-tip-keys={control.shortcut.upper_ascii()}
+    on.click={run(control)}
+  >
+    <Icon name={icon_of(control)}/>
+  </button>
+}
