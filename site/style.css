@@ -5,6 +5,7 @@
 html, body { margin: 0; height: 100%; overflow: hidden; background: #2a1c16; }
 
 canvas { position: fixed; inset: 0; width: 100%; height: 100%; touch-action: none; cursor: grab; }
+canvas.spade { cursor: crosshair; }
 
 .panel {
   position: fixed;
@@ -18,6 +19,7 @@ canvas { position: fixed; inset: 0; width: 100%; height: 100%; touch-action: non
 
 .toolbar { bottom: 12px; left: 50%; translate: -50%; display: flex; gap: 2px; padding: 6px; }
 .toolbar [aria-pressed="true"] { background: #f2b53a; color: #2a1c16; }
+.toolbar hr { margin: 4px; border: 0; border-left: 1px solid rgb(255 220 160 / 0.2); }
 .zoom { position: fixed; right: 4px; bottom: 4px; }
 
 @media (max-width: 700px) {

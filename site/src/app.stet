@@ -40,11 +40,14 @@ view Page() {
     <canvas
       role="img"
       aria-label="A hill cut open to show a burrow, where badgers haul straw through narrow tunnels."
+      class.spade={play.has_spade}
       on.mount={@screen = element}
       on.pointerdown={play.press(event)}
       on.pointermove={play.drag(event)}
       on.pointerup={play.lift(event)}
       on.pointercancel={play.cancel(event)}
+      on.pointerleave={play.leave()}
+      on.contextmenu={event.prevent_default()}
       on.wheel.prevent={play.move_camera(gestures.wheel(event, always_zooms: true))}
     ></canvas>
     if @has_gpu == false {

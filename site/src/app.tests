@@ -54,6 +54,10 @@ fn is_in_view(same: World, spot: Spot) -> Bool {
   40.0 < x < F64(width - 40) and 40.0 < y < F64(height - 40)
 }
 
+fn is_solid_in_view(same: World, spot: Spot) -> Bool {
+  is_in_view(same, spot) and not grid.neighbors(spot).any(near => same.colony.tunnels.is_open(near))
+}
+
 fn color_of(tab: BrowserTab, same: World, point: Vec2) -> TestColor {
   (x, y) = pixel_of(same, point)
   tab.color_at(css("canvas"), x, y)
@@ -103,10 +107,7 @@ test "there's sky above, earth below, dark tunnels and lit chambers" {
 
   sand = List
     .filled_by(grid.columns, column => grid.spot_at(column, 11))
-    .filter(
-      spot => is_in_view(same, spot)
-        and not grid.neighbors(spot).any(near => same.colony.tunnels.is_open(near))
-    )
+    .filter(spot => is_solid_in_view(same, spot))
   expect sand.size > 1
   for spot in sand { expect not is_dark(color_of(tab, same, center_of(spot))) }
 
@@ -247,4 +248,56 @@ test "the controls zoom, move the view, take one step and start over" {
   expect tunnel_spots_in_view(first)[..40]
       .count(spot => is_dark(color_of(tab, first, center_of(spot))))
     < 20
+}
+
+fn point_at(tab: BrowserTab, same: World, point: Vec2) {
+  (x, y) = pixel_of(same, point)
+  tab.point_at(css("canvas"), x, y)
+}
+
+// Four spots in a row, in the sand, that are all well away from any tunnel.
+fn solid_row(same: World) -> List<Spot> {
+  rows = grid.all_spots().filter(spot => 9 <= grid.row_of(spot) <= 15).map(first => {
+    List.filled_by(4, k => grid.spot_at(grid.column_of(first) + k, grid.row_of(first)))
+  })
+
+  rows.first_where(row => row.all(spot => is_solid_in_view(same, spot)))
+    else panic("there's no room to dig")
+}
+
+test "a drag digs a tunnel under the pointer, and throws up dust" {
+  set_time_limit(480s)
+  (tab, same) = (open_burrow(), twin())
+  row = solid_row(same).map(center_of)
+  point_at(tab, same, row[0])
+  tab.pointer_down()
+  point_at(tab, same, row[3])
+  tab.pointer_up()
+  look(tab)
+  expect not is_dark(color_of(tab, same, row[1] + vec2(0, 0.2)))
+  wait(1s)
+  look(tab)
+  for point in row { expect is_dark(color_of(tab, same, point)) }
+}
+
+test "a click digs the room that was outlined, but not when the spade has been put down" {
+  set_time_limit(480s)
+  (tab, same) = (open_burrow(), twin())
+  room = center_of(solid_row(same)[0])
+  earth = color_of(tab, same, room)
+  tab.click("Move the view")
+  point_at(tab, same, room)
+  tab.pointer_down()
+  tab.pointer_up()
+  tab.click("Dig")
+  point_at(tab, same, room)
+  wait(1s)
+  look(tab)
+  expect color_of(tab, same, room).r > earth.r + 50
+
+  tab.pointer_down()
+  tab.pointer_up()
+  wait(1s)
+  look(tab)
+  expect is_dark(color_of(tab, same, room))
 }

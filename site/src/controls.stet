@@ -5,14 +5,18 @@ import extra/zoomable/buttons as zoom
 import widgets/shortcuts { Command }
 import ./play
 
-table Control | label: Str   | shortcut: Str {
-  pause       | "Pause"      | "p"
-  step        | "One step"   | "s"
-  hurry       | "Hurry"      | "h"
-  start_over  | "New burrow" | "n"
+table Control | label: Str      | shortcut: Str {
+  dig         | "Dig"           | "d"
+  move        | "Move the view" | "m"
+  pause       | "Pause"         | "p"
+  step        | "One step"      | "s"
+  hurry       | "Hurry"         | "h"
+  start_over  | "New burrow"    | "n"
 }
 
 table icon_of(control: Control) -> icons.Drawing {
+  :dig        => icons.shovel
+  :move       => icons.hand
   :pause      => icons.pause
   :step       => icons.step_forward
   :hurry      => icons.fast_forward
@@ -24,6 +28,8 @@ var listener = shortcuts.Listener()
 
 fn run(control: Control) {
   match control {
+    :dig => play.hold_spade(true)
+    :move => play.hold_spade(false)
     :pause => play.toggle_pause()
     :step => play.take_one_step()
     :hurry => play.toggle_hurry()
@@ -45,9 +51,13 @@ pub view Toolbar() {
   live most_scale = play.burrow.camera.most_scale()
 
   <div class="toolbar panel" role="group" aria-label="Controls">
+    <Button control={:dig} is_on={play.has_spade}/>
+    <Button control={:move} is_on={not play.has_spade}/>
+    <hr/>
     <Button control={:pause} is_on={play.is_paused}/>
     <Button control={:step}/>
     <Button control={:hurry} is_on={play.is_hurried}/>
+    <hr/>
     <Button control={:start_over}/>
   </div>
   <div class="zoom">

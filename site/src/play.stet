@@ -1,7 +1,9 @@
 // The page's state: the world, how fast it runs, and what the pointer is doing to it.
 import browser
 import graphics
+import shading { Vec2 }
 import extra/gestures { Motion }
+import ./scene/land
 import ./world { World }
 
 pub const first_seed = 2
@@ -11,7 +13,9 @@ const hurried_pace = 4.0
 pub var burrow = World(first_seed)
 pub var is_paused = Window.matches_media("(prefers-reduced-motion: reduce)")
 pub var is_hurried = false
+pub var has_spade = true
 var pointers = gestures.Pointers()
+var is_digging = false
 
 pub fn show_frame(canvas: HTMLCanvasElement, seconds: F64) {
   graphics.resize_to_display(canvas)
@@ -22,6 +26,7 @@ pub fn show_frame(canvas: HTMLCanvasElement, seconds: F64) {
 
 // ## Commands
 
+pub fn hold_spade(is_held: Bool) { @has_spade = is_held }
 pub fn toggle_pause() { @is_paused = not @is_paused }
 pub fn toggle_hurry() { @is_hurried = not @is_hurried }
 pub fn start_over() { @burrow = World(Random.below(1_000_000)) }
@@ -36,11 +41,32 @@ pub fn zoom_by(factor: F64) { @burrow.camera.zoom_by(factor) }
 
 // ## The pointer
 
-pub fn press(event: PointerEvent) { @pointers.press(event) }
+fn point_under(x: F64, y: F64) -> Vec2 { @burrow.camera.point_under(x, y) }
 
-pub fn drag(event: PointerEvent) {
-  if @pointers.move(event) is some(motion) { move_camera(motion) }
+// Even with the spade, a second finger, another button or a drag in the sky moves the view.
+pub fn press(event: PointerEvent) {
+  @pointers.press(event)
+  @burrow.drop_spade()
+  is_plain = @pointers.count() == 1 and event.button == 0 and not event.shift
+  @is_digging = @has_spade and is_plain and land.is_underground(point_under(event.x, event.y))
 }
 
-pub fn lift(event: PointerEvent) { @pointers.lift(event) }
+pub fn drag(event: PointerEvent) {
+  point = point_under(event.x, event.y)
+  if @pointers.count() == 0 and @has_spade { @burrow.hover(point) }
+  motion = @pointers.move(event) else return
+  if @is_digging {
+    @burrow.drag_spade(point_under(motion.x - motion.dx, motion.y - motion.dy), point)
+  } else {
+    move_camera(motion)
+  }
+}
+
+pub fn lift(event: PointerEvent) {
+  (is_tap, point) = (@pointers.lift(event), point_under(event.x, event.y))
+  if is_tap and @is_digging { @burrow.tap(point) }
+  @burrow.lift_spade(point)
+}
+
 pub fn cancel(event: PointerEvent) { @pointers.cancel(event) }
+pub fn leave() { @burrow.hover(none) }

@@ -1,8 +1,9 @@
 // The colony and the scene that shows it.
 import browser
 import graphics { Frame, RenderPass }
-import shading
+import shading { Vec2 }
 import ./rules/colony { Colony }
+import ./rules/grid { Spot }
 import ./scene/badgers
 import ./scene/bedding
 import ./scene/camera { Camera }
@@ -13,6 +14,8 @@ import ./scene/meadow { Meadow }
 import ./scene/poses { Pose }
 import ./scene/pushes { Pushes }
 import ./scene/sky { Sky }
+import ./scene/spade
+import ./scene/spoil { Spoil }
 import ./scene/spotlight { Spotlight }
 import ./scene/strokes { Stroke }
 
@@ -28,6 +31,9 @@ pub type World {
   pub camera: Camera,
   meadow: Meadow,
   pushes: Pushes,
+  spoil: Spoil = Spoil(),
+  trail: List<Spot> = [],    // These are the spots that the current drag has been through.
+  planned: List<Spot> = [],  // These are the spots that a tap would dig through.
   phase: F32 = 1,
   time: F64 = 0.0,
 }
@@ -38,6 +44,8 @@ pub fn World.new(seed: Int) -> World {
   poses = List.filled_by(colony.crowd.strides.size, badger => Pose(colony, badger))
   World { pushes: Pushes(colony), colony, poses, camera: Camera(), meadow: Meadow(seed) }
 }
+
+// ## Time
 
 // A paused world still finishes its beat, so that nobody stops between two spots.
 pub fn World.advance(edit self, seconds: F64, is_paused: Bool = false) {
@@ -56,6 +64,7 @@ pub fn World.advance(edit self, seconds: F64, is_paused: Bool = false) {
 
   for badger, edit pose in @poses { pose.follow(@colony, badger, @phase, beats) }
   @pushes.follow(@colony, beats)
+  @spoil.settle(F32(seconds))
 }
 
 // Plays the next beat, even in a world that's paused.
@@ -63,6 +72,41 @@ pub fn World.begin_beat(edit self) {
   @colony.step()
   @phase = 0
 }
+
+// ## Digging
+
+pub fn World.hover(edit self, point: Vec2?) {
+  @planned = if point is some(at) { spade.path_for_tap(at, @colony.tunnels) } else { [] }
+}
+
+pub fn World.tap(edit self, point: Vec2) { @dig(spade.path_for_tap(point, @colony.tunnels)) }
+
+pub fn World.drag_spade(edit self, from: Vec2, to: Vec2) {
+  if @trail.is_empty() {
+    @trail = spade.path_toward(from, spade.start_near(from, @colony.tunnels))
+    @dig(copy @trail)
+  }
+
+  path = spade.path_toward(to, @trail[@trail.size - 1])
+  @trail.extend(path[1..])
+  @dig(path)
+}
+
+pub fn World.lift_spade(edit self, point: Vec2) {
+  if not @trail.is_empty() { @dig(spade.path_to_finish(point, @trail, @colony.tunnels)) }
+  @drop_spade()
+}
+
+pub fn World.drop_spade(edit self) { @trail.clear() }
+
+fn World.dig(edit self, path: [Spot]) {
+  @planned.clear()
+  for k in 1..path.size {
+    if @colony.dig(path[k - 1], path[k]) { @spoil.add(path[k]) }
+  }
+}
+
+// ## Drawing
 
 pub fn World.draw(self, canvas: HTMLCanvasElement) {
   var frame = Frame.new(canvas)
@@ -77,6 +121,7 @@ pub fn World.draw(self, canvas: HTMLCanvasElement) {
     @draw_hill(edit pass, sky, blur)
     hollows.draw(edit pass, map, sky.time, blur)
     @draw_colony(edit pass, sky, blur)
+    strokes.draw(edit pass, spoil.preview(@planned) + @spoil.crumbs(), blur)
   })
 }
 

@@ -24,6 +24,7 @@ pub type Colony {
   pub readonly chains: List<Chain> = [],
   pub readonly beat: Int = 0,
   pub readonly deliveries: Int = 0,
+  has_new_passage: Bool = false,
 }
 
 pub fn Colony.new(seed: Int) -> Colony {
@@ -54,12 +55,19 @@ fn Colony.wishes(self) -> List<Wish> {
 // The badger that has been trying longest, unless they're all asleep.
 pub fn Colony.eldest(self) -> Size? { traffic.pecking_order(@wishes()).first() }
 
+// Joins two neighbors, and returns whether that made a new passage.
+pub fn Colony.dig(edit self, from: Spot, to: Spot) -> ignorable Bool {
+  claim identical(@crowd, old @crowd) and identical(@chores, old @chores)
+
+  is_new = @tunnels.dig(from, to)
+  if is_new { @has_new_passage = true }
+  is_new
+}
+
 pub fn Colony.step(edit self) {
   @beat += 1
   @finish_errands()
-
-  // Each site's routes are found again in turn, as the scents change.
-  @survey(@beat % @sites.size)
+  @update_routes()
   @chains = traffic.advance(edit @crowd, @tunnels, @wishes(), @routes)
   for badger, stride in @crowd.strides {
     if @crowd.has_moved(badger) { @wear.tread(stride.from, stride.to, @is_reversing(badger)) }
@@ -82,6 +90,15 @@ pub fn Colony.pusher_of(self, badger: Size) -> Size? {
 
 pub fn Colony.path_of(self, badger: Size) -> List<Spot> {
   @routes[@errand(badger).site].path_from(@crowd.spot_of(badger))
+}
+
+// Word of a new passage gets round at once. Otherwise the sites take turns, as the scents change.
+fn Colony.update_routes(edit self) {
+  for site in 0..@sites.size {
+    if @has_new_passage or site == @beat % @sites.size { @survey(site) }
+  }
+
+  @has_new_passage = false
 }
 
 fn Colony.survey(edit self, site: Size) {

@@ -70,3 +70,26 @@ test "walls are polished just where someone was pushed back" {
     expect polished.has(stride.from) == colony.is_reversing(badger)
   }
 }
+
+test "the rules hold while someone digs at random" {
+  set_time_limit(120s)
+  var colony = Colony(5), rng = random.new(each(1, 2))
+  for _ in 0..800 {
+    from = rng.choice(colony.tunnels.open_spots()) else panic("nothing is open")
+    colony.dig(from, rng.choice(grid.neighbors(from)) else panic("a spot has no neighbors"))
+    step_and_check(edit colony)
+  }
+}
+
+test "passing places beside the polished walls get more straw delivered, with less reversing" {
+  set_time_limit(120s)
+  untouched = after(600, Colony(each(1, 2)))
+  var widened = copy untouched
+  for spot in grid.all_spots().sorted_by(spot => -untouched.wear.polish[spot])[..80] {
+    for near in grid.neighbors(spot) { widened.dig(spot, near) }
+  }
+
+  (plain, helped) = (after(1500, untouched), after(1500, widened))
+  expect helped.deliveries > plain.deliveries + 100
+  expect helped.wear.polish.sum() < plain.wear.polish.sum() * 9 / 10
+}

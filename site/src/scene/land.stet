@@ -16,6 +16,8 @@ fn hill(x: F32) -> F32 { sin(x * 0.21 + 1) * 0.35 - sin(x * 0.048) * 1.3 + 0.8 }
 // The y of the turf, on which the badgers in the top row stand.
 pub fn ground_level(x: F32) -> F32 { hill(x) + 0.3 }
 
+pub fn is_underground(point: Vec2) -> Bool { point.y > ground_level(point.x) }
+
 // The honeycomb is bent to follow the hill, and warped so that it doesn't look ruled.
 pub fn center_of(spot: Spot) -> Vec2 {
   ruled = vec2(F32(grid.halves_across(spot)) / 2, F32(grid.row_of(spot)) * row_height)

@@ -1,0 +1,51 @@
+// Turns what the pointer does into paths to dig. Every path begins at a spot that's already open,
+// so whatever is dug is part of the burrow.
+import shading { Vec2 }
+import ../rules/grid { Spot }
+import ../rules/tunnels { Tunnels }
+import ./land { center_of }
+
+// A drag gets this far ahead of the spade, so that a shaky hand still digs a clean tunnel.
+const slack: F32 = 0.85
+
+fn gap(spot: Spot, point: Vec2) -> F32 { (center_of(spot) - point).length() }
+
+fn nearest(spots: [Spot], point: Vec2) -> Spot? { spots.min_by(spot => gap(spot, point)) }
+
+pub fn start_near(point: Vec2, tunnels: Tunnels) -> Spot {
+  nearest(tunnels.open_spots(), point) else panic("there's no burrow to dig from")
+}
+
+// The spots from `start` toward a point, until it's `within` reach or no step would get nearer.
+pub fn path_toward(point: Vec2, start: Spot, within: F32 = slack) -> List<Spot> {
+  var path: List<Spot> = [start], tip = start
+  while gap(tip, point) > within {
+    next = nearest(grid.neighbors(tip), point) else break
+    if gap(next, point) >= gap(tip, point) { break }
+    path.push(next)
+    tip = next
+  }
+
+  path
+}
+
+// A tap in the earth digs to there from the nearest tunnel. One in a tunnel digs a side room.
+pub fn path_for_tap(point: Vec2, tunnels: Tunnels) -> List<Spot> {
+  if not land.is_underground(point) { return [] }
+  start = start_near(point, tunnels)
+  path = path_toward(point, start, within: 0)
+  if path.size > 1 { return path }
+  room =
+    nearest(grid.neighbors(start).filter(spot => not tunnels.is_open(spot)), point) else return []
+  [start, room]
+}
+
+// A long drag that stops just short of another tunnel breaks through to it, and so makes a loop.
+pub fn path_to_finish(point: Vec2, trail: [Spot], tunnels: Tunnels) -> List<Spot> {
+  var path = path_toward(point, trail[trail.size - 1], within: 0)
+  tip = path[path.size - 1]
+  if trail.size + path.size < 4 or tunnels.exits[tip].size > 1 { return path }
+  others = grid.neighbors(tip).filter(spot => tunnels.is_open(spot) and not trail.has(spot))
+  if nearest(others, point) is some(other) { path.push(other) }
+  path
+}

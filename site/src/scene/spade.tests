@@ -1,0 +1,30 @@
+import shading { vec2 }
+import ../rules/helpers { along, beneath, corridor }
+
+test "a tap on a tunnel's floor digs one side room beneath it" {
+  expect path_for_tap(center_of(along(3)).mix(center_of(beneath(3)), 0.3), corridor(9))
+    == [along(3), beneath(3)]
+}
+
+test "a tap in the sky digs nothing" { expect path_for_tap(vec2(5, -4), corridor(9)) == [] }
+
+test "a tap anywhere digs a connected path from the burrow" (x: i8, y: i8) {
+  path = path_for_tap(vec2(F32(x), F32(y)), corridor(9))
+  if path.first() is some(start) { expect corridor(9).is_open(start) }
+  for k in 1..path.size { expect grid.are_neighbors(path[k - 1], path[k]) }
+}
+
+test "a tap deep in the earth is dug all the way" {
+  far = grid.spot_at(20, 20)
+  expect path_for_tap(center_of(far), corridor(9)).last() == far
+}
+
+test "a long drag breaks through to make a loop, and a short one stays a side room" {
+  var tunnels = corridor(9)
+  trail = [along(1), beneath(1), beneath(2), beneath(3)]
+  tunnels.dig_along(trail[..2])
+  expect path_to_finish(center_of(beneath(1)), trail[..2], tunnels) == [beneath(1)]
+  tunnels.dig_along(trail)
+  expect path_to_finish(center_of(beneath(3)) + vec2(0.2, 0), trail, tunnels)
+    == [beneath(3), along(4)]
+}
