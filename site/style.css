@@ -17,11 +17,24 @@ canvas.spade { cursor: crosshair; }
 
 .notice { top: 40%; left: 50%; translate: -50%; padding: 1rem 1.5rem; }
 
+.tally { top: 12px; left: 12px; max-width: calc(100vw - 24px); display: flex; flex-wrap: wrap; align-items: center; gap: 4px 22px; padding: 8px 16px; }
+.tally h1 { margin: 0; font-size: 1.25rem; line-height: 1.2; color: #ffd04d; }
+.tally p { margin: 0; font-size: 0.78rem; line-height: 1.3; color: #e0cdb0; font-variant-numeric: tabular-nums; }
+.tally hgroup { display: block; }
+.tally b { display: block; font-size: 1.15rem; color: #fbf0dc; }
+#reversing b { color: #5fe6d8; }
+.trend { width: 94px; margin-left: -12px; fill: none; stroke: #ffd04d; stroke-width: 18; stroke-linejoin: round; }
+.straws .bar { display: flex; gap: 2px; height: 8px; margin: 8px 0; }
+.straws span { border-radius: 4px; background: #c9762e; }
+.straws span:nth-child(2) { background: #ffd04d; }
+
 .toolbar { bottom: 12px; left: 50%; translate: -50%; display: flex; gap: 2px; padding: 6px; }
 .toolbar [aria-pressed="true"] { background: #f2b53a; color: #2a1c16; }
 .toolbar hr { margin: 4px; border: 0; border-left: 1px solid rgb(255 220 160 / 0.2); }
 .zoom { position: fixed; right: 4px; bottom: 4px; }
 
 @media (max-width: 700px) {
+  .tally b { display: inline; font-size: inherit; }
+  .trend, .straws .bar { display: none; }
   .zoom { bottom: 64px; }
 }

@@ -5,6 +5,7 @@ import extra/gestures
 import widgets/tooltips
 import ./controls
 import ./play
+import ./tally { Tally }
 
 var screen: HTMLCanvasElement? = none
 var has_gpu: Bool? = none
@@ -53,6 +54,7 @@ view Page() {
     if @has_gpu == false {
       <p class="notice panel">"This page needs WebGPU."</p>
     } else {
+      <Tally/>
       <controls.Toolbar/>
     }
     <tooltips.Tooltips/>

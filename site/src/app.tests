@@ -301,3 +301,17 @@ test "a click digs the room that was outlined, but not when the spade has been p
   look(tab)
   expect is_dark(color_of(tab, same, room))
 }
+
+test "the tally gives the colony's numbers" {
+  set_time_limit(480s)
+  (tab, colony) = (open_burrow(), twin().colony)
+  carried = colony.chores.straw.loads.sum()
+  stacked = colony.chores.straw.fresh[colony.sites.size - 7..].sum()
+  in_beds = (2400 - carried - stacked).with_commas()
+  expect tab.texts(css("#straws"))
+    == ["{stacked} stacked + {carried} carried + {in_beds} in beds = 2,400 straws"]
+  expect tab.texts(css("#rate")) == ["{colony.deliveries - colony.delivery_log[47]} loads a minute"]
+  expect tab.texts(css("#reversing"))
+    == ["{twin().poses.count(pose => pose.alarm > 0.5)} backing up"]
+  expect tab.attribute(css("polyline"), "points")?.split(' ').list().size == 48
+}

@@ -2,7 +2,7 @@
 import browser
 import graphics { Frame, RenderPass }
 import shading { Vec2 }
-import ./rules/colony { Colony }
+import ./rules/colony { Colony, beats_per_second }
 import ./rules/grid { Spot }
 import ./scene/badgers
 import ./scene/bedding
@@ -18,8 +18,6 @@ import ./scene/spade
 import ./scene/spoil { Spoil }
 import ./scene/spotlight { Spotlight }
 import ./scene/strokes { Stroke }
-
-pub const beats_per_second = 2
 
 // The burrow has been lived in before anyone looks, so it opens busy and with some polish.
 const head_start = 600

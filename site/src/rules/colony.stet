@@ -11,7 +11,12 @@ import ./tunnels { Tunnels }
 import ./wear { Wear }
 
 pub const badger_count = 240
+pub const beats_per_second = 2
 const beats_per_fade = 10
+
+// The log of deliveries goes back five minutes.
+pub const beats_per_entry = 10
+const log_size = 60
 
 // There's one of `routes` for each site, and `chains` are the pushes of the latest beat.
 pub type Colony {
@@ -24,6 +29,7 @@ pub type Colony {
   pub readonly chains: List<Chain> = [],
   pub readonly beat: Int = 0,
   pub readonly deliveries: Int = 0,
+  pub readonly delivery_log: List<Int> = [],
   has_new_passage: Bool = false,
 }
 
@@ -74,6 +80,8 @@ pub fn Colony.step(edit self) {
   }
 
   if @beat % beats_per_fade == 0 { @wear.fade() }
+  if @beat % beats_per_entry == 0 { @delivery_log.push(@deliveries) }
+  if @delivery_log.size > log_size { @delivery_log.remove(0) }
 }
 
 // Whether a badger has just been pushed away from where it's going.

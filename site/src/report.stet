@@ -1,0 +1,45 @@
+// What the page says about the colony, in numbers and words.
+import ./rules/colony { Colony, beats_per_entry, beats_per_second }
+import ./rules/straw
+
+pub data StrawCount { in_stacks: Int, carried: Int, in_beds: Int }
+
+pub fn StrawCount.total(self) -> Int { @in_stacks + @carried + @in_beds }
+
+pub fn count_straw(colony: Colony) -> StrawCount {
+  claim result.total() == straw.supply
+
+  piles = colony.chores.straw
+  var in_stacks = 0, in_beds = 0
+  for site, fresh in piles.fresh {
+    if colony.sites[site].kind == :haystack { in_stacks += fresh } else { in_beds += fresh }
+  }
+
+  StrawCount { in_stacks, carried: piles.loads.sum(), in_beds: in_beds + piles.musty.sum() }
+}
+
+// For each entry in the colony's log, how many loads were delivered in the minute before it.
+pub fn delivery_rates(colony: Colony) -> List<Int> {
+  (log, minute) = (colony.delivery_log, 60 * beats_per_second / beats_per_entry)
+  List.filled_by(max(log.size - minute, 0), k => log[k + minute] - log[k])
+}
+
+pub fn count_reversing(colony: Colony) -> Int {
+  List
+    .filled_by(colony.crowd.strides.size, badger => badger)
+    .count(badger => colony.is_reversing(badger))
+}
+
+const given_names = "Alder Barley Bramble Bryony Clover Comfrey Conker Dock Fennel Hazel Hob Juniper Madder Mallow Nettle Pippin Rowan Sedge Sorrel Tansy Teasel Vetch Woad Yarrow"
+
+const family_names =
+  "Brock Claypaw Deepdelve Grizzle Longsnout Mossback Oakroot Shuffle Stripe Trundle"
+
+pub fn name_of(badger: Size) -> Text {
+  (given, family) = (given_names.split(' ').list(), family_names.split(' ').list())
+  "{given[badger % given.size]} {family[badger / given.size % family.size]}"
+}
+
+pub fn seconds_trying(colony: Colony, badger: Size) -> Int {
+  (colony.beat - colony.errand(badger).since) / beats_per_second
+}

@@ -1,0 +1,50 @@
+// The panel that counts the straw, and shows whether the viewer's digging has helped.
+import ./play
+import ./report { StrawCount }
+
+pub view Tally() {
+  live straws = report.count_straw(play.burrow.colony)
+  live rates = report.delivery_rates(play.burrow.colony)
+  live reversing = report.count_reversing(play.burrow.colony)
+
+  <header class="tally panel">
+    <hgroup>
+      <h1>"No Room to Pass"</h1>
+      <p>"Where the walls shine, drag a loop or tap a side room."</p>
+    </hgroup>
+    <p id="rate"><b>{@rates.last() else 0}</b>" loads a minute"</p>
+    <Trend rates={@rates}/>
+    <p id="reversing"><b>{@reversing}</b>" backing up"</p>
+    <Straws count={@straws}/>
+  </header>
+}
+
+view Trend(rates: [Int]) {
+  live low = (rates.min() else 0) - 20
+  live high = (rates.max() else 0) + 20
+  live points =
+    List.filled_by(rates.size, k => "{k * 20},{(@high - rates[k]) * 360 / (@high - @low)}")
+
+  <svg
+    class="trend"
+    viewBox="0 0 940 360"
+    role="img"
+    aria-label="Loads a minute, over the last four minutes"
+  >
+    <polyline points={@points.join(" ")}/>
+  </svg>
+}
+
+view Straws(count: StrawCount) {
+  <div class="straws">
+    <div class="bar" aria-hidden="true">
+      for k, share in [count.in_stacks, count.carried, count.in_beds] key k {
+        <span style.flex-grow={share}></span>
+      }
+    </div>
+    <p id="straws">
+      "{count.in_stacks.with_commas()} stacked + {count.carried.with_commas()} carried + "
+      "{count.in_beds.with_commas()} in beds = {count.total().with_commas()} straws"
+    </p>
+  </div>
+}
