@@ -28,13 +28,19 @@ canvas.spade { cursor: crosshair; }
 .straws span { border-radius: 4px; background: #c9762e; }
 .straws span:nth-child(2) { background: #ffd04d; }
 
+.badger { bottom: 12px; left: 12px; width: 17rem; display: grid; grid-template-columns: 1fr auto; align-items: center; gap: 4px; padding: 8px 12px; }
+.badger h2 { margin: 0; font-size: 1rem; color: #ff8fc2; }
+.badger.followed h2 { color: #9cc3ff; }
+.badger p { grid-column: span 2; margin: 0; min-height: 3lh; font-size: 0.78rem; line-height: 1.3; }
+
 .toolbar { bottom: 12px; left: 50%; translate: -50%; display: flex; gap: 2px; padding: 6px; }
 .toolbar [aria-pressed="true"] { background: #f2b53a; color: #2a1c16; }
 .toolbar hr { margin: 4px; border: 0; border-left: 1px solid rgb(255 220 160 / 0.2); }
 .zoom { position: fixed; right: 4px; bottom: 4px; }
 
-@media (max-width: 700px) {
+@media (max-width: 900px) {
   .tally b { display: inline; font-size: inherit; }
   .trend, .straws .bar { display: none; }
+  .badger { bottom: 72px; width: min(17rem, 100vw - 160px); }
   .zoom { bottom: 64px; }
 }

@@ -3,6 +3,7 @@ import browser
 import gpu
 import extra/gestures
 import widgets/tooltips
+import ./card { Card }
 import ./controls
 import ./play
 import ./tally { Tally }
@@ -55,6 +56,7 @@ view Page() {
       <p class="notice panel">"This page needs WebGPU."</p>
     } else {
       <Tally/>
+      <Card/>
       <controls.Toolbar/>
     }
     <tooltips.Tooltips/>

@@ -4,6 +4,7 @@ import shading { Vec2, vec2 }
 import test_tabs { BrowserTab, TestColor, css, open_blank_tab, open_tab, wait }
 import extra/gestures { Motion }
 import ./play { first_seed }
+import ./report
 import ./rules/grid { Spot }
 import ./rules/layout
 import ./scene/land { center_of }
@@ -285,7 +286,7 @@ test "a click digs the room that was outlined, but not when the spade has been p
   (tab, same) = (open_burrow(), twin())
   room = center_of(solid_row(same)[0])
   earth = color_of(tab, same, room)
-  tab.click("Move the view")
+  tab.click("Pan and follow")
   point_at(tab, same, room)
   tab.pointer_down()
   tab.pointer_up()
@@ -314,4 +315,20 @@ test "the tally gives the colony's numbers" {
   expect tab.texts(css("#reversing"))
     == ["{twin().poses.count(pose => pose.alarm > 0.5)} backing up"]
   expect tab.attribute(css("polyline"), "points")?.split(' ').list().size == 48
+}
+
+test "the card names the eldest, until another badger is picked to follow" {
+  set_time_limit(480s)
+  (tab, same) = (open_burrow(), twin())
+  (eldest, picked) = (eldest_of(same), badgers_in_view(same)[0])
+  expect tab.texts(css("aside h2")) == [report.name_of(eldest)]
+  expect tab.has_text(css("aside p"), "so everyone gives way")
+  tab.click("Pan and follow")
+  point_at(tab, same, same.poses[picked].at)
+  tab.pointer_down()
+  tab.pointer_up()
+  expect tab.texts(css("aside h2")) == [report.name_of(picked)]
+  expect tab.texts(css("aside p")) == [report.describe(same.colony, picked)]
+  tab.click("Let go")
+  expect tab.texts(css("aside h2")) == [report.name_of(eldest)]
 }

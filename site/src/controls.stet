@@ -5,13 +5,13 @@ import extra/zoomable/buttons as zoom
 import widgets/shortcuts { Command }
 import ./play
 
-table Control | label: Str      | shortcut: Str {
-  dig         | "Dig"           | "d"
-  move        | "Move the view" | "m"
-  pause       | "Pause"         | "p"
-  step        | "One step"      | "s"
-  hurry       | "Hurry"         | "h"
-  start_over  | "New burrow"    | "n"
+table Control | label: Str       | shortcut: Str {
+  dig         | "Dig"            | "d"
+  move        | "Pan and follow" | "m"
+  pause       | "Pause"          | "p"
+  step        | "One step"       | "s"
+  hurry       | "Hurry"          | "h"
+  start_over  | "New burrow"     | "n"
 }
 
 table icon_of(control: Control) -> icons.Drawing {

@@ -36,7 +36,13 @@ pub fn take_one_step() {
   @burrow.begin_beat()
 }
 
-pub fn move_camera(motion: Motion) { @burrow.camera.follow(motion) }
+// Zooming keeps hold of a badger that's being followed, and panning lets it go.
+pub fn move_camera(motion: Motion) {
+  if motion.scale == 1.0 { follow(none) }
+  @burrow.camera.follow(motion)
+}
+
+pub fn follow(badger: Size?) { @burrow.follow(badger) }
 pub fn zoom_by(factor: F64) { @burrow.camera.zoom_by(factor) }
 
 // ## The pointer
@@ -65,6 +71,7 @@ pub fn drag(event: PointerEvent) {
 pub fn lift(event: PointerEvent) {
   (is_tap, point) = (@pointers.lift(event), point_under(event.x, event.y))
   if is_tap and @is_digging { @burrow.tap(point) }
+  if is_tap and not @is_digging { follow(@burrow.badger_at(point)) }
   @burrow.lift_spade(point)
 }
 

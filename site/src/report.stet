@@ -1,5 +1,6 @@
 // What the page says about the colony, in numbers and words.
 import ./rules/colony { Colony, beats_per_entry, beats_per_second }
+import ./rules/errands { Task }
 import ./rules/straw
 
 pub data StrawCount { in_stacks: Int, carried: Int, in_beds: Int }
@@ -40,6 +41,20 @@ pub fn name_of(badger: Size) -> Text {
   "{given[badger % given.size]} {family[badger / given.size % family.size]}"
 }
 
-pub fn seconds_trying(colony: Colony, badger: Size) -> Int {
-  (colony.beat - colony.errand(badger).since) / beats_per_second
+table words_for(task: Task) -> Str {
+  :fetch   => "Going for straw"
+  :deliver => "Hauling fresh straw"
+  :air_out => "Taking old bedding up to air"
+  :nap(_)  => "Napping"
+}
+
+pub fn describe(colony: Colony, badger: Size) -> Text {
+  errand = colony.errand(badger)
+  doing = "{words_for(errand.task)} for {(colony.beat - errand.since) / beats_per_second} s."
+  if colony.pusher_of(badger) is some(pusher) { return "{doing} Backing up for {name_of(pusher)}." }
+  match colony.pecking_order().find(badger) {
+    none => doing
+    some(0) => "{doing} Nobody has tried longer, so everyone gives way."
+    some(ahead) => "{doing} Gives way to {ahead.with_noun("other", "others")}."
+  }
 }

@@ -18,3 +18,16 @@ test "at first nothing is carried, and each haystack has a site's share of the s
   expect count_straw(new).carried == 0
   expect count_straw(new).in_stacks == 7 * (straw.supply / new.sites.size)
 }
+
+test "a description says who gives way to whom" {
+  var busy = Colony(1)
+  for _ in 0..300 { busy.step() }
+  order = busy.pecking_order()
+  seconds = (300 - busy.errand(order[0]).since) / 2
+  expect describe(busy, order[0])
+    .ends_with("for {seconds} s. Nobody has tried longer, so everyone gives way.")
+  expect describe(busy, order[1]).ends_with("Gives way to 1 other.")
+  for badger in order {
+    expect describe(busy, badger).contains("Backing up for") == busy.is_reversing(badger)
+  }
+}

@@ -26,6 +26,7 @@ const head_start = 600
 pub type World {
   pub readonly colony: Colony,
   pub readonly poses: List<Pose>,
+  pub readonly followed: Size? = none,
   pub camera: Camera,
   meadow: Meadow,
   pushes: Pushes,
@@ -63,12 +64,23 @@ pub fn World.advance(edit self, seconds: F64, is_paused: Bool = false) {
   for badger, edit pose in @poses { pose.follow(@colony, badger, @phase, beats) }
   @pushes.follow(@colony, beats)
   @spoil.settle(F32(seconds))
+  if @followed is some(badger) { @camera.drift_toward(@poses[badger].at, min(beats, 1)) }
 }
 
 // Plays the next beat, even in a world that's paused.
 pub fn World.begin_beat(edit self) {
   @colony.step()
   @phase = 0
+}
+
+// ## Following
+
+pub fn World.follow(edit self, badger: Size?) { @followed = badger }
+
+pub fn World.badger_at(self, point: Vec2) -> Size? {
+  gaps = @poses.map(pose => (pose.at - point).length())
+  least = try gaps.min()
+  if least < 0.8 { gaps.find(least) } else { none }
 }
 
 // ## Digging
@@ -80,6 +92,8 @@ pub fn World.hover(edit self, point: Vec2?) {
 pub fn World.tap(edit self, point: Vec2) { @dig(spade.path_for_tap(point, @colony.tunnels)) }
 
 pub fn World.drag_spade(edit self, from: Vec2, to: Vec2) {
+  // The view has to hold still under the spade.
+  @followed = none
   if @trail.is_empty() {
     @trail = spade.path_toward(from, spade.start_near(from, @colony.tunnels))
     @dig(copy @trail)
@@ -144,6 +158,10 @@ fn World.draw_colony(self, edit pass: RenderPass, sky: Sky, blur: F32) {
 }
 
 fn World.spotlights(self) -> List<Spotlight> {
-  badger = @colony.eldest() else return []
-  [Spotlight { badger, at: @poses[badger].at, color: spotlight.eldest_color }]
+  subjects = [(@colony.eldest(), spotlight.eldest_color), (@followed, spotlight.followed_color)]
+  subjects.filter_map(((subject, color)) => subject.map(badger => Spotlight {
+    badger,
+    at: @poses[badger].at,
+    color,
+  }))
 }

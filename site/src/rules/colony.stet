@@ -58,8 +58,10 @@ fn Colony.wishes(self) -> List<Wish> {
   })
 }
 
+pub fn Colony.pecking_order(self) -> List<Size> { traffic.pecking_order(@wishes()) }
+
 // The badger that has been trying longest, unless they're all asleep.
-pub fn Colony.eldest(self) -> Size? { traffic.pecking_order(@wishes()).first() }
+pub fn Colony.eldest(self) -> Size? { @pecking_order().first() }
 
 // Joins two neighbors, and returns whether that made a new passage.
 pub fn Colony.dig(edit self, from: Spot, to: Spot) -> ignorable Bool {

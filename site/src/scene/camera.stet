@@ -24,8 +24,7 @@ pub fn Camera.resize(edit self, width: F64, height: F64) {
     @zoom = Zoom(opening_pixels_per_unit / @fit(), 0.45, 0.0)
   }
 
-  // Any motion, even this empty one, keeps the land's edges out of the window.
-  @zoom_by(1.0)
+  @keep_on_land()
 }
 
 pub fn Camera.zoom_by(edit self, scale: F64) {
@@ -54,3 +53,14 @@ pub fn Camera.view(self) -> Camera2d {
   top_left = @point_under(0.0, 0.0)
   Camera2d { top_left, size: @point_under(@width, @height) - top_left }
 }
+
+// Moves the middle of the window some share of the way to a point.
+pub fn Camera.drift_toward(edit self, point: Vec2, share: F32) {
+  goal = (point - land.top_left) / land.size
+  middle = vec2(F32(@zoom.x), F32(@zoom.y)).mix(goal, share)
+  @zoom = Zoom(@zoom.scale, F64(middle.x), F64(middle.y))
+  @keep_on_land()
+}
+
+// Any motion, even this empty one, keeps the land's edges out of the window.
+fn Camera.keep_on_land(edit self) { @zoom_by(1.0) }

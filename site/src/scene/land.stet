@@ -9,7 +9,7 @@ pub const tunnel_radius: F32 = 0.34
 
 // The part of the world that the viewer can look at.
 pub const top_left: Vec2 = vec2(-margin, -8)
-pub const size: Vec2 = vec2(F32(grid.columns) + 2 * margin, F32(grid.rows) * row_height + 8)
+pub const size: Vec2 = vec2(F32(grid.columns) + 2 * margin, F32(grid.rows) * row_height + 10.5)
 
 fn hill(x: F32) -> F32 { sin(x * 0.21 + 1) * 0.35 - sin(x * 0.048) * 1.3 + 0.8 }
 

@@ -5,6 +5,7 @@ import ./land { center_of }
 import ./strokes { Stroke, dot, glow }
 
 pub const eldest_color = srgb(0xff5fa8)
+pub const followed_color = srgb(0x6fa8ff)
 
 pub data Spotlight { badger: Size, at: Vec2, color: Rgb }
 

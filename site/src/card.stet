@@ -1,0 +1,18 @@
+// A card about the badger that's being followed, or else the one that has priority.
+import ./play
+import ./report
+
+pub view Card() {
+  live is_following = play.burrow.followed is not none
+  live subject = play.burrow.followed else play.burrow.colony.eldest()
+
+  if @subject is some(badger) {
+    <aside class="badger panel" class.followed={@is_following}>
+      <h2>{report.name_of(badger)}</h2>
+      <button class="small" on.click={play.follow(if @is_following { none } else { badger })}>
+        if @is_following { "Let go" } else { "Follow" }
+      </button>
+      <p>{report.describe(play.burrow.colony, badger)}</p>
+    </aside>
+  }
+}
