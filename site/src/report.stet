@@ -13,6 +13,8 @@ pub fn count_straw(colony: Colony) -> StrawCount {
   piles = colony.chores.straw
   var in_stacks = 0, in_beds = 0
   for site, fresh in piles.fresh {
+    invariant in_stacks + in_beds == piles.fresh[..site].sum()
+
     if colony.sites[site].kind == :haystack { in_stacks += fresh } else { in_beds += fresh }
   }
 

@@ -73,6 +73,21 @@ pub fn Colony.dig(edit self, from: Spot, to: Spot) -> ignorable Bool {
 }
 
 pub fn Colony.step(edit self) {
+  // Nobody comes or goes, and each badger stays where it was or goes through one passage.
+  claim @crowd.strides.size == old @crowd.strides.size
+  claim identical(@tunnels, old @tunnels)
+  claim every badger, before in old @crowd.strides {
+    @crowd.spot_of(badger) == before.to or @tunnels.joins(before.to, @crowd.spot_of(badger))
+  }
+
+  // Two badgers never end a beat on the same spot, or on each other's.
+  claim every a, was_a in old @crowd.strides {
+    every b, was_b in old @crowd.strides {
+      (now_a, now_b) = (@crowd.spot_of(a), @crowd.spot_of(b))
+      a == b or (now_a != now_b and (now_a, now_b) != (was_b.to, was_a.to))
+    }
+  }
+
   @beat += 1
   @finish_errands()
   @update_routes()
