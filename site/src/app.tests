@@ -94,7 +94,7 @@ test "without a GPU, the page says what it needs" {
   expect open_tab("/").is_visible("This page needs WebGPU.")
 }
 
-test "there's sky above, earth below, dark tunnels and lit chambers" {
+test "there's sky above, earth with fossils below, dark tunnels and lit chambers" {
   set_time_limit(480s)
   (tab, same) = (open_burrow(), twin())
   sky = tab.color_at(css("canvas"), 480.0, 4.0)
@@ -111,6 +111,14 @@ test "there's sky above, earth below, dark tunnels and lit chambers" {
     .filter(spot => is_solid_in_view(same, spot))
   expect sand.size > 1
   for spot in sand { expect not is_dark(color_of(tab, same, center_of(spot))) }
+
+  buried = same.buried.filter(spot => is_in_view(same, spot))
+  expect buried.size >= 3
+  for spot in buried {
+    across =
+      List.filled_by(9, k => color_of(tab, same, center_of(spot) + vec2(0, F32(k - 4) * 0.04)))
+    expect across.any(color => color.r > 160)
+  }
 
   chambers = same.colony.sites.filter(
     site => site.kind == :chamber and site.spots.all(spot => is_in_view(same, spot))

@@ -7,7 +7,9 @@ import ./rules/grid { Spot }
 import ./scene/badgers
 import ./scene/bedding
 import ./scene/camera { Camera }
+import ./scene/drifters
 import ./scene/earth
+import ./scene/finds
 import ./scene/furniture
 import ./scene/hollows
 import ./scene/meadow { Meadow }
@@ -29,6 +31,7 @@ pub type World {
   pub readonly followed: Size? = none,
   pub camera: Camera,
   meadow: Meadow,
+  pub readonly buried: List<Spot>,
   pushes: Pushes,
   spoil: Spoil = Spoil(),
   trail: List<Spot> = [],    // These are the spots that the current drag has been through.
@@ -41,7 +44,8 @@ pub fn World.new(seed: Int) -> World {
   var colony = Colony(seed)
   for _ in 0..head_start { colony.step() }
   poses = List.filled_by(colony.crowd.strides.size, badger => Pose(colony, badger))
-  World { pushes: Pushes(colony), colony, poses, camera: Camera(), meadow: Meadow(seed) }
+  buried = finds.hiding_places(colony.tunnels)
+  World { buried, pushes: Pushes(colony), colony, poses, camera: Camera(), meadow: Meadow(seed) }
 }
 
 // ## Time
@@ -140,8 +144,8 @@ pub fn World.draw(self, canvas: HTMLCanvasElement) {
 fn World.draw_hill(self, edit pass: RenderPass, sky: Sky, blur: F32) {
   sky.draw(edit pass, blur)
   strokes.draw(edit pass, @meadow.under(sky), blur)
-  earth.draw(edit pass, sky.light, blur)
-  strokes.draw(edit pass, @meadow.roots, blur)
+  earth.draw(edit pass, sky, blur)
+  strokes.draw(edit pass, @meadow.roots + @buried.flat_map(spot => finds.at(spot, sky)), blur)
 }
 
 fn World.draw_colony(self, edit pass: RenderPass, sky: Sky, blur: F32) {
@@ -154,6 +158,7 @@ fn World.draw_colony(self, edit pass: RenderPass, sky: Sky, blur: F32) {
   bedding.draw(edit pass, @colony, sky.light, blur)
   strokes.draw(edit pass, lights.flat_map(light => light.trail(@colony, time)), blur)
   badgers.draw(edit pass, @poses, time, blur)
+  strokes.draw(edit pass, drifters.snores(@poses, time) + drifters.fireflies(sky), blur)
   strokes.draw(edit pass, lights.flat_map(light => light.pin(time)), blur)
 }
 

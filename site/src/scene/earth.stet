@@ -3,6 +3,7 @@ import graphics { RenderPass }
 import shading { Rgb, Vec2, fract, noise, sin, smoothstep, srgb, vec2 }
 import ./land
 import ./shapes { cell_random, coverage, ellipse }
+import ./sky { Sky }
 
 const turf = srgb(0x5f8f38)
 const loam = srgb(0x4d3527)
@@ -13,34 +14,23 @@ const marl = srgb(0x62403a)
 const slate = srgb(0x453c48)
 const flint = srgb(0x8d8076)
 
-pub fn draw(edit pass: RenderPass, daylight: Rgb, blur: F32) {
+pub fn draw(edit pass: RenderPass, sky: Sky, blur: F32) {
   pass.fill_with_alpha(:alpha, pixel => {
     point = pixel.position_2d()
-    cover = coverage(land.ground_level(point.x) - point.y, blur)
-    if cover > 0 {
-      with_turf(color_at(point, blur), point, daylight, blur).with_alpha(cover)
-    } else {
-      shading.transparent
-    }
+    depth = point.y - land.ground_level(point.x)
+    if depth < -blur { return shading.transparent }
+    turf_cover = coverage(depth - 0.12 - noise(vec2(point.x * 7, 0)) * 0.14, blur)
+    soil = soil_at(point, depth, blur) * sky.light_on_earth()
+    soil.mix(turf * sky.light, turf_cover).with_alpha(coverage(-depth, blur))
   })
 }
 
-fn color_at(point: Vec2, blur: F32) -> Rgb {
-  depth = point.y - land.ground_level(point.x)
+fn soil_at(point: Vec2, depth: F32, blur: F32) -> Rgb {
   fold = (noise(point * vec2(0.07, 0.1)) - 0.5) * min(depth * 0.6, 4.5) + noise(point * 1.3) * 0.25
   bands = noise(vec2(point.x * 0.05, (depth + fold) * 1.7))
   grit = (noise(point * 13) - 0.5) * smoothstep(0.09, 0.02, blur)
   soil = stratum(depth + fold) * (0.86 + smoothstep(0.4, 0.5, bands) * 0.14 + grit * 0.2)
   with_pebbles(with_pebbles(soil, point * 2.6, blur * 2.6), point * 0.8, blur * 0.8)
-}
-
-// The cut face takes on some of the daylight, so that the lit chambers stand out at night.
-fn with_turf(soil: Rgb, point: Vec2, daylight: Rgb, blur: F32) -> Rgb {
-  underside = land.ground_level(point.x) + 0.12 + noise(vec2(point.x * 7, 0)) * 0.14
-  (soil * daylight.mix(shading.gray(0.8), 0.55)).mix(
-    turf * daylight,
-    coverage(point.y - underside, blur),
-  )
 }
 
 fn stratum(depth: F32) -> Rgb {

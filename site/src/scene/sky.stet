@@ -31,6 +31,9 @@ pub fn Sky.new(time: F32) -> Sky {
   }
 }
 
+// The cut face takes on some of the daylight, so that the lit chambers stand out at night.
+pub fn Sky.light_on_earth(self) -> Rgb { @light.mix(shading.gray(0.8), 0.55) }
+
 pub fn Sky.draw(self, edit pass: RenderPass, blur: F32) {
   pass.fill(pixel => {
     point = pixel.position_2d()
