@@ -38,6 +38,16 @@ canvas.spade { cursor: crosshair; }
 .toolbar hr { margin: 4px; border: 0; border-left: 1px solid rgb(255 220 160 / 0.2); }
 .zoom { position: fixed; right: 4px; bottom: 4px; }
 
+.help { font-size: 0.9rem; }
+.help > * + * { margin-top: 0.7rem; }
+.legend { padding: 0; list-style: none; }
+.legend li::before { content: ""; display: inline-block; width: 0.8em; height: 0.8em; margin-right: 0.6em; border-radius: 50%; background: var(--swatch); }
+.legend .eldest { --swatch: #ff5fa8; }
+.legend .chain { --swatch: #2fe0d0; }
+.legend .polish { --swatch: linear-gradient(135deg, #fff3dc, #f2a254, #733a16); }
+.legend .fresh { --swatch: #ffd04d; }
+.legend .musty { --swatch: #8f9a55; }
+
 @media (max-width: 900px) {
   .tally b { display: inline; font-size: inherit; }
   .trend, .straws .bar { display: none; }

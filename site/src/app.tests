@@ -340,3 +340,19 @@ test "the card names the eldest, until another badger is picked to follow" {
   tab.click("Let go")
   expect tab.texts(css("aside h2")) == [report.name_of(eldest)]
 }
+
+test "the help explains the marks, and the panels fit a phone" {
+  set_time_limit(480s)
+  tab = open_burrow()
+  tab.press("?")
+  expect tab.is_visible("A turquoise ribbon is a chain of pushes.")
+  tab.click("Back to the burrow")
+  expect not tab.is_visible("A turquoise ribbon is a chain of pushes.")
+
+  tab.resize(390, 800)
+  boxes = tab.bounding_boxes(css(".panel, .zoom button"))
+  for k, box in boxes {
+    expect 0.0 <= box.x and box.x + box.width <= 390.0
+    expect not boxes[..k].any(other => other.overlaps(box))
+  }
+}

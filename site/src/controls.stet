@@ -3,6 +3,7 @@ import icons { Icon }
 import extra/gestures
 import extra/zoomable/buttons as zoom
 import widgets/shortcuts { Command }
+import ./help { Help }
 import ./play
 
 table Control | label: Str       | shortcut: Str {
@@ -12,6 +13,7 @@ table Control | label: Str       | shortcut: Str {
   step        | "One step"       | "s"
   hurry       | "Hurry"          | "h"
   start_over  | "New burrow"     | "n"
+  help        | "How it works"   | "?"
 }
 
 table icon_of(control: Control) -> icons.Drawing {
@@ -21,10 +23,12 @@ table icon_of(control: Control) -> icons.Drawing {
   :step       => icons.step_forward
   :hurry      => icons.fast_forward
   :start_over => icons.dices
+  :help       => icons.info
 }
 
 live commands = Control.all.map(id => Command { id, label: id.label, keys: id.shortcut })
 var listener = shortcuts.Listener()
+var shows_help = false
 
 fn run(control: Control) {
   match control {
@@ -34,6 +38,7 @@ fn run(control: Control) {
     :step => play.take_one_step()
     :hurry => play.toggle_hurry()
     :start_over => play.start_over()
+    :help => @shows_help = true
   }
 }
 
@@ -59,7 +64,13 @@ pub view Toolbar() {
     <Button control={:hurry} is_on={play.is_hurried}/>
     <hr/>
     <Button control={:start_over}/>
+    <Button control={:help}/>
   </div>
+  if @shows_help {
+    <Help on.close={@shows_help = false}>
+      <shortcuts.Sheet class="wide-only" commands={@commands}/>
+    </Help>
+  }
   <div class="zoom">
     <zoom.Buttons
       can_zoom_in={@scale < @most_scale}

@@ -1,0 +1,25 @@
+// What the colors mean, and how to play.
+import widgets/dialog { Dialog }
+
+pub view Help(children: view(), on.close) {
+  <Dialog class="help" aria-label="How it works" on.close={on.close()}>
+    <h2>"How it works"</h2>
+    <p>
+      "No two badgers can pass in a tunnel. Whoever has been trying longest pushes the others back, "
+      "as long as the last of them has somewhere to go."
+    </p>
+    <ul class="legend">
+      <li class="eldest">"A pink pin marks the badger that has been trying longest."</li>
+      <li class="chain">"A turquoise ribbon is a chain of pushes."</li>
+      <li class="polish">"Walls shine where badgers often have to reverse."</li>
+      <li class="fresh">"Golden straw is on its way to a bed."</li>
+      <li class="musty">"Green straw has been slept on, and is going up to air."</li>
+    </ul>
+    <p>
+      "With the spade, tap to dig a side room or drag to dig a loop. With the hand, drag to look "
+      "around or tap a badger to follow it. Scroll or pinch to zoom."
+    </p>
+    children()
+    <button class="primary" on.click={on.close()}>"Back to the burrow"</button>
+  </Dialog>
+}
