@@ -19,7 +19,7 @@ import ./scene/sky { Sky }
 import ./scene/spade
 import ./scene/spoil { Spoil }
 import ./scene/spotlight { Spotlight }
-import ./scene/strokes { Stroke }
+import ./scene/strokes
 
 // The burrow has been lived in before anyone looks, so it opens busy and with some polish.
 const head_start = 600
@@ -135,7 +135,7 @@ pub fn World.draw(self, canvas: HTMLCanvasElement) {
   frame.render_to_screen(shading.black, (edit pass) => {
     pass.camera = view
     @draw_hill(edit pass, sky, blur)
-    hollows.draw(edit pass, map, sky.time, blur)
+    hollows.draw(edit pass, map, sky, blur)
     @draw_colony(edit pass, sky, blur)
     strokes.draw(edit pass, spoil.preview(@planned) + @spoil.crumbs(), blur)
   })
@@ -145,16 +145,14 @@ fn World.draw_hill(self, edit pass: RenderPass, sky: Sky, blur: F32) {
   sky.draw(edit pass, blur)
   strokes.draw(edit pass, @meadow.under(sky), blur)
   earth.draw(edit pass, sky, blur)
-  strokes.draw(edit pass, @meadow.roots + @buried.flat_map(spot => finds.at(spot, sky)), blur)
+  strokes.draw(edit pass, @meadow.roots_under(sky), blur)
+  strokes.draw(edit pass, @buried.flat_map(spot => finds.at(spot, sky)), blur)
 }
 
 fn World.draw_colony(self, edit pass: RenderPass, sky: Sky, blur: F32) {
   (time, lights) = (sky.time, @spotlights())
-  strokes.draw(
-    edit pass,
-    furniture.of_chambers(@colony.sites, time) + @pushes.ribbons(@poses),
-    blur,
-  )
+  strokes.draw(edit pass, furniture.of_chambers(@colony.sites, time), blur)
+  strokes.draw(edit pass, @pushes.ribbons(@poses), blur)
   bedding.draw(edit pass, @colony, sky.light, blur)
   strokes.draw(edit pass, lights.flat_map(light => light.trail(@colony, time)), blur)
   badgers.draw(edit pass, @poses, time, blur)

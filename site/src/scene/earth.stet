@@ -6,12 +6,12 @@ import ./shapes { cell_random, coverage, ellipse }
 import ./sky { Sky }
 
 const turf = srgb(0x5f8f38)
-const loam = srgb(0x4d3527)
+const loam = srgb(0x5c402e)
 const subsoil = srgb(0x7a5336)
 const sand = srgb(0x8f6a40)
 const clay = srgb(0x7d4834)
-const marl = srgb(0x62403a)
-const slate = srgb(0x453c48)
+const marl = srgb(0x6e4a42)
+const slate = srgb(0x524858)
 const flint = srgb(0x8d8076)
 
 pub fn draw(edit pass: RenderPass, sky: Sky, blur: F32) {

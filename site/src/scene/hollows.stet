@@ -12,9 +12,10 @@ import ../rules/layout { Site }
 import ../rules/wear
 import ./land { center_of, tunnel_radius }
 import ./shapes { Brush }
+import ./sky { Sky }
 
 const back_wall = srgb(0x3a271f)
-const packed_earth = srgb(0x5e3d2a)
+const packed_earth = srgb(0x6b4731)
 const chestnut = srgb(0x733a16)
 const copper = srgb(0xf2a254)
 const gleam = srgb(0xfff3dc)
@@ -102,12 +103,12 @@ pub fn draw_map(edit frame: Frame, view: Camera2d, colony: Colony) -> Texture {
   )
 }
 
-pub fn draw(edit pass: RenderPass, map: Texture, time: F32, blur: F32) {
+pub fn draw(edit pass: RenderPass, map: Texture, sky: Sky, blur: F32) {
   size = pass.camera.size
-  pass.fill_with_alpha(:premultiplied, pixel => color_at(pixel, map, size, time, blur))
+  pass.fill_with_alpha(:premultiplied, pixel => color_at(pixel, map, size, sky, blur))
 }
 
-fn color_at(pixel: Fragment, map: Texture, view_size: Vec2, time: F32, blur: F32) -> Rgba {
+fn color_at(pixel: Fragment, map: Texture, view_size: Vec2, sky: Sky, blur: F32) -> Rgba {
   (point, here) = (pixel.position_2d(), map.sample(pixel.uv))
   if here.r <= 0 { return shading.transparent }
   (shine, lamp) = (here.g, here.b)
@@ -117,10 +118,10 @@ fn color_at(pixel: Fragment, map: Texture, view_size: Vec2, time: F32, blur: F32
   // The light comes from above, so the ceiling casts a shadow and the floor gleams.
   above = reach - map.sample(pixel.uv - vec2(0.06, 0.17) / view_size).r
   upturn = saturate((distance - above) * 2.8 + 0.5)
-  daylight = exp(min(land.ground_level(point.x) - point.y, 0) * 0.9)
-  wall = back_wall.mix(chestnut * 0.55, shine) * (1 + daylight) + lamplight * lamp * 0.8
+  wall =
+    (back_wall * (0.85 - sky.night * 0.55)).mix(chestnut * 0.55, shine) + lamplight * lamp * 0.8
   rim = (packed_earth * (1 + roughness * 0.5 + lamp * 3)).mix(
-    gloss(point, distance, upturn, time),
+    gloss(point, distance, upturn, sky.time),
     shine,
   )
 

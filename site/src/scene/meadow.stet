@@ -15,7 +15,7 @@ const petals: [Rgb; _] = [srgb(0xfffaf0), srgb(0xe8503a), srgb(0x8f9cf0)]
 
 pub const oak_places: [F32; _] = [1.5, 18.5, 35.2, 46.4, 63]
 
-pub type Meadow { plants: List<Stroke> = [], pub readonly roots: List<Stroke> = [], rng: Rng }
+pub type Meadow { plants: List<Stroke> = [], roots: List<Stroke> = [], rng: Rng }
 
 pub fn Meadow.new(seed: Int) -> Meadow {
   var meadow = Meadow { rng: random.new(seed) }
@@ -95,6 +95,10 @@ pub fn Meadow.under(self, sky: Sky) -> List<Stroke> {
     to: swayed(plant.to, sky.time),
     color: plant.color * sky.light.opaque(),
   })
+}
+
+pub fn Meadow.roots_under(self, sky: Sky) -> List<Stroke> {
+  @roots.map(limb => Stroke { ..limb, color: limb.color * sky.light_on_earth().opaque() })
 }
 
 fn swayed(point: Vec2, time: F32) -> Vec2 {

@@ -32,7 +32,7 @@ pub fn Sky.new(time: F32) -> Sky {
 }
 
 // The cut face takes on some of the daylight, so that the lit chambers stand out at night.
-pub fn Sky.light_on_earth(self) -> Rgb { @light.mix(shading.gray(0.8), 0.55) }
+pub fn Sky.light_on_earth(self) -> Rgb { @light.mix(shading.gray(0.85), 0.6) }
 
 pub fn Sky.draw(self, edit pass: RenderPass, blur: F32) {
   pass.fill(pixel => {
@@ -43,7 +43,7 @@ pub fn Sky.draw(self, edit pass: RenderPass, blur: F32) {
 }
 
 // The sun and the moon are at opposite ends of one wheel.
-fn orbit(angle: F32) -> Vec2 { vec2(33 - cos(angle) * 17, -2.6 - sin(angle) * 3.9) }
+fn orbit(angle: F32) -> Vec2 { vec2(33 - cos(angle) * 17, -2.3 - sin(angle) * 2.7) }
 
 fn Sky.heavens(self, point: Vec2, blur: F32) -> Rgb {
   (sun, moon) = (orbit(@angle), orbit(@angle + tau / 2))
