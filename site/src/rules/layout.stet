@@ -96,10 +96,17 @@ fn Builder.dig_shafts(edit self, upper: [List<Spot>], lower: [List<Spot>]) {
   }
 }
 
-fn Builder.connect(edit self, from: [Spot], to: [Spot]) {
+fn Builder.connect(edit self, hub: [Spot], other_hub: [Spot]) {
+  (from, to) = (@room_for_doors(hub), @room_for_doors(other_hub))
   routes = Routes.to(to, @neighbors, (spot, _) => if from.has(spot) { 1 } else { @effort(spot) })
   start = from.min_by(spot => routes.costs[spot]) else panic("a hub has no spots")
   @tunnels.dig_along(routes.path_from(start))
+}
+
+// A chamber's second door can't share the spot of its first, or one badger could block them both.
+fn Builder.room_for_doors(self, hub: [Spot]) -> List<Spot> {
+  doors = hub.filter(spot => @tunnels.exits[spot].any(exit => not hub.has(exit)))
+  hub.filter(spot => hub.size == 1 or doors != [spot])
 }
 
 // A new tunnel keeps clear of those that are already there.

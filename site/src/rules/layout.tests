@@ -14,8 +14,7 @@ test "a burrow has haystacks in the meadow, and chambers and side rooms below" {
 }
 
 // If one spot could cut a chamber off, a full chamber would keep out the badger at its door.
-test "no one spot cuts any site off from the rest" {
-  burrow = old_burrow(each(0..20))
+fn expect_two_ways_everywhere(burrow: Layout) {
   for blocked in 0..spot_count {
     if burrow.tunnels.exits[blocked].size < 3 { continue }
     goals = burrow.sites[0].spots.filter(spot => spot != blocked)
@@ -27,4 +26,13 @@ test "no one spot cuts any site off from the rest" {
 
     expect burrow.sites.all(site => site.spots.all(spot => routes.costs[spot] < unreachable))
   }
+}
+
+test "no one spot cuts any site off from the rest" {
+  set_time_limit(120s)
+  expect_two_ways_everywhere(old_burrow(each(0..20)))
+}
+
+test "nor does one where a chamber's two tunnels would both like the same door" {
+  expect_two_ways_everywhere(old_burrow(each(93, 301, 307, 335, 337, 421, 624, 932, 967)))
 }
