@@ -8,6 +8,7 @@ import ./tunnels { Tunnels }
 const hubs_across = 8
 const levels = 5
 const side_room_count = 70
+const crossing_effort = 5000
 
 pub type SiteKind = haystack | chamber
 
@@ -23,6 +24,7 @@ type Builder {
   hardness: List<Int>,
   tunnels: Tunnels,
   sites: List<Site> = [],
+  has_crossing: Bool = false,
 }
 
 pub fn old_burrow(seed: Int) -> Layout {
@@ -43,6 +45,9 @@ pub fn old_burrow(seed: Int) -> Layout {
     for k in 1..hubs_across { builder.connect(hubs[level][k - 1], hubs[level][k]) }
     if level > 0 { builder.dig_shafts(hubs[level - 1], hubs[level]) }
   }
+
+  // Where two tunnels cross, one badger could block them both.
+  if builder.has_crossing { return old_burrow(builder.rng.below(1_000_000_000)) }
 
   builder.dig_side_rooms()
   Layout { tunnels: builder.tunnels, sites: builder.sites }
@@ -100,6 +105,7 @@ fn Builder.connect(edit self, hub: [Spot], other_hub: [Spot]) {
   (from, to) = (@room_for_doors(hub), @room_for_doors(other_hub))
   routes = Routes.to(to, @neighbors, (spot, _) => if from.has(spot) { 1 } else { @effort(spot) })
   start = from.min_by(spot => routes.costs[spot]) else panic("a hub has no spots")
+  if routes.costs[start] >= crossing_effort { @has_crossing = true }
   @tunnels.dig_along(routes.path_from(start))
 }
 
@@ -111,7 +117,7 @@ fn Builder.room_for_doors(self, hub: [Spot]) -> List<Spot> {
 
 // A new tunnel keeps clear of those that are already there.
 fn Builder.effort(self, spot: Spot) -> Int {
-  if @tunnels.is_open(spot) { 5000 } else { @hardness[spot] + 40 * @open_around(spot) }
+  if @tunnels.is_open(spot) { crossing_effort } else { @hardness[spot] + 40 * @open_around(spot) }
 }
 
 fn Builder.open_around(self, spot: Spot) -> Int {
