@@ -356,3 +356,21 @@ test "the help explains the marks, and the panels fit a phone" {
     expect not boxes[..k].any(other => other.overlaps(box))
   }
 }
+
+test "a pinch zooms without digging" {
+  set_time_limit(480s)
+  tab = open_burrow()
+  var same = twin()
+  earth = center_of(solid_row(same)[0])
+  (x, y) = pixel_of(same, earth)
+  tab.finger_down(css("canvas"), x, y)
+  tab.finger_down(css("canvas"), x, y - 300.0, finger: 2)
+  tab.finger_move(css("canvas"), x, y - 250.0)
+  tab.finger_up(finger: 2)
+  tab.finger_up()
+  expect tab.attribute("Zoom out", "aria-disabled") == "true"
+  wait(1s)
+  same.camera.zoom_by(0.0)
+  expect_badgers_as_in(tab, same)
+  expect not is_dark(color_of(tab, same, earth))
+}

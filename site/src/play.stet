@@ -26,7 +26,11 @@ pub fn show_frame(canvas: HTMLCanvasElement, seconds: F64) {
 
 // ## Commands
 
-pub fn hold_spade(is_held: Bool) { @has_spade = is_held }
+pub fn hold_spade(is_held: Bool) {
+  @has_spade = is_held
+  @burrow.hover(none)
+}
+
 pub fn toggle_pause() { @is_paused = not @is_paused }
 pub fn toggle_hurry() { @is_hurried = not @is_hurried }
 pub fn start_over() { @burrow = World(Random.below(1_000_000)) }

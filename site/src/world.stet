@@ -71,8 +71,10 @@ pub fn World.advance(edit self, seconds: F64, is_paused: Bool = false) {
   if @followed is some(badger) { @camera.drift_toward(@poses[badger].at, min(beats, 1)) }
 }
 
-// Plays the next beat, even in a world that's paused.
+// Plays the next beat, even in a world that's paused. A beat that's under way has to finish first,
+// or the badgers would cut through walls and each other to catch up.
 pub fn World.begin_beat(edit self) {
+  if @phase < 1 { return }
   @colony.step()
   @phase = 0
 }

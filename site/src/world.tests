@@ -44,3 +44,11 @@ test "the view drifts to the badger that's followed" {
   for _ in 0..300 { world.advance(frame, is_paused: true) }
   expect (world.camera.point_under(300.0, 200.0) - world.poses[badger].at).length() < 0.05
 }
+
+test "asking for a step in the middle of one skips nothing" {
+  var world = World(1)
+  world.begin_beat()
+  world.advance(frame, is_paused: true)
+  world.begin_beat()
+  expect world.colony.beat == head_start + 1
+}
