@@ -1,94 +1,18 @@
-// These open the page in a tab that has a GPU, and look in its picture. To know where to look, they
-// keep a twin of the page's world.
-import shading { Vec2, vec2 }
-import test_tabs { BrowserTab, TestColor, css, open_blank_tab, open_tab, wait }
+import shading { vec2 }
+import test_tabs { css, open_tab, wait }
 import extra/gestures { Motion }
-import ./play { first_seed }
+import ./looking {
+  badgers_in_view, color_of, eldest_of, expect_badgers_as_in, is_dark, is_golden, is_gray, is_green,
+  is_in_view, is_solid_in_view, look, open_burrow, part_of, pixel_of, point_at, solid_row,
+  tunnel_spots_in_view, twin, wall_brightness,
+}
 import ./report
-import ./rules/grid { Spot }
+import ./rules/grid
 import ./rules/layout
 import ./scene/land { center_of }
 import ./scene/meadow
-import ./scene/poses { Pose }
-import ./world { World }
 
 with test_tabs
-
-const width = 1280
-const height = 800
-
-// The page is paused before its first frame, so that it matches its twin.
-fn open_burrow() -> BrowserTab {
-  tab = open_blank_tab()
-  tab.add_gpu()
-  tab.resize(width, height)
-  tab.set_frame_rate(20)
-  tab.set_gpu_drawing(false)
-  tab.visit("/")
-  tab.press("p")
-  wait(200ms)
-  look(tab)
-  tab
-}
-
-// The GPU is slow here, so it only draws when a test is about to look.
-fn look(tab: BrowserTab) {
-  tab.set_gpu_drawing(true)
-  wait(50ms)
-  tab.set_gpu_drawing(false)
-}
-
-fn twin() -> World {
-  var same = World(first_seed)
-  same.camera.resize(F64(width), F64(height))
-  same
-}
-
-fn pixel_of(same: World, point: Vec2) -> (F64, F64) {
-  view = same.camera.view()
-  uv = (point - view.top_left) / view.size
-  (F64(uv.x) * F64(width), F64(uv.y) * F64(height))
-}
-
-fn is_in_view(same: World, spot: Spot) -> Bool {
-  (x, y) = pixel_of(same, center_of(spot))
-  40.0 < x < F64(width - 40) and 40.0 < y < F64(height - 40)
-}
-
-fn is_solid_in_view(same: World, spot: Spot) -> Bool {
-  is_in_view(same, spot) and not grid.neighbors(spot).any(near => same.colony.tunnels.is_open(near))
-}
-
-fn color_of(tab: BrowserTab, same: World, point: Vec2) -> TestColor {
-  (x, y) = pixel_of(same, point)
-  tab.color_at(css("canvas"), x, y)
-}
-
-fn is_dark(color: TestColor) -> Bool { color.r + color.g + color.b < 170 }
-
-fn is_gray(color: TestColor) -> Bool { 50 < color.r <= color.b + 4 < 200 }
-fn is_golden(color: TestColor) -> Bool { color.r > color.g > 110 and color.g > color.b + 60 }
-fn is_green(color: TestColor) -> Bool { color.g >= color.r and color.g > color.b + 20 }
-
-// A point of a badger's body, measured forward and down from its middle.
-fn part_of(pose: Pose, forward: F32, down: F32) -> Vec2 {
-  pose.at + vec2(forward, down).rotate(shading.direction(pose.pitch)) * vec2(pose.facing, 1)
-}
-
-fn eldest_of(same: World) -> Size { same.colony.eldest() else panic("everyone is asleep") }
-
-fn badgers_in_view(same: World) -> List<Int> {
-  List
-    .filled_by(same.poses.size, badger => badger)
-    .filter(badger => is_in_view(same, same.colony.crowd.spot_of(badger)))
-}
-
-// These are below the topsoil, and away from the chambers' light.
-fn tunnel_spots_in_view(same: World) -> List<Spot> {
-  lit = same.colony.sites.flat_map(site => site.spots).flat_map(grid.neighbors)
-  same.colony.tunnels.open_spots()
-    .filter(spot => not lit.has(spot) and grid.row_of(spot) > 3 and is_in_view(same, spot))
-}
 
 test "without a GPU, the page says what it needs" {
   expect open_tab("/").is_visible("This page needs WebGPU.")
@@ -189,14 +113,6 @@ test "an oak stands in the meadow, and night falls on it" {
   expect sky.r < sky.b < 130
 }
 
-// The brightest red across the walls of a passage, halfway along it.
-fn wall_brightness(tab: BrowserTab, same: World, spot: Spot) -> Int {
-  (from, to) = (center_of(spot), center_of(same.colony.tunnels.exits[spot][0]))
-  outward = (to - from).normalize_or_zero().perpendicular() * (land.tunnel_radius + 0.07)
-  middle = from.mix(to, 0.5)
-  max(color_of(tab, same, middle + outward).r, color_of(tab, same, middle - outward).r)
-}
-
 test "walls gleam where badgers often reverse, and are dull where they seldom do" {
   set_time_limit(480s)
   (tab, same) = (open_burrow(), twin())
@@ -228,13 +144,6 @@ test "a ribbon joins each pair in a chain of pushes, and a pin marks the eldest"
   expect pin.r > 230 and pin.b > pin.g + 40
 }
 
-fn expect_badgers_as_in(tab: BrowserTab, same: World) {
-  look(tab)
-  for badger in badgers_in_view(same)[..8] {
-    expect is_gray(color_of(tab, same, part_of(same.poses[badger], -0.12, 0.02)))
-  }
-}
-
 test "the controls zoom, move the view, take one step and start over" {
   set_time_limit(480s)
   tab = open_burrow()
@@ -257,21 +166,6 @@ test "the controls zoom, move the view, take one step and start over" {
   expect tunnel_spots_in_view(first)[..40]
       .count(spot => is_dark(color_of(tab, first, center_of(spot))))
     < 20
-}
-
-fn point_at(tab: BrowserTab, same: World, point: Vec2) {
-  (x, y) = pixel_of(same, point)
-  tab.point_at(css("canvas"), x, y)
-}
-
-// Four spots in a row, in the sand, that are all well away from any tunnel.
-fn solid_row(same: World) -> List<Spot> {
-  rows = grid.all_spots().filter(spot => 9 <= grid.row_of(spot) <= 15).map(first => {
-    List.filled_by(4, k => grid.spot_at(grid.column_of(first) + k, grid.row_of(first)))
-  })
-
-  rows.first_where(row => row.all(spot => is_solid_in_view(same, spot)))
-    else panic("there's no room to dig")
 }
 
 test "a drag digs a tunnel under the pointer, and throws up dust" {

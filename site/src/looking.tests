@@ -1,0 +1,115 @@
+// Helpers that open the page in a tab that has a GPU, and look in its picture. To know where to
+// look, they keep a twin of the page's world.
+import shading { Vec2, vec2 }
+import test_tabs { BrowserTab, TestColor, css, open_blank_tab, wait }
+import ./play { first_seed }
+import ./rules/grid { Spot }
+import ./scene/land { center_of }
+import ./scene/poses { Pose }
+import ./world { World }
+
+const width = 1280
+const height = 800
+
+// The page is paused before its first frame, so that it matches its twin.
+pub fn open_burrow() -> BrowserTab {
+  tab = open_blank_tab()
+  tab.add_gpu()
+  tab.resize(width, height)
+  tab.set_frame_rate(20)
+  tab.set_gpu_drawing(false)
+  tab.visit("/")
+  tab.press("p")
+  wait(200ms)
+  look(tab)
+  tab
+}
+
+// The GPU is slow here, so it only draws when a test is about to look.
+pub fn look(tab: BrowserTab) {
+  tab.set_gpu_drawing(true)
+  wait(50ms)
+  tab.set_gpu_drawing(false)
+}
+
+pub fn twin() -> World {
+  var same = World(first_seed)
+  same.camera.resize(F64(width), F64(height))
+  same
+}
+
+pub fn pixel_of(same: World, point: Vec2) -> (F64, F64) {
+  view = same.camera.view()
+  uv = (point - view.top_left) / view.size
+  (F64(uv.x) * F64(width), F64(uv.y) * F64(height))
+}
+
+pub fn is_in_view(same: World, spot: Spot) -> Bool {
+  (x, y) = pixel_of(same, center_of(spot))
+  40.0 < x < F64(width - 40) and 40.0 < y < F64(height - 40)
+}
+
+pub fn is_solid_in_view(same: World, spot: Spot) -> Bool {
+  is_in_view(same, spot) and not grid.neighbors(spot).any(near => same.colony.tunnels.is_open(near))
+}
+
+pub fn color_of(tab: BrowserTab, same: World, point: Vec2) -> TestColor {
+  (x, y) = pixel_of(same, point)
+  tab.color_at(css("canvas"), x, y)
+}
+
+pub fn is_dark(color: TestColor) -> Bool { color.r + color.g + color.b < 170 }
+
+pub fn is_gray(color: TestColor) -> Bool { 50 < color.r <= color.b + 4 < 200 }
+pub fn is_golden(color: TestColor) -> Bool { color.r > color.g > 110 and color.g > color.b + 60 }
+pub fn is_green(color: TestColor) -> Bool { color.g >= color.r and color.g > color.b + 20 }
+
+// A point of a badger's body, measured forward and down from its middle.
+pub fn part_of(pose: Pose, forward: F32, down: F32) -> Vec2 {
+  pose.at + vec2(forward, down).rotate(shading.direction(pose.pitch)) * vec2(pose.facing, 1)
+}
+
+pub fn eldest_of(same: World) -> Size { same.colony.eldest() else panic("everyone is asleep") }
+
+pub fn badgers_in_view(same: World) -> List<Int> {
+  List
+    .filled_by(same.poses.size, badger => badger)
+    .filter(badger => is_in_view(same, same.colony.crowd.spot_of(badger)))
+}
+
+// These are below the topsoil, and away from the chambers' light.
+pub fn tunnel_spots_in_view(same: World) -> List<Spot> {
+  lit = same.colony.sites.flat_map(site => site.spots).flat_map(grid.neighbors)
+  same.colony.tunnels.open_spots()
+    .filter(spot => not lit.has(spot) and grid.row_of(spot) > 3 and is_in_view(same, spot))
+}
+
+// The brightest red across the walls of a passage, halfway along it.
+pub fn wall_brightness(tab: BrowserTab, same: World, spot: Spot) -> Int {
+  (from, to) = (center_of(spot), center_of(same.colony.tunnels.exits[spot][0]))
+  outward = (to - from).normalize_or_zero().perpendicular() * (land.tunnel_radius + 0.07)
+  middle = from.mix(to, 0.5)
+  max(color_of(tab, same, middle + outward).r, color_of(tab, same, middle - outward).r)
+}
+
+pub fn expect_badgers_as_in(tab: BrowserTab, same: World) {
+  look(tab)
+  for badger in badgers_in_view(same)[..8] {
+    expect is_gray(color_of(tab, same, part_of(same.poses[badger], -0.12, 0.02)))
+  }
+}
+
+pub fn point_at(tab: BrowserTab, same: World, point: Vec2) {
+  (x, y) = pixel_of(same, point)
+  tab.point_at(css("canvas"), x, y)
+}
+
+// Four spots in a row, in the sand, that are all well away from any tunnel.
+pub fn solid_row(same: World) -> List<Spot> {
+  rows = grid.all_spots().filter(spot => 9 <= grid.row_of(spot) <= 15).map(first => {
+    List.filled_by(4, k => grid.spot_at(grid.column_of(first) + k, grid.row_of(first)))
+  })
+
+  rows.first_where(row => row.all(spot => is_solid_in_view(same, spot)))
+    else panic("there's no room to dig")
+}
