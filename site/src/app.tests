@@ -96,7 +96,7 @@ test "there's straw on the chambers' floors, and in stacks in the meadow" {
   }
 }
 
-test "an oak stands in the meadow, and night falls on it" {
+test "an oak stands in the meadow, and night soon falls on it in a hurried world" {
   set_time_limit(480s)
   (tab, same) = (open_burrow(), twin())
   x = meadow.oak_places[2]
@@ -105,7 +105,8 @@ test "an oak stands in the meadow, and night falls on it" {
 
   tab.set_frame_rate(4)
   tab.press("p")
-  wait(100s)
+  tab.click("Hurry")
+  wait(25s)
   tab.set_frame_rate(20)
   wait(1s)
   look(tab)
@@ -267,4 +268,30 @@ test "a pinch zooms without digging" {
   same.camera.zoom_by(0.0)
   expect_badgers_as_in(tab, same)
   expect not is_dark(color_of(tab, same, earth))
+}
+
+test "a badger that's followed gets a blue pin, and a dotted line to its goal" {
+  set_time_limit(480s)
+  tab = open_burrow()
+  var same = twin()
+  tunnel_spots = tunnel_spots_in_view(same).filter(spot => same.colony.crowd.is_free(spot))
+  picked = badgers_in_view(same)
+      .max_by(badger => same.colony.path_of(badger).count(spot => tunnel_spots.has(spot)))
+    else panic("nobody is in view")
+  tab.click("Pan and follow")
+  point_at(tab, same, same.poses[picked].at)
+  tab.pointer_down()
+  tab.pointer_up()
+  wait(6s)
+  look(tab)
+  same.follow(picked)
+  same.advance(6.0, is_paused: true)
+
+  dots =
+    same.colony.path_of(picked).filter(spot => tunnel_spots.has(spot) and is_in_view(same, spot))
+  expect dots.size > 3
+  for point in dots.map(center_of) + [same.poses[picked].at - vec2(0, 0.65)] {
+    color = color_of(tab, same, point)
+    expect color.b > color.r + 80
+  }
 }

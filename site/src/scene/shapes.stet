@@ -33,8 +33,6 @@ pub fn Brush.paint(edit self, distance: F32, color: Rgb, opacity: F32 = 1) {
   @color = @color.mix(color.opaque(), coverage(distance, @blur) * opacity)
 }
 
-pub fn Brush.glow(edit self, light: Rgb) { @color += light.with_alpha(0) }
-
 // A number from 0 to 1 that's the same throughout each unit square.
 pub fn cell_random(point: Vec2, salt: Int) -> F32 {
   shading.noise(point.map(shading.floor) + vec2(F32(salt) * 37, F32(salt) * 17))
