@@ -2,9 +2,9 @@ import shading { vec2 }
 import test_tabs { css, open_tab, wait }
 import extra/gestures { Motion }
 import ./looking {
-  badgers_in_view, color_of, eldest_of, expect_badgers_as_in, is_dark, is_golden, is_gray, is_green,
-  is_in_view, is_solid_in_view, look, open_burrow, part_of, pixel_of, point_at, solid_row,
-  tunnel_spots_in_view, twin, wall_brightness,
+  badgers_in_reach, badgers_in_view, color_of, eldest_of, expect_badgers_as_in, is_dark, is_golden,
+  is_gray, is_green, is_in_view, is_solid_in_view, look, open_burrow, part_of, pixel_of, point_at,
+  solid_row, tunnel_spots_in_view, twin, wall_brightness,
 }
 import ./report
 import ./rules/grid
@@ -44,9 +44,10 @@ test "there's sky above, earth with fossils below, dark tunnels and lit chambers
     expect across.any(color => color.r > 160)
   }
 
-  chambers = same.colony.sites.filter(
-    site => site.kind == :chamber and site.spots.all(spot => is_in_view(same, spot))
-  )
+  // A full ledge can hide the wall behind its badgers and their ribbons.
+  chambers = same.colony.sites
+    .filter(site => site.kind == :chamber and site.spots.all(spot => is_in_view(same, spot)))
+    .filter(site => site.spots[site.floor.size..].any(spot => same.colony.crowd.is_free(spot)))
   expect chambers.size > 4
   for chamber in chambers {
     (left, right) = land.ends_of(chamber.spots[chamber.floor.size..])
@@ -116,15 +117,32 @@ test "an oak stands in the meadow, and night soon falls on it in a hurried world
 
 test "walls gleam where badgers often reverse, and are dull where they seldom do" {
   set_time_limit(480s)
-  (tab, same) = (open_burrow(), twin())
-  (spots, polish) = (tunnel_spots_in_view(same), same.colony.wear.polish)
-  (worn, rough) = (
-    spots.filter(spot => polish[spot] > 50_000),
-    spots.filter(spot => polish[spot] + polish[same.colony.tunnels.exits[spot][0]] < 20_000),
-  )
+  tab = open_burrow()
+  var same = twin(), worn = Set<Int>(), rough = Set<Int>()
+  polish = same.colony.wear.polish
+
+  // One view may have few worn walls in it, so this looks lower down too.
+  for presses in [0, 4] {
+    for _ in 0..presses {
+      tab.press("down")
+      same.camera.follow(Motion { x: 0.0, y: 0.0, dy: -80.0 })
+    }
+
+    look(tab)
+    for spot in tunnel_spots_in_view(same) {
+      exits = same.colony.tunnels.exits[spot]
+      if polish[spot] > 50_000 {
+        // A passage's shine is a blend of its two ends', so a worn fork may have a dull branch.
+        worn.add(spot)
+        expect wall_brightness(tab, same, spot, exits.sorted_by(exit => -polish[exit])[0]) > 165
+      } else if polish[spot] + polish[exits[0]] < 20_000 {
+        rough.add(spot)
+        expect wall_brightness(tab, same, spot, exits[0]) < 165
+      }
+    }
+  }
+
   expect worn.size > 5 and rough.size > 5
-  for spot in worn { expect wall_brightness(tab, same, spot) > 165 }
-  for spot in rough { expect wall_brightness(tab, same, spot) < 165 }
 }
 
 test "a ribbon joins each pair in a chain of pushes, and a pin marks the eldest" {
@@ -223,7 +241,7 @@ test "the tally gives the colony's numbers" {
 test "the card names the eldest, until another badger is picked to follow" {
   set_time_limit(480s)
   (tab, same) = (open_burrow(), twin())
-  (eldest, picked) = (eldest_of(same), badgers_in_view(same)[0])
+  (eldest, picked) = (eldest_of(same), badgers_in_reach(same)[0])
   expect tab.texts(css("aside h2")) == [report.name_of(eldest)]
   expect tab.has_text(css("aside p"), "so everyone gives way")
   tab.click("Pan and follow")
@@ -275,7 +293,7 @@ test "a badger that's followed gets a blue pin, and a dotted line to its goal" {
   tab = open_burrow()
   var same = twin()
   tunnel_spots = tunnel_spots_in_view(same).filter(spot => same.colony.crowd.is_free(spot))
-  picked = badgers_in_view(same)
+  picked = badgers_in_reach(same)
       .max_by(badger => same.colony.path_of(badger).count(spot => tunnel_spots.has(spot)))
     else panic("nobody is in view")
   tab.click("Pan and follow")

@@ -77,6 +77,12 @@ pub fn badgers_in_view(same: World) -> List<Int> {
     .filter(badger => is_in_view(same, same.colony.crowd.spot_of(badger)))
 }
 
+// These are above the card and the buttons, so the pointer can get at them.
+pub fn badgers_in_reach(same: World) -> List<Int> {
+  badgers_in_view(same)
+    .filter(badger => pixel_of(same, same.poses[badger].at).1 < F64(height - 140))
+}
+
 // These are below the topsoil, and away from the chambers' light.
 pub fn tunnel_spots_in_view(same: World) -> List<Spot> {
   lit = same.colony.sites.flat_map(site => site.spots).flat_map(grid.neighbors)
@@ -85,8 +91,8 @@ pub fn tunnel_spots_in_view(same: World) -> List<Spot> {
 }
 
 // The brightest red across the walls of a passage, halfway along it.
-pub fn wall_brightness(tab: BrowserTab, same: World, spot: Spot) -> Int {
-  (from, to) = (center_of(spot), center_of(same.colony.tunnels.exits[spot][0]))
+pub fn wall_brightness(tab: BrowserTab, same: World, spot: Spot, exit: Spot) -> Int {
+  (from, to) = (center_of(spot), center_of(exit))
   outward = (to - from).normalize_or_zero().perpendicular() * (land.tunnel_radius + 0.07)
   middle = from.mix(to, 0.5)
   max(color_of(tab, same, middle + outward).r, color_of(tab, same, middle - outward).r)

@@ -138,7 +138,7 @@ fn Colony.finish_errands(edit self) {
   for badger in 0..@crowd.strides.size {
     if not @is_done(badger) { continue }
     if @errand(badger).task == :deliver { @deliveries += 1 }
-    @chores.finish(badger, @sites, @beat)
+    @chores.finish(badger, @crowd.strides[badger], @sites, @beat)
   }
 }
 

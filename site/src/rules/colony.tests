@@ -7,6 +7,7 @@ fn spots_of(colony: Colony) -> List<Spot> { colony.crowd.strides.map(stride => s
 
 // Plays a beat, and checks it from outside, by comparing where everyone was with where they are.
 fn step_and_check(edit colony: Colony) {
+  earlier = colony
   before = spots_of(colony)
   colony.step()
   now = spots_of(colony)
@@ -19,6 +20,7 @@ fn step_and_check(edit colony: Colony) {
 
   check_priority(colony, before)
   check_loads(colony)
+  check_straw(colony, earlier)
 }
 
 fn check_priority(colony: Colony, before: [Spot]) {
@@ -43,11 +45,41 @@ fn check_loads(colony: Colony) {
   }
 }
 
+// Each site gains just what the badgers who stood in it have put down, and no other load changes.
+// A sleeper counts as being where it lay before the last push.
+fn check_straw(colony: Colony, earlier: Colony) {
+  (now, before) = (colony.chores.straw, earlier.chores.straw)
+  var gains = List.filled(colony.sites.size, 0)
+  for badger, stride in earlier.crowd.strides {
+    put_down = Int(before.loads[badger]) - now.loads[badger]
+    if put_down == 0 { continue }
+    spot = if earlier.errand(badger).task is :nap(_) { stride.from } else { stride.to }
+    here = colony.sites.find_where(site => site.spots.has(spot))
+      else panic("straw changed hands outside any site")
+    gains[here] += put_down
+  }
+
+  for site, gain in gains {
+    expect now.fresh[site] + now.musty[site] == before.fresh[site] + before.musty[site] + gain
+  }
+}
+
 test "the eldest always gets on, nobody is pushed for a newcomer, and every errand ends" {
   set_time_limit(120s)
   var colony = Colony(each(1, 2, 3))
   for _ in 0..1200 { step_and_check(edit colony) }
   expect colony.deliveries > 1000
+}
+
+test "the eldest gets on even if it began the world asleep on a haystack" {
+  var colony = Colony(each(16, 34, 81))
+  step_and_check(edit colony)
+}
+
+test "the rules hold from the first beat of any burrow" (seed: u32) {
+  set_time_limit(240s)
+  var colony = Colony(seed)
+  for _ in 0..3 { step_and_check(edit colony) }
 }
 
 test "the straw keeps going round, and doesn't end up in one place" {

@@ -1,7 +1,8 @@
 // What a badger does next. Fresh straw is hauled to a distant chamber, goes musty as it's slept on,
 // and is hauled up to a haystack, where the air makes it fresh again.
 import random { Rng }
-import ./grid
+import ./crowd { Stride }
+import ./grid { Spot }
 import ./layout { Site, SiteKind }
 import ./straw { Straw }
 
@@ -32,48 +33,52 @@ pub fn Chores.new(sites: [Site], homes: [Size], take rng: Rng) -> Chores {
 }
 
 // Does what a badger came to its site to do, and gives it its next errand.
-pub fn Chores.finish(edit self, badger: Size, sites: [Site], now: Int) {
+pub fn Chores.finish(edit self, badger: Size, stride: Stride, sites: [Site], now: Int) {
   here = @errands[badger].site
-  (task, site) = match @errands[badger].task {
-    :fetch => @gather(badger, here, sites)
+  task = match @errands[badger].task {
+    :fetch => @gather(badger, here)
     :deliver => {
       @straw.move(armful, :load(badger), :fresh(here))
-      (Task.nap(now + @rng.between(20, 70)), here)
+      Task.nap(now + @rng.between(20, 70))
     }
-    :nap(_) => @get_up(badger, here, sites)
+    // A sleeper that has just been pushed out drags its bedding along. One that began the world
+    // asleep in a tunnel has none.
+    :nap(_) if sites[here].spots.has(stride.from) => @get_up(badger, here)
+    :nap(_) => Task.fetch
     :air_out => {
       @straw.move(armful, :load(badger), :fresh(here))
-      @gather(badger, here, sites)
+      @gather(badger, here)
     }
   }
 
+  site = if task is :nap(_) { here } else { @choose(task, here, stride.to, sites) }
   @errands[badger] = Errand { task, site, since: now }
 }
 
 // Someone else may have taken the last of the straw, and then the badger looks elsewhere.
-fn Chores.gather(edit self, badger: Size, here: Size, sites: [Site]) -> (Task, Size) {
-  if @straw.move(armful, :fresh(here), :load(badger)) == 0 { return @choose(:fetch, here, sites) }
-  @choose(:deliver, here, sites)
+fn Chores.gather(edit self, badger: Size, here: Size) -> Task {
+  if @straw.move(armful, :fresh(here), :load(badger)) == 0 { :fetch } else { :deliver }
 }
 
-fn Chores.get_up(edit self, badger: Size, here: Size, sites: [Site]) -> (Task, Size) {
+fn Chores.get_up(edit self, badger: Size, here: Size) -> Task {
   @straw.move(1, :fresh(here), :musty(here))
-  if @straw.musty[here] < armful { return @choose(:fetch, here, sites) }
+  if @straw.musty[here] < armful { return :fetch }
   @straw.move(armful, :musty(here), :load(badger))
-  @choose(:air_out, here, sites)
+  :air_out
 }
 
-fn Chores.choose(edit self, task: Task, here: Size, sites: [Site]) -> (Task, Size) {
+// Nobody is sent to where it already stands, so whoever is awake has a step to take.
+fn Chores.choose(edit self, task: Task, here: Size, spot: Spot, sites: [Site]) -> Size {
   weights = List.filled_by(sites.size, k => {
     distance = grid.steps_between(sites[here].floor[0], sites[k].floor[0])
-    if k == here { return 0.0 }
+    if k == here or sites[k].floor.has(spot) { return 0.0 }
 
     // Without this, they would all rush to the same site and jam its doors.
     crowding = F64(1 + @errands.count(errand => errand.site == k)).powi(4)
     appeal(task, sites[k], @straw.fresh[k], F64(distance)) / crowding
   })
 
-  (task, @rng.weighted(weights) else panic("no site suits the task"))
+  @rng.weighted(weights) else panic("no site suits the task")
 }
 
 // Badgers fetch from nearby sites that have plenty, and deliver to bare chambers some way off.
