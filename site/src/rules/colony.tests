@@ -21,6 +21,7 @@ fn step_and_check(edit colony: Colony) {
   check_priority(colony, before)
   check_loads(colony)
   check_straw(colony, earlier)
+  check_deliveries(colony, earlier)
 }
 
 fn check_priority(colony: Colony, before: [Spot]) {
@@ -62,6 +63,19 @@ fn check_straw(colony: Colony, earlier: Colony) {
   for site, gain in gains {
     expect now.fresh[site] + now.musty[site] == before.fresh[site] + before.musty[site] + gain
   }
+}
+
+// A delivery is a load that leaves a badger's back on a chamber's floor.
+fn check_deliveries(colony: Colony, earlier: Colony) {
+  floors = colony.sites.filter(site => site.kind == :chamber).flat_map(site => site.floor)
+  var laid = 0
+  for badger, load in earlier.chores.straw.loads {
+    if colony.chores.straw.loads[badger] < load and floors.has(earlier.crowd.spot_of(badger)) {
+      laid += 1
+    }
+  }
+
+  expect colony.deliveries == earlier.deliveries + laid
 }
 
 test "the eldest always gets on, nobody is pushed for a newcomer, and every errand ends" {
@@ -111,6 +125,17 @@ test "the rules hold while someone digs at random" {
     colony.dig(from, rng.choice(grid.neighbors(from)) else panic("a spot has no neighbors"))
     step_and_check(edit colony)
   }
+}
+
+test "every route takes in a new side room at the next beat" {
+  var colony = after(5, Colony(1))
+  door = grid.spot_at(0, 0)
+  room = grid.spot_at(0, 1)
+  expect colony.routes.all(way => way.next[room] is none)
+  expect colony.dig(door, room)
+  expect not colony.dig(door, room)
+  colony.step()
+  expect colony.routes.all(way => way.next[room] == door)
 }
 
 test "passing places beside the polished walls get more straw delivered, with less reversing" {
