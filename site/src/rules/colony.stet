@@ -3,7 +3,7 @@
 import random
 import ./crowd { Crowd }
 import ./errands { Chores, Errand }
-import ./grid { Spot }
+import ./grid { Spot, spot_count }
 import ./layout { Site }
 import ./routes { Routes }
 import ./traffic { Chain, Wish }
@@ -32,6 +32,9 @@ pub type Colony {
   pub readonly delivery_log: List<Int> = [],
   has_new_passage: Bool = false,
 }
+  // Each site's routes lead to its floor, by passages that are really there.
+  claim @routes.size == @sites.size
+  claim every site in 0..@sites.size { @routes[site].lead_to(@sites[site].floor, @tunnels.exits) }
 
 pub fn Colony.new(seed: Int) -> Colony {
   layout.Layout { tunnels, sites } = layout.old_burrow(seed)
@@ -67,6 +70,19 @@ pub fn Colony.eldest(self) -> Size? { @pecking_order().first() }
 pub fn Colony.dig(edit self, from: Spot, to: Spot) -> ignorable Bool {
   claim identical(@crowd, old @crowd) and identical(@chores, old @chores)
 
+  // It adds that one passage, and closes none.
+  claim result == (grid.are_neighbors(from, to) and not old @tunnels.joins(from, to))
+  claim every a in 0..spot_count {
+    every b in 0..spot_count {
+      @tunnels.joins(a, b)
+        == ((old @tunnels).joins(a, b)
+          or (result and ((a, b) == (from, to) or (a, b) == (to, from))))
+    }
+  }
+
+  // The news is kept for the next beat.
+  claim @has_new_passage == (result or old @has_new_passage)
+
   is_new = @tunnels.dig(from, to)
   if is_new { @has_new_passage = true }
   is_new
@@ -86,6 +102,11 @@ pub fn Colony.step(edit self) {
       (now_a, now_b) = (@crowd.spot_of(a), @crowd.spot_of(b))
       a == b or (now_a != now_b and (now_a, now_b) != (was_b.to, was_a.to))
     }
+  }
+
+  // After a dig, everyone goes by the best routes that there now are.
+  claim if old @has_new_passage {
+    every way in @routes { is_best(way, @tunnels, old @wear) }
   }
 
   @beat += 1
@@ -119,11 +140,26 @@ pub fn Colony.path_of(self, badger: Size) -> List<Spot> {
 
 // Word of a new passage gets round at once. Otherwise the sites take turns, as the scents change.
 fn Colony.update_routes(edit self) {
+  claim if old @has_new_passage {
+    every way in @routes { is_best(way, @tunnels, @wear) }
+  }
+
   for site in 0..@sites.size {
     if @has_new_passage or site == @beat % @sites.size { @survey(site) }
   }
 
   @has_new_passage = false
+}
+
+// At the price of a step and its toll, the routes cost what they say, and no passage is a short
+// cut.
+spec fn is_best(way: Routes, tunnels: Tunnels, wear: Wear) -> Bool {
+  every to in 0..spot_count {
+    every from in tunnels.exits[to] {
+      that_way = way.costs[to] + traffic.plain_step + wear.toll(from, to)
+      if way.next[from] == to { way.costs[from] == that_way } else { way.costs[from] <= that_way }
+    }
+  }
 }
 
 fn Colony.survey(edit self, site: Size) {
