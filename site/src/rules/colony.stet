@@ -5,6 +5,9 @@ import ./crowd { Crowd }
 import ./errands { Chores, Errand }
 import ./grid { Spot, spot_count }
 import ./layout { Site }
+import ./right_of_way {
+  eldest_went_first, explain_every_move, had_room, nobody_dawdled, obey_priority, took_place,
+}
 import ./routes { Routes }
 import ./traffic { Chain, Wish }
 import ./tunnels { Tunnels }
@@ -32,6 +35,9 @@ pub type Colony {
   pub readonly delivery_log: List<Int> = [],
   has_new_passage: Bool = false,
 }
+  // Each badger has an errand at one of the sites.
+  claim @chores.errands.size == @crowd.strides.size
+  claim every errand in @chores.errands { errand.site < @sites.size }
   // Each site's routes lead to its floor, by passages that are really there.
   claim @routes.size == @sites.size
   claim every site in 0..@sites.size { @routes[site].lead_to(@sites[site].floor, @tunnels.exits) }
@@ -54,6 +60,14 @@ fn nearest_chamber(spot: Spot, sites: [Site], routes: [Routes]) -> Size {
 pub fn Colony.errand(self, badger: Size) -> Errand { @chores.errands[badger] }
 
 fn Colony.wishes(self) -> List<Wish> {
+  claim result.size == @chores.errands.size
+  claim every badger, errand in @chores.errands {
+    wish = result[badger]
+    wish.goal == errand.site
+      and wish.since == errand.since
+      and wish.is_resting == (errand.task is :nap(_))
+  }
+
   @chores.errands.map(errand => Wish {
     goal: errand.site,
     since: errand.since,
@@ -64,7 +78,14 @@ fn Colony.wishes(self) -> List<Wish> {
 pub fn Colony.pecking_order(self) -> List<Size> { traffic.pecking_order(@wishes()) }
 
 // The badger that has been trying longest, unless they're all asleep.
-pub fn Colony.eldest(self) -> Size? { @pecking_order().first() }
+pub fn Colony.eldest(self) -> Size? {
+  claim match result {
+    some(badger) => right_of_way.is_eldest(badger, @wishes())
+    none => every wish in @wishes() { wish.is_resting }
+  }
+
+  @pecking_order().first()
+}
 
 // Joins two neighbors, and returns whether that made a new passage.
 pub fn Colony.dig(edit self, from: Spot, to: Spot) -> ignorable Bool {
@@ -103,6 +124,16 @@ pub fn Colony.step(edit self) {
       a == b or (now_a != now_b and (now_a, now_b) != (was_b.to, was_a.to))
     }
   }
+
+  // The beat's chains are all that happened, and each had somewhere for its last badger to go.
+  claim every chain in @chains { took_place(chain, @crowd) }
+  claim explain_every_move(@chains, @crowd)
+  claim had_room(@chains, old @crowd)
+
+  // They obey priority, and nobody waits for nothing.
+  claim obey_priority(@chains, old @crowd, @crowd, @wishes(), @routes)
+  claim eldest_went_first(@chains, old @crowd, @tunnels, @wishes(), @routes)
+  claim nobody_dawdled(@chains, old @crowd, @crowd, @wishes(), @routes)
 
   // After a dig, everyone goes by the best routes that there now are.
   claim if old @has_new_passage {

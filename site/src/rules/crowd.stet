@@ -78,6 +78,11 @@ pub fn Crowd.push(edit self, chain: [Spot], tunnels: Tunnels) -> Bool {
     every k in 1..chain.size { @occupants[chain[k]] == (old @occupants)[chain[k - 1]] }
   }
 
+  claim if result { @is_free(chain[0]) }
+  claim every spot in 0..spot_count {
+    chain.has(spot) or @occupants[spot] == (old @occupants)[spot]
+  }
+
   // Nobody outside the chain moves, and nobody moves twice or goes through a wall.
   claim @strides.size == old @strides.size
   claim every badger, before in old @strides {

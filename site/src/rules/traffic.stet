@@ -3,6 +3,10 @@
 // here only proposes each chain, and the crowd decides whether it may happen.
 import ./crowd { Crowd }
 import ./grid { Spot, spot_count }
+import ./right_of_way {
+  eldest_went_first, nobody_dawdled, obey_priority, had_to_wait, explain_every_move, finds_room,
+  gives_way, had_room, has_room, is_eldest, is_fair, took_place, wanted_step,
+}
 import ./routes { Routes }
 import ./tunnels { Tunnels }
 
@@ -13,16 +17,23 @@ pub const plain_step = 10
 pub data Wish { goal: Size, since: Int, is_resting: Bool = false }
 
 // A chain of pushes that happened. Its leader stood at the first spot, and the last was free.
-pub data Chain { leader: Size, spots: List<Spot> }
+pub data Chain { leader: Size, spots: List<Spot> } where spots.size >= 2
 
 // The badgers that are going somewhere, beginning with the one that has been trying longest.
 pub fn pecking_order(wishes: [Wish]) -> List<Size> {
   claim every badger in result { badger < wishes.size and not wishes[badger].is_resting }
   claim every badger, wish in wishes { wish.is_resting or result.has(badger) }
   claim every k in 1..result.size { wishes[result[k - 1]].since <= wishes[result[k]].since }
+  claim every later in 0..result.size {
+    every earlier in 0..later { gives_way(result[later], result[earlier], wishes) }
+  }
 
   var order = List<Size>()
   for badger, wish in wishes {
+    invariant every later in 0..order.size {
+      order[later] < badger and every earlier in 0..later { order[earlier] < order[later] }
+    }
+
     if not wish.is_resting { order.push(badger) }
   }
 
@@ -37,6 +48,8 @@ pub fn advance(
   wishes: [Wish],
   routes: [Routes],
 ) -> List<Chain> {
+  proved require fit_together(crowd, tunnels, wishes, routes)
+
   // Nobody comes or goes, and each badger stays where it was or goes through one passage.
   claim crowd.strides.size == old crowd.strides.size
   claim every badger, stride in crowd.strides {
@@ -44,12 +57,105 @@ pub fn advance(
       and (stride.to == stride.from or tunnels.joins(stride.from, stride.to))
   }
 
+  // The chains are all that happened, and each had somewhere for its last badger to go.
+  claim every chain in result { took_place(chain, crowd) }
+  claim explain_every_move(result, crowd)
+  claim had_room(result, old crowd)
+
+  // They obey priority, and nobody waits for nothing.
+  claim obey_priority(result, old crowd, crowd, wishes, routes)
+  claim eldest_went_first(result, old crowd, tunnels, wishes, routes)
+  claim nobody_dawdled(result, old crowd, crowd, wishes, routes)
+
   crowd.begin_beat()
   var search = Search { tunnels, wishes, routes, is_settled: List.filled(spot_count, false) }
   var chains = List<Chain>()
-  for leader in pecking_order(wishes) {
-    spots = search.chain_for(leader, crowd) else continue
+  order = pecking_order(wishes)
+  for turn, leader in order {
+    invariant identical(search.tunnels, tunnels)
+      and identical(search.wishes, wishes)
+      and identical(search.routes, routes)
+    invariant crowd.strides.size == wishes.size
+    invariant every badger, stride in crowd.strides {
+      stride.from == (old crowd).spot_of(badger)
+        and (stride.to == stride.from
+          or (tunnels.joins(stride.from, stride.to) and search.is_settled[stride.to]))
+    }
+
+    invariant every k in 0..turn { search.is_settled[crowd.spot_of(order[k])] }
+    invariant turn > 0
+      or (chains.is_empty()
+        and not search.is_settled.has(true)
+        and crowd.occupants == old crowd.occupants)
+    invariant every chain in chains { took_place(chain, crowd) }
+    invariant explain_every_move(chains, crowd)
+    invariant had_room(chains, old crowd)
+    invariant every spot in 0..spot_count {
+      if crowd.is_free(spot) {
+        (old crowd).is_free(spot) or any chain in chains { chain.spots[0] == spot }
+      }
+    }
+
+    invariant every chain in chains {
+      wanted_step(chain.leader, old crowd, wishes, routes) == chain.spots[1]
+    }
+
+    invariant every chain in chains { is_fair(chain, crowd, wishes) }
+    invariant if turn > 0
+        and wanted_step(order[0], old crowd, wishes, routes) is some(ahead)
+        and has_room((old crowd).spot_of(order[0]), ahead, old crowd, tunnels) {
+      chains.size > 0 and chains[0].leader == order[0]
+    }
+
+    invariant every spot in 0..spot_count {
+      if (old crowd).is_free(spot) {
+        crowd.is_free(spot) or any chain in chains { chain.spots.last() == spot }
+      }
+    }
+
+    invariant every chain in chains {
+      every badger, stride in crowd.strides {
+        search.is_settled[stride.to] or gives_way(badger, chain.leader, wishes)
+      }
+    }
+
+    invariant every badger, stride in crowd.strides {
+      if search.is_settled[stride.to] {
+        crowd.has_moved(badger) or had_to_wait(badger, chains, old crowd, wishes, routes)
+      }
+    }
+
+    prove every badger, stride in crowd.strides {
+      if not search.is_settled[stride.to]
+          and (if wanted_step(badger, old crowd, wishes, routes) is some(ahead) {
+            not crowd.is_free(ahead)
+          }) {
+        had_to_wait(badger, chains, old crowd, wishes, routes)
+      }
+    }
+
+    proposal = search.chain_for(leader, crowd)
+    prove every badger, stride in crowd.strides {
+      if search.is_settled[stride.to]
+          and not (proposal is some(claimed) and claimed.has(stride.to)) {
+        crowd.has_moved(badger) or had_to_wait(badger, chains, old crowd, wishes, routes)
+      }
+    }
+
+    spots = proposal else continue
+    prove crowd.can_push(spots, tunnels)
+    spec earlier = chains
+    spec was = crowd
     if crowd.push(spots, tunnels) { chains.push(Chain { leader, spots }) }
+    prove every badger, stride in was.strides {
+      if spots.has(stride.to) { crowd.has_moved(badger) }
+    }
+
+    prove every badger in 0..wishes.size {
+      if had_to_wait(badger, earlier, old crowd, wishes, routes) {
+        had_to_wait(badger, chains, old crowd, wishes, routes)
+      }
+    }
   }
 
   chains
@@ -58,24 +164,128 @@ pub fn advance(
 // A spot is settled once a chain has claimed it, or its badger has been found to be stuck. Nobody
 // later in the pecking order can push a badger out of it.
 type Search { tunnels: read Tunnels, wishes: [Wish], routes: [Routes], is_settled: List<Bool> }
+  where is_settled.size == spot_count
+
+// Each badger has a wish, each wish has its routes, and those keep to the tunnels.
+spec fn fit_together(crowd: Crowd, tunnels: Tunnels, wishes: [Wish], routes: [Routes]) -> Bool {
+  wishes.size == crowd.strides.size
+    and (every wish in wishes { wish.goal < routes.size })
+    and every way in routes {
+      every spot in 0..spot_count {
+        if way.next[spot] is some(ahead) { tunnels.joins(spot, ahead) }
+      }
+    }
+}
+
+spec fn Search.goes_on_from(self, earlier: Search) -> Bool {
+  identical(@tunnels, earlier.tunnels)
+    and identical(@wishes, earlier.wishes)
+    and identical(@routes, earlier.routes)
+    and every spot in 0..spot_count { @is_settled[spot] or not earlier.is_settled[spot] }
+}
+
+spec fn Search.is_blocked(self, spot: Spot, crowd: Crowd) -> Bool {
+  @is_settled[spot] and not crowd.is_free(spot)
+}
+
+spec fn Search.is_hemmed_in(self, spot: Spot, crowd: Crowd) -> Bool {
+  every exit in @tunnels.exits[spot] { @is_blocked(exit, crowd) }
+}
+
+// The spots run along a tunnel to a free one, through badgers that weren't settled until now.
+spec fn Search.has_claimed(self, spots: [Spot], earlier: Search, crowd: Crowd) -> Bool {
+  spots.size > 0
+    and crowd.is_free(spots[spots.size - 1])
+    and (every spot in spots { @is_settled[spot] })
+    and (every k in 0..spots.size - 1 {
+      not crowd.is_free(spots[k]) and not earlier.is_settled[spots[k]]
+    })
+    and (every k in 1..spots.size { @tunnels.joins(spots[k - 1], spots[k]) })
+    and every k in 0..spots.size {
+      every j in 0..k { spots[j] != spots[k] }
+    }
+}
 
 // A leader only takes a step that brings it nearer to its goal.
 fn Search.chain_for(edit self, leader: Size, crowd: Crowd) -> List<Spot>? {
+  proved require fit_together(crowd, @tunnels, @wishes, @routes) and leader < crowd.strides.size
+  spec start = crowd.spot_of(leader)
+  spec wanted = (old @routes)[(old @wishes)[leader].goal].next[start]
+  claim @goes_on_from(old self) and @is_settled[start]
+  claim if result is some(spots) {
+    spots.size >= 2
+      and spots[0] == start
+      and spots[1] == wanted
+      and @has_claimed(spots, old self, crowd)
+  }
+
+  claim if result is none and wanted is some(step) and not (old @is_settled).has(true) {
+    not has_room(start, step, crowd, @tunnels)
+  }
+
+  claim if result is none and wanted is some(step) {
+    (old @is_settled)[start] or not crowd.is_free(step)
+  }
+
+  claim every tried in 0..spot_count {
+    if tried != start and @is_settled[tried] and not (old @is_settled)[tried] {
+      (result is some(spots) and spots.has(tried)) or @is_hemmed_in(tried, crowd)
+    }
+  }
+
   (here, goal) = (crowd.spot_of(leader), @wishes[leader].goal)
   if @is_settled[here] { return none }
   @is_settled[here] = true
   ahead = try @routes[goal].next[here]
-  [here] + (try @make_room(ahead, goal, crowd))
+  rest = @make_room(ahead, goal, crowd)
+  prove every walk: List<Spot> {
+    if rest is none
+        and not (old @is_settled).has(true)
+        and finds_room(walk, here, ahead, crowd, @tunnels) {
+      false
+    }
+  } by {
+    prove every k in 0..walk.size { @is_blocked(walk[k], crowd) }
+  }
+
+  [here] + (try rest)
 }
 
 // Finds the rest of a chain that clears a spot for a badger who is bound for `pushers_goal`.
 fn Search.make_room(edit self, spot: Spot, pushers_goal: Size, crowd: Crowd) -> List<Spot>? {
+  proved require fit_together(crowd, @tunnels, @wishes, @routes) and pushers_goal < @routes.size
+  claim @goes_on_from(old self)
+  claim if result is some(spots) {
+    spots.size > 0 and spots[0] == spot and @has_claimed(spots, old self, crowd)
+  }
+
+  // It only gives up on a spot when every way on from there is blocked.
+  claim if result is none { @is_blocked(spot, crowd) }
+  claim every tried in 0..spot_count {
+    if @is_settled[tried] and not (old @is_settled)[tried] {
+      (result is some(spots) and spots.has(tried)) or @is_hemmed_in(tried, crowd)
+    }
+  }
+
+  claim @is_settled.count_of(false) <= old @is_settled.count_of(false)
+  decreases @is_settled.count_of(false)
+
   if @is_settled[spot] and not crowd.is_free(spot) { return none }
   @is_settled[spot] = true
   badger = crowd.occupants[spot] else return [spot]
   own_goal = @wishes[badger].goal
   (own, pushers) = (@routes[own_goal], @routes[pushers_goal])
-  for exit in @tunnels.exits[spot].sorted_by(to => reluctance(spot, to, own, pushers, crowd)) {
+  exits = @tunnels.exits[spot].sorted_by(to => reluctance(spot, to, own, pushers, crowd))
+  for k, exit in exits {
+    invariant @goes_on_from(old self) and @is_settled[spot]
+    invariant @is_settled.count_of(false) < old @is_settled.count_of(false)
+    invariant every j in 0..k { @is_blocked(exits[j], crowd) }
+    invariant every tried in 0..spot_count {
+      if tried != spot and @is_settled[tried] and not (old @is_settled)[tried] {
+        @is_hemmed_in(tried, crowd)
+      }
+    }
+
     // A badger that's pushed the way it was going anyway is the one that others have to let by.
     goal = if own.next[spot] == exit { own_goal } else { pushers_goal }
     if @make_room(exit, goal, crowd) is some(rest) { return [spot] + rest }
