@@ -5,6 +5,7 @@ import ./crowd { Crowd }
 import ./errands { Chores, Errand }
 import ./grid { Spot, spot_count }
 import ./layout { Site }
+import ./ledger { brought_to, follows_on, gain_at, has_delivered, is_in_reach, put_down }
 import ./right_of_way {
   eldest_went_first, explain_every_move, had_room, nobody_dawdled, obey_priority, took_place,
 }
@@ -37,7 +38,7 @@ pub type Colony {
 }
   // Each badger has an errand at one of the sites.
   claim @chores.errands.size == @crowd.strides.size
-  claim every errand in @chores.errands { errand.site < @sites.size }
+  claim @chores.fit(@sites)
   // Each site's routes lead to its floor, by passages that are really there.
   claim @routes.size == @sites.size
   claim every site in 0..@sites.size { @routes[site].lead_to(@sites[site].floor, @tunnels.exits) }
@@ -112,7 +113,7 @@ pub fn Colony.dig(edit self, from: Spot, to: Spot) -> ignorable Bool {
 pub fn Colony.step(edit self) {
   // Nobody comes or goes, and each badger stays where it was or goes through one passage.
   claim @crowd.strides.size == old @crowd.strides.size
-  claim identical(@tunnels, old @tunnels)
+  claim identical(@tunnels, old @tunnels) and identical(@sites, old @sites)
   claim every badger, before in old @crowd.strides {
     @crowd.spot_of(badger) == before.to or @tunnels.joins(before.to, @crowd.spot_of(badger))
   }
@@ -134,6 +135,24 @@ pub fn Colony.step(edit self) {
   claim obey_priority(@chains, old @crowd, @crowd, @wishes(), @routes)
   claim eldest_went_first(@chains, old @crowd, @tunnels, @wishes(), @routes)
   claim nobody_dawdled(@chains, old @crowd, @crowd, @wishes(), @routes)
+
+  // An errand ends when its badger gets there, and only there does a load change.
+  claim every badger, errand in old @chores.errands {
+    stride = (old @crowd.strides)[badger]
+    follows_on(errand, @chores.errands[badger], stride, @sites, @beat)
+      and (put_down(badger, old @chores, @chores) == 0 or is_in_reach(errand, stride, @sites))
+  }
+
+  // Each site gains just what was put down there, and loses just what was picked up.
+  spec badgers = range_list(0, old @crowd.strides.size)
+  claim every site in 0..@sites.size {
+    gain_at(site, old @chores, @chores)
+      == badgers.sum(badger => brought_to(site, badger, old @chores, @chores))
+  }
+
+  // The deliveries that are counted are the loads that were laid in chambers.
+  claim @deliveries - old @deliveries
+    == badgers.count(badger => has_delivered(badger, old @chores, @chores, @sites))
 
   // After a dig, everyone goes by the best routes that there now are.
   claim if old @has_new_passage {
@@ -202,7 +221,27 @@ fn Colony.survey(edit self, site: Size) {
 }
 
 fn Colony.finish_errands(edit self) {
+  spec before = @chores
   for badger in 0..@crowd.strides.size {
+    spec seen = range_list(0, badger)
+
+    invariant every b in badger..@crowd.strides.size {
+      @chores.errands[b] == before.errands[b] and put_down(b, before, @chores) == 0
+    }
+
+    invariant every b in 0..badger {
+      (was, stride) = (before.errands[b], @crowd.strides[b])
+      follows_on(was, @chores.errands[b], stride, @sites, @beat)
+        and (put_down(b, before, @chores) == 0 or is_in_reach(was, stride, @sites))
+    }
+
+    invariant every site in 0..@sites.size {
+      gain_at(site, before, @chores) == seen.sum(b => brought_to(site, b, before, @chores))
+    }
+
+    invariant @deliveries - old @deliveries
+      == seen.count(b => has_delivered(b, before, @chores, @sites))
+
     if not @is_done(badger) { continue }
     if @errand(badger).task == :deliver { @deliveries += 1 }
     @chores.finish(badger, @crowd.strides[badger], @sites, @beat)

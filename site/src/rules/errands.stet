@@ -4,6 +4,7 @@ import random { Rng }
 import ./crowd { Stride }
 import ./grid { Spot }
 import ./layout { Site, SiteKind }
+import ./ledger
 import ./straw { Straw }
 
 pub const armful = 4
@@ -16,13 +17,41 @@ table fair_share(kind: SiteKind) -> Int {
 
 pub type Task = fetch | deliver | air_out | nap(until: Int)
 
+table suits(task: Task, kind: SiteKind) -> Bool {
+  :fetch              | _         => true
+  :deliver or :nap(_) | :chamber  => true
+  :air_out            | :haystack => true
+  _                   | _         => false
+}
+
 // `since` is the beat when the errand began.
 pub data Errand { task: Task, site: Size, since: Int }
 
 pub type Chores { pub readonly errands: List<Errand>, pub readonly straw: Straw, rng: Rng }
+  // A badger carries at most an armful, and only while it's hauling.
+  claim @straw.loads.size == @errands.size
+  claim every badger, errand in @errands {
+    load = @straw.loads[badger]
+    load <= armful and (load > 0) == (errand.task is :deliver | :air_out)
+  }
+  // Old bedding doesn't pile up.
+  claim every count in @straw.musty { count < armful }
+
+// Each errand is at the right kind of site, and only chambers have old bedding.
+pub spec fn Chores.fit(self, sites: [Site]) -> Bool {
+  @straw.fresh.size == sites.size
+    and @straw.musty.size == sites.size
+    and (every errand in @errands {
+      errand.site < sites.size and suits(errand.task, sites[errand.site].kind)
+    })
+    and every k, site in sites { site.kind == :chamber or @straw.musty[k] == 0 }
+}
 
 // Each badger begins asleep at its home, and the straw is shared out among all the sites.
 pub fn Chores.new(sites: [Site], homes: [Size], take rng: Rng) -> Chores {
+  proved require every home in homes { home < sites.size and sites[home].kind == :chamber }
+  claim result.fit(sites) and result.errands.size == homes.size
+
   var stock = Straw(sites.size, homes.size)
   for site in 1..sites.size {
     stock.move(straw.supply / sites.size, :fresh(0), :fresh(site))
@@ -34,60 +63,102 @@ pub fn Chores.new(sites: [Site], homes: [Size], take rng: Rng) -> Chores {
 
 // Does what a badger came to its site to do, and gives it its next errand.
 pub fn Chores.finish(edit self, badger: Size, stride: Stride, sites: [Site], now: Int) {
+  proved require @fit(sites) and badger < @errands.size
+  proved require ledger.is_over(@errands[badger], stride, sites, now)
+  spec done = (old @errands)[badger]
+  claim @fit(sites) and @errands.size == old @errands.size
+  claim ledger.follows_on(done, @errands[badger], stride, sites, now)
+
+  // Straw only passes between this badger and its site.
+  claim ledger.put_down(badger, old self, self) == 0 or ledger.is_in_reach(done, stride, sites)
+  claim every k in 0..sites.size {
+    ledger.gain_at(k, old self, self) == ledger.brought_to(k, badger, old self, self)
+  }
+
+  claim every other in 0..@errands.size {
+    other == badger
+      or (@errands[other] == (old @errands)[other]
+        and @straw.loads[other] == (old @straw.loads)[other])
+  }
+
+  claim ledger.has_delivered(badger, old self, self, sites) == (done.task == :deliver)
+
   here = @errands[badger].site
   task = match @errands[badger].task {
-    :fetch => @gather(badger, here)
+    :fetch => gather(edit @straw, badger, here)
     :deliver => {
       @straw.move(armful, :load(badger), :fresh(here))
       Task.nap(now + @rng.between(20, 70))
     }
     // A sleeper that has just been pushed out drags its bedding along. One that began the world
     // asleep in a tunnel has none.
-    :nap(_) if sites[here].spots.has(stride.from) => @get_up(badger, here)
+    :nap(_) if sites[here].spots.has(stride.from) => get_up(edit @straw, badger, here)
     :nap(_) => Task.fetch
     :air_out => {
       @straw.move(armful, :load(badger), :fresh(here))
-      @gather(badger, here)
+      gather(edit @straw, badger, here)
     }
   }
 
-  site = if task is :nap(_) { here } else { @choose(task, here, stride.to, sites) }
+  site = if task is :nap(_) {
+    here
+  } else {
+    choose(edit @rng, task, here, stride.to, sites, @errands, @straw)
+  }
+
   @errands[badger] = Errand { task, site, since: now }
 }
 
 // Someone else may have taken the last of the straw, and then the badger looks elsewhere.
-fn Chores.gather(edit self, badger: Size, here: Size) -> Task {
-  if @straw.move(armful, :fresh(here), :load(badger)) == 0 { :fetch } else { :deliver }
+fn gather(edit stock: Straw, badger: Size, here: Size) -> Task {
+  if stock.move(armful, :fresh(here), :load(badger)) == 0 { :fetch } else { :deliver }
 }
 
-fn Chores.get_up(edit self, badger: Size, here: Size) -> Task {
-  @straw.move(1, :fresh(here), :musty(here))
-  if @straw.musty[here] < armful { return :fetch }
-  @straw.move(armful, :musty(here), :load(badger))
+fn get_up(edit stock: Straw, badger: Size, here: Size) -> Task {
+  stock.move(1, :fresh(here), :musty(here))
+  if stock.musty[here] < armful { return :fetch }
+  stock.move(armful, :musty(here), :load(badger))
   :air_out
 }
 
 // Nobody is sent to where it already stands, so whoever is awake has a step to take.
-fn Chores.choose(edit self, task: Task, here: Size, spot: Spot, sites: [Site]) -> Size {
-  weights = List.filled_by(sites.size, k => {
+fn choose(
+  edit rng: Rng,
+  task: Task,
+  here: Size,
+  spot: Spot,
+  sites: [Site],
+  errands: [Errand],
+  stock: Straw,
+) -> Size {
+  claim result < sites.size
+    and suits(task, sites[result].kind)
+    and not sites[result].floor.has(spot)
+
+  var choices = List<Size>()
+  for k, site in sites {
+    if suits(task, site.kind) and not site.floor.has(spot) { choices.push(k) }
+  }
+
+  weights = choices.map(k => {
+    if k == here { return 0.0 }
     distance = grid.steps_between(sites[here].floor[0], sites[k].floor[0])
-    if k == here or sites[k].floor.has(spot) { return 0.0 }
 
     // Without this, they would all rush to the same site and jam its doors.
-    crowding = F64(1 + @errands.count(errand => errand.site == k)).powi(4)
-    appeal(task, sites[k], @straw.fresh[k], F64(distance)) / crowding
+    crowding = F64(1 + errands.count(errand => errand.site == k)).powi(4)
+    appeal(task, sites[k], stock.fresh[k], F64(distance)) / crowding
   })
 
-  @rng.weighted(weights) else panic("no site suits the task")
+  choices[rng.weighted(weights) else panic("no site suits the task")]
 }
 
 // Badgers fetch from nearby sites that have plenty, and deliver to bare chambers some way off.
 fn appeal(task: Task, site: Site, fresh: Size, distance: F64) -> F64 {
   plenty = F64(fresh + 5) / F64(site.floor.size * fair_share(site.kind))
-  match (task, site.kind) {
-    (:fetch, _) => plenty.powi(4) / distance.powi(4)
-    (:deliver, :chamber) => 1.0 / (plenty.powi(2) * (20.0 + (distance - 20.0).powi(2)))
-    (:air_out, :haystack) => 1.0 / (plenty.powi(2) * distance.powi(4))
-    else => 0.0
+  match task {
+    :fetch => plenty.powi(4) / distance.powi(4)
+    :deliver => 1.0 / (plenty.powi(2) * (20.0 + (distance - 20.0).powi(2)))
+    :air_out => 1.0 / (plenty.powi(2) * distance.powi(4))
+    :nap(_) => 0.0
   }
 }
