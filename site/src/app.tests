@@ -232,7 +232,8 @@ test "the tally gives the colony's numbers" {
   in_beds = (2400 - carried - stacked).with_commas()
   expect tab.texts(css("#straws"))
     == ["{stacked} stacked + {carried} carried + {in_beds} in beds = 2,400 straws"]
-  expect tab.texts(css("#rate")) == ["{colony.deliveries - colony.delivery_log[47]} loads a minute"]
+  expect tab.texts(css("#rate"))
+    == ["{colony.deliveries - colony.logbook.entries[47]} loads a minute"]
   expect tab.texts(css("#reversing"))
     == ["{twin().poses.count(pose => pose.alarm > 0.5)} backing up"]
   expect tab.attribute(css("polyline"), "points")?.split(' ').list().size == 48

@@ -1,6 +1,7 @@
 // What the page says about the colony, in numbers and words.
-import ./rules/colony { Colony, beats_per_entry, beats_per_second }
+import ./rules/colony { Colony, beats_per_second }
 import ./rules/errands { Task }
+import ./rules/logbook { beats_per_entry }
 import ./rules/straw
 
 pub data StrawCount { in_stacks: Int, carried: Int, in_beds: Int }
@@ -9,11 +10,14 @@ pub fn StrawCount.total(self) -> Int { @in_stacks + @carried + @in_beds }
 
 pub fn count_straw(colony: Colony) -> StrawCount {
   claim result.total() == straw.supply
+  claim result.carried == colony.chores.straw.loads.sum()
+  claim result.in_stacks == range_list(0, colony.sites.size).sum(site => stacked_at(site, colony))
 
   piles = colony.chores.straw
   var in_stacks = 0, in_beds = 0
   for site, fresh in piles.fresh {
     invariant in_stacks + in_beds == piles.fresh[..site].sum()
+    invariant in_stacks == range_list(0, site).sum(k => stacked_at(k, colony))
 
     if colony.sites[site].kind == :haystack { in_stacks += fresh } else { in_beds += fresh }
   }
@@ -21,10 +25,24 @@ pub fn count_straw(colony: Colony) -> StrawCount {
   StrawCount { in_stacks, carried: piles.loads.sum(), in_beds: in_beds + piles.musty.sum() }
 }
 
-// For each entry in the colony's log, how many loads were delivered in the minute before it.
+spec fn stacked_at(site: Int, colony: Colony) -> Int {
+  piles = colony.chores.straw
+  if colony.sites.get(site)?.kind == :haystack { piles.fresh[site] + piles.musty[site] } else { 0 }
+}
+
+// For each entry in the logbook but the first minute's 12, how many loads were delivered in the
+// minute before it.
 pub fn delivery_rates(colony: Colony) -> List<Int> {
-  (log, minute) = (colony.delivery_log, 60 * beats_per_second / beats_per_entry)
-  List.filled_by(max(log.size - minute, 0), k => log[k + minute] - log[k])
+  spec book = colony.logbook
+  claim result.size == max(book.entries.size - 12, 0)
+  claim every k, rate in result {
+    rate
+      == book.history[book.beat_of(k + 12)]
+        - book.history[book.beat_of(k + 12) - 60 * beats_per_second]
+  }
+
+  (log, minute) = (colony.logbook.entries, 60 * beats_per_second / beats_per_entry)
+  List.filled_by(max(log.size - minute, 0), k => Int(log[k + minute]) - log[k])
 }
 
 pub fn count_reversing(colony: Colony) -> Int {

@@ -6,6 +6,7 @@ import ./errands { Chores, Errand }
 import ./grid { Spot, spot_count }
 import ./layout { Site }
 import ./ledger { brought_to, follows_on, gain_at, has_delivered, is_in_reach, put_down }
+import ./logbook { Logbook }
 import ./right_of_way {
   eldest_went_first, explain_every_move, had_room, nobody_dawdled, obey_priority, took_place,
 }
@@ -18,10 +19,6 @@ pub const badger_count = 240
 pub const beats_per_second = 2
 const beats_per_fade = 10
 
-// The log of deliveries goes back five minutes.
-pub const beats_per_entry = 10
-const log_size = 60
-
 // There's one of `routes` for each site, and `chains` are the pushes of the latest beat.
 pub type Colony {
   pub readonly tunnels: Tunnels,
@@ -32,8 +29,8 @@ pub type Colony {
   pub readonly wear: Wear,
   pub readonly chains: List<Chain> = [],
   pub readonly beat: Int = 0,
-  pub readonly deliveries: Int = 0,
-  pub readonly delivery_log: List<Int> = [],
+  pub readonly deliveries: Size = 0,
+  pub readonly logbook: Logbook = Logbook(),
   has_new_passage: Bool = false,
 }
   // Each badger has an errand at one of the sites.
@@ -153,6 +150,19 @@ pub fn Colony.step(edit self) {
   // The deliveries that are counted are the loads that were laid in chambers.
   claim @deliveries - old @deliveries
     == badgers.count(badger => has_delivered(badger, old @chores, @chores, @sites))
+  claim @beat == old @beat + 1 and @logbook.history == old @logbook.history + [@deliveries]
+
+  // A wall gains polish only where a badger has had to reverse, which no leader does.
+  claim every spot, was in old @wear.polish {
+    rubbed = was + wear.rub * badgers.count(badger => @backed_out(badger, spot))
+    if @beat % beats_per_fade == 0 {
+      @wear.polish[spot] <= rubbed
+    } else {
+      @wear.polish[spot] == rubbed
+    }
+  }
+
+  claim every chain in @chains { not @is_reversing(chain.leader) }
 
   // After a dig, everyone goes by the best routes that there now are.
   claim if old @has_new_passage {
@@ -163,13 +173,36 @@ pub fn Colony.step(edit self) {
   @finish_errands()
   @update_routes()
   @chains = traffic.advance(edit @crowd, @tunnels, @wishes(), @routes)
-  for badger, stride in @crowd.strides {
-    if @crowd.has_moved(badger) { @wear.tread(stride.from, stride.to, @is_reversing(badger)) }
+  @leave_marks()
+  if @beat % beats_per_fade == 0 { @wear.fade() }
+  @logbook.end_beat(@deliveries)
+}
+
+fn Colony.leave_marks(edit self) {
+  claim every spot, was in old @wear.polish {
+    @wear.polish[spot]
+      == was
+        + wear.rub * range_list(0, @crowd.strides.size).count(b => (old self).backed_out(b, spot))
   }
 
-  if @beat % beats_per_fade == 0 { @wear.fade() }
-  if @beat % beats_per_entry == 0 { @delivery_log.push(@deliveries) }
-  if @delivery_log.size > log_size { @delivery_log.remove(0) }
+  for badger, stride in @crowd.strides {
+    invariant every spot, was in old @wear.polish {
+      @wear.polish[spot]
+        == was + wear.rub * range_list(0, badger).count(b => (old self).backed_out(b, spot))
+    }
+
+    if @crowd.has_moved(badger) { @wear.tread(stride.from, stride.to, @is_reversing(badger)) }
+  }
+}
+
+// A badger is awake, and has left this spot for one that's farther from its goal.
+spec fn Colony.backed_out(self, badger: Int, spot: Int) -> Bool {
+  @crowd.strides.get(badger) is some(stride)
+    and stride.from == spot
+    and @chores.errands.get(badger) is some(errand)
+    and errand.task is not :nap(_)
+    and @routes.get(errand.site) is some(way)
+    and way.costs[stride.to] > way.costs[stride.from]
 }
 
 // Whether a badger has just been pushed away from where it's going.
@@ -203,10 +236,10 @@ fn Colony.update_routes(edit self) {
 
 // At the price of a step and its toll, the routes cost what they say, and no passage is a short
 // cut.
-spec fn is_best(way: Routes, tunnels: Tunnels, wear: Wear) -> Bool {
+spec fn is_best(way: Routes, tunnels: Tunnels, marks: Wear) -> Bool {
   every to in 0..spot_count {
     every from in tunnels.exits[to] {
-      that_way = way.costs[to] + traffic.plain_step + wear.toll(from, to)
+      that_way = way.costs[to] + traffic.plain_step + marks.toll(from, to)
       if way.next[from] == to { way.costs[from] == that_way } else { way.costs[from] <= that_way }
     }
   }

@@ -36,6 +36,8 @@ pub fn Wear.toll(self, from: Spot, to: Spot) -> Int {
 
 // Polish lasts much longer than scent. Half of it is gone after about 35 calls.
 pub fn Wear.fade(edit self) {
+  claim every spot, before in old @polish { @polish[spot] <= before }
+
   for edit polish in @polish { polish -= polish.ceil_div(50) }
   for _, edit scent in @scents { scent -= scent.ceil_div(12) }
 }
