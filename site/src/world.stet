@@ -3,6 +3,7 @@ import browser
 import graphics { Frame, RenderPass }
 import shading { Vec2 }
 import ./rules/colony { Colony, beats_per_second }
+import ./rules/counting { count_up }
 import ./rules/grid { Spot }
 import ./scene/badgers
 import ./scene/bedding
@@ -39,6 +40,9 @@ pub type World {
   phase: F32 = 1,
   time: F64 = 0.0,
 }
+  // Each badger has a pose, and only a real one is followed.
+  claim @poses.size == @colony.crowd.strides.size and @pushes.badger_count() == @poses.size
+  claim if @followed is some(badger) { badger < @poses.size }
 
 pub fn World.new(seed: Int) -> World {
   var colony = Colony(seed)
@@ -52,6 +56,8 @@ pub fn World.new(seed: Int) -> World {
 
 // A paused world still finishes its beat, so that nobody stops between two spots.
 pub fn World.advance(edit self, seconds: F64, is_paused: Bool = false) {
+  claim never panics except [count_up, "deep recursion"]
+
   beats = F32(seconds) * F32(beats_per_second)
   if is_paused {
     @phase = min(@phase + beats, 1)
@@ -74,6 +80,8 @@ pub fn World.advance(edit self, seconds: F64, is_paused: Bool = false) {
 // Plays the next beat, even in a world that's paused. A beat that's under way has to finish first,
 // or the badgers would cut through walls and each other to catch up.
 pub fn World.begin_beat(edit self) {
+  claim never panics except [count_up, "deep recursion"]
+
   if @phase < 1 { return }
   @colony.step()
   @phase = 0
@@ -81,7 +89,11 @@ pub fn World.begin_beat(edit self) {
 
 // ## Following
 
-pub fn World.follow(edit self, badger: Size?) { @followed = badger }
+pub fn World.follow(edit self, badger: Size?) {
+  require if badger is some(picked) { picked < @poses.size }
+
+  @followed = badger
+}
 
 pub fn World.badger_at(self, point: Vec2) -> Size? {
   gaps = @poses.map(pose => (pose.at - point).length())
@@ -92,12 +104,20 @@ pub fn World.badger_at(self, point: Vec2) -> Size? {
 // ## Digging
 
 pub fn World.hover(edit self, point: Vec2?) {
+  claim never panics
+
   @planned = if point is some(at) { spade.path_for_tap(at, @colony.tunnels) } else { [] }
 }
 
-pub fn World.tap(edit self, point: Vec2) { @dig(spade.path_for_tap(point, @colony.tunnels)) }
+pub fn World.tap(edit self, point: Vec2) {
+  claim never panics
+
+  @dig(spade.path_for_tap(point, @colony.tunnels))
+}
 
 pub fn World.drag_spade(edit self, from: Vec2, to: Vec2) {
+  claim never panics
+
   // The view has to hold still under the spade.
   @followed = none
   if @trail.is_empty() {
@@ -111,6 +131,8 @@ pub fn World.drag_spade(edit self, from: Vec2, to: Vec2) {
 }
 
 pub fn World.lift_spade(edit self, point: Vec2) {
+  claim never panics
+
   if not @trail.is_empty() { @dig(spade.path_to_finish(point, @trail, @colony.tunnels)) }
   @drop_spade()
 }

@@ -1,6 +1,7 @@
 // The whole life of the burrow, one beat at a time. It's all in whole spots, and knows nothing of
 // how it's drawn.
 import random
+import ./counting { count_up }
 import ./crowd { Crowd }
 import ./errands { Chores, Errand }
 import ./grid { Spot, spot_count }
@@ -28,7 +29,7 @@ pub type Colony {
   pub readonly chores: Chores,
   pub readonly wear: Wear,
   pub readonly chains: List<Chain> = [],
-  pub readonly beat: Int = 0,
+  pub readonly beat: Size = 0,
   pub readonly deliveries: Size = 0,
   pub readonly logbook: Logbook = Logbook(),
   has_new_passage: Bool = false,
@@ -36,6 +37,8 @@ pub type Colony {
   // Each badger has an errand at one of the sites.
   claim @chores.errands.size == @crowd.strides.size
   claim @chores.fit(@sites)
+  // There's always somewhere to go, and somewhere to dig from.
+  claim layout.has_somewhere_to_go(@sites) and @tunnels.is_open(layout.meadows_end)
   // Each site's routes lead to its floor, by passages that are really there.
   claim @routes.size == @sites.size
   claim every site in 0..@sites.size { @routes[site].lead_to(@sites[site].floor, @tunnels.exits) }
@@ -55,7 +58,11 @@ fn nearest_chamber(spot: Spot, sites: [Site], routes: [Routes]) -> Size {
   chambers.min_by(k => routes[k].costs[spot]) else panic("the burrow has no chambers")
 }
 
-pub fn Colony.errand(self, badger: Size) -> Errand { @chores.errands[badger] }
+pub fn Colony.errand(self, badger: Size) -> Errand {
+  require badger < @chores.errands.size
+
+  @chores.errands[badger]
+}
 
 fn Colony.wishes(self) -> List<Wish> {
   claim result.size == @chores.errands.size
@@ -87,6 +94,7 @@ pub fn Colony.eldest(self) -> Size? {
 
 // Joins two neighbors, and returns whether that made a new passage.
 pub fn Colony.dig(edit self, from: Spot, to: Spot) -> ignorable Bool {
+  claim never panics
   claim identical(@crowd, old @crowd) and identical(@chores, old @chores)
 
   // It adds that one passage, and closes none.
@@ -108,6 +116,10 @@ pub fn Colony.dig(edit self, from: Spot, to: Spot) -> ignorable Bool {
 }
 
 pub fn Colony.step(edit self) {
+  // The recursion is the search for a chain, which goes one call deeper for each badger in it.
+  claim never panics except [count_up, "deep recursion"]
+  claim terminates
+
   // Nobody comes or goes, and each badger stays where it was or goes through one passage.
   claim @crowd.strides.size == old @crowd.strides.size
   claim identical(@tunnels, old @tunnels) and identical(@sites, old @sites)
@@ -169,7 +181,7 @@ pub fn Colony.step(edit self) {
     every way in @routes { is_best(way, @tunnels, old @wear) }
   }
 
-  @beat += 1
+  count_up(edit @beat, 1)
   @finish_errands()
   @update_routes()
   @chains = traffic.advance(edit @crowd, @tunnels, @wishes(), @routes)
@@ -207,6 +219,8 @@ spec fn Colony.backed_out(self, badger: Int, spot: Int) -> Bool {
 
 // Whether a badger has just been pushed away from where it's going.
 pub fn Colony.is_reversing(self, badger: Size) -> Bool {
+  require badger < @crowd.strides.size
+
   (errand, stride) = (@errand(badger), @crowd.strides[badger])
   costs = @routes[errand.site].costs
   errand.task is not :nap(_) and costs[stride.to] > costs[stride.from]
@@ -214,6 +228,8 @@ pub fn Colony.is_reversing(self, badger: Size) -> Bool {
 
 // Who has just made a badger reverse, by taking its spot.
 pub fn Colony.pusher_of(self, badger: Size) -> Size? {
+  require badger < @crowd.strides.size
+
   if @is_reversing(badger) { @crowd.occupants[@crowd.strides[badger].from] } else { none }
 }
 
@@ -276,7 +292,7 @@ fn Colony.finish_errands(edit self) {
       == seen.count(b => has_delivered(b, before, @chores, @sites))
 
     if not @is_done(badger) { continue }
-    if @errand(badger).task == :deliver { @deliveries += 1 }
+    if @errand(badger).task == :deliver { count_up(edit @deliveries, 1) }
     @chores.finish(badger, @crowd.strides[badger], @sites, @beat)
   }
 }

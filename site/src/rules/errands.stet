@@ -62,10 +62,11 @@ pub fn Chores.new(sites: [Site], homes: [Size], take rng: Rng) -> Chores {
 }
 
 // Does what a badger came to its site to do, and gives it its next errand.
-pub fn Chores.finish(edit self, badger: Size, stride: Stride, sites: [Site], now: Int) {
-  proved require @fit(sites) and badger < @errands.size
+pub fn Chores.finish(edit self, badger: Size, stride: Stride, sites: [Site], now: Size) {
+  proved require @fit(sites) and layout.has_somewhere_to_go(sites) and badger < @errands.size
   proved require ledger.is_over(@errands[badger], stride, sites, now)
   spec done = (old @errands)[badger]
+  claim never panics
   claim @fit(sites) and @errands.size == old @errands.size
   claim ledger.follows_on(done, @errands[badger], stride, sites, now)
 
@@ -110,11 +111,11 @@ pub fn Chores.finish(edit self, badger: Size, stride: Stride, sites: [Site], now
 }
 
 // Someone else may have taken the last of the straw, and then the badger looks elsewhere.
-fn gather(edit stock: Straw, badger: Size, here: Size) -> Task {
+inline fn gather(edit stock: Straw, badger: Size, here: Size) -> Task {
   if stock.move(armful, :fresh(here), :load(badger)) == 0 { :fetch } else { :deliver }
 }
 
-fn get_up(edit stock: Straw, badger: Size, here: Size) -> Task {
+inline fn get_up(edit stock: Straw, badger: Size, here: Size) -> Task {
   stock.move(1, :fresh(here), :musty(here))
   if stock.musty[here] < armful { return :fetch }
   stock.move(armful, :musty(here), :load(badger))
@@ -122,6 +123,10 @@ fn get_up(edit stock: Straw, badger: Size, here: Size) -> Task {
 }
 
 // Nobody is sent to where it already stands, so whoever is awake has a step to take.
+fn is_choice(task: Task, spot: Spot, site: Site) -> Bool {
+  suits(task, site.kind) and not site.floor.has(spot)
+}
+
 fn choose(
   edit rng: Rng,
   task: Task,
@@ -131,15 +136,23 @@ fn choose(
   errands: [Errand],
   stock: Straw,
 ) -> Size {
-  claim result < sites.size
-    and suits(task, sites[result].kind)
-    and not sites[result].floor.has(spot)
+  proved require layout.has_somewhere_to_go(sites)
+    and here < sites.size
+    and stock.fresh.size == sites.size
+  claim never panics
+  claim result < sites.size and is_choice(task, spot, sites[result])
 
   var choices = List<Size>()
   for k, site in sites {
-    if suits(task, site.kind) and not site.floor.has(spot) { choices.push(k) }
+    invariant every choice in choices { choice < k and is_choice(task, spot, sites[choice]) }
+    invariant choices.size > 0 or every j in 0..k { not is_choice(task, spot, sites[j]) }
+
+    if is_choice(task, spot, site) { choices.push(k) }
   }
 
+  spec kind: SiteKind = if task == :air_out { :haystack } else { :chamber }
+  prove sites.any(site => site.kind == kind and not site.floor.has(spot))
+  prove choices.size > 0
   weights = choices.map(k => {
     if k == here { return 0.0 }
     distance = grid.steps_between(sites[here].floor[0], sites[k].floor[0])
@@ -149,7 +162,8 @@ fn choose(
     appeal(task, sites[k], stock.fresh[k], F64(distance)) / crowding
   })
 
-  choices[rng.weighted(weights) else panic("no site suits the task")]
+  // The weights are only preferences. If none appeals, any site that suits will do.
+  choices[rng.weighted(weights) else 0]
 }
 
 // Badgers fetch from nearby sites that have plenty, and deliver to bare chambers some way off.

@@ -10,12 +10,25 @@ const levels = 5
 const side_room_count = 70
 const crossing_effort = 5000
 
+// The path across the meadow begins here, so there's always somewhere to dig from.
+pub const meadows_end: Spot = 0
+
 pub type SiteKind = haystack | chamber
 
 // A place where straw is kept. `floor` is its lowest row of spots, from left to right.
 pub data Site { kind: SiteKind, floor: List<Spot>, spots: List<Spot> }
+  where 0 < floor.size <= grid.columns
 
 pub data Layout { tunnels: Tunnels, sites: List<Site> }
+  where has_somewhere_to_go(sites) and tunnels.is_open(meadows_end)
+
+// Wherever a badger stands, there's a chamber and a haystack somewhere else.
+pub fn has_somewhere_to_go(sites: [Site]) -> Bool {
+  every spot in 0..spot_count {
+    sites.any(site => site.kind == :chamber and not site.floor.has(spot))
+      and sites.any(site => site.kind == :haystack and not site.floor.has(spot))
+  }
+}
 
 // Tunnels wind because they go round the ground that's hardest.
 type Builder {
@@ -37,7 +50,7 @@ pub fn old_burrow(seed: Int) -> Layout {
     tunnels: Tunnels(),
   }
 
-  builder.tunnels.dig_along(row_from(spot_at(0, 0), grid.columns))
+  builder.tunnels.dig_along(row_from(meadows_end, grid.columns))
   hubs =
     List.filled_by(levels, level => List.filled_by(hubs_across, k => builder.dig_hub(k, level)))
   builder.dig_entrances(hubs[0])

@@ -21,7 +21,17 @@ pub fn Straw.new(site_count: Size, badger_count: Size) -> Straw {
   Straw { fresh, musty: List.filled(site_count, 0), loads: List.filled(badger_count, 0) }
 }
 
+pub fn Straw.has(self, pile: Pile) -> Bool {
+  match pile {
+    :fresh(site) => site < @fresh.size
+    :musty(site) => site < @musty.size
+    :load(badger) => badger < @loads.size
+  }
+}
+
 pub fn Straw.count(self, pile: Pile) -> Size {
+  require @has(pile)
+
   match pile {
     :fresh(site) => @fresh[site]
     :musty(site) => @musty[site]
@@ -31,7 +41,9 @@ pub fn Straw.count(self, pile: Pile) -> Size {
 
 // Moves as many straws as are wanted, or all that there are.
 pub fn Straw.move(edit self, wanted: Size, from: Pile, to: Pile) -> ignorable Size {
-  require from != to
+  require from != to, @has(from), @has(to)
+  claim never panics
+  claim (@fresh.size, @musty.size, @loads.size) == old (@fresh.size, @musty.size, @loads.size)
   claim result == min(wanted, old @count(from))
   claim @count(from) == old @count(from) - result and @count(to) == old @count(to) + result
 

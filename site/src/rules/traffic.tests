@@ -1,3 +1,4 @@
+import ./colony
 import ./helpers { along, beneath, corridor, crowd_at, spots_of }
 
 const length = 9
@@ -63,4 +64,19 @@ test "a sleeper stays where it is until it's pushed" {
   wishes = [eastward(9), Wish { goal: 1, since: 0, is_resting: true }]
   expect play(1, with_side_rooms([4]), [2, 4], wishes) == [along(3), along(4)]
   expect play(4, with_side_rooms([4]), [2, 4], wishes) == [along(6), beneath(4)]
+}
+
+test "one badger can push the whole colony, which is the deepest that a search goes" {
+  winding = List.filled_by(colony.badger_count + 1, k => {
+    (row, across) = (k / grid.columns, k % grid.columns)
+    grid.spot_at(if row % 2 == 0 { across } else { grid.columns - 1 - across }, row)
+  })
+
+  var tunnels = Tunnels(), crowd = crowd_at(winding[..colony.badger_count])
+  tunnels.dig_along(winding)
+  ends = [winding[colony.badger_count], winding[0]]
+  ways = ends.map(end => Routes.to([end], tunnels.exits, (_, _) => plain_step))
+  wishes = List.filled_by(colony.badger_count, k => if k == 0 { eastward(0) } else { westward(1) })
+  expect advance(edit crowd, tunnels, wishes, ways) == [Chain { leader: 0, spots: winding }]
+  expect spots_of(crowd) == winding[1..]
 }

@@ -15,7 +15,11 @@ pub fn Tunnels.joins(self, a: Spot, b: Spot) -> Bool { @exits[a].has(b) }
 pub fn Tunnels.is_open(self, spot: Spot) -> Bool { not @exits[spot].is_empty() }
 pub fn Tunnels.is_alcove(self, spot: Spot) -> Bool { @exits[spot].size == 1 }
 
-pub fn Tunnels.open_spots(self) -> List<Spot> { grid.all_spots().filter(spot => @is_open(spot)) }
+pub fn Tunnels.open_spots(self) -> List<Spot> {
+  claim every spot in 0..spot_count { result.has(spot) == @is_open(spot) }
+
+  grid.all_spots().filter(spot => @is_open(spot))
+}
 
 // Joins two neighbors, and returns whether that made a new passage.
 pub fn Tunnels.dig(edit self, from: Spot, to: Spot) -> ignorable Bool {

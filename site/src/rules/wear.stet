@@ -1,5 +1,6 @@
 // What traffic leaves behind. Rumps polish the walls where badgers have to reverse, and scent tells
 // them which way a passage has lately been used, so that a loop can become two one-way lanes.
+import ./counting { count_up }
 import ./grid { Spot, spot_count }
 
 // What one reversal adds to a spot's polish, and one step to a passage's scent.
@@ -23,9 +24,9 @@ pub fn Wear.tread(edit self, from: Spot, to: Spot, is_reversing: Bool) {
   }
 
   if is_reversing {
-    @polish[from] += rub
+    count_up(edit @polish[from], rub)
   } else {
-    @scents.get_or_insert(passage(from, to), 0) += whiff
+    count_up(edit @scents.get_or_insert(passage(from, to), 0), whiff)
   }
 }
 

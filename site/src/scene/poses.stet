@@ -24,6 +24,9 @@ pub fn Pose.new(colony: Colony, badger: Size) -> Pose {
 
 // `phase` is how much of the current beat has been played, and `beats` is the time since last call.
 pub fn Pose.follow(edit self, colony: Colony, badger: Size, phase: F32, beats: F32) {
+  require badger < colony.crowd.strides.size
+  claim never panics
+
   (stride, task) = (colony.crowd.strides[badger], colony.errand(badger).task)
   (is_reversing, is_napping) = (colony.is_reversing(badger), task is :nap(_))
   ease = 1 - exp(-beats * 5)
@@ -46,7 +49,7 @@ pub fn Pose.follow(edit self, colony: Colony, badger: Size, phase: F32, beats: F
 }
 
 // A badger that's reversing faces its pusher, and one that's waiting looks where it wants to go.
-fn heading(colony: Colony, badger: Size) -> Vec2? {
+inline fn heading(colony: Colony, badger: Size) -> Vec2? {
   (stride, errand) = (colony.crowd.strides[badger], colony.errand(badger))
   travel = center_of(stride.to) - center_of(stride.from)
   if colony.is_reversing(badger) { return -travel }

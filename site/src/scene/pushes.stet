@@ -18,6 +18,8 @@ pub fn Pushes.new(colony: Colony) -> Pushes {
   pushes
 }
 
+pub spec fn Pushes.badger_count(self) -> Int { @shoves.size }
+
 pub fn Pushes.follow(edit self, colony: Colony, beats: F32) {
   for badger, edit shove in @shoves {
     pusher = colony.pusher_of(badger)

@@ -13,6 +13,10 @@ fn gap(spot: Spot, point: Vec2) -> F32 { (center_of(spot) - point).length() }
 fn nearest(spots: [Spot], point: Vec2) -> Spot? { spots.min_by(spot => gap(spot, point)) }
 
 pub fn start_near(point: Vec2, tunnels: Tunnels) -> Spot {
+  proved require any spot: Spot { tunnels.is_open(spot) }
+  claim never panics
+  claim tunnels.is_open(result)
+
   nearest(tunnels.open_spots(), point) else panic("there's no burrow to dig from")
 }
 
@@ -31,6 +35,8 @@ pub fn path_toward(point: Vec2, start: Spot, within: F32 = slack) -> List<Spot> 
 
 // A tap in the earth digs to there from the nearest tunnel. One in a tunnel digs a side room.
 pub fn path_for_tap(point: Vec2, tunnels: Tunnels) -> List<Spot> {
+  proved require any spot: Spot { tunnels.is_open(spot) }
+
   if not land.is_underground(point) { return [] }
   start = start_near(point, tunnels)
   path = path_toward(point, start, within: 0)
