@@ -168,7 +168,7 @@ pub fn Colony.step(edit self) {
   claim every spot, was in old @wear.polish {
     rubbed = was + wear.rub * badgers.count(badger => @backed_out(badger, spot))
     if @beat % beats_per_fade == 0 {
-      @wear.polish[spot] <= rubbed
+      wear.has_faded(rubbed, @wear.polish[spot])
     } else {
       @wear.polish[spot] == rubbed
     }

@@ -58,7 +58,7 @@ pub spec fn is_eldest(badger: Int, wishes: [Wish]) -> Bool {
 }
 
 // Everyone that was pushed has to give way to the chain's leader.
-pub spec fn is_fair(chain: Chain, after: Crowd, wishes: [Wish]) -> Bool {
+spec fn is_fair(chain: Chain, after: Crowd, wishes: [Wish]) -> Bool {
   every k in 2..chain.spots.size {
     after.occupants[chain.spots[k]] is some(pushed) and gives_way(pushed, chain.leader, wishes)
   }

@@ -4,11 +4,13 @@
 import ./crowd { Crowd }
 import ./grid { Spot, spot_count }
 import ./right_of_way {
-  eldest_went_first, nobody_dawdled, obey_priority, had_to_wait, explain_every_move, finds_room,
-  gives_way, had_room, has_room, is_eldest, is_fair, took_place, wanted_step,
+  eldest_went_first, explain_every_move, finds_room, gives_way, had_room, had_to_wait, has_room,
+  nobody_dawdled, obey_priority, took_place, wanted_step,
 }
 import ./routes { Routes }
 import ./tunnels { Tunnels }
+
+part proofs/traffic
 
 // The cost of one step along a quiet tunnel.
 pub const plain_step = 10
@@ -75,86 +77,46 @@ pub fn advance(
     invariant identical(search.tunnels, tunnels)
       and identical(search.wishes, wishes)
       and identical(search.routes, routes)
-    invariant crowd.strides.size == wishes.size
-    invariant every badger, stride in crowd.strides {
-      stride.from == (old crowd).spot_of(badger)
-        and (stride.to == stride.from
-          or (tunnels.joins(stride.from, stride.to) and search.is_settled[stride.to]))
-    }
-
+    invariant search.has_settled_movers(old crowd, crowd)
     invariant every k in 0..turn { search.is_settled[crowd.spot_of(order[k])] }
-    invariant turn > 0
-      or (chains.is_empty()
-        and not search.is_settled.has(true)
-        and crowd.occupants == old crowd.occupants)
+    invariant search.leaves_only_juniors(chains, crowd)
+    invariant every badger in 0..wishes.size { search.has_served(badger, chains, old crowd, crowd) }
     invariant every chain in chains { took_place(chain, crowd) }
     invariant explain_every_move(chains, crowd)
+    invariant explain_free_spots(chains, old crowd, crowd)
     invariant had_room(chains, old crowd)
-    invariant every spot in 0..spot_count {
-      if crowd.is_free(spot) {
-        (old crowd).is_free(spot) or any chain in chains { chain.spots[0] == spot }
-      }
+    invariant obey_priority(chains, old crowd, crowd, wishes, routes)
+    invariant if turn == 0 {
+      chains.is_empty()
+        and not search.is_settled.has(true)
+        and crowd.occupants == old crowd.occupants
     }
 
-    invariant every chain in chains {
-      wanted_step(chain.leader, old crowd, wishes, routes) == chain.spots[1]
+    invariant if turn > 0 {
+      eldest_went_first(chains, old crowd, tunnels, wishes, routes)
     }
 
-    invariant every chain in chains { is_fair(chain, crowd, wishes) }
-    invariant if turn > 0
-        and wanted_step(order[0], old crowd, wishes, routes) is some(ahead)
-        and has_room((old crowd).spot_of(order[0]), ahead, old crowd, tunnels) {
-      chains.size > 0 and chains[0].leader == order[0]
-    }
-
-    invariant every spot in 0..spot_count {
-      if (old crowd).is_free(spot) {
-        crowd.is_free(spot) or any chain in chains { chain.spots.last() == spot }
-      }
-    }
-
-    invariant every chain in chains {
-      every badger, stride in crowd.strides {
-        search.is_settled[stride.to] or gives_way(badger, chain.leader, wishes)
-      }
-    }
-
-    invariant every badger, stride in crowd.strides {
-      if search.is_settled[stride.to] {
-        crowd.has_moved(badger) or had_to_wait(badger, chains, old crowd, wishes, routes)
-      }
-    }
-
+    // If the spot that a badger wants has been taken so far, it went to a senior's chain.
     prove every badger, stride in crowd.strides {
-      if not search.is_settled[stride.to]
-          and (if wanted_step(badger, old crowd, wishes, routes) is some(ahead) {
-            not crowd.is_free(ahead)
-          }) {
-        had_to_wait(badger, chains, old crowd, wishes, routes)
-      }
+      is_clear =
+        wanted_step(badger, old crowd, wishes, routes) is some(ahead) and crowd.is_free(ahead)
+      is_clear
+        or search.is_settled[stride.to]
+        or had_to_wait(badger, chains, old crowd, wishes, routes)
     }
 
     proposal = search.chain_for(leader, crowd)
     prove every badger, stride in crowd.strides {
-      if search.is_settled[stride.to]
-          and not (proposal is some(claimed) and claimed.has(stride.to)) {
-        crowd.has_moved(badger) or had_to_wait(badger, chains, old crowd, wishes, routes)
-      }
+      (proposal is some(claimed) and claimed.has(stride.to))
+        or search.has_served(badger, chains, old crowd, crowd)
     }
 
     spots = proposal else continue
     prove crowd.can_push(spots, tunnels)
-    spec earlier = chains
     spec was = crowd
     if crowd.push(spots, tunnels) { chains.push(Chain { leader, spots }) }
     prove every badger, stride in was.strides {
       if spots.has(stride.to) { crowd.has_moved(badger) }
-    }
-
-    prove every badger in 0..wishes.size {
-      if had_to_wait(badger, earlier, old crowd, wishes, routes) {
-        had_to_wait(badger, chains, old crowd, wishes, routes)
-      }
     }
   }
 
@@ -174,35 +136,6 @@ spec fn fit_together(crowd: Crowd, tunnels: Tunnels, wishes: [Wish], routes: [Ro
       every spot in 0..spot_count {
         if way.next[spot] is some(ahead) { tunnels.joins(spot, ahead) }
       }
-    }
-}
-
-spec fn Search.goes_on_from(self, earlier: Search) -> Bool {
-  identical(@tunnels, earlier.tunnels)
-    and identical(@wishes, earlier.wishes)
-    and identical(@routes, earlier.routes)
-    and every spot in 0..spot_count { @is_settled[spot] or not earlier.is_settled[spot] }
-}
-
-spec fn Search.is_blocked(self, spot: Spot, crowd: Crowd) -> Bool {
-  @is_settled[spot] and not crowd.is_free(spot)
-}
-
-spec fn Search.is_hemmed_in(self, spot: Spot, crowd: Crowd) -> Bool {
-  every exit in @tunnels.exits[spot] { @is_blocked(exit, crowd) }
-}
-
-// The spots run along a tunnel to a free one, through badgers that weren't settled until now.
-spec fn Search.has_claimed(self, spots: [Spot], earlier: Search, crowd: Crowd) -> Bool {
-  spots.size > 0
-    and crowd.is_free(spots[spots.size - 1])
-    and (every spot in spots { @is_settled[spot] })
-    and (every k in 0..spots.size - 1 {
-      not crowd.is_free(spots[k]) and not earlier.is_settled[spots[k]]
-    })
-    and (every k in 1..spots.size { @tunnels.joins(spots[k - 1], spots[k]) })
-    and every k in 0..spots.size {
-      every j in 0..k { spots[j] != spots[k] }
     }
 }
 
@@ -228,9 +161,7 @@ fn Search.chain_for(edit self, leader: Size, crowd: Crowd) -> List<Spot>? {
   }
 
   claim every tried in 0..spot_count {
-    if tried != start and @is_settled[tried] and not (old @is_settled)[tried] {
-      (result is some(spots) and spots.has(tried)) or @is_hemmed_in(tried, crowd)
-    }
+    tried == start or @has_accounted_for(tried, result, old self, crowd)
   }
 
   (here, goal) = (crowd.spot_of(leader), @wishes[leader].goal)
@@ -238,11 +169,13 @@ fn Search.chain_for(edit self, leader: Size, crowd: Crowd) -> List<Spot>? {
   @is_settled[here] = true
   ahead = try @routes[goal].next[here]
   rest = @make_room(ahead, goal, crowd)
+
+  // If the beat's first search fails, any walk from the spot ahead stays among blocked spots.
   prove every walk: List<Spot> {
     if rest is none
         and not (old @is_settled).has(true)
         and finds_room(walk, here, ahead, crowd, @tunnels) {
-      false
+      every k in 0..walk.size { @is_blocked(walk[k], crowd) }
     }
   } by {
     prove every k in 0..walk.size { @is_blocked(walk[k], crowd) }
@@ -261,11 +194,7 @@ fn Search.make_room(edit self, spot: Spot, pushers_goal: Size, crowd: Crowd) -> 
 
   // It only gives up on a spot when every way on from there is blocked.
   claim if result is none { @is_blocked(spot, crowd) }
-  claim every tried in 0..spot_count {
-    if @is_settled[tried] and not (old @is_settled)[tried] {
-      (result is some(spots) and spots.has(tried)) or @is_hemmed_in(tried, crowd)
-    }
-  }
+  claim every tried in 0..spot_count { @has_accounted_for(tried, result, old self, crowd) }
 
   claim @is_settled.count_of(false) <= old @is_settled.count_of(false)
   decreases @is_settled.count_of(false)
@@ -278,12 +207,9 @@ fn Search.make_room(edit self, spot: Spot, pushers_goal: Size, crowd: Crowd) -> 
   exits = @tunnels.exits[spot].sorted_by(to => reluctance(spot, to, own, pushers, crowd))
   for k, exit in exits {
     invariant @goes_on_from(old self) and @is_settled[spot]
-    invariant @is_settled.count_of(false) < old @is_settled.count_of(false)
     invariant every j in 0..k { @is_blocked(exits[j], crowd) }
     invariant every tried in 0..spot_count {
-      if tried != spot and @is_settled[tried] and not (old @is_settled)[tried] {
-        @is_hemmed_in(tried, crowd)
-      }
+      tried == spot or @has_accounted_for(tried, none, old self, crowd)
     }
 
     // A badger that's pushed the way it was going anyway is the one that others have to let by.

@@ -35,9 +35,14 @@ pub fn Wear.toll(self, from: Spot, to: Spot) -> Int {
   (@scents.get(passage(to, from)) else 0) / scent_per_toll
 }
 
+// A fade takes some of any polish, and at most about a tenth.
+pub spec fn has_faded(before: Int, after: Int) -> Bool {
+  before * 9 / 10 <= after <= max(before - 1, 0)
+}
+
 // Polish lasts much longer than scent. Half of it is gone after about 35 calls.
 pub fn Wear.fade(edit self) {
-  claim every spot, before in old @polish { @polish[spot] <= before }
+  claim every spot, before in old @polish { has_faded(before, @polish[spot]) }
 
   for edit polish in @polish { polish -= polish.ceil_div(50) }
   for _, edit scent in @scents { scent -= scent.ceil_div(12) }
