@@ -96,6 +96,10 @@ pub fn Colony.eldest(self) -> Size? {
 pub fn Colony.dig(edit self, from: Spot, to: Spot) -> ignorable Bool {
   claim never panics
   claim identical(@crowd, old @crowd) and identical(@chores, old @chores)
+  claim identical(
+    (@sites, @wear, @deliveries, @logbook),
+    old (@sites, @wear, @deliveries, @logbook),
+  )
 
   // It adds that one passage, and closes none.
   claim result == (grid.are_neighbors(from, to) and not old @tunnels.joins(from, to))
@@ -126,6 +130,8 @@ pub fn Colony.step(edit self) {
   claim every badger, before in old @crowd.strides {
     @crowd.spot_of(badger) == before.to or @tunnels.joins(before.to, @crowd.spot_of(badger))
   }
+
+  claim every badger, before in old @crowd.strides { @crowd.strides[badger].from == before.to }
 
   // Two badgers never end a beat on the same spot, or on each other's.
   claim every a, was_a in old @crowd.strides {
@@ -176,9 +182,10 @@ pub fn Colony.step(edit self) {
 
   claim every chain in @chains { not @is_reversing(chain.leader) }
 
-  // After a dig, everyone goes by the best routes that there now are.
-  claim if old @has_new_passage {
-    every way in @routes { is_best(way, @tunnels, old @wear) }
+  // After a dig, everyone goes by the best routes that there now are. Otherwise one site's are
+  // brought up to date.
+  claim every site, way in @routes {
+    if old @has_new_passage or site == @beat % @sites.size { is_best(way, @tunnels, old @wear) }
   }
 
   count_up(edit @beat, 1)
@@ -239,8 +246,8 @@ pub fn Colony.path_of(self, badger: Size) -> List<Spot> {
 
 // Word of a new passage gets round at once. Otherwise the sites take turns, as the scents change.
 fn Colony.update_routes(edit self) {
-  claim if old @has_new_passage {
-    every way in @routes { is_best(way, @tunnels, @wear) }
+  claim every site, way in @routes {
+    if old @has_new_passage or site == @beat % @sites.size { is_best(way, @tunnels, @wear) }
   }
 
   for site in 0..@sites.size {

@@ -63,6 +63,8 @@ pub fn old_burrow(seed: Int) -> Layout {
   if builder.has_crossing { return old_burrow(builder.rng.below(1_000_000_000)) }
 
   builder.dig_side_rooms()
+
+  // allow(slow-guard): a layout is checked just once, as it's made.
   Layout { tunnels: builder.tunnels, sites: builder.sites }
 }
 
