@@ -17,28 +17,55 @@ Nothing can be filled in again, and nothing is saved. Polish fades over some min
 
 ## The rules
 
-Time passes in beats, two to a second. These rules are **proved**, whatever is dug. They're about the spots and the counts in site/src/rules, and not about the picture.
+Time passes in beats, two to a second. These rules are **proved** for every beat, whatever is dug. They're about the spots and the counts in site/src/rules, and not about the picture.
+
+### Traffic
 
 - Two badgers never share a spot, and never slip through each other by trading spots.
 - In a beat, no badger appears or vanishes, and each stays put or goes through one passage.
-- A chain of pushes happens only if its last badger has a free spot to go to. Then everyone in it moves up one spot, and nobody else moves. Otherwise they all stay put. Finding the chains is only tested.
-- The straw at the sites and on the badgers' backs always adds up to 2,400, and so do the three counts that are worked out for the tally.
-- The pecking order has every badger that's awake, sorted by how long each has been trying. That pushes obey it is only tested.
-- Each dig adds at most one passage, which joins two neighboring spots both ways. It closes none, and moves no badger or straw.
-- A step adds polish only if it's a reversal, and only at the spot that was left. Telling which steps are reversals is only tested.
+- Every move belongs to one of that beat's chains of pushes, where a badger that just walks is a chain by itself. A chain happens only if its last badger has a free spot to go to. Then everyone in it moves up one spot, and otherwise they all stay put.
+- A chain's leader is awake, and takes the next step of its route. It pushes only sleepers and those who set out later. A tie goes to the badger with the lower number.
+- The badger that has tried longest leads the beat's first chain whenever it has a route and there's room, which means that a free spot can be reached from the one ahead without coming back through its own.
+- Any other badger that's awake, and has a free spot next on its route, moves too, unless a chain with priority takes that spot. That it pushes whenever it could isn't claimed.
+
+### Straw
+
+- The straw at the sites and on the badgers' backs always adds up to 2,400. Nobody carries more than four straws.
+- An errand ends when its badger stands on its site's floor, and no sooner. A nap ends on time, or when the sleeper is outside its chamber.
+- A badger's load changes only on the floor of its errand's site, or as it wakes in its chamber. **A sleeper that has just been pushed out counts as still in its chamber,** so it may drag the old bedding along from one step outside.
+- Each site gains just what badgers put down there, and loses just what they pick up there.
+- The tally's three counts are the straw in haystacks, on backs and in beds. "Loads a minute" is the number of loads that left a badger's back in a chamber, in the 120 beats up to the latest tenth beat.
+
+### Digging and polish
+
+- Each dig adds at most one passage, which joins two neighboring spots both ways. It closes none, and moves no badger or straw. A tap or a drag is a row of digs, and choosing those is only tested.
+- At the next beat, every route is the cheapest that there now is, counting a toll for going against the stream. The size of that toll is only tested.
+- A spot gains polish when a badger that's awake is pushed out of it, away from its goal, and at no other time. All polish fades a little at every tenth beat.
+
+### Panics
+
+- A dig, a tap or a drag of the spade never panics. Nor does a beat, or the gliding between beats, unless a count passes 2^56 or the search for a chain runs out of stack. A test makes the longest chain, of all 240 badgers.
+- A beat always comes to an end.
+- None of that covers laying out a new burrow, drawing, the page's own handlers or running out of memory. Nor is it proved that the spade's and the clock's loops end, since they count in floats.
+
+### What isn't proved
+
+This is **checked at run time**, as each burrow is laid out, and the proofs rely on it: every site has a floor, the meadow's path has a start, and wherever a badger stands there's a chamber and a haystack somewhere else.
 
 These are **only tested**, on a few burrows:
 
-- The badger that has tried longest moves at every beat, nobody who's awake is pushed by a chain that a later starter leads, and no errand takes 500 beats. That's also tried while someone digs at random.
-- No single spot cuts a chamber off in a new burrow, and the straw doesn't pile up in one place.
+- The badger that has tried longest always does have a route and room, and so moves at every beat. No errand takes 500 beats. Both are also tried while someone digs at random.
+- A new burrow has 240 badgers, and no single spot cuts a chamber off.
+- The straw keeps going round, and doesn't pile up in one place.
+- A pushed badger takes a side room when it comes to one.
 - Digging beside polished walls gets more straw delivered, with less reversing.
 - Badgers' middles keep apart as they glide between spots, though a nose may overlap a tail at a sharp turn.
 - The picture has the badgers, their loads, the tunnels, beds, polish, ribbons and pins where they belong, and the page's words and numbers match the colony.
 
-It isn't proved that the code never panics. The page has only been run on Chromium's software GPU, so its frame rate on a real one hasn't been measured.
+The page has only been run on Chromium's software GPU, so its frame rate on a real one hasn't been measured.
 
 ## The code
 
-It's all in site/src. rules/ is the colony, with no drawing in it: start with crowd.stet, which alone can move a badger, and traffic.stet, which finds the chains. scene/ has a file for each thing that's drawn. world.stet joins the two, and the other files are the page.
+It's all in site/src. rules/ is the colony, with no drawing in it: start with crowd.stet, which alone can move a badger, and traffic.stet, which finds the chains. The rules of a whole beat are the claims on `Colony.step`, in terms that right_of_way.stet and ledger.stet define. scene/ has a file for each thing that's drawn. world.stet joins the two, and the other files are the page.
 
 The page uses Stet's look, icons, dialog, tooltips, shortcuts and gestures, and the zoom rules and buttons of extra/zoomable. It leaves out the `Zoomable` frame, since a drag here has to dig, and the canvas is redrawn at each scale and not enlarged.
