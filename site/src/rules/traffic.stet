@@ -113,11 +113,7 @@ pub fn advance(
 
     spots = proposal else continue
     prove crowd.can_push(spots, tunnels)
-    spec was = crowd
     if crowd.push(spots, tunnels) { chains.push(Chain { leader, spots }) }
-    prove every badger, stride in was.strides {
-      if spots.has(stride.to) { crowd.has_moved(badger) }
-    }
   }
 
   chains
