@@ -104,6 +104,15 @@ test "the straw keeps going round, and doesn't end up in one place" {
   expect straw.loads.sum() > 200
 }
 
+test "the haystacks still have half of their straw after a quarter of an hour" {
+  set_time_limit(120s)
+  new = Colony(2)
+  (first, last) = (new.chores.straw.fresh, after(1800, new).chores.straw.fresh)
+  for k, site in new.sites {
+    if site.kind == :haystack { expect last[k] >= first[k] / 2 }
+  }
+}
+
 test "walls are polished just where someone was pushed back" {
   var colony = after(100, Colony(1))
   before = colony.wear.polish
