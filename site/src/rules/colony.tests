@@ -5,6 +5,16 @@ fn after(beats: Int, take colony: Colony) -> Colony {
 
 fn spots_of(colony: Colony) -> List<Spot> { colony.crowd.strides.map(stride => stride.to) }
 
+fn straw_at_sites(colony: Colony) -> List<Int> {
+  piles = colony.chores.straw
+  List.filled_by(colony.sites.size, site => piles.fresh[site] + piles.musty[site])
+}
+
+fn dig_anywhere(edit colony: Colony, edit rng: random.Rng) {
+  from = rng.choice(colony.tunnels.open_spots()) else panic("nothing is open")
+  colony.dig(from, rng.choice(grid.neighbors(from)) else panic("a spot has no neighbors"))
+}
+
 // Plays a beat, and checks it from outside, by comparing where everyone was with where they are.
 fn step_and_check(edit colony: Colony) {
   earlier = colony
@@ -113,6 +123,26 @@ test "the haystacks still have half of their straw after a quarter of an hour" {
   }
 }
 
+test "every site both gains and loses straw, in any burrow, however much is dug" {
+  set_time_limit(240s)
+  (seed, digs) = (each(0..6), each(0, 1500))
+  var colony = after(200, Colony(seed)), rng = random.new(seed)
+  for _ in 0..digs { dig_anywhere(edit colony, edit rng) }
+
+  var gainers = Set<Int>(), losers = Set<Int>()
+  for _ in 0..800 {
+    before = straw_at_sites(colony)
+    colony.step()
+    for site, count in straw_at_sites(colony) {
+      if count > before[site] { gainers.add(site) }
+      if count < before[site] { losers.add(site) }
+    }
+  }
+
+  expect gainers.size == colony.sites.size
+  expect losers.size == colony.sites.size
+}
+
 test "walls are polished just where someone was pushed back" {
   var colony = after(100, Colony(1))
   before = colony.wear.polish
@@ -130,8 +160,7 @@ test "the rules hold while someone digs at random" {
   set_time_limit(120s)
   var colony = Colony(5), rng = random.new(each(1, 2))
   for _ in 0..800 {
-    from = rng.choice(colony.tunnels.open_spots()) else panic("nothing is open")
-    colony.dig(from, rng.choice(grid.neighbors(from)) else panic("a spot has no neighbors"))
+    dig_anywhere(edit colony, edit rng)
     step_and_check(edit colony)
   }
 }
