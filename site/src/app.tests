@@ -4,7 +4,7 @@ import extra/gestures { Motion }
 import ./looking {
   badgers_in_reach, badgers_in_view, color_of, eldest_of, expect_badgers_as_in, is_dark, is_golden,
   is_gray, is_green, is_in_view, is_solid_in_view, look, open_burrow, part_of, pixel_of, point_at,
-  solid_row, tunnel_spots_in_view, twin, wall_brightness,
+  solid_row, tunnel_spots_in_view, twin, wall_brightness, walled_exits,
 }
 import ./report
 import ./rules/grid
@@ -130,7 +130,7 @@ test "walls gleam where badgers often reverse, and are dull where they seldom do
 
     look(tab)
     for spot in tunnel_spots_in_view(same) {
-      exits = same.colony.tunnels.exits[spot]
+      exits = walled_exits(same, spot)
       if polish[spot] > 50_000 {
         // A passage's shine is a blend of its two ends', so a worn fork may have a dull branch.
         worn.add(spot)

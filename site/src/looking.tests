@@ -90,6 +90,14 @@ pub fn tunnel_spots_in_view(same: World) -> List<Spot> {
     .filter(spot => not lit.has(spot) and grid.row_of(spot) > 3 and is_in_view(same, spot))
 }
 
+// At a fork, other branches can take the place of both of a passage's walls.
+pub fn walled_exits(same: World, spot: Spot) -> List<Spot> {
+  exits = same.colony.tunnels.exits
+  exits[spot].filter(exit => grid.neighbors(spot).any(side => {
+    grid.are_neighbors(side, exit) and not exits[side].has(spot) and not exits[side].has(exit)
+  }))
+}
+
 // The brightest red across the walls of a passage, halfway along it.
 pub fn wall_brightness(tab: BrowserTab, same: World, spot: Spot, exit: Spot) -> Int {
   (from, to) = (center_of(spot), center_of(exit))

@@ -123,12 +123,13 @@ test "the haystacks still have half of their straw after a quarter of an hour" {
   }
 }
 
-test "every site both gains and loses straw, in any burrow, however much is dug" {
+test "every site both gains and loses straw, or stays level, in any burrow, however much is dug" {
   set_time_limit(240s)
   (seed, digs) = (each(0..6), each(0, 1500))
-  var colony = after(200, Colony(seed)), rng = random.new(seed)
+  var colony = after(600, Colony(seed)), rng = random.new(seed)
   for _ in 0..digs { dig_anywhere(edit colony, edit rng) }
 
+  first = straw_at_sites(colony)
   var gainers = Set<Int>(), losers = Set<Int>()
   for _ in 0..800 {
     before = straw_at_sites(colony)
@@ -139,8 +140,9 @@ test "every site both gains and loses straw, in any burrow, however much is dug"
     }
   }
 
-  expect gainers.size == colony.sites.size
-  expect losers.size == colony.sites.size
+  for site, last in straw_at_sites(colony) {
+    expect (gainers.has(site) and losers.has(site)) or (last - first[site]).abs() <= errands.armful
+  }
 }
 
 test "walls are polished just where someone was pushed back" {

@@ -9,6 +9,10 @@ import ./straw { Straw }
 
 pub const armful = 4
 
+// Old bedding is all that a haystack gains. So until it has this many straws, whoever brings some
+// leaves without a load.
+const full_stack = 70
+
 // How much fresh straw a site likes to have for each spot of its floor.
 table fair_share(kind: SiteKind) -> Int {
   :haystack => 80
@@ -97,7 +101,7 @@ pub fn Chores.finish(edit self, badger: Size, stride: Stride, sites: [Site], now
     :nap(_) => Task.fetch
     :air_out => {
       @straw.move(armful, :load(badger), :fresh(here))
-      gather(edit @straw, badger, here)
+      if @straw.fresh[here] > full_stack { gather(edit @straw, badger, here) } else { Task.fetch }
     }
   }
 
