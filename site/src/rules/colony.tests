@@ -145,6 +145,22 @@ test "every site both gains and loses straw, or stays level, in any burrow, howe
   }
 }
 
+test "a sleeper that's pushed out of its chamber leaves the bedding behind" {
+  var colony = Colony(2), evicted = 0
+  for _ in 0..200 {
+    earlier = copy colony
+    colony.step()
+    for badger, errand in earlier.chores.errands {
+      is_inside = colony.sites[errand.site].spots.has(earlier.crowd.spot_of(badger))
+      if errand.task is not :nap(_) or is_inside { continue }
+      evicted += 1
+      expect colony.chores.straw.loads[badger] == 0
+    }
+  }
+
+  expect evicted > badger_count
+}
+
 test "walls are polished just where someone was pushed back" {
   var colony = after(100, Colony(1))
   before = colony.wear.polish
