@@ -57,15 +57,13 @@ fn check_loads(colony: Colony) {
 }
 
 // Each site gains just what the badgers who stood in it have put down, and no other load changes.
-// A sleeper counts as being where it lay before the last push.
 fn check_straw(colony: Colony, earlier: Colony) {
   (now, before) = (colony.chores.straw, earlier.chores.straw)
   var gains = List.filled(colony.sites.size, 0)
   for badger, stride in earlier.crowd.strides {
     put_down = Int(before.loads[badger]) - now.loads[badger]
     if put_down == 0 { continue }
-    spot = if earlier.errand(badger).task is :nap(_) { stride.from } else { stride.to }
-    here = colony.sites.find_where(site => site.spots.has(spot))
+    here = colony.sites.find_where(site => site.spots.has(stride.to))
       else panic("straw changed hands outside any site")
     gains[here] += put_down
   }

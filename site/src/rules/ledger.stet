@@ -23,11 +23,11 @@ pub spec fn follows_on(was: Errand, now: Errand, stride: Stride, sites: [Site], 
 
 // ## Straw
 
-// A badger has to stand on its site's floor to touch the straw there. A sleeper has to have lain in
-// its chamber, though it may just have been pushed one step out.
+// A badger has to stand on its site's floor to touch the straw there. One that's waking may be
+// anywhere in its chamber.
 pub spec fn is_in_reach(errand: Errand, stride: Stride, sites: [Site]) -> Bool {
   sites.get(errand.site) is some(site)
-    and if errand.task is :nap(_) { site.spots.has(stride.from) } else { site.floor.has(stride.to) }
+    and if errand.task is :nap(_) { site.spots.has(stride.to) } else { site.floor.has(stride.to) }
 }
 
 // What a badger has taken off its back, which is negative if it picked some up.
