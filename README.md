@@ -32,7 +32,7 @@ Time passes in beats, two to a second. These rules are **proved** for every beat
 
 - The straw at the sites and on the badgers' backs always adds up to 2,400. Nobody carries more than four straws.
 - An errand ends when its badger stands on its site's floor, and no sooner. A nap ends on time, or when the sleeper is outside its chamber.
-- A badger's load changes only on the floor of its errand's site, or as it wakes in its chamber. **A sleeper that has just been pushed out counts as still in its chamber,** so it may drag the old bedding along from one step outside.
+- A badger's load changes only on the floor of its errand's site, or as it wakes inside its chamber.
 - Each site gains just what badgers put down there, and loses just what they pick up there.
 - The tally's three counts are the straw in haystacks, on backs and in beds. "Loads a minute" is the number of loads that left a badger's back in a chamber, in the 120 beats up to the latest tenth beat.
 

@@ -3,8 +3,8 @@ import test_tabs { css, open_tab, wait }
 import extra/gestures { Motion }
 import ./looking {
   badgers_in_reach, badgers_in_view, color_of, eldest_of, expect_badgers_as_in, is_dark, is_golden,
-  is_gray, is_green, is_in_view, is_solid_in_view, look, open_burrow, part_of, pixel_of, point_at,
-  solid_row, tunnel_spots_in_view, twin, wall_brightness, walled_exits,
+  is_gray, is_green, is_in_view, is_solid_in_view, look, look_lower, open_burrow, part_of, pixel_of,
+  point_at, solid_row, tunnel_spots_in_view, twin, wall_brightness, walled_exits,
 }
 import ./report
 import ./rules/grid
@@ -123,12 +123,7 @@ test "walls gleam where badgers often reverse, and are dull where they seldom do
 
   // One view may have few worn walls in it, so this looks lower down too.
   for presses in [0, 4] {
-    for _ in 0..presses {
-      tab.press("down")
-      same.camera.follow(Motion { x: 0.0, y: 0.0, dy: -80.0 })
-    }
-
-    look(tab)
+    look_lower(tab, edit same, presses)
     for spot in tunnel_spots_in_view(same) {
       exits = walled_exits(same, spot)
       if polish[spot] > 50_000 {
@@ -147,20 +142,26 @@ test "walls gleam where badgers often reverse, and are dull where they seldom do
 
 test "a ribbon joins each pair in a chain of pushes, and a pin marks the eldest" {
   set_time_limit(480s)
-  (tab, same) = (open_burrow(), twin())
-  pushed = tunnel_spots_in_view(same)
-    .filter_map(spot => same.colony.crowd.occupants[spot])
-    .filter(badger => same.colony.is_reversing(badger))
-  expect pushed.size > 3
-  for badger in pushed {
-    stride = same.colony.crowd.strides[badger]
-    (from, to) = (center_of(stride.from), center_of(stride.to))
-    gap = [-1, 0, 1].map(k => from.mix(to, 0.5) + (to - from).perpendicular() * (F32(k) * 0.17))
-    expect gap.map(point => color_of(tab, same, point)).any(color => color.g > color.r + 30)
-  }
-
+  tab = open_burrow()
+  var same = twin(), seen = Set<Int>()
   pin = color_of(tab, same, same.poses[eldest_of(same)].at - vec2(0, 0.65))
   expect pin.r > 230 and pin.b > pin.g + 40
+
+  for presses in [0, 4] {
+    look_lower(tab, edit same, presses)
+    pushed = tunnel_spots_in_view(same)
+      .filter_map(spot => same.colony.crowd.occupants[spot])
+      .filter(badger => same.colony.is_reversing(badger))
+    for badger in pushed {
+      seen.add(badger)
+      stride = same.colony.crowd.strides[badger]
+      (from, to) = (center_of(stride.from), center_of(stride.to))
+      gap = [-1, 0, 1].map(k => from.mix(to, 0.5) + (to - from).perpendicular() * (F32(k) * 0.17))
+      expect gap.map(point => color_of(tab, same, point)).any(color => color.g > color.r + 30)
+    }
+  }
+
+  expect seen.size > 3
 }
 
 test "the controls zoom, move the view, take one step and start over" {

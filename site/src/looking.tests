@@ -2,6 +2,7 @@
 // look, they keep a twin of the page's world.
 import shading { Vec2, vec2 }
 import test_tabs { BrowserTab, TestColor, css, open_blank_tab, wait }
+import extra/gestures { Motion }
 import ./play { first_seed }
 import ./rules/grid { Spot }
 import ./scene/land { center_of }
@@ -30,6 +31,15 @@ pub fn look(tab: BrowserTab) {
   tab.set_gpu_drawing(true)
   wait(50ms)
   tab.set_gpu_drawing(false)
+}
+
+pub fn look_lower(tab: BrowserTab, edit same: World, presses: Size) {
+  for _ in 0..presses {
+    tab.press("down")
+    same.camera.follow(Motion { x: 0.0, y: 0.0, dy: F64(-height / 10) })
+  }
+
+  look(tab)
 }
 
 pub fn twin() -> World {

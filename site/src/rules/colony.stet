@@ -153,9 +153,9 @@ pub fn Colony.step(edit self) {
 
   // An errand ends when its badger gets there, and only there does a load change.
   claim every badger, errand in old @chores.errands {
-    stride = (old @crowd.strides)[badger]
-    follows_on(errand, @chores.errands[badger], stride, @sites, @beat)
-      and (put_down(badger, old @chores, @chores) == 0 or is_in_reach(errand, stride, @sites))
+    spot = (old @crowd).spot_of(badger)
+    follows_on(errand, @chores.errands[badger], spot, @sites, @beat)
+      and (put_down(badger, old @chores, @chores) == 0 or is_in_reach(errand, spot, @sites))
   }
 
   // Each site gains just what was put down there, and loses just what was picked up.
@@ -286,9 +286,9 @@ fn Colony.finish_errands(edit self) {
     }
 
     invariant every b in 0..badger {
-      (was, stride) = (before.errands[b], @crowd.strides[b])
-      follows_on(was, @chores.errands[b], stride, @sites, @beat)
-        and (put_down(b, before, @chores) == 0 or is_in_reach(was, stride, @sites))
+      (was, spot) = (before.errands[b], @crowd.spot_of(b))
+      follows_on(was, @chores.errands[b], spot, @sites, @beat)
+        and (put_down(b, before, @chores) == 0 or is_in_reach(was, spot, @sites))
     }
 
     invariant every site in 0..@sites.size {
@@ -300,7 +300,7 @@ fn Colony.finish_errands(edit self) {
 
     if not @is_done(badger) { continue }
     if @errand(badger).task == :deliver { count_up(edit @deliveries, 1) }
-    @chores.finish(badger, @crowd.strides[badger], @sites, @beat)
+    @chores.finish(badger, @crowd.spot_of(badger), @sites, @beat)
   }
 }
 

@@ -1,7 +1,6 @@
 // What a badger does next. Fresh straw is hauled to a distant chamber, goes musty as it's slept on,
 // and is hauled up to a haystack, where the air makes it fresh again.
 import random { Rng }
-import ./crowd { Stride }
 import ./grid { Spot }
 import ./layout { Site, SiteKind }
 import ./ledger
@@ -66,16 +65,16 @@ pub fn Chores.new(sites: [Site], homes: [Size], take rng: Rng) -> Chores {
 }
 
 // Does what a badger came to its site to do, and gives it its next errand.
-pub fn Chores.finish(edit self, badger: Size, stride: Stride, sites: [Site], now: Size) {
+pub fn Chores.finish(edit self, badger: Size, spot: Spot, sites: [Site], now: Size) {
   proved require @fit(sites) and layout.has_somewhere_to_go(sites) and badger < @errands.size
-  proved require ledger.is_over(@errands[badger], stride, sites, now)
+  proved require ledger.is_over(@errands[badger], spot, sites, now)
   spec done = (old @errands)[badger]
   claim never panics
   claim @fit(sites) and @errands.size == old @errands.size
-  claim ledger.follows_on(done, @errands[badger], stride, sites, now)
+  claim ledger.follows_on(done, @errands[badger], spot, sites, now)
 
   // Straw only passes between this badger and its site.
-  claim ledger.put_down(badger, old self, self) == 0 or ledger.is_in_reach(done, stride, sites)
+  claim ledger.put_down(badger, old self, self) == 0 or ledger.is_in_reach(done, spot, sites)
   claim every k in 0..sites.size {
     ledger.gain_at(k, old self, self) == ledger.brought_to(k, badger, old self, self)
   }
@@ -95,10 +94,7 @@ pub fn Chores.finish(edit self, badger: Size, stride: Stride, sites: [Site], now
       @straw.move(armful, :load(badger), :fresh(here))
       Task.nap(now + @rng.between(20, 70))
     }
-    // A sleeper that has just been pushed out drags its bedding along. One that began the world
-    // asleep in a tunnel has none.
-    :nap(_) if sites[here].spots.has(stride.from) => get_up(edit @straw, badger, here)
-    :nap(_) => Task.fetch
+    :nap(_) => get_up(edit @straw, badger, here, sites[here].spots.has(spot))
     :air_out => {
       @straw.move(armful, :load(badger), :fresh(here))
       if @straw.fresh[here] > full_stack { gather(edit @straw, badger, here) } else { Task.fetch }
@@ -108,7 +104,7 @@ pub fn Chores.finish(edit self, badger: Size, stride: Stride, sites: [Site], now
   site = if task is :nap(_) {
     here
   } else {
-    choose(edit @rng, task, here, stride.to, sites, @errands, @straw)
+    choose(edit @rng, task, here, spot, sites, @errands, @straw)
   }
 
   @errands[badger] = Errand { task, site, since: now }
@@ -119,7 +115,10 @@ inline fn gather(edit stock: Straw, badger: Size, here: Size) -> Task {
   if stock.move(armful, :fresh(here), :load(badger)) == 0 { :fetch } else { :deliver }
 }
 
-inline fn get_up(edit stock: Straw, badger: Size, here: Size) -> Task {
+// A nap turns one straw musty, and whoever completes an armful takes it up to air. A sleeper that
+// wakes outside its chamber can't reach it, and so leaves the last straw for the next.
+inline fn get_up(edit stock: Straw, badger: Size, here: Size, is_inside: Bool) -> Task {
+  if not is_inside and stock.musty[here] == armful - 1 { return :fetch }
   stock.move(1, :fresh(here), :musty(here))
   if stock.musty[here] < armful { return :fetch }
   stock.move(armful, :musty(here), :load(badger))

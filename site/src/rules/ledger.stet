@@ -1,33 +1,33 @@
 // The rules of a beat's errands and straw, as an onlooker would judge them from the chores before
 // and after. None of this runs. The claims on `Colony.step` are written in these terms. Chores are
-// done before anyone moves, so a `stride` here is from the beat before.
-import ./crowd { Stride }
+// done before anyone moves, so a `spot` here is where the badger began the beat.
 import ./errands { Chores, Errand }
+import ./grid { Spot }
 import ./layout { Site }
 
 // ## Errands
 
-pub spec fn is_over(errand: Errand, stride: Stride, sites: [Site], beat: Int) -> Bool {
+pub spec fn is_over(errand: Errand, spot: Spot, sites: [Site], beat: Int) -> Bool {
   sites.get(errand.site) is some(site) and match errand.task {
-    :nap(until) => until <= beat or not site.spots.has(stride.to)
-    else => site.floor.has(stride.to)
+    :nap(until) => until <= beat or not site.spots.has(spot)
+    else => site.floor.has(spot)
   }
 }
 
 // An errand lasts until it's over, and the next is timed from then. Whoever is awake still has
 // somewhere to go.
-pub spec fn follows_on(was: Errand, now: Errand, stride: Stride, sites: [Site], beat: Int) -> Bool {
-  (if is_over(was, stride, sites, beat) { now.since == beat } else { now == was })
-    and (now.task is :nap(_) or not is_over(now, stride, sites, beat))
+pub spec fn follows_on(was: Errand, now: Errand, spot: Spot, sites: [Site], beat: Int) -> Bool {
+  (if is_over(was, spot, sites, beat) { now.since == beat } else { now == was })
+    and (now.task is :nap(_) or not is_over(now, spot, sites, beat))
 }
 
 // ## Straw
 
 // A badger has to stand on its site's floor to touch the straw there. One that's waking may be
 // anywhere in its chamber.
-pub spec fn is_in_reach(errand: Errand, stride: Stride, sites: [Site]) -> Bool {
+pub spec fn is_in_reach(errand: Errand, spot: Spot, sites: [Site]) -> Bool {
   sites.get(errand.site) is some(site)
-    and if errand.task is :nap(_) { site.spots.has(stride.to) } else { site.floor.has(stride.to) }
+    and if errand.task is :nap(_) { site.spots.has(spot) } else { site.floor.has(spot) }
 }
 
 // What a badger has taken off its back, which is negative if it picked some up.
