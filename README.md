@@ -31,14 +31,15 @@ Time passes in beats, two to a second. These rules are **proved** for every beat
 ### Straw
 
 - The straw at the sites and on the badgers' backs always adds up to 2,400. Nobody carries more than four straws.
-- An errand ends when its badger stands on its site's floor, and no sooner. A nap ends on time, or when the sleeper is outside its chamber.
+- An errand ends when its badger stands on its site's floor, and no sooner. A badger only lies down where it has just delivered a load. Its nap ends on time, within 35 seconds, or when it's outside its chamber.
+- A badger that comes for straw takes four, or all the fresh straw that's there.
 - A badger's load changes only on the floor of its errand's site, or as it wakes inside its chamber.
 - Each site gains just what badgers put down there, and loses just what they pick up there.
 - The tally's three counts are the straw in haystacks, on backs and in beds. "Loads a minute" is the number of loads that left a badger's back in a chamber, in the 120 beats up to the latest tenth beat.
 
 ### Digging and polish
 
-- Each dig adds at most one passage, which joins two neighboring spots both ways. It closes none, and moves no badger or straw. A tap or a drag is a row of digs, and choosing those is only tested.
+- Each dig adds at most one passage, which joins two neighboring spots both ways. It closes none, and changes nothing else. A tap or a drag is a row of digs, and choosing those is only tested.
 - At the next beat, every route is the cheapest that there now is, counting a toll for going against the stream. The size of that toll is only tested.
 - A spot gains polish when a badger that's awake is pushed out of it, away from its goal, and at no other time. All polish fades a little at every tenth beat.
 

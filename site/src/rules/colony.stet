@@ -95,11 +95,7 @@ pub fn Colony.eldest(self) -> Size? {
 // Joins two neighbors, and returns whether that made a new passage.
 pub fn Colony.dig(edit self, from: Spot, to: Spot) -> ignorable Bool {
   claim never panics
-  claim identical(@crowd, old @crowd) and identical(@chores, old @chores)
-  claim identical(
-    (@sites, @wear, @deliveries, @logbook),
-    old (@sites, @wear, @deliveries, @logbook),
-  )
+  claim identical(self, Colony { ..old self, tunnels: @tunnels, has_new_passage: @has_new_passage })
 
   // It adds that one passage, and closes none.
   claim result == (grid.are_neighbors(from, to) and not old @tunnels.joins(from, to))

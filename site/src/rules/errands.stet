@@ -87,6 +87,11 @@ pub fn Chores.finish(edit self, badger: Size, spot: Spot, sites: [Site], now: Si
 
   claim ledger.has_delivered(badger, old self, self, sites) == (done.task == :deliver)
 
+  // Nobody who came for straw leaves with less than an armful, unless there was no more.
+  claim if done.task == :fetch {
+    @straw.loads[badger] == min(4, (old @straw.fresh)[done.site])
+  }
+
   here = @errands[badger].site
   task = match @errands[badger].task {
     :fetch => gather(edit @straw, badger, here)

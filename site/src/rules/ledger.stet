@@ -19,6 +19,14 @@ pub spec fn is_over(errand: Errand, spot: Spot, sites: [Site], beat: Int) -> Boo
 pub spec fn follows_on(was: Errand, now: Errand, spot: Spot, sites: [Site], beat: Int) -> Bool {
   (if is_over(was, spot, sites, beat) { now.since == beat } else { now == was })
     and (now.task is :nap(_) or not is_over(now, spot, sites, beat))
+    and naps_fairly(was, now)
+}
+
+// A nap is earned by a delivery, is taken in that chamber, and lasts 35 seconds at most.
+spec fn naps_fairly(was: Errand, now: Errand) -> Bool {
+  if now != was and now.task is :nap(until) {
+    was.task == :deliver and now.site == was.site and until <= now.since + 70
+  }
 }
 
 // ## Straw
