@@ -13,7 +13,7 @@ const width = 1280
 const height = 800
 
 // The page is paused before its first frame, so that it matches its twin.
-pub fn open_burrow() -> BrowserTab {
+pub fn open_without_looking() -> BrowserTab {
   tab = open_blank_tab()
   tab.add_gpu()
   tab.resize(width, height)
@@ -22,6 +22,11 @@ pub fn open_burrow() -> BrowserTab {
   tab.visit("/")
   tab.press("p")
   wait(200ms)
+  tab
+}
+
+pub fn open_burrow() -> BrowserTab {
+  tab = open_without_looking()
   look(tab)
   tab
 }
@@ -126,6 +131,12 @@ pub fn expect_badgers_as_in(tab: BrowserTab, same: World) {
 pub fn point_at(tab: BrowserTab, same: World, point: Vec2) {
   (x, y) = pixel_of(same, point)
   tab.point_at(css("canvas"), x, y)
+}
+
+pub fn click_at(tab: BrowserTab, same: World, point: Vec2) {
+  point_at(tab, same, point)
+  tab.pointer_down()
+  tab.pointer_up()
 }
 
 // Four spots in a row, in the sand, that are all well away from any tunnel.
