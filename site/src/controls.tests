@@ -13,3 +13,30 @@ test "a slip from M to N doesn't throw away what was dug" {
   tab.press("escape")
   expect tab.texts(css("#straws")) == tally
 }
+
+test "no button, key or reload loses what was dug without asking" {
+  set_time_limit(240s)
+  (tab, same) = (open_without_looking(), twin())
+  click_at(tab, same, center_of(solid_row(same)[0]))
+  for control in Control.all {
+    tab.click(control.label)
+    tab.press("escape")
+    tab.press(control.shortcut)
+    tab.press("escape")
+  }
+
+  tab.reload()
+  expect tab.browser_messages() == ["Leave site?"]
+}
+
+test "once the viewer has agreed to a new burrow, there's nothing more to ask about" {
+  set_time_limit(240s)
+  (tab, same) = (open_without_looking(), twin())
+  tally = tab.texts(css("#straws"))
+  click_at(tab, same, center_of(solid_row(same)[0]))
+  tab.click("New burrow")
+  tab.click("Start over")
+  expect tab.texts(css("#straws")) != tally
+  tab.reload()
+  expect tab.browser_messages() == []
+}
