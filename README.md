@@ -13,7 +13,7 @@ A hill is cut open to show an old burrow, where 240 badgers haul bedding through
 - **Look around.** Scroll or pinch to zoom. To pan, use the hand, two fingers, the right button or the arrow keys.
 - **Pause, step, hurry, or start a new burrow.** `?` lists the keys. If your device asks for reduced motion, it opens paused.
 
-Nothing can be filled in again, and nothing is saved. Polish fades over some minutes once the reversing stops. The path across the meadow is one body wide too.
+Nothing can be filled in again, and nothing is saved, so once you've dug, the page asks before you start a new burrow or leave. Polish fades over some minutes once the reversing stops. The path across the meadow is one body wide too.
 
 ## The rules
 

@@ -2,6 +2,7 @@
 import browser
 import gpu
 import extra/gestures
+import widgets/dialog
 import widgets/tooltips
 import ./card { Card }
 import ./controls
@@ -59,6 +60,7 @@ view Page() {
       <Card/>
       <controls.Toolbar/>
     }
+    <dialog.ConfirmDialog/>
     <tooltips.Tooltips/>
   </main>
 }

@@ -1,13 +1,16 @@
 // The page's state: the world, how fast it runs, and what the pointer is doing to it.
 import browser
 import graphics
+import router
 import shading { Vec2 }
 import extra/gestures { Motion }
+import widgets/dialog
 import ./scene/land
 import ./world { World }
 
 pub const first_seed = 2
 const hurried_pace = 4.0
+const warning = "All that you've dug will be lost."
 
 // The world keeps nothing on the GPU, so it outlasts the loss of one.
 pub var burrow = World(first_seed)
@@ -33,7 +36,28 @@ pub fn hold_spade(is_held: Bool) {
 
 pub fn toggle_pause() { @is_paused = not @is_paused }
 pub fn toggle_hurry() { @is_hurried = not @is_hurried }
-pub fn start_over() { @burrow = World(Random.below(1_000_000)) }
+
+pub action start_over() {
+  skip if running
+
+  if @burrow.has_been_dug {
+    is_sure = await dialog.confirm(
+      "Start a new burrow?",
+      detail: warning,
+      accept: "Start over",
+      is_destructive: true,
+    )
+    if not is_sure { return }
+  }
+
+  @burrow = World(Random.below(1_000_000))
+}
+
+task ask_before_leaving {
+  run while @burrow.has_been_dug
+
+  await router.ask_before_leaving(warning)
+}
 
 pub fn take_one_step() {
   @is_paused = true

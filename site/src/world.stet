@@ -30,6 +30,7 @@ pub type World {
   pub readonly colony: Colony,
   pub readonly poses: List<Pose>,
   pub readonly followed: Size? = none,
+  pub readonly has_been_dug: Bool = false,
   pub camera: Camera,
   meadow: Meadow,
   pub readonly buried: List<Spot>,
@@ -142,7 +143,9 @@ pub fn World.drop_spade(edit self) { @trail.clear() }
 fn World.dig(edit self, path: [Spot]) {
   @planned.clear()
   for k in 1..path.size {
-    if @colony.dig(path[k - 1], path[k]) { @spoil.add(path[k]) }
+    if not @colony.dig(path[k - 1], path[k]) { continue }
+    @spoil.add(path[k])
+    @has_been_dug = true
   }
 }
 
