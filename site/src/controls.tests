@@ -1,5 +1,5 @@
 import test_tabs { css }
-import ./looking { click_at, open_without_looking, solid_row, twin }
+import ./looking { asks_at_reload, click_at, open_without_looking, solid_row, twin }
 import ./scene/land { center_of }
 
 with test_tabs
@@ -25,8 +25,7 @@ test "no button, key or reload loses what was dug without asking" {
     tab.press("escape")
   }
 
-  tab.reload()
-  expect tab.browser_messages() == ["Leave site?"]
+  expect asks_at_reload(tab)
 }
 
 test "once the viewer has agreed to a new burrow, there's nothing more to ask about" {
@@ -37,6 +36,5 @@ test "once the viewer has agreed to a new burrow, there's nothing more to ask ab
   tab.click("New burrow")
   tab.click("Start over")
   expect tab.texts(css("#straws")) != tally
-  tab.reload()
-  expect tab.browser_messages() == []
+  expect not asks_at_reload(tab)
 }

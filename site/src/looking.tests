@@ -139,6 +139,13 @@ pub fn click_at(tab: BrowserTab, same: World, point: Vec2) {
   tab.pointer_up()
 }
 
+// The page only asks before it's left if something has been dug.
+pub fn asks_at_reload(tab: BrowserTab) -> Bool {
+  asked = tab.browser_messages().size
+  tab.reload()
+  tab.browser_messages()[asked..] == ["Leave site?"]
+}
+
 // Four spots in a row, in the sand, that are all well away from any tunnel.
 pub fn solid_row(same: World) -> List<Spot> {
   rows = grid.all_spots().filter(spot => 9 <= grid.row_of(spot) <= 15).map(first => {
