@@ -1,4 +1,4 @@
-import test_tabs { BrowserTab, css }
+import test_tabs { BrowserTab, css, open_tab, wait }
 import ./looking { asks_at_reload, open_without_looking, pixel_of, tunnel_spots_in_view, twin }
 
 with test_tabs
@@ -24,5 +24,36 @@ test "a drag that the browser has canceled isn't finished by a later release" {
   begin_drag(tab)
   tab.cancel_touch()
   slide_mouse_off_tally(tab)
+  expect not asks_at_reload(tab)
+}
+
+type Interruption = nothing | second_finger | hand | new_burrow
+
+test "a drag goes on digging only if nothing has interrupted it" {
+  set_time_limit(480s)
+  (interruption, tab) = (each(Interruption.all), open_without_looking())
+  begin_drag(tab)
+  match interruption {
+    :nothing => {}
+    :second_finger => {
+      tab.finger_down(css("canvas"), 600.0, 300.0, finger: 2)
+      tab.finger_up(finger: 2)
+    }
+    :hand => tab.press("m")
+    :new_burrow => tab.press("n")
+  }
+
+  wait(100ms)
+  tab.finger_move(css("canvas"), 800.0, 500.0)
+  tab.finger_up()
+  slide_mouse_off_tally(tab)
+  expect asks_at_reload(tab) == (interruption == :nothing)
+}
+
+test "a burrow that can't be seen can't be dug" {
+  tab = open_tab("/")
+  tab.point_at(css("body"), 400.0, 400.0)
+  tab.pointer_down()
+  tab.pointer_up()
   expect not asks_at_reload(tab)
 }
