@@ -44,6 +44,7 @@ view Page() {
       role="img"
       aria-label="A hill cut open to show a burrow, where badgers haul straw through narrow tunnels."
       class.spade={play.has_spade}
+      inert={@has_gpu != true}
       on.mount={@screen = element}
       on.pointerdown={play.press(event)}
       on.pointermove={play.drag(event)}

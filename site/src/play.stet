@@ -31,6 +31,7 @@ pub fn show_frame(canvas: HTMLCanvasElement, seconds: F64) {
 
 pub fn hold_spade(is_held: Bool) {
   @has_spade = is_held
+  if not is_held { stop_digging() }
   @burrow.hover(none)
 }
 
@@ -50,6 +51,7 @@ pub action start_over() {
     if not is_sure { return }
   }
 
+  stop_digging()
   @burrow = World(Random.below(1_000_000))
 }
 
@@ -103,5 +105,14 @@ pub fn lift(event: PointerEvent) {
   @burrow.lift_spade(point)
 }
 
-pub fn cancel(event: PointerEvent) { @pointers.cancel(event) }
+pub fn cancel(event: PointerEvent) {
+  @pointers.cancel(event)
+  stop_digging()
+}
+
+fn stop_digging() {
+  @is_digging = false
+  @burrow.drop_spade()
+}
+
 pub fn leave() { @burrow.hover(none) }
