@@ -28,3 +28,12 @@ test "a long drag breaks through to make a loop, and a short one stays a side ro
   expect path_to_finish(center_of(beneath(3)) + vec2(0.2, 0), trail, tunnels)
     == [beneath(3), along(4)]
 }
+
+test "a drag that's let go in a side room doesn't break out of its far side" {
+  var tunnels = corridor(9)
+  trail = [along(1), beneath(1), beneath(2), beneath(3), beneath(4)]
+  tunnels.dig_along(trail)
+  tunnels.dig(along(5), beneath(5))
+  expect path_to_finish(center_of(beneath(5)) + vec2(0.2, 0), trail, tunnels)
+    == [beneath(4), beneath(5)]
+}
