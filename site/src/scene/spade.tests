@@ -1,5 +1,6 @@
 import shading { vec2 }
 import ../rules/helpers { along, beneath, corridor }
+import ../rules/layout
 
 test "a tap on a tunnel's floor digs one side room beneath it" {
   expect path_for_tap(center_of(along(3)).mix(center_of(beneath(3)), 0.3), corridor(9))
@@ -36,4 +37,13 @@ test "a drag that's let go in a side room doesn't break out of its far side" {
   tunnels.dig(along(5), beneath(5))
   expect path_to_finish(center_of(beneath(5)) + vec2(0.2, 0), trail, tunnels)
     == [beneath(4), beneath(5)]
+}
+
+test "a drag that's let go in any part of the burrow ends just there" (from: Spot, to: Spot) {
+  set_time_limit(120s)
+  var tunnels = layout.old_burrow(1).tunnels
+  (start, end) = (start_near(center_of(from), tunnels), start_near(center_of(to), tunnels))
+  trail = path_toward(center_of(end), start, within: 1.5)
+  tunnels.dig_along(trail)
+  expect path_to_finish(center_of(end), trail, tunnels).last() == end
 }
