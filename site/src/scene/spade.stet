@@ -49,9 +49,11 @@ pub fn path_for_tap(point: Vec2, tunnels: Tunnels) -> List<Spot> {
 // A long drag that stops just short of another tunnel breaks through to it, and so makes a loop.
 pub fn path_to_finish(point: Vec2, trail: [Spot], tunnels: Tunnels) -> List<Spot> {
   var path = path_toward(point, trail[trail.size - 1], within: 0)
-  tip = path[path.size - 1]
-  if trail.size + path.size < 4 or tunnels.exits[tip].size > 1 { return path }
-  others = grid.neighbors(tip).filter(spot => tunnels.is_open(spot) and not trail.has(spot))
+  drag = trail + path[1..]
+  if drag.size < 3 { return path }
+  (behind, tip) = (drag[drag.size - 2], drag[drag.size - 1])
+  if tunnels.exits[tip].any(exit => exit != behind) { return path }
+  others = grid.neighbors(tip).filter(spot => tunnels.is_open(spot) and not drag.has(spot))
   if nearest(others, point) is some(other) { path.push(other) }
   path
 }

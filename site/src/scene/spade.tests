@@ -2,6 +2,8 @@ import shading { vec2 }
 import ../rules/helpers { along, beneath, corridor }
 import ../rules/layout
 
+const old_tunnels = layout.old_burrow(1).tunnels
+
 test "a tap on a tunnel's floor digs one side room beneath it" {
   expect path_for_tap(center_of(along(3)).mix(center_of(beneath(3)), 0.3), corridor(9))
     == [along(3), beneath(3)]
@@ -41,7 +43,7 @@ test "a drag that's let go in a side room doesn't break out of its far side" {
 
 test "a drag that's let go in any part of the burrow ends just there" (from: Spot, to: Spot) {
   set_time_limit(120s)
-  var tunnels = layout.old_burrow(1).tunnels
+  var tunnels = copy old_tunnels
   (start, end) = (start_near(center_of(from), tunnels), start_near(center_of(to), tunnels))
   trail = path_toward(center_of(end), start, within: 1.5)
   tunnels.dig_along(trail)
