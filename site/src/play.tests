@@ -1,5 +1,8 @@
 import test_tabs { BrowserTab, css, open_tab, wait }
-import ./looking { asks_at_reload, open_without_looking, pixel_of, tunnel_spots_in_view, twin }
+import ./looking {
+  asks_at_reload, color_of, look_lower, open_without_looking, pixel_of, tunnel_spots_in_view, twin,
+}
+import ./scene/spade
 
 with test_tabs
 
@@ -56,4 +59,20 @@ test "a burrow that can't be seen can't be dug" {
   tab.pointer_down()
   tab.pointer_up()
   expect not asks_at_reload(tab)
+}
+
+// The room that a click on this pixel would dig is paler than any earth.
+fn expect_outline(tab: BrowserTab, same: World, x: F64, y: F64) {
+  room = spade.path_for_tap(same.camera.point_under(x, y), same.colony.tunnels).last()
+    else panic("there's nothing to dig")
+  expect color_of(tab, same, land.center_of(room)).r > 170
+}
+
+test "the outline stays under a resting pointer when the arrow keys pan" {
+  set_time_limit(480s)
+  tab = open_without_looking()
+  var same = twin()
+  tab.point_at(css("canvas"), 900.0, 500.0)
+  look_lower(tab, edit same, 2)
+  expect_outline(tab, same, 900.0, 500.0)
 }
