@@ -1,6 +1,7 @@
 import test_tabs { BrowserTab, css, open_tab, wait }
 import ./looking {
-  asks_at_reload, color_of, look_lower, open_without_looking, pixel_of, tunnel_spots_in_view, twin,
+  asks_at_reload, color_of, look, look_lower, open_without_looking, pixel_of, tunnel_spots_in_view,
+  twin,
 }
 import ./scene/spade
 
@@ -75,4 +76,34 @@ test "the outline stays under a resting pointer when the arrow keys pan" {
   tab.point_at(css("canvas"), 900.0, 500.0)
   look_lower(tab, edit same, 2)
   expect_outline(tab, same, 900.0, 500.0)
+}
+
+type ViewChange = zoom | follow | show_all
+
+test "the outline shows what a click would dig, whatever else moves the view" {
+  set_time_limit(480s)
+  tab = open_without_looking()
+  var same = twin()
+  tab.point_at(css("canvas"), 900.0, 500.0)
+  for change in ViewChange.all {
+    match change {
+      :zoom => {
+        tab.press_in("Zoom in", "enter")
+        same.camera.zoom_by(2.0)
+      }
+      :follow => {
+        tab.press_in("Follow", "enter")
+        same.follow(same.colony.eldest())
+      }
+      :show_all => {
+        tab.press_in("Show all", "enter")
+        same.camera.zoom_by(0.0)
+      }
+    }
+
+    wait(4s)
+    same.advance(4.0, is_paused: true)
+    look(tab)
+    expect_outline(tab, same, 900.0, 500.0)
+  }
 }
