@@ -19,11 +19,17 @@ pub var is_hurried = false
 pub var has_spade = true
 var pointers = gestures.Pointers()
 var is_digging = false
+var hovered_pixel: (F64, F64)? = none
 
 pub fn show_frame(canvas: HTMLCanvasElement, seconds: F64) {
   graphics.resize_to_display(canvas)
   @burrow.camera.resize(F64(canvas.client_width), F64(canvas.client_height))
   @burrow.advance(if @is_hurried { seconds * hurried_pace } else { seconds }, is_paused: @is_paused)
+
+  // The view can move under a pointer that's at rest.
+  @burrow.hover(
+    if @has_spade and @hovered_pixel is some((x, y)) { point_under(x, y) } else { none }
+  )
   @burrow.draw(canvas)
 }
 
@@ -32,7 +38,6 @@ pub fn show_frame(canvas: HTMLCanvasElement, seconds: F64) {
 pub fn hold_spade(is_held: Bool) {
   @has_spade = is_held
   if not is_held { stop_digging() }
-  @burrow.hover(none)
 }
 
 pub fn toggle_pause() { @is_paused = not @is_paused }
@@ -82,6 +87,7 @@ fn point_under(x: F64, y: F64) -> Vec2 { @burrow.camera.point_under(x, y) }
 // Even with the spade, a second finger, another button or a drag in the sky moves the view.
 pub fn press(event: PointerEvent) {
   @pointers.press(event)
+  @hovered_pixel = none
   @burrow.drop_spade()
   is_plain = @pointers.count() == 1 and event.button == 0 and not event.shift
   @is_digging = @has_spade and is_plain and land.is_underground(point_under(event.x, event.y))
@@ -89,7 +95,7 @@ pub fn press(event: PointerEvent) {
 
 pub fn drag(event: PointerEvent) {
   point = point_under(event.x, event.y)
-  if @pointers.count() == 0 and @has_spade { @burrow.hover(point) }
+  if @pointers.count() == 0 { @hovered_pixel = (event.x, event.y) }
   motion = @pointers.move(event) else return
   if @is_digging {
     @burrow.drag_spade(point_under(motion.x - motion.dx, motion.y - motion.dy), point)
@@ -115,4 +121,4 @@ fn stop_digging() {
   @burrow.drop_spade()
 }
 
-pub fn leave() { @burrow.hover(none) }
+pub fn leave() { @hovered_pixel = none }

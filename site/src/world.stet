@@ -141,7 +141,6 @@ pub fn World.lift_spade(edit self, point: Vec2) {
 pub fn World.drop_spade(edit self) { @trail.clear() }
 
 fn World.dig(edit self, path: [Spot]) {
-  @planned.clear()
   for k in 1..path.size {
     if not @colony.dig(path[k - 1], path[k]) { continue }
     @spoil.add(path[k])
