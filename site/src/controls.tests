@@ -38,3 +38,11 @@ test "once the viewer has agreed to a new burrow, there's nothing more to ask ab
   expect tab.texts(css("#straws")) != tally
   expect not asks_at_reload(tab)
 }
+
+test "an arrow key pans away from a badger, straight after a click on Follow" {
+  set_time_limit(240s)
+  tab = open_without_looking()
+  tab.click("Follow")
+  tab.press("down")
+  expect tab.texts(css("aside button")) == ["Follow"]
+}
