@@ -46,3 +46,19 @@ test "an arrow key pans away from a badger, straight after a click on Follow" {
   tab.press("down")
   expect tab.texts(css("aside button")) == ["Follow"]
 }
+
+test "the keys move the view and run commands, whichever button has the focus" {
+  set_time_limit(480s)
+  tab = open_without_looking()
+  for button in Control.all.map(control => control.label)
+      + ["Follow", "Zoom in", "Zoom out", "Show all"] {
+    tab.press_in(button, "0")
+    expect tab.attribute("Zoom out", "aria-disabled") == "true"
+    tab.press("+")
+    expect tab.attribute("Zoom out", "aria-disabled") != "true"
+
+    was_paused = tab.attribute("Pause", "aria-pressed")
+    tab.press("p")
+    expect tab.attribute("Pause", "aria-pressed") != was_paused
+  }
+}
