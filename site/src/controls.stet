@@ -44,9 +44,12 @@ fn run(control: Control) {
 
 pub fn press_key(event: KeyEvent) {
   (width, height) = Window.size()
+
+  // No button has a use for the view's keys, so they work wherever the focus is.
+  for_view = KeyEvent { ..event, target_is_self: true }
   if @listener.press(event, @commands) is some(control) {
     run(control)
-  } else if gestures.key(event, F64(width), F64(height)) is some(motion) {
+  } else if gestures.key(for_view, F64(width), F64(height)) is some(motion) {
     play.move_camera(motion)
   }
 }
