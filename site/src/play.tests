@@ -107,3 +107,23 @@ test "the outline shows what a click would dig, whatever else moves the view" {
     expect_outline(tab, same, 900.0, 500.0)
   }
 }
+
+// Follows the eldest, moves two fingers by so many pixels each, and says if it's still followed.
+fn keeps_following(tab: BrowserTab, first: (F64, F64), second: (F64, F64)) -> Bool {
+  if tab.is_visible("Follow") { tab.click("Follow") }
+  tab.finger_down(css("canvas"), 500.0, 400.0)
+  tab.finger_down(css("canvas"), 650.0, 430.0, finger: 2)
+  for share in [0.5, 1.0] {
+    tab.finger_move(css("canvas"), 500.0 + first.0 * share, 400.0 + first.1 * share)
+    tab.finger_move(css("canvas"), 650.0 + second.0 * share, 430.0 + second.1 * share, finger: 2)
+  }
+
+  tab.finger_up(finger: 2)
+  tab.finger_up()
+  tab.is_visible("Let go")
+}
+
+test "two fingers can pan away from a badger that's being followed" {
+  set_time_limit(240s)
+  expect not keeps_following(open_without_looking(), (100.0, 0.0), (100.0, 0.0))
+}
