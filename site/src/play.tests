@@ -127,3 +127,15 @@ test "two fingers can pan away from a badger that's being followed" {
   set_time_limit(240s)
   expect not keeps_following(open_without_looking(), (100.0, 0.0), (100.0, 0.0))
 }
+
+test "two fingers let a badger go if they pan in any direction, and not if they pinch" {
+  set_time_limit(480s)
+  tab = open_without_looking()
+  for (dx, dy) in [(-100.0, 0.0), (0.0, 100.0), (80.0, -80.0)] {
+    expect not keeps_following(tab, (dx, dy), (dx + 6.0, dy - 4.0))
+  }
+
+  for (first, second) in [(-60.0, 60.0), (40.0, -40.0), (0.0, 150.0), (80.0, 0.0)] {
+    expect keeps_following(tab, (first, 0.0), (second, 0.0))
+  }
+}
