@@ -18,6 +18,7 @@ pub var is_paused = Window.matches_media("(prefers-reduced-motion: reduce)")
 pub var is_hurried = false
 pub var has_spade = true
 var pointers = gestures.Pointers()
+var gesture = Gesture {}
 var is_digging = false
 var hovered_pixel: (F64, F64)? = none
 
@@ -82,11 +83,23 @@ pub fn zoom_by(factor: F64) { @burrow.camera.zoom_by(factor) }
 
 // ## The pointer
 
+// All that the pointers have done since one was last pressed. Fingers move in turn, so no single
+// motion tells a pan from a pinch.
+type Gesture { dx: F64 = 0.0, dy: F64 = 0.0, scale: F64 = 1.0 }
+
+fn Gesture.add(edit self, motion: Motion) {
+  (@dx, @dy, @scale) = (@dx + motion.dx, @dy + motion.dy, @scale * motion.scale)
+}
+
+// A pinch slides too if one finger stays still, but not so far for its change of scale.
+fn Gesture.is_pan(self) -> Bool { @dx.hypot(@dy) > 20.0 + 400.0 * @scale.ln().abs() }
+
 fn point_under(x: F64, y: F64) -> Vec2 { @burrow.camera.point_under(x, y) }
 
 // Even with the spade, a second finger, another button or a drag in the sky moves the view.
 pub fn press(event: PointerEvent) {
   @pointers.press(event)
+  @gesture = Gesture {}
   @hovered_pixel = none
   @burrow.drop_spade()
   is_plain = @pointers.count() == 1 and event.button == 0 and not event.shift
@@ -100,7 +113,9 @@ pub fn drag(event: PointerEvent) {
   if @is_digging {
     @burrow.drag_spade(point_under(motion.x - motion.dx, motion.y - motion.dy), point)
   } else {
-    move_camera(motion)
+    @gesture.add(motion)
+    if @gesture.is_pan() { follow(none) }
+    @burrow.camera.follow(motion)
   }
 }
 
