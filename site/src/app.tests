@@ -1,10 +1,11 @@
 import shading { vec2 }
-import test_tabs { css, open_tab, wait }
+import test_tabs { BrowserTab, css, open_tab, wait }
 import extra/gestures { Motion }
 import ./looking {
   badgers_in_reach, badgers_in_view, color_of, eldest_of, expect_badgers_as_in, is_dark, is_golden,
-  is_gray, is_green, is_in_view, is_solid_in_view, look, look_lower, open_burrow, part_of, pixel_of,
-  point_at, solid_row, tunnel_spots_in_view, twin, wall_brightness, walled_exits,
+  is_gray, is_green, is_in_view, is_solid_in_view, look, look_lower, open_burrow,
+  open_without_looking, part_of, pixel_of, point_at, solid_row, tunnel_spots_in_view, twin,
+  wall_brightness, walled_exits,
 }
 import ./report
 import ./rules/grid
@@ -256,6 +257,15 @@ test "the card names the eldest, until another badger is picked to follow" {
   expect tab.texts(css("aside h2")) == [report.name_of(eldest)]
 }
 
+fn expect_panels_fit(tab: BrowserTab, width: Int, height: Int) {
+  tab.resize(width, height)
+  boxes = tab.bounding_boxes(css(".panel, .zoom button"))
+  for k, box in boxes {
+    expect 0.0 <= box.x and box.x + box.width <= F64(width)
+    expect not boxes[..k].any(other => other.overlaps(box))
+  }
+}
+
 test "the help explains the marks, and the panels fit a phone" {
   set_time_limit(480s)
   tab = open_burrow()
@@ -264,12 +274,12 @@ test "the help explains the marks, and the panels fit a phone" {
   tab.click("Back to the burrow")
   expect not tab.is_visible("A turquoise ribbon is a chain of pushes.")
 
-  tab.resize(390, 800)
-  boxes = tab.bounding_boxes(css(".panel, .zoom button"))
-  for k, box in boxes {
-    expect 0.0 <= box.x and box.x + box.width <= 390.0
-    expect not boxes[..k].any(other => other.overlaps(box))
-  }
+  expect_panels_fit(tab, 390, 800)
+}
+
+test "the panels fit a small phone, whose buttons are larger for fingers" {
+  set_time_limit(240s)
+  expect_panels_fit(open_without_looking(has_touch_screen: true), 320, 568)
 }
 
 test "a pinch zooms without digging" {

@@ -13,8 +13,9 @@ const width = 1280
 const height = 800
 
 // The page is paused before its first frame, so that it matches its twin.
-pub fn open_without_looking() -> BrowserTab {
+pub fn open_without_looking(has_touch_screen: Bool = false) -> BrowserTab {
   tab = open_blank_tab()
+  if has_touch_screen { tab.add_touch_screen() }
   tab.add_gpu()
   tab.resize(width, height)
   tab.set_frame_rate(20)
