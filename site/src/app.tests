@@ -282,6 +282,12 @@ test "the panels fit a small phone, whose buttons are larger for fingers" {
   expect_panels_fit(open_without_looking(has_touch_screen: true), 320, 568)
 }
 
+test "the panels fit a window of any width, with a mouse or a touch screen" {
+  set_time_limit(480s)
+  tab = open_without_looking(has_touch_screen: each(false, true))
+  for step in reverse 32..=110 { expect_panels_fit(tab, step * 10, 568) }
+}
+
 test "a pinch zooms without digging" {
   set_time_limit(480s)
   tab = open_burrow()
