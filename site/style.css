@@ -48,9 +48,14 @@ canvas.spade { cursor: crosshair; }
 .legend .fresh { --swatch: #ffd04d; }
 .legend .musty { --swatch: #8f9a55; }
 
-@media (max-width: 900px) {
+@media (max-width: 940px) {
   .tally b { display: inline; font-size: inherit; }
   .trend, .straws .bar { display: none; }
   .badger { bottom: 72px; width: min(17rem, 100vw - 160px); }
   .zoom { bottom: 64px; }
+}
+
+@media (max-width: 359px) {
+  .toolbar { gap: 0; padding-inline: 4px; }
+  .toolbar hr { display: none; }
 }
