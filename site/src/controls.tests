@@ -62,3 +62,10 @@ test "the keys move the view and run commands, whichever button has the focus" {
     expect tab.attribute("Pause", "aria-pressed") != was_paused
   }
 }
+
+test "someone with only a keyboard can dig" {
+  set_time_limit(240s)
+  tab = open_without_looking()
+  for key in ["k", "shift+k", "shift+l"] { tab.press(key) }
+  expect asks_at_reload(tab)
+}
