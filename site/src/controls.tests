@@ -1,5 +1,11 @@
-import test_tabs { css }
-import ./looking { asks_at_reload, click_at, open_without_looking, solid_row, twin }
+import shading
+import test_tabs { BrowserTab, css, wait }
+import ./looking {
+  asks_at_reload, badgers_in_reach, click_at, color_of, is_dark, look, open_without_looking,
+  solid_row, twin,
+}
+import ./report
+import ./rules/grid { Spot, column_of, row_of }
 import ./scene/land { center_of }
 
 with test_tabs
@@ -68,4 +74,43 @@ test "someone with only a keyboard can dig" {
   tab = open_without_looking()
   for key in ["k", "shift+k", "shift+l"] { tab.press(key) }
   expect asks_at_reload(tab)
+}
+
+fn move_marker(tab: BrowserTab, from: Spot, to: Spot) {
+  (across, down) = (column_of(to) - column_of(from), row_of(to) - row_of(from))
+  for _ in 0..across.abs() {
+    tab.press(if across < 0 { "j" } else { "l" })
+  }
+
+  for _ in 0..down.abs() {
+    tab.press(if down < 0 { "i" } else { "k" })
+  }
+}
+
+test "the keys can dig a chosen tunnel and follow a chosen badger, as the pointer can" {
+  set_time_limit(480s)
+  tab = open_without_looking()
+  var same = twin()
+
+  // With all of the land in view, the marker has no need to move it.
+  tab.press("0")
+  same.camera.zoom_by(0.0)
+  middle = same.camera.point_under(640.0, 400.0)
+  start = grid.all_spots().min_by(spot => (center_of(spot) - middle).length())
+    else panic("there are no spots")
+  tab.press("k")
+
+  row = solid_row(same)
+  move_marker(tab, start, row[0])
+  for _ in 1..row.size { tab.press("shift+l") }
+  wait(1s)
+  look(tab)
+  for spot in row { expect is_dark(color_of(tab, same, center_of(spot))) }
+  expect color_of(tab, same, center_of(row[3]) + shading.vec2(0.5, 0)).b > 200
+
+  picked = badgers_in_reach(same)[0]
+  move_marker(tab, row[3], same.colony.crowd.spot_of(picked))
+  tab.press("f")
+  expect tab.texts(css("aside h2")) == [report.name_of(picked)]
+  expect tab.is_visible("Let go")
 }
