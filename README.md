@@ -11,6 +11,7 @@ A hill is cut open to show an old burrow, where 240 badgers haul bedding through
 - **Dig.** Tap for a side room, or drag for a loop. Badgers avoid walking against the stream, so a loop can become two lanes. The tally shows whether more straw is getting through.
 - **Follow a badger.** With the hand, tap one to see its name, its route and who it's backing up for. A pink pin marks the one that has been trying longest, and a turquoise ribbon is a chain of pushes.
 - **Look around.** Scroll or pinch to zoom. To pan, use the hand, two fingers, the right button or the arrow keys.
+- **Use only the keyboard.** I, J, K and L move a ring, which digs while you hold Shift. F follows the badger nearest to it, and + and − zoom.
 - **Pause, step, hurry, or start a new burrow.** `?` lists the keys. If your device asks for reduced motion, it opens paused.
 
 Nothing can be filled in again, and nothing is saved, so once you've dug, the page asks before you start a new burrow or leave. Polish fades over some minutes once the reversing stops. The path across the meadow is one body wide too.

@@ -1,10 +1,11 @@
-// The buttons, and the keys that do the same.
+// The buttons and the keys.
 import icons { Icon }
 import extra/gestures
 import extra/zoomable/buttons as zoom
 import widgets/shortcuts { Command }
 import ./help { Help }
 import ./play
+import ./scene/marker { Heading }
 
 table Control | label: Str       | shortcut: Str {
   dig         | "Dig"            | "d"
@@ -26,7 +27,23 @@ table icon_of(control: Control) -> icons.Drawing {
   :help       => icons.info
 }
 
+type MarkerKey = move(heading: Heading, digs: Bool) | follow
+
 live commands = Control.all.map(id => Command { id, label: id.label, keys: id.shortcut })
+
+live marker_commands = Heading.all.flat_map(heading => [
+  Command {
+    id: MarkerKey.move(heading, digs: false),
+    label: "Move {heading.name}",
+    keys: heading.shortcut,
+  },
+  Command {
+    id: MarkerKey.move(heading, digs: true),
+    label: "Dig {heading.name}",
+    keys: "shift+{heading.shortcut}",
+  },
+]) + [Command { id: MarkerKey.follow, label: "Follow", keys: "f" }]
+
 var listener = shortcuts.Listener()
 var shows_help = false
 
@@ -49,6 +66,11 @@ pub fn press_key(event: KeyEvent) {
   for_view = KeyEvent { ..event, target_is_self: true }
   if @listener.press(event, @commands) is some(control) {
     run(control)
+  } else if @listener.press(event, @marker_commands) is some(pressed) {
+    match pressed {
+      :move(heading, digs) => play.move_marker(heading, digs)
+      :follow => play.follow_from_marker()
+    }
   } else if gestures.key(for_view, F64(width), F64(height)) is some(motion) {
     play.move_camera(motion)
   }

@@ -19,6 +19,10 @@ pub view Help(children: view(), on.close) {
       "With the spade, tap to dig a side room or drag to dig a loop. With the hand, drag to look "
       "around or tap a badger to follow it. Scroll or pinch to zoom."
     </p>
+    <p class="wide-only">
+      "By keyboard, I, J, K and L move a ring, which digs while you hold Shift. F follows the "
+      "badger nearest to it. The arrows pan, and + and − zoom."
+    </p>
     children()
     <button class="primary" on.click={on.close()}>"Back to the burrow"</button>
   </Dialog>

@@ -6,6 +6,7 @@ import shading { Vec2 }
 import extra/gestures { Motion }
 import widgets/dialog
 import ./scene/land
+import ./scene/marker { Heading }
 import ./world { World }
 
 pub const first_seed = 2
@@ -79,6 +80,8 @@ pub fn move_camera(motion: Motion) {
 }
 
 pub fn follow(badger: Size?) { @burrow.follow(badger) }
+pub fn follow_from_marker() { @burrow.follow_from_marker() }
+pub fn move_marker(heading: Heading, digs: Bool) { @burrow.move_marker(heading, digs) }
 pub fn zoom_by(factor: F64) { @burrow.camera.zoom_by(factor) }
 
 // ## The pointer
@@ -101,6 +104,7 @@ pub fn press(event: PointerEvent) {
   @pointers.press(event)
   @gesture = Gesture {}
   @hovered_pixel = none
+  @burrow.hide_marker()
   @burrow.drop_spade()
   is_plain = @pointers.count() == 1 and event.button == 0 and not event.shift
   @is_digging = @has_spade and is_plain and land.is_underground(point_under(event.x, event.y))

@@ -59,6 +59,7 @@ test "a burrow that can't be seen can't be dug" {
   tab.point_at(css("body"), 400.0, 400.0)
   tab.pointer_down()
   tab.pointer_up()
+  for key in ["k", "shift+k", "shift+l"] { tab.press(key) }
   expect not asks_at_reload(tab)
 }
 

@@ -13,6 +13,8 @@ import ./scene/earth
 import ./scene/finds
 import ./scene/furniture
 import ./scene/hollows
+import ./scene/land { center_of }
+import ./scene/marker { Heading }
 import ./scene/meadow { Meadow }
 import ./scene/poses { Pose }
 import ./scene/pushes { Pushes }
@@ -38,6 +40,7 @@ pub type World {
   spoil: Spoil = Spoil(),
   trail: List<Spot> = [],    // These are the spots that the current drag has been through.
   planned: List<Spot> = [],  // These are the spots that a tap would dig through.
+  marked: Spot? = none,      // This is where the keys' marker is.
   phase: F32 = 1,
   time: F64 = 0.0,
 }
@@ -96,10 +99,10 @@ pub fn World.follow(edit self, badger: Size?) {
   @followed = badger
 }
 
-pub fn World.badger_at(self, point: Vec2) -> Size? {
+pub fn World.badger_at(self, point: Vec2, within: F32 = 0.8) -> Size? {
   gaps = @poses.map(pose => (pose.at - point).length())
   least = try gaps.min()
-  if least < 0.8 { gaps.find(least) } else { none }
+  if least < within { gaps.find(least) } else { none }
 }
 
 // ## Digging
@@ -148,6 +151,37 @@ fn World.dig(edit self, path: [Spot]) {
   }
 }
 
+// ## The marker
+
+// A marker that can't be seen only comes to the middle of the view, so nothing is dug unseen.
+pub fn World.move_marker(edit self, heading: Heading, digs: Bool) {
+  @followed = none
+  from = @marker_in_view() else {
+    @marked = marker.spot_near(@camera.middle())
+    return
+  }
+
+  to = marker.step(from, heading)
+  if digs {
+    if not @colony.tunnels.is_open(from) { @tap(center_of(from)) }
+    @dig([from, to])
+  }
+
+  @marked = to
+  if not @camera.shows(center_of(to), share: 0.6) { @camera.drift_toward(center_of(to), 0.5) }
+}
+
+pub fn World.follow_from_marker(edit self) {
+  point = @marker_in_view().map(center_of) else @camera.middle()
+  @follow(@badger_at(point, within: land.size.length()))
+}
+
+pub fn World.hide_marker(edit self) { @marked = none }
+
+fn World.marker_in_view(self) -> Spot? {
+  if @camera.shows(center_of(try @marked)) { @marked } else { none }
+}
+
 // ## Drawing
 
 pub fn World.draw(self, canvas: HTMLCanvasElement) {
@@ -164,6 +198,7 @@ pub fn World.draw(self, canvas: HTMLCanvasElement) {
     hollows.draw(edit pass, map, sky, blur)
     @draw_colony(edit pass, sky, blur)
     strokes.draw(edit pass, spoil.preview(@planned) + @spoil.crumbs(), blur)
+    if @marked is some(spot) { strokes.draw(edit pass, marker.ring(spot), blur) }
   })
 }
 

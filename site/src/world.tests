@@ -1,4 +1,4 @@
-import ./scene/land { center_of }
+import ./rules/routes
 
 const frame = 1.0 / 60.0
 
@@ -51,4 +51,24 @@ test "asking for a step in the middle of one skips nothing" {
   world.advance(frame, is_paused: true)
   world.begin_beat()
   expect world.colony.beat == head_start + 1
+}
+
+test "the view keeps up with the marker to each edge, and all that it digs joins the burrow" {
+  set_time_limit(120s)
+  var world = World(1)
+  world.camera.resize(390.0, 600.0)
+  world.camera.zoom_by(each(1.0, 100.0))
+  world.move_marker(:down, true)
+  expect not world.has_been_dug
+
+  for heading in [Heading.down, :left, :up, :right] {
+    for _ in 0..70 {
+      world.move_marker(heading, true)
+      expect world.marker_in_view() is some(spot) and world.colony.tunnels.is_open(spot)
+    }
+  }
+
+  world.begin_beat()
+  costs = world.colony.routes[0].costs
+  expect world.colony.tunnels.open_spots().all(spot => costs[spot] < routes.unreachable)
 }

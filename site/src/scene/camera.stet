@@ -54,6 +54,14 @@ pub fn Camera.view(self) -> Camera2d {
   Camera2d { top_left, size: @point_under(@width, @height) - top_left }
 }
 
+pub fn Camera.middle(self) -> Vec2 { @point_under(@width / 2.0, @height / 2.0) }
+
+// Whether a point is in the window, or in some share of it around the middle.
+pub fn Camera.shows(self, point: Vec2, share: F32 = 1) -> Bool {
+  offset = (point - @middle()) / @view().size
+  max(offset.x.abs(), offset.y.abs()) <= share / 2
+}
+
 // Moves the middle of the window some share of the way to a point.
 pub fn Camera.drift_toward(edit self, point: Vec2, share: F32) {
   goal = (point - land.top_left) / land.size
