@@ -277,6 +277,15 @@ test "the help explains the marks, and the panels fit a phone" {
   expect_panels_fit(tab, 390, 800)
 }
 
+test "the help opens at its top in a short window" {
+  set_time_limit(240s)
+  tab = open_without_looking()
+  tab.resize(1280, 500)
+  tab.press("?")
+  wait(1s)
+  expect tab.bounding_box(css("dialog h2")).y > 0.0
+}
+
 test "the panels fit a small phone, whose buttons are larger for fingers" {
   set_time_limit(240s)
   expect_panels_fit(open_without_looking(has_touch_screen: true), 320, 568)
