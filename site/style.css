@@ -39,6 +39,7 @@ canvas.spade { cursor: crosshair; }
 .zoom { position: fixed; right: 4px; bottom: 4px; }
 
 .help { font-size: 0.9rem; }
+.help h2 { outline: none; }
 .help > * + * { margin-top: 0.7rem; }
 .legend { padding: 0; list-style: none; }
 .legend li::before { content: ""; display: inline-block; width: 0.8em; height: 0.8em; margin-right: 0.6em; border-radius: 50%; background: var(--swatch); }

@@ -3,7 +3,7 @@ import widgets/dialog { Dialog }
 
 pub view Help(children: view(), on.close) {
   <Dialog class="help" aria-label="How it works" on.close={on.close()}>
-    <h2>"How it works"</h2>
+    <h2 tabindex="-1" autofocus>"How it works"</h2>
     <p>
       "No two badgers can pass in a tunnel. Whoever has been trying longest pushes the others back, "
       "as long as the last of them has somewhere to go."
