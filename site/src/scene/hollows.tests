@@ -1,3 +1,5 @@
+import random
+
 // Whether the map has any earth on the straight line between two spots.
 fn has_wall(hollows: [Hollow], a: Spot, b: Spot) -> Bool {
   (from, to) = (center_of(a), center_of(b))
@@ -16,4 +18,29 @@ test "two side rooms that lie close together have a wall between them" {
     else panic("there's no earth")
   for spot in [room, room + 1] { colony.dig(spot, spot - grid.columns) }
   expect has_wall(hollows_of(colony), room, room + 1)
+}
+
+test "wherever a side room is dug, it only opens toward its door" {
+  set_time_limit(120s)
+  seed = each(0..6)
+  var colony = Colony(seed), rng = random.new(seed), checked = 0
+  for door in rng.sample(colony.tunnels.open_spots(), 400) {
+    earth = grid.neighbors(door).filter(spot => not colony.tunnels.is_open(spot))
+    if rng.choice(earth) is some(room) { colony.dig(door, room) }
+  }
+
+  // A chamber's dome takes in the spots around it.
+  domed = colony.sites.flat_map(site => site.spots).flat_map(grid.neighbors)
+  (hollows, tunnels) = (hollows_of(colony), colony.tunnels)
+  open = tunnels.open_spots().filter(spot => not domed.has(spot))
+  for room in open.filter(spot => tunnels.is_alcove(spot)) {
+    door = tunnels.exits[room][0]
+    for other in grid.neighbors(room) {
+      if not open.has(other) or other == door or tunnels.joins(other, door) { continue }
+      expect has_wall(hollows, room, other)
+      checked += 1
+    }
+  }
+
+  expect checked > 100
 }
