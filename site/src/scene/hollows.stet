@@ -9,6 +9,7 @@ import shading {
 import ../rules/colony { Colony }
 import ../rules/grid { Spot }
 import ../rules/layout { Site }
+import ../rules/tunnels { Tunnels }
 import ../rules/wear
 import ./land { center_of, tunnel_radius }
 import ./shapes { Brush }
@@ -21,7 +22,8 @@ const copper = srgb(0xf2a254)
 const gleam = srgb(0xfff3dc)
 const lamplight = srgb(0xc9762e)
 
-const alcove_radius: F32 = 0.5
+const widest_alcove: F32 = 1
+const thinnest_wall: F32 = 0.14
 
 // How far into the earth the map reaches.
 const reach: F32 = 0.6
@@ -41,7 +43,7 @@ fn hollows_of(colony: Colony) -> List<Hollow> {
   var hollows = colony.sites.filter(site => site.kind == :chamber).map(dome)
   for from, exits in colony.tunnels.exits {
     if colony.tunnels.is_alcove(from) and grid.row_of(from) > 0 {
-      hollows.push(passage(colony, from, from, alcove_radius))
+      hollows.push(passage(colony, from, from, alcove_radius(colony.tunnels, from)))
     }
 
     for to in exits {
@@ -53,6 +55,18 @@ fn hollows_of(colony: Colony) -> List<Hollow> {
   }
 
   hollows
+}
+
+// A side room is smaller where it would otherwise seem to open into a neighbor.
+fn alcove_radius(tunnels: Tunnels, room: Spot) -> F32 {
+  var width = widest_alcove
+  for other in grid.neighbors(room) {
+    if tunnels.is_open(other) and not tunnels.joins(room, other) {
+      width = min(width, (center_of(other) - center_of(room)).length() - thinnest_wall)
+    }
+  }
+
+  width / 2
 }
 
 fn passage(colony: Colony, from: Spot, to: Spot, radius: F32) -> Hollow {
