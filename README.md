@@ -6,10 +6,18 @@ A hill is cut open to show an old burrow, where 240 badgers haul bedding through
     stet prove   # proves the claims
     stet test    # runs the tests, some of them in Chromium
 
+## Questions for the owner
+
+The spec leaves these open.
+
+- **Should digging be saved, or have an undo?** It has neither, so a stray tap is for good, and a reload loses everything once you agree to it. The page could keep the seed and the list of digs in the browser.
+- **Should a ribbon run the whole length of a chain?** It only joins a badger that's backing up to the one that took its spot, which is under half of all pushes. Sleepers get none, and nor do those pushed the way they were going.
+- **Should "Backing up for…" name the chain's leader?** It names the badger that took the spot. About a third of the time, that one set out later or is asleep, and is only being pushed itself.
+
 ## What you can do
 
 - **Dig.** Tap for a side room, or drag for a loop. Badgers avoid walking against the stream, so a loop can become two lanes. The tally shows whether more straw is getting through.
-- **Follow a badger.** With the hand, tap one to see its name, its route and who it's backing up for. A pink pin marks the one that has been trying longest, and a turquoise ribbon is a chain of pushes.
+- **Follow a badger.** With the hand, tap one to see its name, its route and who it's backing up for. A pink pin marks the one that has been trying longest, and a turquoise ribbon shows where a chain of pushes has badgers backing up.
 - **Look around.** Scroll or pinch to zoom. To pan, use the hand, two fingers, the right button or the arrow keys.
 - **Use only the keyboard.** I, J, K and L move a ring, which digs while you hold Shift. F follows the badger nearest to it, and + and − zoom.
 - **Pause, step, hurry, or start a new burrow.** `?` lists the keys. If your device asks for reduced motion, it opens paused.
@@ -33,14 +41,14 @@ Time passes in beats, two to a second. These rules are **proved** for every beat
 
 - The straw at the sites and on the badgers' backs always adds up to 2,400. Nobody carries more than four straws.
 - An errand ends when its badger stands on its site's floor, and no sooner. A badger only lies down where it has just delivered a load. Its nap ends on time, within 35 seconds, or when it's outside its chamber.
-- A badger that comes for straw takes four, or all the fresh straw that's there.
+- A badger that comes empty-handed for straw takes four, or all the fresh straw that's there.
 - A badger's load changes only on the floor of its errand's site, or as it wakes inside its chamber.
 - Each site gains just what badgers put down there, and loses just what they pick up there.
 - The tally's three counts are the straw in haystacks, on backs and in beds. "Loads a minute" is the number of loads that left a badger's back in a chamber, in the 120 beats up to the latest tenth beat.
 
 ### Digging and polish
 
-- Each dig adds at most one passage, which joins two neighboring spots both ways. It closes none, and changes nothing else. A tap or a drag is a row of digs, and choosing those is only tested.
+- Each dig adds at most one passage, which joins two neighboring spots both ways. It closes none, and changes nothing else. A tap, a drag or a step of the ring is a row of digs, and choosing those is only tested.
 - At the next beat, every route is the cheapest that there now is, counting a toll for going against the stream. The size of that toll is only tested.
 - A spot gains polish when a badger that's awake is pushed out of it, away from its goal, and at no other time. All polish fades a little at every tenth beat.
 
@@ -48,7 +56,7 @@ Time passes in beats, two to a second. These rules are **proved** for every beat
 
 - A dig, a tap or a drag of the spade never panics. Nor does a beat, or the gliding between beats, unless a count passes 2^56 or the search for a chain runs out of stack. A test makes the longest chain, of all 240 badgers.
 - A beat always comes to an end.
-- None of that covers laying out a new burrow, drawing, the page's own handlers or running out of memory. Nor is it proved that the spade's and the clock's loops end, since they count in floats.
+- None of that covers laying out a new burrow, drawing, the keyboard's ring, the page's own handlers or running out of memory. Nor is it proved that the spade's and the clock's loops end, since they count in floats.
 
 ### What isn't proved
 
@@ -58,10 +66,11 @@ These are **only tested**, on a few burrows:
 
 - The badger that has tried longest always does have a route and room, and so moves at every beat. No errand takes 500 beats. Both are also tried while someone digs at random.
 - A new burrow has 240 badgers, and no single spot cuts a chamber off.
-- The straw keeps going round, and doesn't pile up in one place.
+- The straw keeps going round, and doesn't pile up in one place or drain out of the haystacks. That covers which errand comes next, and how bedding goes musty.
 - A pushed badger takes a side room when it comes to one.
 - Digging beside polished walls gets more straw delivered, with less reversing.
 - Badgers' middles keep apart as they glide between spots, though a nose may overlap a tail at a sharp turn.
+- A side room is drawn with a wall between it and any other tunnel, unless that's by a chamber or leads straight to the room's own door.
 - The picture has the badgers, their loads, the tunnels, beds, polish, ribbons and pins where they belong, and the page's words and numbers match the colony.
 
 The page has only been run on Chromium's software GPU, so its frame rate on a real one hasn't been measured.
