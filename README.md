@@ -6,14 +6,6 @@ A hill is cut open to show an old burrow, where 240 badgers haul bedding through
     stet prove   # proves the claims
     stet test    # runs the tests, some of them in Chromium
 
-## Questions for the owner
-
-The spec leaves these open.
-
-- **Should digging be saved, or have an undo?** It has neither, so a stray tap is for good, and a reload loses everything once you agree to it. The page could keep the seed and the list of digs in the browser.
-- **Should a ribbon run the whole length of a chain?** It only joins a badger that's backing up to the one that took its spot, which is under half of all pushes. Sleepers get none, and nor do those pushed the way they were going.
-- **Should "Backing up for…" name the chain's leader?** It names the badger that took the spot. About a third of the time, that one set out later or is asleep, and is only being pushed itself.
-
 ## What you can do
 
 - **Dig.** Tap for a side room, or drag for a loop. Badgers avoid walking against the stream, so a loop can become two lanes. The tally shows whether more straw is getting through.
@@ -22,7 +14,11 @@ The spec leaves these open.
 - **Use only the keyboard.** I, J, K and L move a ring, which digs while you hold Shift. F follows the badger nearest to it, and + and − zoom.
 - **Pause, step, hurry, or start a new burrow.** `?` lists the keys. If your device asks for reduced motion, it opens paused.
 
-Nothing can be filled in again, and nothing is saved, so once you've dug, the page asks before you start a new burrow or leave. Polish fades over some minutes once the reversing stops. The path across the meadow is one body wide too.
+Polish fades over some minutes once the reversing stops. The path across the meadow is one body wide too.
+
+## Limits
+
+Digging is neither saved nor undone, so a stray tap is for good and a reload loses it all. Once you've dug, the page asks before you start a new burrow or leave.
 
 ## The rules
 
