@@ -1,3 +1,5 @@
+import ./opening { badger_named, opening_scene }
+
 test "every badger has a name of its own" {
   expect Set.of(List.filled_by(colony.badger_count, badger => name_of(badger))).size
     == colony.badger_count
@@ -31,3 +33,19 @@ test "a description says who gives way to whom" {
     expect describe(busy, badger).contains("Backing up for") == busy.is_reversing(badger)
   }
 }
+
+test "in the opening scene, a badger backs up for its chain's leader" {
+  scene = opening_scene().colony
+  expect card_of("Bramble Mossback", scene)
+    == "Going for straw for 11 s. Backing up for Mallow Mossback."
+  expect card_of("Bryony Mossback", scene)
+    == "Going for straw for 3 s. Backing up for Barley Grizzle."
+  expect card_of("Madder Stripe", scene)
+    == "Taking old bedding up to air for 10 s. Backing up for Barley Grizzle."
+
+  // These two are pushed, but the way that they were going.
+  expect card_of("Fennel Shuffle", scene) == "Hauling fresh straw for 4 s. Gives way to 169 others."
+  expect card_of("Bryony Trundle", scene) == "Hauling fresh straw for 3 s. Gives way to 176 others."
+}
+
+fn card_of(name: Str, scene: Colony) -> Text { describe(scene, badger_named(name)) }
