@@ -1,4 +1,6 @@
+import random
 import ./opening { badger_named, opening_scene }
+import ./rules/helpers { dig_anywhere, line_to }
 
 test "every badger has a name of its own" {
   expect Set.of(List.filled_by(colony.badger_count, badger => name_of(badger))).size
@@ -49,3 +51,30 @@ test "in the opening scene, a badger backs up for its chain's leader" {
 }
 
 fn card_of(name: Str, scene: Colony) -> Text { describe(scene, badger_named(name)) }
+
+test "a card only ever names the leader of the chain that pushed its badger" {
+  set_time_limit(120s)
+  (seed, digs) = (each(0..8), each(0, 3))
+  var busy = Colony(seed), rng = random.new(seed), named = 0
+  for beat in 0..200 {
+    busy.step()
+    for _ in 0..digs { dig_anywhere(edit busy, edit rng) }
+    if beat % 10 != 0 { continue }
+
+    for badger in 0..colony.badger_count {
+      (leader, (_, news)) = (line_to(badger, busy)[0], describe(busy, badger).cut_text(" s."))
+      if busy.is_reversing(badger) {
+        named += 1
+        expect news == " Backing up for {name_of(leader)}."
+        expect busy.errand(leader).task is not :nap(_)
+        expect busy.errand(leader).since <= busy.errand(badger).since
+      } else if busy.errand(badger).task is :nap(_) {
+        expect news == ""
+      } else {
+        expect news is some(rest) and (rest.starts_with(" Gives way") or badger == busy.eldest())
+      }
+    }
+  }
+
+  expect named > 100
+}

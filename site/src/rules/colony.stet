@@ -9,7 +9,7 @@ import ./layout { Site }
 import ./ledger { brought_to, follows_on, gain_at, has_delivered, is_in_reach, put_down }
 import ./logbook { Logbook }
 import ./right_of_way {
-  eldest_went_first, explain_every_move, had_room, nobody_dawdled, obey_priority, took_place,
+  eldest_went_first, explain_every_move, gives_way, had_room, nobody_dawdled, obey_priority, took_place,
 }
 import ./routes { Routes }
 import ./traffic { Chain, Wish }
@@ -146,6 +146,15 @@ pub fn Colony.step(edit self) {
   claim obey_priority(@chains, old @crowd, @crowd, @wishes(), @routes)
   claim eldest_went_first(@chains, old @crowd, @tunnels, @wishes(), @routes)
   claim nobody_dawdled(@chains, old @crowd, @crowd, @wishes(), @routes)
+
+  // Whoever a badger is said to give way to has priority over it, and led the chain that pushed it.
+  claim every badger, stride in @crowd.strides {
+    match @pusher_of(badger) {
+      some(leader) => gives_way(badger, leader, @wishes())
+        and any chain in @chains { chain.leader == leader and chain.spots[2..].has(stride.to) }
+      none => not @is_reversing(badger)
+    }
+  }
 
   // An errand ends when its badger gets there, and only there does a load change.
   claim every badger, errand in old @chores.errands {

@@ -1,3 +1,5 @@
+import ./helpers { dig_anywhere }
+
 fn after(beats: Int, take colony: Colony) -> Colony {
   for _ in 0..beats { colony.step() }
   colony
@@ -8,11 +10,6 @@ fn spots_of(colony: Colony) -> List<Spot> { colony.crowd.strides.map(stride => s
 fn straw_at_sites(colony: Colony) -> List<Int> {
   piles = colony.chores.straw
   List.filled_by(colony.sites.size, site => piles.fresh[site] + piles.musty[site])
-}
-
-fn dig_anywhere(edit colony: Colony, edit rng: random.Rng) {
-  from = rng.choice(colony.tunnels.open_spots()) else panic("nothing is open")
-  colony.dig(from, rng.choice(grid.neighbors(from)) else panic("a spot has no neighbors"))
 }
 
 // Plays a beat, and checks it from outside, by comparing where everyone was with where they are.

@@ -1,4 +1,6 @@
-// Small burrows for the tests.
+// Small burrows for the tests, and an onlooker's view of a large one.
+import random
+import ./colony { Colony }
 import ./crowd { Crowd }
 import ./grid { Spot, spot_at }
 import ./tunnels { Tunnels }
@@ -20,3 +22,21 @@ pub fn crowd_at(spots: [Spot]) -> Crowd {
 }
 
 pub fn spots_of(crowd: Crowd) -> List<Spot> { crowd.strides.map(stride => stride.to) }
+
+pub fn dig_anywhere(edit colony: Colony, edit rng: random.Rng) {
+  from = rng.choice(colony.tunnels.open_spots()) else panic("nothing is open")
+  colony.dig(from, rng.choice(grid.neighbors(from)) else panic("a spot has no neighbors"))
+}
+
+// The badgers from a chain's leader up to this one, judged from the moves and not from the colony's
+// chains. Of those who moved up behind it, the leader is the one that has been trying longest.
+pub fn line_to(badger: Size, colony: Colony) -> List<Size> {
+  var line: List<Size> = [badger]
+  if not colony.crowd.has_moved(badger) { return line }
+  while colony.crowd.occupants[colony.crowd.strides[line[0]].from] is some(behind) {
+    line.insert(0, behind)
+  }
+
+  leader = line.min_by(b => (colony.errand(b).task is :nap(_), colony.errand(b).since, b))
+  line[(line.find_where(b => b == leader) else panic("nobody leads"))..].list()
+}
