@@ -30,6 +30,7 @@ Time passes in beats, two to a second. These rules are **proved** for every beat
 - In a beat, no badger appears or vanishes, and each stays put or goes through one passage.
 - Every move belongs to one of that beat's chains of pushes, where a badger that just walks is a chain by itself. A chain happens only if its last badger has a free spot to go to. Then everyone in it moves up one spot, and otherwise they all stay put.
 - A chain's leader is awake, and takes the next step of its route. It pushes only sleepers and those who set out later. A tie goes to the badger with the lower number.
+- A badger that's backing up gives way to the leader of the chain that pushed it in the latest beat, who is awake and didn't set out later. That its card prints that leader's name is only tested.
 - The badger that has tried longest leads the beat's first chain whenever it has a route and there's room, which means that a free spot can be reached from the one ahead without coming back through its own.
 - Any other badger that's awake, and has a free spot next on its route, moves too, unless a chain with priority takes that spot. That it pushes whenever it could isn't claimed.
 

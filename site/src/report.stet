@@ -71,7 +71,10 @@ table words_for(task: Task) -> Str {
 pub fn describe(colony: Colony, badger: Size) -> Text {
   errand = colony.errand(badger)
   doing = "{words_for(errand.task)} for {(colony.beat - errand.since) / beats_per_second} s."
-  if colony.pusher_of(badger) is some(pusher) { return "{doing} Backing up for {name_of(pusher)}." }
+  if colony.gave_way_to(badger) is some(leader) {
+    return "{doing} Backing up for {name_of(leader)}."
+  }
+
   match colony.pecking_order().find(badger) {
     none => doing
     some(0) => "{doing} Nobody has tried longer, so everyone gives way."

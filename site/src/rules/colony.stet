@@ -149,7 +149,7 @@ pub fn Colony.step(edit self) {
 
   // Whoever a badger is said to give way to has priority over it, and led the chain that pushed it.
   claim every badger, stride in @crowd.strides {
-    match @pusher_of(badger) {
+    match @gave_way_to(badger) {
       some(leader) => gives_way(badger, leader, @wishes())
         and any chain in @chains { chain.leader == leader and chain.spots[2..].has(stride.to) }
       none => not @is_reversing(badger)
@@ -236,6 +236,14 @@ pub fn Colony.is_reversing(self, badger: Size) -> Bool {
   (errand, stride) = (@errand(badger), @crowd.strides[badger])
   costs = @routes[errand.site].costs
   errand.task is not :nap(_) and costs[stride.to] > costs[stride.from]
+}
+
+// The leader of the chain that has just made a badger reverse.
+pub fn Colony.gave_way_to(self, badger: Size) -> Size? {
+  require badger < @crowd.strides.size
+
+  if not @is_reversing(badger) { return none }
+  @chains.first_where(chain => chain.spots[2..].has(@crowd.spot_of(badger)))?.leader
 }
 
 // Who has just made a badger reverse, by taking its spot.
