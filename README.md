@@ -9,7 +9,7 @@ A hill is cut open to show an old burrow, where 240 badgers haul bedding through
 ## What you can do
 
 - **Dig.** Tap for a side room, or drag for a loop. Badgers avoid walking against the stream, so a loop can become two lanes. The tally shows whether more straw is getting through.
-- **Follow a badger.** With the hand, tap one to see its name, its route and who it's backing up for. A pink pin marks the one that has been trying longest, and a turquoise ribbon shows where a chain of pushes has badgers backing up.
+- **Follow a badger.** With the hand, tap one to see its name, its route and who it's backing up or being shoved along for, which is always its chain's leader. A pink pin marks the one that has been trying longest, and a turquoise ribbon shows where a chain of pushes has badgers backing up.
 - **Look around.** Scroll or pinch to zoom. To pan, use the hand, two fingers, the right button or the arrow keys.
 - **Use only the keyboard.** I, J, K and L move a ring, which digs while you hold Shift. F follows the badger nearest to it, and + and − zoom.
 - **Pause, step, hurry, or start a new burrow.** `?` lists the keys. If your device asks for reduced motion, it opens paused.
@@ -30,7 +30,7 @@ Time passes in beats, two to a second. These rules are **proved** for every beat
 - In a beat, no badger appears or vanishes, and each stays put or goes through one passage.
 - Every move belongs to one of that beat's chains of pushes, where a badger that just walks is a chain by itself. A chain happens only if its last badger has a free spot to go to. Then everyone in it moves up one spot, and otherwise they all stay put.
 - A chain's leader is awake, and takes the next step of its route. It pushes only sleepers and those who set out later. A tie goes to the badger with the lower number.
-- A badger that's backing up gives way to the leader of the chain that pushed it in the latest beat, who is awake and didn't set out later. That its card prints that leader's name is only tested.
+- A badger is said to give way just when it's backing up or being shoved along in its sleep, and then to the leader of the chain that pushed it in the latest beat. That leader is awake, and nobody who's awake backs up for one that set out later. Putting the leader's name on the card is only tested.
 - The badger that has tried longest leads the beat's first chain whenever it has a route and there's room, which means that a free spot can be reached from the one ahead without coming back through its own.
 - Any other badger that's awake, and has a free spot next on its route, moves too, unless a chain with priority takes that spot. That it pushes whenever it could isn't claimed.
 

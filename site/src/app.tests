@@ -3,12 +3,14 @@ import test_tabs { BrowserTab, css, open_tab, wait }
 import extra/gestures { Motion }
 import ./looking {
   badgers_in_reach, badgers_in_view, color_of, eldest_of, expect_badgers_as_in, is_dark, is_golden,
-  is_gray, is_green, is_in_view, is_solid_in_view, look, look_lower, open_burrow,
-  open_without_looking, part_of, pixel_of, point_at, solid_row, tunnel_spots_in_view, twin,
-  wall_brightness, walled_exits,
+  is_gray, is_green, is_in_view, is_solid_in_view, look, look_lower, look_toward, open_burrow,
+  ribbon_between, open_without_looking, part_of, pixel_of, point_at, solid_row,
+  tunnel_spots_in_view, twin, wall_brightness, walled_exits,
 }
+import ./opening { badger_named }
 import ./report
 import ./rules/grid
+import ./rules/helpers { line_to }
 import ./rules/layout
 import ./scene/land { center_of }
 import ./scene/meadow
@@ -163,6 +165,30 @@ test "a ribbon joins each pair in a chain of pushes, and a pin marks the eldest"
   }
 
   expect seen.size > 3
+}
+
+test "in the opening scene, a ribbon runs from a leader to the last badger, or there's none" {
+  set_time_limit(480s)
+  tab = open_without_looking()
+  var same = twin()
+  chains = [
+    ("Mallow Mossback", "Bramble Mossback", 3, true),
+    ("Clover Grizzle", "Vetch Shuffle", 4, true),
+    ("Bramble Brock", "Bryony Trundle", 2, false),
+    ("Vetch Oakroot", "Hazel Trundle", 6, true),
+    ("Barley Grizzle", "Bryony Mossback", 11, true),
+  ]
+
+  for (leader, last, size, has_ribbon) in chains {
+    line = line_to(badger_named(last), same.colony)
+    expect line[0] == badger_named(leader) and line.size == size
+    look_toward(tab, edit same, copy same.poses[line[size / 2]].at)
+    for k in 1..size {
+      expect ribbon_between(tab, same, line[k - 1], line[k]).is_empty() != has_ribbon
+    }
+  }
+
+  expect tab.texts(css("#reversing, #rate")) == ["212 loads a minute", "34 backing up"]
 }
 
 test "the controls zoom, move the view, take one step and start over" {

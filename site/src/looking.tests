@@ -48,6 +48,18 @@ pub fn look_lower(tab: BrowserTab, edit same: World, presses: Size) {
   look(tab)
 }
 
+// Pans by the arrow keys, until a point is near the middle or the land ends.
+pub fn look_toward(tab: BrowserTab, edit same: World, point: Vec2) {
+  (x, y) = pixel_of(same, point)
+  across = (x / F64(width) * 10.0 - 5.0).round().to_int_clamped(-99, 99)
+  for _ in 0..across.abs() {
+    tab.press(if across < 0 { "left" } else { "right" })
+    same.camera.follow(Motion { x: 0.0, y: 0.0, dx: F64(-across / across.abs() * width / 10) })
+  }
+
+  look_lower(tab, edit same, (y / F64(height) * 10.0 - 5.0).round().to_int_clamped(0, 99))
+}
+
 pub fn twin() -> World {
   var same = World(first_seed)
   same.camera.resize(F64(width), F64(height))
@@ -79,6 +91,8 @@ pub fn is_dark(color: TestColor) -> Bool { color.r + color.g + color.b < 170 }
 pub fn is_gray(color: TestColor) -> Bool { 50 < color.r <= color.b + 4 < 200 }
 pub fn is_golden(color: TestColor) -> Bool { color.r > color.g > 110 and color.g > color.b + 60 }
 pub fn is_green(color: TestColor) -> Bool { color.g >= color.r and color.g > color.b + 20 }
+
+pub fn is_turquoise(color: TestColor) -> Bool { color.g >= color.b > color.r + 50 }
 
 // A point of a badger's body, measured forward and down from its middle.
 pub fn part_of(pose: Pose, forward: F32, down: F32) -> Vec2 {
@@ -120,6 +134,15 @@ pub fn wall_brightness(tab: BrowserTab, same: World, spot: Spot, exit: Spot) -> 
   outward = (to - from).normalize_or_zero().perpendicular() * (land.tunnel_radius + 0.07)
   middle = from.mix(to, 0.5)
   max(color_of(tab, same, middle + outward).r, color_of(tab, same, middle - outward).r)
+}
+
+// The colors of any ribbon that shows in the gap between two badgers.
+pub fn ribbon_between(tab: BrowserTab, same: World, one: Size, other: Size) -> List<TestColor> {
+  (from, to) = (same.poses[one].at, same.poses[other].at)
+  aside = (to - from).normalize_or_zero().perpendicular() * 0.09
+  List
+    .filled_by(5, k => color_of(tab, same, from.mix(to, 0.5) + aside * F32(k - 2)))
+    .filter(is_turquoise)
 }
 
 pub fn expect_badgers_as_in(tab: BrowserTab, same: World) {

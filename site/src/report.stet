@@ -72,7 +72,8 @@ pub fn describe(colony: Colony, badger: Size) -> Text {
   errand = colony.errand(badger)
   doing = "{words_for(errand.task)} for {(colony.beat - errand.since) / beats_per_second} s."
   if colony.gave_way_to(badger) is some(leader) {
-    return "{doing} Backing up for {name_of(leader)}."
+    how = if errand.task is :nap(_) { "Shoved along" } else { "Backing up" }
+    return "{doing} {how} for {name_of(leader)}."
   }
 
   match colony.pecking_order().find(badger) {

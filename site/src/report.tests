@@ -50,12 +50,19 @@ test "in the opening scene, a badger backs up for its chain's leader" {
   expect card_of("Bryony Trundle", scene) == "Hauling fresh straw for 3 s. Gives way to 176 others."
 }
 
+test "in the opening scene, a sleeper is shoved along for its chain's leader, or left in peace" {
+  scene = opening_scene().colony
+  expect card_of("Juniper Oakroot", scene) == "Napping for 7 s. Shoved along for Barley Grizzle."
+  expect card_of("Bramble Grizzle", scene) == "Napping for 1 s. Shoved along for Vetch Oakroot."
+  expect card_of("Nettle Brock", scene) == "Napping for 6 s."
+}
+
 fn card_of(name: Str, scene: Colony) -> Text { describe(scene, badger_named(name)) }
 
 test "a card only ever names the leader of the chain that pushed its badger" {
   set_time_limit(120s)
   (seed, digs) = (each(0..8), each(0, 3))
-  var busy = Colony(seed), rng = random.new(seed), named = 0
+  var busy = Colony(seed), rng = random.new(seed), reversing = 0, shoved = 0
   for beat in 0..200 {
     busy.step()
     for _ in 0..digs { dig_anywhere(edit busy, edit rng) }
@@ -64,10 +71,14 @@ test "a card only ever names the leader of the chain that pushed its badger" {
     for badger in 0..colony.badger_count {
       (leader, (_, news)) = (line_to(badger, busy)[0], describe(busy, badger).cut_text(" s."))
       if busy.is_reversing(badger) {
-        named += 1
+        reversing += 1
         expect news == " Backing up for {name_of(leader)}."
         expect busy.errand(leader).task is not :nap(_)
         expect busy.errand(leader).since <= busy.errand(badger).since
+      } else if busy.errand(badger).task is :nap(_) and busy.crowd.has_moved(badger) {
+        shoved += 1
+        expect news == " Shoved along for {name_of(leader)}."
+        expect busy.errand(leader).task is not :nap(_)
       } else if busy.errand(badger).task is :nap(_) {
         expect news == ""
       } else {
@@ -76,5 +87,5 @@ test "a card only ever names the leader of the chain that pushed its badger" {
     }
   }
 
-  expect named > 100
+  expect reversing > 100 and shoved > 20
 }

@@ -147,12 +147,18 @@ pub fn Colony.step(edit self) {
   claim eldest_went_first(@chains, old @crowd, @tunnels, @wishes(), @routes)
   claim nobody_dawdled(@chains, old @crowd, @crowd, @wishes(), @routes)
 
-  // Whoever a badger is said to give way to has priority over it, and led the chain that pushed it.
+  // Just those who backed up or were moved in their sleep are said to give way to someone. That one
+  // has priority over them, and led the chain that pushed them.
   claim every badger, stride in @crowd.strides {
-    match @gave_way_to(badger) {
-      some(leader) => gives_way(badger, leader, @wishes())
+    (@gave_way_to(badger) is not none)
+      == (@backed_out(badger, stride.from)
+        or (@wishes()[badger].is_resting and stride.to != stride.from))
+  }
+
+  claim every badger, stride in @crowd.strides {
+    if @gave_way_to(badger) is some(leader) {
+      gives_way(badger, leader, @wishes())
         and any chain in @chains { chain.leader == leader and chain.spots[2..].has(stride.to) }
-      none => not @is_reversing(badger)
     }
   }
 
@@ -238,11 +244,16 @@ pub fn Colony.is_reversing(self, badger: Size) -> Bool {
   errand.task is not :nap(_) and costs[stride.to] > costs[stride.from]
 }
 
-// The leader of the chain that has just made a badger reverse.
+// Whether a badger has just been made to reverse, or been shoved along in its sleep.
+fn Colony.is_giving_way(self, badger: Size) -> Bool {
+  @is_reversing(badger) or (@errand(badger).task is :nap(_) and @crowd.has_moved(badger))
+}
+
+// The leader of the chain that has just made a badger give way.
 pub fn Colony.gave_way_to(self, badger: Size) -> Size? {
   require badger < @crowd.strides.size
 
-  if not @is_reversing(badger) { return none }
+  if not @is_giving_way(badger) { return none }
   @chains.first_where(chain => chain.spots[2..].has(@crowd.spot_of(badger)))?.leader
 }
 
