@@ -1,4 +1,7 @@
+import random
+import ./rules/helpers { chains_seen, dig_anywhere }
 import ./rules/routes
+import ./scene/shapes
 
 const frame = 1.0 / 60.0
 
@@ -71,4 +74,81 @@ test "the view keeps up with the marker to each edge, and all that it digs joins
   world.begin_beat()
   costs = world.colony.routes[0].costs
   expect world.colony.tunnels.open_spots().all(spot => costs[spot] < routes.unreachable)
+}
+
+// ## Ribbons
+
+// A frame at the usual pace, in a hurry, in a hurry on a slow device, and at its very longest.
+const frames = [frame, 4.0 * frame, 0.21, 0.97]
+
+fn cover_of(piece: strokes.Stroke, point: Vec2) -> F32 {
+  distance = shapes.stroke(point, piece.from, piece.to, piece.radius)
+  piece.color.a * shading.smoothstep(0, 1, shapes.coverage(distance, piece.softness))
+}
+
+fn ribbon_at(pieces: [strokes.Stroke], point: Vec2) -> F32 {
+  pieces.map(piece => cover_of(piece, point)).max() else 0
+}
+
+test "a chain has an unbroken ribbon if anyone in it is backing up or asleep, and otherwise none" {
+  set_time_limit(240s)
+  (seed, seconds) = (each(1, 3, 4), frames[each(0..4)])
+  var world = World(seed), rng = random.new(seed), joined = 0, plain = 0
+  for _ in 0..12 {
+    dig_anywhere(edit world.colony, edit rng)
+
+    // By late in a beat, its ribbons have faded in and the last beat's have gone.
+    beat = world.colony.beat
+    while world.colony.beat == beat or world.phase < 0.7 { world.advance(seconds) }
+
+    (scene, pieces) = (world.colony, world.pushes.ribbons(world.poses))
+    for line in chains_seen(scene) {
+      has_ribbon = line.any(b => scene.is_reversing(b) or scene.errand(b).task is :nap(_))
+      for k in 1..line.size {
+        bend = center_of(scene.crowd.spot_of(line[k - 1]))
+        if not has_ribbon {
+          plain += 1
+          expect ribbon_at(pieces, bend) == 0
+          continue
+        }
+
+        joined += 1
+        for badger in line[k - 1..k + 1] {
+          for step in 0..5 {
+            expect ribbon_at(pieces, bend.mix(world.poses[badger].at, F32(step) / 5)) > 0.3
+          }
+        }
+      }
+    }
+  }
+
+  expect joined > 300 and plain > 100
+}
+
+test "ribbons keep off the walls and out of the earth, as they fade and at any pace" {
+  set_time_limit(240s)
+  (seed, seconds) = (each(1, 3), frames[each(0..4)])
+  var world = World(seed), rng = random.new(seed), tinted = 0
+  for _ in 0..40 {
+    dig_anywhere(edit world.colony, edit rng)
+    for _ in 0..1 + rng.below(4) { world.advance(seconds) }
+
+    tunnels = world.colony.tunnels
+    passages = tunnels.open_spots()
+      .flat_map(spot => tunnels.exits[spot]
+        .filter(to => to > spot)
+        .map(to => land.ends_of([spot, to])))
+    for piece in world.pushes.ribbons(world.poses) {
+      near = passages.filter(((from, _)) => (from - piece.from).length_squared() < 16)
+      for _ in 0..20 {
+        offset = shading.vec2(F32(rng.float()) - 0.5, F32(rng.float()) - 0.5)
+        point = piece.from.mix(piece.to, F32(rng.float())) + offset
+        if cover_of(piece, point) == 0 { continue }
+        tinted += 1
+        expect near.any(((from, to)) => shapes.stroke(point, from, to, land.tunnel_radius) < 0)
+      }
+    }
+  }
+
+  expect tinted > 5000
 }

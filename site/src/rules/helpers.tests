@@ -40,3 +40,11 @@ pub fn line_to(badger: Size, colony: Colony) -> List<Size> {
   leader = line.min_by(b => (colony.errand(b).task is :nap(_), colony.errand(b).since, b))
   line[(line.find_where(b => b == leader) else panic("nobody leads"))..].list()
 }
+
+// The badgers of each chain in which someone was pushed, from its leader to its last.
+pub fn chains_seen(colony: Colony) -> List<List<Size>> {
+  lines = List.filled_by(colony.crowd.strides.size, badger => line_to(badger, colony))
+  lines.filter(line => {
+    line.size > 1 and not lines.any(other => other.size > line.size and other[0] == line[0])
+  })
+}
