@@ -9,7 +9,8 @@ A hill is cut open to show an old burrow, where 240 badgers haul bedding through
 ## What you can do
 
 - **Dig.** Tap for a side room, or drag for a loop. Badgers avoid walking against the stream, so a loop can become two lanes. The tally shows whether more straw is getting through.
-- **Follow a badger.** With the hand, tap one to see its name, its route and who it's backing up or being shoved along for, which is always its chain's leader. A pink pin marks the one that has been trying longest, and a turquoise ribbon shows where a chain of pushes has badgers backing up.
+- **Follow a badger.** With the hand, tap one to see its name, its route and who it's backing up or being shoved along for, which is always its chain's leader. A pink pin marks the one that has been trying longest.
+- **See whose chain it is.** A chain of pushes has a turquoise ribbon if anyone in it is backing up or asleep, from its leader to its last badger. A queue that's simply moving along has none.
 - **Look around.** Scroll or pinch to zoom. To pan, use the hand, two fingers, the right button or the arrow keys.
 - **Use only the keyboard.** I, J, K and L move a ring, which digs while you hold Shift. F follows the badger nearest to it, and + and − zoom.
 - **Pause, step, hurry, or start a new burrow.** `?` lists the keys. If your device asks for reduced motion, it opens paused.
@@ -31,6 +32,7 @@ Time passes in beats, two to a second. These rules are **proved** for every beat
 - Every move belongs to one of that beat's chains of pushes, where a badger that just walks is a chain by itself. A chain happens only if its last badger has a free spot to go to. Then everyone in it moves up one spot, and otherwise they all stay put.
 - A chain's leader is awake, and takes the next step of its route. It pushes only sleepers and those who set out later. A tie goes to the badger with the lower number.
 - A badger is said to give way just when it's backing up or being shoved along in its sleep, and then to the leader of the chain that pushed it in the latest beat. That leader is awake, and nobody who's awake backs up for one that set out later. Putting the leader's name on the card is only tested.
+- The chains that are picked for a ribbon are just those in which someone gives way. Drawing the ribbon is only tested.
 - The badger that has tried longest leads the beat's first chain whenever it has a route and there's room, which means that a free spot can be reached from the one ahead without coming back through its own.
 - Any other badger that's awake, and has a free spot next on its route, moves too, unless a chain with priority takes that spot. That it pushes whenever it could isn't claimed.
 
@@ -67,6 +69,7 @@ These are **only tested**, on a few burrows:
 - A pushed badger takes a side room when it comes to one.
 - Digging beside polished walls gets more straw delivered, with less reversing.
 - Badgers' middles keep apart as they glide between spots, though a nose may overlap a tail at a sharp turn.
+- A ribbon is unbroken, even over straw, and keeps off the walls at any pace.
 - A side room is drawn with a wall between it and any other tunnel, unless that's by a chamber or leads straight to the room's own door.
 - The picture has the badgers, their loads, the tunnels, beds, polish, ribbons and pins where they belong, and the page's words and numbers match the colony.
 

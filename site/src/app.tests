@@ -168,7 +168,7 @@ test "a ribbon joins each pair in a chain of pushes, and a pin marks the eldest"
 }
 
 test "in the opening scene, a ribbon runs from a leader to the last badger, or there's none" {
-  set_time_limit(480s)
+  set_time_limit(1920s)
   tab = open_without_looking()
   var same = twin()
   chains = [

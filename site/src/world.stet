@@ -45,7 +45,7 @@ pub type World {
   time: F64 = 0.0,
 }
   // Each badger has a pose, and only a real one is followed.
-  claim @poses.size == @colony.crowd.strides.size and @pushes.badger_count() == @poses.size
+  claim @poses.size == @colony.crowd.strides.size
   claim if @followed is some(badger) { badger < @poses.size }
 
 pub fn World.new(seed: Int) -> World {
@@ -76,7 +76,7 @@ pub fn World.advance(edit self, seconds: F64, is_paused: Bool = false) {
   }
 
   for badger, edit pose in @poses { pose.follow(@colony, badger, @phase, beats) }
-  @pushes.follow(@colony, beats)
+  @pushes.follow(@colony, @phase, beats)
   @spoil.settle(F32(seconds))
   if @followed is some(badger) { @camera.drift_toward(@poses[badger].at, min(beats, 1)) }
 }
@@ -213,8 +213,11 @@ fn World.draw_hill(self, edit pass: RenderPass, sky: Sky, blur: F32) {
 fn World.draw_colony(self, edit pass: RenderPass, sky: Sky, blur: F32) {
   (time, lights) = (sky.time, @spotlights())
   strokes.draw(edit pass, furniture.of_chambers(@colony.sites, time), blur)
-  strokes.draw(edit pass, @pushes.ribbons(@poses), blur)
   bedding.draw(edit pass, @colony, sky.light, blur)
+  strokes.draw(edit pass, lights.map(light => light.halo()), blur)
+
+  // Any straw or halo would break a ribbon, but a ribbon mustn't hide a badger.
+  @pushes.draw(edit pass, blur)
   strokes.draw(edit pass, lights.flat_map(light => light.trail(@colony, time)), blur)
   badgers.draw(edit pass, @poses, time, blur)
   strokes.draw(edit pass, drifters.snores(@poses, time) + drifters.fireflies(sky), blur)

@@ -81,13 +81,8 @@ test "the view keeps up with the marker to each edge, and all that it digs joins
 // A frame at the usual pace, in a hurry, in a hurry on a slow device, and at its very longest.
 const frames = [frame, 4.0 * frame, 0.21, 0.97]
 
-fn cover_of(piece: strokes.Stroke, point: Vec2) -> F32 {
-  distance = shapes.stroke(point, piece.from, piece.to, piece.radius)
-  piece.color.a * shading.smoothstep(0, 1, shapes.coverage(distance, piece.softness))
-}
-
-fn ribbon_at(pieces: [strokes.Stroke], point: Vec2) -> F32 {
-  pieces.map(piece => cover_of(piece, point)).max() else 0
+fn ribbon_at(pieces: [pushes.Link], point: Vec2) -> F32 {
+  pieces.map(piece => piece.color_at(point, 0).a).max() else 0
 }
 
 test "a chain has an unbroken ribbon if anyone in it is backing up or asleep, and otherwise none" {
@@ -101,7 +96,7 @@ test "a chain has an unbroken ribbon if anyone in it is backing up or asleep, an
     beat = world.colony.beat
     while world.colony.beat == beat or world.phase < 0.7 { world.advance(seconds) }
 
-    (scene, pieces) = (world.colony, world.pushes.ribbons(world.poses))
+    (scene, pieces) = (world.colony, world.pushes.links.values())
     for line in chains_seen(scene) {
       has_ribbon = line.any(b => scene.is_reversing(b) or scene.errand(b).task is :nap(_))
       for k in 1..line.size {
@@ -138,12 +133,12 @@ test "ribbons keep off the walls and out of the earth, as they fade and at any p
       .flat_map(spot => tunnels.exits[spot]
         .filter(to => to > spot)
         .map(to => land.ends_of([spot, to])))
-    for piece in world.pushes.ribbons(world.poses) {
+    for piece in world.pushes.links.values() {
       near = passages.filter(((from, _)) => (from - piece.from).length_squared() < 16)
       for _ in 0..20 {
         offset = shading.vec2(F32(rng.float()) - 0.5, F32(rng.float()) - 0.5)
         point = piece.from.mix(piece.to, F32(rng.float())) + offset
-        if cover_of(piece, point) == 0 { continue }
+        if piece.color_at(point, 0).a == 0 { continue }
         tinted += 1
         expect near.any(((from, to)) => shapes.stroke(point, from, to, land.tunnel_radius) < 0)
       }

@@ -9,7 +9,8 @@ import ./layout { Site }
 import ./ledger { brought_to, follows_on, gain_at, has_delivered, is_in_reach, put_down }
 import ./logbook { Logbook }
 import ./right_of_way {
-  eldest_went_first, explain_every_move, gives_way, had_room, nobody_dawdled, obey_priority, took_place,
+  eldest_went_first, explain_every_move, gives_way, had_room, nobody_dawdled, obey_priority,
+  took_place,
 }
 import ./routes { Routes }
 import ./traffic { Chain, Wish }
@@ -148,7 +149,7 @@ pub fn Colony.step(edit self) {
   claim nobody_dawdled(@chains, old @crowd, @crowd, @wishes(), @routes)
 
   // Just those who backed up or were moved in their sleep are said to give way to someone. That one
-  // has priority over them, and led the chain that pushed them.
+  // has priority over them, and led the chain that pushed them, which counts as contested.
   claim every badger, stride in @crowd.strides {
     (@gave_way_to(badger) is not none)
       == (@backed_out(badger, stride.from)
@@ -157,8 +158,9 @@ pub fn Colony.step(edit self) {
 
   claim every badger, stride in @crowd.strides {
     if @gave_way_to(badger) is some(leader) {
-      gives_way(badger, leader, @wishes())
-        and any chain in @chains { chain.leader == leader and chain.spots[2..].has(stride.to) }
+      gives_way(badger, leader, @wishes()) and any chain in @contested_chains() {
+        chain.leader == leader and chain.spots[2..].has(stride.to)
+      }
     }
   }
 
@@ -257,11 +259,17 @@ pub fn Colony.gave_way_to(self, badger: Size) -> Size? {
   @chains.first_where(chain => chain.spots[2..].has(@crowd.spot_of(badger)))?.leader
 }
 
-// Who has just made a badger reverse, by taking its spot.
-pub fn Colony.pusher_of(self, badger: Size) -> Size? {
-  require badger < @crowd.strides.size
+// The latest beat's chains in which anyone gave way. The others are only queues moving along.
+pub fn Colony.contested_chains(self) -> List<Chain> {
+  claim every chain in result {
+    @chains.has(chain) and any badger, stride in @crowd.strides {
+      chain.spots[2..].has(stride.to) and @gave_way_to(badger) is not none
+    }
+  }
 
-  if @is_reversing(badger) { @crowd.occupants[@crowd.strides[badger].from] } else { none }
+  @chains.filter(chain => chain.spots[2..].any(spot => {
+    @crowd.occupants[spot] is some(badger) and @is_giving_way(badger)
+  }))
 }
 
 pub fn Colony.path_of(self, badger: Size) -> List<Spot> {

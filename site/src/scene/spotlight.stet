@@ -9,8 +9,10 @@ pub const followed_color = srgb(0x6fa8ff)
 
 pub data Spotlight { badger: Size, at: Vec2, color: Rgb }
 
+pub fn Spotlight.halo(self) -> Stroke { glow(@at, 1.1, @color.with_alpha(0.4)) }
+
 pub fn Spotlight.trail(self, colony: Colony, time: F32) -> List<Stroke> {
-  var marks: List<Stroke> = [glow(@at, 1.1, @color.with_alpha(0.4))]
+  var marks = List<Stroke>()
   path = colony.path_of(@badger).map(center_of)
   for k in 2..path.size * 2 {
     along = (F32(k % 2) + fract(time * 1.5)) / 2
