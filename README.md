@@ -10,7 +10,7 @@ A hill is cut open to show an old burrow, where 240 badgers haul bedding through
 
 - **Dig.** Tap for a side room, or drag for a loop. Badgers avoid walking against the stream, so a loop can become two lanes. The tally shows whether more straw is getting through.
 - **Follow a badger.** With the hand, tap one to see its name, its route and who it's backing up or being shoved along for, which is always its chain's leader. A pink pin marks the one that has been trying longest.
-- **See whose chain it is.** A chain of pushes has a turquoise ribbon if anyone in it is backing up or asleep, from its leader to its last badger. A queue that's simply moving along has none.
+- **See whose chain it is.** A chain of pushes has a turquoise ribbon if anyone in it is backing up or asleep, from its leader to its last badger. The bright end is the leader's. A queue that's simply moving along has none.
 - **Look around.** Scroll or pinch to zoom. To pan, use the hand, two fingers, the right button or the arrow keys.
 - **Use only the keyboard.** I, J, K and L move a ring, which digs while you hold Shift. F follows the badger nearest to it, and + and − zoom.
 - **Pause, step, hurry, or start a new burrow.** `?` lists the keys. If your device asks for reduced motion, it opens paused.
@@ -69,7 +69,7 @@ These are **only tested**, on a few burrows:
 - A pushed badger takes a side room when it comes to one.
 - Digging beside polished walls gets more straw delivered, with less reversing.
 - Badgers' middles keep apart as they glide between spots, though a nose may overlap a tail at a sharp turn.
-- A ribbon is unbroken, even over straw, and keeps off the walls at any pace.
+- A ribbon is unbroken, even over straw, and is brightest at its leader's end, by day and by night. It fades in and out in about half a beat, and keeps off the walls at any pace.
 - A side room is drawn with a wall between it and any other tunnel, unless that's by a chamber or leads straight to the room's own door.
 - The picture has the badgers, their loads, the tunnels, beds, polish, ribbons and pins where they belong, and the page's words and numbers match the colony.
 

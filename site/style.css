@@ -44,7 +44,7 @@ canvas.spade { cursor: crosshair; }
 .legend { padding: 0; list-style: none; }
 .legend li::before { content: ""; display: inline-block; width: 0.8em; height: 0.8em; margin-right: 0.6em; border-radius: 50%; background: var(--swatch); }
 .legend .eldest { --swatch: #ff5fa8; }
-.legend .chain { --swatch: #2fe0d0; }
+.legend .chain { --swatch: linear-gradient(90deg, #3cffe6, #068a8c); }
 .legend .polish { --swatch: linear-gradient(135deg, #fff3dc, #f2a254, #733a16); }
 .legend .fresh { --swatch: #ffd04d; }
 .legend .musty { --swatch: #8f9a55; }

@@ -2,7 +2,7 @@ import shading { vec2 }
 import test_tabs { BrowserTab, css, open_tab, wait }
 import extra/gestures { Motion }
 import ./looking {
-  badgers_in_reach, badgers_in_view, color_of, eldest_of, expect_badgers_as_in, is_dark, is_golden,
+  badgers_in_reach, badgers_in_view, color_of, eldest_of, expect_badgers_as_in, expect_ribbon_along, hurry_to_night, is_dark, is_golden,
   is_gray, is_green, is_in_view, is_solid_in_view, look, look_lower, look_toward, open_burrow,
   ribbon_between, open_without_looking, part_of, pixel_of, point_at, solid_row,
   tunnel_spots_in_view, twin, wall_brightness, walled_exits,
@@ -10,7 +10,7 @@ import ./looking {
 import ./opening { badger_named }
 import ./report
 import ./rules/grid
-import ./rules/helpers { line_to }
+import ./rules/helpers { chains_seen, line_to }
 import ./rules/layout
 import ./scene/land { center_of }
 import ./scene/meadow
@@ -107,12 +107,7 @@ test "an oak stands in the meadow, and night soon falls on it in a hurried world
   trunk = color_of(tab, same, vec2(x, land.ground_level(x) - 0.8))
   expect trunk.b < trunk.g < trunk.r < 100
 
-  tab.set_frame_rate(4)
-  tab.press("p")
-  tab.click("Hurry")
-  wait(25s)
-  tab.set_frame_rate(20)
-  wait(1s)
+  hurry_to_night(tab)
   look(tab)
   sky = tab.color_at(css("canvas"), 400.0, 4.0)
   expect sky.r < sky.b < 130
@@ -183,12 +178,39 @@ test "in the opening scene, a ribbon runs from a leader to the last badger, or t
     line = line_to(badger_named(last), same.colony)
     expect line[0] == badger_named(leader) and line.size == size
     look_toward(tab, edit same, copy same.poses[line[size / 2]].at)
-    for k in 1..size {
-      expect ribbon_between(tab, same, line[k - 1], line[k]).is_empty() != has_ribbon
+    if has_ribbon {
+      expect_ribbon_along(tab, same, line)
+    } else {
+      expect ribbon_between(tab, same, line[0], line[1]) is none
     }
   }
 
   expect tab.texts(css("#reversing, #rate")) == ["212 loads a minute", "34 backing up"]
+}
+
+test "by night too, every ribbon shows from end to end, and is brightest by its leader" {
+  set_time_limit(960s)
+  tab = open_without_looking()
+  hurry_to_night(tab)
+  tab.press("p")
+  wait(1s)
+
+  // The twin catches up, until the eldest's card and the count of reversals both match the page's.
+  var same = twin()
+  shown = tab.texts(css("#reversing, aside p"))
+  while shown != ["{report.count_reversing(same.colony)} backing up", report.describe(same.colony, eldest_of(same))] {
+    expect same.colony.beat < 900
+    same.begin_beat()
+    same.advance(2.0, is_paused: true)
+  }
+
+  look_lower(tab, edit same, 3)
+  scene = same.colony
+  lines = chains_seen(scene)
+    .filter(line => line.all(badger => is_in_view(same, scene.crowd.spot_of(badger))))
+    .filter(line => line.any(badger => scene.gave_way_to(badger) is not none))
+  expect lines.count(line => line.size > 2) > 3
+  for line in lines { expect_ribbon_along(tab, same, line) }
 }
 
 test "the controls zoom, move the view, take one step and start over" {
@@ -296,9 +318,11 @@ test "the help explains the marks, and the panels fit a phone" {
   set_time_limit(480s)
   tab = open_burrow()
   tab.press("?")
-  expect tab.is_visible("A turquoise ribbon is a chain of pushes.")
+  ribbons = "A turquoise ribbon joins a chain of pushes if anyone in it is backing up or asleep. "
+    + "Its bright end is the leader, who is pushing the rest."
+  expect tab.is_visible(ribbons)
   tab.click("Back to the burrow")
-  expect not tab.is_visible("A turquoise ribbon is a chain of pushes.")
+  expect not tab.is_visible(ribbons)
 
   expect_panels_fit(tab, 390, 800)
 }

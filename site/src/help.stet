@@ -10,7 +10,10 @@ pub view Help(children: view(), on.close) {
     </p>
     <ul class="legend">
       <li class="eldest">"A pink pin marks the badger that has been trying longest."</li>
-      <li class="chain">"A turquoise ribbon is a chain of pushes."</li>
+      <li class="chain">
+        "A turquoise ribbon joins a chain of pushes if anyone in it is backing up or asleep. "
+        "Its bright end is the leader, who is pushing the rest."
+      </li>
       <li class="polish">"Walls shine where badgers often have to reverse."</li>
       <li class="fresh">"Golden straw is on its way to a bed."</li>
       <li class="musty">"Green straw has been slept on, and is going up to air."</li>

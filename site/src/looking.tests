@@ -39,6 +39,15 @@ pub fn look(tab: BrowserTab) {
   tab.set_gpu_drawing(false)
 }
 
+pub fn hurry_to_night(tab: BrowserTab) {
+  tab.set_frame_rate(4)
+  tab.press("p")
+  tab.click("Hurry")
+  wait(25s)
+  tab.set_frame_rate(20)
+  wait(1s)
+}
+
 pub fn look_lower(tab: BrowserTab, edit same: World, presses: Size) {
   for _ in 0..presses {
     tab.press("down")
@@ -92,7 +101,7 @@ pub fn is_gray(color: TestColor) -> Bool { 50 < color.r <= color.b + 4 < 200 }
 pub fn is_golden(color: TestColor) -> Bool { color.r > color.g > 110 and color.g > color.b + 60 }
 pub fn is_green(color: TestColor) -> Bool { color.g >= color.r and color.g > color.b + 20 }
 
-pub fn is_turquoise(color: TestColor) -> Bool { color.g >= color.b > color.r + 50 }
+fn is_turquoise(color: TestColor) -> Bool { color.g + 8 >= color.b > color.r + 50 }
 
 // A point of a badger's body, measured forward and down from its middle.
 pub fn part_of(pose: Pose, forward: F32, down: F32) -> Vec2 {
@@ -136,13 +145,22 @@ pub fn wall_brightness(tab: BrowserTab, same: World, spot: Spot, exit: Spot) -> 
   max(color_of(tab, same, middle + outward).r, color_of(tab, same, middle - outward).r)
 }
 
-// The colors of any ribbon that shows in the gap between two badgers.
-pub fn ribbon_between(tab: BrowserTab, same: World, one: Size, other: Size) -> List<TestColor> {
+// The brightest green of any ribbon that shows in the gap between two badgers.
+pub fn ribbon_between(tab: BrowserTab, same: World, one: Size, other: Size) -> Int? {
   (from, to) = (same.poses[one].at, same.poses[other].at)
   aside = (to - from).normalize_or_zero().perpendicular() * 0.09
-  List
-    .filled_by(5, k => color_of(tab, same, from.mix(to, 0.5) + aside * F32(k - 2)))
-    .filter(is_turquoise)
+  colors = List.filled_by(5, k => color_of(tab, same, from.mix(to, 0.5) + aside * F32(k - 2)))
+  colors.filter(is_turquoise).map(color => color.g).max()
+}
+
+// Each link is easy to see, and the leader's is clearly brighter than the last.
+pub fn expect_ribbon_along(tab: BrowserTab, same: World, line: [Size]) {
+  greens = List.filled_by(line.size - 1, k => {
+    ribbon_between(tab, same, line[k], line[k + 1]) else panic("link {k} has no ribbon")
+  })
+
+  expect greens.all(green => green > 120)
+  expect greens.size == 1 or greens[0] > greens[greens.size - 1] + 40
 }
 
 pub fn expect_badgers_as_in(tab: BrowserTab, same: World) {

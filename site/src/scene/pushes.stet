@@ -1,22 +1,24 @@
 // A ribbon of light runs through each chain in which someone gives way, so that the viewer can see
-// who is pushing.
+// who is pushing. It's brightest at the leader's end.
 import gpu
 import graphics { RenderPass }
-import shading { Quad, Rgba, Vec2, exp, mix, srgb }
+import shading { Quad, Rgba, Vec2, exp, mix, srgb, vec2 }
 import ../rules/colony { Colony }
 import ./land { center_of }
 import ./shapes
 
-const turquoise = srgb(0x1fb5aa)
-const opacity: F32 = 0.9
+// A ribbon is nearly opaque, so that what's behind it can't change which end is the brighter.
+const leaders_end = srgb(0x3cffe6)
+const far_end = srgb(0x068a8c)
+const opacity: F32 = 0.94
 
 // Even its soft edge is narrower than a tunnel, which leaves the walls clear.
 const radius: F32 = 0.27
 const softness: F32 = 0.1
 
 // The piece of ribbon from one badger to the next. It keeps to the passages that they're in, by way
-// of the `bend` where those meet.
-pub data Link { from: Vec2, bend: Vec2, to: Vec2, strength: F32 = 0 }
+// of the `bend` where those meet. `glow` is how bright each of its ends is.
+pub data Link { from: Vec2, bend: Vec2, to: Vec2, glow: Vec2, strength: F32 }
 
 // A link is known by its two badgers, so it holds steady for as long as one pushes the other. Then
 // it fades where it lies.
@@ -41,15 +43,21 @@ pub fn Pushes.follow(edit self, colony: Colony, phase: F32, beats: F32) {
     badgers = chain.spots.map(spot => colony.crowd.occupants[spot])
     for k in 2..points.size {
       pair = (badgers[k - 1], badgers[k])
+      glow = vec2(glow_at(k - 1, points.size - 1), glow_at(k, points.size - 1))
+      was = earlier.get(pair)
       @links[pair] = Link {
         from: points[k - 2].mix(points[k - 1], phase),
         bend: points[k - 1],
         to: points[k - 1].mix(points[k], phase),
-        strength: mix(earlier.get(pair)?.strength else 0, 1, ease),
+        glow: (was?.glow else glow).mix(glow, ease),
+        strength: mix(was?.strength else 0, 1, ease),
       }
     }
   }
 }
+
+// It's 1 for the first badger and 0 for the last, and falls fastest by the leader.
+fn glow_at(place: Int, last: Int) -> F32 { (F32(last - place) / F32(last - 1)).powi(2) }
 
 pub fn Pushes.draw(self, edit pass: RenderPass, blur: F32) {
   pass.draw_quads(
@@ -67,5 +75,8 @@ fn Link.reach(self) -> F32 {
 pub fn Link.color_at(self, point: Vec2, blur: F32) -> Rgba {
   distance =
     min(shapes.stroke(point, @from, @bend, radius), shapes.stroke(point, @bend, @to, radius))
-  turquoise.with_alpha(@strength * opacity * shapes.coverage(distance, blur + softness))
+  (behind, ahead) = ((point - @from).length(), (point - @to).length())
+  glow = mix(@glow.x, @glow.y, behind / (behind + ahead))
+  far_end.mix(leaders_end, glow)
+    .with_alpha(@strength * opacity * shapes.coverage(distance, blur + softness))
 }
