@@ -2,10 +2,10 @@ import shading { vec2 }
 import test_tabs { BrowserTab, css, open_tab, wait }
 import extra/gestures { Motion }
 import ./looking {
-  badgers_in_reach, badgers_in_view, color_of, eldest_of, expect_badgers_as_in, expect_ribbon_along, hurry_to_night, is_dark, is_golden,
-  is_gray, is_green, is_in_view, is_solid_in_view, look, look_lower, look_toward, open_burrow,
-  ribbon_between, open_without_looking, part_of, pixel_of, point_at, solid_row,
-  tunnel_spots_in_view, twin, wall_brightness, walled_exits,
+  badgers_in_reach, badgers_in_view, color_of, eldest_of, expect_badgers_as_in, expect_ribbon_along,
+  hurry_to_night, is_dark, is_golden, is_gray, is_green, is_in_view, is_solid_in_view, look,
+  look_lower, look_toward, open_burrow, ribbon_between, open_without_looking, part_of, pixel_of,
+  point_at, solid_row, tunnel_spots_in_view, twin, wall_brightness, walled_exits,
 }
 import ./opening { badger_named }
 import ./report
@@ -198,7 +198,10 @@ test "by night too, every ribbon shows from end to end, and is brightest by its 
   // The twin catches up, until the eldest's card and the count of reversals both match the page's.
   var same = twin()
   shown = tab.texts(css("#reversing, aside p"))
-  while shown != ["{report.count_reversing(same.colony)} backing up", report.describe(same.colony, eldest_of(same))] {
+  while shown != [
+    "{report.count_reversing(same.colony)} backing up",
+    report.describe(same.colony, eldest_of(same)),
+  ] {
     expect same.colony.beat < 900
     same.begin_beat()
     same.advance(2.0, is_paused: true)
@@ -287,6 +290,33 @@ test "the tally gives the colony's numbers" {
   expect tab.texts(css("#reversing"))
     == ["{twin().poses.count(pose => pose.alarm > 0.5)} backing up"]
   expect tab.attribute(css("polyline"), "points")?.split(' ').list().size == 48
+}
+
+fn style_of(tab: BrowserTab, target: Str, property: Str) -> Text {
+  style = tab.attribute(target, "style") else panic("it has no style")
+  (style.cut_text("{property}:").1 else panic("it has no {property}")).cut(';').0.trim()
+}
+
+test "the straw bar has three colors, and each count is marked with its own part's" {
+  set_time_limit(240s)
+  tab = open_without_looking()
+  expect tab.texts(css("#straws > span")) == ["442 stacked", "580 carried", "1,378 in beds"]
+
+  var colors = Set<Text>()
+  for k, count in [442, 580, 1378] {
+    (part, mark) = (css(".bar > :nth-child({k + 1})"), css("#straws > :nth-child({k + 1}) .mark"))
+    expect style_of(tab, part, "flex-grow") == "{count}"
+    expect style_of(tab, mark, "background-color") == style_of(tab, part, "background-color")
+    colors.add(style_of(tab, part, "background-color"))
+  }
+
+  expect colors.size == 3
+
+  // The marks come and go with the bar.
+  for (width, shown) in [(1280, 3), (941, 3), (940, 0)] {
+    tab.resize(width, 800)
+    expect tab.texts(css(".bar > *")).size == shown and tab.texts(css(".mark")).size == shown
+  }
 }
 
 test "the card names the eldest, until another badger is picked to follow" {
