@@ -25,8 +25,7 @@ canvas.spade { cursor: crosshair; }
 #reversing b { color: #5fe6d8; }
 .trend { width: 94px; margin-left: -12px; fill: none; stroke: #ffd04d; stroke-width: 18; stroke-linejoin: round; }
 .straws .bar { display: flex; gap: 2px; height: 8px; margin: 8px 0; }
-.straws span { border-radius: 4px; background: #c9762e; }
-.straws span:nth-child(2) { background: #ffd04d; }
+.straws .bar span { border-radius: 4px; }
 
 .badger { bottom: 12px; left: 12px; width: 17rem; display: grid; grid-template-columns: 1fr auto; align-items: center; gap: 4px; padding: 8px 12px; }
 .badger h2 { margin: 0; font-size: 1rem; color: #ff8fc2; }

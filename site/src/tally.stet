@@ -35,11 +35,34 @@ view Trend(rates: [Int]) {
   </svg>
 }
 
+// The parts of the straw bar.
+table Part | red: Int | green: Int | blue: Int {
+  stacked  | 201      | 118        | 46
+  carried  | 255      | 208        | 77
+  in_beds  | 201      | 118        | 46
+}
+
+// Their colors are far enough apart to tell at a glance.
+claim every a: Part {
+  every b: Part {
+    a == b or (a.red - b.red).abs() + (a.green - b.green).abs() + (a.blue - b.blue).abs() > 150
+  }
+}
+
+table straws_in(part: Part, count: StrawCount) -> Int {
+  :stacked | _ => count.in_stacks
+  :carried | _ => count.carried
+  :in_beds | _ => count.in_beds
+}
+
 view Straws(count: StrawCount) {
   <div class="straws">
     <div class="bar" aria-hidden="true">
-      for k, share in [count.in_stacks, count.carried, count.in_beds] key k {
-        <span style.flex-grow={share}></span>
+      for part in Part.all {
+        <span
+          style.flex-grow={straws_in(part, count)}
+          style.background-color="rgb({part.red} {part.green} {part.blue})"
+        ></span>
       }
     </div>
     <p id="straws">
