@@ -26,6 +26,7 @@ canvas.spade { cursor: crosshair; }
 .trend { width: 94px; margin-left: -12px; fill: none; stroke: #ffd04d; stroke-width: 18; stroke-linejoin: round; }
 .straws .bar { display: flex; gap: 2px; height: 8px; margin: 8px 0; }
 .straws .bar span { border-radius: 4px; }
+.straws .mark { display: inline-block; width: 8px; height: 8px; margin-right: 3px; border-radius: 50%; }
 
 .badger { bottom: 12px; left: 12px; width: 17rem; display: grid; grid-template-columns: 1fr auto; align-items: center; gap: 4px; padding: 8px 12px; }
 .badger h2 { margin: 0; font-size: 1rem; color: #ff8fc2; }
@@ -50,7 +51,7 @@ canvas.spade { cursor: crosshair; }
 
 @media (max-width: 940px) {
   .tally b { display: inline; font-size: inherit; }
-  .trend, .straws .bar { display: none; }
+  .trend, .straws .bar, .straws .mark { display: none; }
   .badger { bottom: 72px; width: min(17rem, 100vw - 160px); }
   .zoom { bottom: 64px; }
 }

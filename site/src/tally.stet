@@ -36,10 +36,10 @@ view Trend(rates: [Int]) {
 }
 
 // The parts of the straw bar.
-table Part | red: Int | green: Int | blue: Int {
-  stacked  | 201      | 118        | 46
-  carried  | 255      | 208        | 77
-  in_beds  | 201      | 118        | 46
+table Part | label: Str | red: Int | green: Int | blue: Int {
+  stacked  | "stacked"  | 217      | 108        | 40
+  carried  | "carried"  | 255      | 208        | 77
+  in_beds  | "in beds"  | 178      | 156        | 245
 }
 
 // Their colors are far enough apart to tell at a glance.
@@ -59,15 +59,21 @@ view Straws(count: StrawCount) {
   <div class="straws">
     <div class="bar" aria-hidden="true">
       for part in Part.all {
-        <span
-          style.flex-grow={straws_in(part, count)}
-          style.background-color="rgb({part.red} {part.green} {part.blue})"
-        ></span>
+        <Swatch part={part} style.flex-grow={straws_in(part, count)}/>
       }
     </div>
     <p id="straws">
-      "{count.in_stacks.with_commas()} stacked + {count.carried.with_commas()} carried + "
-      "{count.in_beds.with_commas()} in beds = {count.total().with_commas()} straws"
+      for k, part in Part.all key k {
+        if k > 0 { " + " }
+        <span>
+          <Swatch part={part} class="mark"/>"{straws_in(part, count).with_commas()} {part.label}"
+        </span>
+      }
+      " = {count.total().with_commas()} straws"
     </p>
   </div>
+}
+
+view Swatch(part: Part, ...span) {
+  <span style.background-color="rgb({part.red} {part.green} {part.blue})" ...></span>
 }
