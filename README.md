@@ -9,6 +9,8 @@ A hill is cut open to show an old burrow, where 240 badgers haul bedding through
 ## What you can do
 
 - **Dig.** Tap for a side room, or drag for a loop. Badgers avoid walking against the stream, so a loop can become two lanes. The tally shows whether more straw is getting through. In a wide window it has a bar of where the straw is, and each count is marked with its part's color.
+- **Mind the heap.** Each new passage puts a barrow on the spoil heap, which starts empty and holds 200. The tally counts them, and a mound on the meadow shows them. While it's full nothing is dug, and a drag that fills it digs no further.
+- **Fill in.** The trowel marks passages for closing, old or new, and each one that closes takes a barrow off the heap. A tap marks or unmarks one, and a drag marks those that it runs along. The meadow's path and the inside of a chamber can't be marked.
 - **Follow a badger.** With the hand, tap one to see its name, its route and who it's backing up or being shoved along for, which is always its chain's leader. A pink pin marks the one that has been trying longest.
 - **See whose chain it is.** A chain of pushes has a turquoise ribbon if anyone in it is backing up or asleep, from its leader to its last badger. The bright end is the leader's. A queue that's simply moving along has none.
 - **Look around.** Scroll or pinch to zoom. To pan, use the hand, two fingers, the right button or the arrow keys.
@@ -17,9 +19,24 @@ A hill is cut open to show an old burrow, where 240 badgers haul bedding through
 
 Polish fades over some minutes once the reversing stops. The path across the meadow is one body wide too.
 
+## When a mark closes
+
+A mark waits while any of these is true. Badgers take no notice of it.
+
+| Closing it now | The reason shown |
+|-|-|
+| would leave an open spot with no way to the meadow | "That would cut off a tunnel." |
+| would let one blocked spot part a chamber or haystack from another | "Chambers and haystacks need two ways in." |
+| needs earth, and the heap is empty | "No earth on the heap." |
+| would turn a badger's spot to earth, or a badger went through it in the latest beat | "A badger is in the way." |
+
+Whenever any mark can close, the oldest that can does so, until none can. That happens at once, even while paused. The page says how many are waiting, gives the oldest one's first reason, and has a button to clear them.
+
+A spot with no passage left is earth again, without its polish or scent, and can be dug afresh. By the next beat, every badger takes the best route that's left.
+
 ## Limits
 
-Digging is neither saved nor undone, so a stray tap is for good and a reload loses it all. Once you've dug, the page asks before you start a new burrow or leave.
+Nothing is saved, so a reload loses all that you've dug, filled in or marked. Once you've dug, the page asks before you start a new burrow or leave.
 
 ## The rules
 
