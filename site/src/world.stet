@@ -2,7 +2,7 @@
 import browser
 import graphics { Frame, RenderPass }
 import shading { Vec2 }
-import ./rules/colony { Colony, beats_per_second }
+import ./rules/colony { Colony, beats_per_second, full_heap }
 import ./rules/counting { count_up }
 import ./rules/grid { Spot }
 import ./scene/badgers
@@ -38,9 +38,10 @@ pub type World {
   pub readonly buried: List<Spot>,
   pushes: Pushes,
   spoil: Spoil = Spoil(),
-  trail: List<Spot> = [],    // These are the spots that the current drag has been through.
-  planned: List<Spot> = [],  // These are the spots that a tap would dig through.
-  marked: Spot? = none,      // This is where the keys' marker is.
+  trail: List<Spot> = [],     // These are the spots that the current drag has been through.
+  planned: List<Spot> = [],   // These are the spots that a tap would dig through.
+  has_run_out: Bool = false,  // The current drag has met a full heap.
+  marked: Spot? = none,       // This is where the keys' marker is.
   phase: F32 = 1,
   time: F64 = 0.0,
 }
@@ -111,6 +112,9 @@ pub fn World.hover(edit self, point: Vec2?) {
   claim never panics
 
   @planned = if point is some(at) { spade.path_for_tap(at, @colony.tunnels) } else { [] }
+
+  // Each step of a tap is a new passage, and the heap may not have room for them all.
+  @planned.truncate(1 + full_heap - @colony.heap)
 }
 
 pub fn World.tap(edit self, point: Vec2) {
@@ -124,6 +128,7 @@ pub fn World.drag_spade(edit self, from: Vec2, to: Vec2) {
 
   // The view has to hold still under the spade.
   @followed = none
+  if @has_run_out { return }
   if @trail.is_empty() {
     @trail = spade.path_toward(from, spade.start_near(from, @colony.tunnels))
     @dig(copy @trail)
@@ -132,6 +137,12 @@ pub fn World.drag_spade(edit self, from: Vec2, to: Vec2) {
   path = spade.path_toward(to, @trail[@trail.size - 1])
   @trail.extend(path[1..])
   @dig(path)
+
+  // The rest of this drag would be out of the spade's reach, even if the heap had room again.
+  if @colony.is_heap_full() {
+    @trail.clear()
+    @has_run_out = true
+  }
 }
 
 pub fn World.lift_spade(edit self, point: Vec2) {
@@ -141,7 +152,10 @@ pub fn World.lift_spade(edit self, point: Vec2) {
   @drop_spade()
 }
 
-pub fn World.drop_spade(edit self) { @trail.clear() }
+pub fn World.drop_spade(edit self) {
+  @trail.clear()
+  @has_run_out = false
+}
 
 fn World.dig(edit self, path: [Spot]) {
   for k in 1..path.size {

@@ -1,5 +1,6 @@
 import random
-import ./rules/helpers { chains_seen, dig_anywhere }
+import ./opening { dig_elsewhere, opening_scene }
+import ./rules/helpers { at, chains_seen, dig_anywhere }
 import ./rules/routes
 import ./scene/shapes
 
@@ -74,6 +75,38 @@ test "the view keeps up with the marker to each edge, and all that it digs joins
   world.begin_beat()
   costs = world.colony.routes[0].costs
   expect world.colony.tunnels.open_spots().all(spot => costs[spot] < routes.unreachable)
+}
+
+// ## The heap
+
+test "a drag that fills the heap digs no further, and then nor does a tap or the marker" {
+  var world = opening_scene()
+  world.camera.resize(1280.0, 800.0)
+  dig_elsewhere(edit world, until: 198)
+  world.drag_spade(center_of(at(12, 16)), center_of(at(17, 16)))
+  world.lift_spade(center_of(at(17, 16)))
+  expect world.colony.heap == 200
+  expect world.colony.tunnels.is_alcove(at(14, 16)) and not world.colony.tunnels.is_open(at(15, 16))
+
+  full = copy world.colony.tunnels
+  world.tap(center_of(at(15, 16)))
+  for heading in Heading.all { world.move_marker(heading, true) }
+  expect world.colony.tunnels == full
+}
+
+test "the outline is just what a tap then digs, however little room the heap has" {
+  set_time_limit(120s)
+  var nearly_full = opening_scene(), rng = random.new(1)
+  dig_elsewhere(edit nearly_full, until: each(0, 198, 199, 200))
+  for _ in 0..60 {
+    var world = copy nearly_full
+    point = shading.vec2(F32(rng.float()) * 66, F32(rng.float()) * 36)
+    world.hover(point)
+    path = copy world.planned
+    world.tap(point)
+    expect world.colony.heap - nearly_full.colony.heap == max(path.size - 1, 0)
+    for k in 1..path.size { expect world.colony.tunnels.joins(path[k - 1], path[k]) }
+  }
 }
 
 // ## Ribbons

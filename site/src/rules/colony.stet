@@ -20,6 +20,9 @@ import ./wear { Wear }
 pub const badger_count = 240
 pub const beats_per_second = 2
 const beats_per_fade = 10
+pub const full_heap = 200
+
+pub type Barrows = Int where 0 <= it <= full_heap
 
 // There's one of `routes` for each site, and `chains` are the pushes of the latest beat.
 pub type Colony {
@@ -33,8 +36,12 @@ pub type Colony {
   pub readonly beat: Size = 0,
   pub readonly deliveries: Size = 0,
   pub readonly logbook: Logbook = Logbook(),
+  pub readonly heap: Barrows = 0,
+  first_passage_count: Int,
   has_new_passage: Bool = false,
 }
+  // The heap has a barrow for each passage more than the burrow began with.
+  claim @tunnels.passage_count() == @first_passage_count + @heap
   // Each badger has an errand at one of the sites.
   claim @chores.errands.size == @crowd.strides.size
   claim @chores.fit(@sites)
@@ -45,13 +52,16 @@ pub type Colony {
   claim every site in 0..@sites.size { @routes[site].lead_to(@sites[site].floor, @tunnels.exits) }
 
 pub fn Colony.new(seed: Int) -> Colony {
+  claim result.heap == 0
+
   layout.Layout { tunnels, sites } = layout.old_burrow(seed)
   routes = sites.map(site => Routes.to(site.floor, tunnels.exits, (_, _) => traffic.plain_step))
   var rng = random.stream(seed, 1), crowd = Crowd()
   for spot in rng.sample(tunnels.open_spots(), badger_count) { crowd.add(spot) }
 
   homes = crowd.strides.map(stride => nearest_chamber(stride.to, sites, routes))
-  Colony { tunnels, sites, routes, crowd, chores: Chores(sites, homes, rng), wear: Wear() }
+  (chores, first_passage_count) = (Chores(sites, homes, rng), tunnels.passage_count())
+  Colony { tunnels, sites, routes, crowd, chores, wear: Wear(), first_passage_count }
 }
 
 fn nearest_chamber(spot: Spot, sites: [Site], routes: [Routes]) -> Size {
@@ -93,13 +103,26 @@ pub fn Colony.eldest(self) -> Size? {
   @pecking_order().first()
 }
 
-// Joins two neighbors, and returns whether that made a new passage.
+pub fn Colony.is_heap_full(self) -> Bool { @heap == full_heap }
+
+// Joins two neighbors, and returns whether that made a new passage. It has to open off the burrow,
+// and its earth has to fit on the heap.
 pub fn Colony.dig(edit self, from: Spot, to: Spot) -> ignorable Bool {
   claim never panics
-  claim identical(self, Colony { ..old self, tunnels: @tunnels, has_new_passage: @has_new_passage })
+  claim identical(self, Colony {
+    ..old self,
+    tunnels: @tunnels,
+    heap: @heap,
+    has_new_passage: @has_new_passage,
+  })
 
   // It adds that one passage, and closes none.
-  claim result == (grid.are_neighbors(from, to) and not old @tunnels.joins(from, to))
+  claim result
+    == (grid.are_neighbors(from, to)
+      and not old @tunnels.joins(from, to)
+      and old @heap < 200
+      and (old @tunnels.is_open(from) or old @tunnels.is_open(to)))
+  claim @heap == old @heap + (if result { 1 } else { 0 })
   claim every a in 0..spot_count {
     every b in 0..spot_count {
       @tunnels.joins(a, b)
@@ -111,9 +134,11 @@ pub fn Colony.dig(edit self, from: Spot, to: Spot) -> ignorable Bool {
   // The news is kept for the next beat.
   claim @has_new_passage == (result or old @has_new_passage)
 
-  is_new = @tunnels.dig(from, to)
-  if is_new { @has_new_passage = true }
-  is_new
+  if @is_heap_full() or not (@tunnels.is_open(from) or @tunnels.is_open(to)) { return false }
+  if not @tunnels.dig(from, to) { return false }
+  @heap += 1
+  @has_new_passage = true
+  true
 }
 
 pub fn Colony.step(edit self) {
@@ -123,7 +148,7 @@ pub fn Colony.step(edit self) {
 
   // Nobody comes or goes, and each badger stays where it was or goes through one passage.
   claim @crowd.strides.size == old @crowd.strides.size
-  claim identical(@tunnels, old @tunnels) and identical(@sites, old @sites)
+  claim identical(@tunnels, old @tunnels) and identical(@sites, old @sites) and @heap == old @heap
   claim every badger, before in old @crowd.strides {
     @crowd.spot_of(badger) == before.to or @tunnels.joins(before.to, @crowd.spot_of(badger))
   }

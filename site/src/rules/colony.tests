@@ -1,4 +1,4 @@
-import ./helpers { dig_anywhere }
+import ./helpers { at, dig_anywhere }
 
 fn after(beats: Int, take colony: Colony) -> Colony {
   for _ in 0..beats { colony.step() }
@@ -200,4 +200,30 @@ test "passing places beside the polished walls get more straw delivered, with le
   (plain, helped) = (after(1500, untouched), after(1500, widened))
   expect helped.deliveries > plain.deliveries + 100
   expect helped.wear.polish.sum() < plain.wear.polish.sum() * 9 / 10
+}
+
+test "each new passage puts a barrow on the heap, and nothing is dug once it's full" {
+  var colony = Colony(2), rng = random.new(1)
+  expect colony.heap == 0 and colony.tunnels.passage_count() == 970
+  for _ in 0..600 {
+    dig_anywhere(edit colony, edit rng)
+    expect colony.tunnels.passage_count() == 970 + colony.heap
+  }
+
+  expect colony.heap == 200 and colony.is_heap_full()
+}
+
+test "nothing is dug that wouldn't open off the burrow" {
+  var colony = Colony(2)
+  expect not colony.dig(at(13, 16), at(14, 16))
+  expect colony.dig(at(13, 16), at(12, 16))
+  expect colony.heap == 1
+}
+
+// These numbers were taken before there was a heap or a trowel.
+test "an untouched burrow plays just as it always has" {
+  set_time_limit(120s)
+  (seed, sums) = each((2, (3541, 12_114_452, 292_875)), (7, (3379, 10_354_759, 278_676)))
+  colony = after(2000, Colony(seed))
+  expect (colony.deliveries, colony.wear.polish.sum(), spots_of(colony).sum()) == sums
 }

@@ -5,6 +5,8 @@ import ./crowd { Crowd }
 import ./grid { Spot, spot_at }
 import ./tunnels { Tunnels }
 
+pub fn at(row: Int, column: Int) -> Spot { spot_at(column, row) }
+
 // The spots of a level corridor, and those just beneath it, where a test can dig side rooms.
 pub fn along(column: Int) -> Spot { spot_at(column, 4) }
 pub fn beneath(column: Int) -> Spot { spot_at(column, 5) }

@@ -15,6 +15,9 @@ pub fn Tunnels.joins(self, a: Spot, b: Spot) -> Bool { @exits[a].has(b) }
 pub fn Tunnels.is_open(self, spot: Spot) -> Bool { not @exits[spot].is_empty() }
 pub fn Tunnels.is_alcove(self, spot: Spot) -> Bool { @exits[spot].size == 1 }
 
+// Each passage is an exit from both of its ends.
+pub fn Tunnels.passage_count(self) -> Int { @exits.sum(exits => exits.size) / 2 }
+
 pub fn Tunnels.open_spots(self) -> List<Spot> {
   claim every spot in 0..spot_count { result.has(spot) == @is_open(spot) }
 
@@ -32,6 +35,8 @@ pub fn Tunnels.dig(edit self, from: Spot, to: Spot) -> ignorable Bool {
         == ((old self).joins(a, b) or (result and ((a, b) == (from, to) or (a, b) == (to, from))))
     }
   }
+
+  claim @passage_count() == old @passage_count() + (if result { 1 } else { 0 })
 
   if not are_neighbors(from, to) or @joins(from, to) { return false }
   @exits[from].push(to)

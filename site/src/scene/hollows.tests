@@ -16,13 +16,14 @@ test "two side rooms that lie close together have a wall between them" {
     .filter(spot => not colony.tunnels.is_open(spot) and not colony.tunnels.is_open(spot + 1))
   room = rooms.min_by(spot => (center_of(spot) - center_of(spot + 1)).length())
     else panic("there's no earth")
-  for spot in [room, room + 1] { colony.dig(spot, spot - grid.columns) }
+  colony.dig(room - grid.columns, room + 1 - grid.columns)
+  for spot in [room, room + 1] { expect colony.dig(spot, spot - grid.columns) }
   expect has_wall(hollows_of(colony), room, room + 1)
 }
 
 test "wherever a side room is dug, it only opens toward its door" {
   set_time_limit(120s)
-  seed = each(0..6)
+  seed = each(0..12)
   var colony = Colony(seed), rng = random.new(seed), checked = 0
   for door in rng.sample(colony.tunnels.open_spots(), 400) {
     earth = grid.neighbors(door).filter(spot => not colony.tunnels.is_open(spot))
