@@ -17,12 +17,17 @@ canvas.spade { cursor: crosshair; }
 
 .notice { top: 40%; left: 50%; translate: -50%; padding: 1rem 1.5rem; }
 
-.tally { top: 12px; left: 12px; max-width: calc(100vw - 24px); display: flex; flex-wrap: wrap; align-items: center; gap: 4px 22px; padding: 8px 16px; }
+.top { position: fixed; top: 12px; left: 12px; right: 12px; pointer-events: none; }
+.top .panel { position: static; width: fit-content; pointer-events: auto; }
+.notices .panel { margin: 6px 0 0; padding: 6px 16px; font-size: 0.78rem; line-height: 1.3; }
+
+.tally { display: flex; flex-wrap: wrap; align-items: center; gap: 4px 22px; padding: 8px 16px; }
 .tally h1 { margin: 0; font-size: 1.25rem; line-height: 1.2; color: #ffd04d; }
 .tally p { margin: 0; font-size: 0.78rem; line-height: 1.3; color: #e0cdb0; font-variant-numeric: tabular-nums; }
 .tally hgroup { display: block; }
 .tally b { display: block; font-size: 1.15rem; color: #fbf0dc; }
 #reversing b { color: #5fe6d8; }
+#heap b { min-width: 10ch; }
 .trend { width: 94px; margin-left: -12px; fill: none; stroke: #ffd04d; stroke-width: 18; stroke-linejoin: round; }
 .straws .bar { display: flex; gap: 2px; height: 8px; margin: 8px 0; }
 .straws .bar span { border-radius: 4px; }

@@ -6,6 +6,7 @@ import widgets/dialog
 import widgets/tooltips
 import ./card { Card }
 import ./controls
+import ./notices { Notices }
 import ./play
 import ./tally { Tally }
 
@@ -57,7 +58,10 @@ view Page() {
     if @has_gpu == false {
       <p class="notice panel">"This page needs WebGPU."</p>
     } else {
-      <Tally/>
+      <div class="top">
+        <Tally/>
+        <Notices/>
+      </div>
       <Card/>
       <controls.Toolbar/>
     }

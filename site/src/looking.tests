@@ -181,6 +181,21 @@ pub fn click_at(tab: BrowserTab, same: World, point: Vec2) {
   tab.pointer_up()
 }
 
+// Presses at the first spot, and lets go at the last.
+pub fn drag_through(tab: BrowserTab, same: World, spots: [Spot]) {
+  for k, spot in spots {
+    point_at(tab, same, center_of(spot))
+    if k == 0 { tab.pointer_down() }
+  }
+
+  tab.pointer_up()
+}
+
+pub fn show_all(tab: BrowserTab, edit same: World) {
+  tab.press("0")
+  same.camera.zoom_by(0.0)
+}
+
 // The page only asks before it's left if something has been dug.
 pub fn asks_at_reload(tab: BrowserTab) -> Bool {
   asked = tab.browser_messages().size

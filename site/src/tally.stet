@@ -1,6 +1,7 @@
 // The panel that counts the straw, and shows whether the viewer's digging has helped.
 import ./play
 import ./report { StrawCount }
+import ./rules/colony { full_heap }
 
 pub view Tally() {
   live straws = report.count_straw(play.burrow.colony)
@@ -15,6 +16,7 @@ pub view Tally() {
     <p id="rate"><b>{@rates.last() else 0}</b>" loads a minute"</p>
     <Trend rates={@rates}/>
     <p id="reversing"><b>{@reversing}</b>" backing up"</p>
+    <p id="heap">"Spoil heap: "<b>"{play.burrow.colony.heap} of {full_heap}"</b></p>
     <Straws count={@straws}/>
   </header>
 }

@@ -12,6 +12,7 @@ import ./scene/drifters
 import ./scene/earth
 import ./scene/finds
 import ./scene/furniture
+import ./scene/heap
 import ./scene/hollows
 import ./scene/land { center_of }
 import ./scene/marker { Heading }
@@ -218,7 +219,7 @@ pub fn World.draw(self, canvas: HTMLCanvasElement) {
 
 fn World.draw_hill(self, edit pass: RenderPass, sky: Sky, blur: F32) {
   sky.draw(edit pass, blur)
-  strokes.draw(edit pass, @meadow.under(sky), blur)
+  strokes.draw(edit pass, heap.mound(@colony.heap, sky) + @meadow.under(sky), blur)
   earth.draw(edit pass, sky, blur)
   strokes.draw(edit pass, @meadow.roots_under(sky), blur)
   strokes.draw(edit pass, @buried.flat_map(spot => finds.at(spot, sky)), blur)

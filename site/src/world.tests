@@ -1,5 +1,5 @@
 import random
-import ./opening { dig_elsewhere, opening_scene }
+import ./opening { dig_elsewhere, drag_spade_through, opening_scene }
 import ./rules/helpers { at, chains_seen, dig_anywhere }
 import ./rules/routes
 import ./scene/shapes
@@ -83,8 +83,7 @@ test "a drag that fills the heap digs no further, and then nor does a tap or the
   var world = opening_scene()
   world.camera.resize(1280.0, 800.0)
   dig_elsewhere(edit world, until: 198)
-  world.drag_spade(center_of(at(12, 16)), center_of(at(17, 16)))
-  world.lift_spade(center_of(at(17, 16)))
+  drag_spade_through(edit world, [at(12, 16), at(17, 16)])
   expect world.colony.heap == 200
   expect world.colony.tunnels.is_alcove(at(14, 16)) and not world.colony.tunnels.is_open(at(15, 16))
 
