@@ -3,7 +3,8 @@ import random
 import ./colony { Colony }
 import ./crowd { Crowd }
 import ./grid { Spot, spot_at }
-import ./tunnels { Tunnels }
+import ./layout { Site }
+import ./tunnels { Passage, Tunnels }
 
 pub fn at(row: Int, column: Int) -> Spot { spot_at(column, row) }
 
@@ -29,6 +30,41 @@ pub fn dig_anywhere(edit colony: Colony, edit rng: random.Rng) {
   from = rng.choice(colony.tunnels.open_spots()) else panic("nothing is open")
   colony.dig(from, rng.choice(grid.neighbors(from)) else panic("a spot has no neighbors"))
 }
+
+// ## A plain model of a sound burrow, which floods it once for each spot that could be blocked
+
+fn flood(from: [Spot], blocked: Spot?, tunnels: Tunnels) -> List<Bool> {
+  var is_wet = List.filled(grid.spot_count, false), edge = from.list()
+  while edge.pop() is some(spot) {
+    if is_wet[spot] or spot == blocked { continue }
+    is_wet[spot] = true
+    edge.extend(tunnels.exits[spot])
+  }
+
+  is_wet
+}
+
+pub fn cuts_off_a_tunnel(tunnels: Tunnels) -> Bool {
+  is_wet = flood([at(0, 0)], none, tunnels)
+  tunnels.open_spots().any(spot => not is_wet[spot])
+}
+
+// Whatever a spot in a plain stretch of tunnel parts, so does the fork or the site at its end.
+pub fn can_be_parted(sites: [Site], tunnels: Tunnels) -> Bool {
+  forks = grid.all_spots().filter(spot => tunnels.exits[spot].size > 2)
+  (forks + sites.flat_map(site => site.spots)).any(blocked => {
+    whole = sites.first_where(site => not site.spots.has(blocked)) else panic("there's one site")
+    is_wet = flood(whole.spots, blocked, tunnels)
+    sites.any(site => not site.spots.any(spot => is_wet[spot]))
+  })
+}
+
+pub fn passages_of(tunnels: Tunnels) -> List<Passage> {
+  grid.all_spots()
+    .flat_map(from => tunnels.exits[from].filter(to => to > from).map(to => Passage(from, to)))
+}
+
+// ## Chains
 
 // The badgers from a chain's leader up to this one, judged from the moves and not from the colony's
 // chains. Of those who moved up behind it, the leader is the one that has been trying longest.

@@ -1,6 +1,13 @@
 // Which spots are joined by a passage. Two open spots can lie side by side with a wall between.
 import ./grid { Spot, are_neighbors, spot_count }
 
+// The same two spots always make the same Passage, whichever is named first.
+pub type Passage { pub readonly a: Spot, pub readonly b: Spot } where a <= b
+
+pub fn Passage.new(one: Spot, other: Spot) -> Passage {
+  Passage { a: min(one, other), b: max(one, other) }
+}
+
 pub type Tunnels { pub readonly exits: List<List<Spot>> } where exits.size == spot_count
   // A passage joins two neighbors, and can be walked both ways.
   claim every a in 0..spot_count {
@@ -8,10 +15,15 @@ pub type Tunnels { pub readonly exits: List<List<Spot>> } where exits.size == sp
       if @exits[a].has(b) { are_neighbors(a, b) and @exits[b].has(a) }
     }
   }
+  // No passage is listed twice.
+  claim every exits in @exits {
+    every exit in exits { exits.count_of(exit) == 1 }
+  }
 
 pub fn Tunnels.new() -> Tunnels { Tunnels { exits: List.filled(spot_count, List<Spot>()) } }
 
 pub fn Tunnels.joins(self, a: Spot, b: Spot) -> Bool { @exits[a].has(b) }
+pub fn Tunnels.has(self, passage: Passage) -> Bool { @joins(passage.a, passage.b) }
 pub fn Tunnels.is_open(self, spot: Spot) -> Bool { not @exits[spot].is_empty() }
 pub fn Tunnels.is_alcove(self, spot: Spot) -> Bool { @exits[spot].size == 1 }
 
@@ -46,4 +58,21 @@ pub fn Tunnels.dig(edit self, from: Spot, to: Spot) -> ignorable Bool {
 
 pub fn Tunnels.dig_along(edit self, path: [Spot]) {
   for k in 1..path.size { @dig(path[k - 1], path[k]) }
+}
+
+// The other exits keep their order, which settles ties in the traffic.
+pub fn Tunnels.fill(edit self, passage: Passage) {
+  proved require @has(passage)
+  claim never panics
+  claim @passage_count() == old @passage_count() - 1
+
+  // Filling closes that one passage, and never another.
+  claim every a in 0..spot_count {
+    every b in 0..spot_count {
+      @joins(a, b) == ((old self).joins(a, b) and Passage(a, b) != passage)
+    }
+  }
+
+  @exits[passage.a].retain(exit => exit != passage.b)
+  @exits[passage.b].retain(exit => exit != passage.a)
 }

@@ -1,4 +1,5 @@
 import ./grid { spot_at }
+import ./helpers { along, beneath, corridor }
 
 test "a passage is dug once, and only between neighbors" {
   var tunnels = Tunnels()
@@ -8,4 +9,11 @@ test "a passage is dug once, and only between neighbors" {
   expect not tunnels.dig(next, far)
   expect tunnels.joins(next, here) and tunnels.is_alcove(next)
   expect not tunnels.is_open(far)
+}
+
+test "filling a passage in leaves the tunnels as they were before it was dug" {
+  var tunnels = corridor(5)
+  tunnels.dig(along(2), beneath(2))
+  tunnels.fill(Passage(beneath(2), along(2)))
+  expect tunnels == corridor(5) and tunnels.passage_count() == 4
 }
