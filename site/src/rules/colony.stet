@@ -13,8 +13,10 @@ import ./right_of_way {
   took_place,
 }
 import ./routes { Routes }
+import ./tour { Flaw }
 import ./traffic { Chain, Wish }
-import ./tunnels { Tunnels }
+import ./tunnels { Passage, Tunnels }
+import ./ways
 import ./wear { Wear }
 
 pub const badger_count = 240
@@ -38,7 +40,7 @@ pub type Colony {
   pub readonly logbook: Logbook = Logbook(),
   pub readonly heap: Barrows = 0,
   first_passage_count: Int,
-  has_new_passage: Bool = false,
+  has_new_layout: Bool = false,
 }
   // The heap has a barrow for each passage more than the burrow began with.
   claim @tunnels.passage_count() == @first_passage_count + @heap
@@ -47,9 +49,14 @@ pub type Colony {
   claim @chores.fit(@sites)
   // There's always somewhere to go, and somewhere to dig from.
   claim layout.has_somewhere_to_go(@sites) and @tunnels.is_open(layout.meadows_end)
-  // Each site's routes lead to its floor, by passages that are really there.
+  // No badger is buried, no tunnel is cut off, and no one spot parts any two sites.
+  claim every stride in @crowd.strides { @tunnels.is_open(stride.to) }
+  claim ways.is_sound(@tunnels, @sites)
+  // Each site's routes lead to its floor, by passages that are really there. After a change to the
+  // tunnels they wait for the next beat, since they also say who was backing up in the latest.
   claim @routes.size == @sites.size
-  claim every site in 0..@sites.size { @routes[site].lead_to(@sites[site].floor, @tunnels.exits) }
+  claim @has_new_layout
+    or every site in 0..@sites.size { @routes[site].lead_to(@sites[site].floor, @tunnels.exits) }
 
 pub fn Colony.new(seed: Int) -> Colony {
   claim result.heap == 0
@@ -103,6 +110,8 @@ pub fn Colony.eldest(self) -> Size? {
   @pecking_order().first()
 }
 
+// ## Digging
+
 pub fn Colony.is_heap_full(self) -> Bool { @heap == full_heap }
 
 // Joins two neighbors, and returns whether that made a new passage. It has to open off the burrow,
@@ -113,7 +122,7 @@ pub fn Colony.dig(edit self, from: Spot, to: Spot) -> ignorable Bool {
     ..old self,
     tunnels: @tunnels,
     heap: @heap,
-    has_new_passage: @has_new_passage,
+    has_new_layout: @has_new_layout,
   })
 
   // It adds that one passage, and closes none.
@@ -132,14 +141,88 @@ pub fn Colony.dig(edit self, from: Spot, to: Spot) -> ignorable Bool {
   }
 
   // The news is kept for the next beat.
-  claim @has_new_passage == (result or old @has_new_passage)
+  claim @has_new_layout == (result or old @has_new_layout)
 
   if @is_heap_full() or not (@tunnels.is_open(from) or @tunnels.is_open(to)) { return false }
   if not @tunnels.dig(from, to) { return false }
   @heap += 1
-  @has_new_passage = true
+  @has_new_layout = true
   true
 }
+
+// ## Filling in
+
+// Why a passage can't be closed just now.
+pub type Obstacle = flaw(Flaw) | no_earth | badger
+
+// The meadow's path and the inside of a chamber are there for good.
+pub fn Colony.can_mark(self, passage: Passage) -> Bool {
+  @tunnels.has(passage)
+    and grid.row_of(passage.b) > 0
+    and not @sites.any(site => site.spots.has(passage.a) and site.spots.has(passage.b))
+}
+
+// A badger stands where this is the last passage, or went through it in the latest beat.
+pub fn Colony.has_badger_in(self, passage: Passage) -> Bool {
+  [(passage.a, passage.b), (passage.b, passage.a)].any(((end, other_end)) => {
+    @crowd.occupants[end] is some(badger)
+      and (@tunnels.is_alcove(end) or @crowd.strides[badger].from == other_end)
+  })
+}
+
+// The first of the reasons, if there are several.
+pub fn Colony.obstacle_to(self, passage: Passage) -> Obstacle? {
+  claim never panics
+
+  if tour.flaw_in(@tunnels.without(passage), @sites) is some(flaw) { return :flaw(flaw) }
+  if @heap == 0 { return :no_earth }
+  if @has_badger_in(passage) { :badger } else { none }
+}
+
+// Closes a passage unless there's an obstacle, and returns whether it did.
+pub fn Colony.fill(edit self, passage: Passage) -> Bool {
+  claim never panics
+  claim result == (old @can_mark(passage) and old @obstacle_to(passage) is none)
+  claim result or identical(self, old self)
+  claim identical(self, Colony {
+    ..old self,
+    tunnels: @tunnels,
+    heap: @heap,
+    wear: @wear,
+    has_new_layout: @has_new_layout,
+  })
+
+  // It closes that one passage for one barrow, and the news is kept for the next beat.
+  claim if result { @heap == old @heap - 1 and @has_new_layout }
+  claim every a in 0..spot_count {
+    every b in 0..spot_count {
+      @tunnels.joins(a, b)
+        == ((old @tunnels).joins(a, b) and not (result and Passage(a, b) == passage))
+    }
+  }
+
+  // It's never one that a badger is still gliding through.
+  claim if result {
+    every stride in @crowd.strides { Passage(stride.from, stride.to) != passage }
+  }
+
+  // Just the spots that are turned to earth lose their polish.
+  claim every spot, was in old @wear.polish {
+    @wear.polish[spot]
+      == (if old @tunnels.is_open(spot) and not @tunnels.is_open(spot) { 0 } else { was })
+  }
+
+  if not @can_mark(passage) or @obstacle_to(passage) is not none { return false }
+  @tunnels = @tunnels.without(passage)
+  @heap -= 1
+  @has_new_layout = true
+  @wear.lose_scent(passage.a, passage.b)
+  if not @tunnels.is_open(passage.a) { @wear.lose_polish(passage.a) }
+  if not @tunnels.is_open(passage.b) { @wear.lose_polish(passage.b) }
+  true
+}
+
+// ## A beat
 
 pub fn Colony.step(edit self) {
   // The recursion is the search for a chain, which goes one call deeper for each badger in it.
@@ -220,10 +303,10 @@ pub fn Colony.step(edit self) {
 
   claim every chain in @chains { not @is_reversing(chain.leader) }
 
-  // After a dig, everyone goes by the best routes that there now are. Otherwise one site's are
-  // brought up to date.
+  // After any digging or filling, everyone goes by the best routes that there now are. Otherwise
+  // one site's are brought up to date.
   claim every site, way in @routes {
-    if old @has_new_passage or site == @beat % @sites.size { is_best(way, @tunnels, old @wear) }
+    if old @has_new_layout or site == @beat % @sites.size { is_best(way, @tunnels, old @wear) }
   }
 
   count_up(edit @beat, 1)
@@ -297,21 +380,28 @@ pub fn Colony.contested_chains(self) -> List<Chain> {
   }))
 }
 
+// If a badger's way has been filled in since the latest beat, this is the best that's left.
 pub fn Colony.path_of(self, badger: Size) -> List<Spot> {
-  @routes[@errand(badger).site].path_from(@crowd.spot_of(badger))
+  claim every k in 1..result.size { @tunnels.joins(result[k - 1], result[k]) }
+
+  (site, start) = (@errand(badger).site, @crowd.spot_of(badger))
+  path = @routes[site].path_from(start)
+  if every k in 1..path.size { @tunnels.joins(path[k - 1], path[k]) } { return path }
+  @best_routes_to(site).path_from(start)
 }
 
-// Word of a new passage gets round at once. Otherwise the sites take turns, as the scents change.
+// Word of any digging or filling gets round at once. Otherwise the sites take turns, as the scents
+// change.
 fn Colony.update_routes(edit self) {
   claim every site, way in @routes {
-    if old @has_new_passage or site == @beat % @sites.size { is_best(way, @tunnels, @wear) }
+    if old @has_new_layout or site == @beat % @sites.size { is_best(way, @tunnels, @wear) }
   }
 
   for site in 0..@sites.size {
-    if @has_new_passage or site == @beat % @sites.size { @survey(site) }
+    if @has_new_layout or site == @beat % @sites.size { @routes[site] = @best_routes_to(site) }
   }
 
-  @has_new_passage = false
+  @has_new_layout = false
 }
 
 // At the price of a step and its toll, the routes cost what they say, and no passage is a short
@@ -325,8 +415,8 @@ spec fn is_best(way: Routes, tunnels: Tunnels, marks: Wear) -> Bool {
   }
 }
 
-fn Colony.survey(edit self, site: Size) {
-  @routes[site] = Routes.to(
+fn Colony.best_routes_to(self, site: Size) -> Routes {
+  Routes.to(
     @sites[site].floor,
     @tunnels.exits,
     (from, to) => traffic.plain_step + @wear.toll(from, to),

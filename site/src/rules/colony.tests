@@ -1,4 +1,4 @@
-import ./helpers { at, dig_anywhere }
+import ./helpers { at, can_be_parted, cuts_off_a_tunnel, dig_anywhere, fill_anywhere, passages_of }
 
 fn after(beats: Int, take colony: Colony) -> Colony {
   for _ in 0..beats { colony.step() }
@@ -226,4 +226,65 @@ test "an untouched burrow plays just as it always has" {
   (seed, sums) = each((2, (3541, 12_114_452, 292_875)), (7, (3379, 10_354_759, 278_676)))
   colony = after(2000, Colony(seed))
   expect (colony.deliveries, colony.wear.polish.sum(), spots_of(colony).sum()) == sums
+}
+
+test "the rules hold while someone digs and fills in at random" {
+  set_time_limit(240s)
+  seed = each(2, 5)
+  var colony = Colony(seed), rng = random.new(seed), filled = 0
+  passages = passages_of(colony.tunnels).size
+  for beat in 0..400 {
+    dig_anywhere(edit colony, edit rng)
+    if fill_anywhere(edit colony, edit rng) { filled += 1 }
+    expect passages_of(colony.tunnels).size == passages + colony.heap
+    expect spots_of(colony).all(spot => colony.tunnels.is_open(spot))
+    expect not cuts_off_a_tunnel(colony.tunnels)
+    expect beat % 20 != 0 or not can_be_parted(colony.sites, colony.tunnels)
+    step_and_check(edit colony)
+  }
+
+  expect filled > 60
+}
+
+test "a spot loses its polish with its last passage, and is dug afresh without any scent" {
+  var colony = after(600, Colony(2))
+  colony.dig(at(12, 16), at(13, 16))
+  colony.dig(at(13, 16), at(14, 16))
+  earlier = copy colony
+  worn = grid.all_spots().sorted_by(spot => -earlier.wear.polish[spot]).first_where(spot => {
+    exits = earlier.tunnels.exits[spot]
+    exits.size == 2
+      and exits.all(exit => earlier.obstacle_to(Passage(spot, exit)) is none)
+      and earlier.crowd.is_free(spot)
+  })
+
+  spot = worn else panic("nothing can be closed")
+  (left, right) = (earlier.tunnels.exits[spot][0], earlier.tunnels.exits[spot][1])
+  expect earlier.wear.polish[spot] > 10_000 and earlier.wear.toll(left, spot) > 0
+
+  expect colony.fill(Passage(spot, left))
+  expect colony.wear.polish == earlier.wear.polish
+  expect colony.fill(Passage(spot, right))
+  expect colony.wear.polish[spot] == 0 and colony.wear.polish[right] == earlier.wear.polish[right]
+  expect colony.dig(left, spot)
+  expect colony.wear.toll(left, spot) == 0 and colony.wear.toll(spot, left) == 0
+}
+
+test "a route goes round a closed passage at once, and who is backing up stays the same" {
+  earlier = after(600, Colony(2))
+  var colony = copy earlier, rerouted = 0
+  closed = Passage(at(7, 23), at(7, 24))
+  colony.dig(at(12, 16), at(13, 16))
+  expect colony.fill(closed)
+  for badger in 0..badger_count {
+    expect colony.gave_way_to(badger) == earlier.gave_way_to(badger)
+    (path, was) = (colony.path_of(badger), earlier.path_of(badger))
+    expect colony.sites[colony.errand(badger).site].floor.has(path[path.size - 1])
+    for k in 1..path.size { expect colony.tunnels.joins(path[k - 1], path[k]) }
+    if path != was { rerouted += 1 }
+  }
+
+  expect rerouted > 0
+  colony.step()
+  expect colony.routes.all(way => way.next[closed.a] != closed.b and way.next[closed.b] != closed.a)
 }

@@ -31,6 +31,11 @@ pub fn dig_anywhere(edit colony: Colony, edit rng: random.Rng) {
   colony.dig(from, rng.choice(grid.neighbors(from)) else panic("a spot has no neighbors"))
 }
 
+// Tries to close one of the passages, which may have an obstacle.
+pub fn fill_anywhere(edit colony: Colony, edit rng: random.Rng) -> ignorable Bool {
+  colony.fill(rng.choice(passages_of(colony.tunnels)) else panic("there are no passages"))
+}
+
 // ## A plain model of a sound burrow, which floods it once for each spot that could be blocked
 
 fn flood(from: [Spot], blocked: Spot?, tunnels: Tunnels) -> List<Bool> {

@@ -3,7 +3,9 @@
 import random { Rng }
 import ./grid { Spot, column_of, row_of, spot_at, spot_count }
 import ./routes { Routes }
+import ./tour
 import ./tunnels { Tunnels }
+import ./ways
 
 const hubs_across = 8
 const levels = 5
@@ -41,6 +43,8 @@ type Builder {
 }
 
 pub fn old_burrow(seed: Int) -> Layout {
+  claim ways.is_sound(result.tunnels, result.sites)
+
   var rng = random.new(seed)
   hardness = List.filled_by(spot_count, _ => 2 + rng.below(4).pow(3))
   var builder = Builder {
@@ -63,6 +67,9 @@ pub fn old_burrow(seed: Int) -> Layout {
   if builder.has_crossing { return old_burrow(builder.rng.below(1_000_000_000)) }
 
   builder.dig_side_rooms()
+  if tour.flaw_in(builder.tunnels, builder.sites) is not none {
+    return old_burrow(builder.rng.below(1_000_000_000))
+  }
 
   // allow(slow-guard): a layout is checked just once, as it's made.
   Layout { tunnels: builder.tunnels, sites: builder.sites }

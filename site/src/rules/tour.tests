@@ -1,11 +1,6 @@
 import random
 import ./helpers { at, can_be_parted, cuts_off_a_tunnel, passages_of }
 
-fn without(passage: Passage, take tunnels: Tunnels) -> Tunnels {
-  if tunnels.has(passage) { tunnels.fill(passage) }
-  tunnels
-}
-
 test "a tour finds the same flaws as the plain model, while a burrow is dug and filled at random" {
   set_time_limit(240s)
   seed = each(0..4)
@@ -21,7 +16,7 @@ test "a tour finds the same flaws as the plain model, while a burrow is dug and 
     is_inside = sites.any(site => site.spots.has(passage.a) and site.spots.has(passage.b))
     if is_inside or grid.row_of(passage.b) == 0 { continue }
 
-    trial = without(passage, tunnels)
+    trial = tunnels.without(passage)
     expected: Flaw? = if cuts_off_a_tunnel(trial) {
       :cut_off
     } else if can_be_parted(sites, trial) {
@@ -44,7 +39,7 @@ test "a tour finds the same flaws as the plain model, while a burrow is dug and 
 test "a haystack has two ways in if one comes up under its middle, but not under its near end" {
   layout.Layout { tunnels: first, sites } = layout.old_burrow(2)
   (column, expected) = each((7, none), (8, none), (9, some(Flaw.one_way_in)))
-  var tunnels = without(Passage(at(0, 4), at(1, 4)), first)
+  var tunnels = first.without(Passage(at(0, 4), at(1, 4)))
   tunnels.dig_along(List.filled_by(column - 3, k => at(1, 4 + k)) + [at(0, column)])
   expect flaw_in(tunnels, sites) == expected
   expect can_be_parted(sites, tunnels) == (expected is not none)

@@ -61,18 +61,18 @@ pub fn Tunnels.dig_along(edit self, path: [Spot]) {
 }
 
 // The other exits keep their order, which settles ties in the traffic.
-pub fn Tunnels.fill(edit self, passage: Passage) {
-  proved require @has(passage)
+pub fn Tunnels.without(take self, passage: Passage) -> Tunnels {
   claim never panics
-  claim @passage_count() == old @passage_count() - 1
+  claim result.passage_count() == old @passage_count() - (if old @has(passage) { 1 } else { 0 })
 
-  // Filling closes that one passage, and never another.
+  // That one passage is closed, and no other.
   claim every a in 0..spot_count {
     every b in 0..spot_count {
-      @joins(a, b) == ((old self).joins(a, b) and Passage(a, b) != passage)
+      result.joins(a, b) == ((old self).joins(a, b) and Passage(a, b) != passage)
     }
   }
 
   @exits[passage.a].retain(exit => exit != passage.b)
   @exits[passage.b].retain(exit => exit != passage.a)
+  self
 }

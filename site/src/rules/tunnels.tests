@@ -14,6 +14,6 @@ test "a passage is dug once, and only between neighbors" {
 test "filling a passage in leaves the tunnels as they were before it was dug" {
   var tunnels = corridor(5)
   tunnels.dig(along(2), beneath(2))
-  tunnels.fill(Passage(beneath(2), along(2)))
-  expect tunnels == corridor(5) and tunnels.passage_count() == 4
+  expect tunnels.passage_count() == 5
+  expect tunnels.without(Passage(beneath(2), along(2))) == corridor(5)
 }

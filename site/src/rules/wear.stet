@@ -30,6 +30,16 @@ pub fn Wear.tread(edit self, from: Spot, to: Spot, is_reversing: Bool) {
   }
 }
 
+// A passage that's filled in keeps no scent, in case it's dug afresh.
+pub fn Wear.lose_scent(edit self, a: Spot, b: Spot) {
+  claim @polish == old @polish
+
+  _ = @scents.swap_remove(passage(a, b))
+  _ = @scents.swap_remove(passage(b, a))
+}
+
+pub fn Wear.lose_polish(edit self, spot: Spot) { @polish[spot] = 0 }
+
 // The extra cost of going against the stream.
 pub fn Wear.toll(self, from: Spot, to: Spot) -> Int {
   (@scents.get(passage(to, from)) else 0) / scent_per_toll
