@@ -1,7 +1,8 @@
 // What the page says about the colony, in numbers and words.
-import ./rules/colony { Colony, beats_per_second }
+import ./rules/colony { Colony, Obstacle, beats_per_second }
 import ./rules/errands { Task }
 import ./rules/logbook { beats_per_entry }
+import ./rules/marks { Marks }
 import ./rules/straw
 
 pub data StrawCount { in_stacks: Int, carried: Int, in_beds: Int }
@@ -81,4 +82,16 @@ pub fn describe(colony: Colony, badger: Size) -> Text {
     some(0) => "{doing} Nobody has tried longer, so everyone gives way."
     some(ahead) => "{doing} Gives way to {ahead.with_noun("other", "others")}."
   }
+}
+
+table reason_for(obstacle: Obstacle) -> Str {
+  :flaw(:cut_off)    => "That would cut off a tunnel."
+  :flaw(:one_way_in) => "Chambers and haystacks need two ways in."
+  :no_earth          => "No earth on the heap."
+  :badger            => "A badger is in the way."
+}
+
+// Why the oldest mark is waiting.
+pub fn holdup(marks: Marks, colony: Colony) -> Text? {
+  reason_for(try colony.obstacle_to(try marks.waiting.first()))
 }

@@ -5,6 +5,8 @@ import shading { Vec2 }
 import ./rules/colony { Colony, beats_per_second, full_heap }
 import ./rules/counting { count_up }
 import ./rules/grid { Spot }
+import ./rules/marks { Marks }
+import ./rules/tunnels { Passage }
 import ./scene/badgers
 import ./scene/bedding
 import ./scene/camera { Camera }
@@ -31,6 +33,7 @@ const head_start = 600
 // `phase` is how much of the colony's latest beat has been shown, from 0 to 1.
 pub type World {
   pub readonly colony: Colony,
+  pub readonly marks: Marks = Marks(),
   pub readonly poses: List<Pose>,
   pub readonly followed: Size? = none,
   pub readonly has_been_dug: Bool = false,
@@ -74,7 +77,7 @@ pub fn World.advance(edit self, seconds: F64, is_paused: Bool = false) {
 
   while @phase > 1 {
     @phase -= 1
-    @colony.step()
+    @play_beat()
   }
 
   for badger, edit pose in @poses { pose.follow(@colony, badger, @phase, beats) }
@@ -89,8 +92,13 @@ pub fn World.begin_beat(edit self) {
   claim never panics except [count_up, "deep recursion"]
 
   if @phase < 1 { return }
-  @colony.step()
+  @play_beat()
   @phase = 0
+}
+
+fn World.play_beat(edit self) {
+  @colony.step()
+  @fill_in()
 }
 
 // ## Following
@@ -130,7 +138,7 @@ pub fn World.drag_spade(edit self, from: Vec2, to: Vec2) {
   // The view has to hold still under the spade.
   @followed = none
   if @has_run_out { return }
-  if @trail.is_empty() {
+  if not @has_spade_in_tunnel() {
     @trail = spade.path_toward(from, spade.start_near(from, @colony.tunnels))
     @dig(copy @trail)
   }
@@ -149,7 +157,7 @@ pub fn World.drag_spade(edit self, from: Vec2, to: Vec2) {
 pub fn World.lift_spade(edit self, point: Vec2) {
   claim never panics
 
-  if not @trail.is_empty() { @dig(spade.path_to_finish(point, @trail, @colony.tunnels)) }
+  if @has_spade_in_tunnel() { @dig(spade.path_to_finish(point, @trail, @colony.tunnels)) }
   @drop_spade()
 }
 
@@ -158,12 +166,34 @@ pub fn World.drop_spade(edit self) {
   @has_run_out = false
 }
 
+// A mark may close behind a spade that's resting, and leave it in the earth.
+fn World.has_spade_in_tunnel(self) -> Bool {
+  @trail.last() is some(tip) and @colony.tunnels.is_open(tip)
+}
+
 fn World.dig(edit self, path: [Spot]) {
   for k in 1..path.size {
     if not @colony.dig(path[k - 1], path[k]) { continue }
     @spoil.add(path[k])
     @has_been_dug = true
+    @fill_in()
   }
+}
+
+// ## Filling in
+
+pub fn World.toggle_mark(edit self, passage: Passage) {
+  claim never panics
+
+  @marks.toggle(passage, @colony)
+  @fill_in()
+}
+
+pub fn World.clear_marks(edit self) { @marks.clear() }
+
+// This follows whatever might let a mark close, which is a beat, a dig or a new mark.
+fn World.fill_in(edit self) {
+  _ = @marks.close_all_that_can(edit @colony)
 }
 
 // ## The marker

@@ -174,7 +174,7 @@ pub fn Colony.has_badger_in(self, passage: Passage) -> Bool {
 pub fn Colony.obstacle_to(self, passage: Passage) -> Obstacle? {
   claim never panics
 
-  if tour.flaw_in(@tunnels.without(passage), @sites) is some(flaw) { return :flaw(flaw) }
+  if tour.flaw_in((copy @tunnels).without(passage), @sites) is some(flaw) { return :flaw(flaw) }
   if @heap == 0 { return :no_earth }
   if @has_badger_in(passage) { :badger } else { none }
 }

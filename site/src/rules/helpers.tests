@@ -64,6 +64,11 @@ pub fn can_be_parted(sites: [Site], tunnels: Tunnels) -> Bool {
   })
 }
 
+pub fn door_of(room: Spot, colony: Colony) -> Passage {
+  expect colony.tunnels.is_alcove(room)
+  Passage(room, colony.tunnels.exits[room][0])
+}
+
 pub fn passages_of(tunnels: Tunnels) -> List<Passage> {
   grid.all_spots()
     .flat_map(from => tunnels.exits[from].filter(to => to > from).map(to => Passage(from, to)))
