@@ -5,7 +5,7 @@
 html, body { margin: 0; height: 100%; overflow: hidden; background: #2a1c16; }
 
 canvas { position: fixed; inset: 0; width: 100%; height: 100%; touch-action: none; cursor: grab; }
-canvas.spade { cursor: crosshair; }
+canvas.has-tool { cursor: crosshair; }
 
 .panel {
   position: fixed;
@@ -19,7 +19,10 @@ canvas.spade { cursor: crosshair; }
 
 .top { position: fixed; top: 12px; left: 12px; right: 12px; pointer-events: none; }
 .top .panel { position: static; width: fit-content; pointer-events: auto; }
-.notices .panel { margin: 6px 0 0; padding: 6px 16px; font-size: 0.78rem; line-height: 1.3; }
+.notices .panel { display: flex; align-items: center; gap: 10px; margin-top: 6px; padding: 6px 16px; }
+.notices p { margin: 0; font-size: 0.78rem; line-height: 1.3; }
+.notices .count { font-weight: bold; color: #ff9c94; white-space: nowrap; font-variant-numeric: tabular-nums; }
+.notices button { flex: none; }
 
 .tally { display: flex; flex-wrap: wrap; align-items: center; gap: 4px 22px; padding: 8px 16px; }
 .tally h1 { margin: 0; font-size: 1.25rem; line-height: 1.2; color: #ffd04d; }
@@ -38,7 +41,8 @@ canvas.spade { cursor: crosshair; }
 .badger.followed h2 { color: #9cc3ff; }
 .badger p { grid-column: span 2; margin: 0; min-height: 3lh; font-size: 0.78rem; line-height: 1.3; }
 
-.toolbar { bottom: 12px; left: 50%; translate: -50%; display: flex; gap: 2px; padding: 6px; }
+.toolbar { bottom: 12px; left: 50%; translate: -50%; width: max-content; max-width: calc(100vw - 4px); display: flex; gap: 2px; padding: 6px; }
+.toolbar button { flex: 0 1 auto; min-width: 0; }
 .toolbar [aria-pressed="true"] { background: #f2b53a; color: #2a1c16; }
 .toolbar hr { margin: 4px; border: 0; border-left: 1px solid rgb(255 220 160 / 0.2); }
 .zoom { position: fixed; right: 4px; bottom: 4px; }
@@ -57,11 +61,14 @@ canvas.spade { cursor: crosshair; }
 @media (max-width: 940px) {
   .tally b { display: inline; font-size: inherit; }
   .trend, .straws .bar, .straws .mark { display: none; }
+}
+
+@media (max-width: 1000px) {
   .badger { bottom: 72px; width: min(17rem, 100vw - 160px); }
   .zoom { bottom: 64px; }
 }
 
-@media (max-width: 359px) {
+@media (max-width: 409px) {
   .toolbar { gap: 0; padding-inline: 4px; }
   .toolbar hr { display: none; }
 }

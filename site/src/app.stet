@@ -44,7 +44,7 @@ view Page() {
     <canvas
       role="img"
       aria-label="A hill cut open to show a burrow, where badgers haul straw through narrow tunnels."
-      class.spade={play.has_spade}
+      class.has-tool={play.tool != :hand}
       inert={@has_gpu != true}
       on.mount={@screen = element}
       on.pointerdown={play.press(event)}

@@ -2,7 +2,7 @@ import shading { vec2 }
 import test_tabs { BrowserTab, css, open_tab, wait }
 import extra/gestures { Motion }
 import ./looking {
-  badgers_in_reach, badgers_in_view, color_of, eldest_of, expect_badgers_as_in, expect_ribbon_along,
+  badgers_in_reach, badgers_in_view, color_of, eldest_of, expect_badgers_as_in, expect_panels_fit, expect_ribbon_along,
   hurry_to_night, is_dark, is_golden, is_gray, is_green, is_in_view, is_solid_in_view, look,
   look_lower, look_toward, open_burrow, ribbon_between, open_without_looking, part_of, pixel_of,
   point_at, solid_row, tunnel_spots_in_view, twin, wall_brightness, walled_exits,
@@ -333,15 +333,6 @@ test "the card names the eldest, until another badger is picked to follow" {
   expect tab.texts(css("aside p")) == [report.describe(same.colony, picked)]
   tab.click("Let go")
   expect tab.texts(css("aside h2")) == [report.name_of(eldest)]
-}
-
-fn expect_panels_fit(tab: BrowserTab, width: Int, height: Int) {
-  tab.resize(width, height)
-  boxes = tab.bounding_boxes(css(".panel, .zoom button"))
-  for k, box in boxes {
-    expect 0.0 <= box.x and box.x + box.width <= F64(width)
-    expect not boxes[..k].any(other => other.overlaps(box))
-  }
 }
 
 test "the help explains the marks, and the panels fit a phone" {

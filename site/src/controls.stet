@@ -9,6 +9,7 @@ import ./scene/marker { Heading }
 
 table Control | label: Str       | shortcut: Str {
   dig         | "Dig"            | "d"
+  fill        | "Fill in"        | "t"
   move        | "Pan and follow" | "m"
   pause       | "Pause"          | "p"
   step        | "One step"       | "s"
@@ -19,6 +20,7 @@ table Control | label: Str       | shortcut: Str {
 
 table icon_of(control: Control) -> icons.Drawing {
   :dig        => icons.shovel
+  :fill       => icons.brick_wall
   :move       => icons.hand
   :pause      => icons.pause
   :step       => icons.step_forward
@@ -49,8 +51,9 @@ var shows_help = false
 
 fn run(control: Control) {
   match control {
-    :dig => play.hold_spade(true)
-    :move => play.hold_spade(false)
+    :dig => play.hold(:spade)
+    :fill => play.hold(:trowel)
+    :move => play.hold(:hand)
     :pause => play.toggle_pause()
     :step => play.take_one_step()
     :hurry => play.toggle_hurry()
@@ -81,8 +84,9 @@ pub view Toolbar() {
   live most_scale = play.burrow.camera.most_scale()
 
   <div class="toolbar panel" role="group" aria-label="Controls">
-    <Button control={:dig} is_on={play.has_spade}/>
-    <Button control={:move} is_on={not play.has_spade}/>
+    <Button control={:dig} is_on={play.tool == :spade}/>
+    <Button control={:fill} is_on={play.tool == :trowel}/>
+    <Button control={:move} is_on={play.tool == :hand}/>
     <hr/>
     <Button control={:pause} is_on={play.is_paused}/>
     <Button control={:step}/>

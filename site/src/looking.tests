@@ -212,3 +212,16 @@ pub fn solid_row(same: World) -> List<Spot> {
   rows.first_where(row => row.all(spot => is_solid_in_view(same, spot)))
     else panic("there's no room to dig")
 }
+
+pub fn expect_panels_fit(tab: BrowserTab, across: Int, down: Int) {
+  tab.resize(across, down)
+  boxes = tab.bounding_boxes(css(".panel, .zoom button"))
+  for k, box in boxes {
+    expect 0.0 <= box.x and box.x + box.width <= F64(across)
+    expect not boxes[..k].any(other => other.overlaps(box))
+  }
+
+  for box in tab.bounding_boxes(css(".panel button")) {
+    expect 0.0 <= box.x and box.x + box.width <= F64(across) and box.width > 30.0
+  }
+}

@@ -1,10 +1,21 @@
-// Says what's holding up the spade.
+// Says what's holding up the spade or the trowel.
 import ./play
+import ./report
 
 pub view Notices() {
+  live waiting = play.burrow.marks.waiting.size
+  live holdup = report.holdup(play.burrow.marks, play.burrow.colony)
+
   <div class="notices" role="status">
     if play.burrow.colony.is_heap_full() {
-      <p class="panel">"The heap is full. Fill something in to dig more."</p>
+      <div class="panel"><p>"The heap is full. Fill something in to dig more."</p></div>
+    }
+    if @holdup is some(reason) {
+      <div class="panel">
+        <p class="count">"{@waiting.with_commas()} waiting"</p>
+        <p>{reason}</p>
+        <button class="small" on.click={play.clear_marks()}>"Clear marks"</button>
+      </div>
     }
   </div>
 }

@@ -13,14 +13,16 @@ pub const first_seed = 2
 const hurried_pace = 4.0
 const warning = "All that you've dug will be lost."
 
+pub type Tool = spade | trowel | hand
+
 // The world keeps nothing on the GPU, so it outlasts the loss of one.
 pub var burrow = World(first_seed)
 pub var is_paused = Window.matches_media("(prefers-reduced-motion: reduce)")
 pub var is_hurried = false
-pub var has_spade = true
+pub var tool = Tool.spade
 var pointers = gestures.Pointers()
 var gesture = Gesture {}
-var is_digging = false
+var is_working = false
 var hovered_pixel: (F64, F64)? = none
 
 pub fn show_frame(canvas: HTMLCanvasElement, seconds: F64) {
@@ -29,18 +31,20 @@ pub fn show_frame(canvas: HTMLCanvasElement, seconds: F64) {
   @burrow.advance(if @is_hurried { seconds * hurried_pace } else { seconds }, is_paused: @is_paused)
 
   // The view can move under a pointer that's at rest.
-  @burrow.hover(
-    if @has_spade and @hovered_pixel is some((x, y)) { point_under(x, y) } else { none }
-  )
+  point = @hovered_pixel.map(((x, y)) => point_under(x, y))
+  @burrow.hover(if @tool == :spade { point } else { none })
+  @burrow.hover_trowel(if @tool == :trowel { point } else { none })
   @burrow.draw(canvas)
 }
 
 // ## Commands
 
-pub fn hold_spade(is_held: Bool) {
-  @has_spade = is_held
-  if not is_held { stop_digging() }
+pub fn hold(next: Tool) {
+  if next != @tool { stop_working() }
+  @tool = next
 }
+
+pub fn clear_marks() { @burrow.clear_marks() }
 
 pub fn toggle_pause() { @is_paused = not @is_paused }
 pub fn toggle_hurry() { @is_hurried = not @is_hurried }
@@ -58,7 +62,7 @@ pub action start_over() {
     if not is_sure { return }
   }
 
-  stop_digging()
+  stop_working()
   @burrow = World(Random.below(1_000_000))
 }
 
@@ -99,23 +103,24 @@ fn Gesture.is_pan(self) -> Bool { @dx.hypot(@dy) > 20.0 + 400.0 * @scale.ln().ab
 
 fn point_under(x: F64, y: F64) -> Vec2 { @burrow.camera.point_under(x, y) }
 
-// Even with the spade, a second finger, another button or a drag in the sky moves the view.
+// Whatever the tool, a second finger, another button or a drag in the sky moves the view.
 pub fn press(event: PointerEvent) {
   @pointers.press(event)
   @gesture = Gesture {}
   @hovered_pixel = none
   @burrow.hide_marker()
-  @burrow.drop_spade()
+  @burrow.end_drag()
   is_plain = @pointers.count() == 1 and event.button == 0 and not event.shift
-  @is_digging = @has_spade and is_plain and land.is_underground(point_under(event.x, event.y))
+  @is_working = @tool != :hand and is_plain and land.is_underground(point_under(event.x, event.y))
 }
 
 pub fn drag(event: PointerEvent) {
   point = point_under(event.x, event.y)
   if @pointers.count() == 0 { @hovered_pixel = (event.x, event.y) }
   motion = @pointers.move(event) else return
-  if @is_digging {
-    @burrow.drag_spade(point_under(motion.x - motion.dx, motion.y - motion.dy), point)
+  if @is_working {
+    from = point_under(motion.x - motion.dx, motion.y - motion.dy)
+    if @tool == :trowel { @burrow.drag_trowel(from, point) } else { @burrow.drag_spade(from, point) }
   } else {
     @gesture.add(motion)
     if @gesture.is_pan() { follow(none) }
@@ -125,19 +130,22 @@ pub fn drag(event: PointerEvent) {
 
 pub fn lift(event: PointerEvent) {
   (is_tap, point) = (@pointers.lift(event), point_under(event.x, event.y))
-  if is_tap and @is_digging { @burrow.tap(point) }
-  if is_tap and not @is_digging { follow(@burrow.badger_at(point)) }
+  if is_tap and @is_working {
+    if @tool == :trowel { @burrow.tap_trowel(point) } else { @burrow.tap(point) }
+  }
+
+  if is_tap and not @is_working { follow(@burrow.badger_at(point)) }
   @burrow.lift_spade(point)
 }
 
 pub fn cancel(event: PointerEvent) {
   @pointers.cancel(event)
-  stop_digging()
+  stop_working()
 }
 
-fn stop_digging() {
-  @is_digging = false
-  @burrow.drop_spade()
+fn stop_working() {
+  @is_working = false
+  @burrow.end_drag()
 }
 
 pub fn leave() { @hovered_pixel = none }

@@ -31,7 +31,7 @@ test "a drag that the browser has canceled isn't finished by a later release" {
   expect not asks_at_reload(tab)
 }
 
-type Interruption = nothing | second_finger | hand | new_burrow
+type Interruption = nothing | second_finger | hand | trowel | new_burrow
 
 test "a drag goes on digging only if nothing has interrupted it" {
   set_time_limit(480s)
@@ -44,6 +44,7 @@ test "a drag goes on digging only if nothing has interrupted it" {
       tab.finger_up(finger: 2)
     }
     :hand => tab.press("m")
+    :trowel => tab.press("t")
     :new_burrow => tab.press("n")
   }
 

@@ -26,6 +26,7 @@ import ./scene/spade
 import ./scene/spoil { Spoil }
 import ./scene/spotlight { Spotlight }
 import ./scene/strokes
+import ./scene/trowel
 
 // The burrow has been lived in before anyone looks, so it opens busy and with some polish.
 const head_start = 600
@@ -45,7 +46,9 @@ pub type World {
   trail: List<Spot> = [],     // These are the spots that the current drag has been through.
   planned: List<Spot> = [],   // These are the spots that a tap would dig through.
   has_run_out: Bool = false,  // The current drag has met a full heap.
-  marked: Spot? = none,       // This is where the keys' marker is.
+  trowel_tip: Spot? = none,  // This is the last spot that the trowel's drag came to.
+  hovered: Passage? = none,  // This is the passage that a tap would mark.
+  marker_spot: Spot? = none,       // This is where the keys' marker is.
   phase: F32 = 1,
   time: F64 = 0.0,
 }
@@ -158,11 +161,12 @@ pub fn World.lift_spade(edit self, point: Vec2) {
   claim never panics
 
   if @has_spade_in_tunnel() { @dig(spade.path_to_finish(point, @trail, @colony.tunnels)) }
-  @drop_spade()
+  @end_drag()
 }
 
-pub fn World.drop_spade(edit self) {
+pub fn World.end_drag(edit self) {
   @trail.clear()
+  @trowel_tip = none
   @has_run_out = false
 }
 
@@ -182,6 +186,29 @@ fn World.dig(edit self, path: [Spot]) {
 
 // ## Filling in
 
+pub fn World.hover_trowel(edit self, point: Vec2?) {
+  claim never panics
+
+  @hovered = if point is some(at) { trowel.passage_under(at, @colony) } else { none }
+}
+
+pub fn World.tap_trowel(edit self, point: Vec2) {
+  claim never panics
+
+  if trowel.passage_under(point, @colony) is some(passage) { @toggle_mark(passage) }
+}
+
+pub fn World.drag_trowel(edit self, from: Vec2, to: Vec2) {
+  claim never panics
+
+  @followed = none
+  for passage in trowel.drag(edit @trowel_tip, from, to, @colony.tunnels) {
+    @marks.add(passage, @colony)
+  }
+
+  @fill_in()
+}
+
 pub fn World.toggle_mark(edit self, passage: Passage) {
   claim never panics
 
@@ -193,7 +220,7 @@ pub fn World.clear_marks(edit self) { @marks.clear() }
 
 // This follows whatever might let a mark close, which is a beat, a dig or a new mark.
 fn World.fill_in(edit self) {
-  _ = @marks.close_all_that_can(edit @colony)
+  for passage in @marks.close_all_that_can(edit @colony) { @spoil.add(passage.b) }
 }
 
 // ## The marker
@@ -202,7 +229,7 @@ fn World.fill_in(edit self) {
 pub fn World.move_marker(edit self, heading: Heading, digs: Bool) {
   @followed = none
   from = @marker_in_view() else {
-    @marked = marker.spot_near(@camera.middle())
+    @marker_spot = marker.spot_near(@camera.middle())
     return
   }
 
@@ -212,7 +239,7 @@ pub fn World.move_marker(edit self, heading: Heading, digs: Bool) {
     @dig([from, to])
   }
 
-  @marked = to
+  @marker_spot = to
   if not @camera.shows(center_of(to), share: 0.6) { @camera.drift_toward(center_of(to), 0.5) }
 }
 
@@ -221,10 +248,10 @@ pub fn World.follow_from_marker(edit self) {
   @follow(@badger_at(point, within: land.size.length()))
 }
 
-pub fn World.hide_marker(edit self) { @marked = none }
+pub fn World.hide_marker(edit self) { @marker_spot = none }
 
 fn World.marker_in_view(self) -> Spot? {
-  if @camera.shows(center_of(try @marked)) { @marked } else { none }
+  if @camera.shows(center_of(try @marker_spot)) { @marker_spot } else { none }
 }
 
 // ## Drawing
@@ -243,7 +270,7 @@ pub fn World.draw(self, canvas: HTMLCanvasElement) {
     hollows.draw(edit pass, map, sky, blur)
     @draw_colony(edit pass, sky, blur)
     strokes.draw(edit pass, spoil.preview(@planned) + @spoil.crumbs(), blur)
-    if @marked is some(spot) { strokes.draw(edit pass, marker.ring(spot), blur) }
+    if @marker_spot is some(spot) { strokes.draw(edit pass, marker.ring(spot), blur) }
   })
 }
 
@@ -265,6 +292,8 @@ fn World.draw_colony(self, edit pass: RenderPass, sky: Sky, blur: F32) {
   @pushes.draw(edit pass, blur)
   strokes.draw(edit pass, lights.flat_map(light => light.trail(@colony, time)), blur)
   badgers.draw(edit pass, @poses, time, blur)
+  if @hovered is some(passage) { strokes.draw(edit pass, [trowel.highlight(passage)], blur) }
+  strokes.draw(edit pass, @marks.waiting.flat_map(trowel.cross), blur)
   strokes.draw(edit pass, drifters.snores(@poses, time) + drifters.fireflies(sky), blur)
   strokes.draw(edit pass, lights.flat_map(light => light.pin(time)), blur)
 }

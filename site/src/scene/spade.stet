@@ -8,9 +8,9 @@ import ./land { center_of }
 // A drag gets this far ahead of the spade, so that a shaky hand still digs a clean tunnel.
 const slack: F32 = 0.85
 
-fn gap(spot: Spot, point: Vec2) -> F32 { (center_of(spot) - point).length() }
+pub fn gap(spot: Spot, point: Vec2) -> F32 { (center_of(spot) - point).length() }
 
-fn nearest(spots: [Spot], point: Vec2) -> Spot? { spots.min_by(spot => gap(spot, point)) }
+pub fn nearest(spots: [Spot], point: Vec2) -> Spot? { spots.min_by(spot => gap(spot, point)) }
 
 pub fn start_near(point: Vec2, tunnels: Tunnels) -> Spot {
   proved require any spot: Spot { tunnels.is_open(spot) }

@@ -1,4 +1,4 @@
-// The crumbs and dust that fly where the spade has just been.
+// The crumbs and dust that fly where a passage has just been dug or filled in.
 import math { tau }
 import shading { Vec2, direction, random, srgb, vec2 }
 import ../rules/grid { Spot }
