@@ -29,19 +29,19 @@ table icon_of(control: Control) -> icons.Drawing {
   :help       => icons.info
 }
 
-type MarkerKey = move(heading: Heading, digs: Bool) | follow
+type MarkerKey = move(heading: Heading, works: Bool) | follow
 
 live commands = Control.all.map(id => Command { id, label: id.label, keys: id.shortcut })
 
 live marker_commands = Heading.all.flat_map(heading => [
   Command {
-    id: MarkerKey.move(heading, digs: false),
+    id: MarkerKey.move(heading, works: false),
     label: "Move {heading.name}",
     keys: heading.shortcut,
   },
   Command {
-    id: MarkerKey.move(heading, digs: true),
-    label: "Dig {heading.name}",
+    id: MarkerKey.move(heading, works: true),
+    label: "Dig or mark {heading.name}",
     keys: "shift+{heading.shortcut}",
   },
 ]) + [Command { id: MarkerKey.follow, label: "Follow", keys: "f" }]
@@ -71,7 +71,7 @@ pub fn press_key(event: KeyEvent) {
     run(control)
   } else if @listener.press(event, @marker_commands) is some(pressed) {
     match pressed {
-      :move(heading, digs) => play.move_marker(heading, digs)
+      :move(heading, works) => play.move_marker(heading, works)
       :follow => play.follow_from_marker()
     }
   } else if gestures.key(for_view, F64(width), F64(height)) is some(motion) {

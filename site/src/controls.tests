@@ -2,11 +2,13 @@ import shading
 import test_tabs { BrowserTab, css, wait }
 import ./looking {
   asks_at_reload, badgers_in_reach, click_at, color_of, is_dark, look, open_without_looking,
-  solid_row, twin,
+  show_all, solid_row, twin,
 }
 import ./report
 import ./rules/grid { Spot, column_of, row_of }
+import ./rules/helpers { at }
 import ./scene/land { center_of }
+import ./scene/marker
 
 with test_tabs
 
@@ -113,4 +115,24 @@ test "the keys can dig a chosen tunnel and follow a chosen badger, as the pointe
   tab.press("f")
   expect tab.texts(css("aside h2")) == [report.name_of(picked)]
   expect tab.is_visible("Let go")
+}
+
+test "someone with only a keyboard can mark either slant of passage, and clear the marks" {
+  set_time_limit(240s)
+  tab = open_without_looking()
+  var same = twin()
+  show_all(tab, edit same)
+  tab.press("t")
+  tab.press("k")
+  move_marker(tab, marker.spot_near(same.camera.middle()), at(1, 4))
+  tab.press("shift+u")
+  expect tab.texts(css(".notices p")) == ["1 waiting", "Chambers and haystacks need two ways in."]
+
+  move_marker(tab, at(0, 4), at(1, 19))
+  tab.press("shift+o")
+  expect tab.is_visible("2 waiting")
+  tab.press_in("Clear marks", "enter")
+  expect tab.texts(css(".notices p")) == []
+  tab.press("d")
+  expect tab.attribute("Dig", "aria-pressed") == "true"
 }

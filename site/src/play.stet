@@ -85,8 +85,17 @@ pub fn move_camera(motion: Motion) {
 
 pub fn follow(badger: Size?) { @burrow.follow(badger) }
 pub fn follow_from_marker() { @burrow.follow_from_marker() }
-pub fn move_marker(heading: Heading, digs: Bool) { @burrow.move_marker(heading, digs) }
 pub fn zoom_by(factor: F64) { @burrow.camera.zoom_by(factor) }
+
+pub fn move_marker(heading: Heading, works: Bool) {
+  if not works {
+    @burrow.move_marker(heading)
+  } else if @tool == :trowel {
+    @burrow.mark_by_marker(heading)
+  } else {
+    @burrow.dig_by_marker(heading)
+  }
+}
 
 // ## The pointer
 
@@ -120,7 +129,11 @@ pub fn drag(event: PointerEvent) {
   motion = @pointers.move(event) else return
   if @is_working {
     from = point_under(motion.x - motion.dx, motion.y - motion.dy)
-    if @tool == :trowel { @burrow.drag_trowel(from, point) } else { @burrow.drag_spade(from, point) }
+    if @tool == :trowel {
+      @burrow.drag_trowel(from, point)
+    } else {
+      @burrow.drag_spade(from, point)
+    }
   } else {
     @gesture.add(motion)
     if @gesture.is_pan() { follow(none) }

@@ -46,9 +46,9 @@ pub type World {
   trail: List<Spot> = [],     // These are the spots that the current drag has been through.
   planned: List<Spot> = [],   // These are the spots that a tap would dig through.
   has_run_out: Bool = false,  // The current drag has met a full heap.
-  trowel_tip: Spot? = none,  // This is the last spot that the trowel's drag came to.
-  hovered: Passage? = none,  // This is the passage that a tap would mark.
-  marker_spot: Spot? = none,       // This is where the keys' marker is.
+  trowel_tip: Spot? = none,   // This is the last spot that the trowel's drag came to.
+  hovered: Passage? = none,   // This is the passage that a tap would mark.
+  marker_spot: Spot? = none,  // This is where the keys' marker is.
   phase: F32 = 1,
   time: F64 = 0.0,
 }
@@ -225,22 +225,30 @@ fn World.fill_in(edit self) {
 
 // ## The marker
 
-// A marker that can't be seen only comes to the middle of the view, so nothing is dug unseen.
-pub fn World.move_marker(edit self, heading: Heading, digs: Bool) {
+// Returns the step that the marker took. One that can't be seen only comes to the middle of the
+// view, so nothing is dug or marked unseen.
+pub fn World.move_marker(edit self, heading: Heading) -> ignorable (Spot, Spot)? {
   @followed = none
   from = @marker_in_view() else {
     @marker_spot = marker.spot_near(@camera.middle())
-    return
+    return none
   }
 
   to = marker.step(from, heading)
-  if digs {
-    if not @colony.tunnels.is_open(from) { @tap(center_of(from)) }
-    @dig([from, to])
-  }
-
   @marker_spot = to
   if not @camera.shows(center_of(to), share: 0.6) { @camera.drift_toward(center_of(to), 0.5) }
+  (from, to)
+}
+
+pub fn World.dig_by_marker(edit self, heading: Heading) {
+  (from, to) = @move_marker(heading) else return
+  if not @colony.tunnels.is_open(from) { @tap(center_of(from)) }
+  @dig([from, to])
+}
+
+pub fn World.mark_by_marker(edit self, heading: Heading) {
+  (from, to) = @move_marker(heading) else return
+  @toggle_mark(Passage(from, to))
 }
 
 pub fn World.follow_from_marker(edit self) {

@@ -1,6 +1,6 @@
 import random
 import ./opening { dig_elsewhere, drag_spade_through, opening_scene }
-import ./rules/helpers { at, chains_seen, dig_anywhere }
+import ./rules/helpers { at, chains_seen, dig_anywhere, passages_of }
 import ./rules/routes
 import ./scene/shapes
 
@@ -62,12 +62,12 @@ test "the view keeps up with the marker to each edge, and all that it digs joins
   var world = World(1)
   world.camera.resize(390.0, 600.0)
   world.camera.zoom_by(each(1.0, 100.0))
-  world.move_marker(:down, true)
+  world.dig_by_marker(:down)
   expect not world.has_been_dug
 
   for heading in [Heading.down, :left, :up, :right] {
     for _ in 0..70 {
-      world.move_marker(heading, true)
+      world.dig_by_marker(heading)
       expect world.marker_in_view() is some(spot) and world.colony.tunnels.is_open(spot)
     }
   }
@@ -75,6 +75,23 @@ test "the view keeps up with the marker to each edge, and all that it digs joins
   world.begin_beat()
   costs = world.colony.routes[0].costs
   expect world.colony.tunnels.open_spots().all(spot => costs[spot] < routes.unreachable)
+}
+
+test "the marker can mark every passage that the pointer can, and unmark it" {
+  set_time_limit(120s)
+  var world = opening_scene()
+  world.camera.resize(1280.0, 800.0)
+  world.camera.zoom_by(0.0)
+  passages = passages_of(world.colony.tunnels)
+  for expected in [passages.filter(passage => world.colony.can_mark(passage)), []] {
+    for passage in passages {
+      world.marker_spot = passage.b
+      heading = Heading.all.first_where(way => marker.step(passage.b, way) == passage.a)
+      world.mark_by_marker(heading else panic("no key goes that way"))
+    }
+
+    expect world.marks.waiting == expected
+  }
 }
 
 // ## The heap
@@ -89,7 +106,7 @@ test "a drag that fills the heap digs no further, and then nor does a tap or the
 
   full = copy world.colony.tunnels
   world.tap(center_of(at(15, 16)))
-  for heading in Heading.all { world.move_marker(heading, true) }
+  for heading in Heading.all { world.dig_by_marker(heading) }
   expect world.colony.tunnels == full
 }
 
