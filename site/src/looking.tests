@@ -97,6 +97,10 @@ pub fn color_of(tab: BrowserTab, same: World, point: Vec2) -> TestColor {
 
 pub fn is_dark(color: TestColor) -> Bool { color.r + color.g + color.b < 170 }
 
+pub fn is_earth(color: TestColor) -> Bool {
+  150 > color.r > color.g > color.b > 45 and not is_dark(color)
+}
+
 pub fn is_gray(color: TestColor) -> Bool { 50 < color.r <= color.b + 4 < 200 }
 pub fn is_golden(color: TestColor) -> Bool { color.r > color.g > 110 and color.g > color.b + 60 }
 pub fn is_green(color: TestColor) -> Bool { color.g >= color.r and color.g > color.b + 20 }

@@ -2,7 +2,7 @@ import shading { Vec2, vec2 }
 import test_tabs { BrowserTab, css, wait }
 import ./looking {
   asks_at_reload, click_at, color_of, drag_through, expect_panels_fit, hurry_to_night, point_at,
-  is_dark, look, open_without_looking, show_all, twin,
+  is_dark, is_earth, look, open_without_looking, show_all, twin,
 }
 import ./opening { dig_elsewhere }
 import ./rules/grid { Spot }
@@ -166,4 +166,22 @@ test "the panels fit a window of any width, even with both notices showing" {
   for width in [1280, 1001, 1000, 941, 940, 600, 410, 409, 360, 320] {
     expect_panels_fit(tab, width, 568)
   }
+}
+
+test "the picture shows earth across a closed tunnel, and across a chamber's closed door" {
+  set_time_limit(960s)
+  (tab, same) = (open_without_looking(), twin())
+  (tunnel, door) = (between(at(7, 23), at(7, 24)), between(at(13, 28), at(14, 29)))
+  dig_through(tab, same, [at(12, 16), at(14, 16)])
+  tab.press("m")
+  look(tab)
+  expect is_dark(color_of(tab, same, tunnel)) and not is_earth(color_of(tab, same, door))
+
+  tab.press("t")
+  for point in [tunnel, door] { click_at(tab, same, point) }
+  expect_page_says(tab, 0)
+  wait(1s)
+  look(tab)
+  for point in [tunnel, door] { expect is_earth(color_of(tab, same, point)) }
+  for spot in [at(7, 23), at(7, 24)] { expect is_dark(color_of(tab, same, center_of(spot))) }
 }

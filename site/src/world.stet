@@ -27,6 +27,7 @@ import ./scene/spoil { Spoil }
 import ./scene/spotlight { Spotlight }
 import ./scene/strokes
 import ./scene/trowel
+import ./scene/walls { Walls }
 
 // The burrow has been lived in before anyone looks, so it opens busy and with some polish.
 const head_start = 600
@@ -43,6 +44,7 @@ pub type World {
   pub readonly buried: List<Spot>,
   pushes: Pushes,
   spoil: Spoil = Spoil(),
+  walls: Walls = Walls(),
   trail: List<Spot> = [],     // These are the spots that the current drag has been through.
   planned: List<Spot> = [],   // These are the spots that a tap would dig through.
   has_run_out: Bool = false,  // The current drag has met a full heap.
@@ -220,7 +222,11 @@ pub fn World.clear_marks(edit self) { @marks.clear() }
 
 // This follows whatever might let a mark close, which is a beat, a dig or a new mark.
 fn World.fill_in(edit self) {
-  for passage in @marks.close_all_that_can(edit @colony) { @spoil.add(passage.b) }
+  for passage in @marks.close_all_that_can(edit @colony) {
+    @spoil.add(passage.b)
+    @walls.add(passage, @colony.tunnels)
+    @pushes.cut(passage)
+  }
 }
 
 // ## The marker
@@ -300,6 +306,7 @@ fn World.draw_colony(self, edit pass: RenderPass, sky: Sky, blur: F32) {
   @pushes.draw(edit pass, blur)
   strokes.draw(edit pass, lights.flat_map(light => light.trail(@colony, time)), blur)
   badgers.draw(edit pass, @poses, time, blur)
+  strokes.draw(edit pass, @walls.strokes(@colony.tunnels, sky), blur)
   if @hovered is some(passage) { strokes.draw(edit pass, [trowel.highlight(passage)], blur) }
   strokes.draw(edit pass, @marks.waiting.flat_map(trowel.cross), blur)
   strokes.draw(edit pass, drifters.snores(@poses, time) + drifters.fireflies(sky), blur)

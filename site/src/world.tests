@@ -196,3 +196,31 @@ test "ribbons keep off the walls and out of the earth, as they fade and at any p
 
   expect tinted > 5000
 }
+
+test "no ribbon or badger is left in a passage that closes behind it" {
+  set_time_limit(240s)
+  var world = opening_scene(), checked = 0
+  seconds = frames[each(0..3)]
+  dig_elsewhere(edit world, until: 200)
+  for _ in 0..6 {
+    // These have to wait for their badgers, and so close while their ribbons are still fading.
+    passages = world.colony.contested_chains()
+      .map(chain => Passage(chain.spots[chain.spots.size - 2], chain.spots[chain.spots.size - 1]))
+    for passage in passages.filter(p => not world.marks.waiting.has(p)) {
+      world.toggle_mark(passage)
+    }
+
+    beat = world.colony.beat
+    while world.colony.beat < beat + 2 {
+      world.advance(seconds)
+      for passage in passages.filter(p => not world.colony.tunnels.has(p)) {
+        middle = center_of(passage.a).mix(center_of(passage.b), 0.5)
+        expect ribbon_at(world.pushes.links.values(), middle) < 0.05
+        expect world.poses.all(pose => (pose.at - middle).length() > 0.15)
+        checked += 1
+      }
+    }
+  }
+
+  expect checked > 20
+}

@@ -33,7 +33,7 @@ fn soil_at(point: Vec2, depth: F32, blur: F32) -> Rgb {
   with_pebbles(with_pebbles(soil, point * 2.6, blur * 2.6), point * 0.8, blur * 0.8)
 }
 
-fn stratum(depth: F32) -> Rgb {
+pub fn stratum(depth: F32) -> Rgb {
   loam
     .mix(subsoil, smoothstep(1.7, 2.1, depth))
     .mix(sand, smoothstep(7, 7.2, depth))

@@ -16,7 +16,7 @@ import ./shapes { Brush }
 import ./sky { Sky }
 
 const back_wall = srgb(0x3a271f)
-const packed_earth = srgb(0x6b4731)
+pub const packed_earth = srgb(0x6b4731)
 const chestnut = srgb(0x733a16)
 const copper = srgb(0xf2a254)
 const gleam = srgb(0xfff3dc)

@@ -1,4 +1,6 @@
 import random
+import ../rules/tunnels { Passage }
+import ./walls { Walls }
 
 // Whether the map has any earth on the straight line between two spots.
 fn has_wall(hollows: [Hollow], a: Spot, b: Spot) -> Bool {
@@ -44,4 +46,34 @@ test "wherever a side room is dug, it only opens toward its door" {
   }
 
   expect checked > 100
+}
+
+// Whether a straight line meets the map's earth, or one of the walls that are drawn over it.
+fn is_shut(colony: Colony, door: Passage, from: Spot, to: Spot) -> Bool {
+  var rammed = Walls()
+  rammed.add(door, colony.tunnels)
+  line = List.filled_by(100, k => center_of(from).mix(center_of(to), F32(k) / 100))
+  rammed.strokes(colony.tunnels, Sky(0))
+      .any(wall => line.any(point => shapes.stroke(point, wall.from, wall.to, wall.radius) < 0))
+    or has_wall(hollows_of(colony), from, to)
+}
+
+test "no straight line gets into a chamber from outside a door that's been closed" {
+  set_time_limit(120s)
+  var scene = Colony(each(1, 2, 3)), checked = 0
+  scene.dig(0, grid.columns)
+  for chamber in scene.sites.filter(site => site.kind == :chamber) {
+    for inside in chamber.spots {
+      for outside in scene.tunnels.exits[inside] {
+        var colony = copy scene
+        door = Passage(inside, outside)
+        if not colony.fill(door) or not colony.tunnels.is_open(outside) { continue }
+        if colony.tunnels.exits[outside].any(spot => chamber.spots.has(spot)) { continue }
+        for spot in chamber.spots { expect is_shut(colony, door, outside, spot) }
+        checked += 1
+      }
+    }
+  }
+
+  expect checked > 30
 }

@@ -4,6 +4,7 @@ import gpu
 import graphics { RenderPass }
 import shading { Quad, Rgba, Vec2, exp, mix, srgb, vec2 }
 import ../rules/colony { Colony }
+import ../rules/tunnels { Passage }
 import ./land { center_of }
 import ./shapes
 
@@ -18,7 +19,14 @@ const softness: F32 = 0.1
 
 // The piece of ribbon from one badger to the next. It keeps to the passages that they're in, by way
 // of the `bend` where those meet. `glow` is how bright each of its ends is.
-pub data Link { from: Vec2, bend: Vec2, to: Vec2, glow: Vec2, strength: F32 }
+pub data Link {
+  from: Vec2,
+  bend: Vec2,
+  to: Vec2,
+  glow: Vec2,
+  strength: F32,
+  passages: [Passage; 2],
+}
 
 // A link is known by its two badgers, so it holds steady for as long as one pushes the other. Then
 // it fades where it lies.
@@ -51,9 +59,18 @@ pub fn Pushes.follow(edit self, colony: Colony, phase: F32, beats: F32) {
         to: points[k - 1].mix(points[k], phase),
         glow: (was?.glow else glow).mix(glow, ease),
         strength: mix(was?.strength else 0, 1, ease),
+        passages: [
+          Passage(chain.spots[k - 2], chain.spots[k - 1]),
+          Passage(chain.spots[k - 1], chain.spots[k]),
+        ],
       }
     }
   }
+}
+
+// A link can still be fading in a passage when that's filled in.
+pub fn Pushes.cut(edit self, closed: Passage) {
+  @links.retain((_, link) => not link.passages.has(closed))
 }
 
 // It's 1 for the first badger and 0 for the last, and falls fastest by the leader.

@@ -84,6 +84,6 @@ pub fn highlight(passage: Passage) -> Stroke {
     from: from.mix(to, 0.2),
     to: to.mix(from, 0.2),
     radius: 0.3,
-    color: white.with_alpha(0.4),
+    color: white.with_alpha(0.3),
   }
 }

@@ -1,0 +1,57 @@
+// The walls of rammed earth where passages have been filled in. Without them, a side room or a
+// chamber's dome could reach across the gap, and so could a nose or a bed.
+import shading { Vec2 }
+import ../rules/grid { Spot }
+import ../rules/tunnels { Passage, Tunnels }
+import ./earth
+import ./hollows { packed_earth }
+import ./land { center_of }
+import ./sky { Sky }
+import ./strokes { Stroke }
+
+const radius: F32 = 0.15
+const rim: F32 = 0.05
+
+// `ends` are the open spots that have lost a passage.
+pub type Walls { ends: Set<Spot> = Set() }
+
+pub fn Walls.new() -> Walls { Walls {} }
+
+pub fn Walls.add(edit self, closed: Passage, tunnels: Tunnels) {
+  for end in [closed.a, closed.b] {
+    if tunnels.is_open(end) { @ends.add(end) } else { @ends.swap_remove(end) }
+  }
+}
+
+// Each end is walled off from every open neighbor that it isn't joined to, since a chamber's door
+// can lie across two of its spots.
+pub fn Walls.strokes(self, tunnels: Tunnels, sky: Sky) -> List<Stroke> {
+  var rims = List<Stroke>()
+  for end in @ends {
+    around = grid.neighbors(end)
+    for other in around.filter(spot => tunnels.is_open(spot) and not tunnels.joins(end, spot)) {
+      from = center_of(end).mix(center_of(other), 0.5)
+      for side in around.filter(spot => grid.are_neighbors(spot, other)) {
+        to = corner([end, other, side], tunnels)
+        rims.push(Stroke { from, to, radius, color: packed_earth.opaque() })
+      }
+    }
+  }
+
+  rims + rims.map(wall => {
+    soil = earth.stratum(wall.from.y - land.ground_level(wall.from.x)) * sky.light_on_earth()
+    Stroke { ..wall, radius: radius - rim, color: soil.opaque() }
+  })
+}
+
+// Where walls meet among three spots, which is clear of any passage between them.
+fn corner(spots: [Spot], tunnels: Tunnels) -> Vec2 {
+  var sum = Vec2.zero(), total: F32 = 0
+  for spot in spots {
+    weight = F32(2 - spots.count(other => tunnels.joins(spot, other)))
+    sum += center_of(spot) * weight
+    total += weight
+  }
+
+  sum / total
+}
