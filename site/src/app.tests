@@ -5,8 +5,8 @@ import ./looking {
   badgers_in_reach, badgers_in_view, color_of, eldest_of, expect_badgers_as_in, expect_panels_fit,
   expect_ribbon_along, hurry_to_night, is_dark, is_golden, is_gray, is_green, is_in_view,
   is_solid_in_view, look, look_lower, look_toward, open_burrow, ribbon_between,
-  open_without_looking, part_of, pixel_of, point_at, solid_row, tunnel_spots_in_view, twin,
-  wall_brightness, walled_exits,
+  open_without_looking, part_of, pixel_of, point_at, show_all, solid_row, tunnel_spots_in_view,
+  twin, wall_brightness, walled_exits,
 }
 import ./opening { badger_named }
 import ./report
@@ -410,5 +410,18 @@ test "a badger that's followed gets a blue pin, and a dotted line to its goal" {
   for point in dots.map(center_of) + [same.poses[picked].at - vec2(0, 0.65)] {
     color = color_of(tab, same, point)
     expect color.b > color.r + 80
+  }
+}
+
+test "when all the land is shown, no panel hides a chamber or any other spot" {
+  set_time_limit(240s)
+  tab = open_without_looking()
+  var same = twin()
+  show_all(tab, edit same)
+  for box in tab.bounding_boxes(css(".panel, .zoom button")) {
+    // A chamber's floor is this far below its spots.
+    for (x, y) in grid.all_spots().map(spot => pixel_of(same, center_of(spot) + vec2(0, 0.7))) {
+      expect not (box.x < x < box.x + box.width and box.y < y < box.y + box.height)
+    }
   }
 }

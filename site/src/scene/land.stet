@@ -7,9 +7,10 @@ const row_height: F32 = 0.9
 const margin: F32 = 1.2
 pub const tunnel_radius: F32 = 0.34
 
-// The part of the world that the viewer can look at.
+// The part of the world that the viewer can look at. It goes on below the last row, to leave room
+// for the card and the buttons.
 pub const top_left: Vec2 = vec2(-margin, -8)
-pub const size: Vec2 = vec2(F32(grid.columns) + 2 * margin, F32(grid.rows) * row_height + 10.5)
+pub const size: Vec2 = vec2(F32(grid.columns) + 2 * margin, F32(grid.rows) * row_height + 14.5)
 
 fn hill(x: F32) -> F32 { sin(x * 0.21 + 1) * 0.35 - sin(x * 0.048) * 1.3 + 0.8 }
 
