@@ -425,3 +425,18 @@ test "when all the land is shown, no panel hides a chamber or any other spot" {
     }
   }
 }
+
+test "the eldest keeps its pink pin when it's followed, and has the blue one above that" {
+  set_time_limit(480s)
+  tab = open_without_looking()
+  var same = twin()
+  tab.click("Follow")
+  wait(6s)
+  look(tab)
+  same.follow(eldest_of(same))
+  same.advance(6.0, is_paused: true)
+  at = same.poses[eldest_of(same)].at
+  (pink, blue) = (color_of(tab, same, at - vec2(0, 0.65)), color_of(tab, same, at - vec2(0, 1.2)))
+  expect pink.r > 230 and pink.b > pink.g + 40
+  expect blue.b > blue.r + 80
+}

@@ -310,7 +310,10 @@ fn World.draw_colony(self, edit pass: RenderPass, sky: Sky, blur: F32) {
   if @hovered is some(passage) { strokes.draw(edit pass, [trowel.highlight(passage)], blur) }
   strokes.draw(edit pass, @marks.waiting.flat_map(trowel.cross), blur)
   strokes.draw(edit pass, drifters.snores(@poses, time) + drifters.fireflies(sky), blur)
-  strokes.draw(edit pass, lights.flat_map(light => light.pin(time)), blur)
+  for k, light in lights {
+    pins_below = lights[..k].count(other => other.badger == light.badger)
+    strokes.draw(edit pass, light.pin(time, pins_below), blur)
+  }
 }
 
 fn World.spotlights(self) -> List<Spotlight> {

@@ -22,8 +22,9 @@ pub fn Spotlight.trail(self, colony: Colony, time: F32) -> List<Stroke> {
   marks
 }
 
-pub fn Spotlight.pin(self, time: F32) -> List<Stroke> {
-  from = @at + vec2(0, sin(time * 4) * 0.05 - 0.7)
+// It stands on top of any other pins that its badger has.
+pub fn Spotlight.pin(self, time: F32, pins_below: Int) -> List<Stroke> {
+  from = @at + vec2(0, sin(time * 4) * 0.05 - 0.7 - F32(pins_below) * 0.55)
   outline = Stroke { from, to: from + vec2(0, 0.3), radius: 0.2, tip: 0.15, color: white.opaque() }
   [outline, Stroke { ..outline, to: from + vec2(0, 0.24), radius: 0.15, color: @color.opaque() }]
 }
