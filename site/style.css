@@ -55,6 +55,7 @@ canvas.has-tool { cursor: crosshair; }
 .legend .eldest { --swatch: #ff5fa8; }
 .legend .chain { --swatch: linear-gradient(90deg, #3cffe6, #068a8c); }
 .legend .polish { --swatch: linear-gradient(135deg, #fff3dc, #f2a254, #733a16); }
+.legend .marked { --swatch: #e8141e; }
 .legend .fresh { --swatch: #ffd04d; }
 .legend .musty { --swatch: #8f9a55; }
 

@@ -343,6 +343,8 @@ test "the help explains the marks, and the panels fit a phone" {
   ribbons = "A turquoise ribbon joins a chain of pushes if anyone in it is backing up or asleep. "
     + "Its bright end is the leader, who is pushing the rest."
   expect tab.is_visible(ribbons)
+  expect tab.has_text(css("dialog"), "puts a barrow on the spoil heap, which holds 200.")
+  expect tab.has_text(css("dialog"), "With the trowel, tap a passage to mark or unmark it")
   tab.click("Back to the burrow")
   expect not tab.is_visible(ribbons)
 

@@ -1,5 +1,6 @@
 // What the colors mean, and how to play.
 import widgets/dialog { Dialog }
+import ./rules/colony { full_heap }
 
 pub view Help(children: view(), on.close) {
   <Dialog class="help" aria-label="How it works" on.close={on.close()}>
@@ -15,6 +16,7 @@ pub view Help(children: view(), on.close) {
         "Its bright end is the leader, who is pushing the rest."
       </li>
       <li class="polish">"Walls shine where badgers often have to reverse."</li>
+      <li class="marked">"A red cross marks a passage that's waiting to be filled in."</li>
       <li class="fresh">"Golden straw is on its way to a bed."</li>
       <li class="musty">"Green straw has been slept on, and is going up to air."</li>
     </ul>
@@ -22,9 +24,19 @@ pub view Help(children: view(), on.close) {
       "With the spade, tap to dig a side room or drag to dig a loop. With the hand, drag to look "
       "around or tap a badger to follow it. Scroll or pinch to zoom."
     </p>
+    <p>
+      "Each passage that you dig puts a barrow on the spoil heap, which holds {full_heap}. Filling "
+      "one in takes a barrow off, so you can move earth to where it does most good."
+    </p>
+    <p>
+      "With the trowel, tap a passage to mark or unmark it, or drag along several. Marks close "
+      "oldest first. One waits while closing it would cut off a tunnel or leave a chamber or "
+      "haystack with one way in, while the heap is empty, or while a badger is in the way."
+    </p>
     <p class="wide-only">
-      "By keyboard, I, J, K and L move a ring, which digs while you hold Shift. F follows the "
-      "badger nearest to it. The arrows pan, and + and − zoom."
+      "By keyboard, I, J, K and L move a ring, and U and O move it up to the left and right. Hold "
+      "Shift to dig as it goes, or with the trowel to mark or unmark. F follows the badger nearest "
+      "to it. The arrows pan, and + and − zoom."
     </p>
     children()
     <button class="primary" on.click={on.close()}>"Back to the burrow"</button>
