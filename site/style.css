@@ -19,6 +19,7 @@ canvas.has-tool { cursor: crosshair; }
 
 .top { position: fixed; top: 12px; left: 12px; right: 12px; pointer-events: none; }
 .top .panel { position: static; width: fit-content; pointer-events: auto; }
+.notices { display: flex; flex-wrap: wrap; align-items: start; column-gap: 6px; }
 .notices .panel { display: flex; align-items: center; gap: 10px; margin-top: 6px; padding: 6px 16px; }
 .notices p { margin: 0; font-size: 0.78rem; line-height: 1.3; }
 .notices .count { font-weight: bold; color: #ff9c94; white-space: nowrap; font-variant-numeric: tabular-nums; }
