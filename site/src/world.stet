@@ -174,6 +174,8 @@ pub fn World.end_drag(edit self) {
 
 // A mark may close behind a spade that's resting, and leave it in the earth.
 fn World.has_spade_in_tunnel(self) -> Bool {
+  claim if result { not @trail.is_empty() }
+
   @trail.last() is some(tip) and @colony.tunnels.is_open(tip)
 }
 

@@ -145,6 +145,7 @@ pub fn Colony.dig(edit self, from: Spot, to: Spot) -> ignorable Bool {
 
   if @is_heap_full() or not (@tunnels.is_open(from) or @tunnels.is_open(to)) { return false }
   if not @tunnels.dig(from, to) { return false }
+  proof ways.digging_keeps_sound(from, to, old @tunnels, @tunnels, @sites)
   @heap += 1
   @has_new_layout = true
   true
@@ -164,10 +165,17 @@ pub fn Colony.can_mark(self, passage: Passage) -> Bool {
 
 // A badger stands where this is the last passage, or went through it in the latest beat.
 pub fn Colony.has_badger_in(self, passage: Passage) -> Bool {
-  [(passage.a, passage.b), (passage.b, passage.a)].any(((end, other_end)) => {
-    @crowd.occupants[end] is some(badger)
-      and (@tunnels.is_alcove(end) or @crowd.strides[badger].from == other_end)
-  })
+  claim result == any stride in @crowd.strides {
+    Passage(stride.from, stride.to) == passage
+      or (@tunnels.is_alcove(stride.to) and (stride.to == passage.a or stride.to == passage.b))
+  }
+
+  @has_badger_at(passage.a, passage.b) or @has_badger_at(passage.b, passage.a)
+}
+
+fn Colony.has_badger_at(self, end: Spot, other_end: Spot) -> Bool {
+  @crowd.occupants[end] is some(badger)
+    and (@tunnels.is_alcove(end) or @crowd.strides[badger].from == other_end)
 }
 
 // The first of the reasons, if there are several.

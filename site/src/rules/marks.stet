@@ -33,19 +33,15 @@ pub fn Marks.close_all_that_can(edit self, edit colony: Colony) -> List<Passage>
 
   // Each one was marked and took a barrow, and nothing else closes.
   claim every passage in result { (old @waiting).has(passage) }
-  claim colony.heap == old colony.heap - result.size
   claim @waiting.size == old @waiting.size - result.size
-  claim every a in 0..spot_count {
-    every b in 0..spot_count {
-      colony.tunnels.joins(a, b)
-        == ((old colony).tunnels.joins(a, b) and not result.has(Passage(a, b)))
-    }
-  }
+  claim has_closed(result, old colony, colony)
 
   var closed = List<Passage>()
   if @waiting.is_empty() or colony.heap == 0 { return closed }
   if colony.tunnels != @judged { @needed = Set.of(Tour(colony.tunnels).bottlenecks()) }
   while colony.heap > 0 and close_oldest(@waiting, edit colony, edit @needed) is some(k) {
+    invariant has_closed(closed, old colony, colony)
+
     closed.push(@waiting.remove(k))
   }
 
@@ -53,9 +49,24 @@ pub fn Marks.close_all_that_can(edit self, edit colony: Colony) -> List<Passage>
   closed
 }
 
+spec fn has_closed(closed: [Passage], before: Colony, after: Colony) -> Bool {
+  after.heap == before.heap - closed.size and every a in 0..spot_count {
+    every b in 0..spot_count {
+      after.tunnels.joins(a, b) == (before.tunnels.joins(a, b) and not closed.has(Passage(a, b)))
+    }
+  }
+}
+
 // Returns its position among the marks, if there's one that can close.
 fn close_oldest(waiting: [Passage], edit colony: Colony, edit needed: Set<Passage>) -> Size? {
+  claim match result {
+    some(k) => k < waiting.size and has_closed([waiting[k]], old colony, colony)
+    none => identical(colony, old colony)
+  }
+
   for k, passage in waiting {
+    invariant identical(colony, old colony)
+
     is_last = colony.tunnels.is_alcove(passage.a) or colony.tunnels.is_alcove(passage.b)
     if (needed.has(passage) and not is_last) or colony.has_badger_in(passage) { continue }
     if colony.fill(passage) { return k }

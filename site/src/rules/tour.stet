@@ -3,7 +3,9 @@
 import ./grid { Spot, spot_count }
 import ./layout { Site, meadows_end }
 import ./tunnels { Passage, Tunnels }
-import ./ways
+import ./ways { are_linked, has_way }
+
+part proofs/tour
 
 pub type Flaw = cut_off | one_way_in
 
@@ -72,11 +74,12 @@ pub fn flaw_in(tunnels: Tunnels, sites: [Site]) -> Flaw? {
   chamber = sites.first_where(site => site.kind == :chamber) else return :one_way_in
   inmost = chamber.spots.max_by(spot => tour.visits[spot].rank) else return :one_way_in
   head = tour.visits[inmost].head
-  if tour.holds_together(head, tunnels) and sites.all(site => tour.takes_in(head, site)) {
-    none
-  } else {
-    :one_way_in
+  if not tour.holds_together(head, tunnels) or not sites.all(site => tour.takes_in(head, site)) {
+    return :one_way_in
   }
+
+  proof checks_suffice(tour, head, tunnels, sites)
+  none
 }
 
 // ## The checks
@@ -123,6 +126,7 @@ fn Tour.heads_low(self, spot: Spot, exit: Spot) -> Bool {
 
 // With two spots in the core, a site still has one when the other is blocked.
 fn Tour.takes_in(self, head: Spot, site: Site) -> Bool {
-  inside = site.spots.filter(spot => @is_in_core(head, spot))
-  inside.any(spot => spot != inside[0])
+  site.spots.any(one => {
+    @is_in_core(head, one) and site.spots.any(other => other != one and @is_in_core(head, other))
+  })
 }

@@ -72,7 +72,29 @@ pub fn Tunnels.without(take self, passage: Passage) -> Tunnels {
     }
   }
 
-  @exits[passage.a].retain(exit => exit != passage.b)
-  @exits[passage.b].retain(exit => exit != passage.a)
+  // A spot stays open unless that was its last passage.
+  claim every spot in 0..spot_count {
+    result.is_open(spot)
+      == ((old self).is_open(spot)
+        and not ((old self).is_alcove(spot)
+          and (old self).has(passage)
+          and (spot == passage.a or spot == passage.b)))
+  }
+
+  if not @has(passage) { return self }
+  remove_exit(edit @exits[passage.a], passage.b)
+  remove_exit(edit @exits[passage.b], passage.a)
   self
+}
+
+fn remove_exit(edit exits: List<Spot>, exit: Spot) {
+  proved require exits.count_of(exit) == 1
+  claim exits.size == old exits.size - 1
+  claim every spot in 0..spot_count {
+    exits.count_of(spot) == (if spot == exit { 0 } else { (old exits).count_of(spot) })
+  }
+
+  claim every spot in 0..spot_count { exits.has(spot) == (spot != exit and (old exits).has(spot)) }
+
+  exits.remove(exits.find(exit) else panic("there's no such exit"))
 }

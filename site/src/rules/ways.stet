@@ -3,16 +3,22 @@ import ./grid { Spot, spot_count }
 import ./layout { Site, meadows_end }
 import ./tunnels { Tunnels }
 
-pub spec fn is_way(walk: [Spot], from: Spot, to: Spot, blocked: Spot?, tunnels: Tunnels) -> Bool {
-  walk.size > 0
-    and walk[0] == from
-    and walk[walk.size - 1] == to
-    and (every k in 0..walk.size { walk[k] != blocked })
-    and every k in 1..walk.size { tunnels.joins(walk[k - 1], walk[k]) }
+part proofs/ways
+
+pub spec data Walk { spots: List<Spot> }
+
+pub spec fn is_way(walk: Walk, from: Spot, to: Spot, blocked: Spot?, tunnels: Tunnels) -> Bool {
+  spots = walk.spots
+  spots.size > 0
+    and spots[0] == from
+    and spots[spots.size - 1] == to
+    and (every k in 0..spots.size { spots[k] != blocked })
+    and every k in 1..spots.size { tunnels.joins(spots[k - 1], spots[k]) }
 }
 
 pub spec fn has_way(from: Spot, to: Spot, blocked: Spot?, tunnels: Tunnels) -> Bool {
-  any walk: List<Spot> { is_way(walk, from, to, blocked, tunnels) }
+  opaque
+  any walk: Walk { is_way(walk, from, to, blocked, tunnels) }
 }
 
 // Every open spot has a way to the meadow.
