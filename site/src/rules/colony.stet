@@ -181,6 +181,7 @@ fn Colony.has_badger_at(self, end: Spot, other_end: Spot) -> Bool {
 // The first of the reasons, if there are several.
 pub fn Colony.obstacle_to(self, passage: Passage) -> Obstacle? {
   claim never panics
+  claim terminates
 
   if tour.flaw_in((copy @tunnels).without(passage), @sites) is some(flaw) { return :flaw(flaw) }
   if @heap == 0 { return :no_earth }

@@ -29,6 +29,7 @@ pub fn Marks.clear(edit self) { @waiting.clear() }
 // Closes the oldest mark that can close, until none can, and returns those that did.
 pub fn Marks.close_all_that_can(edit self, edit colony: Colony) -> List<Passage> {
   claim never panics
+  claim terminates
   claim colony.crowd == old colony.crowd and colony.chores == old colony.chores
 
   // Each one was marked and took a barrow, and nothing else closes.

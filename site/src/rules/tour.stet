@@ -11,7 +11,7 @@ pub type Flaw = cut_off | one_way_in
 
 // What the tour found out about one spot.
 data Visit {
-  rank: Size,    // This is how many spots were visited before it.
+  rank: Size,    // This counts up from 1 at the start of the tour, and is 0 until it gets here.
   parent: Spot,  // The tour came here from there.
   low: Size,     // This is the lowest rank that one passage leads back to, from here or beyond.
   head: Spot,    // Spots that no one spot can part have the same head, or are its parent.
@@ -22,23 +22,37 @@ pub type Tour { visits: List<Visit> } where visits.size == spot_count
 // It starts from the meadow. A spot that it never gets to is its own parent.
 pub fn Tour.new(tunnels: Tunnels) -> Tour {
   claim never panics
+  claim terminates
 
-  var visits = List.filled_by(spot_count, k => Visit { rank: 0, parent: k, low: 0, head: k })
-  var tried: List<Size> = List.filled(spot_count, 0)
+  var visits = List.filled_by(spot_count, k => {
+    Visit { rank: if k == meadows_end { 1 } else { 0 }, parent: k, low: 0, head: k }
+  })
+
+  var untried: List<Size> = tunnels.exits.map(exits => exits.size)
   var order: List<Spot> = [meadows_end], here = meadows_end
   loop {
+    invariant every spot in 0..spot_count { untried[spot] <= tunnels.exits[spot].size }
+    invariant visits[here].rank > 0 and visits[meadows_end].rank > 0
+    invariant every spot, visit in visits {
+      visit.rank <= order.size
+        and (visit.rank == 0 or spot == meadows_end or 0 < visits[visit.parent].rank < visit.rank)
+    }
+
+    decreases (untried.sum(), visits[here].rank)
+
     Visit { parent, low, .. } = copy visits[here]
-    next = tunnels.exits[here].get(tried[here]) else {
+    if untried[here] == 0 {
       if here == meadows_end { break }
       visits[parent].low = min(visits[parent].low, low)
       here = parent
       continue
     }
 
-    tried[here] += 1
-    if tried[next] == 0 {
-      visits[next] = Visit { rank: order.size, parent: here, low: order.size, head: next }
+    next = tunnels.exits[here][untried[here] - 1]
+    untried[here] -= 1
+    if visits[next].rank == 0 {
       order.push(next)
+      visits[next] = Visit { rank: order.size, parent: here, low: order.size, head: next }
       here = next
     } else if next != parent {
       visits[here].low = min(low, visits[next].rank)
