@@ -312,6 +312,8 @@ pub fn Colony.step(edit self) {
 
   claim every chain in @chains { not @is_reversing(chain.leader) }
 
+  claim every site, way in @routes { way.lead_to(@sites[site].floor, @tunnels.exits) }
+
   // After any digging or filling, everyone goes by the best routes that there now are. Otherwise
   // one site's are brought up to date.
   claim every site, way in @routes {
