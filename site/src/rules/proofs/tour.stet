@@ -10,7 +10,6 @@ proof fn follow_parents(tour: Tour, spot: Spot, tunnels: Tunnels) {
     ways.stay_put(spot, none, tunnels)
   } else {
     parent = tour.visits[spot].parent
-    prove tunnels.joins(spot, parent) and tunnels.joins(parent, spot)
     follow_parents(tour, parent, tunnels)
     ways.step_first(spot, parent, meadows_end, none, tunnels)
   }
@@ -45,7 +44,6 @@ proof fn reach_hub(tour: Tour, head: Spot, spot: Spot, blocked: Spot, tunnels: T
     ways.stay_put(hub, blocked, tunnels)
     if spot != hub { ways.step_first(spot, hub, hub, blocked, tunnels) }
   } else {
-    prove tour.has_two_ways_back(head, spot, tunnels)
     round = tunnels.exits[spot].first_where(
       exit => tour.is_in_core(head, exit) and tour.heads_low(spot, exit)
     )
@@ -56,6 +54,8 @@ proof fn reach_hub(tour: Tour, head: Spot, spot: Spot, blocked: Spot, tunnels: T
     }
 
     reach_hub(tour, head, next, blocked, tunnels)
+
+    // That step, and then the way on from there, make a way from here.
     ways.step_first(spot, next, hub, blocked, tunnels)
   }
 }
@@ -76,6 +76,8 @@ proof fn link_sites(
       and other.spots.first_where(spot => tour.is_in_core(head, spot) and spot != blocked)
         is some(to) {
     reach_hub(tour, head, from, blocked, tunnels)
+
+    // The other site gets there in the same way.
     reach_hub(tour, head, to, blocked, tunnels)
     ways.meet_at(tour.hub(head, blocked), from, to, blocked, tunnels)
   }

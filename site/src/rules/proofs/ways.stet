@@ -54,11 +54,8 @@ proof fn join_walks(
   decreases back.spots.size
 
   last = back.spots.size - 1
-  if last == 0 {
-    found_way(there, from, to, blocked, tunnels)
-  } else {
+  if last > 0 {
     next = back.spots[last - 1]
-    prove tunnels.joins(next, hub)
     join_walks(
       Walk { spots: there.spots + [next] },
       Walk { spots: back.spots[..last] },
@@ -82,25 +79,11 @@ spec fn keeps_passages(before: Tunnels, after: Tunnels) -> Bool {
 proof fn keep_way(from: Spot, to: Spot, blocked: Spot?, before: Tunnels, after: Tunnels) {
   require keeps_passages(before, after)
   claim if has_way(from, to, blocked, before) { has_way(from, to, blocked, after) }
-
-  prove every walk: Walk {
-    if is_way(walk, from, to, blocked, before) { has_way(from, to, blocked, after) }
-  } by {
-    found_way(walk, from, to, blocked, after)
-  }
 }
 
 proof fn keep_link(one: Site, other: Site, blocked: Spot, before: Tunnels, after: Tunnels) {
   require keeps_passages(before, after) and are_linked(one, other, blocked, before)
   claim are_linked(one, other, blocked, after)
-
-  prove every from in one.spots {
-    every to in other.spots {
-      if has_way(from, to, blocked, before) { has_way(from, to, blocked, after) }
-    }
-  } by {
-    keep_way(from, to, blocked, before, after)
-  }
 }
 
 // Each spot that's open after a dig was open before, or has a passage to one that was.
@@ -131,7 +114,6 @@ pub proof fn digging_keeps_sound(
   prove every spot in 0..spot_count {
     if after.is_open(spot) and not before.is_open(spot) { has_way(spot, meadows_end, none, after) }
   } by {
-    prove after.joins(spot, after.exits[spot][0])
     step_first(spot, after.exits[spot][0], meadows_end, none, after)
   }
 
