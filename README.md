@@ -10,11 +10,11 @@ A hill is cut open to show an old burrow, where 240 badgers haul bedding through
 
 - **Dig.** Tap for a side room, or drag for a loop. Badgers avoid walking against the stream, so a loop can become two lanes. The tally shows whether more straw is getting through. In a wide window it has a bar of where the straw is, and each count is marked with its part's color.
 - **Mind the heap.** Each new passage puts a barrow on the spoil heap, which starts empty and holds 200. The tally counts them, and a mound on the meadow shows them. While it's full nothing is dug, and a drag that fills it digs no further.
-- **Fill in.** The trowel marks passages for closing, old or new, and each one that closes takes a barrow off the heap. A tap marks or unmarks one, and a drag marks those that it runs along. The meadow's path and the inside of a chamber can't be marked.
-- **Follow a badger.** With the hand, tap one to see its name, its route and who it's backing up or being shoved along for, which is always its chain's leader. A pink pin marks the one that has been trying longest.
+- **Fill in.** The trowel puts a red cross on passages to be closed, old or new, and each one that closes takes a barrow off the heap. A tap marks or unmarks one, and a drag marks those that it runs along. The meadow's path and the inside of a chamber can't be marked.
+- **Follow a badger.** With the hand, tap one to see its name, its route and who it's backing up or being shoved along for, which is always its chain's leader. It gets a blue pin. A pink pin marks the one that has been trying longest, even while you follow it.
 - **See whose chain it is.** A chain of pushes has a turquoise ribbon if anyone in it is backing up or asleep, from its leader to its last badger. The bright end is the leader's. A queue that's simply moving along has none.
 - **Look around.** Scroll or pinch to zoom. To pan, use the hand, two fingers, the right button or the arrow keys.
-- **Use only the keyboard.** I, J, K and L move a ring, which digs while you hold Shift. F follows the badger nearest to it, and + and − zoom.
+- **Use only the keyboard.** I, J, K and L move a ring, and U and O move it up to the left and right. While you hold Shift it digs, or with the trowel (T) it marks or unmarks each passage that it goes through. F follows the badger nearest to it, and + and − zoom.
 - **Pause, step, hurry, or start a new burrow.** `?` lists the keys. If your device asks for reduced motion, it opens paused.
 
 Polish fades over some minutes once the reversing stops. The path across the meadow is one body wide too.
@@ -30,9 +30,11 @@ A mark waits while any of these is true. Badgers take no notice of it.
 | needs earth, and the heap is empty | "No earth on the heap." |
 | would turn a badger's spot to earth, or a badger went through it in the latest beat | "A badger is in the way." |
 
+Two sites are parted when there's no way from any spot of one to any spot of the other. So a tunnel that comes up under the middle of a haystack counts as a way in.
+
 Whenever any mark can close, the oldest that can does so, until none can. That happens at once, even while paused. The page says how many are waiting, gives the oldest one's first reason, and has a button to clear them.
 
-A spot with no passage left is earth again, without its polish or scent, and can be dug afresh. By the next beat, every badger takes the best route that's left.
+A spot with no passage left is earth again, without its polish or scent, and can be dug afresh. Where two open spots are left side by side, a wall of earth is drawn between them. By the next beat, every badger takes the best route that's left, and a dotted line shows it at once.
 
 ## Limits
 
@@ -40,7 +42,7 @@ Nothing is saved, so a reload loses all that you've dug, filled in or marked. On
 
 ## The rules
 
-Time passes in beats, two to a second. These rules are **proved** for every beat, whatever is dug. They're about the spots and the counts in site/src/rules, and not about the picture.
+Time passes in beats, two to a second. These rules are **proved** for every beat, whatever is dug or filled in. They're about the spots and the counts in site/src/rules, and not about the picture.
 
 ### Traffic
 
@@ -62,16 +64,21 @@ Time passes in beats, two to a second. These rules are **proved** for every beat
 - Each site gains just what badgers put down there, and loses just what they pick up there.
 - The tally's three counts are the straw in haystacks, on backs and in beds. "Loads a minute" is the number of loads that left a badger's back in a chamber, in the 120 beats up to the latest tenth beat.
 
-### Digging and polish
+### Digging, filling and polish
 
-- Each dig adds at most one passage, which joins two neighboring spots both ways. It closes none, and changes nothing else. A tap, a drag or a step of the ring is a row of digs, and choosing those is only tested.
+- The heap starts empty and holds 0 to 200 barrows, and that's exactly how many more passages there are than the burrow began with.
+- Every badger stands on an open spot, and every open spot has a way to the meadow. Whichever one spot is blocked, each chamber or haystack still has a way to each other. For those ways, the burrow is checked as it's laid out and before every closing, and it's proved that the check is enough and that digging spoils none.
+- A dig adds its passage just when that's new, joins two neighboring spots of which one is open, and the heap has room. It goes both ways, and costs one barrow. Nothing else changes, until marks close. A tap, a drag or a step of the ring is a row of digs, and choosing those is only tested.
+- Only marked passages close, each for one barrow, and never one that a badger went through in the latest beat. Closing them changes no badger's place, load or errand. That a mark does close as soon as it can, oldest first, is only tested.
+- A spot loses all its polish when it's turned to earth, and closing takes none from any other.
+- The path that's given for a badger's dotted line keeps to open passages, even between beats.
 - At the next beat, every route is the cheapest that there now is, counting a toll for going against the stream. The size of that toll is only tested.
 - A spot gains polish when a badger that's awake is pushed out of it, away from its goal, and at no other time. All polish fades a little at every tenth beat.
 
 ### Panics
 
-- A dig, a tap or a drag of the spade never panics. Nor does a beat, or the gliding between beats, unless a count passes 2^56 or the search for a chain runs out of stack. A test makes the longest chain, of all 240 badgers.
-- A beat always comes to an end.
+- A dig, a closing, or a tap or a drag of the spade or the trowel never panics. Nor does a beat, or the gliding between beats, unless a count passes 2^56 or the search for a chain runs out of stack. A test makes the longest chain, of all 240 badgers.
+- A beat always comes to an end, and so does closing the marks.
 - None of that covers laying out a new burrow, drawing, the keyboard's ring, the page's own handlers or running out of memory. Nor is it proved that the spade's and the clock's loops end, since they count in floats.
 
 ### What isn't proved
@@ -80,20 +87,23 @@ This is **checked at run time**, as each burrow is laid out, and the proofs rely
 
 These are **only tested**, on a few burrows:
 
-- The badger that has tried longest always does have a route and room, and so moves at every beat. No errand takes 500 beats. Both are also tried while someone digs at random.
-- A new burrow has 240 badgers, and no single spot cuts a chamber off.
+- The badger that has tried longest always does have a route and room, and so moves at every beat. No errand takes 500 beats. Both are also tried while someone digs and fills in at random, though a poor burrow may make errands longer. With the whole burrow marked, the eldest still moves at every beat, and loads arrive in every minute.
+- A new burrow has 240 badgers, and an untouched one plays as it did before there was a heap.
+- A mark waits for just the reasons in the table, and the page gives the first. A plain model, which floods the burrow for each spot that could be blocked, gives the same answers.
+- The trowel picks the passage under a tap and those along a drag, and the keyboard can mark any of them. The spade's outline is what a tap then digs.
 - The straw keeps going round, and doesn't pile up in one place or drain out of the haystacks. That covers which errand comes next, and how bedding goes musty.
 - A pushed badger takes a side room when it comes to one.
 - Digging beside polished walls gets more straw delivered, with less reversing.
 - Badgers' middles keep apart as they glide between spots, though a nose may overlap a tail at a sharp turn.
 - A ribbon is unbroken, even over straw, and is brightest at its leader's end, by day and by night. It fades in and out in about half a beat, and keeps off the walls at any pace.
 - A side room is drawn with a wall between it and any other tunnel, unless that's by a chamber or leads straight to the room's own door.
-- The picture has the badgers, their loads, the tunnels, beds, polish, ribbons and pins where they belong, and the page's words and numbers match the colony.
+- A closed passage has earth across it, even at a chamber's door, and no ribbon or badger is left in it.
+- The picture has the badgers, their loads, the tunnels, beds, polish, ribbons, marks, mound and pins where they belong, and the page's words and numbers match the colony.
 
-The page has only been run on Chromium's software GPU, so its frame rate on a real one hasn't been measured.
+The page has only been run on Chromium's software GPU, so its frame rate on a real one hasn't been measured. Apart from drawing, a beat there took about 2 ms with the whole burrow marked, and a closing about 0.3 ms.
 
 ## The code
 
-It's all in site/src. rules/ is the colony, with no drawing in it: start with crowd.stet, which alone can move a badger, and traffic.stet, which finds the chains. The rules of a whole beat are the claims on `Colony.step`, in terms that right_of_way.stet and ledger.stet define. scene/ has a file for each thing that's drawn. world.stet joins the two, and the other files are the page.
+It's all in site/src. rules/ is the colony, with no drawing in it: start with crowd.stet, which alone can move a badger, and traffic.stet, which finds the chains. The rules of a whole beat are the claims on `Colony.step`, in terms that right_of_way.stet and ledger.stet define. ways.stet says what makes a burrow sound, tour.stet checks it, and marks.stet picks which passage closes next. scene/ has a file for each thing that's drawn. world.stet joins the two, and the other files are the page.
 
-The page uses Stet's look, icons, dialog, tooltips, shortcuts and gestures, and the zoom rules and buttons of extra/zoomable. It leaves out the `Zoomable` frame, since a drag here has to dig, and the canvas is redrawn at each scale and not enlarged.
+The page uses Stet's look, icons, dialog, tooltips, shortcuts and gestures, and the zoom rules and buttons of extra/zoomable. It leaves out the `Zoomable` frame, since a drag here has to dig, and the canvas is redrawn at each scale and not enlarged. The notices about the heap and the marks aren't toasts, since each has to stay, and change, for as long as it's true.
