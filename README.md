@@ -11,13 +11,14 @@ A hill is cut open to show an old burrow, where 240 badgers haul bedding through
 - **Dig.** Tap for a side room, or drag for a loop. Badgers avoid walking against the stream, so a loop can become two lanes. The tally shows whether more straw is getting through. In a wide window it has a bar of where the straw is, and each count is marked with its part's color.
 - **Mind the heap.** Each new passage puts a barrow on the spoil heap, which starts empty and holds 200. The tally counts them, and a mound on the meadow shows them. While it's full nothing is dug, and a drag that fills it digs no further.
 - **Fill in.** The trowel puts a red cross on passages to be closed, old or new, and each one that closes takes a barrow off the heap. A tap marks or unmarks one, and a drag marks those that it runs along. The meadow's path and the inside of a chamber can't be marked.
+- **Undo.** The button, Z, Ctrl+Z or ⌘Z takes back the latest stroke, and each further press goes one further back, up to 20. There's no redo.
 - **Follow a badger.** With the hand, tap one to see its name, its route and who it's backing up or being shoved along for, which is always its chain's leader. It gets a blue pin. A pink pin marks the one that has been trying longest, even while you follow it.
 - **See whose chain it is.** A chain of pushes has a turquoise ribbon if anyone in it is backing up or asleep, from its leader to its last badger. The bright end is the leader's. A queue that's simply moving along has none.
 - **Look around.** Scroll or pinch to zoom. To pan, use the hand, two fingers, the right button or the arrow keys.
 - **Use only the keyboard.** I, J, K and L move a ring, and U and O move it up to the left and right. While you hold Shift it digs, or with the trowel (T) it marks or unmarks each passage that it goes through. F follows the badger nearest to it, and + and − zoom.
 - **Pause, step, hurry, or start a new burrow.** `?` lists the keys. If your device asks for reduced motion, it opens paused.
 
-Polish fades over some minutes once the reversing stops. The path across the meadow is one body wide too.
+Polish fades over some minutes once the reversing stops. The path across the meadow is one body wide too. In a window under 600 pixels wide, the tally leaves out its hint and its sum of straw while a notice shows.
 
 ## When a mark closes
 
@@ -35,6 +36,18 @@ Two sites are parted when there's no way from any spot of one to any spot of the
 Whenever any mark can close, the oldest that can does so, until none can. That happens at once, even while paused. The page says how many are waiting, gives the oldest one's first reason, and has a button to clear them.
 
 A spot with no passage left is earth again, without its polish or scent, and can be dug afresh. Where two open spots are left side by side, a wall of earth is drawn between them. By the next beat, every badger takes the best route that's left, and a dotted line shows it at once.
+
+## What Undo takes back
+
+A stroke is a tap, a whole drag or a step of the ring, with the spade or the trowel, or a press of "Clear marks". One that changed nothing doesn't count, and one that's made in the middle of a drag counts as part of that drag. Undo works with any tool in hand, paused or playing. During a drag, it ends the drag and takes it back. With nothing to undo, as in a new burrow, the button is disabled.
+
+- Undoing the spade fills in the passages that it dug, and takes their barrows off the heap. Tunnels that it only ran along stay. A mark that could only close because of that digging is reopened, and waits again.
+- Undoing the trowel removes the marks that it made, and reopens those that have closed, for a barrow each.
+- Marks that a stroke removed come back, in their old order, and close if they now can.
+- With no beat in between, the tunnels, the heap and the marks are just as they were before the stroke.
+- Time doesn't go back. The badgers carry on with their errands, and lost polish stays lost.
+
+Undo never buries a badger or overfills the heap, so after a beat, part of it may have to wait. A passage that a badger is in, or needs to get out by, stays open with a mark on it. If their earth leaves the heap no room, a passage that should reopen stays closed. The rest is done by itself, at the first beat that allows it. A new stroke ends that wait, and then the marks that are left are like any others.
 
 ## Limits
 
