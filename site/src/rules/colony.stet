@@ -13,6 +13,7 @@ import ./right_of_way {
   took_place,
 }
 import ./routes { Routes }
+import ./survey { Survey, has_room_for }
 import ./tour { Flaw }
 import ./traffic { Chain, Wish }
 import ./tunnels { Passage, Tunnels }
@@ -52,6 +53,10 @@ pub type Colony {
   // No badger is buried, no tunnel is cut off, and no one spot parts any two sites.
   claim every stride in @crowd.strides { @tunnels.is_open(stride.to) }
   claim ways.is_sound(@tunnels, @sites)
+  // Nor is any badger gliding through earth.
+  claim every stride in @crowd.strides {
+    stride.from == stride.to or @tunnels.joins(stride.from, stride.to)
+  }
   // Each site's routes lead to its floor, by passages that are really there. After a change to the
   // tunnels they wait for the next beat, since they also say who was backing up in the latest.
   claim @routes.size == @sites.size
@@ -228,6 +233,59 @@ pub fn Colony.fill(edit self, passage: Passage) -> Bool {
   @wear.lose_scent(passage.a, passage.b)
   if not @tunnels.is_open(passage.a) { @wear.lose_polish(passage.a) }
   if not @tunnels.is_open(passage.b) { @wear.lose_polish(passage.b) }
+  true
+}
+
+// ## Going back
+
+pub fn Colony.survey(self) -> Survey {
+  claim result.tunnels == @tunnels and result.heap == @heap and @is_subject_of(result)
+
+  Survey(@tunnels, @sites, @heap, @first_passage_count)
+}
+
+pub fn Colony.is_subject_of(self, survey: Survey) -> Bool {
+  survey.sites == @sites and survey.first_passage_count == @first_passage_count
+}
+
+// Changes to a survey's tunnels all at once, and returns whether it did. They have to have room for
+// the badgers, and the heap for their earth. Even the exits go back to their order, which settles
+// ties in the traffic.
+pub fn Colony.restore(edit self, survey: Survey) -> Bool {
+  claim never panics
+  claim result
+    == (old @is_subject_of(survey)
+      and survey.heap <= 200
+      and every stride in @crowd.strides { has_room_for(stride, survey.tunnels) })
+  claim result or identical(self, old self)
+  claim identical(self, Colony {
+    ..old self,
+    tunnels: @tunnels,
+    heap: @heap,
+    wear: @wear,
+    has_new_layout: @has_new_layout,
+  })
+
+  claim if result {
+    @tunnels == survey.tunnels and @heap == survey.heap and @has_new_layout
+  }
+
+  // Just the spots that are turned to earth lose their polish, and none gets any back.
+  claim every spot, was in old @wear.polish {
+    @wear.polish[spot]
+      == (if old @tunnels.is_open(spot) and not @tunnels.is_open(spot) { 0 } else { was })
+  }
+
+  if not @is_subject_of(survey) { return false }
+  heap = Barrows.of(survey.heap) else return false
+  if not @crowd.strides.all(stride => has_room_for(stride, survey.tunnels)) { return false }
+  for passage in @tunnels.passages_not_in(survey.tunnels) { @wear.lose_scent(passage.a, passage.b) }
+
+  for spot in 0..spot_count {
+    if @tunnels.is_open(spot) and not survey.tunnels.is_open(spot) { @wear.lose_polish(spot) }
+  }
+
+  (@tunnels, @heap, @has_new_layout) = (survey.tunnels, heap, true)
   true
 }
 

@@ -288,3 +288,56 @@ test "a route goes round a closed passage at once, and who is backing up stays t
   colony.step()
   expect colony.routes.all(way => way.next[closed.a] != closed.b and way.next[closed.b] != closed.a)
 }
+
+test "a colony goes back to a survey exactly, but its lost polish and scent stay lost" {
+  earlier = after(600, Colony(2))
+  var colony = copy earlier, rng = random.new(1), filled = 0
+  for _ in 0..200 {
+    dig_anywhere(edit colony, edit rng)
+    if fill_anywhere(edit colony, edit rng) { filled += 1 }
+  }
+
+  worn = copy colony.wear
+  expect filled > 20 and worn.polish.sum() < earlier.wear.polish.sum()
+  expect colony.restore(earlier.survey())
+  expect colony.tunnels == earlier.tunnels and colony.heap == 0
+  expect colony.wear == worn
+  step_and_check(edit colony)
+}
+
+test "a colony goes back only when no badger is in the way, and what's closed loses its wear" {
+  var colony = after(600, Colony(2)), rng = random.new(1)
+  before = colony.survey()
+  for _ in 0..6 { dig_anywhere(edit colony, edit rng) }
+  for spot in grid.neighbors(at(7, 23)) { colony.dig(at(7, 23), spot) }
+  dug = colony.tunnels.passages_not_in(before.tunnels)
+  expect dug.size == colony.heap
+
+  var refusals = 0
+  for _ in 0..200 {
+    colony.step()
+    is_in_use = colony.crowd.strides.any(stride => {
+      dug.has(Passage(stride.from, stride.to)) or not before.tunnels.is_open(stride.to)
+    })
+
+    var restored = copy colony
+    expect restored.restore(before) == not is_in_use
+    if is_in_use {
+      refusals += 1
+      expect restored.tunnels == colony.tunnels and restored.heap == colony.heap
+      continue
+    }
+
+    for passage in dug { expect restored.wear.toll(passage.a, passage.b) == 0 }
+    for spot, was in colony.wear.polish {
+      expect restored.wear.polish[spot] == (if before.tunnels.is_open(spot) { was } else { 0 })
+    }
+  }
+
+  expect 20 < refusals < 180
+}
+
+test "a colony refuses the survey of another burrow" {
+  var colony = Colony(2)
+  expect not colony.restore(Colony(3).survey())
+}

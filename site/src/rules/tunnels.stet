@@ -36,6 +36,17 @@ pub fn Tunnels.open_spots(self) -> List<Spot> {
   grid.all_spots().filter(spot => @is_open(spot))
 }
 
+pub fn Tunnels.passages_not_in(self, other: Tunnels) -> List<Passage> {
+  var passages = List<Passage>()
+  for from, exits in @exits {
+    for to in exits {
+      if from < to and not other.joins(from, to) { passages.push(Passage(from, to)) }
+    }
+  }
+
+  passages
+}
+
 // Joins two neighbors, and returns whether that made a new passage.
 pub fn Tunnels.dig(edit self, from: Spot, to: Spot) -> ignorable Bool {
   claim result == (are_neighbors(from, to) and not old @joins(from, to))
