@@ -25,6 +25,7 @@ pub fn Marks.toggle(edit self, passage: Passage, colony: Colony) {
 }
 
 pub fn Marks.clear(edit self) { @waiting.clear() }
+pub fn Marks.replace_all(edit self, take passages: List<Passage>) { @waiting = passages }
 
 // Closes the oldest mark that can close, until none can, and returns those that did.
 pub fn Marks.close_all_that_can(edit self, edit colony: Colony) -> List<Passage> {
@@ -66,7 +67,7 @@ fn close_oldest(waiting: [Passage], edit colony: Colony, edit needed: Set<Passag
   for k, passage in waiting {
     invariant identical(colony, old colony)
 
-    is_last = colony.tunnels.is_alcove(passage.a) or colony.tunnels.is_alcove(passage.b)
+    is_last = colony.tunnels.is_tip(passage)
     if (needed.has(passage) and not is_last) or colony.has_badger_in(passage) { continue }
     if colony.fill(passage) { return k }
 

@@ -1,7 +1,10 @@
 // A burrow's tunnels as they once were. It's known to be sound, so a colony can go back to it
 // without another tour.
+import ./counting { count_up }
 import ./crowd { Stride }
+import ./grid { Spot }
 import ./layout { Site, meadows_end }
+import ./routes { Routes }
 import ./tunnels { Tunnels }
 import ./ways
 
@@ -24,4 +27,19 @@ pub fn Survey.new(tunnels: Tunnels, sites: [Site], heap: Size, first_passage_cou
 // A badger would stand on an open spot, and wouldn't be gliding through earth.
 pub fn has_room_for(stride: Stride, tunnels: Tunnels) -> Bool {
   tunnels.is_open(stride.to) and (stride.from == stride.to or tunnels.joins(stride.from, stride.to))
+}
+
+// Adds the passages that badgers are in `now`, and for each badger the shortest way out of them.
+pub fn Survey.make_room(edit self, strides: [Stride], now: Tunnels) {
+  way_out = Routes.to(@tunnels.open_spots(), now.exits, (_, _) => 1)
+  for stride in strides {
+    path = [stride.from] + way_out.path_from(stride.to)
+    for k in reverse 1..path.size { @dig(path[k], path[k - 1]) }
+  }
+}
+
+fn Survey.dig(edit self, from: Spot, to: Spot) {
+  if not @tunnels.is_open(from) or not @tunnels.dig(from, to) { return }
+  proof ways.digging_keeps_sound(from, to, old @tunnels, @tunnels, @sites)
+  count_up(edit @heap, 1)
 }

@@ -27,6 +27,11 @@ pub fn Tunnels.has(self, passage: Passage) -> Bool { @joins(passage.a, passage.b
 pub fn Tunnels.is_open(self, spot: Spot) -> Bool { not @exits[spot].is_empty() }
 pub fn Tunnels.is_alcove(self, spot: Spot) -> Bool { @exits[spot].size == 1 }
 
+// It's the last passage of a dead end.
+pub fn Tunnels.is_tip(self, passage: Passage) -> Bool {
+  @is_alcove(passage.a) or @is_alcove(passage.b)
+}
+
 // Each passage is an exit from both of its ends.
 pub fn Tunnels.passage_count(self) -> Int { @exits.sum(exits => exits.size) / 2 }
 
