@@ -1,20 +1,13 @@
 // The ticket's cases for the heap and the trowel, played in the opening scene's world.
-import ./opening { badger_named, dig_elsewhere, drag_spade_through, opening_scene }
+import ./opening {
+  badger_named, dig_elsewhere, drag_spade_through, opening_scene, play_beat, waiting_in,
+}
 import ./report
 import ./rules/grid { Spot }
 import ./rules/helpers { at, can_be_parted, cuts_off_a_tunnel, door_of, passages_of }
 import ./rules/tunnels { Passage }
 import ./scene/land { center_of }
 import ./world { World }
-
-fn play_beat(edit world: World) {
-  world.begin_beat()
-  world.advance(0.5, is_paused: true)
-}
-
-fn waiting_in(world: World) -> (Int, Text?) {
-  (world.marks.waiting.size, report.holdup(world.marks, world.colony))
-}
 
 fn expect_all_done(world: World) {
   expect waiting_in(world) == (0, none)

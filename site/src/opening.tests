@@ -14,6 +14,15 @@ pub fn badger_named(name: Str) -> Size {
     else panic("nobody has that name")
 }
 
+pub fn play_beat(edit world: World) {
+  world.begin_beat()
+  world.advance(0.5, is_paused: true)
+}
+
+pub fn waiting_in(world: World) -> (Int, Text?) {
+  (world.marks.waiting.size, report.holdup(world.marks, world.colony))
+}
+
 pub fn drag_spade_through(edit world: World, spots: [Spot]) {
   for k in 1..spots.size {
     world.drag_spade(center_of(spots[k - 1]), center_of(spots[k]))

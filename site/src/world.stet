@@ -2,10 +2,12 @@
 import browser
 import graphics { Frame, RenderPass }
 import shading { Vec2 }
+import ./history { Checkpoint, History }
 import ./rules/colony { Colony, beats_per_second, full_heap }
 import ./rules/counting { count_up }
 import ./rules/grid { Spot }
 import ./rules/marks { Marks }
+import ./rules/snapshot { Snapshot }
 import ./rules/tunnels { Passage }
 import ./scene/badgers
 import ./scene/bedding
@@ -43,6 +45,7 @@ pub type World {
   meadow: Meadow,
   pub readonly buried: List<Spot>,
   pushes: Pushes,
+  history: History = History(),
   spoil: Spoil = Spoil(),
   walls: Walls = Walls(),
   trail: List<Spot> = [],     // These are the spots that the current drag has been through.
@@ -103,7 +106,7 @@ pub fn World.begin_beat(edit self) {
 
 fn World.play_beat(edit self) {
   @colony.step()
-  @fill_in()
+  if @history.unfinished is none { @fill_in() } else { @go_back() }
 }
 
 // ## Following
@@ -134,15 +137,22 @@ pub fn World.hover(edit self, point: Vec2?) {
 pub fn World.tap(edit self, point: Vec2) {
   claim never panics
 
-  @dig(spade.path_for_tap(point, @colony.tunnels))
+  @as_stroke((edit world) => world.dig_for_tap(point))
 }
+
+fn World.dig_for_tap(edit self, point: Vec2) { @dig(spade.path_for_tap(point, @colony.tunnels)) }
 
 pub fn World.drag_spade(edit self, from: Vec2, to: Vec2) {
   claim never panics
 
   // The view has to hold still under the spade.
   @followed = none
-  if @has_run_out { return }
+  if not @has_run_out {
+    @as_stroke((edit world) => world.dig_for_drag(from, to), is_drag: true)
+  }
+}
+
+fn World.dig_for_drag(edit self, from: Vec2, to: Vec2) {
   if not @has_spade_in_tunnel() {
     @trail = spade.path_toward(from, spade.start_near(from, @colony.tunnels))
     @dig(copy @trail)
@@ -162,7 +172,11 @@ pub fn World.drag_spade(edit self, from: Vec2, to: Vec2) {
 pub fn World.lift_spade(edit self, point: Vec2) {
   claim never panics
 
-  if @has_spade_in_tunnel() { @dig(spade.path_to_finish(point, @trail, @colony.tunnels)) }
+  if @has_spade_in_tunnel() {
+    path = spade.path_to_finish(point, @trail, @colony.tunnels)
+    @as_stroke((edit world) => world.dig(path))
+  }
+
   @end_drag()
 }
 
@@ -170,6 +184,7 @@ pub fn World.end_drag(edit self) {
   @trail.clear()
   @trowel_tip = none
   @has_run_out = false
+  @history.end_drag()
 }
 
 // A mark may close behind a spade that's resting, and leave it in the earth.
@@ -206,28 +221,71 @@ pub fn World.drag_trowel(edit self, from: Vec2, to: Vec2) {
   claim never panics
 
   @followed = none
-  for passage in trowel.drag(edit @trowel_tip, from, to, @colony.tunnels) {
-    @marks.add(passage, @colony)
-  }
+  passages = trowel.drag(edit @trowel_tip, from, to, @colony.tunnels)
+  @as_stroke((edit world) => world.mark_all(passages), is_drag: true)
+}
 
+fn World.mark_all(edit self, passages: [Passage]) {
+  for passage in passages { @marks.add(passage, @colony) }
   @fill_in()
 }
 
 pub fn World.toggle_mark(edit self, passage: Passage) {
   claim never panics
 
-  @marks.toggle(passage, @colony)
-  @fill_in()
+  @as_stroke((edit world) => {
+    world.marks.toggle(passage, world.colony)
+    world.fill_in()
+  })
 }
 
-pub fn World.clear_marks(edit self) { @marks.clear() }
+pub fn World.clear_marks(edit self) { @as_stroke((edit world) => world.marks.clear()) }
 
 // This follows whatever might let a mark close, which is a beat, a dig or a new mark.
 fn World.fill_in(edit self) {
-  for passage in @marks.close_all_that_can(edit @colony) {
-    @spoil.add(passage.b)
+  for passage in @marks.close_all_that_can(edit @colony) { @show_closed(passage) }
+}
+
+fn World.show_closed(edit self, passage: Passage) {
+  @spoil.add(passage.b)
+  @walls.add(passage, @colony.tunnels)
+  @pushes.cut(passage)
+}
+
+// ## Undoing
+
+// Does some work, which Undo can take back if it changed anything. Once a drag has done so, all
+// that follows is part of it until it ends.
+fn World.as_stroke(edit self, work: fn(edit World), is_drag: Bool = false) {
+  if @history.has_counted_drag { return work(edit self) }
+  before = Checkpoint { snapshot: Snapshot(@colony, @marks), walls: @walls }
+  work(edit self)
+  if not before.snapshot.matches(@colony, @marks) { @history.add(before, is_drag) }
+}
+
+pub fn World.can_undo(self) -> Bool { not @history.strokes.is_empty() }
+
+pub fn World.undo(edit self) {
+  claim never panics
+
+  @end_drag()
+  if @history.begin_undo() { @go_back() }
+}
+
+// Does as much of an unfinished undo as the badgers allow.
+fn World.go_back(edit self) {
+  goal = (copy @history.unfinished) else return
+  was = copy @colony.tunnels
+  is_done = goal.snapshot.bring_back(edit @colony, edit @marks)
+  for passage in was.passages_not_in(@colony.tunnels) { @show_closed(passage) }
+  for passage in @colony.tunnels.passages_not_in(was) { @spoil.add(passage.b) }
+  if not is_done { return }
+
+  // The stroke leaves no walls behind, but any older mark that has closed since has its own.
+  @history.finish_undo()
+  @walls = goal.walls
+  for passage in goal.snapshot.survey.tunnels.passages_not_in(@colony.tunnels) {
     @walls.add(passage, @colony.tunnels)
-    @pushes.cut(passage)
   }
 }
 
@@ -250,8 +308,10 @@ pub fn World.move_marker(edit self, heading: Heading) -> ignorable (Spot, Spot)?
 
 pub fn World.dig_by_marker(edit self, heading: Heading) {
   (from, to) = @move_marker(heading) else return
-  if not @colony.tunnels.is_open(from) { @tap(center_of(from)) }
-  @dig([from, to])
+  @as_stroke((edit world) => {
+    if not world.colony.tunnels.is_open(from) { world.dig_for_tap(center_of(from)) }
+    world.dig([from, to])
+  })
 }
 
 pub fn World.mark_by_marker(edit self, heading: Heading) {

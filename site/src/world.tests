@@ -224,3 +224,18 @@ test "no ribbon or badger is left in a passage that closes behind it" {
 
   expect checked > 20
 }
+
+// ## Undoing
+
+test "a step of the marker is one stroke, even if it has to dig its way out to the marker" {
+  var world = opening_scene()
+  world.camera.resize(1280.0, 800.0)
+  world.camera.zoom_by(0.0)
+  world.marker_spot = at(14, 16)
+  for _ in 0..2 { world.dig_by_marker(:down) }
+  expect world.colony.heap == 4
+  for barrows in [3, 0] {
+    world.undo()
+    expect world.colony.heap == barrows
+  }
+}

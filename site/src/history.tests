@@ -1,0 +1,168 @@
+// The ticket's cases for Undo, played in the opening scene's world.
+import ./opening { dig_elsewhere, drag_spade_through, opening_scene, play_beat, waiting_in }
+import ./rules/grid { Spot }
+import ./rules/helpers { at, door_of, passages_of }
+import ./rules/tunnels { Passage }
+import ./scene/land { center_of }
+import ./world { World }
+
+fn expect_as_it_began(world: World) {
+  expect world.colony.tunnels == opening_scene().colony.tunnels and world.colony.heap == 0
+  expect waiting_in(world) == (0, none) and not world.can_undo()
+}
+
+fn tap_between(edit world: World, a: Spot, b: Spot) {
+  world.tap_trowel(center_of(a).mix(center_of(b), 0.5))
+}
+
+test "one press takes back a whole drag, and then there's nothing to undo" {
+  var world = opening_scene()
+  world.undo()
+  expect_as_it_began(world)
+  drag_spade_through(edit world, List.filled_by(4, k => at(12 + k, 16)))
+  expect world.colony.heap == 3 and world.can_undo()
+  world.undo()
+  expect_as_it_began(world)
+}
+
+test "a tunnel that the spade only ran along stays" {
+  var world = opening_scene()
+  drag_spade_through(edit world, [at(7, 22), at(7, 23), at(7, 24), at(8, 24)])
+  expect world.colony.heap == 1 and world.colony.tunnels.is_open(at(8, 24))
+  world.undo()
+  expect_as_it_began(world)
+}
+
+test "undoing the trowel reopens a tunnel for a barrow, and the next press undoes the spade" {
+  var world = opening_scene()
+  drag_spade_through(edit world, [at(12, 16), at(14, 16)])
+  tap_between(edit world, at(7, 23), at(7, 24))
+  expect world.colony.heap == 1
+  world.undo()
+  expect world.colony.tunnels.joins(at(7, 23), at(7, 24)) and world.colony.heap == 2
+  expect waiting_in(world) == (0, none)
+  world.undo()
+  expect_as_it_began(world)
+}
+
+test "marks that were cleared or unmarked come back in their old order" {
+  var world = opening_scene()
+  door = door_of(at(2, 11), world.colony)
+  world.toggle_mark(door)
+  tap_between(edit world, at(0, 4), at(1, 4))
+  world.clear_marks()
+  world.undo()
+  expect waiting_in(world) == (2, "No earth on the heap.")
+  world.toggle_mark(door)
+  expect waiting_in(world) == (1, "Chambers and haystacks need two ways in.")
+  world.undo()
+  expect waiting_in(world) == (2, "No earth on the heap.")
+  for _ in 0..2 { world.undo() }
+  expect_as_it_began(world)
+}
+
+test "time doesn't go back" {
+  var world = opening_scene()
+  world.tap(center_of(at(8, 23)))
+  for _ in 0..40 {
+    play_beat(edit world)
+    expect world.colony.crowd.is_free(at(8, 23))
+  }
+
+  was = copy world.colony
+  expect was.heap == 1 and was.tunnels.is_open(at(8, 23))
+  world.undo()
+  expect_as_it_began(world)
+  expect world.colony.beat == 640 and world.colony.crowd == was.crowd
+  expect world.colony.chores.errands == was.chores.errands
+  expect world.colony.chores.straw == was.chores.straw
+}
+
+test "twenty strokes can be undone, and one that changed nothing doesn't count" {
+  var world = opening_scene(), trial = opening_scene()
+  rooms = dig_elsewhere(edit trial, until: 21).map(spots => spots[0])
+  world.tap(center_of(rooms[0]))
+  first = copy world.colony.tunnels
+  for room in rooms[1..] { world.tap(center_of(room)) }
+  tap_between(edit world, at(0, 26), at(0, 27))
+  drag_spade_through(edit world, [at(7, 22), at(7, 23)])
+  world.clear_marks()
+  for barrows in reverse 1..=20 {
+    world.undo()
+    expect world.colony.heap == barrows
+  }
+
+  expect not world.can_undo()
+  world.undo()
+  expect world.colony.tunnels == first and passages_of(first).size == 971
+}
+
+test "undoing the drag that filled the heap makes room again" {
+  var world = opening_scene()
+  dig_elsewhere(edit world, until: 198)
+  before = copy world.colony.tunnels
+  drag_spade_through(edit world, [at(12, 16), at(17, 16)])
+  world.tap(center_of(at(15, 16)))
+  expect world.colony.is_heap_full()
+  world.undo()
+  expect world.colony.heap == 198 and world.colony.tunnels == before
+}
+
+test "a drag is one stroke, whatever beats and keys come in the middle of it" {
+  var world = opening_scene()
+  world.drag_spade(center_of(at(7, 23)), center_of(at(9, 23)))
+  play_beat(edit world)
+  tap_between(edit world, at(0, 4), at(1, 4))
+  drag_spade_through(edit world, [at(9, 23), at(10, 23)])
+  expect world.colony.heap >= 3 and world.marks.waiting.size == 1
+  world.undo()
+  expect_as_it_began(world)
+}
+
+// ## When a badger has moved in
+
+fn dig_room_for_a_badger() -> World {
+  var world = opening_scene()
+  drag_spade_through(edit world, [at(12, 16), at(13, 16)])
+  play_beat(edit world)
+  expect not world.colony.crowd.is_free(at(13, 16))
+  world
+}
+
+test "a room that a badger has entered is marked, and filled in once it has left" {
+  var world = dig_room_for_a_badger()
+  world.undo()
+  expect waiting_in(world) == (1, "A badger is in the way.") and not world.can_undo()
+  for _ in 0..20 { play_beat(edit world) }
+  expect_as_it_began(world)
+}
+
+test "a mark that took the room's barrow is reopened once the room has been left" {
+  var world = opening_scene()
+  door = door_of(at(2, 11), world.colony)
+  world.toggle_mark(door)
+  drag_spade_through(edit world, [at(12, 16), at(13, 16)])
+  play_beat(edit world)
+  world.undo()
+  expect world.colony.tunnels.is_open(at(13, 16))
+  for _ in 0..40 { play_beat(edit world) }
+  expect world.marks.waiting == [door] and world.colony.tunnels == opening_scene().colony.tunnels
+}
+
+test "an undo that's waiting never takes back a later stroke" {
+  var world = dig_room_for_a_badger()
+  world.undo()
+  world.tap(center_of(at(8, 23)))
+  for _ in 0..20 { play_beat(edit world) }
+  expect world.colony.tunnels.is_open(at(8, 23)) and not world.colony.tunnels.is_open(at(13, 16))
+  world.undo()
+  expect_as_it_began(world)
+}
+
+test "clearing the marks keeps a room that an undo was waiting for" {
+  var world = dig_room_for_a_badger()
+  world.undo()
+  world.clear_marks()
+  for _ in 0..20 { play_beat(edit world) }
+  expect world.colony.heap == 1 and waiting_in(world) == (0, none)
+}
