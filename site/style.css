@@ -65,12 +65,12 @@ canvas.has-tool { cursor: crosshair; }
   .trend, .straws .bar, .straws .mark { display: none; }
 }
 
-@media (max-width: 1000px) {
+@media (max-width: 1046px) {
   .badger { bottom: 72px; width: min(17rem, 100vw - 160px); }
   .zoom { bottom: 64px; }
 }
 
-@media (max-width: 409px) {
+@media (max-width: 455px) {
   .toolbar { gap: 0; padding-inline: 4px; }
   .toolbar hr { display: none; }
 }

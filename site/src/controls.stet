@@ -11,6 +11,7 @@ table Control | label: Str       | shortcut: Str {
   dig         | "Dig"            | "d"
   fill        | "Fill in"        | "t"
   move        | "Pan and follow" | "m"
+  undo        | "Undo"           | "z"
   pause       | "Pause"          | "p"
   step        | "One step"       | "s"
   hurry       | "Hurry"          | "h"
@@ -22,6 +23,7 @@ table icon_of(control: Control) -> icons.Drawing {
   :dig        => icons.shovel
   :fill       => icons.brick_wall
   :move       => icons.hand
+  :undo       => icons.undo_2
   :pause      => icons.pause
   :step       => icons.step_forward
   :hurry      => icons.fast_forward
@@ -31,7 +33,10 @@ table icon_of(control: Control) -> icons.Drawing {
 
 type MarkerKey = move(heading: Heading, works: Bool) | follow
 
-live commands = Control.all.map(id => Command { id, label: id.label, keys: id.shortcut })
+live commands = Control.all.flat_map(id => {
+  command = Command { id, label: id.label, keys: id.shortcut }
+  if id == :undo { [command, Command { ..command, keys: "mod+z" }] } else { [command] }
+})
 
 live marker_commands = Heading.all.flat_map(heading => [
   Command {
@@ -54,6 +59,7 @@ fn run(control: Control) {
     :dig => play.hold(:spade)
     :fill => play.hold(:trowel)
     :move => play.hold(:hand)
+    :undo => play.undo()
     :pause => play.toggle_pause()
     :step => play.take_one_step()
     :hurry => play.toggle_hurry()
@@ -87,6 +93,7 @@ pub view Toolbar() {
     <Button control={:dig} is_on={play.tool == :spade}/>
     <Button control={:fill} is_on={play.tool == :trowel}/>
     <Button control={:move} is_on={play.tool == :hand}/>
+    <Button control={:undo} is_disabled={not play.burrow.can_undo()}/>
     <hr/>
     <Button control={:pause} is_on={play.is_paused}/>
     <Button control={:step}/>
@@ -109,11 +116,13 @@ pub view Toolbar() {
   </div>
 }
 
-view Button(control: Control, is_on: Bool? = none) {
+// A disabled one keeps the focus, as the zoom buttons do.
+view Button(control: Control, is_on: Bool? = none, is_disabled: Bool = false) {
   <button
     class="ghost icon"
     aria-label={control.label}
     aria-pressed={is_on}
+    aria-disabled={is_disabled}
     data-tip={control.label}
     data-tip-keys={control.shortcut.upper_ascii()}
     on.click={run(control)}

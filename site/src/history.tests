@@ -2,7 +2,6 @@
 import ./opening { dig_elsewhere, drag_spade_through, opening_scene, play_beat, waiting_in }
 import ./rules/grid { Spot }
 import ./rules/helpers { at, door_of, passages_of }
-import ./rules/tunnels { Passage }
 import ./scene/land { center_of }
 import ./world { World }
 

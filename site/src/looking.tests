@@ -12,6 +12,8 @@ import ./world { World }
 const width = 1280
 const height = 800
 
+pub const heap_is_full = "The heap is full. Fill something in to dig more."
+
 // The page is paused before its first frame, so that it matches its twin.
 pub fn open_without_looking(has_touch_screen: Bool = false) -> BrowserTab {
   tab = open_blank_tab()
@@ -173,6 +175,13 @@ pub fn expect_badgers_as_in(tab: BrowserTab, same: World) {
     expect is_gray(color_of(tab, same, part_of(same.poses[badger], -0.12, 0.02)))
   }
 }
+
+pub fn expect_page_says(tab: BrowserTab, barrows: Int, notices: [Text] = []) {
+  expect tab.texts(css("#heap")) == ["Spoil heap: {barrows} of 200"]
+  expect tab.texts(css(".notices p")) == notices
+}
+
+pub fn between(a: Spot, b: Spot) -> Vec2 { center_of(a).mix(center_of(b), 0.5) }
 
 pub fn point_at(tab: BrowserTab, same: World, point: Vec2) {
   (x, y) = pixel_of(same, point)

@@ -1,8 +1,9 @@
 import shading { Vec2, vec2 }
 import test_tabs { BrowserTab, css, wait }
 import ./looking {
-  asks_at_reload, click_at, color_of, drag_through, expect_panels_fit, hurry_to_night, point_at,
-  is_dark, is_earth, look, open_without_looking, show_all, twin,
+  asks_at_reload, between, click_at, color_of, drag_through, expect_page_says, expect_panels_fit,
+  heap_is_full, hurry_to_night, point_at, is_dark, is_earth, look, open_without_looking, show_all,
+  twin,
 }
 import ./opening { dig_elsewhere }
 import ./rules/grid { Spot }
@@ -12,13 +13,6 @@ import ./scene/land { center_of }
 import ./world { World }
 
 with test_tabs
-
-const heap_is_full = "The heap is full. Fill something in to dig more."
-
-fn expect_page_says(tab: BrowserTab, barrows: Int, notices: [Text] = []) {
-  expect tab.texts(css("#heap")) == ["Spoil heap: {barrows} of 200"]
-  expect tab.texts(css(".notices p")) == notices
-}
 
 test "a drag that fills the heap digs no further, and the page says so and shows a mound" {
   set_time_limit(960s)
@@ -62,8 +56,6 @@ test "the tally gives the heap at every width" {
     expect_page_says(tab, 0)
   }
 }
-
-fn between(a: Spot, b: Spot) -> Vec2 { center_of(a).mix(center_of(b), 0.5) }
 
 fn open_with_trowel(edit same: World) -> BrowserTab {
   tab = open_without_looking()
@@ -163,7 +155,7 @@ test "the panels fit a window of any width, even with both notices showing" {
     "1 waiting",
     "Chambers and haystacks need two ways in.",
   ])
-  for width in [1280, 1001, 1000, 941, 940, 600, 410, 409, 360, 320] {
+  for width in [1280, 1047, 1046, 1001, 1000, 941, 940, 600, 456, 455, 410, 409, 360, 320] {
     expect_panels_fit(tab, width, 568)
   }
 }

@@ -46,6 +46,13 @@ pub fn hold(next: Tool) {
 
 pub fn clear_marks() { @burrow.clear_marks() }
 
+// A pointer that's at work is forgotten, so the rest of its drag doesn't move the view instead.
+pub fn undo() {
+  if @is_working { @pointers = gestures.Pointers() }
+  stop_working()
+  @burrow.undo()
+}
+
 pub fn toggle_pause() { @is_paused = not @is_paused }
 pub fn toggle_hurry() { @is_hurried = not @is_hurried }
 
