@@ -70,6 +70,10 @@ canvas.has-tool { cursor: crosshair; }
   .zoom { bottom: 64px; }
 }
 
+@media (width < 600px) {
+  .top:has(.notices .panel) :is(hgroup p, .straws) { display: none; }
+}
+
 @media (max-width: 455px) {
   .toolbar { gap: 0; padding-inline: 4px; }
   .toolbar hr { display: none; }
