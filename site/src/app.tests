@@ -345,6 +345,7 @@ test "the help explains the marks, and the panels fit a phone" {
   expect tab.is_visible(ribbons)
   expect tab.has_text(css("dialog"), "puts a barrow on the spoil heap, which holds 200.")
   expect tab.has_text(css("dialog"), "With the trowel, tap a passage to mark or unmark it")
+  expect tab.has_text(css("dialog"), "each further press goes one further back, up to 20.")
   tab.click("Back to the burrow")
   expect not tab.is_visible(ribbons)
 

@@ -1,5 +1,6 @@
 // What the colors mean, and how to play.
 import widgets/dialog { Dialog }
+import ./history { most_strokes }
 import ./rules/colony { full_heap }
 
 pub view Help(children: view(), on.close) {
@@ -32,6 +33,12 @@ pub view Help(children: view(), on.close) {
       "With the trowel, tap a passage to mark or unmark it, or drag along several. Marks close "
       "oldest first. One waits while closing it would cut off a tunnel or leave a chamber or "
       "haystack with one way in, while the heap is empty, or while a badger is in the way."
+    </p>
+    <p>
+      "Undo takes back your latest tap, drag, step of the ring or press of “Clear marks”, and each "
+      "further press goes one further back, up to {most_strokes}. There's no redo, and time doesn't "
+      "go back. If a badger has moved into what you dug, that part is marked, and is filled in once "
+      "it has left."
     </p>
     <p class="wide-only">
       "By keyboard, I, J, K and L move a ring, and U and O move it up to the left and right. Hold "
