@@ -2,6 +2,7 @@ import random
 import ./opening { dig_elsewhere, drag_spade_through, opening_scene }
 import ./rules/helpers { at, chains_seen, dig_anywhere, passages_of }
 import ./rules/routes
+import ./rules/tunnels { Tunnels }
 import ./scene/shapes
 
 const frame = 1.0 / 60.0
@@ -238,4 +239,125 @@ test "a step of the marker is one stroke, even if it has to dig its way out to t
     world.undo()
     expect world.colony.heap == barrows
   }
+}
+
+// Makes any kind of stroke, in a part of the hill that's small enough for them to meet.
+fn stroke_at_random(edit world: World, edit rng: random.Rng) {
+  spots = List.filled_by(3, _ => at(rng.below(14), 10 + rng.below(16)))
+  points = spots.map(center_of)
+  heading = Heading.all[rng.below(6)]
+  world.marker_spot = spots[0]
+  match rng.below(13) {
+    0 | 1 => world.tap(points[0])
+    2 | 3 => drag_spade_through(edit world, spots[..2])
+    4 | 5 => world.tap_trowel(points[0])
+    6..=9 => {
+      for k in 1..3 { world.drag_trowel(points[k - 1], points[k]) }
+      world.lift_spade(points[2])
+    }
+    10 => world.dig_by_marker(heading)
+    11 => world.mark_by_marker(heading)
+    else => world.clear_marks()
+  }
+}
+
+fn scene_in_full_view() -> World {
+  var world = opening_scene()
+  world.camera.resize(1280.0, 800.0)
+  world.camera.zoom_by(0.0)
+  world
+}
+
+// These numbers were taken before there was an Undo.
+test "a burrow in which Undo is never pressed plays just as it did" {
+  set_time_limit(120s)
+  var world = scene_in_full_view(), rng = random.new(1), waited = 0
+  for _ in 0..300 {
+    stroke_at_random(edit world, edit rng)
+    world.advance(0.5)
+    waited += world.marks.waiting.size
+  }
+
+  scene = world.colony
+  places = scene.crowd.strides.sum(stride => stride.to)
+  expect (scene.deliveries, scene.wear.polish.sum(), places, scene.heap, waited)
+    == (1421, 14481370, 293498, 78, 1679)
+}
+
+// The plain model of Undo is a list of these.
+data Seen { tunnels: Tunnels, heap: Int, marks: List<Passage>, walls: Walls }
+
+fn see(world: World) -> Seen {
+  (scene, marks) = (world.colony, world.marks.waiting)
+  Seen { tunnels: scene.tunnels, heap: scene.heap, marks, walls: world.walls }
+}
+
+test "with no beat in between, each press leaves things just as they were before its stroke" {
+  set_time_limit(240s)
+  (seed, barrows) = (each(1, 2), each(0, 195))
+  var world = scene_in_full_view(), rng = random.new(seed), undone = 0
+  dig_elsewhere(edit world, until: barrows)
+  for _ in 0..10 {
+    world.advance(1.0)
+    var earlier = List<Seen>()
+    for _ in 0..30 {
+      if rng.chance(0.4) and earlier.pop() is some(before) {
+        world.undo()
+        expect see(world) == before
+        undone += 1
+        continue
+      }
+
+      before = see(world)
+      stroke_at_random(edit world, edit rng)
+      if see(world) != before { earlier.push(before) }
+    }
+  }
+
+  expect undone > 60
+}
+
+test "with beats in between, undoing every stroke still leads back to the burrow as it was" {
+  set_time_limit(240s)
+  (seed, barrows) = (each(1, 2, 3), each(0, 195))
+  var world = scene_in_full_view(), rng = random.new(seed), waits = 0
+  dig_elsewhere(edit world, until: barrows)
+  first = see(world)
+  for _ in 0..3 {
+    world.history = History()
+    while world.history.strokes.size < 20 {
+      if rng.chance(0.2) and world.history.strokes.size > 1 { world.undo() }
+      stroke_at_random(edit world, edit rng)
+      world.advance(rng.float() * 2.0)
+    }
+
+    while world.can_undo() {
+      world.undo()
+      if world.history.unfinished is not none { waits += 1 }
+      world.advance(rng.float() / 2.0)
+    }
+
+    for _ in 0..200 {
+      if world.history.unfinished is not none { world.advance(0.5) }
+    }
+
+    expect see(world) == first
+  }
+
+  // Little can be dug with the heap nearly full, so few undos have to wait there.
+  expect waits > (if barrows == 0 { 5 } else { 0 })
+}
+
+test "a passage that stays closed through an undo keeps its wall" {
+  var world = opening_scene()
+  door = Passage(at(13, 28), at(14, 29))
+  drag_spade_through(edit world, [at(7, 23), at(9, 23)])
+  world.advance(0.01)
+  while not world.colony.has_badger_in(door) { world.advance(0.5) }
+  world.toggle_mark(door)
+  world.toggle_mark(Passage(at(0, 4), at(1, 4)))
+  while world.colony.tunnels.has(door) { world.advance(0.5) }
+  walls = copy world.walls
+  world.undo()
+  expect world.walls == walls and walls != Walls() and not world.colony.tunnels.has(door)
 }
