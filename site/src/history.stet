@@ -13,10 +13,14 @@ pub type History {
   // The latest stroke is a drag that's still going on.
   pub readonly has_counted_drag: Bool = false,
 }
+  claim @strokes.size <= most_strokes
 
 pub fn History.new() -> History { History {} }
 
 pub fn History.add(edit self, take before: Checkpoint, is_drag: Bool) {
+  // Only the oldest of 20 is forgotten.
+  claim @strokes == (old @strokes)[max(old @strokes.size - 19, 0)..] + [before]
+
   if @strokes.size == most_strokes { @strokes.remove(0) }
   @strokes.push(before)
   @unfinished = none

@@ -3,7 +3,7 @@ import browser
 import graphics { Frame, RenderPass }
 import shading { Vec2 }
 import ./history { Checkpoint, History }
-import ./rules/colony { Colony, beats_per_second, full_heap }
+import ./rules/colony { Colony, beats_per_second, full_heap, keeps_time }
 import ./rules/counting { count_up }
 import ./rules/grid { Spot }
 import ./rules/marks { Marks }
@@ -266,7 +266,17 @@ fn World.as_stroke(edit self, work: fn(edit World), is_drag: Bool = false) {
 pub fn World.can_undo(self) -> Bool { not @history.strokes.is_empty() }
 
 pub fn World.undo(edit self) {
-  claim never panics
+  claim never panics except [count_up]
+  claim keeps_time(old @colony, @colony)
+
+  // It's the latest stroke that's taken back, and exactly so if there has been no beat since.
+  claim @history.strokes == (old @history.strokes)[..max(old @history.strokes.size - 1, 0)]
+  claim match old @history.strokes.last() {
+    some(latest) => if latest.snapshot.has_same_badgers_as(old @colony) {
+      latest.snapshot.shows(@colony, @marks)
+    }
+    none => identical(@colony, old @colony) and @marks.waiting == old @marks.waiting
+  }
 
   @end_drag()
   if @history.begin_undo() { @go_back() }

@@ -238,6 +238,14 @@ pub fn Colony.fill(edit self, passage: Passage) -> Bool {
 
 // ## Going back
 
+// It's the same beat, no badger's place, load or errand has changed, and no wall has gained polish.
+pub spec fn keeps_time(before: Colony, after: Colony) -> Bool {
+  after.beat == before.beat
+    and after.crowd == before.crowd
+    and after.chores == before.chores
+    and every spot, was in before.wear.polish { after.wear.polish[spot] <= was }
+}
+
 pub fn Colony.survey(self) -> Survey {
   claim result.tunnels == @tunnels and result.heap == @heap and @is_subject_of(result)
 

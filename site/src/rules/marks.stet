@@ -1,6 +1,6 @@
 // The passages that are waiting to be filled in. They're kept apart from the colony, so that
 // badgers can take no notice of them.
-import ./colony { Colony }
+import ./colony { Colony, keeps_time }
 import ./grid { spot_count }
 import ./tour { Tour }
 import ./tunnels { Passage, Tunnels }
@@ -31,7 +31,7 @@ pub fn Marks.replace_all(edit self, take passages: List<Passage>) { @waiting = p
 pub fn Marks.close_all_that_can(edit self, edit colony: Colony) -> List<Passage> {
   claim never panics
   claim terminates
-  claim colony.crowd == old colony.crowd and colony.chores == old colony.chores
+  claim keeps_time(old colony, colony)
 
   // Each one was marked and took a barrow, and nothing else closes.
   claim every passage in result { (old @waiting).has(passage) }
@@ -42,6 +42,9 @@ pub fn Marks.close_all_that_can(edit self, edit colony: Colony) -> List<Passage>
   if @waiting.is_empty() or colony.heap == 0 { return closed }
   if colony.tunnels != @judged { @needed = Set.of(Tour(colony.tunnels).bottlenecks()) }
   while colony.heap > 0 and close_oldest(@waiting, edit colony, edit @needed) is some(k) {
+    invariant every passage in closed { (old @waiting).has(passage) }
+    invariant every passage in @waiting { (old @waiting).has(passage) }
+
     closed.push(@waiting.remove(k))
   }
 

@@ -1,14 +1,28 @@
 // What Undo goes back to. Time isn't part of it, so the badgers may since have got in the way.
-import ./colony { Colony }
+import ./colony { Colony, keeps_time }
+import ./counting { count_up }
 import ./crowd { Stride }
+import ./grid { spot_count }
 import ./marks { Marks }
-import ./survey { Survey }
+import ./survey { Survey, has_room_for }
 import ./tunnels { Passage }
 
 pub type Snapshot { pub readonly survey: Survey, waiting: List<Passage>, strides: List<Stride> }
+  claim @survey.heap <= 200 and every stride in @strides { has_room_for(stride, @survey.tunnels) }
 
 pub fn Snapshot.new(colony: Colony, marks: Marks) -> Snapshot {
+  claim result.shows(colony, marks) and result.has_same_badgers_as(colony)
+
   Snapshot { survey: colony.survey(), waiting: marks.waiting, strides: colony.crowd.strides }
+}
+
+pub spec fn Snapshot.shows(self, colony: Colony, marks: Marks) -> Bool {
+  colony.tunnels == @survey.tunnels and colony.heap == @survey.heap and marks.waiting == @waiting
+}
+
+// No dig, closing or mark can make this false, but a beat can.
+pub spec fn Snapshot.has_same_badgers_as(self, colony: Colony) -> Bool {
+  colony.is_subject_of(@survey) and colony.crowd.strides == @strides
 }
 
 pub fn Snapshot.matches(self, colony: Colony, marks: Marks) -> Bool {
@@ -18,6 +32,32 @@ pub fn Snapshot.matches(self, colony: Colony, marks: Marks) -> Bool {
 // Goes as far back as the badgers allow, and returns whether that was all the way. If it wasn't,
 // the passages that are still to be filled in are marked.
 pub fn Snapshot.bring_back(self, edit colony: Colony, edit marks: Marks) -> Bool {
+  claim never panics except [count_up]
+  claim terminates
+
+  // With no beat in between, all is just as it was.
+  claim if @has_same_badgers_as(old colony) { result and @shows(colony, marks) }
+
+  // Otherwise only a badger can hold it up. Once it's done, nothing newer is left, and any older
+  // passage that's missing had been marked.
+  claim result
+    == (old colony.is_subject_of(@survey)
+      and every stride in colony.crowd.strides { has_room_for(stride, @survey.tunnels) })
+  claim if result {
+    every a in 0..spot_count {
+      every b in 0..spot_count {
+        if colony.tunnels.joins(a, b) {
+          @survey.tunnels.joins(a, b)
+        } else {
+          not @survey.tunnels.joins(a, b) or @waiting.has(Passage(a, b))
+        }
+      }
+    }
+  }
+
+  // Time doesn't go back, and nor does polish.
+  claim keeps_time(old colony, colony)
+
   closed_since = @waiting.filter(passage => not colony.tunnels.has(passage))
   is_done = colony.restore(@survey)
 
@@ -37,6 +77,8 @@ pub fn Snapshot.bring_back(self, edit colony: Colony, edit marks: Marks) -> Bool
 }
 
 fn restore_round_badgers(survey: Survey, edit colony: Colony) {
+  claim keeps_time(old colony, colony)
+
   var roomy = copy survey
   roomy.make_room(colony.crowd.strides, colony.tunnels)
   if colony.restore(roomy) { return }
@@ -44,6 +86,8 @@ fn restore_round_badgers(survey: Survey, edit colony: Colony) {
   // The heap can't hold the earth of both, so it only reopens as many as fit.
   closed = survey.tunnels.passages_not_in(colony.tunnels)
   loop {
+    decreases 200 - colony.heap
+
     barrows = colony.heap
     for passage in closed { colony.dig(passage.a, passage.b) }
     if colony.heap == barrows { return }
@@ -59,6 +103,13 @@ fn left_over(survey: Survey, colony: Colony) -> List<Passage> {
 }
 
 fn mark_and_close(passages: [Passage], edit colony: Colony, edit marks: Marks) {
+  claim every a in 0..spot_count {
+    every b in 0..spot_count {
+      colony.tunnels.joins(a, b) == (old colony).tunnels.joins(a, b)
+        or (not colony.tunnels.joins(a, b) and passages.has(Passage(a, b)))
+    }
+  }
+
   marks.replace_all(passages.filter(passage => colony.can_mark(passage)))
   _ = marks.close_all_that_can(edit colony)
 }

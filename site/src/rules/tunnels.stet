@@ -42,6 +42,8 @@ pub fn Tunnels.open_spots(self) -> List<Spot> {
 }
 
 pub fn Tunnels.passages_not_in(self, other: Tunnels) -> List<Passage> {
+  claim every passage in result { @has(passage) and not other.has(passage) }
+
   var passages = List<Passage>()
   for from, exits in @exits {
     for to in exits {
