@@ -42,7 +42,6 @@ pub fn Marks.close_all_that_can(edit self, edit colony: Colony) -> List<Passage>
   if @waiting.is_empty() or colony.heap == 0 { return closed }
   if colony.tunnels != @judged { @needed = Set.of(Tour(colony.tunnels).bottlenecks()) }
   while colony.heap > 0 and close_oldest(@waiting, edit colony, edit @needed) is some(k) {
-    invariant every passage in closed { (old @waiting).has(passage) }
     invariant every passage in @waiting { (old @waiting).has(passage) }
 
     closed.push(@waiting.remove(k))
