@@ -118,6 +118,9 @@ pub view Toolbar() {
 
 // A disabled one keeps the focus, as the zoom buttons do.
 view Button(control: Control, is_on: Bool? = none, is_disabled: Bool = false) {
+  // Few browsers make a click of a second finger's tap, so during a drag Undo doesn't wait for one.
+  var has_run_early = false
+
   <button
     class="ghost icon"
     aria-label={control.label}
@@ -125,7 +128,11 @@ view Button(control: Control, is_on: Bool? = none, is_disabled: Bool = false) {
     aria-disabled={is_disabled}
     data-tip={control.label}
     data-tip-keys={control.shortcut.upper_ascii()}
-    on.click={run(control)}
+    on.pointerdown={
+      @has_run_early = control == :undo and play.is_dragging()
+      if @has_run_early { run(control) }
+    }
+    on.click={if not @has_run_early or event.click_count == 0 { run(control) }}
   >
     <Icon name={icon_of(control)}/>
   </button>

@@ -46,9 +46,11 @@ pub fn hold(next: Tool) {
 
 pub fn clear_marks() { @burrow.clear_marks() }
 
+pub fn is_dragging() -> Bool { @is_working and @pointers.count() > 0 }
+
 // A pointer that's at work is forgotten, so the rest of its drag doesn't move the view instead.
 pub fn undo() {
-  if @is_working { @pointers = gestures.Pointers() }
+  if is_dragging() { @pointers = gestures.Pointers() }
   stop_working()
   @burrow.undo()
 }

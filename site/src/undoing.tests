@@ -2,7 +2,7 @@
 import test_tabs { BrowserTab, css, wait }
 import ./looking {
   between, click_at, color_of, drag_through, expect_page_says, heap_is_full, is_dark, is_earth,
-  look, open_without_looking, point_at, show_all, twin,
+  look, open_without_looking, pixel_of, point_at, show_all, twin,
 }
 import ./opening { dig_elsewhere }
 import ./rules/helpers { at }
@@ -136,6 +136,31 @@ test "undo in the middle of a drag takes it back, and the rest of it neither dig
   // The room is still where it was on the screen.
   tab.press("t")
   click_at(tab, same, center_of(at(8, 23)))
+  expect_page_says(tab, 0)
+}
+
+test "a second finger or a mouse can press the button during a finger's drag, which counts once" {
+  set_time_limit(240s)
+  (tab, same) = (open_without_looking(has_touch_screen: true), twin())
+  for room in [at(8, 23), at(9, 23)] { click_at(tab, same, center_of(room)) }
+  (x, y) = pixel_of(same, center_of(at(12, 16)))
+  for (is_finger, barrows) in [(true, 2), (false, 2), (true, 1)] {
+    if barrows == 1 { tab.tap("Undo") }
+    tab.finger_down(css("canvas"), x, y)
+    tab.finger_move(css("canvas"), x, y + 90.0)
+    expect_page_says(tab, barrows + 3)
+    if is_finger {
+      tab.finger_down("Undo", 10.0, 10.0, finger: 2)
+      tab.finger_up(finger: 2)
+    } else {
+      tab.click("Undo")
+    }
+
+    tab.finger_up()
+    expect_page_says(tab, barrows)
+  }
+
+  tab.press_in("Undo", "enter")
   expect_page_says(tab, 0)
 }
 
