@@ -55,7 +55,7 @@ Nothing is saved, so a reload loses all that you've dug, filled in or marked. On
 
 ## The rules
 
-Time passes in beats, two to a second. These rules are **proved** for every beat, whatever is dug or filled in. They're about the spots and the counts in site/src/rules, and not about the picture.
+Time passes in beats, two to a second. These rules are **proved** for every beat, whatever is dug, filled in or undone. They're about the spots and the counts in site/src/rules, and not about the picture.
 
 ### Traffic
 
@@ -80,18 +80,25 @@ Time passes in beats, two to a second. These rules are **proved** for every beat
 ### Digging, filling and polish
 
 - The heap starts empty and holds 0 to 200 barrows, and that's exactly how many more passages there are than the burrow began with.
-- Every badger stands on an open spot, and every open spot has a way to the meadow. Whichever one spot is blocked, each chamber or haystack still has a way to each other. For those ways, the burrow is checked as it's laid out and before every closing, and it's proved that the check is enough and that digging spoils none.
+- Every badger stands on an open spot and glides only through an open passage, and every open spot has a way to the meadow. Whichever one spot is blocked, each chamber or haystack still has a way to each other. For those ways, the burrow is checked as it's laid out and before every closing, and it's proved that the check is enough and that digging and undoing spoil none.
 - A dig adds its passage just when that's new, joins two neighboring spots of which one is open, and the heap has room. It goes both ways, and costs one barrow. Nothing else changes, until marks close. A tap, a drag or a step of the ring is a row of digs, and choosing those is only tested.
-- Only marked passages close, each for one barrow, and never one that a badger went through in the latest beat. Closing them changes no badger's place, load or errand. That a mark does close as soon as it can, oldest first, is only tested.
+- Apart from an undo, only marked passages close, each for one barrow, and never one that a badger went through in the latest beat. Closing them changes no badger's place, load or errand. That a mark does close as soon as it can, oldest first, is only tested.
 - A spot loses all its polish when it's turned to earth, and closing takes none from any other.
 - The path that's given for a badger's dotted line keeps to open passages, even between beats.
 - At the next beat, every route is the cheapest that there now is, counting a toll for going against the stream. The size of that toll is only tested.
 - A spot gains polish when a badger that's awake is pushed out of it, away from its goal, and at no other time. All polish fades a little at every tenth beat.
 
+### Undo
+
+- At most 20 strokes are kept, each as a record of the tunnels, the heap and the marks. Only the oldest is forgotten, and a press goes back to the latest. With none, it changes no passage, badger or mark. That a record is made just before each stroke that changes something, and once for a whole drag, is only tested.
+- If the badgers are just as they were when the record was made, as they are with no beat in between, the tunnels, the heap and the marks go back to it exactly.
+- Otherwise an undo is finished just when that would leave no badger in the earth, or gliding through it. Then no newer passage is left, and any older one that's missing had a mark on it. Which marks there are then, and what's done while an undo waits, are only tested.
+- An undo never changes the beat, or any badger's place, load or errand, and no wall gains polish by it.
+
 ### Panics
 
-- A dig, a closing, or a tap or a drag of the spade or the trowel never panics. Nor does a beat, or the gliding between beats, unless a count passes 2^56 or the search for a chain runs out of stack. A test makes the longest chain, of all 240 badgers.
-- A beat always comes to an end, and so does closing the marks.
+- A dig, a closing, or a tap or a drag of the spade or the trowel never panics. Nor does an undo, a beat, or the gliding between beats, unless a count passes 2^56 or the search for a chain runs out of stack. A test makes the longest chain, of all 240 badgers.
+- A beat always comes to an end, and so do closing the marks and going back to a record.
 - None of that covers laying out a new burrow, drawing, the keyboard's ring, the page's own handlers or running out of memory. Nor is it proved that the spade's and the clock's loops end, since they count in floats.
 
 ### What isn't proved
@@ -102,6 +109,8 @@ These are **only tested**, on a few burrows:
 
 - The badger that has tried longest always does have a route and room, and so moves at every beat. No errand takes 500 beats. Both are also tried while someone digs and fills in at random, though a poor burrow may make errands longer. With the whole burrow marked, the eldest still moves at every beat, and loads arrive in every minute.
 - A new burrow has 240 badgers, and an untouched one plays as it did before there was a heap.
+- A burrow in which Undo is never pressed plays as it did before there was one, through 300 random strokes.
+- An undo that has to wait does finish, and undoing every stroke leads back to the burrow as it was, walls and all.
 - A mark waits for just the reasons in the table, and the page gives the first. A plain model, which floods the burrow for each spot that could be blocked, gives the same answers.
 - The trowel picks the passage under a tap and those along a drag, and the keyboard can mark any of them. The spade's outline is what a tap then digs.
 - The straw keeps going round, and doesn't pile up in one place or drain out of the haystacks. That covers which errand comes next, and how bedding goes musty.
@@ -113,10 +122,10 @@ These are **only tested**, on a few burrows:
 - A closed passage has earth across it, even at a chamber's door, and no ribbon or badger is left in it.
 - The picture has the badgers, their loads, the tunnels, beds, polish, ribbons, marks, mound and pins where they belong, and the page's words and numbers match the colony.
 
-The page has only been run on Chromium's software GPU, so its frame rate on a real one hasn't been measured. Apart from drawing, a beat there took about 2 ms with the whole burrow marked, and a closing about 0.3 ms.
+The page has only been run on Chromium's software GPU, so its frame rate on a real one hasn't been measured. Apart from drawing, a beat there took about 2 ms with the whole burrow marked, and a closing about 0.3 ms. Undoing a drag of 200 passages took 7 ms, or up to 45 with badgers in them. Each beat then took 20 to 40 ms until they had left.
 
 ## The code
 
-It's all in site/src. rules/ is the colony, with no drawing in it: start with crowd.stet, which alone can move a badger, and traffic.stet, which finds the chains. The rules of a whole beat are the claims on `Colony.step`, in terms that right_of_way.stet and ledger.stet define. ways.stet says what makes a burrow sound, tour.stet checks it, and marks.stet picks which passage closes next. scene/ has a file for each thing that's drawn. world.stet joins the two, and the other files are the page.
+It's all in site/src. rules/ is the colony, with no drawing in it: start with crowd.stet, which alone can move a badger, and traffic.stet, which finds the chains. The rules of a whole beat are the claims on `Colony.step`, in terms that right_of_way.stet and ledger.stet define. ways.stet says what makes a burrow sound, tour.stet checks it, marks.stet picks which passage closes next, and snapshot.stet is what Undo goes back to. scene/ has a file for each thing that's drawn. world.stet joins the two, history.stet keeps its strokes, and the other files are the page.
 
 The page uses Stet's look, icons, dialog, tooltips, shortcuts and gestures, and the zoom rules and buttons of extra/zoomable. It leaves out the `Zoomable` frame, since a drag here has to dig, and the canvas is redrawn at each scale and not enlarged. The notices about the heap and the marks aren't toasts, since each has to stay, and change, for as long as it's true.
