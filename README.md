@@ -55,7 +55,7 @@ Nothing is saved, so a reload loses all that you've dug, filled in or marked. On
 
 ## The rules
 
-Time passes in beats, two to a second. These rules are **proved** for every beat, whatever is dug, filled in or undone. They're about the spots and the counts in site/src/rules, and not about the picture.
+Time passes in beats, two to a second. These rules are **proved** for every beat, whatever is dug, filled in or undone. They're about the spots and the counts, and not about the picture. Turning a tap, a drag or a key into digs and marks is only tested.
 
 ### Traffic
 
@@ -80,20 +80,23 @@ Time passes in beats, two to a second. These rules are **proved** for every beat
 ### Digging, filling and polish
 
 - The heap starts empty and holds 0 to 200 barrows, and that's exactly how many more passages there are than the burrow began with.
-- Every badger stands on an open spot and glides only through an open passage, and every open spot has a way to the meadow. Whichever one spot is blocked, each chamber or haystack still has a way to each other. For those ways, the burrow is checked as it's laid out and before every closing, and it's proved that the check is enough and that digging and undoing spoil none.
-- A dig adds its passage just when that's new, joins two neighboring spots of which one is open, and the heap has room. It goes both ways, and costs one barrow. Nothing else changes, until marks close. A tap, a drag or a step of the ring is a row of digs, and choosing those is only tested.
+- Every badger stands on an open spot and glides only through an open passage, and every open spot has a way to the meadow. Whichever one spot is blocked, each chamber or haystack still has a way to each other. Those ways are checked as the burrow is laid out and before every closing. It's proved that the check is enough, and that digging and undoing can't spoil them.
+- A dig adds its passage just when that's new, joins two neighboring spots of which one is open, and the heap has room. It goes both ways, and costs one barrow. Nothing else changes, until marks close.
 - Apart from an undo, only marked passages close, each for one barrow, and never one that a badger went through in the latest beat. Closing them changes no badger's place, load or errand. That a mark does close as soon as it can, oldest first, is only tested.
 - A spot loses all its polish when it's turned to earth, and closing takes none from any other.
 - The path that's given for a badger's dotted line keeps to open passages, even between beats.
-- At the next beat, every route is the cheapest that there now is, counting a toll for going against the stream. The size of that toll is only tested.
+- At the first beat after the tunnels change, every route is the cheapest that there is, counting a toll for going against the stream. At other beats, only one site's routes are brought up to date. The size of the toll is only tested.
 - A spot gains polish when a badger that's awake is pushed out of it, away from its goal, and at no other time. All polish fades a little at every tenth beat.
 
 ### Undo
 
-- At most 20 strokes are kept, each as a record of the tunnels, the heap and the marks. Only the oldest is forgotten, and a press goes back to the latest. With none, it changes no passage, badger or mark. That a record is made just before each stroke that changes something, and once for a whole drag, is only tested.
-- If the badgers are just as they were when the record was made, as they are with no beat in between, the tunnels, the heap and the marks go back to it exactly.
-- Otherwise an undo is finished just when that would leave no badger in the earth, or gliding through it. Then no newer passage is left, and any older one that's missing had a mark on it. Which marks there are then, and what's done while an undo waits, are only tested.
+Undo goes back to a record of the tunnels, the heap and the marks. A record is made just before each stroke that changes something, and once for a whole drag. That timing is only tested.
+
+- Up to 20 records are kept, and only the oldest is forgotten. Each press uses up the latest. With none, a press changes no passage, badger or mark.
 - An undo never changes the beat, or any badger's place, load or errand, and no wall gains polish by it.
+- If no beat has passed since the record was made, the tunnels, the heap and the marks go back to it exactly.
+- After a beat, a try at going back succeeds unless it would leave a badger in the earth, or gliding through it. Once it succeeds, every newer passage is gone, and every older one is open unless the record has a mark on it.
+- The rest of an undo after a beat is only tested: that it's tried at the press and again at each beat, what's open while it waits, and which marks there are afterward. A new stroke ends the wait, so the undo may never be finished.
 
 ### Panics
 
@@ -110,7 +113,7 @@ These are **only tested**, on a few burrows:
 - The badger that has tried longest always does have a route and room, and so moves at every beat. No errand takes 500 beats. Both are also tried while someone digs and fills in at random, though a poor burrow may make errands longer. With the whole burrow marked, the eldest still moves at every beat, and loads arrive in every minute.
 - A new burrow has 240 badgers, and an untouched one plays as it did before there was a heap.
 - A burrow in which Undo is never pressed plays as it did before there was one, through 300 random strokes.
-- An undo that has to wait does finish, and undoing every stroke leads back to the burrow as it was, walls and all.
+- An undo that has to wait does finish if no new stroke is made, and undoing every stroke leads back to the burrow as it was, walls and all.
 - A mark waits for just the reasons in the table, and the page gives the first. A plain model, which floods the burrow for each spot that could be blocked, gives the same answers.
 - The trowel picks the passage under a tap and those along a drag, and the keyboard can mark any of them. The spade's outline is what a tap then digs.
 - The straw keeps going round, and doesn't pile up in one place or drain out of the haystacks. That covers which errand comes next, and how bedding goes musty.
