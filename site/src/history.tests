@@ -2,6 +2,7 @@
 import ./opening { dig_elsewhere, drag_spade_through, opening_scene, play_beat, waiting_in }
 import ./rules/grid { Spot }
 import ./rules/helpers { at, door_of, passages_of }
+import ./rules/tunnels { Passage }
 import ./scene/land { center_of }
 import ./world { World }
 
@@ -164,4 +165,48 @@ test "clearing the marks keeps a room that an undo was waiting for" {
   world.clear_marks()
   for _ in 0..20 { play_beat(edit world) }
   expect world.colony.heap == 1 and waiting_in(world) == (0, none)
+}
+
+// ## Strokes that are made while an undo waits
+
+const old_entrance = Passage(at(0, 4), at(1, 4))
+const new_entrance = Passage(at(0, 5), at(1, 4))
+
+fn play_beats(edit world: World, count: Size) {
+  for _ in 0..count { play_beat(edit world) }
+}
+
+fn undo_a_new_entrance() -> World {
+  var world = opening_scene()
+  world.toggle_mark(old_entrance)
+  drag_spade_through(edit world, [at(1, 4), at(0, 5)])
+  play_beats(edit world, 2)
+  world.undo()
+  expect world.marks.waiting == [new_entrance] and not world.colony.tunnels.has(old_entrance)
+  world
+}
+
+fn expect_the_old_entrance_back(world: World) {
+  expect not world.colony.tunnels.has(new_entrance) and world.marks.waiting == [old_entrance]
+  expect waiting_in(world) == (1, "Chambers and haystacks need two ways in.")
+}
+
+test "an undo that's waiting outlasts a tap far away" {
+  var world = undo_a_new_entrance()
+  world.tap(center_of(at(8, 23)))
+  play_beats(edit world, 40)
+  expect_the_old_entrance_back(world)
+  expect world.colony.tunnels.is_open(at(8, 23)) and world.colony.heap == 1
+}
+
+test "it outlasts the undoing of that tap too, whenever that comes" {
+  var world = undo_a_new_entrance()
+  world.tap(center_of(at(8, 23)))
+  play_beats(edit world, each(0, 1, 40))
+  world.undo()
+  play_beats(edit world, 40)
+  expect_the_old_entrance_back(world)
+  expect world.colony.tunnels == opening_scene().colony.tunnels and world.colony.heap == 0
+  world.undo()
+  expect_as_it_began(world)
 }
