@@ -1,0 +1,182 @@
+// Strokes, undos and beats at random, beside a plain model of what the viewer has asked for.
+import random { Rng }
+import ./opening { dig_elsewhere, drag_spade_through, opening_scene, play_beat }
+import ./rules/colony { full_heap }
+import ./rules/grid { Spot }
+import ./rules/helpers { at, can_be_parted, cuts_off_a_tunnel, passages_of }
+import ./rules/tunnels { Passage, Tunnels }
+import ./scene/marker { Heading }
+import ./world { World }
+
+// What the strokes that haven't been undone ask for. A passage is to stay `open`, or has been
+// `marked` by the trowel, or else is to be earth. `owed` are the marks that an undo may reopen.
+data Wishes { open: Set<Passage>, marked: Set<Passage> = Set(), owed: Set<Passage> = Set() }
+
+fn Wishes.keep(edit self, passage: Passage) {
+  @open.add(passage)
+  @marked.swap_remove(passage)
+  @owed.swap_remove(passage)
+}
+
+fn Wishes.mark(edit self, passage: Passage) {
+  @open.swap_remove(passage)
+  @marked.add(passage)
+}
+
+fn Wishes.wants_earth(self, passage: Passage) -> Bool {
+  not @open.has(passage) and not @marked.has(passage)
+}
+
+// `earlier` has the wishes from before each stroke.
+type Session { world: World, rng: Rng, wishes: Wishes, earlier: List<Wishes> = [] }
+
+fn Session.new(seed: Int, barrows: Int) -> Session {
+  var world = opening_scene()
+  dig_elsewhere(edit world, until: barrows)
+  wishes = Wishes { open: Set.of(passages_of(world.colony.tunnels)) }
+  Session { world, rng: random.new(seed), wishes }
+}
+
+fn Session.seen(self) -> (Tunnels, Int, List<Passage>) {
+  (@world.colony.tunnels, @world.colony.heap, @world.marks.waiting)
+}
+
+// ## Steps
+
+// The leftmost entrance is busy, and can't close until there's another. Most picks are by a mark.
+fn Session.pick_spot(edit self) -> Spot {
+  if @rng.chance(0.6) and @rng.choice(@world.marks.waiting) is some(mark) {
+    return if @rng.chance(0.5) { mark.a } else { mark.b }
+  }
+
+  near = [at(1, 4), at(2, 4), at(3, 4), at(4, 4), at(7, 23), at(12, 16)]
+  @rng.choice(near.flat_map(grid.neighbors).filter(spot => @world.colony.tunnels.is_open(spot)))
+    else panic("nothing is open")
+}
+
+// The spade follows a straight line exactly.
+fn Session.use_spade(edit self) {
+  (start, heading) = (@pick_spot(), [Heading.left, :right, :up_left, :up_right][@rng.below(4)])
+  var line: List<Spot> = [start]
+  for _ in 0..1 + @rng.below(3) { line.push_unique(marker.step(line[line.size - 1], heading)) }
+  if line.size == 1 { return }
+  if @world.colony.tunnels.is_open(line[line.size - 1]) and @rng.chance(0.5) { line.reverse() }
+
+  was = copy @world.colony.tunnels
+  drag_spade_through(edit @world, line)
+  (now, marks) = (@world.colony.tunnels, @world.marks.waiting)
+  dug = passages_of(now).filter(passage => not was.has(passage))
+  for passage in dug { @wishes.keep(passage) }
+  for k in 1..line.size {
+    passage = Passage(line[k - 1], line[k])
+
+    // The drag's own earth can close a mark ahead of it, which it then digs afresh.
+    if not dug.is_empty() and now.has(passage) and not marks.has(passage) { @wishes.keep(passage) }
+  }
+}
+
+fn Session.use_trowel(edit self) {
+  spot = @pick_spot()
+  passage = Passage(spot, @rng.choice(@world.colony.tunnels.exits[spot]) else return)
+  if @world.marks.waiting.has(passage) {
+    @wishes.keep(passage)
+  } else if @world.colony.can_mark(passage) {
+    @wishes.mark(passage)
+  }
+
+  @world.toggle_mark(passage)
+}
+
+fn Session.clear_marks(edit self) {
+  for passage in @world.marks.waiting { @wishes.keep(passage) }
+  @world.clear_marks()
+}
+
+fn Session.stroke(edit self) {
+  (seen, wishes) = (@seen(), copy @wishes)
+  match @rng.below(20) {
+    0..=11 => @use_spade()
+    12..=18 => @use_trowel()
+    else => @clear_marks()
+  }
+
+  if @seen() == seen { return }
+  @earlier.push(Wishes { ..wishes, owed: wishes.owed.union(Set.of(seen.2)) })
+  if @rng.chance(0.15) {
+    @undo()
+    @wishes = wishes
+    expect @seen() == seen
+  }
+}
+
+fn Session.undo(edit self) {
+  @wishes = @earlier.pop() else return
+  @world.undo()
+}
+
+// ## What has to hold
+
+fn Session.unwanted(self) -> List<Passage> {
+  passages_of(@world.colony.tunnels).filter(passage => @wishes.wants_earth(passage))
+}
+
+fn Session.missing(self) -> List<Passage> {
+  @wishes.open.keys().filter(passage => not @world.colony.tunnels.has(passage))
+}
+
+// Takes a step, after which nothing that's wanted has closed, and all else that's open has a cross.
+fn Session.check(edit self, step: fn(edit Session)) {
+  (was, wanted) = (copy @world.colony.tunnels, copy @wishes.open)
+  step(edit self)
+  (scene, marks) = (@world.colony, @world.marks.waiting)
+  expect @missing().all(passage => not (was.has(passage) and wanted.has(passage)))
+  expect Set.of(marks) == Set.of(passages_of(scene.tunnels).filter(p => not @wishes.open.has(p)))
+  expect marks.all(passage => scene.obstacle_to(passage) is not none)
+  if @unwanted().is_empty() and @missing().is_empty() { @wishes.owed.clear() }
+}
+
+// Whether an undo has work left, and it would be safe but for the badgers to do it all.
+fn Session.could_finish(self) -> Bool {
+  (scene, unwanted, missing) = (@world.colony, @unwanted(), @missing())
+  var tunnels = copy scene.tunnels
+  for passage in missing + @wishes.owed.keys().filter(p => @wishes.marked.has(p)) {
+    tunnels.dig(passage.a, passage.b)
+  }
+
+  for passage in unwanted { tunnels = tunnels.without(passage) }
+  heap = scene.heap + tunnels.passage_count() - scene.tunnels.passage_count()
+  unwanted.size + missing.size > 0
+    and 0 <= heap <= full_heap
+    and not cuts_off_a_tunnel(tunnels)
+    and not can_be_parted(scene.sites, tunnels)
+}
+
+test "whatever strokes come between, an undo does all that it safely can, and nothing else" {
+  set_time_limit(480s)
+  (seed, barrows) = (each(0..8), each(0, 196))
+  var overlaps = 0
+  first = Session(seed, barrows)
+  for round in 0..6 {
+    var session = Session { ..first, rng: random.stream(seed, round) }
+    if round % 2 == 0 {
+      session.world.toggle_mark(Passage(at(0, 4), at(1, 4)))
+      session.wishes.mark(Passage(at(0, 4), at(1, 4)))
+    }
+
+    for _ in 0..16 {
+      if not session.unwanted().is_empty() { overlaps += 1 }
+      session.check((edit it) => it.stroke())
+      for _ in 0..session.rng.below(4) { session.check((edit it) => play_beat(edit it.world)) }
+      while session.rng.chance(0.4) { session.check((edit it) => it.undo()) }
+    }
+
+    var beats = 0
+    while session.could_finish() {
+      expect beats < 200
+      session.check((edit it) => play_beat(edit it.world))
+      beats += 1
+    }
+  }
+
+  expect overlaps > 0
+}
