@@ -1,15 +1,37 @@
 // The strokes that Undo can take back, each as a checkpoint of how things were just before it.
 import ./rules/snapshot { Snapshot }
+import ./rules/tunnels { Tunnels }
+import ./rules/undo { Undo }
 import ./scene/walls { Walls }
 
 pub const most_strokes = 20
 
-pub data Checkpoint { snapshot: Snapshot, walls: Walls }
+// An undo that has more to do, and the walls from before the stroke that it's taking back.
+pub data Unfinished { undo: Undo, walls: Walls }
 
-// The latest stroke is last. `unfinished` is an undo that badgers are holding up.
+// What later strokes have filled in keeps its walls.
+pub fn Unfinished.walls_in(self, tunnels: Tunnels) -> Walls {
+  var walls = copy @walls
+  for passage in @undo.touched {
+    if not tunnels.has(passage) { walls.add(passage, tunnels) }
+  }
+
+  walls
+}
+
+pub data Checkpoint { snapshot: Snapshot, walls: Walls, unfinished: Unfinished? }
+
+// Going back here takes in any undo that was waiting at the time.
+pub fn Checkpoint.begin_undo(self) -> Unfinished {
+  earlier = @unfinished else return Unfinished { undo: Undo(@snapshot), walls: @walls }
+  walls = earlier.walls_in(@snapshot.survey.tunnels)
+  Unfinished { undo: earlier.undo.along_with(@snapshot), walls }
+}
+
+// The latest stroke is last.
 pub type History {
   pub readonly strokes: List<Checkpoint> = [],
-  pub readonly unfinished: Checkpoint? = none,
+  pub unfinished: Unfinished? = none,
   // The latest stroke is a drag that's still going on.
   pub readonly has_counted_drag: Bool = false,
 }
@@ -23,17 +45,8 @@ pub fn History.add(edit self, take before: Checkpoint, is_drag: Bool) {
 
   if @strokes.size == most_strokes { @strokes.remove(0) }
   @strokes.push(before)
-  @unfinished = none
   @has_counted_drag = is_drag
 }
 
 pub fn History.end_drag(edit self) { @has_counted_drag = false }
-
-// The stroke before is further back than any undo that's unfinished, so it takes that one's place.
-pub fn History.begin_undo(edit self) -> Bool {
-  latest = @strokes.pop() else return false
-  @unfinished = latest
-  true
-}
-
-pub fn History.finish_undo(edit self) { @unfinished = none }
+pub fn History.take_latest(edit self) -> Checkpoint? { @strokes.pop() }

@@ -210,3 +210,64 @@ test "it outlasts the undoing of that tap too, whenever that comes" {
   world.undo()
   expect_as_it_began(world)
 }
+
+test "the entrances change back even if later strokes have filled the heap" {
+  var world = undo_a_new_entrance()
+  dig_elsewhere(edit world, until: 200)
+  play_beats(edit world, 40)
+  expect_the_old_entrance_back(world)
+  expect world.colony.heap == 200
+}
+
+test "an entrance that's unmarked while an undo waits stays open" {
+  var world = undo_a_new_entrance()
+  world.toggle_mark(new_entrance)
+  play_beats(edit world, 40)
+  expect world.colony.tunnels.has(new_entrance) and not world.colony.tunnels.has(old_entrance)
+  expect waiting_in(world) == (0, none)
+}
+
+test "a tunnel that the trowel closed with an undone room's earth stays closed" {
+  var world = dig_room_for_a_badger()
+  world.undo()
+  tap_between(edit world, at(7, 23), at(7, 24))
+  play_beats(edit world, 40)
+  expect not world.colony.tunnels.joins(at(7, 23), at(7, 24))
+  expect waiting_in(world) == (1, "No earth on the heap.")
+}
+
+test "undoing a dig that let an undone room close reopens the room, and marks it again" {
+  var world = dig_room_for_a_badger()
+  world.undo()
+  tap_between(edit world, at(7, 23), at(7, 24))
+  before = copy world.colony.tunnels
+  world.tap(center_of(at(8, 23)))
+  play_beats(edit world, 20)
+  expect not world.colony.tunnels.is_open(at(13, 16))
+  world.undo()
+  play_beats(edit world, 20)
+  expect passages_of(world.colony.tunnels) == passages_of(before)
+  expect waiting_in(world) == (1, "No earth on the heap.")
+}
+
+test "a room that a new tunnel hangs from stays marked, and the rest of the undo is done" {
+  var world = opening_scene()
+  world.toggle_mark(old_entrance)
+  drag_spade_through(edit world, [at(1, 4), at(0, 5)])
+  play_beat(edit world)
+  drag_spade_through(edit world, [at(12, 16), at(13, 16)])
+  play_beat(edit world)
+  for _ in 0..2 { world.undo() }
+  (room, beyond) = (Passage(at(12, 16), at(13, 16)), Passage(at(13, 16), at(14, 16)))
+  expect Set.of(world.marks.waiting).has_all(Set.of([room, new_entrance]))
+
+  drag_spade_through(edit world, [beyond.a, beyond.b])
+  play_beats(edit world, 40)
+  expect world.marks.waiting == [old_entrance, room] and not world.colony.tunnels.has(new_entrance)
+  world.toggle_mark(old_entrance)
+  expect waiting_in(world) == (1, "That would cut off a tunnel.")
+
+  world.toggle_mark(beyond)
+  play_beats(edit world, 40)
+  expect world.colony.tunnels == opening_scene().colony.tunnels and waiting_in(world) == (0, none)
+}

@@ -67,10 +67,11 @@ fn Session.use_spade(edit self) {
   (now, marks) = (@world.colony.tunnels, @world.marks.waiting)
   dug = passages_of(now).filter(passage => not was.has(passage))
   for passage in dug { @wishes.keep(passage) }
-  for k in 1..line.size {
-    passage = Passage(line[k - 1], line[k])
 
-    // The drag's own earth can close a mark ahead of it, which it then digs afresh.
+  // A drag can let a mark close ahead of it, and then dig it afresh or break through it.
+  tip = line[line.size - 1]
+  along = List.filled_by(line.size - 1, k => Passage(line[k], line[k + 1]))
+  for passage in along + now.exits[tip].map(exit => Passage(tip, exit)) {
     if not dug.is_empty() and now.has(passage) and not marks.has(passage) { @wishes.keep(passage) }
   }
 }
@@ -112,6 +113,11 @@ fn Session.stroke(edit self) {
 fn Session.undo(edit self) {
   @wishes = @earlier.pop() else return
   @world.undo()
+}
+
+fn Session.has_badger_in_latest_dig(self) -> Bool {
+  before = @earlier.last() else return false
+  @wishes.open.any(passage => before.wants_earth(passage) and @world.colony.has_badger_in(passage))
 }
 
 // ## What has to hold
@@ -166,8 +172,16 @@ test "whatever strokes come between, an undo does all that it safely can, and no
     for _ in 0..16 {
       if not session.unwanted().is_empty() { overlaps += 1 }
       session.check((edit it) => it.stroke())
-      for _ in 0..session.rng.below(4) { session.check((edit it) => play_beat(edit it.world)) }
-      while session.rng.chance(0.4) { session.check((edit it) => it.undo()) }
+
+      // An undo only has to wait if a badger has moved in.
+      for _ in 0..session.rng.below(12) {
+        if session.has_badger_in_latest_dig() { break }
+        session.check((edit it) => play_beat(edit it.world))
+      }
+
+      chance = if session.has_badger_in_latest_dig() { 0.8 } else { 0.2 }
+      if session.rng.chance(chance) { session.check((edit it) => it.undo()) }
+      while session.rng.chance(0.15) { session.check((edit it) => it.undo()) }
     }
 
     var beats = 0

@@ -8,7 +8,7 @@ import ./rules/counting { count_up }
 import ./rules/grid { Spot }
 import ./rules/marks { Marks }
 import ./rules/snapshot { Snapshot }
-import ./rules/tunnels { Passage }
+import ./rules/tunnels { Passage, Tunnels }
 import ./scene/badgers
 import ./scene/bedding
 import ./scene/camera { Camera }
@@ -106,7 +106,8 @@ pub fn World.begin_beat(edit self) {
 
 fn World.play_beat(edit self) {
   @colony.step()
-  if @history.unfinished is none { @fill_in() } else { @go_back() }
+  can_go_back = @history.unfinished is some(rest) and not rest.undo.is_stuck(@colony.tunnels)
+  if can_go_back { @go_back() } else { @fill_in() }
 }
 
 // ## Following
@@ -257,10 +258,16 @@ fn World.show_closed(edit self, passage: Passage) {
 // Does some work, which Undo can take back if it changed anything. Once a drag has done so, all
 // that follows is part of it until it ends.
 fn World.as_stroke(edit self, work: fn(edit World), is_drag: Bool = false) {
-  if @history.has_counted_drag { return work(edit self) }
-  before = Checkpoint { snapshot: Snapshot(@colony, @marks), walls: @walls }
+  if @history.has_counted_drag and @history.unfinished is none { return work(edit self) }
+  snapshot = Snapshot(@colony, @marks)
+  before = Checkpoint { snapshot, walls: @walls, unfinished: @history.unfinished }
   work(edit self)
-  if not before.snapshot.matches(@colony, @marks) { @history.add(before, is_drag) }
+  if before.snapshot.matches(@colony, @marks) { return }
+  if edit @history.unfinished is some(rest) {
+    rest.undo.leave_alone(before.snapshot, @colony.tunnels, @marks)
+  }
+
+  if not @history.has_counted_drag { @history.add(before, is_drag) }
 }
 
 pub fn World.can_undo(self) -> Bool { not @history.strokes.is_empty() }
@@ -279,24 +286,39 @@ pub fn World.undo(edit self) {
   }
 
   @end_drag()
-  if @history.begin_undo() { @go_back() }
+  latest = @history.take_latest() else return
+  if latest.snapshot.has_same_badgers_as(@colony) {
+    was = copy @colony.tunnels
+    _ = latest.snapshot.bring_back(edit @colony, edit @marks)
+    @show_changes_since(was)
+    (@walls, @history.unfinished) = (latest.walls, latest.unfinished)
+  } else {
+    @history.unfinished = latest.begin_undo()
+    @go_back()
+  }
 }
 
-// Does as much of an unfinished undo as the badgers allow.
+// Does as much of an unfinished undo as it can.
 fn World.go_back(edit self) {
-  goal = (copy @history.unfinished) else return
+  var rest = @history.unfinished.take() else return
   was = copy @colony.tunnels
-  is_done = goal.snapshot.bring_back(edit @colony, edit @marks)
-  for passage in was.passages_not_in(@colony.tunnels) { @show_closed(passage) }
-  for passage in @colony.tunnels.passages_not_in(was) { @spoil.add(passage.b) }
-  if not is_done { return }
+  is_done = rest.undo.carry_on(edit @colony, edit @marks)
+  @show_changes_since(was)
+  if not is_done {
+    @history.unfinished = rest
+    return
+  }
 
   // The stroke leaves no walls behind, but any older mark that has closed since has its own.
-  @history.finish_undo()
-  @walls = goal.walls
-  for passage in goal.snapshot.survey.tunnels.passages_not_in(@colony.tunnels) {
+  @walls = rest.walls_in(@colony.tunnels)
+  for passage in rest.undo.tunnels.passages_not_in(@colony.tunnels) {
     @walls.add(passage, @colony.tunnels)
   }
+}
+
+fn World.show_changes_since(edit self, was: Tunnels) {
+  for passage in was.passages_not_in(@colony.tunnels) { @show_closed(passage) }
+  for passage in @colony.tunnels.passages_not_in(was) { @spoil.add(passage.b) }
 }
 
 // ## The marker

@@ -361,3 +361,37 @@ test "a passage that stays closed through an undo keeps its wall" {
   world.undo()
   expect world.walls == walls and walls != Walls() and not world.colony.tunnels.has(door)
 }
+
+fn undo_a_room_with_a_badger() -> World {
+  var world = opening_scene()
+  world.tap(center_of(at(8, 23)))
+  drag_spade_through(edit world, [at(12, 16), at(13, 16)])
+  world.advance(0.5)
+  world.undo()
+  expect world.history.unfinished is not none
+  world
+}
+
+test "so does one that a later stroke closed while the undo waited" {
+  var world = undo_a_room_with_a_badger()
+  drag_spade_through(edit world, [at(8, 23), at(8, 24), at(7, 24)])
+  world.toggle_mark(Passage(at(8, 23), at(8, 24)))
+  walls = copy world.walls
+  while world.history.unfinished is not none { world.advance(0.5) }
+  expect walls != Walls() and walls.strokes(world.colony.tunnels, Sky(0)).size > 0
+  drawn = world.walls.strokes(world.colony.tunnels, Sky(0))
+  expect walls.strokes(world.colony.tunnels, Sky(0)).all(wall => drawn.has(wall))
+}
+
+test "an undo that can't finish leaves the badgers to play as they would without it" {
+  var world = undo_a_room_with_a_badger()
+  drag_spade_through(edit world, [at(13, 16), at(14, 16)])
+  world.advance(2.0)
+  var plain = World { ..world, history: History() }
+  for _ in 0..60 {
+    world.advance(0.5)
+    plain.advance(0.5)
+  }
+
+  expect world.history.unfinished is not none and world.colony.crowd == plain.colony.crowd
+}

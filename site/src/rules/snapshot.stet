@@ -7,8 +7,14 @@ import ./marks { Marks }
 import ./survey { Survey, has_room_for }
 import ./tunnels { Passage }
 
-pub type Snapshot { pub readonly survey: Survey, waiting: List<Passage>, strides: List<Stride> }
-  claim @survey.heap <= 200 and every stride in @strides { has_room_for(stride, @survey.tunnels) }
+pub type Snapshot {
+  pub readonly survey: Survey,
+  pub readonly waiting: List<Passage>,
+  strides: List<Stride>?,
+}
+  claim if @strides is some(strides) {
+    @survey.heap <= 200 and every stride in strides { has_room_for(stride, @survey.tunnels) }
+  }
 
 pub fn Snapshot.new(colony: Colony, marks: Marks) -> Snapshot {
   claim result.shows(colony, marks) and result.has_same_badgers_as(colony)
@@ -16,12 +22,17 @@ pub fn Snapshot.new(colony: Colony, marks: Marks) -> Snapshot {
   Snapshot { survey: colony.survey(), waiting: marks.waiting, strides: colony.crowd.strides }
 }
 
+// A burrow that has never been just so, and so has no badgers.
+pub fn Snapshot.of(survey: Survey, waiting: [Passage]) -> Snapshot {
+  Snapshot { survey, waiting, strides: none }
+}
+
 pub spec fn Snapshot.shows(self, colony: Colony, marks: Marks) -> Bool {
   colony.tunnels == @survey.tunnels and colony.heap == @survey.heap and marks.waiting == @waiting
 }
 
 // No dig, closing or mark can make this false, but a beat can.
-pub spec fn Snapshot.has_same_badgers_as(self, colony: Colony) -> Bool {
+pub fn Snapshot.has_same_badgers_as(self, colony: Colony) -> Bool {
   colony.is_subject_of(@survey) and colony.crowd.strides == @strides
 }
 
@@ -38,10 +49,11 @@ pub fn Snapshot.bring_back(self, edit colony: Colony, edit marks: Marks) -> Bool
   // With no beat in between, all is just as it was.
   claim if @has_same_badgers_as(old colony) { result and @shows(colony, marks) }
 
-  // Otherwise only a badger can hold it up. Once it's done, nothing newer is left, and any older
-  // passage that's missing had been marked.
+  // Otherwise only a badger or the heap's limit can hold it up. Once it's done, nothing newer is
+  // left, and any older passage that's missing had been marked.
   claim result
     == (old colony.is_subject_of(@survey)
+      and @survey.heap <= 200
       and every stride in colony.crowd.strides { has_room_for(stride, @survey.tunnels) })
   claim if result {
     every a in 0..spot_count {

@@ -5,6 +5,7 @@ import ./crowd { Stride }
 import ./grid { Spot }
 import ./layout { Site, meadows_end }
 import ./routes { Routes }
+import ./tour
 import ./tunnels { Tunnels }
 import ./ways
 
@@ -22,6 +23,13 @@ pub fn Survey.new(tunnels: Tunnels, sites: [Site], heap: Size, first_passage_cou
   proved require tunnels.is_open(meadows_end) and ways.is_sound(tunnels, sites)
 
   Survey { tunnels, sites, heap, first_passage_count }
+}
+
+// The same burrow with other tunnels, unless they're unsound or there isn't the earth for them.
+pub fn Survey.with_tunnels(self, tunnels: Tunnels) -> Survey? {
+  heap = try Size.of(tunnels.passage_count() - @first_passage_count)
+  if tour.flaw_in(tunnels, @sites) is not none { return none }
+  Survey(tunnels, @sites, heap, @first_passage_count)
 }
 
 // A badger would stand on an open spot, and wouldn't be gliding through earth.

@@ -1,0 +1,136 @@
+// An undo that's under way. Badgers can hold it up, and more strokes can be made while it waits.
+import ./colony { Colony, full_heap, keeps_time }
+import ./counting { count_up }
+import ./layout { Site }
+import ./marks { Marks }
+import ./snapshot { Snapshot }
+import ./survey { Survey }
+import ./tour { Tour }
+import ./tunnels { Passage, Tunnels }
+
+// It's going back to these tunnels and marks, except that it leaves `touched` passages as they are.
+pub type Undo {
+  pub readonly tunnels: Tunnels,
+  waiting: List<Passage>,
+  // Later strokes have dug, marked or unmarked these.
+  pub readonly touched: Set<Passage> = Set(),
+  // An earlier undo had yet to fill these in, so they come back if this one can't do without them.
+  spare: List<Passage> = [],
+  // It has done all that's safe, and can do no more until these tunnels change.
+  stuck_at: Tunnels? = none,
+}
+
+pub fn Undo.new(record: Snapshot) -> Undo {
+  Undo { tunnels: record.survey.tunnels, waiting: record.waiting }
+}
+
+// The undo of a stroke that was made while this one waited, which does this one's work too.
+pub fn Undo.along_with(self, record: Snapshot) -> Undo {
+  was = record.survey.tunnels
+  aim = @aim(was)
+  Undo { tunnels: aim, waiting: @marks_between([], record.waiting), spare: @unwanted(was, aim) }
+}
+
+// Takes note of what a later stroke has just done. A mark that it only let close isn't its own.
+pub fn Undo.leave_alone(edit self, before: Snapshot, now: Tunnels, marks: Marks) {
+  was = before.survey.tunnels
+  (was_marked, is_marked) = (Set.of(before.waiting), Set.of(marks.waiting))
+  @touched.extend(now.passages_not_in(was))
+  @touched.extend(before.waiting.filter(passage => now.has(passage) and not is_marked.has(passage)))
+  for passage in marks.waiting + was.passages_not_in(now) {
+    if not was_marked.has(passage) { @touched.add(passage) }
+  }
+
+  @stuck_at = none
+}
+
+pub fn Undo.is_stuck(self, now: Tunnels) -> Bool { @stuck_at == now }
+
+// Does as much as the badgers and the later strokes allow, and returns whether that was all of it.
+// What's still to be filled in is marked.
+pub fn Undo.carry_on(edit self, edit colony: Colony, edit marks: Marks) -> Bool {
+  claim never panics except [count_up]
+  claim terminates
+  claim keeps_time(old colony, colony)
+
+  now = colony.survey()
+  aim = @aim(now.tunnels)
+  whole = if now.with_tunnels(aim) is some(all) and all.heap <= full_heap { all } else { none }
+  goal = whole else now.with_tunnels(@safest_toward(aim, now)) else now
+
+  // The page gives the oldest mark's reason, so the tips of dead ends come first.
+  left = goal.tunnels.passages_not_in(aim).sorted_by(passage => not goal.tunnels.is_tip(passage))
+  waiting = @marks_between(left, marks.waiting)
+  is_there = Snapshot.of(goal, waiting).bring_back(edit colony, edit marks)
+  marks.replace_all(marks.waiting.sorted_by(passage => @touched.has(passage)))
+
+  is_held_up = not is_there and goal.heap <= full_heap
+  @stuck_at = if is_held_up or colony.tunnels != now.tunnels { none } else { now.tunnels }
+  is_there and whole is not none
+}
+
+// The tunnels that it would leave, which later strokes may have made unsafe.
+fn Undo.aim(self, now: Tunnels) -> Tunnels {
+  var aim = copy @tunnels
+  for passage in @touched {
+    if now.has(passage) { aim.dig(passage.a, passage.b) } else { aim = aim.without(passage) }
+  }
+
+  aim
+}
+
+// The marks that it goes back to are older than its own, and later strokes' are newer.
+fn Undo.marks_between(self, own: [Passage], now: [Passage]) -> List<Passage> {
+  @waiting.filter(passage => not @touched.has(passage))
+    + own
+    + now.filter(passage => @touched.has(passage))
+}
+
+// What it would fill in, starting with what it most wants to. Any that are closed had best stay so.
+fn Undo.unwanted(self, now: Tunnels, aim: Tunnels) -> List<Passage> {
+  now.passages_not_in(aim).filter(passage => not @spare.has(passage))
+    + @spare.filter(passage => not @touched.has(passage)).sorted_by(passage => now.has(passage))
+}
+
+// ## When there's no safe way to finish
+
+// Reopens all that joins on to the burrow, and then fills in what it can, as if there were no
+// badgers. Last come the marks that had closed, so one stays open only to let the undo go further.
+fn Undo.safest_toward(self, aim: Tunnels, now: Survey) -> Tunnels {
+  (missing, unwanted) = (aim.passages_not_in(now.tunnels), @unwanted(now.tunnels, aim))
+  var tunnels = copy now.tunnels, barrows = now.heap
+  var closed = missing + unwanted.filter(passage => not tunnels.has(passage))
+  while closed.find_where(next => tunnels.is_open(next.a) or tunnels.is_open(next.b)) is some(k) {
+    passage = closed.remove(k)
+    if tunnels.dig(passage.a, passage.b) { count_up(edit barrows, 1) }
+  }
+
+  var open = (unwanted + missing.filter(passage => @waiting.has(passage)))
+    .filter(passage => tunnels.has(passage))
+  var needed = Set<Passage>()
+  for _ in 0..barrows {
+    k = first_unneeded(open, tunnels, now.sites, edit needed) else break
+    tunnels = tunnels.without(open.remove(k))
+  }
+
+  tunnels
+}
+
+// As with marks, a passage that's `needed` stays so until it's the last of a dead end.
+fn first_unneeded(
+  passages: [Passage],
+  tunnels: Tunnels,
+  sites: [Site],
+  edit needed: Set<Passage>,
+) -> Size? {
+  for k, passage in passages {
+    if tunnels.is_tip(passage) { return k }
+    if needed.has(passage) { continue }
+    rest = (copy tunnels).without(passage)
+    if tour.flaw_in(rest, sites) is none { return k }
+    needed.add(passage)
+    needed.extend(Tour(rest).bottlenecks())
+  }
+
+  none
+}
