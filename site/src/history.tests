@@ -2,7 +2,7 @@
 import ./opening { dig_elsewhere, drag_spade_through, opening_scene, play_beat, waiting_in }
 import ./rules/grid { Spot }
 import ./rules/helpers { at, door_of, passages_of }
-import ./rules/tunnels { Passage }
+import ./rules/tunnels { Passage, Tunnels }
 import ./scene/land { center_of }
 import ./world { World }
 
@@ -270,4 +270,62 @@ test "a room that a new tunnel hangs from stays marked, and the rest of the undo
   world.toggle_mark(beyond)
   play_beats(edit world, 40)
   expect world.colony.tunnels == opening_scene().colony.tunnels and waiting_in(world) == (0, none)
+}
+
+// ## Digging again what was undone
+
+fn expect_dug(world: World, tunnels: Tunnels, barrows: Int) {
+  expect passages_of(world.colony.tunnels).sorted_by(p => (p.a, p.b))
+    == passages_of(tunnels).sorted_by(p => (p.a, p.b))
+  expect world.colony.heap == barrows and waiting_in(world) == (0, none)
+}
+
+test "a tunnel that's undone and drawn again stays" {
+  (line, before_undo, after_undo, barrows) =
+    each(([at(12, 22), at(17, 25)], 4, 0, 6), ([at(16, 52), at(16, 55)], 6, 2, 3))
+  var world = opening_scene()
+  drag_spade_through(edit world, line)
+  first = copy world.colony.tunnels
+  play_beats(edit world, before_undo)
+  world.undo()
+  play_beats(edit world, after_undo)
+  expect not world.marks.waiting.is_empty()
+  drag_spade_through(edit world, line)
+  expect_dug(world, first, barrows)
+  play_beats(edit world, 40)
+  expect_dug(world, first, barrows)
+}
+
+test "keeping a room is a stroke, though it digs nothing" {
+  var world = dig_room_for_a_badger()
+  first = copy world.colony.tunnels
+  world.undo()
+  drag_spade_through(edit world, [at(12, 16), at(13, 16)])
+  expect waiting_in(world) == (0, none) and world.can_undo()
+
+  var undone = copy world
+  play_beats(edit world, 20)
+  expect_dug(world, first, 1)
+  undone.undo()
+  expect waiting_in(undone) == (1, "A badger is in the way.")
+  play_beats(edit undone, 20)
+  expect_as_it_began(undone)
+}
+
+test "the part of an undone tunnel that isn't drawn again is still filled in" {
+  var world = opening_scene(), short = opening_scene()
+  drag_spade_through(edit world, [at(12, 22), at(17, 25)])
+  play_beats(edit world, 4)
+  world.undo()
+  drag_spade_through(edit world, [at(12, 22), at(13, 22)])
+  drag_spade_through(edit short, [at(12, 22), at(13, 22)])
+  play_beats(edit world, 60)
+  expect_dug(world, short.colony.tunnels, 1)
+}
+
+test "the spade leaves the trowel's marks alone" {
+  var world = opening_scene()
+  tap_between(edit world, at(7, 23), at(7, 24))
+  drag_spade_through(edit world, [at(7, 22), at(7, 23), at(7, 24)])
+  expect waiting_in(world) == (1, "No earth on the heap.")
 }
