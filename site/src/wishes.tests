@@ -27,8 +27,14 @@ fn Wishes.wants_earth(self, passage: Passage) -> Bool {
   not @open.has(passage) and not @marked.has(passage)
 }
 
-// `earlier` has the wishes from before each stroke.
-type Session { world: World, rng: Rng, wishes: Wishes, earlier: List<Wishes> = [] }
+// `earlier` has the wishes from before each stroke, and `line` is the spade's latest.
+type Session {
+  world: World,
+  rng: Rng,
+  wishes: Wishes,
+  earlier: List<Wishes> = [],
+  line: List<Spot> = [],
+}
 
 fn Session.new(seed: Int, barrows: Int) -> Session {
   var world = opening_scene()
@@ -55,14 +61,23 @@ fn Session.pick_spot(edit self) -> Spot {
 }
 
 // The spade follows a straight line exactly.
-fn Session.use_spade(edit self) {
+fn Session.pick_line(edit self) -> List<Spot> {
   (start, heading) = (@pick_spot(), [Heading.left, :right, :up_left, :up_right][@rng.below(4)])
   var line: List<Spot> = [start]
   for _ in 0..1 + @rng.below(3) { line.push_unique(marker.step(line[line.size - 1], heading)) }
-  if line.size == 1 { return }
-  if @world.colony.tunnels.is_open(line[line.size - 1]) and @rng.chance(0.5) { line.reverse() }
+  if @rng.chance(0.3) { line.reverse() }
+  line
+}
 
-  was = copy @world.colony.tunnels
+fn Session.use_spade(edit self) {
+  if @rng.chance(0.7) { @line = @pick_line() }
+  (line, was) = (copy @line, copy @world.colony.tunnels)
+  if line.size < 2 or not was.is_open(line[0]) { return }
+  along = List.filled_by(line.size - 1, k => Passage(line[k], line[k + 1]))
+  for passage in along {
+    if was.has(passage) and @wishes.wants_earth(passage) { @wishes.keep(passage) }
+  }
+
   drag_spade_through(edit @world, line)
   (now, marks) = (@world.colony.tunnels, @world.marks.waiting)
   dug = passages_of(now).filter(passage => not was.has(passage))
@@ -70,7 +85,6 @@ fn Session.use_spade(edit self) {
 
   // A drag can let a mark close ahead of it, and then dig it afresh or break through it.
   tip = line[line.size - 1]
-  along = List.filled_by(line.size - 1, k => Passage(line[k], line[k + 1]))
   for passage in along + now.exits[tip].map(exit => Passage(tip, exit)) {
     if not dug.is_empty() and now.has(passage) and not marks.has(passage) { @wishes.keep(passage) }
   }

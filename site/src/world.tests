@@ -395,3 +395,42 @@ test "an undo that can't finish leaves the badgers to play as they would without
 
   expect world.history.unfinished is not none and world.colony.crowd == plain.colony.crowd
 }
+
+type Redrawing = one_sweep | small_moves | backward | ring
+
+test "however the spade goes through what an undo has yet to fill in, it stays" {
+  set_time_limit(240s)
+  (way, is_heap_full) = (each(Redrawing.all), each(false, true))
+  var world = scene_in_full_view()
+  drag_spade_through(edit world, [at(12, 22), at(17, 25)])
+  world.advance(2.0)
+  world.undo()
+  if is_heap_full { dig_elsewhere(edit world, until: 200) }
+  crossed = copy world.marks.waiting
+  expect crossed.size > 1
+
+  // The undone shaft goes down from its mouth, and so do its spots' numbers.
+  spots = [at(12, 22)] + crossed.map(passage => passage.b).sorted()
+  points = spots.map(center_of)
+  match way {
+    :one_sweep => drag_spade_through(edit world, spots)
+    :backward => drag_spade_through(edit world, spots.reversed())
+    :small_moves => {
+      for k in 0..10 * (points.size - 1) {
+        (from, to, share) = (points[k / 10], points[k / 10 + 1], F32(k % 10) / 10)
+        world.drag_spade(from.mix(to, share), from.mix(to, share + 0.1))
+      }
+
+      world.lift_spade(points[points.size - 1])
+    }
+    :ring => for passage in crossed {
+      world.marker_spot = passage.b
+      heading = Heading.all.first_where(next => marker.step(passage.b, next) == passage.a)
+      world.dig_by_marker(heading else panic("no key goes that way"))
+    }
+  }
+
+  expect world.marks.waiting == []
+  world.advance(20.0)
+  expect crossed.all(passage => world.colony.tunnels.has(passage))
+}
