@@ -49,7 +49,9 @@ A stroke is a tap, a whole drag or a step of the ring, with the spade or the tro
 
 Undo never buries a badger or overfills the heap, so after a beat, part of it may have to wait. A passage that a badger is in, or needs to get out by, stays open with a mark on it. If their earth leaves the heap no room, a passage that should reopen stays closed. The rest is done by itself, at the first beat that allows it.
 
-An undo that's waiting outlasts later strokes, and the undoing of those. It leaves alone any passage that they dug, marked, unmarked or cleared the mark from.
+An undo that's waiting outlasts later strokes, and the undoing of those. It leaves alone any passage that they dug, kept, marked, unmarked or cleared the mark from.
+
+A drag of the spade, or a digging step of the ring, keeps any passage that it goes through and that an undo has yet to fill in, even with the heap full. That passage loses its cross, which makes a stroke even if nothing was dug. The spade leaves the trowel's marks alone.
 
 A later stroke can leave it no safe way to finish, as when a new tunnel hangs from the undone one, or the trowel has used up its earth. Then it does what's safe, and what's left stays marked and gives its reason. If later digging has filled the heap, a passage that should reopen stays closed. It carries on once the tunnels allow, however much later that is.
 

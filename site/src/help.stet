@@ -38,7 +38,7 @@ pub view Help(children: view(), on.close) {
       "Undo takes back your latest tap, drag, step of the ring or press of “Clear marks”, and each "
       "further press goes one further back, up to {most_strokes}. There's no redo, and time doesn't "
       "go back. If a badger has moved into what you dug, that part is marked, and is filled in once "
-      "it has left."
+      "it has left, unless you go through it with the spade again."
     </p>
     <p class="wide-only">
       "By keyboard, I, J, K and L move a ring, and U and O move it up to the left and right. Hold "

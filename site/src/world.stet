@@ -148,34 +148,33 @@ pub fn World.drag_spade(edit self, from: Vec2, to: Vec2) {
 
   // The view has to hold still under the spade.
   @followed = none
-  if not @has_run_out {
-    @as_stroke((edit world) => world.dig_for_drag(from, to), is_drag: true)
-  }
+  @as_stroke((edit world) => world.dig_for_drag(from, to), is_drag: true)
 }
 
 fn World.dig_for_drag(edit self, from: Vec2, to: Vec2) {
-  if not @has_spade_in_tunnel() {
+  if not @has_spade_down() {
     @trail = spade.path_toward(from, spade.start_near(from, @colony.tunnels))
     @dig(copy @trail)
   }
 
   path = spade.path_toward(to, @trail[@trail.size - 1])
   @trail.extend(path[1..])
-  @dig(path)
+  @drag_along(path)
 
   // The rest of this drag would be out of the spade's reach, even if the heap had room again.
-  if @colony.is_heap_full() {
-    @trail.clear()
-    @has_run_out = true
-  }
+  if @colony.is_heap_full() { @has_run_out = true }
+}
+
+fn World.drag_along(edit self, path: [Spot]) {
+  if @has_run_out { @keep(path) } else { @dig(path) }
 }
 
 pub fn World.lift_spade(edit self, point: Vec2) {
   claim never panics
 
-  if @has_spade_in_tunnel() {
+  if @has_spade_down() {
     path = spade.path_to_finish(point, @trail, @colony.tunnels)
-    @as_stroke((edit world) => world.dig(path))
+    @as_stroke((edit world) => world.drag_along(path))
   }
 
   @end_drag()
@@ -188,14 +187,24 @@ pub fn World.end_drag(edit self) {
   @history.end_drag()
 }
 
-// A mark may close behind a spade that's resting, and leave it in the earth.
-fn World.has_spade_in_tunnel(self) -> Bool {
+// A mark may close behind a spade that's resting, and leave it in the earth, where it can't dig.
+fn World.has_spade_down(self) -> Bool {
   claim if result { not @trail.is_empty() }
 
-  @trail.last() is some(tip) and @colony.tunnels.is_open(tip)
+  @trail.last() is some(tip) and (@has_run_out or @colony.tunnels.is_open(tip))
+}
+
+// The spade takes an undo's crosses off what it goes through, which needs no room on the heap.
+fn World.keep(edit self, path: [Spot]) {
+  rest = @history.unfinished else return
+  for k in 1..path.size {
+    passage = Passage(path[k - 1], path[k])
+    if rest.undo.would_fill_in(passage) { @marks.remove(passage) }
+  }
 }
 
 fn World.dig(edit self, path: [Spot]) {
+  @keep(path)
   for k in 1..path.size {
     if not @colony.dig(path[k - 1], path[k]) { continue }
     @spoil.add(path[k])

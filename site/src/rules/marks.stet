@@ -24,6 +24,7 @@ pub fn Marks.toggle(edit self, passage: Passage, colony: Colony) {
   if @waiting.find(passage) is some(k) { @waiting.remove(k) } else { @add(passage, colony) }
 }
 
+pub fn Marks.remove(edit self, passage: Passage) { @waiting.retain(other => other != passage) }
 pub fn Marks.clear(edit self) { @waiting.clear() }
 pub fn Marks.replace_all(edit self, take passages: List<Passage>) { @waiting = passages }
 

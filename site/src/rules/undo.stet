@@ -44,6 +44,10 @@ pub fn Undo.leave_alone(edit self, before: Snapshot, now: Tunnels, marks: Marks)
   @stuck_at = none
 }
 
+pub fn Undo.would_fill_in(self, passage: Passage) -> Bool {
+  not @tunnels.has(passage) and not @touched.has(passage)
+}
+
 pub fn Undo.is_stuck(self, now: Tunnels) -> Bool { @stuck_at == now }
 
 // Does as much as the badgers and the later strokes allow, and returns whether that was all of it.
