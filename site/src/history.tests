@@ -1,4 +1,5 @@
 // The ticket's cases for Undo, played in the opening scene's world.
+import random
 import ./opening { dig_elsewhere, drag_spade_through, opening_scene, play_beat, waiting_in }
 import ./rules/grid { Spot }
 import ./rules/helpers { at, door_of, passages_of }
@@ -328,4 +329,25 @@ test "the spade leaves the trowel's marks alone" {
   tap_between(edit world, at(7, 23), at(7, 24))
   drag_spade_through(edit world, [at(7, 22), at(7, 23), at(7, 24)])
   expect waiting_in(world) == (1, "No earth on the heap.")
+}
+
+test "any drag from the burrow that's undone and drawn again leaves all that it first dug" {
+  set_time_limit(240s)
+  var rng = random.new(each(0..4)), waits = 0
+  opening = opening_scene()
+  for start in rng.sample(opening.colony.tunnels.open_spots(), 30) {
+    end = at(grid.row_of(start) + rng.between(-4, 4), grid.column_of(start) + rng.between(-4, 4))
+    var world = copy opening
+    drag_spade_through(edit world, [start, end])
+    first = copy world.colony.tunnels
+    play_beats(edit world, 6)
+    world.undo()
+    play_beats(edit world, rng.below(3))
+    if world.marks.waiting.is_empty() { continue }
+    waits += 1
+    drag_spade_through(edit world, [start, end])
+    expect first.passages_not_in(world.colony.tunnels) == [] and world.marks.waiting == []
+  }
+
+  expect waits > 5
 }
