@@ -51,7 +51,7 @@ Undo never buries a badger or overfills the heap, so after a beat, part of it ma
 
 An undo that's waiting outlasts later strokes, and the undoing of those. It leaves alone any passage that they dug, kept, marked, unmarked or cleared the mark from.
 
-A drag of the spade, or a digging step of the ring, keeps any passage that it goes through and that an undo has yet to fill in, even with the heap full. That passage loses its cross, which makes a stroke even if nothing was dug. The spade leaves the trowel's marks alone.
+A drag of the spade, or a digging step of the ring, keeps any passage that it goes through and that an undo has yet to fill in, even with the heap full. That includes one by which it would have broken through at its end. The passage loses its cross, which makes a stroke even if nothing was dug. The spade leaves the trowel's marks alone.
 
 A later stroke can leave it no safe way to finish, as when a new tunnel hangs from the undone one, or the trowel has used up its earth. Then it does what's safe, and what's left stays marked and gives its reason. If later digging has filled the heap, a passage that should reopen stays closed. It carries on once the tunnels allow, however much later that is.
 

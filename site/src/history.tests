@@ -335,7 +335,7 @@ test "any drag from the burrow that's undone and drawn again leaves all that it 
   set_time_limit(240s)
   var rng = random.new(each(0..4)), waits = 0
   opening = opening_scene()
-  for start in rng.sample(opening.colony.tunnels.open_spots(), 30) {
+  for start in rng.sample(opening.colony.tunnels.open_spots(), 80) {
     end = at(grid.row_of(start) + rng.between(-4, 4), grid.column_of(start) + rng.between(-4, 4))
     var world = copy opening
     drag_spade_through(edit world, [start, end])

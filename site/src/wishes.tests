@@ -83,10 +83,11 @@ fn Session.use_spade(edit self) {
   dug = passages_of(now).filter(passage => not was.has(passage))
   for passage in dug { @wishes.keep(passage) }
 
-  // A drag can let a mark close ahead of it, and then dig it afresh or break through it.
+  // A drag can let a mark close ahead of it and dig it afresh, and a long one may break through.
   tip = line[line.size - 1]
   for passage in along + now.exits[tip].map(exit => Passage(tip, exit)) {
-    if not dug.is_empty() and now.has(passage) and not marks.has(passage) { @wishes.keep(passage) }
+    may_clear = not dug.is_empty() or (line.size > 2 and @wishes.wants_earth(passage))
+    if may_clear and now.has(passage) and not marks.has(passage) { @wishes.keep(passage) }
   }
 }
 

@@ -174,10 +174,24 @@ pub fn World.lift_spade(edit self, point: Vec2) {
 
   if @has_spade_down() {
     path = spade.path_to_finish(point, @trail, @colony.tunnels)
-    @as_stroke((edit world) => world.drag_along(path))
+    @as_stroke((edit world) => {
+      world.keep_breakthrough(point)
+      world.drag_along(path)
+    })
   }
 
   @end_drag()
+}
+
+// A loop that's drawn again keeps the passage that it would otherwise have had to break through.
+fn World.keep_breakthrough(edit self, point: Vec2) {
+  rest = @history.unfinished else return
+  var undone = copy @colony.tunnels
+  for passage in @marks.waiting {
+    if rest.undo.would_fill_in(passage) { undone = undone.without(passage) }
+  }
+
+  @keep(spade.path_to_finish(point, @trail, undone))
 }
 
 pub fn World.end_drag(edit self) {
