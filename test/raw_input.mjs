@@ -60,7 +60,17 @@ async function frames() {
   for (let k = 0; k < 4; k++) await evaluate("new Promise(requestAnimationFrame)");
 }
 
-// Opens the first burrow, paused. The software GPU is slow, so what's drawn never reaches it.
+// The software GPU is slow, so what's drawn never reaches it. Each run has the same burrows.
+const fakes = `
+  GPUQueue.prototype.submit = () => {};
+  let seed = 1;
+  crypto.getRandomValues = numbers => {
+    numbers.forEach((_, k) => numbers[k] = seed = seed * 48271 % 2147483647);
+    return numbers;
+  };
+`;
+
+// Opens the first burrow, paused.
 async function open() {
   sessionId = undefined;
   const { targetId } = await send("Target.createTarget", { url: "about:blank" });
@@ -68,7 +78,7 @@ async function open() {
   await send("Page.enable");
   await send("Emulation.setDeviceMetricsOverride", { width: 1280, height: 800, deviceScaleFactor: 1, mobile: false });
   await send("Emulation.setEmulatedMedia", { features: [{ name: "prefers-reduced-motion", value: "reduce" }] });
-  await send("Page.addScriptToEvaluateOnNewDocument", { source: "GPUQueue.prototype.submit = () => {}" });
+  await send("Page.addScriptToEvaluateOnNewDocument", { source: fakes });
   await send("Page.navigate", { url: `http://127.0.0.1:${server.address().port}/` });
   while (!await evaluate(`document.querySelector("canvas")?.width == 1280`)) await frames();
   await frames();
@@ -102,12 +112,12 @@ function key(letter, timestamp = now()) {
   }));
 }
 
-async function expectPage(barrows, canUndo) {
+const canUndo = () => evaluate(`document.querySelector("[aria-label=Undo]").ariaDisabled != "true"`);
+
+async function expectPage(barrows, hasStroke) {
   await frames();
-  assert.deepEqual(await evaluate(`[
-    document.querySelector("#heap").textContent,
-    document.querySelector("[aria-label=Undo]").ariaDisabled != "true",
-  ]`), [`Spoil heap: ${barrows} of 200`, canUndo]);
+  assert.equal(await evaluate(`document.querySelector("#heap").textContent`), `Spoil heap: ${barrows} of 200`);
+  assert.equal(await canUndo(), hasStroke);
 }
 
 async function test(title, steps) {
@@ -151,6 +161,37 @@ await test("nor does the second click on Start over", async () => {
   await Promise.all([click(button), click(button)]);
   await expectPage(0, false);
 });
+
+// Each of these begins at the given time, and has enough to it to come upon a tunnel.
+const row = Array.from({ length: 20 }, (_, k) => [400 + 15 * k, 450]);
+const strokes = {
+  taps: time => Promise.all(row.map(pixel => click(pixel, time))),
+  ring: time => Promise.all([..."kLLLLKKKKJJJJIIII"].map(letter => key(letter, time))),
+  drag: async time => {
+    await press(earth, time);
+    await frames();
+    await slide(earth, [1100, 500]);
+    await release([1100, 500]);
+  },
+};
+
+for (const [tool, shortcut] of [["spade", "d"], ["trowel", "t"]]) {
+  for (const [name, stroke] of Object.entries(strokes)) {
+    await test(`the ${tool}'s ${name} can only begin once the burrow is drawn`, async () => {
+      await key(shortcut);
+      for (const isHeardLate of [false, true]) {
+        const time = now(), laidOut = key("n", time);
+        if (isHeardLate) await laidOut.then(frames);
+        await stroke(time);
+        await expectPage(0, false);
+      }
+
+      await stroke(now());
+      await frames();
+      assert.ok(await canUndo(), "it did nothing once the burrow was drawn");
+    });
+  }
+}
 
 // ## The end
 
