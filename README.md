@@ -18,6 +18,8 @@ A hill is cut open to show an old burrow, where 240 badgers haul bedding through
 - **Use only the keyboard.** I, J, K and L move a ring, and U and O move it up to the left and right. While you hold Shift it digs, or with the trowel (T) it marks or unmarks each passage that it goes through. F follows the badger nearest to it, and + and − zoom.
 - **Pause, step, hurry, or start a new burrow.** `?` lists the keys. If your device asks for reduced motion, it opens paused.
 
+A press or a step of the ring that's made before a burrow is first drawn does nothing, and nor does the rest of that drag.
+
 Polish fades over some minutes once the reversing stops. The path across the meadow is one body wide too. In a window under 600 pixels wide, the tally leaves out its hint and its sum of straw while a notice shows.
 
 ## When a mark closes

@@ -40,7 +40,11 @@ task animate {
 }
 
 view Page() {
-  <main class="dark" on.keydown={if @has_gpu != false { controls.press_key(event) }}>
+  <main
+    class="dark"
+    on.mount={controls.keep_key_times()}
+    on.keydown={if @has_gpu != false { controls.press_key(event) }}
+  >
     <canvas
       role="img"
       aria-label="A hill cut open to show a burrow, where badgers haul straw through narrow tunnels."

@@ -1,4 +1,5 @@
 // The buttons and the keys.
+import browser
 import icons { Icon }
 import extra/gestures
 import extra/zoomable/buttons as zoom
@@ -53,6 +54,13 @@ live marker_commands = Heading.all.flat_map(heading => [
 
 var listener = shortcuts.Listener()
 var shows_help = false
+var key_time = 0.0
+
+// While nothing has the focus, the page is handed a copy of each key's event, which has lost the
+// time at which the key was pressed.
+pub fn keep_key_times() {
+  window.on_keydown(event => if event.is_trusted { @key_time = event.time_stamp }, capture: true)
+}
 
 fn run(control: Control) {
   match control {
@@ -77,7 +85,7 @@ pub fn press_key(event: KeyEvent) {
     run(control)
   } else if @listener.press(event, @marker_commands) is some(pressed) {
     match pressed {
-      :move(heading, works) => play.move_marker(heading, works)
+      :move(heading, works) => play.move_marker(heading, works, @key_time)
       :follow => play.follow_from_marker()
     }
   } else if gestures.key(for_view, F64(width), F64(height)) is some(motion) {

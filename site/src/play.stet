@@ -24,6 +24,7 @@ var pointers = gestures.Pointers()
 var gesture = Gesture {}
 var is_working = false
 var hovered_pixel: (F64, F64)? = none
+var first_drawn: F64? = none
 
 pub fn show_frame(canvas: HTMLCanvasElement, seconds: F64) {
   graphics.resize_to_display(canvas)
@@ -35,7 +36,13 @@ pub fn show_frame(canvas: HTMLCanvasElement, seconds: F64) {
   @burrow.hover(if @tool == :spade { point } else { none })
   @burrow.hover_trowel(if @tool == :trowel { point } else { none })
   @burrow.draw(canvas)
+
+  // A frame's own time may be from before the page was busy laying out the burrow.
+  if @first_drawn is none { @first_drawn = window.performance.now() }
 }
+
+// A busy page hears events late, so this goes by when one was made.
+fn was_drawn_by(time_stamp: F64) -> Bool { @first_drawn is some(time) and time <= time_stamp }
 
 // ## Commands
 
@@ -73,6 +80,7 @@ pub action start_over() {
 
   stop_working()
   @burrow = World(Random.below(1_000_000))
+  @first_drawn = none
 }
 
 task ask_before_leaving {
@@ -96,7 +104,8 @@ pub fn follow(badger: Size?) { @burrow.follow(badger) }
 pub fn follow_from_marker() { @burrow.follow_from_marker() }
 pub fn zoom_by(factor: F64) { @burrow.camera.zoom_by(factor) }
 
-pub fn move_marker(heading: Heading, works: Bool) {
+pub fn move_marker(heading: Heading, works: Bool, time_stamp: F64) {
+  if not was_drawn_by(time_stamp) { return }
   if not works {
     @burrow.move_marker(heading)
   } else if @tool == :trowel {
@@ -123,6 +132,7 @@ fn point_under(x: F64, y: F64) -> Vec2 { @burrow.camera.point_under(x, y) }
 
 // Whatever the tool, a second finger, another button or a drag in the sky moves the view.
 pub fn press(event: PointerEvent) {
+  if not was_drawn_by(event.time_stamp) { return }
   @pointers.press(event)
   @gesture = Gesture {}
   @hovered_pixel = none

@@ -109,8 +109,9 @@ fn Undo.safest_toward(self, aim: Tunnels, now: Survey) -> Tunnels {
     if tunnels.dig(passage.a, passage.b) { count_up(edit barrows, 1) }
   }
 
-  var open = (unwanted + missing.filter(passage => @waiting.has(passage)))
-    .filter(passage => tunnels.has(passage))
+  var open = (unwanted + missing.filter(passage => @waiting.has(passage))).filter(
+    passage => tunnels.has(passage)
+  )
   var needed = Set<Passage>()
   for _ in 0..barrows {
     k = first_unneeded(open, tunnels, now.sites, edit needed) else break
