@@ -105,10 +105,11 @@ async function slide(from, to, buttons = left) {
 }
 
 // A capital letter is pressed with Shift.
-function key(letter, timestamp = now()) {
-  const modifiers = letter == letter.toLowerCase() ? 0 : 8, code = `Key${letter.toUpperCase()}`;
+function key(name, timestamp = now()) {
+  const modifiers = /^[A-Z?]$/.test(name) ? 8 : 0;
+  const more = { Escape: { windowsVirtualKeyCode: 27 }, Enter: { text: "\r" } }[name];
   return Promise.all(["keyDown", "keyUp"].map(type => {
-    return send("Input.dispatchKeyEvent", { type, key: letter, code, modifiers, timestamp });
+    return send("Input.dispatchKeyEvent", { type, key: name, modifiers, timestamp, ...more });
   }));
 }
 
@@ -191,6 +192,46 @@ for (const [tool, shortcut] of [["spade", "d"], ["trowel", "t"]]) {
       assert.ok(await canUndo(), "it did nothing once the burrow was drawn");
     });
   }
+}
+
+// ## What ends a drag
+
+// Each interrupts a drag that's at this pixel, and gives the buttons that are held afterward.
+const byKey = name => () => key(name).then(() => left);
+const endings = {
+  "the help": byKey("?"),
+  "a question": byKey("n"),
+  "Show all": byKey("0"),
+  "changing to the right button": async pixel => {
+    await mouse("mousePressed", pixel, "right", left | right);
+    await mouse("mouseReleased", pixel, "left", right);
+    return right;
+  },
+  "a lost release": async () => 0,
+};
+
+async function letGo(pixel, buttons) {
+  if (buttons) await mouse("mouseReleased", pixel, buttons == left ? "left" : "right", 0);
+  await key("Escape");
+  await frames();
+}
+
+// These are over row 12 and row 14 of column 16, and 200 pixels to the right.
+const [mouth, tip, aside] = [[226, 563], [226, 617], [426, 617]];
+
+for (const [name, interrupt] of Object.entries(endings)) {
+  await test(`a drag of two passages stays so after ${name}`, async () => {
+    await press(mouth);
+    await slide(mouth, [tip[0], tip[1] + 15]);
+    await expectPage(2, true);
+    const buttons = await interrupt(tip);
+    await frames();
+    await slide(tip, aside, buttons);
+    await letGo(aside, buttons);
+    await expectPage(2, true);
+    await key("z");
+    await expectPage(0, false);
+  });
 }
 
 // ## The end
