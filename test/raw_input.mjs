@@ -234,6 +234,70 @@ for (const [name, interrupt] of Object.entries(endings)) {
   });
 }
 
+const byButton = label => async () => {
+  await evaluate(`[...document.querySelectorAll("button")]
+    .find(button => (button.ariaLabel ?? button.textContent) == "${label}").focus()`);
+  return byKey("Enter")();
+};
+
+const allEndings = {
+  ...endings,
+  "an arrow": byKey("ArrowDown"),
+  "the + key": byKey("+"),
+  "the F key": byKey("f"),
+  "a ring that drags the view along": () => keys("k".repeat(20)).then(() => left),
+  "Enter on Zoom in": byButton("Zoom in"),
+  "Enter on Follow": byButton("Follow"),
+};
+
+const keys = names => Promise.all([...names].map(name => key(name)));
+const textOf = selector => evaluate(`document.querySelector("${selector}").textContent`);
+const work = async () => await textOf("#heap") + await textOf(".notices");
+
+// Names the badger that's followed, or else the one in the middle of the view. Then it resets that.
+async function takeBearings() {
+  if (await textOf("aside button") == "Follow") await key("f");
+  await frames();
+  const name = await textOf("aside h2");
+  await key("ArrowUp");
+  await keys("0++");
+  return name;
+}
+
+await test("whatever ends a drag of either tool, the rest of it does nothing", async () => {
+  await click(earth);
+  await key("z");
+  await takeBearings();
+  for (const [name, interrupt] of Object.entries(allEndings)) {
+    await interrupt(earth);
+    await key("Escape");
+    await frames();
+    const bearings = await takeBearings();
+
+    for (const tool of "dt") {
+      await key(tool);
+      await press([800, 400]);
+      await slide([800, 400], earth);
+      const done = await work(), buttons = await interrupt(earth);
+      await slide(earth, [900, 300], buttons);
+      await letGo([900, 300], buttons);
+      assert.equal(await work(), done, `it went on after ${name}`);
+      assert.ok(await canUndo(), `its work was lost after ${name}`);
+      assert.equal(await takeBearings(), bearings, `it panned after ${name}`);
+      await key("z");
+      await expectPage(0, false);
+    }
+  }
+});
+
+await test("a drag goes on after a key that moves nothing, or with both buttons held", async () => {
+  await press(mouth);
+  await keys(["ArrowUp", "k", "l", "h"]);
+  await mouse("mousePressed", mouth, "right", left | right);
+  await slide(mouth, [tip[0], tip[1] + 15], left | right);
+  await expectPage(2, true);
+});
+
 // ## The end
 
 sessionId = undefined;
