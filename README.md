@@ -16,9 +16,9 @@ A hill is cut open to show an old burrow, where 240 badgers haul bedding through
 - **See whose chain it is.** A chain of pushes has a turquoise ribbon if anyone in it is backing up or asleep, from its leader to its last badger. The bright end is the leader's. A queue that's simply moving along has none.
 - **Look around.** Scroll or pinch to zoom. To pan, use the hand, two fingers, the right button or the arrow keys.
 - **Use only the keyboard.** I, J, K and L move a ring, and U and O move it up to the left and right. While you hold Shift it digs, or with the trowel (T) it marks or unmarks each passage that it goes through. F follows the badger nearest to it, and + and − zoom.
-- **Pause, step, hurry, or start a new burrow.** `?` lists the keys. If your device asks for reduced motion, it opens paused.
+- **Pause, step, hurry, or start a new burrow.** `?` opens the help, which lists the keys only in a wide window. If your device asks for reduced motion, it opens paused.
 
-A press or a step of the ring that's made before a burrow is first drawn does nothing, and nor does the rest of that drag.
+A drag of the spade or the trowel ends when the help or a question opens, when its own button is no longer down, or when a key or a button moves the view. What it had done stays, as one stroke, and the rest of it neither digs, marks nor pans. A press or a step of the ring that's made before a burrow is first drawn does nothing, and nor does the rest of that drag.
 
 Polish fades over some minutes once the reversing stops. The path across the meadow is one body wide too. In a window under 600 pixels wide, the tally leaves out its hint and its sum of straw while a notice shows.
 
@@ -41,7 +41,7 @@ A spot with no passage left is earth again, without its polish or scent, and can
 
 ## What Undo takes back
 
-A stroke is a tap, a whole drag or a step of the ring, with the spade or the trowel, or a press of "Clear marks". One that changed nothing doesn't count, and one that's made in the middle of a drag counts as part of that drag. Undo works with any tool in hand, paused or playing. During a drag, it ends the drag and takes it back. With nothing to undo, as in a new burrow, the button is disabled.
+A stroke is a tap, a whole drag or a step of the ring, with the spade or the trowel, or a press of "Clear marks". One that changed nothing doesn't count, and one that's made in the middle of a drag counts as part of that drag. Undo works with any tool in hand, paused or playing. During a drag, it ends the drag and takes it back, or if that drag has changed nothing, the stroke before. With nothing to undo, as in a new burrow, the button is disabled.
 
 - Undoing the spade fills in the passages that it dug, and takes their barrows off the heap. Tunnels that it only ran along stay. A mark that could only close because of that digging is reopened, and waits again.
 - Undoing the trowel removes the marks that it made, and reopens those that have closed, for a barrow each.

@@ -9,7 +9,10 @@ pub view Card() {
   if @subject is some(badger) {
     <aside class="badger panel" class.followed={@is_following}>
       <h2>{report.name_of(badger)}</h2>
-      <button class="small" on.click={play.follow(if @is_following { none } else { badger })}>
+      <button
+        class="small"
+        on.click={play.steer(() => play.follow(if @is_following { none } else { badger }))}
+      >
         if @is_following { "Let go" } else { "Follow" }
       </button>
       <p>{report.describe(play.burrow.colony, badger)}</p>

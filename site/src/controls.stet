@@ -72,7 +72,10 @@ fn run(control: Control) {
     :step => play.take_one_step()
     :hurry => play.toggle_hurry()
     :start_over => play.start_over()
-    :help => @shows_help = true
+    :help => {
+      play.end_drag()
+      @shows_help = true
+    }
   }
 }
 
@@ -84,12 +87,12 @@ pub fn press_key(event: KeyEvent) {
   if @listener.press(event, @commands) is some(control) {
     run(control)
   } else if @listener.press(event, @marker_commands) is some(pressed) {
-    match pressed {
+    play.steer(() => match pressed {
       :move(heading, works) => play.move_marker(heading, works, @key_time)
       :follow => play.follow_from_marker()
-    }
+    })
   } else if gestures.key(for_view, F64(width), F64(height)) is some(motion) {
-    play.move_camera(motion)
+    play.steer(() => play.move_camera(motion))
   }
 }
 
@@ -119,7 +122,7 @@ pub view Toolbar() {
     <zoom.Buttons
       can_zoom_in={@scale < @most_scale}
       can_zoom_out={@scale > 1.0}
-      on.zoom={play.zoom_by(value)}
+      on.zoom={play.steer(() => play.zoom_by(value))}
     />
   </div>
 }

@@ -23,6 +23,7 @@ pub var tool = Tool.spade
 var pointers = gestures.Pointers()
 var gesture = Gesture {}
 var is_working = false
+var pressed_id = 0
 var hovered_pixel: (F64, F64)? = none
 var first_drawn: F64? = none
 
@@ -56,9 +57,13 @@ pub fn clear_marks() { @burrow.clear_marks() }
 pub fn is_dragging() -> Bool { @is_working and @pointers.count() > 0 }
 
 // A pointer that's at work is forgotten, so the rest of its drag doesn't move the view instead.
-pub fn undo() {
+pub fn end_drag() {
   if is_dragging() { @pointers = gestures.Pointers() }
   stop_working()
+}
+
+pub fn undo() {
+  end_drag()
   @burrow.undo()
 }
 
@@ -68,6 +73,7 @@ pub fn toggle_hurry() { @is_hurried = not @is_hurried }
 pub action start_over() {
   skip if running
 
+  end_drag()
   if @burrow.has_been_dug {
     is_sure = await dialog.confirm(
       "Start a new burrow?",
@@ -78,7 +84,6 @@ pub action start_over() {
     if not is_sure { return }
   }
 
-  stop_working()
   @burrow = World(Random.below(1_000_000))
   @first_drawn = none
 }
@@ -103,6 +108,14 @@ pub fn move_camera(motion: Motion) {
 pub fn follow(badger: Size?) { @burrow.follow(badger) }
 pub fn follow_from_marker() { @burrow.follow_from_marker() }
 pub fn zoom_by(factor: F64) { @burrow.camera.zoom_by(factor) }
+
+// Runs a key's or a button's command. If that moves the view, or follows a badger, the earth would
+// slide under a drag, so the drag ends.
+pub fn steer(command: fn()) {
+  view = @burrow.camera.view()
+  command()
+  if @burrow.camera.view() != view or @burrow.followed is not none { end_drag() }
+}
 
 pub fn move_marker(heading: Heading, works: Bool, time_stamp: F64) {
   if not was_drawn_by(time_stamp) { return }
@@ -134,6 +147,7 @@ fn point_under(x: F64, y: F64) -> Vec2 { @burrow.camera.point_under(x, y) }
 pub fn press(event: PointerEvent) {
   if not was_drawn_by(event.time_stamp) { return }
   @pointers.press(event)
+  @pressed_id = event.id
   @gesture = Gesture {}
   @hovered_pixel = none
   @burrow.hide_marker()
@@ -142,7 +156,14 @@ pub fn press(event: PointerEvent) {
   @is_working = @tool != :hand and is_plain and land.is_underground(point_under(event.x, event.y))
 }
 
+// There's no `pointerup` while another button is held, and none if the release was lost.
+fn has_let_go(event: PointerEvent) -> Bool {
+  raw = browser.event_of(event.handle)?.as<MouseEvent>() else return false
+  event.id == @pressed_id and raw.buttons & 1 == 0
+}
+
 pub fn drag(event: PointerEvent) {
+  if is_dragging() and has_let_go(event) { end_drag() }
   point = point_under(event.x, event.y)
   if @pointers.count() == 0 { @hovered_pixel = (event.x, event.y) }
   motion = @pointers.move(event) else return
