@@ -1,20 +1,21 @@
-import shading { vec2 }
+import shading { Vec2, vec2 }
 import test_tabs { BrowserTab, css, open_tab, wait }
 import extra/gestures { Motion }
 import ./looking {
-  badgers_in_reach, badgers_in_view, color_of, eldest_of, expect_badgers_as_in, expect_panels_fit,
-  expect_ribbon_along, hurry_to_night, is_dark, is_golden, is_gray, is_green, is_in_view,
-  is_solid_in_view, look, look_lower, look_toward, open_burrow, ribbon_between,
-  open_without_looking, part_of, pixel_of, point_at, show_all, solid_row, tunnel_spots_in_view,
-  twin, wall_brightness, walled_exits,
+  badgers_in_reach, badgers_in_view, color_of, drag_through, eldest_of, expect_page_says, is_earth,
+  expect_badgers_as_in, expect_panels_fit, expect_ribbon_along, hurry_to_night, is_dark, is_golden,
+  is_gray, is_green, is_in_view, is_solid_in_view, look, look_lower, look_toward, open_burrow,
+  ribbon_between, open_without_looking, part_of, pixel_of, point_at, show_all, solid_row,
+  tunnel_spots_in_view, twin, wall_brightness, walled_exits,
 }
 import ./opening { badger_named }
 import ./report
 import ./rules/grid
-import ./rules/helpers { chains_seen, line_to }
+import ./rules/helpers { at, chains_seen, line_to }
 import ./rules/layout
 import ./scene/land { center_of }
 import ./scene/meadow
+import ./world { World }
 
 with test_tabs
 
@@ -442,4 +443,46 @@ test "the eldest keeps its pink pin when it's followed, and has the blue one abo
   (pink, blue) = (color_of(tab, same, at - vec2(0, 0.65)), color_of(tab, same, at - vec2(0, 1.2)))
   expect pink.r > 230 and pink.b > pink.g + 40
   expect blue.b > blue.r + 80
+}
+
+// Lamplight is too red to be taken for earth, and a tunnel too dark.
+fn has_earth_between(tab: BrowserTab, same: World, from: Vec2, to: Vec2) -> Bool {
+  colors = List.filled_by(20, k => color_of(tab, same, from.mix(to, F32(k) / 20)))
+  colors.count(color => is_earth(color) and color.r < color.g + 45) >= 3
+}
+
+test "a tunnel along a chamber's roof has earth beneath it, by day and by night, but for a door" {
+  set_time_limit(960s)
+  (tab, same) = (open_without_looking(), twin())
+  if each(false, true) {
+    hurry_to_night(tab)
+    tab.press("p")
+  }
+
+  drag_through(tab, same, [at(10, 28), at(10, 29), at(11, 29), at(11, 30), at(11, 31), at(11, 32)])
+  expect_page_says(tab, 7)
+  door = (at(11, 30), at(12, 30))
+  gaps = [door, (at(11, 30), at(12, 31)), (at(11, 31), at(12, 31)), (at(11, 31), at(12, 32))]
+  old_doors = same.colony.sites.filter(site => site.spots.has(door.1)).flat_map(site => {
+    site.spots.flat_map(
+      spot => same.colony.tunnels.exits[spot]
+        .filter(exit => not site.spots.has(exit))
+        .map(exit => (exit, spot))
+    )
+  })
+
+  expect old_doors.size == 3
+  for has_door in [false, true, false] {
+    if has_door { drag_through(tab, same, [door.0, door.1]) }
+    expect_page_says(tab, if has_door { 8 } else { 7 })
+    tab.hover(css("h1"))
+    wait(1s)
+    look(tab)
+    for (from, to) in old_doors + (if has_door { [door] } else { gaps }) {
+      is_shut = not has_door and gaps.has((from, to))
+      expect has_earth_between(tab, same, center_of(from), center_of(to)) == is_shut
+    }
+
+    if has_door { tab.press("z") }
+  }
 }
