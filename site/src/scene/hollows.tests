@@ -77,3 +77,81 @@ test "no straight line gets into a chamber from outside a door that's been close
 
   expect checked > 30
 }
+
+// ## Tunnels that pass a chamber
+
+const grain: F32 = 0.06
+
+// A wall's roughness can open this much more than the map says.
+const rough: F32 = 0.07
+
+// A plug fills the spot outside each door, and the inside of any sharp bend from there to a
+// chamber.
+fn plugs_for(chamber: Site, tunnels: Tunnels) -> List<Hollow> {
+  var plugs = List<Hollow>()
+  exits = chamber.spots.flat_map(spot => tunnels.exits[spot])
+  for door in exits.filter(spot => not chamber.spots.has(spot)) {
+    from = center_of(door)
+    plugs.push(Hollow { from, to: from, radius: 0.6 })
+    for inside in grid.neighbors(door).filter(spot => chamber.spots.has(spot)) {
+      for next in tunnels.exits[door].filter(spot => grid.are_neighbors(spot, inside)) {
+        plugs.push(Hollow { from, to: center_of(next).mix(center_of(inside), 0.5), radius: grain })
+      }
+    }
+  }
+
+  plugs
+}
+
+// Floods the picture from a chamber's floor with its real doors plugged, and returns the wet
+// grains.
+fn flood_from(chamber: Site, colony: Colony) -> Set<(Int, Int)> {
+  start = center_of(chamber.floor[1])
+  hollows = hollows_of(colony).filter(hollow => (hollow.from - start).length() < 7)
+  rammed = Walls().strokes(colony.tunnels, Sky(0)).filter(wall => (wall.from - start).length() < 7)
+  plugs = plugs_for(chamber, colony.tunnels)
+  var wet = Set<(Int, Int)>(), edge: List<(Int, Int)> = [grain_at(start)]
+  while edge.pop() is some((x, y)) {
+    point = vec2(F32(x), F32(y)) * grain
+    is_dry = wet.has((x, y))
+      or (point - start).length() > 5.5
+      or plugs.any(plug => shapes.stroke(point, plug.from, plug.to, plug.radius) < 0)
+      or rammed.any(wall => shapes.stroke(point, wall.from, wall.to, wall.radius) < 0)
+      or hollows.all(hollow => hollow.measure(point).r < reach - rough)
+    if is_dry { continue }
+    wet.add((x, y))
+    edge.extend([(x - 1, y), (x + 1, y), (x, y - 1), (x, y + 1)])
+  }
+
+  wet
+}
+
+fn grain_at(point: Vec2) -> (Int, Int) {
+  ((point.x / grain).to_int_clamped(-99, 9999), (point.y / grain).to_int_clamped(-99, 9999))
+}
+
+test "whatever is dug round a chamber, it only opens at its doors" {
+  set_time_limit(240s)
+  (seed, digs) = (each(1, 2, 3, 4), each(0, 4, 12, 30))
+  var rng = random.new(seed), checked = 0
+  first = Colony(seed)
+  for chamber in first.sites.filter(site => site.kind == :chamber) {
+    var colony = copy first
+    beside = chamber.spots.flat_map(grid.neighbors).filter(spot => not chamber.spots.has(spot))
+    while colony.heap < digs {
+      from = rng.choice(beside.flat_map(grid.neighbors)) else panic("nothing is beside it")
+      to = rng.choice(grid.neighbors(from)) else panic("a spot has no neighbors")
+      is_door = chamber.spots.has(from) or chamber.spots.has(to)
+      if not is_door or rng.chance(0.05) { colony.dig(from, to) }
+    }
+
+    wet = flood_from(chamber, colony)
+    expect chamber.spots.all(spot => wet.has(grain_at(center_of(spot))))
+    for spot in colony.tunnels.open_spots().filter(open => not chamber.spots.has(open)) {
+      expect not wet.has(grain_at(center_of(spot)))
+      if beside.has(spot) { checked += 1 }
+    }
+  }
+
+  expect checked > 40
+}
