@@ -20,7 +20,7 @@ A hill is cut open to show an old burrow, where 240 badgers haul bedding through
 
 A drag of the spade or the trowel ends when the help or a question opens, when its own button is no longer down, or when a key or a button moves the view. What it had done stays, as one stroke, and the rest of it neither digs, marks nor pans. A press or a step of the ring that's made before a burrow is first drawn does nothing, and nor does the rest of that drag.
 
-Polish fades over some minutes once the reversing stops. The path across the meadow is one body wide too. In a window under 600 pixels wide, the tally leaves out its hint and its sum of straw while a notice shows.
+A tunnel or side room that lies beside a chamber has a wall of earth between them, unless it has a passage into it at that spot. Polish fades over some minutes once the reversing stops. The path across the meadow is one body wide too. In a window under 600 pixels wide, the tally leaves out its hint and its sum of straw while a notice shows.
 
 ## When a mark closes
 

@@ -423,7 +423,7 @@ fn World.draw_colony(self, edit pass: RenderPass, sky: Sky, blur: F32) {
   @pushes.draw(edit pass, blur)
   strokes.draw(edit pass, lights.flat_map(light => light.trail(@colony, time)), blur)
   badgers.draw(edit pass, @poses, time, blur)
-  strokes.draw(edit pass, @walls.strokes(@colony.tunnels, sky), blur)
+  strokes.draw(edit pass, @walls.strokes(@colony.tunnels, @colony.sites, sky), blur)
   if @hovered is some(passage) { strokes.draw(edit pass, [trowel.highlight(passage)], blur) }
   strokes.draw(edit pass, @marks.waiting.flat_map(trowel.cross), blur)
   strokes.draw(edit pass, drifters.snores(@poses, time) + drifters.fireflies(sky), blur)

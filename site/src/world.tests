@@ -378,9 +378,11 @@ test "so does one that a later stroke closed while the undo waited" {
   world.toggle_mark(Passage(at(8, 23), at(8, 24)))
   walls = copy world.walls
   while world.history.unfinished is not none { world.advance(0.5) }
-  expect walls != Walls() and walls.strokes(world.colony.tunnels, Sky(0)).size > 0
-  drawn = world.walls.strokes(world.colony.tunnels, Sky(0))
-  expect walls.strokes(world.colony.tunnels, Sky(0)).all(wall => drawn.has(wall))
+  expect walls != Walls()
+    and walls.strokes(world.colony.tunnels, world.colony.sites, Sky(0)).size > 0
+  drawn = world.walls.strokes(world.colony.tunnels, world.colony.sites, Sky(0))
+  expect walls.strokes(world.colony.tunnels, world.colony.sites, Sky(0))
+    .all(wall => drawn.has(wall))
 }
 
 test "an undo that can't finish leaves the badgers to play as they would without it" {

@@ -29,7 +29,7 @@ const thinnest_wall: F32 = 0.14
 const reach: F32 = 0.6
 
 // A line with round ends, which is cut off flat at `floor` below its middle. `shine` is how
-// polished each of its ends is.
+// polished each of its ends is, and `shade` is whether a wall keeps the lamplight from each.
 data Hollow {
   from: Vec2,
   to: Vec2,
@@ -37,19 +37,30 @@ data Hollow {
   floor: F32 = 9,
   lamp: F32 = 0,
   shine: Vec2 = Vec2.zero(),
+  shade: Vec2 = Vec2.zero(),
+}
+
+// The open spots that lie beside a chamber, and have no passage into it.
+pub fn passing(sites: [Site], tunnels: Tunnels) -> List<Spot> {
+  sites.filter(site => site.kind == :chamber).flat_map(chamber => {
+    chamber.spots.flat_map(grid.neighbors).filter(spot => {
+      tunnels.is_open(spot) and not tunnels.exits[spot].any(exit => chamber.spots.has(exit))
+    })
+  })
 }
 
 fn hollows_of(colony: Colony) -> List<Hollow> {
+  shaded = Set.of(passing(colony.sites, colony.tunnels))
   var hollows = colony.sites.filter(site => site.kind == :chamber).map(dome)
   for from, exits in colony.tunnels.exits {
     if colony.tunnels.is_alcove(from) and grid.row_of(from) > 0 {
-      hollows.push(passage(colony, from, from, alcove_radius(colony.tunnels, from)))
+      hollows.push(passage(colony, from, from, alcove_radius(colony.tunnels, from), shaded))
     }
 
     for to in exits {
       // The path across the meadow is in the open air.
       if from < to and grid.row_of(to) > 0 {
-        hollows.push(passage(colony, from, to, tunnel_radius))
+        hollows.push(passage(colony, from, to, tunnel_radius, shaded))
       }
     }
   }
@@ -69,9 +80,10 @@ fn alcove_radius(tunnels: Tunnels, room: Spot) -> F32 {
   width / 2
 }
 
-fn passage(colony: Colony, from: Spot, to: Spot, radius: F32) -> Hollow {
+fn passage(colony: Colony, from: Spot, to: Spot, radius: F32, shaded: Set<Spot>) -> Hollow {
   shine = vec2(shine_of(colony.wear.polish[from]), shine_of(colony.wear.polish[to]))
-  Hollow { from: center_of(from), to: center_of(to), radius, shine }
+  shade = vec2(if shaded.has(from) { 1 } else { 0 }, if shaded.has(to) { 1 } else { 0 })
+  Hollow { from: center_of(from), to: center_of(to), radius, shine, shade }
 }
 
 // A few reversals leave no mark, so that the worst places stand out.
@@ -88,15 +100,17 @@ fn dome(chamber: Site) -> Hollow {
   }
 }
 
-// In the map, red is how near the wall is, green is polish, and blue is lamplight.
+// In the map, red is how near the wall is, green is polish, blue is lamplight, and alpha is shade.
 fn Hollow.measure(self, point: Vec2) -> Rgba {
   middle = @from.mix(@to, 0.5)
   below = (@to - @from).normalize_or_zero().cross(point - middle)
   distance = max(shapes.stroke(point, @from, @to, @radius), below - @floor)
   nearness = smoothstep(reach, 0, distance)
   light = @lamp * nearness * exp(-(point - middle + vec2(0, 0.7)).length() * 0.75)
-  shine = shading.mix(@shine.x, @shine.y, shapes.progress(point, @from, @to))
-  rgba(reach - distance, shine * smoothstep(0.45, 0.2, distance), light, 0)
+  along = shapes.progress(point, @from, @to)
+  shine = shading.mix(@shine.x, @shine.y, along) * smoothstep(0.45, 0.2, distance)
+  shade = shading.mix(@shade.x, @shade.y, along) * smoothstep(0.55, 0.45, distance + @radius)
+  rgba(reach - distance, shine, light, shade)
 }
 
 // Distances blend well, so the map needs only half the frame's width and height.
@@ -125,7 +139,7 @@ pub fn draw(edit pass: RenderPass, map: Texture, sky: Sky, blur: F32) {
 fn color_at(pixel: Fragment, map: Texture, view_size: Vec2, sky: Sky, blur: F32) -> Rgba {
   (point, here) = (pixel.position_2d(), map.sample(pixel.uv))
   if here.r <= 0 { return shading.transparent }
-  (shine, lamp) = (here.g, here.b)
+  (shine, lamp) = (here.g, here.b * (1 - here.a))
   roughness = (noise(point * 3.1) + noise(point * 9) * 0.5 - 0.75) * (1 - shine)
   distance = reach - here.r + roughness * 0.09
 

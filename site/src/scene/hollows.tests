@@ -53,7 +53,7 @@ fn is_shut(colony: Colony, door: Passage, from: Spot, to: Spot) -> Bool {
   var rammed = Walls()
   rammed.add(door, colony.tunnels)
   line = List.filled_by(100, k => center_of(from).mix(center_of(to), F32(k) / 100))
-  rammed.strokes(colony.tunnels, Sky(0))
+  rammed.strokes(colony.tunnels, colony.sites, Sky(0))
       .any(wall => line.any(point => shapes.stroke(point, wall.from, wall.to, wall.radius) < 0))
     or has_wall(hollows_of(colony), from, to)
 }
@@ -108,7 +108,9 @@ fn plugs_for(chamber: Site, tunnels: Tunnels) -> List<Hollow> {
 fn flood_from(chamber: Site, colony: Colony) -> Set<(Int, Int)> {
   start = center_of(chamber.floor[1])
   hollows = hollows_of(colony).filter(hollow => (hollow.from - start).length() < 7)
-  rammed = Walls().strokes(colony.tunnels, Sky(0)).filter(wall => (wall.from - start).length() < 7)
+  rammed = Walls()
+    .strokes(colony.tunnels, colony.sites, Sky(0))
+    .filter(wall => (wall.from - start).length() < 7)
   plugs = plugs_for(chamber, colony.tunnels)
   var wet = Set<(Int, Int)>(), edge: List<(Int, Int)> = [grain_at(start)]
   while edge.pop() is some((x, y)) {

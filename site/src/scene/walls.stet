@@ -1,7 +1,9 @@
-// The walls of rammed earth where passages have been filled in. Without them, a side room or a
-// chamber's dome could reach across the gap, and so could a nose or a bed.
+// The walls of rammed earth where passages have been filled in, and where a tunnel passes a
+// chamber. Without them, a side room or a chamber's dome could reach across the gap, and so could a
+// nose or a bed.
 import shading { Vec2 }
 import ../rules/grid { Spot }
+import ../rules/layout { Site }
 import ../rules/tunnels { Passage, Tunnels }
 import ./earth
 import ./hollows { packed_earth }
@@ -23,11 +25,12 @@ pub fn Walls.add(edit self, closed: Passage, tunnels: Tunnels) {
   }
 }
 
-// Each end is walled off from every open neighbor that it isn't joined to, since a chamber's door
-// can lie across two of its spots.
-pub fn Walls.strokes(self, tunnels: Tunnels, sky: Sky) -> List<Stroke> {
-  var rims = List<Stroke>()
-  for end in @ends {
+// Each end, and each spot that passes a chamber, is walled off from every open neighbor that it
+// isn't joined to, since a chamber's door can lie across two of its spots.
+pub fn Walls.strokes(self, tunnels: Tunnels, sites: [Site], sky: Sky) -> List<Stroke> {
+  var rims = List<Stroke>(), ends = copy @ends
+  ends.extend(hollows.passing(sites, tunnels))
+  for end in ends {
     around = grid.neighbors(end)
     for other in around.filter(spot => tunnels.is_open(spot) and not tunnels.joins(end, spot)) {
       from = center_of(end).mix(center_of(other), 0.5)
@@ -44,11 +47,13 @@ pub fn Walls.strokes(self, tunnels: Tunnels, sky: Sky) -> List<Stroke> {
   })
 }
 
-// Where walls meet among three spots, which is clear of any passage between them.
+// Where walls meet among three spots, which is clear of any passage between them. If one is earth,
+// the wall goes well into it, since a dome can reach round a shorter one.
 fn corner(spots: [Spot], tunnels: Tunnels) -> Vec2 {
   var sum = Vec2.zero(), total: F32 = 0
   for spot in spots {
-    weight = F32(2 - spots.count(other => tunnels.joins(spot, other)))
+    joins = spots.count(other => tunnels.joins(spot, other))
+    weight = F32(if tunnels.is_open(spot) { 2 - joins } else { 6 })
     sum += center_of(spot) * weight
     total += weight
   }

@@ -24,7 +24,7 @@ test "a wall lies across each closed passage between open spots, and none is in 
     }
   }
 
-  (tunnels, drawn) = (scene.tunnels, walls.strokes(scene.tunnels, Sky(0)))
+  (tunnels, drawn) = (scene.tunnels, walls.strokes(scene.tunnels, scene.sites, Sky(0)))
   closed.retain(gap => tunnels.is_open(gap.a) and tunnels.is_open(gap.b) and not tunnels.has(gap))
   expect closed.size > 30
   for passage in closed {
