@@ -67,6 +67,13 @@ pub fn Snapshot.bring_back(self, edit colony: Colony, edit marks: Marks) -> Bool
     }
   }
 
+  // Even while it's held up, it closes nothing that the snapshot has open and unmarked.
+  claim every passage: Passage {
+    if (old colony).tunnels.has(passage) and @survey.tunnels.has(passage) {
+      colony.tunnels.has(passage) or @waiting.has(passage)
+    }
+  }
+
   // Time doesn't go back, and nor does polish.
   claim keeps_time(old colony, colony)
 
@@ -90,6 +97,11 @@ pub fn Snapshot.bring_back(self, edit colony: Colony, edit marks: Marks) -> Bool
 
 fn restore_round_badgers(survey: Survey, edit colony: Colony) {
   claim keeps_time(old colony, colony)
+  claim every passage: Passage {
+    if (old colony).tunnels.has(passage) and survey.tunnels.has(passage) {
+      colony.tunnels.has(passage)
+    }
+  }
 
   var roomy = copy survey
   roomy.make_room(colony.crowd.strides, colony.tunnels)
@@ -109,6 +121,8 @@ fn restore_round_badgers(survey: Survey, edit colony: Colony) {
 // The page gives the oldest mark's reason, so those with a badger in them come first, and of those
 // the tips of dead ends.
 fn left_over(survey: Survey, colony: Colony) -> List<Passage> {
+  claim every passage in result { not survey.tunnels.has(passage) }
+
   colony.tunnels.passages_not_in(survey.tunnels).sorted_by(passage => {
     (not colony.has_badger_in(passage), not colony.tunnels.is_tip(passage))
   })

@@ -6,7 +6,7 @@ import ./grid { Spot }
 import ./layout { Site, meadows_end }
 import ./routes { Routes }
 import ./tour
-import ./tunnels { Tunnels }
+import ./tunnels { Passage, Tunnels }
 import ./ways
 
 pub type Survey {
@@ -39,6 +39,8 @@ pub fn has_room_for(stride: Stride, tunnels: Tunnels) -> Bool {
 
 // Adds the passages that badgers are in `now`, and for each badger the shortest way out of them.
 pub fn Survey.make_room(edit self, strides: [Stride], now: Tunnels) {
+  claim every passage: Passage { @tunnels.has(passage) or not (old @tunnels).has(passage) }
+
   way_out = Routes.to(@tunnels.open_spots(), now.exits, (_, _) => 1)
   for stride in strides {
     path = [stride.from] + way_out.path_from(stride.to)

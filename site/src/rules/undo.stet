@@ -19,6 +19,7 @@ pub type Undo {
   // It has done all that's safe, and can do no more until these tunnels change.
   stuck_at: Tunnels? = none,
 }
+  claim every passage in @spare { not @tunnels.has(passage) }
 
 pub fn Undo.new(record: Snapshot) -> Undo {
   Undo { tunnels: record.survey.tunnels, waiting: record.waiting }
@@ -57,6 +58,13 @@ pub fn Undo.carry_on(edit self, edit colony: Colony, edit marks: Marks) -> Bool 
   claim terminates
   claim keeps_time(old colony, colony)
 
+  // What a later stroke has dug, kept or unmarked stays open, and so does what it's going back to.
+  claim every passage: Passage {
+    if (old colony).tunnels.has(passage) and (old self).wants_open(passage, (old marks).waiting) {
+      colony.tunnels.has(passage)
+    }
+  }
+
   now = colony.survey()
   aim = @aim(now.tunnels)
   whole = if now.with_tunnels(aim) is some(all) and all.heap <= full_heap { all } else { none }
@@ -73,8 +81,20 @@ pub fn Undo.carry_on(edit self, edit colony: Colony, edit marks: Marks) -> Bool 
   is_there and whole is not none
 }
 
+spec fn Undo.wants_open(self, passage: Passage, marked: [Passage]) -> Bool {
+  if @touched.has(passage) {
+    not marked.has(passage)
+  } else {
+    @tunnels.has(passage) and not @waiting.has(passage)
+  }
+}
+
 // The tunnels that it would leave, which later strokes may have made unsafe.
 fn Undo.aim(self, now: Tunnels) -> Tunnels {
+  claim every passage: Passage {
+    result.has(passage) == (if @touched.has(passage) { now } else { @tunnels }).has(passage)
+  }
+
   var aim = copy @tunnels
   for passage in @touched {
     if now.has(passage) { aim.dig(passage.a, passage.b) } else { aim = aim.without(passage) }
@@ -92,6 +112,10 @@ fn Undo.marks_between(self, own: [Passage], now: [Passage]) -> List<Passage> {
 
 // What it would fill in, starting with what it most wants to. Any that are closed had best stay so.
 fn Undo.unwanted(self, now: Tunnels, aim: Tunnels) -> List<Passage> {
+  claim every passage in result {
+    not aim.has(passage) or (@spare.has(passage) and not @touched.has(passage))
+  }
+
   now.passages_not_in(aim).filter(passage => not @spare.has(passage))
     + @spare.filter(passage => not @touched.has(passage)).sorted_by(passage => now.has(passage))
 }
@@ -101,10 +125,17 @@ fn Undo.unwanted(self, now: Tunnels, aim: Tunnels) -> List<Passage> {
 // Reopens all that joins on to the burrow, and then fills in what it can, as if there were no
 // badgers. Last come the marks that had closed, so one stays open only to let the undo go further.
 fn Undo.safest_toward(self, aim: Tunnels, now: Survey) -> Tunnels {
+  proved require every passage in @spare { @touched.has(passage) or not aim.has(passage) }
+  claim every passage: Passage {
+    if now.tunnels.has(passage) and aim.has(passage) { result.has(passage) }
+  }
+
   (missing, unwanted) = (aim.passages_not_in(now.tunnels), @unwanted(now.tunnels, aim))
   var tunnels = copy now.tunnels, barrows = now.heap
   var closed = missing + unwanted.filter(passage => not tunnels.has(passage))
   while closed.find_where(next => tunnels.is_open(next.a) or tunnels.is_open(next.b)) is some(k) {
+    invariant every was: Passage { tunnels.has(was) or not now.tunnels.has(was) }
+
     passage = closed.remove(k)
     if tunnels.dig(passage.a, passage.b) { count_up(edit barrows, 1) }
   }
@@ -114,6 +145,12 @@ fn Undo.safest_toward(self, aim: Tunnels, now: Survey) -> Tunnels {
   )
   var needed = Set<Passage>()
   for _ in 0..barrows {
+    invariant every passage: Passage {
+      if now.tunnels.has(passage) and aim.has(passage) {
+        tunnels.has(passage) and not open.has(passage)
+      }
+    }
+
     k = first_unneeded(open, tunnels, now.sites, edit needed) else break
     tunnels = tunnels.without(open.remove(k))
   }
