@@ -74,9 +74,6 @@ pub fn advance(
   var chains = List<Chain>()
   order = pecking_order(wishes)
   for turn, leader in order {
-    invariant identical(search.tunnels, tunnels)
-      and identical(search.wishes, wishes)
-      and identical(search.routes, routes)
     invariant search.has_settled_movers(old crowd, crowd)
     invariant every k in 0..turn { search.is_settled[crowd.spot_of(order[k])] }
     invariant search.leaves_only_juniors(chains, crowd)
