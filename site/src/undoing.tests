@@ -175,3 +175,28 @@ test "in a playing world, undo waits for a badger that has moved in, and then fi
   wait(10s)
   expect_page_says(tab, 0)
 }
+
+fn take_steps(tab: BrowserTab, count: Size) {
+  for _ in 0..count {
+    tab.press("s")
+    wait(600ms)
+  }
+}
+
+test "a room that's undone and drawn again loses its cross, and stays" {
+  set_time_limit(240s)
+  (tab, same) = (open_without_looking(), twin())
+  drag_through(tab, same, [at(12, 16), at(13, 16)])
+  take_steps(tab, 1)
+  for _ in 0..2 {
+    tab.click("Undo")
+    expect_page_says(tab, 1, ["1 waiting", "A badger is in the way."])
+    expect tab.is_disabled("Undo")
+    drag_through(tab, same, [at(12, 16), at(13, 16)])
+    expect_page_says(tab, 1)
+  }
+
+  take_steps(tab, 20)
+  expect_page_says(tab, 1)
+  expect tab.is_enabled("Undo")
+}
