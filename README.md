@@ -4,7 +4,7 @@ A hill is cut open to show an old burrow, where 240 badgers haul bedding through
 
     stet run     # serves it at http://127.0.0.1:8080, for a browser that has WebGPU
     stet prove   # proves the claims
-    stet test    # runs the tests, some of them in Chromium
+    stet test    # runs the tests, some of them in Chromium. Add --scripts for those in test/
 
 ## What you can do
 
@@ -43,7 +43,7 @@ A spot with no passage left is earth again, without its polish or scent, and can
 
 A stroke is a tap, a whole drag or a step of the ring, with the spade or the trowel, or a press of "Clear marks". One that changed nothing doesn't count, and one that's made in the middle of a drag counts as part of that drag. Undo works with any tool in hand, paused or playing. During a drag, it ends the drag and takes it back, or if that drag has changed nothing, the stroke before. With nothing to undo, as in a new burrow, the button is disabled.
 
-- Undoing the spade fills in the passages that it dug, and takes their barrows off the heap. Tunnels that it only ran along stay. A mark that could only close because of that digging is reopened, and waits again.
+- Undoing the spade fills in the passages that it dug, and takes their barrows off the heap. Tunnels that it only ran along stay, unless it kept them from an earlier undo. A mark that could only close because of that digging is reopened, and waits again.
 - Undoing the trowel removes the marks that it made, and reopens those that have closed, for a barrow each.
 - Marks that a stroke removed come back, in their old order, and close if they now can.
 - With no beat in between, the tunnels, the heap and the marks are just as they were before the stroke.
@@ -103,8 +103,9 @@ Undo goes back to a record of the tunnels, the heap and the marks. A record is m
 - Up to 20 records are kept, and only the oldest is forgotten. Each press uses up the latest. With none, a press changes no passage, badger or mark.
 - An undo never changes the beat, or any badger's place, load or errand, and no wall gains polish by it.
 - If no beat has passed since the record was made, the tunnels, the heap and the marks go back to it exactly.
-- After a beat, a try at going back succeeds unless it would leave a badger in the earth, or gliding through it. Once it succeeds, every newer passage is gone, and every older one is open unless the record has a mark on it.
-- The rest of an undo after a beat is only tested: that it's tried at the press and again at each beat, what's open while it waits, and which marks there are afterward. A new stroke ends the wait, so the undo may never be finished.
+- After a beat, a try at going back picks some tunnels and marks to aim for. It gets there unless that would overfill the heap, or leave a badger in the earth or gliding through it. Then just those tunnels are open, less any marked ones that have closed. That it picks the record, but for what later strokes did, is only tested.
+- No try closes a passage that's open and unmarked in the record, unless a later stroke has touched it. Nor does it close one that a later stroke has touched, unless that has a mark. Noting which passages a stroke touched, and carrying that over when it's undone, is only tested.
+- The rest of an undo after a beat is only tested: that it's tried at the press and again at each beat that could help, what's open while it waits, and which marks there are afterward.
 
 ### Panics
 
@@ -121,7 +122,9 @@ These are **only tested**, on a few burrows:
 - The badger that has tried longest always does have a route and room, and so moves at every beat. No errand takes 500 beats. Both are also tried while someone digs and fills in at random, though a poor burrow may make errands longer. With the whole burrow marked, the eldest still moves at every beat, and loads arrive in every minute.
 - A new burrow has 240 badgers, and an untouched one plays as it did before there was a heap.
 - A burrow in which Undo is never pressed plays as it did before there was one, through 300 random strokes.
-- An undo that has to wait does finish if no new stroke is made, and undoing every stroke leads back to the burrow as it was, walls and all.
+- An undo that has to wait does finish, whatever strokes and undos come between, unless that wouldn't be safe. What's dug or kept stays until it's undone or marked. A plain model of what the strokes asked for gives the same answers.
+- Undoing every stroke leads back to the burrow as it was, walls and all.
+- Nothing that's begun before a new burrow is drawn digs or marks it, and a drag that has ended does no more. The scripts in test/ send Chromium raw events for these.
 - A mark waits for just the reasons in the table, and the page gives the first. A plain model, which floods the burrow for each spot that could be blocked, gives the same answers.
 - The trowel picks the passage under a tap and those along a drag, and the keyboard can mark any of them. The spade's outline is what a tap then digs.
 - The straw keeps going round, and doesn't pile up in one place or drain out of the haystacks. That covers which errand comes next, and how bedding goes musty.
@@ -130,13 +133,14 @@ These are **only tested**, on a few burrows:
 - Badgers' middles keep apart as they glide between spots, though a nose may overlap a tail at a sharp turn.
 - A ribbon is unbroken, even over straw, and is brightest at its leader's end, by day and by night. It fades in and out in about half a beat, and keeps off the walls at any pace.
 - A side room is drawn with a wall between it and any other tunnel, unless that's by a chamber or leads straight to the room's own door.
+- A chamber is drawn open only at its doors, whatever is dug round it.
 - A closed passage has earth across it, even at a chamber's door, and no ribbon or badger is left in it.
 - The picture has the badgers, their loads, the tunnels, beds, polish, ribbons, marks, mound and pins where they belong, and the page's words and numbers match the colony.
 
-The page has only been run on Chromium's software GPU, so its frame rate on a real one hasn't been measured. Apart from drawing, a beat there took about 2 ms with the whole burrow marked, and a closing about 0.3 ms. Undoing a drag of 200 passages took 7 ms, or up to 45 with badgers in them. Each beat then took 20 to 40 ms until they had left.
+The page has only been run on Chromium's software GPU, so its frame rate on a real one hasn't been measured. Apart from drawing, a beat there took about 2 ms with the whole burrow marked, and a closing about 0.3 ms. Undoing a drag of 200 passages took 7 ms, or up to 45 with badgers in them. Each beat then took 20 to 60 ms until they had left. One that can't finish costs nothing more until the tunnels change.
 
 ## The code
 
-It's all in site/src. rules/ is the colony, with no drawing in it: start with crowd.stet, which alone can move a badger, and traffic.stet, which finds the chains. The rules of a whole beat are the claims on `Colony.step`, in terms that right_of_way.stet and ledger.stet define. ways.stet says what makes a burrow sound, tour.stet checks it, marks.stet picks which passage closes next, and snapshot.stet is what Undo goes back to. scene/ has a file for each thing that's drawn. world.stet joins the two, history.stet keeps its strokes, and the other files are the page.
+It's all in site/src. rules/ is the colony, with no drawing in it: start with crowd.stet, which alone can move a badger, and traffic.stet, which finds the chains. The rules of a whole beat are the claims on `Colony.step`, in terms that right_of_way.stet and ledger.stet define. ways.stet says what makes a burrow sound, tour.stet checks it, marks.stet picks which passage closes next, snapshot.stet is what Undo goes back to, and undo.stet fits that round later strokes. scene/ has a file for each thing that's drawn. world.stet joins the two, history.stet keeps its strokes, and the other files are the page.
 
 The page uses Stet's look, icons, dialog, tooltips, shortcuts and gestures, and the zoom rules and buttons of extra/zoomable. It leaves out the `Zoomable` frame, since a drag here has to dig, and the canvas is redrawn at each scale and not enlarged. The notices about the heap and the marks aren't toasts, since each has to stay, and change, for as long as it's true.
