@@ -106,8 +106,14 @@ pub fn World.begin_beat(edit self) {
 
 fn World.play_beat(edit self) {
   @colony.step()
-  can_go_back = @history.unfinished is some(rest) and not rest.undo.is_stuck(@colony.tunnels)
-  if can_go_back { @go_back() } else { @fill_in() }
+
+  // A mark that closes may be just what a stuck undo was waiting for.
+  if not @can_go_back() { @fill_in() }
+  if @can_go_back() { @go_back() }
+}
+
+fn World.can_go_back(self) -> Bool {
+  @history.unfinished is some(rest) and not rest.undo.is_stuck(@colony.tunnels)
 }
 
 // ## Following
