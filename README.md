@@ -18,7 +18,7 @@ A hill is cut open to show an old burrow, where 240 badgers haul bedding through
 - **Use only the keyboard.** I, J, K and L move a ring, and U and O move it up to the left and right. While you hold Shift it digs, or with the trowel (T) it marks or unmarks each passage that it goes through. F follows the badger nearest to it, and + and − zoom.
 - **Pause, step, hurry, or start a new burrow.** `?` opens the help, which lists the keys only in a wide window. If your device asks for reduced motion, it opens paused.
 
-A drag of the spade or the trowel ends when the help or a question opens, when its own button is no longer down, or when a key or a button moves the view. What it had done stays, as one stroke, and the rest of it neither digs, marks nor pans. A press or a step of the ring that's made before a burrow is first drawn does nothing, and nor does the rest of that drag.
+A drag of the spade or the trowel ends when the help or a question opens, when its own button is no longer down, or when a key or a button moves the view. What it had done stays, as one stroke, and the rest of it neither digs, marks nor pans. The wheel doesn't end a drag. A press or a step of the ring that's made before a burrow is first drawn does nothing, and nor does the rest of that drag.
 
 A tunnel or side room that lies beside a chamber has a wall of earth between them, unless it has a passage into it at that spot. Polish fades over some minutes once the reversing stops. The path across the meadow is one body wide too. In a window under 600 pixels wide, the tally leaves out its hint and its sum of straw while a notice shows.
 
@@ -53,13 +53,15 @@ Undo never buries a badger or overfills the heap, so after a beat, part of it ma
 
 An undo that's waiting outlasts later strokes, and the undoing of those. It leaves alone any passage that they dug, kept, marked, unmarked or cleared the mark from.
 
-A drag of the spade, or a digging step of the ring, keeps any passage that it goes through and that an undo has yet to fill in, even with the heap full. That includes one by which it would have broken through at its end. The passage loses its cross, which makes a stroke even if nothing was dug. The spade leaves the trowel's marks alone.
+A drag of the spade, or a digging step of the ring, keeps any passage that it goes through and that an undo has yet to fill in, even with the heap full. That includes one by which it would have broken through at its end. The passage loses its cross, which makes a stroke even if nothing was dug. The spade leaves the trowel's marks alone. A drag that's drawn again from out in the earth doesn't keep the undone passages that led to its start.
 
 A later stroke can leave it no safe way to finish, as when a new tunnel hangs from the undone one, or the trowel has used up its earth. Then it does what's safe, and what's left stays marked and gives its reason. If later digging has filled the heap, a passage that should reopen stays closed. It carries on once the tunnels allow, however much later that is.
 
 ## Limits
 
-Nothing is saved, so a reload loses all that you've dug, filled in or marked. Once you've dug, the page asks before you start a new burrow or leave.
+Nothing is saved, so a reload loses all that you've dug, filled in or marked. Once you've dug, the page asks before you start a new burrow or leave. Marks alone are lost without a question.
+
+Holding N freezes the page, since each repeat lays out a burrow. A double click with the trowel can close two passages. A pinch digs if its second finger is late.
 
 ## The rules
 
