@@ -1,14 +1,14 @@
 import shading { Vec2, vec2 }
 import test_tabs { BrowserTab, css, open_tab, wait }
 import extra/gestures { Motion }
-import ./looking {
+import ./page_helpers {
   badgers_in_reach, badgers_in_view, color_of, drag_through, eldest_of, expect_page_says, is_earth,
   expect_badgers_as_in, expect_panels_fit, expect_ribbon_along, hurry_to_night, is_dark, is_golden,
   is_gray, is_green, is_in_view, is_solid_in_view, look, look_lower, look_toward, open_burrow,
   ribbon_between, open_without_looking, part_of, pixel_of, point_at, show_all, solid_row,
   tunnel_spots_in_view, twin, wall_brightness, walled_exits,
 }
-import ./opening { badger_named }
+import ./world_helpers { badger_named }
 import ./report
 import ./rules/grid
 import ./rules/helpers { at, chains_seen, line_to }

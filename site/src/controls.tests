@@ -1,6 +1,6 @@
 import shading
 import test_tabs { BrowserTab, css, wait }
-import ./looking {
+import ./page_helpers {
   asks_at_reload, badgers_in_reach, click_at, color_of, is_dark, look, open_without_looking,
   show_all, solid_row, twin,
 }

@@ -1,5 +1,5 @@
 // The ticket's cases for the heap and the trowel, played in the opening scene's world.
-import ./opening {
+import ./world_helpers {
   badger_named, dig_elsewhere, drag_spade_through, opening_scene, play_beat, waiting_in,
 }
 import ./report

@@ -1,6 +1,6 @@
 // The ticket's cases for Undo, played in the opening scene's world.
 import random
-import ./opening { dig_elsewhere, drag_spade_through, opening_scene, play_beat, waiting_in }
+import ./world_helpers { dig_elsewhere, drag_spade_through, opening_scene, play_beat, waiting_in }
 import ./rules/grid { Spot }
 import ./rules/helpers { at, door_of, passages_of }
 import ./rules/tunnels { Passage, Tunnels }

@@ -1,5 +1,5 @@
 import test_tabs { BrowserTab, css, open_tab, wait }
-import ./looking {
+import ./page_helpers {
   asks_at_reload, color_of, look, look_lower, open_without_looking, pixel_of, tunnel_spots_in_view,
   twin,
 }

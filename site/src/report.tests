@@ -1,5 +1,5 @@
 import random
-import ./opening { badger_named, opening_scene }
+import ./world_helpers { badger_named, opening_scene }
 import ./rules/helpers { dig_anywhere, line_to }
 
 test "every badger has a name of its own" {

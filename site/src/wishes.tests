@@ -1,6 +1,6 @@
 // Strokes, undos and beats at random, beside a plain model of what the viewer has asked for.
 import random { Rng }
-import ./opening { dig_elsewhere, drag_spade_through, opening_scene, play_beat }
+import ./world_helpers { dig_elsewhere, drag_spade_through, opening_scene, play_beat }
 import ./rules/colony { full_heap }
 import ./rules/grid { Spot }
 import ./rules/helpers { at, can_be_parted, cuts_off_a_tunnel, passages_of }

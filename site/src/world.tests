@@ -1,5 +1,5 @@
 import random
-import ./opening { dig_elsewhere, drag_spade_through, opening_scene }
+import ./world_helpers { dig_elsewhere, drag_spade_through, opening_scene }
 import ./rules/helpers { at, chains_seen, dig_anywhere, passages_of }
 import ./rules/routes
 import ./rules/tunnels { Tunnels }
