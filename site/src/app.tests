@@ -2,13 +2,13 @@ import shading { Vec2, vec2 }
 import test_tabs { BrowserTab, css, open_tab, wait }
 import extra/gestures { Motion }
 import ./page_helpers {
-  badgers_in_reach, badgers_in_view, color_of, drag_through, eldest_of, expect_page_says, is_earth,
-  expect_badgers_as_in, expect_panels_fit, expect_ribbon_along, hurry_to_night, is_dark, is_golden,
-  is_gray, is_green, is_in_view, is_solid_in_view, look, look_lower, look_toward, open_burrow,
-  ribbon_between, open_without_looking, part_of, pixel_of, point_at, show_all, solid_row,
-  tunnel_spots_in_view, twin, wall_brightness, walled_exits,
+  badgers_in_reach, badgers_in_view, click_at, color_of, drag_through, eldest_of,
+  expect_badgers_as_in, expect_page_says, expect_panels_fit, expect_ribbon_along, hurry_to_night,
+  is_dark, is_earth, is_golden, is_gray, is_green, is_in_view, is_solid_in_view, look, look_lower,
+  look_toward, open_burrow, open_without_looking, part_of, pixel_of, point_at, ribbon_between,
+  show_all, solid_row, tunnel_spots_in_view, twin, wall_brightness, walled_exits,
 }
-import ./world_helpers { badger_named }
+import ./world_helpers { badger_named, between }
 import ./report
 import ./rules/grid
 import ./rules/helpers { at, chains_seen, line_to }
@@ -155,8 +155,8 @@ test "a ribbon joins each pair in a chain of pushes, and a pin marks the eldest"
     for badger in pushed {
       seen.add(badger)
       stride = same.colony.crowd.strides[badger]
-      (from, to) = (center_of(stride.from), center_of(stride.to))
-      gap = [-1, 0, 1].map(k => from.mix(to, 0.5) + (to - from).perpendicular() * (F32(k) * 0.17))
+      across = (center_of(stride.to) - center_of(stride.from)).perpendicular()
+      gap = [-1, 0, 1].map(k => between(stride.from, stride.to) + across * (F32(k) * 0.17))
       expect gap.map(point => color_of(tab, same, point)).any(color => color.g > color.r + 30)
     }
   }
@@ -245,16 +245,13 @@ test "the controls zoom, move the view, take one step and start over" {
 test "a drag digs a tunnel under the pointer, and throws up dust" {
   set_time_limit(480s)
   (tab, same) = (open_burrow(), twin())
-  row = solid_row(same).map(center_of)
-  point_at(tab, same, row[0])
-  tab.pointer_down()
-  point_at(tab, same, row[3])
-  tab.pointer_up()
+  row = solid_row(same)
+  drag_through(tab, same, [row[0], row[3]])
   look(tab)
-  expect not is_dark(color_of(tab, same, row[1] + vec2(0, 0.2)))
+  expect not is_dark(color_of(tab, same, center_of(row[1]) + vec2(0, 0.2)))
   wait(1s)
   look(tab)
-  for point in row { expect is_dark(color_of(tab, same, point)) }
+  for spot in row { expect is_dark(color_of(tab, same, center_of(spot))) }
 }
 
 test "a click digs the room that was outlined, but not when the spade has been put down" {
@@ -263,17 +260,14 @@ test "a click digs the room that was outlined, but not when the spade has been p
   room = center_of(solid_row(same)[0])
   earth = color_of(tab, same, room)
   tab.click("Pan and follow")
-  point_at(tab, same, room)
-  tab.pointer_down()
-  tab.pointer_up()
+  click_at(tab, same, room)
   tab.click("Dig")
   point_at(tab, same, room)
   wait(1s)
   look(tab)
   expect color_of(tab, same, room).r > earth.r + 50
 
-  tab.pointer_down()
-  tab.pointer_up()
+  click_at(tab, same, room)
   wait(1s)
   look(tab)
   expect is_dark(color_of(tab, same, room))
@@ -328,9 +322,7 @@ test "the card names the eldest, until another badger is picked to follow" {
   expect tab.texts(css("aside h2")) == [report.name_of(eldest)]
   expect tab.has_text(css("aside p"), "so everyone gives way")
   tab.click("Pan and follow")
-  point_at(tab, same, same.poses[picked].at)
-  tab.pointer_down()
-  tab.pointer_up()
+  click_at(tab, same, same.poses[picked].at)
   expect tab.texts(css("aside h2")) == [report.name_of(picked)]
   expect tab.texts(css("aside p")) == [report.describe(same.colony, picked)]
   tab.click("Let go")
@@ -400,9 +392,7 @@ test "a badger that's followed gets a blue pin, and a dotted line to its goal" {
       .max_by(badger => same.colony.path_of(badger).count(spot => tunnel_spots.has(spot)))
     else panic("nobody is in view")
   tab.click("Pan and follow")
-  point_at(tab, same, same.poses[picked].at)
-  tab.pointer_down()
-  tab.pointer_up()
+  click_at(tab, same, same.poses[picked].at)
   wait(6s)
   look(tab)
   same.follow(picked)

@@ -95,8 +95,7 @@ test "the keys can dig a chosen tunnel and follow a chosen badger, as the pointe
   var same = twin()
 
   // With all of the land in view, the marker has no need to move it.
-  tab.press("0")
-  same.camera.zoom_by(0.0)
+  show_all(tab, edit same)
   middle = same.camera.point_under(640.0, 400.0)
   start = grid.all_spots().min_by(spot => (center_of(spot) - middle).length())
     else panic("there are no spots")

@@ -1,6 +1,7 @@
 // The ticket's cases for the heap and the trowel, played in the opening scene's world.
 import ./world_helpers {
-  badger_named, dig_elsewhere, drag_spade_through, opening_scene, play_beat, waiting_in,
+  badger_named, dig_elsewhere, drag_spade_through, expect_settled, opening_scene, play_beats,
+  waiting_in,
 }
 import ./report
 import ./rules/grid { Spot }
@@ -9,18 +10,13 @@ import ./rules/tunnels { Passage }
 import ./scene/land { center_of }
 import ./world { World }
 
-fn expect_all_done(world: World) {
-  expect waiting_in(world) == (0, none)
-  expect world.colony.heap == 0 and passages_of(world.colony.tunnels).size == 970
-}
-
 test "a mark waits for earth, and closes as soon as there's some" {
   var world = opening_scene()
   world.toggle_mark(door_of(at(2, 11), world.colony))
   expect waiting_in(world) == (1, "No earth on the heap.")
   drag_spade_through(edit world, [at(12, 16), at(13, 16)])
   expect not world.colony.tunnels.is_open(at(2, 11))
-  expect_all_done(world)
+  expect_settled(world, 0)
 }
 
 test "a dead end closes from its tip, and leaves the tunnels as they began" {
@@ -32,7 +28,7 @@ test "a dead end closes from its tip, and leaves the tunnels as they began" {
   expect waiting_in(world) == (2, "That would cut off a tunnel.")
   world.toggle_mark(Passage(spots[2], spots[3]))
   expect world.colony.tunnels == opening_scene().colony.tunnels
-  expect_all_done(world)
+  expect_settled(world, 0)
 }
 
 test "a side room closes only once its badger is out, and clear of the door" {
@@ -43,11 +39,11 @@ test "a side room closes only once its badger is out, and clear of the door" {
   for (beat, is_inside) in [(600, true), (601, true), (602, false)] {
     expect world.colony.beat == beat and (world.colony.crowd.spot_of(hazel) == room) == is_inside
     expect waiting_in(world) == (1, "A badger is in the way.")
-    play_beat(edit world)
+    play_beats(edit world, 1)
   }
 
   expect not world.colony.tunnels.is_open(room)
-  expect_all_done(world)
+  expect_settled(world, 0)
 }
 
 test "the leftmost entrance closes once there's another" {
@@ -56,7 +52,7 @@ test "the leftmost entrance closes once there's another" {
   expect waiting_in(world) == (1, "Chambers and haystacks need two ways in.")
   drag_spade_through(edit world, [at(0, 5), at(1, 4)])
   expect not world.colony.tunnels.joins(at(0, 4), at(1, 4))
-  expect_all_done(world)
+  expect_settled(world, 0)
 }
 
 test "a tunnel closes between two spots that stay open, and can be dug again" {
@@ -64,10 +60,10 @@ test "a tunnel closes between two spots that stay open, and can be dug again" {
   closed = Passage(at(7, 23), at(7, 24))
   drag_spade_through(edit world, [at(12, 16), at(13, 16)])
   world.toggle_mark(closed)
-  expect_all_done(world)
+  expect_settled(world, 0)
   expect world.colony.tunnels.is_open(closed.a) and world.colony.tunnels.is_open(closed.b)
   for _ in 0..200 {
-    play_beat(edit world)
+    play_beats(edit world, 1)
     expect world.colony.crowd.strides.all(stride => Passage(stride.from, stride.to) != closed)
   }
 
@@ -91,7 +87,7 @@ test "a spade whose tunnel closes round it starts again from the burrow" {
   var world = opening_scene()
   world.drag_spade(center_of(at(12, 16)), center_of(at(13, 16)))
   world.toggle_mark(door_of(at(13, 16), world.colony))
-  expect_all_done(world)
+  expect_settled(world, 0)
   drag_spade_through(edit world, [at(13, 16), at(14, 16)])
   expect world.colony.tunnels.is_open(at(14, 16)) and not cuts_off_a_tunnel(world.colony.tunnels)
 }
@@ -99,11 +95,8 @@ test "a spade whose tunnel closes round it starts again from the burrow" {
 test "badgers take no notice of marks" {
   var world = opening_scene(), unmarked = opening_scene()
   for passage in passages_of(world.colony.tunnels) { world.toggle_mark(passage) }
-  for _ in 0..50 {
-    play_beat(edit world)
-    play_beat(edit unmarked)
-  }
-
+  play_beats(edit world, 50)
+  play_beats(edit unmarked, 50)
   expect world.marks.waiting.size > 600 and world.colony.crowd == unmarked.colony.crowd
 }
 
@@ -116,7 +109,7 @@ test "the rules hold for 2,000 beats after the heap is filled and the whole burr
 
   var delivered = List<Size>()
   for _ in 0..2000 {
-    play_beat(edit world)
+    play_beats(edit world, 1)
     scene = world.colony
     spots = Set.of(
       scene.crowd.strides.map(stride => stride.to).filter(spot => scene.tunnels.is_open(spot))

@@ -1,20 +1,16 @@
 // The ticket's cases for Undo, played in the opening scene's world.
 import random
-import ./world_helpers { dig_elsewhere, drag_spade_through, opening_scene, play_beat, waiting_in }
+import ./world_helpers {
+  between, dig_elsewhere, drag_spade_through, expect_as_it_began, expect_settled, opening_scene,
+  play_beats, waiting_in,
+}
 import ./rules/grid { Spot }
 import ./rules/helpers { at, door_of, passages_of }
 import ./rules/tunnels { Passage, Tunnels }
 import ./scene/land { center_of }
 import ./world { World }
 
-fn expect_as_it_began(world: World) {
-  expect world.colony.tunnels == opening_scene().colony.tunnels and world.colony.heap == 0
-  expect waiting_in(world) == (0, none) and not world.can_undo()
-}
-
-fn tap_between(edit world: World, a: Spot, b: Spot) {
-  world.tap_trowel(center_of(a).mix(center_of(b), 0.5))
-}
+fn tap_between(edit world: World, a: Spot, b: Spot) { world.tap_trowel(between(a, b)) }
 
 test "one press takes back a whole drag, and then there's nothing to undo" {
   var world = opening_scene()
@@ -66,7 +62,7 @@ test "time doesn't go back" {
   var world = opening_scene()
   world.tap(center_of(at(8, 23)))
   for _ in 0..40 {
-    play_beat(edit world)
+    play_beats(edit world, 1)
     expect world.colony.crowd.is_free(at(8, 23))
   }
 
@@ -112,7 +108,7 @@ test "undoing the drag that filled the heap makes room again" {
 test "a drag is one stroke, whatever beats and keys come in the middle of it" {
   var world = opening_scene()
   world.drag_spade(center_of(at(7, 23)), center_of(at(9, 23)))
-  play_beat(edit world)
+  play_beats(edit world, 1)
   tap_between(edit world, at(0, 4), at(1, 4))
   drag_spade_through(edit world, [at(9, 23), at(10, 23)])
   expect world.colony.heap >= 3 and world.marks.waiting.size == 1
@@ -125,7 +121,7 @@ test "a drag is one stroke, whatever beats and keys come in the middle of it" {
 fn dig_room_for_a_badger() -> World {
   var world = opening_scene()
   drag_spade_through(edit world, [at(12, 16), at(13, 16)])
-  play_beat(edit world)
+  play_beats(edit world, 1)
   expect not world.colony.crowd.is_free(at(13, 16))
   world
 }
@@ -134,7 +130,7 @@ test "a room that a badger has entered is marked, and filled in once it has left
   var world = dig_room_for_a_badger()
   world.undo()
   expect waiting_in(world) == (1, "A badger is in the way.") and not world.can_undo()
-  for _ in 0..20 { play_beat(edit world) }
+  play_beats(edit world, 20)
   expect_as_it_began(world)
 }
 
@@ -143,10 +139,10 @@ test "a mark that took the room's barrow is reopened once the room has been left
   door = door_of(at(2, 11), world.colony)
   world.toggle_mark(door)
   drag_spade_through(edit world, [at(12, 16), at(13, 16)])
-  play_beat(edit world)
+  play_beats(edit world, 1)
   world.undo()
   expect world.colony.tunnels.is_open(at(13, 16))
-  for _ in 0..40 { play_beat(edit world) }
+  play_beats(edit world, 40)
   expect world.marks.waiting == [door] and world.colony.tunnels == opening_scene().colony.tunnels
 }
 
@@ -154,7 +150,7 @@ test "an undo that's waiting never takes back a later stroke" {
   var world = dig_room_for_a_badger()
   world.undo()
   world.tap(center_of(at(8, 23)))
-  for _ in 0..20 { play_beat(edit world) }
+  play_beats(edit world, 20)
   expect world.colony.tunnels.is_open(at(8, 23)) and not world.colony.tunnels.is_open(at(13, 16))
   world.undo()
   expect_as_it_began(world)
@@ -164,7 +160,7 @@ test "clearing the marks keeps a room that an undo was waiting for" {
   var world = dig_room_for_a_badger()
   world.undo()
   world.clear_marks()
-  for _ in 0..20 { play_beat(edit world) }
+  play_beats(edit world, 20)
   expect world.colony.heap == 1 and waiting_in(world) == (0, none)
 }
 
@@ -172,10 +168,6 @@ test "clearing the marks keeps a room that an undo was waiting for" {
 
 const old_entrance = Passage(at(0, 4), at(1, 4))
 const new_entrance = Passage(at(0, 5), at(1, 4))
-
-fn play_beats(edit world: World, count: Size) {
-  for _ in 0..count { play_beat(edit world) }
-}
 
 fn undo_a_new_entrance() -> World {
   var world = opening_scene()
@@ -255,9 +247,9 @@ test "a room that a new tunnel hangs from stays marked, and the rest of the undo
   var world = opening_scene()
   world.toggle_mark(old_entrance)
   drag_spade_through(edit world, [at(1, 4), at(0, 5)])
-  play_beat(edit world)
+  play_beats(edit world, 1)
   drag_spade_through(edit world, [at(12, 16), at(13, 16)])
-  play_beat(edit world)
+  play_beats(edit world, 1)
   for _ in 0..2 { world.undo() }
   (room, beyond) = (Passage(at(12, 16), at(13, 16)), Passage(at(13, 16), at(14, 16)))
   expect Set.of(world.marks.waiting).has_all(Set.of([room, new_entrance]))
@@ -275,12 +267,6 @@ test "a room that a new tunnel hangs from stays marked, and the rest of the undo
 
 // ## Digging again what was undone
 
-fn expect_dug(world: World, tunnels: Tunnels, barrows: Int) {
-  expect passages_of(world.colony.tunnels).sorted_by(p => (p.a, p.b))
-    == passages_of(tunnels).sorted_by(p => (p.a, p.b))
-  expect world.colony.heap == barrows and waiting_in(world) == (0, none)
-}
-
 test "a tunnel that's undone and drawn again stays" {
   (line, before_undo, after_undo, barrows) =
     each(([at(12, 22), at(17, 25)], 4, 0, 6), ([at(16, 52), at(16, 55)], 6, 2, 3))
@@ -292,9 +278,9 @@ test "a tunnel that's undone and drawn again stays" {
   play_beats(edit world, after_undo)
   expect not world.marks.waiting.is_empty()
   drag_spade_through(edit world, line)
-  expect_dug(world, first, barrows)
+  expect_settled(world, barrows, like: first)
   play_beats(edit world, 40)
-  expect_dug(world, first, barrows)
+  expect_settled(world, barrows, like: first)
 }
 
 test "keeping a room is a stroke, though it digs nothing" {
@@ -306,7 +292,7 @@ test "keeping a room is a stroke, though it digs nothing" {
 
   var undone = copy world
   play_beats(edit world, 20)
-  expect_dug(world, first, 1)
+  expect_settled(world, 1, like: first)
   undone.undo()
   expect waiting_in(undone) == (1, "A badger is in the way.")
   play_beats(edit undone, 20)
@@ -321,7 +307,7 @@ test "the part of an undone tunnel that isn't drawn again is still filled in" {
   drag_spade_through(edit world, [at(12, 22), at(13, 22)])
   drag_spade_through(edit short, [at(12, 22), at(13, 22)])
   play_beats(edit world, 60)
-  expect_dug(world, short.colony.tunnels, 1)
+  expect_settled(world, 1, like: short.colony.tunnels)
 }
 
 test "the spade leaves the trowel's marks alone" {

@@ -1,11 +1,11 @@
 import shading { Vec2, vec2 }
 import test_tabs { BrowserTab, css, wait }
 import ./page_helpers {
-  asks_at_reload, between, click_at, color_of, drag_through, expect_page_says, expect_panels_fit,
-  heap_is_full, hurry_to_night, point_at, is_dark, is_earth, look, open_without_looking, show_all,
+  asks_at_reload, click_at, color_of, drag_through, expect_page_says, expect_panels_fit,
+  heap_is_full, hurry_to_night, is_dark, is_earth, look, open_without_looking, point_at, show_all,
   twin,
 }
-import ./world_helpers { dig_elsewhere }
+import ./world_helpers { between, dig_elsewhere }
 import ./rules/grid { Spot }
 import ./rules/helpers { at }
 import ./scene/heap

@@ -3,14 +3,11 @@
 import shading { Vec2, vec2 }
 import test_tabs { BrowserTab, TestColor, css, open_blank_tab, wait }
 import extra/gestures { Motion }
-import ./play { first_seed }
 import ./rules/grid { Spot }
 import ./scene/land { center_of }
 import ./scene/poses { Pose }
 import ./world { World }
-
-const width = 1280
-const height = 800
+import ./world_helpers { opening_scene, window_height, window_width }
 
 pub const heap_is_full = "The heap is full. Fill something in to dig more."
 
@@ -19,7 +16,7 @@ pub fn open_without_looking(has_touch_screen: Bool = false) -> BrowserTab {
   tab = open_blank_tab()
   if has_touch_screen { tab.add_touch_screen() }
   tab.add_gpu()
-  tab.resize(width, height)
+  tab.resize(window_width, window_height)
   tab.set_frame_rate(20)
   tab.set_gpu_drawing(false)
   tab.visit("/")
@@ -53,7 +50,7 @@ pub fn hurry_to_night(tab: BrowserTab) {
 pub fn look_lower(tab: BrowserTab, edit same: World, presses: Size) {
   for _ in 0..presses {
     tab.press("down")
-    same.camera.follow(Motion { x: 0.0, y: 0.0, dy: F64(-height / 10) })
+    same.camera.follow(Motion { x: 0.0, y: 0.0, dy: F64(-window_height / 10) })
   }
 
   look(tab)
@@ -62,30 +59,30 @@ pub fn look_lower(tab: BrowserTab, edit same: World, presses: Size) {
 // Pans by the arrow keys, until a point is near the middle or the land ends.
 pub fn look_toward(tab: BrowserTab, edit same: World, point: Vec2) {
   (x, y) = pixel_of(same, point)
-  across = (x / F64(width) * 10.0 - 5.0).round().to_int_clamped(-99, 99)
+  across = (x / F64(window_width) * 10.0 - 5.0).round().to_int_clamped(-99, 99)
   for _ in 0..across.abs() {
     tab.press(if across < 0 { "left" } else { "right" })
-    same.camera.follow(Motion { x: 0.0, y: 0.0, dx: F64(-across / across.abs() * width / 10) })
+    same.camera.follow(Motion {
+      x: 0.0,
+      y: 0.0,
+      dx: F64(-across / across.abs() * window_width / 10),
+    })
   }
 
-  look_lower(tab, edit same, (y / F64(height) * 10.0 - 5.0).round().to_int_clamped(0, 99))
+  look_lower(tab, edit same, (y / F64(window_height) * 10.0 - 5.0).round().to_int_clamped(0, 99))
 }
 
-pub fn twin() -> World {
-  var same = World(first_seed)
-  same.camera.resize(F64(width), F64(height))
-  same
-}
+pub fn twin() -> World { opening_scene() }
 
 pub fn pixel_of(same: World, point: Vec2) -> (F64, F64) {
   view = same.camera.view()
   uv = (point - view.top_left) / view.size
-  (F64(uv.x) * F64(width), F64(uv.y) * F64(height))
+  (F64(uv.x) * F64(window_width), F64(uv.y) * F64(window_height))
 }
 
 pub fn is_in_view(same: World, spot: Spot) -> Bool {
   (x, y) = pixel_of(same, center_of(spot))
-  40.0 < x < F64(width - 40) and 40.0 < y < F64(height - 40)
+  40.0 < x < F64(window_width - 40) and 40.0 < y < F64(window_height - 40)
 }
 
 pub fn is_solid_in_view(same: World, spot: Spot) -> Bool {
@@ -125,7 +122,7 @@ pub fn badgers_in_view(same: World) -> List<Int> {
 // These are above the card and the buttons, so the pointer can get at them.
 pub fn badgers_in_reach(same: World) -> List<Int> {
   badgers_in_view(same)
-    .filter(badger => pixel_of(same, same.poses[badger].at).1 < F64(height - 140))
+    .filter(badger => pixel_of(same, same.poses[badger].at).1 < F64(window_height - 140))
 }
 
 // These are below the topsoil, and away from the chambers' light.
@@ -180,8 +177,6 @@ pub fn expect_page_says(tab: BrowserTab, barrows: Int, notices: [Text] = []) {
   expect tab.texts(css("#heap")) == ["Spoil heap: {barrows} of 200"]
   expect tab.texts(css(".notices p")) == notices
 }
-
-pub fn between(a: Spot, b: Spot) -> Vec2 { center_of(a).mix(center_of(b), 0.5) }
 
 pub fn point_at(tab: BrowserTab, same: World, point: Vec2) {
   (x, y) = pixel_of(same, point)

@@ -1,6 +1,6 @@
 import random
 import ./world_helpers { badger_named, opening_scene }
-import ./rules/helpers { dig_anywhere, line_to }
+import ./rules/helpers { after, dig_anywhere, line_to }
 
 test "every badger has a name of its own" {
   expect Set.of(List.filled_by(colony.badger_count, badger => name_of(badger))).size
@@ -8,12 +8,10 @@ test "every badger has a name of its own" {
 }
 
 test "the latest rate counts the deliveries of the last 120 beats" {
-  var busy = Colony(1)
-  expect delivery_rates(busy) == []
-  for _ in 0..1000 { busy.step() }
-  before = busy.deliveries
-  for _ in 0..120 { busy.step() }
-  expect delivery_rates(busy).last() == busy.deliveries - before
+  expect delivery_rates(Colony(1)) == []
+  earlier = after(1000, Colony(1))
+  busy = after(120, earlier)
+  expect delivery_rates(busy).last() == busy.deliveries - earlier.deliveries
   expect delivery_rates(busy).size == 48
 }
 
@@ -24,8 +22,7 @@ test "at first nothing is carried, and each haystack has a site's share of the s
 }
 
 test "a description says who gives way to whom" {
-  var busy = Colony(1)
-  for _ in 0..300 { busy.step() }
+  busy = after(300, Colony(1))
   order = busy.pecking_order()
   seconds = (300 - busy.errand(order[0]).since) / 2
   expect describe(busy, order[0])
@@ -65,7 +62,7 @@ test "a card only ever names the leader of the chain that pushed its badger" {
   var busy = Colony(seed), rng = random.new(seed), reversing = 0, shoved = 0
   for beat in 0..200 {
     busy.step()
-    for _ in 0..digs { dig_anywhere(edit busy, edit rng) }
+    dig_anywhere(edit busy, edit rng, tries: digs)
     if beat % 10 != 0 { continue }
 
     for badger in 0..colony.badger_count {

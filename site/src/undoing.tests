@@ -1,10 +1,10 @@
 // The ticket's cases for Undo, played on the page.
 import test_tabs { BrowserTab, css, wait }
 import ./page_helpers {
-  between, click_at, color_of, drag_through, expect_page_says, heap_is_full, is_dark, is_earth,
-  look, open_without_looking, pixel_of, point_at, show_all, twin,
+  click_at, color_of, drag_through, expect_page_says, heap_is_full, is_dark, is_earth, look,
+  open_without_looking, pixel_of, point_at, show_all, twin,
 }
-import ./world_helpers { dig_elsewhere }
+import ./world_helpers { between, dig_elsewhere }
 import ./rules/helpers { at }
 import ./scene/land { center_of }
 

@@ -1,6 +1,6 @@
 // Strokes, undos and beats at random, beside a plain model of what the viewer has asked for.
 import random { Rng }
-import ./world_helpers { dig_elsewhere, drag_spade_through, opening_scene, play_beat }
+import ./world_helpers { dig_elsewhere, drag_spade_through, opening_scene, play_beats, see }
 import ./rules/colony { full_heap }
 import ./rules/grid { Spot }
 import ./rules/helpers { at, can_be_parted, cuts_off_a_tunnel, passages_of }
@@ -41,10 +41,6 @@ fn Session.new(seed: Int, barrows: Int) -> Session {
   dig_elsewhere(edit world, until: barrows)
   wishes = Wishes { open: Set.of(passages_of(world.colony.tunnels)) }
   Session { world, rng: random.new(seed), wishes }
-}
-
-fn Session.seen(self) -> (Tunnels, Int, List<Passage>) {
-  (@world.colony.tunnels, @world.colony.heap, @world.marks.waiting)
 }
 
 // ## Steps
@@ -109,19 +105,19 @@ fn Session.clear_marks(edit self) {
 }
 
 fn Session.stroke(edit self) {
-  (seen, wishes) = (@seen(), copy @wishes)
+  (seen, wishes) = (see(@world), copy @wishes)
   match @rng.below(20) {
     0..=11 => @use_spade()
     12..=18 => @use_trowel()
     else => @clear_marks()
   }
 
-  if @seen() == seen { return }
-  @earlier.push(Wishes { ..wishes, owed: wishes.owed.union(Set.of(seen.2)) })
+  if see(@world) == seen { return }
+  @earlier.push(Wishes { ..wishes, owed: wishes.owed.union(Set.of(seen.marks)) })
   if @rng.chance(0.15) {
     @undo()
     @wishes = wishes
-    expect @seen() == seen
+    expect see(@world) == seen
   }
 }
 
@@ -191,7 +187,7 @@ test "whatever strokes come between, an undo does all that it safely can, and no
       // An undo only has to wait if a badger has moved in.
       for _ in 0..session.rng.below(12) {
         if session.has_badger_in_latest_dig() { break }
-        session.check((edit it) => play_beat(edit it.world))
+        session.check((edit it) => play_beats(edit it.world, 1))
       }
 
       chance = if session.has_badger_in_latest_dig() { 0.8 } else { 0.2 }
@@ -202,7 +198,7 @@ test "whatever strokes come between, an undo does all that it safely can, and no
     var beats = 0
     while session.could_finish() {
       expect beats < 200
-      session.check((edit it) => play_beat(edit it.world))
+      session.check((edit it) => play_beats(edit it.world, 1))
       beats += 1
     }
   }

@@ -47,7 +47,7 @@ pub type World {
   pushes: Pushes,
   history: History = History(),
   spoil: Spoil = Spoil(),
-  walls: Walls = Walls(),
+  pub readonly walls: Walls = Walls(),
   trail: List<Spot> = [],     // These are the spots that the current drag has been through.
   planned: List<Spot> = [],   // These are the spots that a tap would dig through.
   has_run_out: Bool = false,  // The current drag has met a full heap.

@@ -1,5 +1,7 @@
 import random
-import ./world_helpers { dig_elsewhere, drag_spade_through, opening_scene }
+import ./world_helpers {
+  Seen, between, dig_elsewhere, drag_spade_through, opening_scene, scene_in_full_view, see,
+}
 import ./rules/helpers { at, chains_seen, dig_anywhere, passages_of }
 import ./rules/routes
 import ./rules/tunnels { Tunnels }
@@ -80,9 +82,7 @@ test "the view keeps up with the marker to each edge, and all that it digs joins
 
 test "the marker can mark every passage that the pointer can, and unmark it" {
   set_time_limit(120s)
-  var world = opening_scene()
-  world.camera.resize(1280.0, 800.0)
-  world.camera.zoom_by(0.0)
+  var world = scene_in_full_view()
   passages = passages_of(world.colony.tunnels)
   for expected in [passages.filter(passage => world.colony.can_mark(passage)), []] {
     for passage in passages {
@@ -99,7 +99,6 @@ test "the marker can mark every passage that the pointer can, and unmark it" {
 
 test "a drag that fills the heap digs no further, and then nor does a tap or the marker" {
   var world = opening_scene()
-  world.camera.resize(1280.0, 800.0)
   dig_elsewhere(edit world, until: 198)
   drag_spade_through(edit world, [at(12, 16), at(17, 16)])
   expect world.colony.heap == 200
@@ -215,7 +214,7 @@ test "no ribbon or badger is left in a passage that closes behind it" {
     while world.colony.beat < beat + 2 {
       world.advance(seconds)
       for passage in passages.filter(p => not world.colony.tunnels.has(p)) {
-        middle = center_of(passage.a).mix(center_of(passage.b), 0.5)
+        middle = between(passage.a, passage.b)
         expect ribbon_at(world.pushes.links.values(), middle) < 0.05
         expect world.poses.all(pose => (pose.at - middle).length() > 0.15)
         checked += 1
@@ -229,9 +228,7 @@ test "no ribbon or badger is left in a passage that closes behind it" {
 // ## Undoing
 
 test "a step of the marker is one stroke, even if it has to dig its way out to the marker" {
-  var world = opening_scene()
-  world.camera.resize(1280.0, 800.0)
-  world.camera.zoom_by(0.0)
+  var world = scene_in_full_view()
   world.marker_spot = at(14, 16)
   for _ in 0..2 { world.dig_by_marker(:down) }
   expect world.colony.heap == 4
@@ -261,13 +258,6 @@ fn stroke_at_random(edit world: World, edit rng: random.Rng) {
   }
 }
 
-fn scene_in_full_view() -> World {
-  var world = opening_scene()
-  world.camera.resize(1280.0, 800.0)
-  world.camera.zoom_by(0.0)
-  world
-}
-
 // These numbers were taken before there was an Undo.
 test "a burrow in which Undo is never pressed plays just as it did" {
   set_time_limit(120s)
@@ -282,14 +272,6 @@ test "a burrow in which Undo is never pressed plays just as it did" {
   places = scene.crowd.strides.sum(stride => stride.to)
   expect (scene.deliveries, scene.wear.polish.sum(), places, scene.heap, waited)
     == (1421, 14481370, 293498, 78, 1679)
-}
-
-// The plain model of Undo is a list of these.
-data Seen { tunnels: Tunnels, heap: Int, marks: List<Passage>, walls: Walls }
-
-fn see(world: World) -> Seen {
-  (scene, marks) = (world.colony, world.marks.waiting)
-  Seen { tunnels: scene.tunnels, heap: scene.heap, marks, walls: world.walls }
 }
 
 test "with no beat in between, each press leaves things just as they were before its stroke" {

@@ -1,26 +1,43 @@
-// The scene that the page opens on, and its badgers by name.
+// Helpers that play the opening scene without a page.
+import shading { Vec2 }
 import ./play { first_seed }
 import ./report { name_of }
 import ./rules/colony { badger_count }
 import ./rules/grid { Spot }
-import ./rules/helpers { at }
+import ./rules/helpers { at, passages_of }
+import ./rules/tunnels { Passage, Tunnels }
 import ./scene/land { center_of }
+import ./scene/walls { Walls }
 import ./world { World }
 
-pub fn opening_scene() -> World { World(first_seed) }
+pub const window_width = 1280
+pub const window_height = 800
+
+// The first burrow as the page opens on it, at beat 600.
+pub fn opening_scene() -> World {
+  var world = World(first_seed)
+  world.camera.resize(F64(window_width), F64(window_height))
+  world
+}
+
+pub fn scene_in_full_view() -> World {
+  var world = opening_scene()
+  world.camera.zoom_by(0.0)
+  world
+}
+
+pub fn between(a: Spot, b: Spot) -> Vec2 { center_of(a).mix(center_of(b), 0.5) }
 
 pub fn badger_named(name: Str) -> Size {
   List.filled_by(badger_count, badger => name_of(badger)).find(name)
     else panic("nobody has that name")
 }
 
-pub fn play_beat(edit world: World) {
-  world.begin_beat()
-  world.advance(0.5, is_paused: true)
-}
-
-pub fn waiting_in(world: World) -> (Int, Text?) {
-  (world.marks.waiting.size, report.holdup(world.marks, world.colony))
+pub fn play_beats(edit world: World, count: Int) {
+  for _ in 0..count {
+    world.begin_beat()
+    world.advance(0.5, is_paused: true)
+  }
 }
 
 pub fn drag_spade_through(edit world: World, spots: [Spot]) {
@@ -52,4 +69,32 @@ pub fn dig_elsewhere(edit world: World, until: Int) -> ignorable List<List<Spot>
 
   expect world.colony.heap == until
   gestures
+}
+
+// ## Reading the world back
+
+pub fn waiting_in(world: World) -> (Int, Text?) {
+  (world.marks.waiting.size, report.holdup(world.marks, world.colony))
+}
+
+// All that a stroke can change, and that Undo has to put back.
+pub data Seen { tunnels: Tunnels, heap: Int, marks: List<Passage>, walls: Walls }
+
+pub fn see(world: World) -> Seen {
+  (scene, marks) = (world.colony, world.marks.waiting)
+  Seen { tunnels: scene.tunnels, heap: scene.heap, marks, walls: world.walls }
+}
+
+// Nothing is waiting, and the heap has so many barrows. The same passages are open as in `like`.
+pub fn expect_settled(world: World, barrows: Int, like: Tunnels? = none) {
+  passages = passages_of(world.colony.tunnels)
+  expect waiting_in(world) == (0, none)
+  expect world.colony.heap == barrows and passages.size == 970 + barrows
+  if like is some(tunnels) { expect Set.of(passages) == Set.of(passages_of(tunnels)) }
+}
+
+// Even the exits are in their first order, and there's nothing left to undo.
+pub fn expect_as_it_began(world: World) {
+  expect_settled(world, 0)
+  expect world.colony.tunnels == opening_scene().colony.tunnels and not world.can_undo()
 }

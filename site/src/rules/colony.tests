@@ -1,11 +1,6 @@
-import ./helpers { at, can_be_parted, cuts_off_a_tunnel, dig_anywhere, fill_anywhere, passages_of }
-
-fn after(beats: Int, take colony: Colony) -> Colony {
-  for _ in 0..beats { colony.step() }
-  colony
+import ./helpers {
+  after, at, can_be_parted, cuts_off_a_tunnel, dig_anywhere, fill_anywhere, passages_of, spots_of,
 }
-
-fn spots_of(colony: Colony) -> List<Spot> { colony.crowd.strides.map(stride => stride.to) }
 
 fn straw_at_sites(colony: Colony) -> List<Int> {
   piles = colony.chores.straw
@@ -15,9 +10,9 @@ fn straw_at_sites(colony: Colony) -> List<Int> {
 // Plays a beat, and checks it from outside, by comparing where everyone was with where they are.
 fn step_and_check(edit colony: Colony) {
   earlier = colony
-  before = spots_of(colony)
+  before = spots_of(colony.crowd)
   colony.step()
-  now = spots_of(colony)
+  now = spots_of(colony.crowd)
   expect Set.of(now).size == badger_count
   for badger, spot in now {
     if spot == before[badger] { continue }
@@ -122,7 +117,7 @@ test "every site both gains and loses straw, or stays level, in any burrow, howe
   set_time_limit(240s)
   (seed, digs) = (each(0..6), each(0, 1500))
   var colony = after(600, Colony(seed)), rng = random.new(seed)
-  for _ in 0..digs { dig_anywhere(edit colony, edit rng) }
+  dig_anywhere(edit colony, edit rng, tries: digs)
 
   first = straw_at_sites(colony)
   var gainers = Set<Int>(), losers = Set<Int>()
@@ -225,7 +220,7 @@ test "an untouched burrow plays just as it always has" {
   set_time_limit(120s)
   (seed, sums) = each((2, (3541, 12_114_452, 292_875)), (7, (3379, 10_354_759, 278_676)))
   colony = after(2000, Colony(seed))
-  expect (colony.deliveries, colony.wear.polish.sum(), spots_of(colony).sum()) == sums
+  expect (colony.deliveries, colony.wear.polish.sum(), spots_of(colony.crowd).sum()) == sums
 }
 
 test "the rules hold while someone digs and fills in at random" {
@@ -237,7 +232,7 @@ test "the rules hold while someone digs and fills in at random" {
     dig_anywhere(edit colony, edit rng)
     if fill_anywhere(edit colony, edit rng) { filled += 1 }
     expect passages_of(colony.tunnels).size == passages + colony.heap
-    expect spots_of(colony).all(spot => colony.tunnels.is_open(spot))
+    expect spots_of(colony.crowd).all(spot => colony.tunnels.is_open(spot))
     expect not cuts_off_a_tunnel(colony.tunnels)
     expect beat % 20 != 0 or not can_be_parted(colony.sites, colony.tunnels)
     step_and_check(edit colony)
@@ -308,7 +303,7 @@ test "a colony goes back to a survey exactly, but its lost polish and scent stay
 test "a colony goes back only when no badger is in the way, and what's closed loses its wear" {
   var colony = after(600, Colony(2)), rng = random.new(1)
   before = colony.survey()
-  for _ in 0..6 { dig_anywhere(edit colony, edit rng) }
+  dig_anywhere(edit colony, edit rng, tries: 6)
   for spot in grid.neighbors(at(7, 23)) { colony.dig(at(7, 23), spot) }
   dug = colony.tunnels.passages_not_in(before.tunnels)
   expect dug.size == colony.heap

@@ -26,9 +26,16 @@ pub fn crowd_at(spots: [Spot]) -> Crowd {
 
 pub fn spots_of(crowd: Crowd) -> List<Spot> { crowd.strides.map(stride => stride.to) }
 
-pub fn dig_anywhere(edit colony: Colony, edit rng: random.Rng) {
-  from = rng.choice(colony.tunnels.open_spots()) else panic("nothing is open")
-  colony.dig(from, rng.choice(grid.neighbors(from)) else panic("a spot has no neighbors"))
+pub fn after(beats: Int, take colony: Colony) -> Colony {
+  for _ in 0..beats { colony.step() }
+  colony
+}
+
+pub fn dig_anywhere(edit colony: Colony, edit rng: random.Rng, tries: Int = 1) {
+  for _ in 0..tries {
+    from = rng.choice(colony.tunnels.open_spots()) else panic("nothing is open")
+    colony.dig(from, rng.choice(grid.neighbors(from)) else panic("a spot has no neighbors"))
+  }
 }
 
 // Tries to close one of the passages, which may have an obstacle.

@@ -1,6 +1,6 @@
 import random
 import ./colony { Obstacle }
-import ./helpers { can_be_parted, cuts_off_a_tunnel, dig_anywhere, passages_of }
+import ./helpers { after, can_be_parted, cuts_off_a_tunnel, dig_anywhere, passages_of }
 
 // The ticket's table, row by row.
 fn plain_obstacle(passage: Passage, scene: Colony) -> Obstacle? {
@@ -21,8 +21,8 @@ test "any passage has the obstacle that the plain model finds, with earth on the
   set_time_limit(240s)
   var scene = Colony(2), rng = random.new(1), seen = Set<Obstacle?>()
   (digs, kinds) = each((0, 2), (150, 4))
-  for _ in 0..digs { dig_anywhere(edit scene, edit rng) }
-  for _ in 0..40 { scene.step() }
+  dig_anywhere(edit scene, edit rng, tries: digs)
+  scene = after(40, scene)
   for passage in passages_of(scene.tunnels).filter(passage => scene.can_mark(passage)) {
     expect scene.obstacle_to(passage) == plain_obstacle(passage, scene)
     seen.add(scene.obstacle_to(passage))
@@ -49,7 +49,7 @@ test "marks close just as they would if each were asked about afresh, oldest fir
   var scene = Colony(seed), rng = random.new(seed), marks = Marks(), total = 0
   for beat in 0..60 {
     scene.step()
-    for _ in 0..(if beat % 3 == 0 { digs } else { 0 }) { dig_anywhere(edit scene, edit rng) }
+    if beat % 3 == 0 { dig_anywhere(edit scene, edit rng, tries: digs) }
 
     // A run of marks is likelier than a scatter to leave some that are stuck.
     var spot = rng.choice(scene.tunnels.open_spots()) else panic("nothing is open")

@@ -1,14 +1,12 @@
 import random
 import ./grid { Spot }
-import ./helpers { at, can_be_parted, cuts_off_a_tunnel, dig_anywhere, door_of, passages_of }
+import ./helpers { after, at, can_be_parted, cuts_off_a_tunnel, dig_anywhere, door_of, passages_of }
 
 // A colony and its marks, which close as soon as they can.
 type Scene { colony: Colony, marks: Marks = Marks() }
 
 fn Scene.new(seed: Int = 2, beats: Int = 600) -> Scene {
-  var colony = Colony(seed)
-  for _ in 0..beats { colony.step() }
-  Scene { colony }
+  Scene { colony: after(beats, Colony(seed)) }
 }
 
 fn Scene.close(edit self) { _ = @marks.close_all_that_can(edit @colony) }

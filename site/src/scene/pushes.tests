@@ -1,10 +1,4 @@
-import ../rules/helpers { chains_seen }
-
-fn busy_colony(seed: Int) -> Colony {
-  var busy = Colony(seed)
-  for _ in 0..200 { busy.step() }
-  busy
-}
+import ../rules/helpers { after, chains_seen }
 
 test "the glow falls at each badger from the leader to the last, however long the chain is" {
   for last in 2..=colony.badger_count {
@@ -14,7 +8,7 @@ test "the glow falls at each badger from the leader to the last, however long th
 }
 
 test "a ribbon dims from its leader on, to the same far end" {
-  busy = busy_colony(each(1, 2, 3))
+  busy = after(200, Colony(each(1, 2, 3)))
   links = Pushes(busy).links
   lines = chains_seen(busy).filter(line => links.has((line[0], line[1])))
   expect lines.size > 5
@@ -32,7 +26,7 @@ test "a ribbon dims from its leader on, to the same far end" {
 }
 
 test "in a sixth of a beat, new links are two thirds in, old ones two thirds out, and the rest steady" {
-  var busy = busy_colony(1), pushes = Pushes(busy), kinds = Set<(Bool, Bool)>()
+  var busy = after(200, Colony(1)), pushes = Pushes(busy), kinds = Set<(Bool, Bool)>()
   earlier = copy pushes.links
   busy.step()
   later = Pushes(busy).links

@@ -3,7 +3,7 @@ import ../rules/helpers { at, dig_anywhere, passages_of }
 
 fn dug_colony(seed: Int, digs: Int) -> Colony {
   var scene = Colony(seed), rng = random.new(seed)
-  for _ in 0..digs { dig_anywhere(edit scene, edit rng) }
+  dig_anywhere(edit scene, edit rng, tries: digs)
   scene
 }
 
