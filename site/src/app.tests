@@ -476,3 +476,14 @@ test "a tunnel along a chamber's roof has earth beneath it, by day and by night,
     if has_door { tab.press("z") }
   }
 }
+
+test "the help only tells of the keys in a wide window" {
+  set_time_limit(240s)
+  tab = open_without_looking()
+  tab.press("?")
+  for (width, is_wide) in [(700, false), (800, true)] {
+    tab.resize(width, 800)
+    expect tab.texts(css("dialog p")).any(words => words.starts_with("By keyboard")) == is_wide
+    expect tab.has_text(css("dialog"), "One step") == is_wide
+  }
+}

@@ -1,14 +1,15 @@
 import shading
 import test_tabs { BrowserTab, css, wait }
 import ./page_helpers {
-  asks_at_reload, badgers_in_reach, click_at, color_of, is_dark, look, open_without_looking,
-  show_all, solid_row, twin,
+  asks_at_reload, badgers_in_reach, click_at, color_of, drag_through, expect_page_says, is_dark,
+  look, open_without_looking, show_all, solid_row, twin,
 }
 import ./report
 import ./rules/grid { Spot, column_of, row_of }
 import ./rules/helpers { at }
 import ./scene/land { center_of }
 import ./scene/marker
+import ./world_helpers { between }
 
 with test_tabs
 
@@ -134,4 +135,39 @@ test "someone with only a keyboard can mark either slant of passage, and clear t
   expect tab.texts(css(".notices p")) == []
   tab.press("d")
   expect tab.attribute("Dig", "aria-pressed") == "true"
+}
+
+test "the ring digs while the hand is the tool, and each of its steps is undone by itself" {
+  set_time_limit(240s)
+  tab = open_without_looking()
+  for key in ["m", "k"] { tab.press(key) }
+  for (key, heaps) in [("shift+k", [2, 3, 4]), ("z", [3, 2, 0])] {
+    for barrows in heaps {
+      tab.press(key)
+      expect_page_says(tab, barrows)
+    }
+  }
+
+  expect tab.attribute("Pan and follow", "aria-pressed") == "true"
+}
+
+test "the page asks before a new burrow even if all the digging has been undone" {
+  set_time_limit(240s)
+  (tab, same) = (open_without_looking(), twin())
+  drag_through(tab, same, [at(12, 16), at(15, 16)])
+  tab.press("z")
+  expect_page_says(tab, 0)
+  tab.press("n")
+  expect tab.is_visible("Start a new burrow?")
+}
+
+test "marks alone are lost to a new burrow without a question" {
+  set_time_limit(240s)
+  (tab, same) = (open_without_looking(), twin())
+  tab.press("t")
+  click_at(tab, same, between(at(7, 23), at(7, 24)))
+  expect_page_says(tab, 0, ["1 waiting", "No earth on the heap."])
+  tab.press("n")
+  expect not tab.is_visible("Start a new burrow?")
+  expect_page_says(tab, 0)
 }

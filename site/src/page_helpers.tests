@@ -189,13 +189,16 @@ pub fn click_at(tab: BrowserTab, same: World, point: Vec2) {
   tab.pointer_up()
 }
 
-// Presses at the first spot, and lets go at the last.
-pub fn drag_through(tab: BrowserTab, same: World, spots: [Spot]) {
+// Presses at the first spot, and is still down at the last.
+pub fn hold_drag_through(tab: BrowserTab, same: World, spots: [Spot]) {
   for k, spot in spots {
     point_at(tab, same, center_of(spot))
     if k == 0 { tab.pointer_down() }
   }
+}
 
+pub fn drag_through(tab: BrowserTab, same: World, spots: [Spot]) {
+  hold_drag_through(tab, same, spots)
   tab.pointer_up()
 }
 

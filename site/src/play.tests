@@ -1,8 +1,11 @@
 import test_tabs { BrowserTab, css, open_tab, wait }
+import extra/gestures { Motion }
 import ./page_helpers {
-  asks_at_reload, color_of, look, look_lower, open_without_looking, pixel_of, tunnel_spots_in_view,
-  twin,
+  asks_at_reload, color_of, expect_badgers_as_in, expect_page_says, hold_drag_through, look,
+  look_lower, open_without_looking, pixel_of, tunnel_spots_in_view, twin,
 }
+import ./rules/helpers { at }
+import ./scene/land { center_of }
 import ./scene/spade
 
 with test_tabs
@@ -10,7 +13,7 @@ with test_tabs
 // The finger goes too far for a tap, but not far enough to dig.
 fn begin_drag(tab: BrowserTab) {
   same = twin()
-  (x, y) = pixel_of(same, land.center_of(tunnel_spots_in_view(same)[0]))
+  (x, y) = pixel_of(same, center_of(tunnel_spots_in_view(same)[0]))
   tab.finger_down(css("canvas"), x, y)
   tab.finger_move(css("canvas"), x + 20.0, y)
 }
@@ -68,7 +71,7 @@ test "a burrow that can't be seen can't be dug" {
 fn expect_outline(tab: BrowserTab, same: World, x: F64, y: F64) {
   room = spade.path_for_tap(same.camera.point_under(x, y), same.colony.tunnels).last()
     else panic("there's nothing to dig")
-  expect color_of(tab, same, land.center_of(room)).r > 170
+  expect color_of(tab, same, center_of(room)).r > 170
 }
 
 test "the outline stays under a resting pointer when the arrow keys pan" {
@@ -140,4 +143,49 @@ test "two fingers let a badger go if they pan in any direction, and not if they 
   for (first, second) in [(-60.0, 60.0), (40.0, -40.0), (0.0, 150.0), (80.0, 0.0)] {
     expect keeps_following(tab, (first, 0.0), (second, 0.0))
   }
+}
+
+fn barrows_shown(tab: BrowserTab) -> Int {
+  tab.texts(css("#heap b"))[0].cut(' ').0.to_int() else panic("the heap has no count")
+}
+
+test "the wheel zooms under a drag without digging, and the drag goes on as one stroke" {
+  set_time_limit(240s)
+  (tab, same) = (open_without_looking(), twin())
+  hold_drag_through(tab, same, [at(12, 16), at(14, 16)])
+  while tab.is_enabled("Zoom in") { tab.scroll_by(css("canvas"), 0.0, -100.0) }
+  expect_page_says(tab, 2)
+  (x, y) = pixel_of(same, center_of(at(14, 16)))
+  tab.point_at(css("canvas"), x, y + 80.0)
+  tab.pointer_up()
+  expect barrows_shown(tab) > 2
+  tab.click("Undo")
+  expect_page_says(tab, 0)
+}
+
+test "a drag with Shift held, or one that begins in the sky, pans and digs nothing" {
+  set_time_limit(480s)
+  (tab, has_shift) = (open_without_looking(), each(true, false))
+  var same = twin()
+  (x, y) = if has_shift { pixel_of(same, center_of(at(12, 16))) } else { (640.0, 130.0) }
+  if has_shift { tab.key_down("shift") }
+  tab.point_at(css("canvas"), x, y)
+  tab.pointer_down()
+  tab.point_at(css("canvas"), x + 100.0, y + 150.0)
+  tab.pointer_up()
+  expect_page_says(tab, 0)
+  same.camera.follow(Motion { x, y, dx: 100.0, dy: 150.0 })
+  expect_badgers_as_in(tab, same)
+}
+
+test "a finger's drag goes on digging after the mouse is let go over the hill" {
+  set_time_limit(240s)
+  (tab, same) = (open_without_looking(has_touch_screen: true), twin())
+  (x, y) = pixel_of(same, center_of(at(12, 16)))
+  tab.finger_down(css("canvas"), x, y)
+  tab.finger_move(css("canvas"), x, y + 90.0)
+  slide_mouse_off_tally(tab)
+  barrows = barrows_shown(tab)
+  tab.finger_move(css("canvas"), x, y + 180.0)
+  expect barrows_shown(tab) > barrows
 }

@@ -1,8 +1,8 @@
 // The ticket's cases for Undo, played on the page.
 import test_tabs { BrowserTab, css, wait }
 import ./page_helpers {
-  click_at, color_of, drag_through, expect_page_says, heap_is_full, is_dark, is_earth, look,
-  open_without_looking, pixel_of, point_at, show_all, twin,
+  click_at, color_of, drag_through, expect_page_says, heap_is_full, hold_drag_through, is_dark,
+  is_earth, look, open_without_looking, pixel_of, point_at, show_all, twin,
 }
 import ./world_helpers { between, dig_elsewhere }
 import ./rules/helpers { at }
@@ -123,9 +123,7 @@ test "undo in the middle of a drag takes it back, and the rest of it neither dig
   set_time_limit(240s)
   (tab, same) = (open_without_looking(), twin())
   click_at(tab, same, center_of(at(8, 23)))
-  point_at(tab, same, center_of(at(12, 16)))
-  tab.pointer_down()
-  point_at(tab, same, center_of(at(15, 16)))
+  hold_drag_through(tab, same, [at(12, 16), at(15, 16)])
   expect_page_says(tab, 4)
   tab.press("z")
   expect_page_says(tab, 1)
@@ -199,4 +197,44 @@ test "a room that's undone and drawn again loses its cross, and stays" {
   take_steps(tab, 20)
   expect_page_says(tab, 1)
   expect tab.is_enabled("Undo")
+}
+
+test "undo in a drag that has changed nothing takes back the stroke before" {
+  set_time_limit(240s)
+  (tab, same) = (open_without_looking(), twin())
+  drag_through(tab, same, [at(12, 16), at(15, 16)])
+  hold_drag_through(tab, same, [at(7, 22), at(7, 24)])
+  expect_page_says(tab, 3)
+  tab.press("z")
+  expect_page_says(tab, 0)
+}
+
+test "an undo that a new tunnel hangs from finishes once the trowel has marked that" {
+  set_time_limit(480s)
+  (tab, same) = (open_without_looking(), twin())
+  drag_through(tab, same, [at(12, 16), at(13, 16)])
+  take_steps(tab, 1)
+  tab.click("Undo")
+  drag_through(tab, same, [at(13, 16), at(14, 16)])
+  take_steps(tab, 40)
+  expect_page_says(tab, 2, ["1 waiting", "That would cut off a tunnel."])
+  tab.press("t")
+  click_at(tab, same, between(at(13, 16), at(14, 16)))
+  take_steps(tab, 40)
+  expect_page_says(tab, 0)
+}
+
+test "a drag that's drawn again from out in the earth doesn't keep what led to its start" {
+  set_time_limit(480s)
+  (tab, same) = (open_without_looking(), twin())
+  drag_through(tab, same, [at(13, 16), at(15, 16)])
+  expect_page_says(tab, 3)
+  take_steps(tab, 1)
+  tab.click("Undo")
+  expect_page_says(tab, 1, ["1 waiting", "A badger is in the way."])
+  drag_through(tab, same, [at(13, 16), at(15, 16)])
+  take_steps(tab, 40)
+  expect_page_says(tab, 3, ["1 waiting", "That would cut off a tunnel."])
+  drag_through(tab, same, [at(12, 16), at(13, 16)])
+  expect_page_says(tab, 3)
 }
