@@ -329,7 +329,7 @@ test "the card names the eldest, until another badger is picked to follow" {
   expect tab.texts(css("aside h2")) == [report.name_of(eldest)]
 }
 
-test "the help explains the marks, and the panels fit a phone" {
+test "the help explains the ribbons and the tools, and the panels fit a phone" {
   set_time_limit(480s)
   tab = open_burrow()
   tab.press("?")

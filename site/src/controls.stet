@@ -6,7 +6,7 @@ import extra/zoomable/buttons as zoom
 import widgets/shortcuts { Command }
 import ./help { Help }
 import ./play
-import ./scene/marker { Heading }
+import ./scene/ring { Heading }
 
 table Control | label: Str       | shortcut: Str {
   dig         | "Dig"            | "d"
@@ -32,25 +32,25 @@ table icon_of(control: Control) -> icons.Drawing {
   :help       => icons.info
 }
 
-type MarkerKey = move(heading: Heading, works: Bool) | follow
+type RingKey = move(heading: Heading, works: Bool) | follow
 
 live commands = Control.all.flat_map(id => {
   command = Command { id, label: id.label, keys: id.shortcut }
   if id == :undo { [command, Command { ..command, keys: "mod+z" }] } else { [command] }
 })
 
-live marker_commands = Heading.all.flat_map(heading => [
+live ring_commands = Heading.all.flat_map(heading => [
   Command {
-    id: MarkerKey.move(heading, works: false),
+    id: RingKey.move(heading, works: false),
     label: "Move {heading.name}",
     keys: heading.shortcut,
   },
   Command {
-    id: MarkerKey.move(heading, works: true),
+    id: RingKey.move(heading, works: true),
     label: "Dig or mark {heading.name}",
     keys: "shift+{heading.shortcut}",
   },
-]) + [Command { id: MarkerKey.follow, label: "Follow", keys: "f" }]
+]) + [Command { id: RingKey.follow, label: "Follow", keys: "f" }]
 
 var listener = shortcuts.Listener()
 var shows_help = false
@@ -86,10 +86,10 @@ pub fn press_key(event: KeyEvent) {
   for_view = KeyEvent { ..event, target_is_self: true }
   if @listener.press(event, @commands) is some(control) {
     run(control)
-  } else if @listener.press(event, @marker_commands) is some(pressed) {
+  } else if @listener.press(event, @ring_commands) is some(pressed) {
     play.steer(() => match pressed {
-      :move(heading, works) => play.move_marker(heading, works, @key_time)
-      :follow => play.follow_from_marker()
+      :move(heading, works) => play.move_ring(heading, works, @key_time)
+      :follow => play.follow_from_ring()
     })
   } else if gestures.key(for_view, F64(width), F64(height)) is some(motion) {
     play.steer(() => play.move_camera(motion))

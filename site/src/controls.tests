@@ -8,7 +8,7 @@ import ./report
 import ./rules/grid { Spot, column_of, row_of }
 import ./rules/helpers { at }
 import ./scene/land { center_of }
-import ./scene/marker
+import ./scene/ring
 import ./world_helpers { between }
 
 with test_tabs
@@ -79,7 +79,7 @@ test "someone with only a keyboard can dig" {
   expect asks_at_reload(tab)
 }
 
-fn move_marker(tab: BrowserTab, from: Spot, to: Spot) {
+fn move_ring(tab: BrowserTab, from: Spot, to: Spot) {
   (across, down) = (column_of(to) - column_of(from), row_of(to) - row_of(from))
   for _ in 0..across.abs() {
     tab.press(if across < 0 { "j" } else { "l" })
@@ -95,7 +95,7 @@ test "the keys can dig a chosen tunnel and follow a chosen badger, as the pointe
   tab = open_without_looking()
   var same = twin()
 
-  // With all of the land in view, the marker has no need to move it.
+  // With all of the land in view, the ring has no need to move it.
   show_all(tab, edit same)
   middle = same.camera.point_under(640.0, 400.0)
   start = grid.all_spots().min_by(spot => (center_of(spot) - middle).length())
@@ -103,7 +103,7 @@ test "the keys can dig a chosen tunnel and follow a chosen badger, as the pointe
   tab.press("k")
 
   row = solid_row(same)
-  move_marker(tab, start, row[0])
+  move_ring(tab, start, row[0])
   for _ in 1..row.size { tab.press("shift+l") }
   wait(1s)
   look(tab)
@@ -111,7 +111,7 @@ test "the keys can dig a chosen tunnel and follow a chosen badger, as the pointe
   expect color_of(tab, same, center_of(row[3]) + shading.vec2(0.5, 0)).b > 200
 
   picked = badgers_in_reach(same)[0]
-  move_marker(tab, row[3], same.colony.crowd.spot_of(picked))
+  move_ring(tab, row[3], same.colony.crowd.spot_of(picked))
   tab.press("f")
   expect tab.texts(css("aside h2")) == [report.name_of(picked)]
   expect tab.is_visible("Let go")
@@ -124,11 +124,11 @@ test "someone with only a keyboard can mark either slant of passage, and clear t
   show_all(tab, edit same)
   tab.press("t")
   tab.press("k")
-  move_marker(tab, marker.spot_near(same.camera.middle()), at(1, 4))
+  move_ring(tab, ring.spot_near(same.camera.middle()), at(1, 4))
   tab.press("shift+u")
   expect tab.texts(css(".notices p")) == ["1 waiting", "Chambers and haystacks need two ways in."]
 
-  move_marker(tab, at(0, 4), at(1, 19))
+  move_ring(tab, at(0, 4), at(1, 19))
   tab.press("shift+o")
   expect tab.is_visible("2 waiting")
   tab.press_in("Clear marks", "enter")

@@ -1,4 +1,4 @@
-// The ticket's cases for the heap and the trowel, played in the opening scene's world.
+// The heap and the trowel, played in the opening scene's world.
 import ./world_helpers {
   badger_named, dig_elsewhere, drag_spade_through, expect_settled, opening_scene, play_beats,
   waiting_in,

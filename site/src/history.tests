@@ -1,4 +1,4 @@
-// The ticket's cases for Undo, played in the opening scene's world.
+// Undo, played in the opening scene's world.
 import random
 import ./world_helpers {
   between, dig_elsewhere, drag_spade_through, expect_as_it_began, expect_settled, opening_scene,
@@ -192,7 +192,7 @@ test "an undo that's waiting outlasts a tap far away" {
   expect world.colony.tunnels.is_open(at(8, 23)) and world.colony.heap == 1
 }
 
-test "it outlasts the undoing of that tap too, whenever that comes" {
+test "an undo that's waiting outlasts the undoing of a later tap, whenever that comes" {
   var world = undo_a_new_entrance()
   world.tap(center_of(at(8, 23)))
   play_beats(edit world, each(0, 1, 40))

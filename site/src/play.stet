@@ -6,7 +6,7 @@ import shading { Vec2 }
 import extra/gestures { Motion }
 import widgets/dialog
 import ./scene/land
-import ./scene/marker { Heading }
+import ./scene/ring { Heading }
 import ./world { World }
 
 pub const first_seed = 2
@@ -106,7 +106,7 @@ pub fn move_camera(motion: Motion) {
 }
 
 pub fn follow(badger: Size?) { @burrow.follow(badger) }
-pub fn follow_from_marker() { @burrow.follow_from_marker() }
+pub fn follow_from_ring() { @burrow.follow_from_ring() }
 pub fn zoom_by(factor: F64) { @burrow.camera.zoom_by(factor) }
 
 // Runs a key's or a button's command. If that moves the view, or follows a badger, the earth would
@@ -117,14 +117,14 @@ pub fn steer(command: fn()) {
   if @burrow.camera.view() != view or @burrow.followed is not none { end_drag() }
 }
 
-pub fn move_marker(heading: Heading, works: Bool, time_stamp: F64) {
+pub fn move_ring(heading: Heading, works: Bool, time_stamp: F64) {
   if not was_drawn_by(time_stamp) { return }
   if not works {
-    @burrow.move_marker(heading)
+    @burrow.move_ring(heading)
   } else if @tool == :trowel {
-    @burrow.mark_by_marker(heading)
+    @burrow.mark_by_ring(heading)
   } else {
-    @burrow.dig_by_marker(heading)
+    @burrow.dig_by_ring(heading)
   }
 }
 
@@ -150,7 +150,7 @@ pub fn press(event: PointerEvent) {
   @pressed_id = event.id
   @gesture = Gesture {}
   @hovered_pixel = none
-  @burrow.hide_marker()
+  @burrow.hide_ring()
   @burrow.end_drag()
   is_plain = @pointers.count() == 1 and event.button == 0 and not event.shift
   @is_working = @tool != :hand and is_plain and land.is_underground(point_under(event.x, event.y))

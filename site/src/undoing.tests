@@ -1,4 +1,4 @@
-// The ticket's cases for Undo, played on the page.
+// Undo, played on the page.
 import test_tabs { BrowserTab, css, wait }
 import ./page_helpers {
   click_at, color_of, drag_through, expect_page_says, heap_is_full, hold_drag_through, is_dark,

@@ -19,7 +19,7 @@ import ./scene/furniture
 import ./scene/heap
 import ./scene/hollows
 import ./scene/land { center_of }
-import ./scene/marker { Heading }
+import ./scene/ring { Heading }
 import ./scene/meadow { Meadow }
 import ./scene/poses { Pose }
 import ./scene/pushes { Pushes }
@@ -53,7 +53,7 @@ pub type World {
   has_run_out: Bool = false,  // The current drag has met a full heap.
   trowel_tip: Spot? = none,   // This is the last spot that the trowel's drag came to.
   hovered: Passage? = none,   // This is the passage that a tap would mark.
-  marker_spot: Spot? = none,  // This is where the keys' marker is.
+  ring_spot: Spot? = none,    // This is where the keys' ring is.
   phase: F32 = 1,
   time: F64 = 0.0,
 }
@@ -350,45 +350,45 @@ fn World.show_changes_since(edit self, was: Tunnels) {
   for passage in @colony.tunnels.passages_not_in(was) { @spoil.add(passage.b) }
 }
 
-// ## The marker
+// ## The ring
 
-// Returns the step that the marker took. One that can't be seen only comes to the middle of the
+// Returns the step that the ring took. One that can't be seen only comes to the middle of the
 // view, so nothing is dug or marked unseen.
-pub fn World.move_marker(edit self, heading: Heading) -> ignorable (Spot, Spot)? {
+pub fn World.move_ring(edit self, heading: Heading) -> ignorable (Spot, Spot)? {
   @followed = none
-  from = @marker_in_view() else {
-    @marker_spot = marker.spot_near(@camera.middle())
+  from = @ring_in_view() else {
+    @ring_spot = ring.spot_near(@camera.middle())
     return none
   }
 
-  to = marker.step(from, heading)
-  @marker_spot = to
+  to = ring.step(from, heading)
+  @ring_spot = to
   if not @camera.shows(center_of(to), share: 0.6) { @camera.drift_toward(center_of(to), 0.5) }
   (from, to)
 }
 
-pub fn World.dig_by_marker(edit self, heading: Heading) {
-  (from, to) = @move_marker(heading) else return
+pub fn World.dig_by_ring(edit self, heading: Heading) {
+  (from, to) = @move_ring(heading) else return
   @as_stroke((edit world) => {
     if not world.colony.tunnels.is_open(from) { world.dig_for_tap(center_of(from)) }
     world.dig([from, to])
   })
 }
 
-pub fn World.mark_by_marker(edit self, heading: Heading) {
-  (from, to) = @move_marker(heading) else return
+pub fn World.mark_by_ring(edit self, heading: Heading) {
+  (from, to) = @move_ring(heading) else return
   @toggle_mark(Passage(from, to))
 }
 
-pub fn World.follow_from_marker(edit self) {
-  point = @marker_in_view().map(center_of) else @camera.middle()
+pub fn World.follow_from_ring(edit self) {
+  point = @ring_in_view().map(center_of) else @camera.middle()
   @follow(@badger_at(point, within: land.size.length()))
 }
 
-pub fn World.hide_marker(edit self) { @marker_spot = none }
+pub fn World.hide_ring(edit self) { @ring_spot = none }
 
-fn World.marker_in_view(self) -> Spot? {
-  if @camera.shows(center_of(try @marker_spot)) { @marker_spot } else { none }
+fn World.ring_in_view(self) -> Spot? {
+  if @camera.shows(center_of(try @ring_spot)) { @ring_spot } else { none }
 }
 
 // ## Drawing
@@ -407,7 +407,7 @@ pub fn World.draw(self, canvas: HTMLCanvasElement) {
     hollows.draw(edit pass, map, sky, blur)
     @draw_colony(edit pass, sky, blur)
     strokes.draw(edit pass, spoil.preview(@planned) + @spoil.crumbs(), blur)
-    if @marker_spot is some(spot) { strokes.draw(edit pass, marker.ring(spot), blur) }
+    if @ring_spot is some(spot) { strokes.draw(edit pass, ring.around(spot), blur) }
   })
 }
 

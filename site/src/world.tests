@@ -60,18 +60,18 @@ test "asking for a step in the middle of one skips nothing" {
   expect world.colony.beat == head_start + 1
 }
 
-test "the view keeps up with the marker to each edge, and all that it digs joins the burrow" {
+test "the view keeps up with the ring to each edge, and all that it digs joins the burrow" {
   set_time_limit(120s)
   var world = World(1)
   world.camera.resize(390.0, 600.0)
   world.camera.zoom_by(each(1.0, 100.0))
-  world.dig_by_marker(:down)
+  world.dig_by_ring(:down)
   expect not world.has_been_dug
 
   for heading in [Heading.down, :left, :up, :right] {
     for _ in 0..70 {
-      world.dig_by_marker(heading)
-      expect world.marker_in_view() is some(spot) and world.colony.tunnels.is_open(spot)
+      world.dig_by_ring(heading)
+      expect world.ring_in_view() is some(spot) and world.colony.tunnels.is_open(spot)
     }
   }
 
@@ -80,15 +80,15 @@ test "the view keeps up with the marker to each edge, and all that it digs joins
   expect world.colony.tunnels.open_spots().all(spot => costs[spot] < routes.unreachable)
 }
 
-test "the marker can mark every passage that the pointer can, and unmark it" {
+test "the ring can mark every passage that the pointer can, and unmark it" {
   set_time_limit(120s)
   var world = scene_in_full_view()
   passages = passages_of(world.colony.tunnels)
   for expected in [passages.filter(passage => world.colony.can_mark(passage)), []] {
     for passage in passages {
-      world.marker_spot = passage.b
-      heading = Heading.all.first_where(way => marker.step(passage.b, way) == passage.a)
-      world.mark_by_marker(heading else panic("no key goes that way"))
+      world.ring_spot = passage.b
+      heading = Heading.all.first_where(way => ring.step(passage.b, way) == passage.a)
+      world.mark_by_ring(heading else panic("no key goes that way"))
     }
 
     expect world.marks.waiting == expected
@@ -97,7 +97,7 @@ test "the marker can mark every passage that the pointer can, and unmark it" {
 
 // ## The heap
 
-test "a drag that fills the heap digs no further, and then nor does a tap or the marker" {
+test "a drag that fills the heap digs no further, and then nor does a tap or the ring" {
   var world = opening_scene()
   dig_elsewhere(edit world, until: 198)
   drag_spade_through(edit world, [at(12, 16), at(17, 16)])
@@ -106,7 +106,7 @@ test "a drag that fills the heap digs no further, and then nor does a tap or the
 
   full = copy world.colony.tunnels
   world.tap(center_of(at(15, 16)))
-  for heading in Heading.all { world.dig_by_marker(heading) }
+  for heading in Heading.all { world.dig_by_ring(heading) }
   expect world.colony.tunnels == full
 }
 
@@ -227,10 +227,10 @@ test "no ribbon or badger is left in a passage that closes behind it" {
 
 // ## Undoing
 
-test "a step of the marker is one stroke, even if it has to dig its way out to the marker" {
+test "a step of the ring is one stroke, even if it has to dig its way out to the ring" {
   var world = scene_in_full_view()
-  world.marker_spot = at(14, 16)
-  for _ in 0..2 { world.dig_by_marker(:down) }
+  world.ring_spot = at(14, 16)
+  for _ in 0..2 { world.dig_by_ring(:down) }
   expect world.colony.heap == 4
   for barrows in [3, 0] {
     world.undo()
@@ -243,7 +243,7 @@ fn stroke_at_random(edit world: World, edit rng: random.Rng) {
   spots = List.filled_by(3, _ => at(rng.below(14), 10 + rng.below(16)))
   points = spots.map(center_of)
   heading = Heading.all[rng.below(6)]
-  world.marker_spot = spots[0]
+  world.ring_spot = spots[0]
   match rng.below(13) {
     0 | 1 => world.tap(points[0])
     2 | 3 => drag_spade_through(edit world, spots[..2])
@@ -252,8 +252,8 @@ fn stroke_at_random(edit world: World, edit rng: random.Rng) {
       for k in 1..3 { world.drag_trowel(points[k - 1], points[k]) }
       world.lift_spade(points[2])
     }
-    10 => world.dig_by_marker(heading)
-    11 => world.mark_by_marker(heading)
+    10 => world.dig_by_ring(heading)
+    11 => world.mark_by_ring(heading)
     else => world.clear_marks()
   }
 }
@@ -354,7 +354,7 @@ fn undo_a_room_with_a_badger() -> World {
   world
 }
 
-test "so does one that a later stroke closed while the undo waited" {
+test "a passage that a later stroke closed while an undo waited keeps its wall" {
   var world = undo_a_room_with_a_badger()
   drag_spade_through(edit world, [at(8, 23), at(8, 24), at(7, 24)])
   world.toggle_mark(Passage(at(8, 23), at(8, 24)))
@@ -408,9 +408,9 @@ test "however the spade goes through what an undo has yet to fill in, it stays" 
       world.lift_spade(points[points.size - 1])
     }
     :ring => for passage in crossed {
-      world.marker_spot = passage.b
-      heading = Heading.all.first_where(next => marker.step(passage.b, next) == passage.a)
-      world.dig_by_marker(heading else panic("no key goes that way"))
+      world.ring_spot = passage.b
+      heading = Heading.all.first_where(next => ring.step(passage.b, next) == passage.a)
+      world.dig_by_ring(heading else panic("no key goes that way"))
     }
   }
 

@@ -390,12 +390,12 @@ pub fn Colony.step(edit self) {
   @finish_errands()
   @update_routes()
   @chains = traffic.advance(edit @crowd, @tunnels, @wishes(), @routes)
-  @leave_marks()
+  @leave_wear()
   if @beat % beats_per_fade == 0 { @wear.fade() }
   @logbook.end_beat(@deliveries)
 }
 
-fn Colony.leave_marks(edit self) {
+fn Colony.leave_wear(edit self) {
   claim every spot, was in old @wear.polish {
     @wear.polish[spot]
       == was
@@ -483,10 +483,10 @@ fn Colony.update_routes(edit self) {
 
 // At the price of a step and its toll, the routes cost what they say, and no passage is a short
 // cut.
-spec fn is_best(way: Routes, tunnels: Tunnels, marks: Wear) -> Bool {
+spec fn is_best(way: Routes, tunnels: Tunnels, scent: Wear) -> Bool {
   every to in 0..spot_count {
     every from in tunnels.exits[to] {
-      that_way = way.costs[to] + traffic.plain_step + marks.toll(from, to)
+      that_way = way.costs[to] + traffic.plain_step + scent.toll(from, to)
       if way.next[from] == to { way.costs[from] == that_way } else { way.costs[from] <= that_way }
     }
   }

@@ -33,10 +33,10 @@ test "no one spot cuts any site off from the rest" {
   expect_two_ways_everywhere(old_burrow(each(0..20)))
 }
 
-test "nor does one where a chamber's two tunnels would both like the same door" {
+test "no one spot cuts a site off where a chamber's two tunnels would both like the same door" {
   expect_two_ways_everywhere(old_burrow(each(93, 301, 307, 335, 337, 421, 624, 932, 967)))
 }
 
-test "nor does one where two tunnels would have had to cross" {
+test "no one spot cuts a site off where two tunnels would have had to cross" {
   expect_two_ways_everywhere(old_burrow(3584))
 }

@@ -2,7 +2,7 @@ import random
 import ./colony { Obstacle }
 import ./helpers { after, can_be_parted, cuts_off_a_tunnel, dig_anywhere, passages_of }
 
-// The ticket's table, row by row.
+// README.md's table of the reasons why a mark waits, row by row.
 fn plain_obstacle(passage: Passage, scene: Colony) -> Obstacle? {
   (left, strides) = (scene.tunnels.without(passage), scene.crowd.strides)
   if cuts_off_a_tunnel(left) { return :flaw(:cut_off) }

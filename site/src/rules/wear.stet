@@ -15,7 +15,8 @@ pub type Wear { pub readonly polish: List<Size>, scents: Map<Int, Size> = Map() 
 
 pub fn Wear.new() -> Wear { Wear { polish: List.filled(spot_count, 0) } }
 
-fn passage(from: Spot, to: Spot) -> Int { from * spot_count + to }
+// Each direction through a passage has its own scent.
+fn scent_key(from: Spot, to: Spot) -> Int { from * spot_count + to }
 
 pub fn Wear.tread(edit self, from: Spot, to: Spot, is_reversing: Bool) {
   // Only reversing polishes a wall, and only where it happens.
@@ -26,7 +27,7 @@ pub fn Wear.tread(edit self, from: Spot, to: Spot, is_reversing: Bool) {
   if is_reversing {
     count_up(edit @polish[from], rub)
   } else {
-    count_up(edit @scents.get_or_insert(passage(from, to), 0), whiff)
+    count_up(edit @scents.get_or_insert(scent_key(from, to), 0), whiff)
   }
 }
 
@@ -34,15 +35,15 @@ pub fn Wear.tread(edit self, from: Spot, to: Spot, is_reversing: Bool) {
 pub fn Wear.lose_scent(edit self, a: Spot, b: Spot) {
   claim @polish == old @polish
 
-  _ = @scents.swap_remove(passage(a, b))
-  _ = @scents.swap_remove(passage(b, a))
+  _ = @scents.swap_remove(scent_key(a, b))
+  _ = @scents.swap_remove(scent_key(b, a))
 }
 
 pub fn Wear.lose_polish(edit self, spot: Spot) { @polish[spot] = 0 }
 
 // The extra cost of going against the stream.
 pub fn Wear.toll(self, from: Spot, to: Spot) -> Int {
-  (@scents.get(passage(to, from)) else 0) / scent_per_toll
+  (@scents.get(scent_key(to, from)) else 0) / scent_per_toll
 }
 
 // A fade takes some of any polish, and at most about a tenth.

@@ -54,13 +54,13 @@ fn hollows_of(colony: Colony) -> List<Hollow> {
   var hollows = colony.sites.filter(site => site.kind == :chamber).map(dome)
   for from, exits in colony.tunnels.exits {
     if colony.tunnels.is_alcove(from) and grid.row_of(from) > 0 {
-      hollows.push(passage(colony, from, from, alcove_radius(colony.tunnels, from), shaded))
+      hollows.push(hollow_between(colony, from, from, alcove_radius(colony.tunnels, from), shaded))
     }
 
     for to in exits {
       // The path across the meadow is in the open air.
       if from < to and grid.row_of(to) > 0 {
-        hollows.push(passage(colony, from, to, tunnel_radius, shaded))
+        hollows.push(hollow_between(colony, from, to, tunnel_radius, shaded))
       }
     }
   }
@@ -80,13 +80,13 @@ fn alcove_radius(tunnels: Tunnels, room: Spot) -> F32 {
   width / 2
 }
 
-fn passage(colony: Colony, from: Spot, to: Spot, radius: F32, shaded: Set<Spot>) -> Hollow {
+fn hollow_between(colony: Colony, from: Spot, to: Spot, radius: F32, shaded: Set<Spot>) -> Hollow {
   shine = vec2(shine_of(colony.wear.polish[from]), shine_of(colony.wear.polish[to]))
   shade = vec2(if shaded.has(from) { 1 } else { 0 }, if shaded.has(to) { 1 } else { 0 })
   Hollow { from: center_of(from), to: center_of(to), radius, shine, shade }
 }
 
-// A few reversals leave no mark, so that the worst places stand out.
+// A few reversals leave no shine, so that the worst places stand out.
 fn shine_of(polish: Size) -> F32 { smoothstep(12, 70, F32(polish) / F32(wear.rub)) }
 
 fn dome(chamber: Site) -> Hollow {

@@ -46,12 +46,12 @@ fn crumb(center: Vec2, age: F32, seed: Int) -> Stroke {
 
 // A pale outline of what a tap would dig.
 pub fn preview(path: [Spot]) -> List<Stroke> {
-  var marks = List<Stroke>()
+  var dots = List<Stroke>()
   for k in 1..path.size {
     (from, to) = (center_of(path[k - 1]), center_of(path[k]))
-    marks.push(dot(from.mix(to, 0.5), 0.07, dust.with_alpha(0.6)))
-    marks.push(dot(to, if k == path.size - 1 { 0.36 } else { 0.07 }, dust.with_alpha(0.6)))
+    dots.push(dot(from.mix(to, 0.5), 0.07, dust.with_alpha(0.6)))
+    dots.push(dot(to, if k == path.size - 1 { 0.36 } else { 0.07 }, dust.with_alpha(0.6)))
   }
 
-  marks
+  dots
 }

@@ -12,14 +12,14 @@ pub data Spotlight { badger: Size, at: Vec2, color: Rgb }
 pub fn Spotlight.halo(self) -> Stroke { glow(@at, 1.1, @color.with_alpha(0.4)) }
 
 pub fn Spotlight.trail(self, colony: Colony, time: F32) -> List<Stroke> {
-  var marks = List<Stroke>()
+  var dots = List<Stroke>()
   path = colony.path_of(@badger).map(center_of)
   for k in 2..path.size * 2 {
     along = (F32(k % 2) + fract(time * 1.5)) / 2
-    marks.push(dot(path[k / 2 - 1].mix(path[k / 2], along), 0.065, @color.opaque()))
+    dots.push(dot(path[k / 2 - 1].mix(path[k / 2], along), 0.065, @color.opaque()))
   }
 
-  marks
+  dots
 }
 
 // It stands on top of any other pins that its badger has.

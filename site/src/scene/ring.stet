@@ -37,7 +37,7 @@ pub fn spot_near(point: Vec2) -> Spot {
     else panic("there are no spots")
 }
 
-pub fn ring(spot: Spot) -> List<Stroke> {
+pub fn around(spot: Spot) -> List<Stroke> {
   corners =
     List.filled_by(sides + 1, k => center_of(spot) + direction(F32(k) * tau / F32(sides)) * 0.5)
   List.filled_by(sides, k => Stroke {

@@ -5,42 +5,42 @@ import ./rules/colony { full_heap }
 import ./rules/grid { Spot }
 import ./rules/helpers { at, can_be_parted, cuts_off_a_tunnel, passages_of }
 import ./rules/tunnels { Passage, Tunnels }
-import ./scene/marker { Heading }
+import ./scene/ring { Heading }
 import ./world { World }
 
 // What the strokes that haven't been undone ask for. A passage is to stay `open`, or has been
 // `marked` by the trowel, or else is to be earth. `owed` are the marks that an undo may reopen.
-data Wishes { open: Set<Passage>, marked: Set<Passage> = Set(), owed: Set<Passage> = Set() }
+data Intent { open: Set<Passage>, marked: Set<Passage> = Set(), owed: Set<Passage> = Set() }
 
-fn Wishes.keep(edit self, passage: Passage) {
+fn Intent.keep(edit self, passage: Passage) {
   @open.add(passage)
   @marked.swap_remove(passage)
   @owed.swap_remove(passage)
 }
 
-fn Wishes.mark(edit self, passage: Passage) {
+fn Intent.mark(edit self, passage: Passage) {
   @open.swap_remove(passage)
   @marked.add(passage)
 }
 
-fn Wishes.wants_earth(self, passage: Passage) -> Bool {
+fn Intent.wants_earth(self, passage: Passage) -> Bool {
   not @open.has(passage) and not @marked.has(passage)
 }
 
-// `earlier` has the wishes from before each stroke, and `line` is the spade's latest.
+// `earlier` has the intent from before each stroke, and `line` is the spade's latest.
 type Session {
   world: World,
   rng: Rng,
-  wishes: Wishes,
-  earlier: List<Wishes> = [],
+  intent: Intent,
+  earlier: List<Intent> = [],
   line: List<Spot> = [],
 }
 
 fn Session.new(seed: Int, barrows: Int) -> Session {
   var world = opening_scene()
   dig_elsewhere(edit world, until: barrows)
-  wishes = Wishes { open: Set.of(passages_of(world.colony.tunnels)) }
-  Session { world, rng: random.new(seed), wishes }
+  intent = Intent { open: Set.of(passages_of(world.colony.tunnels)) }
+  Session { world, rng: random.new(seed), intent }
 }
 
 // ## Steps
@@ -60,7 +60,7 @@ fn Session.pick_spot(edit self) -> Spot {
 fn Session.pick_line(edit self) -> List<Spot> {
   (start, heading) = (@pick_spot(), [Heading.left, :right, :up_left, :up_right][@rng.below(4)])
   var line: List<Spot> = [start]
-  for _ in 0..1 + @rng.below(3) { line.push_unique(marker.step(line[line.size - 1], heading)) }
+  for _ in 0..1 + @rng.below(3) { line.push_unique(ring.step(line[line.size - 1], heading)) }
   if @rng.chance(0.3) { line.reverse() }
   line
 }
@@ -71,19 +71,19 @@ fn Session.use_spade(edit self) {
   if line.size < 2 or not was.is_open(line[0]) { return }
   along = List.filled_by(line.size - 1, k => Passage(line[k], line[k + 1]))
   for passage in along {
-    if was.has(passage) and @wishes.wants_earth(passage) { @wishes.keep(passage) }
+    if was.has(passage) and @intent.wants_earth(passage) { @intent.keep(passage) }
   }
 
   drag_spade_through(edit @world, line)
   (now, marks) = (@world.colony.tunnels, @world.marks.waiting)
   dug = passages_of(now).filter(passage => not was.has(passage))
-  for passage in dug { @wishes.keep(passage) }
+  for passage in dug { @intent.keep(passage) }
 
   // A drag can let a mark close ahead of it and dig it afresh, and a long one may break through.
   tip = line[line.size - 1]
   for passage in along + now.exits[tip].map(exit => Passage(tip, exit)) {
-    may_clear = not dug.is_empty() or (line.size > 2 and @wishes.wants_earth(passage))
-    if may_clear and now.has(passage) and not marks.has(passage) { @wishes.keep(passage) }
+    may_clear = not dug.is_empty() or (line.size > 2 and @intent.wants_earth(passage))
+    if may_clear and now.has(passage) and not marks.has(passage) { @intent.keep(passage) }
   }
 }
 
@@ -91,21 +91,21 @@ fn Session.use_trowel(edit self) {
   spot = @pick_spot()
   passage = Passage(spot, @rng.choice(@world.colony.tunnels.exits[spot]) else return)
   if @world.marks.waiting.has(passage) {
-    @wishes.keep(passage)
+    @intent.keep(passage)
   } else if @world.colony.can_mark(passage) {
-    @wishes.mark(passage)
+    @intent.mark(passage)
   }
 
   @world.toggle_mark(passage)
 }
 
 fn Session.clear_marks(edit self) {
-  for passage in @world.marks.waiting { @wishes.keep(passage) }
+  for passage in @world.marks.waiting { @intent.keep(passage) }
   @world.clear_marks()
 }
 
 fn Session.stroke(edit self) {
-  (seen, wishes) = (see(@world), copy @wishes)
+  (seen, intent) = (see(@world), copy @intent)
   match @rng.below(20) {
     0..=11 => @use_spade()
     12..=18 => @use_trowel()
@@ -113,50 +113,50 @@ fn Session.stroke(edit self) {
   }
 
   if see(@world) == seen { return }
-  @earlier.push(Wishes { ..wishes, owed: wishes.owed.union(Set.of(seen.marks)) })
+  @earlier.push(Intent { ..intent, owed: intent.owed.union(Set.of(seen.marks)) })
   if @rng.chance(0.15) {
     @undo()
-    @wishes = wishes
+    @intent = intent
     expect see(@world) == seen
   }
 }
 
 fn Session.undo(edit self) {
-  @wishes = @earlier.pop() else return
+  @intent = @earlier.pop() else return
   @world.undo()
 }
 
 fn Session.has_badger_in_latest_dig(self) -> Bool {
   before = @earlier.last() else return false
-  @wishes.open.any(passage => before.wants_earth(passage) and @world.colony.has_badger_in(passage))
+  @intent.open.any(passage => before.wants_earth(passage) and @world.colony.has_badger_in(passage))
 }
 
 // ## What has to hold
 
 fn Session.unwanted(self) -> List<Passage> {
-  passages_of(@world.colony.tunnels).filter(passage => @wishes.wants_earth(passage))
+  passages_of(@world.colony.tunnels).filter(passage => @intent.wants_earth(passage))
 }
 
 fn Session.missing(self) -> List<Passage> {
-  @wishes.open.keys().filter(passage => not @world.colony.tunnels.has(passage))
+  @intent.open.keys().filter(passage => not @world.colony.tunnels.has(passage))
 }
 
 // Takes a step, after which nothing that's wanted has closed, and all else that's open has a cross.
 fn Session.check(edit self, step: fn(edit Session)) {
-  (was, wanted) = (copy @world.colony.tunnels, copy @wishes.open)
+  (was, wanted) = (copy @world.colony.tunnels, copy @intent.open)
   step(edit self)
   (scene, marks) = (@world.colony, @world.marks.waiting)
   expect @missing().all(passage => not (was.has(passage) and wanted.has(passage)))
-  expect Set.of(marks) == Set.of(passages_of(scene.tunnels).filter(p => not @wishes.open.has(p)))
+  expect Set.of(marks) == Set.of(passages_of(scene.tunnels).filter(p => not @intent.open.has(p)))
   expect marks.all(passage => scene.obstacle_to(passage) is not none)
-  if @unwanted().is_empty() and @missing().is_empty() { @wishes.owed.clear() }
+  if @unwanted().is_empty() and @missing().is_empty() { @intent.owed.clear() }
 }
 
 // Whether an undo has work left, and it would be safe but for the badgers to do it all.
 fn Session.could_finish(self) -> Bool {
   (scene, unwanted, missing) = (@world.colony, @unwanted(), @missing())
   var tunnels = copy scene.tunnels
-  for passage in missing + @wishes.owed.keys().filter(p => @wishes.marked.has(p)) {
+  for passage in missing + @intent.owed.keys().filter(p => @intent.marked.has(p)) {
     tunnels.dig(passage.a, passage.b)
   }
 
@@ -177,7 +177,7 @@ test "whatever strokes come between, an undo does all that it safely can, and no
     var session = Session { ..first, rng: random.stream(seed, round) }
     if round % 2 == 0 {
       session.world.toggle_mark(Passage(at(0, 4), at(1, 4)))
-      session.wishes.mark(Passage(at(0, 4), at(1, 4)))
+      session.intent.mark(Passage(at(0, 4), at(1, 4)))
     }
 
     for _ in 0..16 {
