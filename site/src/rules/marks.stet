@@ -1,18 +1,12 @@
 // The passages that are waiting to be filled in. They're kept apart from the colony, so that
 // badgers can take no notice of them.
+import ./closer { Closer }
 import ./colony { Colony, keeps_time }
 import ./grid { spot_count }
-import ./tour { Tour }
 import ./tunnels { Passage, Tunnels }
 
-// The oldest mark is first. A tour for each of hundreds would make the page stutter, so most are
-// ruled out by being `needed` in the tunnels that were last `judged`. Whatever else closes, such a
-// passage leaves a flaw until it's the last of a dead end. Only digging can change that.
-pub type Marks {
-  pub readonly waiting: List<Passage> = [],
-  needed: Set<Passage> = Set(),
-  judged: Tunnels = Tunnels(),
-}
+// The oldest mark is first. The closer is kept from beat to beat, for what it has ruled out.
+pub type Marks { pub readonly waiting: List<Passage> = [], closer: Closer = Closer(Tunnels()) }
 
 pub fn Marks.new() -> Marks { Marks {} }
 
@@ -41,14 +35,13 @@ pub fn Marks.close_all_that_can(edit self, edit colony: Colony) -> List<Passage>
 
   var closed = List<Passage>()
   if @waiting.is_empty() or colony.heap == 0 { return closed }
-  if colony.tunnels != @judged { @needed = Set.of(Tour(colony.tunnels).bottlenecks()) }
-  while colony.heap > 0 and close_oldest(@waiting, edit colony, edit @needed) is some(k) {
+  if colony.tunnels != @closer.tunnels { @closer = Closer(colony.tunnels) }
+  while colony.heap > 0 and close_oldest(@waiting, edit colony, edit @closer) is some(k) {
     invariant every passage in @waiting { (old @waiting).has(passage) }
 
     closed.push(@waiting.remove(k))
   }
 
-  if colony.tunnels != @judged { @judged = colony.tunnels }
   closed
 }
 
@@ -61,23 +54,16 @@ spec fn has_closed(closed: [Passage], before: Colony, after: Colony) -> Bool {
 }
 
 // Returns its position among the marks, if there's one that can close.
-fn close_oldest(waiting: [Passage], edit colony: Colony, edit needed: Set<Passage>) -> Size? {
+fn close_oldest(waiting: [Passage], edit colony: Colony, edit closer: Closer) -> Size? {
   claim match result {
     some(k) => k < waiting.size and has_closed([waiting[k]], old colony, colony)
     none => identical(colony, old colony)
   }
 
-  for k, passage in waiting {
+  closer.close_first(waiting, (passage, _) => {
     invariant identical(colony, old colony)
 
-    is_last = colony.tunnels.is_tip(passage)
-    if (needed.has(passage) and not is_last) or colony.has_badger_in(passage) { continue }
-    if colony.fill(passage) { return k }
-
-    // Closing any of these would leave the same flaw, or a worse one.
-    needed.add(passage)
-    needed.extend(Tour((copy colony.tunnels).without(passage)).bottlenecks())
-  }
-
-  none
+    if colony.has_badger_in(passage) { return :is_in_use }
+    if colony.fill(passage) { :closes } else { :leaves_a_flaw }
+  })
 }

@@ -1,11 +1,12 @@
 // An undo that's under way. Badgers can hold it up, and more strokes can be made while it waits.
+import ./closer { Closer, Verdict }
 import ./colony { Colony, full_heap, keeps_time }
 import ./counting { count_up }
 import ./layout { Site }
 import ./marks { Marks }
 import ./snapshot { Snapshot }
 import ./survey { Survey }
-import ./tour { Tour }
+import ./tour
 import ./tunnels { Passage, Tunnels }
 
 // It's going back to these tunnels and marks, except that it leaves `touched` passages as they are.
@@ -143,36 +144,26 @@ fn Undo.safest_toward(self, aim: Tunnels, now: Survey) -> Tunnels {
   var open = (unwanted + missing.filter(passage => @waiting.has(passage))).filter(
     passage => tunnels.has(passage)
   )
-  var needed = Set<Passage>()
+  var closer = Closer(tunnels)
   for _ in 0..barrows {
     invariant every passage: Passage {
       if now.tunnels.has(passage) and aim.has(passage) {
-        tunnels.has(passage) and not open.has(passage)
+        closer.tunnels.has(passage) and not open.has(passage)
       }
     }
 
-    k = first_unneeded(open, tunnels, now.sites, edit needed) else break
-    tunnels = tunnels.without(open.remove(k))
+    k = closer.close_first(open, (next, rest) => verdict_on(next, rest, now.sites)) else break
+    open.remove(k)
   }
 
-  tunnels
+  closer.tunnels
 }
 
-// As with marks, a passage that's `needed` stays so until it's the last of a dead end.
-fn first_unneeded(
-  passages: [Passage],
-  tunnels: Tunnels,
-  sites: [Site],
-  edit needed: Set<Passage>,
-) -> Size? {
-  for k, passage in passages {
-    if tunnels.is_tip(passage) { return k }
-    if needed.has(passage) { continue }
-    rest = (copy tunnels).without(passage)
-    if tour.flaw_in(rest, sites) is none { return k }
-    needed.add(passage)
-    needed.extend(Tour(rest).bottlenecks())
+// The tip of a dead end can always go, so it needs no tour.
+fn verdict_on(passage: Passage, tunnels: Tunnels, sites: [Site]) -> Verdict {
+  if tunnels.is_tip(passage) or tour.flaw_in((copy tunnels).without(passage), sites) is none {
+    :closes
+  } else {
+    :leaves_a_flaw
   }
-
-  none
 }
