@@ -1,18 +1,18 @@
 // The strokes that Undo can take back, each as a checkpoint of how things were just before it.
 import ./rules/snapshot { Snapshot }
 import ./rules/tunnels { Tunnels }
-import ./rules/undo { Undo }
+import ./rules/rewind { Rewind }
 import ./scene/walls { Walls }
 
 pub const most_strokes = 20
 
 // An undo that has more to do, and the walls from before the stroke that it's taking back.
-pub data Unfinished { undo: Undo, walls: Walls }
+pub data Unfinished { rewind: Rewind, walls: Walls }
 
 // What later strokes have filled in keeps its walls.
 pub fn Unfinished.walls_in(self, tunnels: Tunnels) -> Walls {
   var walls = copy @walls
-  for passage in @undo.touched {
+  for passage in @rewind.touched {
     if not tunnels.has(passage) { walls.add(passage, tunnels) }
   }
 
@@ -23,9 +23,9 @@ pub data Checkpoint { snapshot: Snapshot, walls: Walls, unfinished: Unfinished? 
 
 // Going back here takes in any undo that was waiting at the time.
 pub fn Checkpoint.begin_undo(self) -> Unfinished {
-  earlier = @unfinished else return Unfinished { undo: Undo(@snapshot), walls: @walls }
+  earlier = @unfinished else return Unfinished { rewind: Rewind(@snapshot), walls: @walls }
   walls = earlier.walls_in(@snapshot.survey.tunnels)
-  Unfinished { undo: earlier.undo.along_with(@snapshot), walls }
+  Unfinished { rewind: earlier.rewind.along_with(@snapshot), walls }
 }
 
 // The latest stroke is last.

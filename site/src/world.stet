@@ -113,7 +113,7 @@ fn World.play_beat(edit self) {
 }
 
 fn World.can_go_back(self) -> Bool {
-  @history.unfinished is some(rest) and not rest.undo.is_stuck(@colony.tunnels)
+  @history.unfinished is some(rest) and not rest.rewind.is_stuck(@colony.tunnels)
 }
 
 // ## Following
@@ -194,7 +194,7 @@ fn World.keep_breakthrough(edit self, point: Vec2) {
   rest = @history.unfinished else return
   var undone = copy @colony.tunnels
   for passage in @marks.waiting {
-    if rest.undo.would_fill_in(passage) { undone = undone.without(passage) }
+    if rest.rewind.would_fill_in(passage) { undone = undone.without(passage) }
   }
 
   @keep(spade.path_to_finish(point, @trail, undone))
@@ -219,7 +219,7 @@ fn World.keep(edit self, path: [Spot]) {
   rest = @history.unfinished else return
   for k in 1..path.size {
     passage = Passage(path[k - 1], path[k])
-    if rest.undo.would_fill_in(passage) { @marks.remove(passage) }
+    if rest.rewind.would_fill_in(passage) { @marks.remove(passage) }
   }
 }
 
@@ -293,7 +293,7 @@ fn World.as_stroke(edit self, work: fn(edit World), is_drag: Bool = false) {
   work(edit self)
   if before.snapshot.matches(@colony, @marks) { return }
   if edit @history.unfinished is some(rest) {
-    rest.undo.leave_alone(before.snapshot, @colony.tunnels, @marks)
+    rest.rewind.leave_alone(before.snapshot, @colony.tunnels, @marks)
   }
 
   if not @history.has_counted_drag { @history.add(before, is_drag) }
@@ -318,7 +318,7 @@ pub fn World.undo(edit self) {
   latest = @history.take_latest() else return
   if latest.snapshot.has_same_badgers_as(@colony) {
     was = copy @colony.tunnels
-    _ = latest.snapshot.bring_back(edit @colony, edit @marks)
+    latest.snapshot.bring_back(edit @colony, edit @marks)
     @show_changes_since(was)
     (@walls, @history.unfinished) = (latest.walls, latest.unfinished)
   } else {
@@ -331,7 +331,7 @@ pub fn World.undo(edit self) {
 fn World.go_back(edit self) {
   var rest = @history.unfinished.take() else return
   was = copy @colony.tunnels
-  is_done = rest.undo.carry_on(edit @colony, edit @marks)
+  is_done = rest.rewind.carry_on(edit @colony, edit @marks)
   @show_changes_since(was)
   if not is_done {
     @history.unfinished = rest
@@ -340,7 +340,7 @@ fn World.go_back(edit self) {
 
   // The stroke leaves no walls behind, but any older mark that has closed since has its own.
   @walls = rest.walls_in(@colony.tunnels)
-  for passage in rest.undo.tunnels.passages_not_in(@colony.tunnels) {
+  for passage in rest.rewind.tunnels.passages_not_in(@colony.tunnels) {
     @walls.add(passage, @colony.tunnels)
   }
 }

@@ -1,5 +1,5 @@
-// A burrow's tunnels as they once were. It's known to be sound, so a colony can go back to it
-// without another tour.
+// Some tunnels for a burrow, which it may never have had, and the heap that goes with them. They're
+// known to be sound, so a colony can change to them without another tour.
 import ./counting { count_up }
 import ./crowd { Stride }
 import ./grid { Spot }

@@ -12,7 +12,16 @@ fn Scene.new(seed: Int = 2, beats: Int = 600) -> Scene {
 fn Scene.close(edit self) { _ = @marks.close_all_that_can(edit @colony) }
 fn Scene.snapshot(self) -> Snapshot { Snapshot(@colony, @marks) }
 
-fn Scene.go_back(edit self, to: Snapshot) -> Bool { to.bring_back(edit @colony, edit @marks) }
+// Makes one try, and returns whether it got there.
+fn Scene.go_back(edit self, to: Snapshot) -> Bool {
+  if to.has_same_badgers_as(@colony) {
+    to.bring_back(edit @colony, edit @marks)
+    return true
+  }
+
+  var rewind = Rewind(to)
+  rewind.carry_on(edit @colony, edit @marks)
+}
 
 fn Scene.play_beat(edit self) {
   @colony.step()
@@ -40,7 +49,7 @@ fn Scene.play_until_entered(edit self, room: Spot) {
   panic("nobody came")
 }
 
-// Tries again after each beat, as the page does.
+// Tries again after each beat.
 fn Scene.finish_going_back(edit self, to: Snapshot) {
   for _ in 0..100 {
     @colony.step()
