@@ -1,8 +1,8 @@
 // The strokes that Undo can take back, each as a checkpoint of how things were just before it.
+import ./burrow/walls { Walls }
 import ./rules/snapshot { Snapshot }
 import ./rules/tunnels { Tunnels }
-import ./rules/rewind { Rewind }
-import ./scene/walls { Walls }
+import ./burrow/rewind { Rewind }
 
 pub const most_strokes = 20
 
@@ -12,10 +12,7 @@ pub data Unfinished { rewind: Rewind, walls: Walls }
 // What later strokes have filled in keeps its walls.
 pub fn Unfinished.walls_in(self, tunnels: Tunnels) -> Walls {
   var walls = copy @walls
-  for passage in @rewind.touched {
-    if not tunnels.has(passage) { walls.add(passage, tunnels) }
-  }
-
+  walls.add(@rewind.touched.keys().filter(passage => not tunnels.has(passage)), tunnels)
   walls
 }
 

@@ -2,6 +2,7 @@
 import browser
 import graphics { Frame, RenderPass }
 import shading { Vec2 }
+import ./burrow/walls { Walls }
 import ./history { Checkpoint, History }
 import ./rules/colony { Colony, beats_per_second, full_heap, keeps_time }
 import ./rules/counting { count_up }
@@ -29,7 +30,7 @@ import ./scene/spoil { Spoil }
 import ./scene/spotlight { Spotlight }
 import ./scene/strokes
 import ./scene/trowel
-import ./scene/walls { Walls }
+import ./scene/rammed_earth
 
 // The burrow has been lived in before anyone looks, so it opens busy and with some polish.
 const head_start = 600
@@ -278,7 +279,7 @@ fn World.fill_in(edit self) {
 
 fn World.show_closed(edit self, passage: Passage) {
   @spoil.add(passage.b)
-  @walls.add(passage, @colony.tunnels)
+  @walls.add([passage], @colony.tunnels)
   @pushes.cut(passage)
 }
 
@@ -340,9 +341,7 @@ fn World.go_back(edit self) {
 
   // The stroke leaves no walls behind, but any older mark that has closed since has its own.
   @walls = rest.walls_in(@colony.tunnels)
-  for passage in rest.rewind.tunnels.passages_not_in(@colony.tunnels) {
-    @walls.add(passage, @colony.tunnels)
-  }
+  @walls.add(rest.rewind.tunnels.passages_not_in(@colony.tunnels), @colony.tunnels)
 }
 
 fn World.show_changes_since(edit self, was: Tunnels) {
@@ -429,7 +428,11 @@ fn World.draw_colony(self, edit pass: RenderPass, sky: Sky, blur: F32) {
   @pushes.draw(edit pass, blur)
   strokes.draw(edit pass, lights.flat_map(light => light.trail(@colony, time)), blur)
   badgers.draw(edit pass, @poses, time, blur)
-  strokes.draw(edit pass, @walls.strokes(@colony.tunnels, @colony.sites, sky), blur)
+  strokes.draw(
+    edit pass,
+    rammed_earth.strokes_of(@walls, @colony.tunnels, @colony.sites, sky),
+    blur,
+  )
   if @hovered is some(passage) { strokes.draw(edit pass, [trowel.highlight(passage)], blur) }
   strokes.draw(edit pass, @marks.waiting.flat_map(trowel.cross), blur)
   strokes.draw(edit pass, drifters.snores(@poses, time) + drifters.fireflies(sky), blur)

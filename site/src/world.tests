@@ -354,17 +354,19 @@ fn undo_a_room_with_a_badger() -> World {
   world
 }
 
+fn drawing_of(walls: Walls, scene: Colony) -> List<strokes.Stroke> {
+  rammed_earth.strokes_of(walls, scene.tunnels, scene.sites, Sky(0))
+}
+
 test "a passage that a later stroke closed while an undo waited keeps its wall" {
   var world = undo_a_room_with_a_badger()
   drag_spade_through(edit world, [at(8, 23), at(8, 24), at(7, 24)])
   world.toggle_mark(Passage(at(8, 23), at(8, 24)))
   walls = copy world.walls
   while world.history.unfinished is not none { world.advance(0.5) }
-  expect walls != Walls()
-    and walls.strokes(world.colony.tunnels, world.colony.sites, Sky(0)).size > 0
-  drawn = world.walls.strokes(world.colony.tunnels, world.colony.sites, Sky(0))
-  expect walls.strokes(world.colony.tunnels, world.colony.sites, Sky(0))
-    .all(wall => drawn.has(wall))
+  (kept, drawn) = (drawing_of(walls, world.colony), drawing_of(world.walls, world.colony))
+  expect walls != Walls() and kept.size > 0
+  expect kept.all(wall => drawn.has(wall))
 }
 
 test "an undo that can't finish leaves the badgers to play as they would without it" {

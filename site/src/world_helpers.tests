@@ -1,5 +1,6 @@
 // Helpers that play the opening scene without a page.
 import shading { Vec2 }
+import ./burrow/walls { Walls }
 import ./play { first_seed }
 import ./report { name_of }
 import ./rules/colony { badger_count }
@@ -7,7 +8,6 @@ import ./rules/grid { Spot }
 import ./rules/helpers { at, passages_of }
 import ./rules/tunnels { Passage, Tunnels }
 import ./scene/land { center_of }
-import ./scene/walls { Walls }
 import ./world { World }
 
 pub const window_width = 1280

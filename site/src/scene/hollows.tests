@@ -1,6 +1,7 @@
 import random
+import ../burrow/walls { Walls }
 import ../rules/tunnels { Passage }
-import ./walls { Walls }
+import ./rammed_earth
 
 // Whether the map has any earth on the straight line between two spots.
 fn has_wall(hollows: [Hollow], a: Spot, b: Spot) -> Bool {
@@ -51,9 +52,9 @@ test "wherever a side room is dug, it only opens toward its door" {
 // Whether a straight line meets the map's earth, or one of the walls that are drawn over it.
 fn is_shut(colony: Colony, door: Passage, from: Spot, to: Spot) -> Bool {
   var rammed = Walls()
-  rammed.add(door, colony.tunnels)
+  rammed.add([door], colony.tunnels)
   line = List.filled_by(100, k => center_of(from).mix(center_of(to), F32(k) / 100))
-  rammed.strokes(colony.tunnels, colony.sites, Sky(0))
+  rammed_earth.strokes_of(rammed, colony.tunnels, colony.sites, Sky(0))
       .any(wall => line.any(point => shapes.stroke(point, wall.from, wall.to, wall.radius) < 0))
     or has_wall(hollows_of(colony), from, to)
 }
@@ -108,8 +109,7 @@ fn plugs_for(chamber: Site, tunnels: Tunnels) -> List<Hollow> {
 fn flood_from(chamber: Site, colony: Colony) -> Set<(Int, Int)> {
   start = center_of(chamber.floor[1])
   hollows = hollows_of(colony).filter(hollow => (hollow.from - start).length() < 7)
-  rammed = Walls()
-    .strokes(colony.tunnels, colony.sites, Sky(0))
+  rammed = rammed_earth.strokes_of(Walls(), colony.tunnels, colony.sites, Sky(0))
     .filter(wall => (wall.from - start).length() < 7)
   plugs = plugs_for(chamber, colony.tunnels)
   var wet = Set<(Int, Int)>(), edge: List<(Int, Int)> = [grain_at(start)]

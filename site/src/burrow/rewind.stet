@@ -1,15 +1,15 @@
 // An undo that's made after a beat. The badgers have moved since its stroke, so they can hold it
 // up, and more strokes can be made while it waits. Start with `carry_on`, which is one try at it.
-import ./closer { Closer, Verdict }
-import ./colony { Colony, full_heap, keeps_time }
-import ./counting { count_up }
-import ./grid { spot_count }
-import ./layout { Site }
-import ./marks { Marks }
-import ./snapshot { Snapshot }
-import ./survey { Survey, has_room_for }
-import ./tour
-import ./tunnels { Passage, Tunnels }
+import ../rules/closer { Closer, Verdict }
+import ../rules/colony { Colony, full_heap, keeps_time }
+import ../rules/counting { count_up }
+import ../rules/grid { spot_count }
+import ../rules/layout { Site }
+import ../rules/marks { Marks }
+import ../rules/snapshot { Snapshot }
+import ../rules/survey { Survey, has_room_for }
+import ../rules/tour
+import ../rules/tunnels { Passage, Tunnels }
 
 // It's going back to these tunnels and marks, except that it leaves `touched` passages as they are.
 pub type Rewind {

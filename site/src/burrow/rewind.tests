@@ -1,6 +1,8 @@
 import random
-import ./grid { Spot }
-import ./helpers { after, at, can_be_parted, cuts_off_a_tunnel, dig_anywhere, door_of, passages_of }
+import ../rules/grid { Spot }
+import ../rules/helpers {
+  after, at, can_be_parted, cuts_off_a_tunnel, dig_anywhere, door_of, passages_of,
+}
 
 // A colony and its marks, which close as soon as they can.
 type Scene { colony: Colony, marks: Marks = Marks() }

@@ -2,9 +2,10 @@
 // chamber. Without them, a side room or a chamber's dome could reach across the gap, and so could a
 // nose or a bed.
 import shading { Vec2 }
+import ../burrow/walls { Walls }
 import ../rules/grid { Spot }
 import ../rules/layout { Site }
-import ../rules/tunnels { Passage, Tunnels }
+import ../rules/tunnels { Tunnels }
 import ./earth
 import ./hollows { packed_earth }
 import ./land { center_of }
@@ -14,21 +15,10 @@ import ./strokes { Stroke }
 const radius: F32 = 0.15
 const rim: F32 = 0.05
 
-// `ends` are the open spots that have lost a passage.
-pub type Walls { ends: Set<Spot> = Set() }
-
-pub fn Walls.new() -> Walls { Walls {} }
-
-pub fn Walls.add(edit self, closed: Passage, tunnels: Tunnels) {
-  for end in [closed.a, closed.b] {
-    if tunnels.is_open(end) { @ends.add(end) } else { @ends.swap_remove(end) }
-  }
-}
-
 // Each end, and each spot that passes a chamber, is walled off from every open neighbor that it
 // isn't joined to, since a chamber's door can lie across two of its spots.
-pub fn Walls.strokes(self, tunnels: Tunnels, sites: [Site], sky: Sky) -> List<Stroke> {
-  var rims = List<Stroke>(), ends = copy @ends
+pub fn strokes_of(walls: Walls, tunnels: Tunnels, sites: [Site], sky: Sky) -> List<Stroke> {
+  var rims = List<Stroke>(), ends = copy walls.ends
   ends.extend(hollows.passing(sites, tunnels))
   for end in ends {
     around = grid.neighbors(end)

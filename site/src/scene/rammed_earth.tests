@@ -7,24 +7,27 @@ fn is_walled(point: Vec2, walls: [Stroke]) -> Bool {
   walls.any(wall => shapes.stroke(point, wall.from, wall.to, wall.radius) < 0)
 }
 
-fn point_along(passage: Passage, share: F32) -> Vec2 {
+fn point_along(passage: tunnels.Passage, share: F32) -> Vec2 {
   center_of(passage.a).mix(center_of(passage.b), share)
 }
 
 test "a wall lies across each closed passage between open spots, and none is in an open one's way" {
   set_time_limit(120s)
   seed = each(1, 2, 3)
-  var scene = Colony(seed), rng = random.new(seed), walls = Walls(), closed = List<Passage>()
+  var scene = Colony(seed)
+  var rng = random.new(seed)
+  var walls = Walls()
+  var closed = List<tunnels.Passage>()
   for _ in 0..600 {
     dig_anywhere(edit scene, edit rng)
     passage = rng.choice(passages_of(scene.tunnels)) else panic("there are no passages")
     if scene.fill(passage) {
-      walls.add(passage, scene.tunnels)
+      walls.add([passage], scene.tunnels)
       closed.push(passage)
     }
   }
 
-  (tunnels, drawn) = (scene.tunnels, walls.strokes(scene.tunnels, scene.sites, Sky(0)))
+  (tunnels, drawn) = (scene.tunnels, strokes_of(walls, scene.tunnels, scene.sites, Sky(0)))
   closed.retain(gap => tunnels.is_open(gap.a) and tunnels.is_open(gap.b) and not tunnels.has(gap))
   expect closed.size > 30
   for passage in closed {
