@@ -29,9 +29,9 @@ test "there's sky above, earth with fossils below, dark tunnels and lit chambers
   sky = tab.color_at(css("canvas"), 480.0, 4.0)
   expect sky.b > 150 and sky.b > sky.r
 
-  dotted = same.colony.path_of(eldest_of(same))
+  dotted = same.burrow.colony.path_of(eldest_of(same))
   tunnel_spots = tunnel_spots_in_view(same)
-    .filter(spot => same.colony.crowd.is_free(spot) and not dotted.has(spot))
+    .filter(spot => same.burrow.colony.crowd.is_free(spot) and not dotted.has(spot))
   expect tunnel_spots.size > 5
   for spot in tunnel_spots { expect is_dark(color_of(tab, same, center_of(spot))) }
 
@@ -50,9 +50,11 @@ test "there's sky above, earth with fossils below, dark tunnels and lit chambers
   }
 
   // A full ledge can hide the wall behind its badgers and their ribbons.
-  chambers = same.colony.sites
+  chambers = same.burrow.colony.sites
     .filter(site => site.kind == :chamber and site.spots.all(spot => is_in_view(same, spot)))
-    .filter(site => site.spots[site.floor.size..].any(spot => same.colony.crowd.is_free(spot)))
+    .filter(
+      site => site.spots[site.floor.size..].any(spot => same.burrow.colony.crowd.is_free(spot))
+    )
   expect chambers.size > 4
   for chamber in chambers {
     (left, right) = land.ends_of(chamber.spots[chamber.floor.size..])
@@ -66,13 +68,14 @@ test "every badger is at its own spot, with a white cheek and the straw that it 
   (tab, same) = (open_burrow(), twin())
   expect badgers_in_view(same).size > 30
   for badger in badgers_in_view(same) {
-    (pose, task) = (same.poses[badger], same.colony.errand(badger).task)
-    expect (pose.at - center_of(same.colony.crowd.spot_of(badger))).length() < 0.01
+    (pose, task) = (same.poses[badger], same.burrow.colony.errand(badger).task)
+    expect (pose.at - center_of(same.burrow.colony.crowd.spot_of(badger))).length() < 0.01
     expect is_gray(color_of(tab, same, part_of(pose, -0.12, 0.02)))
     if task is :nap(_) { continue }
     expect color_of(tab, same, part_of(pose, 0.17, 0.09)).b > 200
     sheaf = color_of(tab, same, part_of(pose, -0.25, -0.19))
-    is_by_bed = same.colony.sites.any(site => site.spots.has(same.colony.crowd.spot_of(badger)))
+    is_by_bed =
+      same.burrow.colony.sites.any(site => site.spots.has(same.burrow.colony.crowd.spot_of(badger)))
     match task {
       :deliver => expect is_golden(sheaf)
       :air_out => expect is_green(sheaf)
@@ -93,8 +96,9 @@ test "there's straw on the chambers' floors, and in stacks in the meadow" {
   set_time_limit(480s)
   (tab, same) = (open_burrow(), twin())
   for kind in [layout.SiteKind.chamber, :haystack] {
-    middles = same.colony.sites.filter(site => site.kind == kind).map(site => site.floor[1])
-    clear = middles.filter(spot => is_in_view(same, spot) and same.colony.crowd.is_free(spot))
+    middles = same.burrow.colony.sites.filter(site => site.kind == kind).map(site => site.floor[1])
+    clear =
+      middles.filter(spot => is_in_view(same, spot) and same.burrow.colony.crowd.is_free(spot))
     expect clear.size > 1
     for spot in clear {
       expect is_golden(color_of(tab, same, center_of(spot) + vec2(0, 0.24)))
@@ -119,7 +123,7 @@ test "walls gleam where badgers often reverse, and are dull where they seldom do
   set_time_limit(480s)
   tab = open_burrow()
   var same = twin(), worn = Set<Int>(), rough = Set<Int>()
-  polish = same.colony.wear.polish
+  polish = same.burrow.colony.wear.polish
 
   // One view may have few worn walls in it, so this looks lower down too.
   for presses in [0, 4] {
@@ -150,11 +154,11 @@ test "a ribbon joins each pair in a chain of pushes, and a pin marks the eldest"
   for presses in [0, 4] {
     look_lower(tab, edit same, presses)
     pushed = tunnel_spots_in_view(same)
-      .filter_map(spot => same.colony.crowd.occupants[spot])
-      .filter(badger => same.colony.is_reversing(badger))
+      .filter_map(spot => same.burrow.colony.crowd.occupants[spot])
+      .filter(badger => same.burrow.colony.is_reversing(badger))
     for badger in pushed {
       seen.add(badger)
-      stride = same.colony.crowd.strides[badger]
+      stride = same.burrow.colony.crowd.strides[badger]
       across = (center_of(stride.to) - center_of(stride.from)).perpendicular()
       gap = [-1, 0, 1].map(k => between(stride.from, stride.to) + across * (F32(k) * 0.17))
       expect gap.map(point => color_of(tab, same, point)).any(color => color.g > color.r + 30)
@@ -177,7 +181,7 @@ test "in the opening scene, a ribbon runs from a leader to the last badger, or t
   ]
 
   for (leader, last, size, has_ribbon) in chains {
-    line = line_to(badger_named(last), same.colony)
+    line = line_to(badger_named(last), same.burrow.colony)
     expect line[0] == badger_named(leader) and line.size == size
     look_toward(tab, edit same, copy same.poses[line[size / 2]].at)
     if has_ribbon {
@@ -201,16 +205,16 @@ test "by night too, every ribbon shows from end to end, and is brightest by its 
   var same = twin()
   shown = tab.texts(css("#reversing, aside p"))
   while shown != [
-    "{report.count_reversing(same.colony)} backing up",
-    report.describe(same.colony, eldest_of(same)),
+    "{report.count_reversing(same.burrow.colony)} backing up",
+    report.describe(same.burrow.colony, eldest_of(same)),
   ] {
-    expect same.colony.beat < 900
+    expect same.burrow.colony.beat < 900
     same.begin_beat()
     same.advance(2.0, is_paused: true)
   }
 
   look_lower(tab, edit same, 3)
-  scene = same.colony
+  scene = same.burrow.colony
   lines = chains_seen(scene)
     .filter(line => line.all(badger => is_in_view(same, scene.crowd.spot_of(badger))))
     .filter(line => line.any(badger => scene.gave_way_to(badger) is not none))
@@ -275,7 +279,7 @@ test "a click digs the room that was outlined, but not when the spade has been p
 
 test "the tally gives the colony's numbers" {
   set_time_limit(480s)
-  (tab, colony) = (open_burrow(), twin().colony)
+  (tab, colony) = (open_burrow(), twin().burrow.colony)
   carried = colony.chores.straw.loads.sum()
   stacked = colony.chores.straw.fresh[colony.sites.size - 7..].sum()
   in_beds = (2400 - carried - stacked).with_commas()
@@ -324,7 +328,7 @@ test "the card names the eldest, until another badger is picked to follow" {
   tab.click("Pan and follow")
   click_at(tab, same, same.poses[picked].at)
   expect tab.texts(css("aside h2")) == [report.name_of(picked)]
-  expect tab.texts(css("aside p")) == [report.describe(same.colony, picked)]
+  expect tab.texts(css("aside p")) == [report.describe(same.burrow.colony, picked)]
   tab.click("Let go")
   expect tab.texts(css("aside h2")) == [report.name_of(eldest)]
 }
@@ -387,9 +391,9 @@ test "a badger that's followed gets a blue pin, and a dotted line to its goal" {
   set_time_limit(480s)
   tab = open_burrow()
   var same = twin()
-  tunnel_spots = tunnel_spots_in_view(same).filter(spot => same.colony.crowd.is_free(spot))
+  tunnel_spots = tunnel_spots_in_view(same).filter(spot => same.burrow.colony.crowd.is_free(spot))
   picked = badgers_in_reach(same)
-      .max_by(badger => same.colony.path_of(badger).count(spot => tunnel_spots.has(spot)))
+      .max_by(badger => same.burrow.colony.path_of(badger).count(spot => tunnel_spots.has(spot)))
     else panic("nobody is in view")
   tab.click("Pan and follow")
   click_at(tab, same, same.poses[picked].at)
@@ -398,8 +402,8 @@ test "a badger that's followed gets a blue pin, and a dotted line to its goal" {
   same.follow(picked)
   same.advance(6.0, is_paused: true)
 
-  dots =
-    same.colony.path_of(picked).filter(spot => tunnel_spots.has(spot) and is_in_view(same, spot))
+  dots = same.burrow.colony.path_of(picked)
+    .filter(spot => tunnel_spots.has(spot) and is_in_view(same, spot))
   expect dots.size > 3
   for point in dots.map(center_of) + [same.poses[picked].at - vec2(0, 0.65)] {
     color = color_of(tab, same, point)
@@ -453,9 +457,9 @@ test "a tunnel along a chamber's roof has earth beneath it, by day and by night,
   expect_page_says(tab, 7)
   door = (at(11, 30), at(12, 30))
   gaps = [door, (at(11, 30), at(12, 31)), (at(11, 31), at(12, 31)), (at(11, 31), at(12, 32))]
-  old_doors = same.colony.sites.filter(site => site.spots.has(door.1)).flat_map(site => {
+  old_doors = same.burrow.colony.sites.filter(site => site.spots.has(door.1)).flat_map(site => {
     site.spots.flat_map(
-      spot => same.colony.tunnels.exits[spot]
+      spot => same.burrow.colony.tunnels.exits[spot]
         .filter(exit => not site.spots.has(exit))
         .map(exit => (exit, spot))
     )

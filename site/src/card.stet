@@ -3,8 +3,8 @@ import ./play
 import ./report
 
 pub view Card() {
-  live is_following = play.burrow.followed is not none
-  live subject = play.burrow.followed else play.burrow.colony.eldest()
+  live is_following = play.world.followed is not none
+  live subject = play.world.followed else play.world.burrow.colony.eldest()
 
   if @subject is some(badger) {
     <aside class="badger panel" class.followed={@is_following}>
@@ -15,7 +15,7 @@ pub view Card() {
       >
         if @is_following { "Let go" } else { "Follow" }
       </button>
-      <p>{report.describe(play.burrow.colony, badger)}</p>
+      <p>{report.describe(play.world.burrow.colony, badger)}</p>
     </aside>
   }
 }

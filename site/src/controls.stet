@@ -97,14 +97,14 @@ pub fn press_key(event: KeyEvent) {
 }
 
 pub view Toolbar() {
-  live scale = play.burrow.camera.zoom.scale
-  live most_scale = play.burrow.camera.most_scale()
+  live scale = play.world.camera.zoom.scale
+  live most_scale = play.world.camera.most_scale()
 
   <div class="toolbar panel" role="group" aria-label="Controls">
     <Button control={:dig} is_on={play.tool == :spade}/>
     <Button control={:fill} is_on={play.tool == :trowel}/>
     <Button control={:move} is_on={play.tool == :hand}/>
-    <Button control={:undo} is_disabled={not play.burrow.can_undo()}/>
+    <Button control={:undo} is_disabled={not play.world.burrow.can_undo()}/>
     <hr/>
     <Button control={:pause} is_on={play.is_paused}/>
     <Button control={:step}/>

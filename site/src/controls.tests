@@ -111,7 +111,7 @@ test "the keys can dig a chosen tunnel and follow a chosen badger, as the pointe
   expect color_of(tab, same, center_of(row[3]) + shading.vec2(0.5, 0)).b > 200
 
   picked = badgers_in_reach(same)[0]
-  move_ring(tab, row[3], same.colony.crowd.spot_of(picked))
+  move_ring(tab, row[3], same.burrow.colony.crowd.spot_of(picked))
   tab.press("f")
   expect tab.texts(css("aside h2")) == [report.name_of(picked)]
   expect tab.is_visible("Let go")

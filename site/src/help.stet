@@ -1,6 +1,6 @@
 // What the colors mean, and how to play.
 import widgets/dialog { Dialog }
-import ./history { most_strokes }
+import ./burrow/burrow { most_strokes }
 import ./rules/colony { full_heap }
 
 pub view Help(children: view(), on.close) {

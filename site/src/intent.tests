@@ -39,7 +39,7 @@ type Session {
 fn Session.new(seed: Int, barrows: Int) -> Session {
   var world = opening_scene()
   dig_elsewhere(edit world, until: barrows)
-  intent = Intent { open: Set.of(passages_of(world.colony.tunnels)) }
+  intent = Intent { open: Set.of(passages_of(world.burrow.colony.tunnels)) }
   Session { world, rng: random.new(seed), intent }
 }
 
@@ -47,13 +47,14 @@ fn Session.new(seed: Int, barrows: Int) -> Session {
 
 // The leftmost entrance is busy, and can't close until there's another. Most picks are by a mark.
 fn Session.pick_spot(edit self) -> Spot {
-  if @rng.chance(0.6) and @rng.choice(@world.marks.waiting) is some(mark) {
+  if @rng.chance(0.6) and @rng.choice(@world.burrow.marks.waiting) is some(mark) {
     return if @rng.chance(0.5) { mark.a } else { mark.b }
   }
 
   near = [at(1, 4), at(2, 4), at(3, 4), at(4, 4), at(7, 23), at(12, 16)]
-  @rng.choice(near.flat_map(grid.neighbors).filter(spot => @world.colony.tunnels.is_open(spot)))
-    else panic("nothing is open")
+  @rng.choice(
+    near.flat_map(grid.neighbors).filter(spot => @world.burrow.colony.tunnels.is_open(spot))
+  ) else panic("nothing is open")
 }
 
 // The spade follows a straight line exactly.
@@ -67,7 +68,7 @@ fn Session.pick_line(edit self) -> List<Spot> {
 
 fn Session.use_spade(edit self) {
   if @rng.chance(0.7) { @line = @pick_line() }
-  (line, was) = (copy @line, copy @world.colony.tunnels)
+  (line, was) = (copy @line, copy @world.burrow.colony.tunnels)
   if line.size < 2 or not was.is_open(line[0]) { return }
   along = List.filled_by(line.size - 1, k => Passage(line[k], line[k + 1]))
   for passage in along {
@@ -75,7 +76,7 @@ fn Session.use_spade(edit self) {
   }
 
   drag_spade_through(edit @world, line)
-  (now, marks) = (@world.colony.tunnels, @world.marks.waiting)
+  (now, marks) = (@world.burrow.colony.tunnels, @world.burrow.marks.waiting)
   dug = passages_of(now).filter(passage => not was.has(passage))
   for passage in dug { @intent.keep(passage) }
 
@@ -89,10 +90,10 @@ fn Session.use_spade(edit self) {
 
 fn Session.use_trowel(edit self) {
   spot = @pick_spot()
-  passage = Passage(spot, @rng.choice(@world.colony.tunnels.exits[spot]) else return)
-  if @world.marks.waiting.has(passage) {
+  passage = Passage(spot, @rng.choice(@world.burrow.colony.tunnels.exits[spot]) else return)
+  if @world.burrow.marks.waiting.has(passage) {
     @intent.keep(passage)
-  } else if @world.colony.can_mark(passage) {
+  } else if @world.burrow.colony.can_mark(passage) {
     @intent.mark(passage)
   }
 
@@ -100,7 +101,7 @@ fn Session.use_trowel(edit self) {
 }
 
 fn Session.clear_marks(edit self) {
-  for passage in @world.marks.waiting { @intent.keep(passage) }
+  for passage in @world.burrow.marks.waiting { @intent.keep(passage) }
   @world.clear_marks()
 }
 
@@ -128,24 +129,26 @@ fn Session.undo(edit self) {
 
 fn Session.has_badger_in_latest_dig(self) -> Bool {
   before = @earlier.last() else return false
-  @intent.open.any(passage => before.wants_earth(passage) and @world.colony.has_badger_in(passage))
+  @intent.open.any(
+    passage => before.wants_earth(passage) and @world.burrow.colony.has_badger_in(passage)
+  )
 }
 
 // ## What has to hold
 
 fn Session.unwanted(self) -> List<Passage> {
-  passages_of(@world.colony.tunnels).filter(passage => @intent.wants_earth(passage))
+  passages_of(@world.burrow.colony.tunnels).filter(passage => @intent.wants_earth(passage))
 }
 
 fn Session.missing(self) -> List<Passage> {
-  @intent.open.keys().filter(passage => not @world.colony.tunnels.has(passage))
+  @intent.open.keys().filter(passage => not @world.burrow.colony.tunnels.has(passage))
 }
 
 // Takes a step, after which nothing that's wanted has closed, and all else that's open has a cross.
 fn Session.check(edit self, step: fn(edit Session)) {
-  (was, wanted) = (copy @world.colony.tunnels, copy @intent.open)
+  (was, wanted) = (copy @world.burrow.colony.tunnels, copy @intent.open)
   step(edit self)
-  (scene, marks) = (@world.colony, @world.marks.waiting)
+  (scene, marks) = (@world.burrow.colony, @world.burrow.marks.waiting)
   expect @missing().all(passage => not (was.has(passage) and wanted.has(passage)))
   expect Set.of(marks) == Set.of(passages_of(scene.tunnels).filter(p => not @intent.open.has(p)))
   expect marks.all(passage => scene.obstacle_to(passage) is not none)
@@ -154,7 +157,7 @@ fn Session.check(edit self, step: fn(edit Session)) {
 
 // Whether an undo has work left, and it would be safe but for the badgers to do it all.
 fn Session.could_finish(self) -> Bool {
-  (scene, unwanted, missing) = (@world.colony, @unwanted(), @missing())
+  (scene, unwanted, missing) = (@world.burrow.colony, @unwanted(), @missing())
   var tunnels = copy scene.tunnels
   for passage in missing + @intent.owed.keys().filter(p => @intent.marked.has(p)) {
     tunnels.dig(passage.a, passage.b)

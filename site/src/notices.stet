@@ -3,11 +3,11 @@ import ./play
 import ./report
 
 pub view Notices() {
-  live waiting = play.burrow.marks.waiting.size
-  live holdup = report.holdup(play.burrow.marks, play.burrow.colony)
+  live waiting = play.world.burrow.marks.waiting.size
+  live holdup = report.holdup(play.world.burrow.marks, play.world.burrow.colony)
 
   <div class="notices" role="status">
-    if play.burrow.colony.is_heap_full() {
+    if play.world.burrow.colony.is_heap_full() {
       <div class="panel"><p>"The heap is full. Fill something in to dig more."</p></div>
     }
     if @holdup is some(reason) {

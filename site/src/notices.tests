@@ -103,7 +103,7 @@ test "some taps mark nothing, a second tap unmarks, and marks can be cleared" {
   set_time_limit(480s)
   var same = twin()
   tab = open_with_trowel(edit same)
-  (left, right) = land.ends_of(same.colony.sites[1].floor)
+  (left, right) = land.ends_of(same.burrow.colony.sites[1].floor)
   for point in [between(at(0, 26), at(0, 27)), left.mix(right, 0.5), center_of(same.buried[0])] {
     click_at(tab, same, point)
     expect_page_says(tab, 0)

@@ -86,7 +86,8 @@ pub fn is_in_view(same: World, spot: Spot) -> Bool {
 }
 
 pub fn is_solid_in_view(same: World, spot: Spot) -> Bool {
-  is_in_view(same, spot) and not grid.neighbors(spot).any(near => same.colony.tunnels.is_open(near))
+  is_in_view(same, spot)
+    and not grid.neighbors(spot).any(near => same.burrow.colony.tunnels.is_open(near))
 }
 
 pub fn color_of(tab: BrowserTab, same: World, point: Vec2) -> TestColor {
@@ -111,12 +112,14 @@ pub fn part_of(pose: Pose, forward: F32, down: F32) -> Vec2 {
   pose.at + vec2(forward, down).rotate(shading.direction(pose.pitch)) * vec2(pose.facing, 1)
 }
 
-pub fn eldest_of(same: World) -> Size { same.colony.eldest() else panic("everyone is asleep") }
+pub fn eldest_of(same: World) -> Size {
+  same.burrow.colony.eldest() else panic("everyone is asleep")
+}
 
 pub fn badgers_in_view(same: World) -> List<Int> {
   List
     .filled_by(same.poses.size, badger => badger)
-    .filter(badger => is_in_view(same, same.colony.crowd.spot_of(badger)))
+    .filter(badger => is_in_view(same, same.burrow.colony.crowd.spot_of(badger)))
 }
 
 // These are above the card and the buttons, so the pointer can get at them.
@@ -127,14 +130,14 @@ pub fn badgers_in_reach(same: World) -> List<Int> {
 
 // These are below the topsoil, and away from the chambers' light.
 pub fn tunnel_spots_in_view(same: World) -> List<Spot> {
-  lit = same.colony.sites.flat_map(site => site.spots).flat_map(grid.neighbors)
-  same.colony.tunnels.open_spots()
+  lit = same.burrow.colony.sites.flat_map(site => site.spots).flat_map(grid.neighbors)
+  same.burrow.colony.tunnels.open_spots()
     .filter(spot => not lit.has(spot) and grid.row_of(spot) > 3 and is_in_view(same, spot))
 }
 
 // At a fork, other branches can take the place of both of a passage's walls.
 pub fn walled_exits(same: World, spot: Spot) -> List<Spot> {
-  exits = same.colony.tunnels.exits
+  exits = same.burrow.colony.tunnels.exits
   exits[spot].filter(exit => grid.neighbors(spot).any(side => {
     grid.are_neighbors(side, exit) and not exits[side].has(spot) and not exits[side].has(exit)
   }))

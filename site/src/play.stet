@@ -16,7 +16,7 @@ const warning = "All that you've dug will be lost."
 pub type Tool = spade | trowel | hand
 
 // The world keeps nothing on the GPU, so it outlasts the loss of one.
-pub var burrow = World(first_seed)
+pub var world = World(first_seed)
 pub var is_paused = Window.matches_media("(prefers-reduced-motion: reduce)")
 pub var is_hurried = false
 pub var tool = Tool.spade
@@ -29,14 +29,14 @@ var first_drawn: F64? = none
 
 pub fn show_frame(canvas: HTMLCanvasElement, seconds: F64) {
   graphics.resize_to_display(canvas)
-  @burrow.camera.resize(F64(canvas.client_width), F64(canvas.client_height))
-  @burrow.advance(if @is_hurried { seconds * hurried_pace } else { seconds }, is_paused: @is_paused)
+  @world.camera.resize(F64(canvas.client_width), F64(canvas.client_height))
+  @world.advance(if @is_hurried { seconds * hurried_pace } else { seconds }, is_paused: @is_paused)
 
   // The view can move under a pointer that's at rest.
   point = @hovered_pixel.map(((x, y)) => point_under(x, y))
-  @burrow.hover(if @tool == :spade { point } else { none })
-  @burrow.hover_trowel(if @tool == :trowel { point } else { none })
-  @burrow.draw(canvas)
+  @world.hover(if @tool == :spade { point } else { none })
+  @world.hover_trowel(if @tool == :trowel { point } else { none })
+  @world.draw(canvas)
 
   // A frame's own time may be from before the page was busy laying out the burrow.
   if @first_drawn is none { @first_drawn = window.performance.now() }
@@ -52,7 +52,7 @@ pub fn hold(next: Tool) {
   @tool = next
 }
 
-pub fn clear_marks() { @burrow.clear_marks() }
+pub fn clear_marks() { @world.clear_marks() }
 
 pub fn is_dragging() -> Bool { @is_working and @pointers.count() > 0 }
 
@@ -64,7 +64,7 @@ pub fn end_drag() {
 
 pub fn undo() {
   end_drag()
-  @burrow.undo()
+  @world.undo()
 }
 
 pub fn toggle_pause() { @is_paused = not @is_paused }
@@ -74,7 +74,7 @@ pub action start_over() {
   skip if running
 
   end_drag()
-  if @burrow.has_been_dug {
+  if @world.burrow.has_been_dug {
     is_sure = await dialog.confirm(
       "Start a new burrow?",
       detail: warning,
@@ -84,47 +84,47 @@ pub action start_over() {
     if not is_sure { return }
   }
 
-  @burrow = World(Random.below(1_000_000))
+  @world = World(Random.below(1_000_000))
   @first_drawn = none
 }
 
 task ask_before_leaving {
-  run while @burrow.has_been_dug
+  run while @world.burrow.has_been_dug
 
   await router.ask_before_leaving(warning)
 }
 
 pub fn take_one_step() {
   @is_paused = true
-  @burrow.begin_beat()
+  @world.begin_beat()
 }
 
 // Zooming keeps hold of a badger that's being followed, and panning lets it go.
 pub fn move_camera(motion: Motion) {
   if motion.scale == 1.0 { follow(none) }
-  @burrow.camera.follow(motion)
+  @world.camera.follow(motion)
 }
 
-pub fn follow(badger: Size?) { @burrow.follow(badger) }
-pub fn follow_from_ring() { @burrow.follow_from_ring() }
-pub fn zoom_by(factor: F64) { @burrow.camera.zoom_by(factor) }
+pub fn follow(badger: Size?) { @world.follow(badger) }
+pub fn follow_from_ring() { @world.follow_from_ring() }
+pub fn zoom_by(factor: F64) { @world.camera.zoom_by(factor) }
 
 // Runs a key's or a button's command. If that moves the view, or follows a badger, the earth would
 // slide under a drag, so the drag ends.
 pub fn steer(command: fn()) {
-  view = @burrow.camera.view()
+  view = @world.camera.view()
   command()
-  if @burrow.camera.view() != view or @burrow.followed is not none { end_drag() }
+  if @world.camera.view() != view or @world.followed is not none { end_drag() }
 }
 
 pub fn move_ring(heading: Heading, works: Bool, time_stamp: F64) {
   if not was_drawn_by(time_stamp) { return }
   if not works {
-    @burrow.move_ring(heading)
+    @world.move_ring(heading)
   } else if @tool == :trowel {
-    @burrow.mark_by_ring(heading)
+    @world.mark_by_ring(heading)
   } else {
-    @burrow.dig_by_ring(heading)
+    @world.dig_by_ring(heading)
   }
 }
 
@@ -141,7 +141,7 @@ fn Gesture.add(edit self, motion: Motion) {
 // A pinch slides too if one finger stays still, but not so far for its change of scale.
 fn Gesture.is_pan(self) -> Bool { @dx.hypot(@dy) > 20.0 + 400.0 * @scale.ln().abs() }
 
-fn point_under(x: F64, y: F64) -> Vec2 { @burrow.camera.point_under(x, y) }
+fn point_under(x: F64, y: F64) -> Vec2 { @world.camera.point_under(x, y) }
 
 // Whatever the tool, a second finger, another button or a drag in the sky moves the view.
 pub fn press(event: PointerEvent) {
@@ -150,8 +150,8 @@ pub fn press(event: PointerEvent) {
   @pressed_id = event.id
   @gesture = Gesture {}
   @hovered_pixel = none
-  @burrow.hide_ring()
-  @burrow.end_drag()
+  @world.hide_ring()
+  @world.end_drag()
   is_plain = @pointers.count() == 1 and event.button == 0 and not event.shift
   @is_working = @tool != :hand and is_plain and land.is_underground(point_under(event.x, event.y))
 }
@@ -169,26 +169,22 @@ pub fn drag(event: PointerEvent) {
   motion = @pointers.move(event) else return
   if @is_working {
     from = point_under(motion.x - motion.dx, motion.y - motion.dy)
-    if @tool == :trowel {
-      @burrow.drag_trowel(from, point)
-    } else {
-      @burrow.drag_spade(from, point)
-    }
+    if @tool == :trowel { @world.drag_trowel(from, point) } else { @world.drag_spade(from, point) }
   } else {
     @gesture.add(motion)
     if @gesture.is_pan() { follow(none) }
-    @burrow.camera.follow(motion)
+    @world.camera.follow(motion)
   }
 }
 
 pub fn lift(event: PointerEvent) {
   (is_tap, point) = (@pointers.lift(event), point_under(event.x, event.y))
   if is_tap and @is_working {
-    if @tool == :trowel { @burrow.tap_trowel(point) } else { @burrow.tap(point) }
+    if @tool == :trowel { @world.tap_trowel(point) } else { @world.tap(point) }
   }
 
-  if is_tap and not @is_working { follow(@burrow.badger_at(point)) }
-  @burrow.lift_spade(point)
+  if is_tap and not @is_working { follow(@world.badger_at(point)) }
+  @world.lift_spade(point)
 }
 
 pub fn cancel(event: PointerEvent) {
@@ -198,7 +194,7 @@ pub fn cancel(event: PointerEvent) {
 
 fn stop_working() {
   @is_working = false
-  @burrow.end_drag()
+  @world.end_drag()
 }
 
 pub fn leave() { @hovered_pixel = none }

@@ -69,7 +69,7 @@ test "a burrow that can't be seen can't be dug" {
 
 // The room that a click on this pixel would dig is paler than any earth.
 fn expect_outline(tab: BrowserTab, same: World, x: F64, y: F64) {
-  room = spade.path_for_tap(same.camera.point_under(x, y), same.colony.tunnels).last()
+  room = spade.path_for_tap(same.camera.point_under(x, y), same.burrow.colony.tunnels).last()
     else panic("there's nothing to dig")
   expect color_of(tab, same, center_of(room)).r > 170
 }
@@ -98,7 +98,7 @@ test "the outline shows what a click would dig, whatever else moves the view" {
       }
       :follow => {
         tab.press_in("Follow", "enter")
-        same.follow(same.colony.eldest())
+        same.follow(same.burrow.colony.eldest())
       }
       :show_all => {
         tab.press_in("Show all", "enter")

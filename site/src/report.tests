@@ -34,7 +34,7 @@ test "a description says who gives way to whom" {
 }
 
 test "in the opening scene, a badger backs up for its chain's leader" {
-  scene = opening_scene().colony
+  scene = opening_scene().burrow.colony
   expect card_of("Bramble Mossback", scene)
     == "Going for straw for 11 s. Backing up for Mallow Mossback."
   expect card_of("Bryony Mossback", scene)
@@ -48,7 +48,7 @@ test "in the opening scene, a badger backs up for its chain's leader" {
 }
 
 test "in the opening scene, a sleeper is shoved along for its chain's leader, or left in peace" {
-  scene = opening_scene().colony
+  scene = opening_scene().burrow.colony
   expect card_of("Juniper Oakroot", scene) == "Napping for 7 s. Shoved along for Barley Grizzle."
   expect card_of("Bramble Grizzle", scene) == "Napping for 1 s. Shoved along for Vetch Oakroot."
   expect card_of("Nettle Brock", scene) == "Napping for 6 s."

@@ -4,9 +4,9 @@ import ./report { StrawCount }
 import ./rules/colony { full_heap }
 
 pub view Tally() {
-  live straws = report.count_straw(play.burrow.colony)
-  live rates = report.delivery_rates(play.burrow.colony)
-  live reversing = report.count_reversing(play.burrow.colony)
+  live straws = report.count_straw(play.world.burrow.colony)
+  live rates = report.delivery_rates(play.world.burrow.colony)
+  live reversing = report.count_reversing(play.world.burrow.colony)
 
   <header class="tally panel">
     <hgroup>
@@ -16,7 +16,7 @@ pub view Tally() {
     <p id="rate"><b>{@rates.last() else 0}</b>" loads a minute"</p>
     <Trend rates={@rates}/>
     <p id="reversing"><b>{@reversing}</b>" backing up"</p>
-    <p id="heap">"Spoil heap: "<b>"{play.burrow.colony.heap} of {full_heap}"</b></p>
+    <p id="heap">"Spoil heap: "<b>"{play.world.burrow.colony.heap} of {full_heap}"</b></p>
     <Straws count={@straws}/>
   </header>
 }

@@ -2,14 +2,11 @@
 import browser
 import graphics { Frame, RenderPass }
 import shading { Vec2 }
-import ./burrow/walls { Walls }
-import ./history { Checkpoint, History }
+import ./burrow/burrow { Burrow, takes_back_latest }
 import ./rules/colony { Colony, beats_per_second, full_heap, keeps_time }
 import ./rules/counting { count_up }
 import ./rules/grid { Spot }
-import ./rules/marks { Marks }
-import ./rules/snapshot { Snapshot }
-import ./rules/tunnels { Passage, Tunnels }
+import ./rules/tunnels { Passage }
 import ./scene/badgers
 import ./scene/bedding
 import ./scene/camera { Camera }
@@ -25,7 +22,7 @@ import ./scene/meadow { Meadow }
 import ./scene/poses { Pose }
 import ./scene/pushes { Pushes }
 import ./scene/sky { Sky }
-import ./scene/spade
+import ./scene/spade { Trail }
 import ./scene/spoil { Spoil }
 import ./scene/spotlight { Spotlight }
 import ./scene/strokes
@@ -37,29 +34,25 @@ const head_start = 600
 
 // `phase` is how much of the colony's latest beat has been shown, from 0 to 1.
 pub type World {
-  pub readonly colony: Colony,
-  pub readonly marks: Marks = Marks(),
+  pub readonly burrow: Burrow,
   pub readonly poses: List<Pose>,
   pub readonly followed: Size? = none,
-  pub readonly has_been_dug: Bool = false,
   pub camera: Camera,
   meadow: Meadow,
   pub readonly buried: List<Spot>,
   pushes: Pushes,
-  history: History = History(),
   spoil: Spoil = Spoil(),
-  pub readonly walls: Walls = Walls(),
-  trail: List<Spot> = [],     // These are the spots that the current drag has been through.
-  planned: List<Spot> = [],   // These are the spots that a tap would dig through.
-  has_run_out: Bool = false,  // The current drag has met a full heap.
-  trowel_tip: Spot? = none,   // This is the last spot that the trowel's drag came to.
-  hovered: Passage? = none,   // This is the passage that a tap would mark.
-  ring_spot: Spot? = none,    // This is where the keys' ring is.
+  trail: Trail = Trail(),
+  planned: List<Spot> = [],        // These are the spots that a tap would dig through.
+  has_counted_drag: Bool = false,  // The latest stroke is a drag that's still going on.
+  trowel_tip: Spot? = none,        // This is the last spot that the trowel's drag came to.
+  hovered: Passage? = none,        // This is the passage that a tap would mark.
+  ring_spot: Spot? = none,         // This is where the keys' ring is.
   phase: F32 = 1,
   time: F64 = 0.0,
 }
   // Each badger has a pose, and only a real one is followed.
-  claim @poses.size == @colony.crowd.strides.size
+  claim @poses.size == @burrow.colony.crowd.strides.size
   claim if @followed is some(badger) { badger < @poses.size }
 
 pub fn World.new(seed: Int) -> World {
@@ -67,7 +60,14 @@ pub fn World.new(seed: Int) -> World {
   for _ in 0..head_start { colony.step() }
   poses = List.filled_by(colony.crowd.strides.size, badger => Pose(colony, badger))
   buried = finds.hiding_places(colony.tunnels)
-  World { buried, pushes: Pushes(colony), colony, poses, camera: Camera(), meadow: Meadow(seed) }
+  World {
+    buried,
+    pushes: Pushes(colony),
+    burrow: Burrow(colony),
+    poses,
+    camera: Camera(),
+    meadow: Meadow(seed),
+  }
 }
 
 // ## Time
@@ -86,11 +86,12 @@ pub fn World.advance(edit self, seconds: F64, is_paused: Bool = false) {
 
   while @phase > 1 {
     @phase -= 1
-    @play_beat()
+    @burrow.play_beat()
   }
 
-  for badger, edit pose in @poses { pose.follow(@colony, badger, @phase, beats) }
-  @pushes.follow(@colony, @phase, beats)
+  @show_news()
+  for badger, edit pose in @poses { pose.follow(@burrow.colony, badger, @phase, beats) }
+  @pushes.follow(@burrow.colony, @phase, beats)
   @spoil.settle(F32(seconds))
   if @followed is some(badger) { @camera.drift_toward(@poses[badger].at, min(beats, 1)) }
 }
@@ -101,20 +102,20 @@ pub fn World.begin_beat(edit self) {
   claim never panics except [count_up, "deep recursion"]
 
   if @phase < 1 { return }
-  @play_beat()
+  @burrow.play_beat()
   @phase = 0
 }
 
-fn World.play_beat(edit self) {
-  @colony.step()
-
-  // A mark that closes may be just what a stuck undo was waiting for.
-  if not @can_go_back() { @fill_in() }
-  if @can_go_back() { @go_back() }
-}
-
-fn World.can_go_back(self) -> Bool {
-  @history.unfinished is some(rest) and not rest.rewind.is_stuck(@colony.tunnels)
+fn World.show_news(edit self) {
+  for change in @burrow.take_news() {
+    match change {
+      :opened(spot) => @spoil.add(spot)
+      :closed(passage) => {
+        @spoil.add(passage.b)
+        @pushes.cut(passage)
+      }
+    }
+  }
 }
 
 // ## Following
@@ -136,102 +137,40 @@ pub fn World.badger_at(self, point: Vec2, within: F32 = 0.8) -> Size? {
 pub fn World.hover(edit self, point: Vec2?) {
   claim never panics
 
-  @planned = if point is some(at) { spade.path_for_tap(at, @colony.tunnels) } else { [] }
+  @planned = if point is some(at) { spade.path_for_tap(at, @burrow.colony.tunnels) } else { [] }
 
   // Each step of a tap is a new passage, and the heap may not have room for them all.
-  @planned.truncate(1 + full_heap - @colony.heap)
+  @planned.truncate(1 + full_heap - @burrow.colony.heap)
 }
 
 pub fn World.tap(edit self, point: Vec2) {
   claim never panics
 
-  @as_stroke((edit world) => world.dig_for_tap(point))
+  @as_stroke((edit it) => it.dig(spade.path_for_tap(point, it.colony.tunnels)))
 }
-
-fn World.dig_for_tap(edit self, point: Vec2) { @dig(spade.path_for_tap(point, @colony.tunnels)) }
 
 pub fn World.drag_spade(edit self, from: Vec2, to: Vec2) {
   claim never panics
 
   // The view has to hold still under the spade.
   @followed = none
-  @as_stroke((edit world) => world.dig_for_drag(from, to), is_drag: true)
-}
-
-fn World.dig_for_drag(edit self, from: Vec2, to: Vec2) {
-  if not @has_spade_down() {
-    @trail = spade.path_toward(from, spade.start_near(from, @colony.tunnels))
-    @dig(copy @trail)
-  }
-
-  path = spade.path_toward(to, @trail[@trail.size - 1])
-  @trail.extend(path[1..])
-  @drag_along(path)
-
-  // The rest of this drag would be out of the spade's reach, even if the heap had room again.
-  if @colony.is_heap_full() { @has_run_out = true }
-}
-
-fn World.drag_along(edit self, path: [Spot]) {
-  if @has_run_out { @keep(path) } else { @dig(path) }
+  var trail = copy @trail
+  @has_counted_drag = @as_stroke((edit it) => trail.dig_to(from, to, edit it))
+  @trail = trail
 }
 
 pub fn World.lift_spade(edit self, point: Vec2) {
   claim never panics
 
-  if @has_spade_down() {
-    path = spade.path_to_finish(point, @trail, @colony.tunnels)
-    @as_stroke((edit world) => {
-      world.keep_breakthrough(point)
-      world.drag_along(path)
-    })
-  }
-
+  trail = copy @trail
+  if trail.has_spade_down(@burrow) { @as_stroke((edit it) => trail.finish(point, edit it)) }
   @end_drag()
 }
 
-// A loop that's drawn again keeps the passage that it would otherwise have had to break through.
-fn World.keep_breakthrough(edit self, point: Vec2) {
-  rest = @history.unfinished else return
-  var undone = copy @colony.tunnels
-  for passage in @marks.waiting {
-    if rest.rewind.would_fill_in(passage) { undone = undone.without(passage) }
-  }
-
-  @keep(spade.path_to_finish(point, @trail, undone))
-}
-
 pub fn World.end_drag(edit self) {
-  @trail.clear()
+  @trail = Trail()
   @trowel_tip = none
-  @has_run_out = false
-  @history.end_drag()
-}
-
-// A mark may close behind a spade that's resting, and leave it in the earth, where it can't dig.
-fn World.has_spade_down(self) -> Bool {
-  claim if result { not @trail.is_empty() }
-
-  @trail.last() is some(tip) and (@has_run_out or @colony.tunnels.is_open(tip))
-}
-
-// The spade takes an undo's crosses off what it goes through, which needs no room on the heap.
-fn World.keep(edit self, path: [Spot]) {
-  rest = @history.unfinished else return
-  for k in 1..path.size {
-    passage = Passage(path[k - 1], path[k])
-    if rest.rewind.would_fill_in(passage) { @marks.remove(passage) }
-  }
-}
-
-fn World.dig(edit self, path: [Spot]) {
-  @keep(path)
-  for k in 1..path.size {
-    if not @colony.dig(path[k - 1], path[k]) { continue }
-    @spoil.add(path[k])
-    @has_been_dug = true
-    @fill_in()
-  }
+  @has_counted_drag = false
 }
 
 // ## Filling in
@@ -239,114 +178,44 @@ fn World.dig(edit self, path: [Spot]) {
 pub fn World.hover_trowel(edit self, point: Vec2?) {
   claim never panics
 
-  @hovered = if point is some(at) { trowel.passage_under(at, @colony) } else { none }
+  @hovered = if point is some(at) { trowel.passage_under(at, @burrow.colony) } else { none }
 }
 
 pub fn World.tap_trowel(edit self, point: Vec2) {
   claim never panics
 
-  if trowel.passage_under(point, @colony) is some(passage) { @toggle_mark(passage) }
+  if trowel.passage_under(point, @burrow.colony) is some(passage) { @toggle_mark(passage) }
 }
 
 pub fn World.drag_trowel(edit self, from: Vec2, to: Vec2) {
   claim never panics
 
   @followed = none
-  passages = trowel.drag(edit @trowel_tip, from, to, @colony.tunnels)
-  @as_stroke((edit world) => world.mark_all(passages), is_drag: true)
-}
-
-fn World.mark_all(edit self, passages: [Passage]) {
-  for passage in passages { @marks.add(passage, @colony) }
-  @fill_in()
+  passages = trowel.drag(edit @trowel_tip, from, to, @burrow.colony.tunnels)
+  @has_counted_drag = @as_stroke((edit it) => it.mark_all(passages))
 }
 
 pub fn World.toggle_mark(edit self, passage: Passage) {
   claim never panics
 
-  @as_stroke((edit world) => {
-    world.marks.toggle(passage, world.colony)
-    world.fill_in()
-  })
+  @as_stroke((edit it) => it.toggle_mark(passage))
 }
 
-pub fn World.clear_marks(edit self) { @as_stroke((edit world) => world.marks.clear()) }
-
-// This follows whatever might let a mark close, which is a beat, a dig or a new mark.
-fn World.fill_in(edit self) {
-  for passage in @marks.close_all_that_can(edit @colony) { @show_closed(passage) }
-}
-
-fn World.show_closed(edit self, passage: Passage) {
-  @spoil.add(passage.b)
-  @walls.add([passage], @colony.tunnels)
-  @pushes.cut(passage)
-}
+pub fn World.clear_marks(edit self) { @as_stroke((edit it) => it.clear_marks()) }
 
 // ## Undoing
 
-// Does some work, which Undo can take back if it changed anything. Once a drag has done so, all
-// that follows is part of it until it ends.
-fn World.as_stroke(edit self, work: fn(edit World), is_drag: Bool = false) {
-  if @history.has_counted_drag and @history.unfinished is none { return work(edit self) }
-  snapshot = Snapshot(@colony, @marks)
-  before = Checkpoint { snapshot, walls: @walls, unfinished: @history.unfinished }
-  work(edit self)
-  if before.snapshot.matches(@colony, @marks) { return }
-  if edit @history.unfinished is some(rest) {
-    rest.rewind.leave_alone(before.snapshot, @colony.tunnels, @marks)
-  }
-
-  if not @history.has_counted_drag { @history.add(before, is_drag) }
+// Once a drag has changed something, all that follows is part of its stroke until it ends.
+fn World.as_stroke(edit self, work: fn(edit Burrow)) -> ignorable Bool {
+  @burrow.as_stroke(work, joins: @has_counted_drag)
 }
-
-pub fn World.can_undo(self) -> Bool { not @history.strokes.is_empty() }
 
 pub fn World.undo(edit self) {
   claim never panics except [count_up]
-  claim keeps_time(old @colony, @colony)
-
-  // It's the latest stroke that's taken back, and exactly so if there has been no beat since.
-  claim @history.strokes == (old @history.strokes)[..max(old @history.strokes.size - 1, 0)]
-  claim match old @history.strokes.last() {
-    some(latest) => if latest.snapshot.has_same_badgers_as(old @colony) {
-      latest.snapshot.shows(@colony, @marks)
-    }
-    none => identical(@colony, old @colony) and @marks.waiting == old @marks.waiting
-  }
+  claim takes_back_latest(old @burrow, @burrow) and keeps_time(old @burrow.colony, @burrow.colony)
 
   @end_drag()
-  latest = @history.take_latest() else return
-  if latest.snapshot.has_same_badgers_as(@colony) {
-    was = copy @colony.tunnels
-    latest.snapshot.bring_back(edit @colony, edit @marks)
-    @show_changes_since(was)
-    (@walls, @history.unfinished) = (latest.walls, latest.unfinished)
-  } else {
-    @history.unfinished = latest.begin_undo()
-    @go_back()
-  }
-}
-
-// Does as much of an unfinished undo as it can.
-fn World.go_back(edit self) {
-  var rest = @history.unfinished.take() else return
-  was = copy @colony.tunnels
-  is_done = rest.rewind.carry_on(edit @colony, edit @marks)
-  @show_changes_since(was)
-  if not is_done {
-    @history.unfinished = rest
-    return
-  }
-
-  // The stroke leaves no walls behind, but any older mark that has closed since has its own.
-  @walls = rest.walls_in(@colony.tunnels)
-  @walls.add(rest.rewind.tunnels.passages_not_in(@colony.tunnels), @colony.tunnels)
-}
-
-fn World.show_changes_since(edit self, was: Tunnels) {
-  for passage in was.passages_not_in(@colony.tunnels) { @show_closed(passage) }
-  for passage in @colony.tunnels.passages_not_in(was) { @spoil.add(passage.b) }
+  @burrow.undo()
 }
 
 // ## The ring
@@ -368,9 +237,12 @@ pub fn World.move_ring(edit self, heading: Heading) -> ignorable (Spot, Spot)? {
 
 pub fn World.dig_by_ring(edit self, heading: Heading) {
   (from, to) = @move_ring(heading) else return
-  @as_stroke((edit world) => {
-    if not world.colony.tunnels.is_open(from) { world.dig_for_tap(center_of(from)) }
-    world.dig([from, to])
+  @as_stroke((edit it) => {
+    if not it.colony.tunnels.is_open(from) {
+      it.dig(spade.path_for_tap(center_of(from), it.colony.tunnels))
+    }
+
+    it.dig([from, to])
   })
 }
 
@@ -399,7 +271,7 @@ pub fn World.draw(self, canvas: HTMLCanvasElement) {
 
   // The shaders' clock starts over each hour, since an F32 would get too coarse.
   sky = Sky(F32(@time % 3600.0))
-  map = hollows.draw_map(edit frame, view, @colony)
+  map = hollows.draw_map(edit frame, view, @burrow.colony)
   frame.render_to_screen(shading.black, (edit pass) => {
     pass.camera = view
     @draw_hill(edit pass, sky, blur)
@@ -412,7 +284,7 @@ pub fn World.draw(self, canvas: HTMLCanvasElement) {
 
 fn World.draw_hill(self, edit pass: RenderPass, sky: Sky, blur: F32) {
   sky.draw(edit pass, blur)
-  strokes.draw(edit pass, heap.mound(@colony.heap, sky) + @meadow.under(sky), blur)
+  strokes.draw(edit pass, heap.mound(@burrow.colony.heap, sky) + @meadow.under(sky), blur)
   earth.draw(edit pass, sky, blur)
   strokes.draw(edit pass, @meadow.roots_under(sky), blur)
   strokes.draw(edit pass, @buried.flat_map(spot => finds.at(spot, sky)), blur)
@@ -420,21 +292,21 @@ fn World.draw_hill(self, edit pass: RenderPass, sky: Sky, blur: F32) {
 
 fn World.draw_colony(self, edit pass: RenderPass, sky: Sky, blur: F32) {
   (time, lights) = (sky.time, @spotlights())
-  strokes.draw(edit pass, furniture.of_chambers(@colony.sites, time), blur)
-  bedding.draw(edit pass, @colony, sky.light, blur)
+  strokes.draw(edit pass, furniture.of_chambers(@burrow.colony.sites, time), blur)
+  bedding.draw(edit pass, @burrow.colony, sky.light, blur)
   strokes.draw(edit pass, lights.map(light => light.halo()), blur)
 
   // Any straw or halo would break a ribbon, but a ribbon mustn't hide a badger.
   @pushes.draw(edit pass, blur)
-  strokes.draw(edit pass, lights.flat_map(light => light.trail(@colony, time)), blur)
+  strokes.draw(edit pass, lights.flat_map(light => light.trail(@burrow.colony, time)), blur)
   badgers.draw(edit pass, @poses, time, blur)
   strokes.draw(
     edit pass,
-    rammed_earth.strokes_of(@walls, @colony.tunnels, @colony.sites, sky),
+    rammed_earth.strokes_of(@burrow.walls, @burrow.colony.tunnels, @burrow.colony.sites, sky),
     blur,
   )
   if @hovered is some(passage) { strokes.draw(edit pass, [trowel.highlight(passage)], blur) }
-  strokes.draw(edit pass, @marks.waiting.flat_map(trowel.cross), blur)
+  strokes.draw(edit pass, @burrow.marks.waiting.flat_map(trowel.cross), blur)
   strokes.draw(edit pass, drifters.snores(@poses, time) + drifters.fireflies(sky), blur)
   for k, light in lights {
     pins_below = lights[..k].count(other => other.badger == light.badger)
@@ -443,7 +315,10 @@ fn World.draw_colony(self, edit pass: RenderPass, sky: Sky, blur: F32) {
 }
 
 fn World.spotlights(self) -> List<Spotlight> {
-  subjects = [(@colony.eldest(), spotlight.eldest_color), (@followed, spotlight.followed_color)]
+  subjects = [
+    (@burrow.colony.eldest(), spotlight.eldest_color),
+    (@followed, spotlight.followed_color),
+  ]
   subjects.filter_map(((subject, color)) => subject.map(badger => Spotlight {
     badger,
     at: @poses[badger].at,

@@ -1,8 +1,10 @@
 import random
+import ./burrow/walls { Walls }
 import ./world_helpers {
-  Seen, between, dig_elsewhere, drag_spade_through, opening_scene, scene_in_full_view, see,
+  Seen, between, dig_elsewhere, drag_spade_through, opening_scene, play_beats, scene_in_full_view,
+  see,
 }
-import ./rules/helpers { at, chains_seen, dig_anywhere, passages_of }
+import ./rules/helpers { after, any_dig, at, chains_seen, passages_of }
 import ./rules/routes
 import ./rules/tunnels { Tunnels }
 import ./scene/shapes
@@ -13,9 +15,9 @@ test "a second is two beats, and a pause finishes the beat that has begun" {
   var world = World(1)
   for _ in 0..50 { world.advance(frame) }
   for _ in 0..120 { world.advance(frame, is_paused: true) }
-  expect world.colony.beat == head_start + 2
+  expect world.burrow.colony.beat == head_start + 2
   for badger, pose in world.poses {
-    expect (pose.at - center_of(world.colony.crowd.spot_of(badger))).length() < 0.01
+    expect (pose.at - center_of(world.burrow.colony.crowd.spot_of(badger))).length() < 0.01
   }
 }
 
@@ -33,10 +35,10 @@ test "badgers keep their distance between spots too" {
 test "a badger walks nose first, and is pushed back tail first" {
   var world = World(1)
   for _ in 0..29 { world.advance(frame) }
-  for badger, stride in world.colony.crowd.strides {
+  for badger, stride in world.burrow.colony.crowd.strides {
     if stride.from == stride.to { continue }
     travel = center_of(stride.to) - center_of(stride.from)
-    expect (travel.x * world.poses[badger].facing < 0) == world.colony.is_reversing(badger)
+    expect (travel.x * world.poses[badger].facing < 0) == world.burrow.colony.is_reversing(badger)
   }
 }
 
@@ -57,7 +59,7 @@ test "asking for a step in the middle of one skips nothing" {
   world.begin_beat()
   world.advance(frame, is_paused: true)
   world.begin_beat()
-  expect world.colony.beat == head_start + 1
+  expect world.burrow.colony.beat == head_start + 1
 }
 
 test "the view keeps up with the ring to each edge, and all that it digs joins the burrow" {
@@ -66,32 +68,32 @@ test "the view keeps up with the ring to each edge, and all that it digs joins t
   world.camera.resize(390.0, 600.0)
   world.camera.zoom_by(each(1.0, 100.0))
   world.dig_by_ring(:down)
-  expect not world.has_been_dug
+  expect not world.burrow.has_been_dug
 
   for heading in [Heading.down, :left, :up, :right] {
     for _ in 0..70 {
       world.dig_by_ring(heading)
-      expect world.ring_in_view() is some(spot) and world.colony.tunnels.is_open(spot)
+      expect world.ring_in_view() is some(spot) and world.burrow.colony.tunnels.is_open(spot)
     }
   }
 
   world.begin_beat()
-  costs = world.colony.routes[0].costs
-  expect world.colony.tunnels.open_spots().all(spot => costs[spot] < routes.unreachable)
+  costs = world.burrow.colony.routes[0].costs
+  expect world.burrow.colony.tunnels.open_spots().all(spot => costs[spot] < routes.unreachable)
 }
 
 test "the ring can mark every passage that the pointer can, and unmark it" {
   set_time_limit(120s)
   var world = scene_in_full_view()
-  passages = passages_of(world.colony.tunnels)
-  for expected in [passages.filter(passage => world.colony.can_mark(passage)), []] {
+  passages = passages_of(world.burrow.colony.tunnels)
+  for expected in [passages.filter(passage => world.burrow.colony.can_mark(passage)), []] {
     for passage in passages {
       world.ring_spot = passage.b
       heading = Heading.all.first_where(way => ring.step(passage.b, way) == passage.a)
       world.mark_by_ring(heading else panic("no key goes that way"))
     }
 
-    expect world.marks.waiting == expected
+    expect world.burrow.marks.waiting == expected
   }
 }
 
@@ -101,13 +103,14 @@ test "a drag that fills the heap digs no further, and then nor does a tap or the
   var world = opening_scene()
   dig_elsewhere(edit world, until: 198)
   drag_spade_through(edit world, [at(12, 16), at(17, 16)])
-  expect world.colony.heap == 200
-  expect world.colony.tunnels.is_alcove(at(14, 16)) and not world.colony.tunnels.is_open(at(15, 16))
+  expect world.burrow.colony.heap == 200
+  expect world.burrow.colony.tunnels.is_alcove(at(14, 16))
+    and not world.burrow.colony.tunnels.is_open(at(15, 16))
 
-  full = copy world.colony.tunnels
+  full = copy world.burrow.colony.tunnels
   world.tap(center_of(at(15, 16)))
   for heading in Heading.all { world.dig_by_ring(heading) }
-  expect world.colony.tunnels == full
+  expect world.burrow.colony.tunnels == full
 }
 
 test "the outline is just what a tap then digs, however little room the heap has" {
@@ -120,8 +123,10 @@ test "the outline is just what a tap then digs, however little room the heap has
     world.hover(point)
     path = copy world.planned
     world.tap(point)
-    expect world.colony.heap - nearly_full.colony.heap == max(path.size - 1, 0)
-    for k in 1..path.size { expect world.colony.tunnels.joins(path[k - 1], path[k]) }
+    expect world.burrow.colony.heap - nearly_full.burrow.colony.heap == max(path.size - 1, 0)
+    for k in 1..path.size {
+      expect world.burrow.colony.tunnels.joins(path[k - 1], path[k])
+    }
   }
 }
 
@@ -139,13 +144,13 @@ test "a chain has an unbroken ribbon if anyone in it is backing up or asleep, an
   (seed, seconds) = (each(1, 3, 4), frames[each(0..4)])
   var world = World(seed), rng = random.new(seed), joined = 0, plain = 0
   for _ in 0..12 {
-    dig_anywhere(edit world.colony, edit rng)
+    world.burrow.dig(any_dig(world.burrow.colony.tunnels, edit rng))
 
     // By late in a beat, its ribbons have faded in and the last beat's have gone.
-    beat = world.colony.beat
-    while world.colony.beat == beat or world.phase < 0.7 { world.advance(seconds) }
+    beat = world.burrow.colony.beat
+    while world.burrow.colony.beat == beat or world.phase < 0.7 { world.advance(seconds) }
 
-    (scene, pieces) = (world.colony, world.pushes.links.values())
+    (scene, pieces) = (world.burrow.colony, world.pushes.links.values())
     for line in chains_seen(scene) {
       has_ribbon = line.any(b => scene.is_reversing(b) or scene.errand(b).task is :nap(_))
       for k in 1..line.size {
@@ -174,10 +179,10 @@ test "ribbons keep off the walls and out of the earth, as they fade and at any p
   (seed, seconds) = (each(1, 3), frames[each(0..4)])
   var world = World(seed), rng = random.new(seed), tinted = 0
   for _ in 0..40 {
-    dig_anywhere(edit world.colony, edit rng)
+    world.burrow.dig(any_dig(world.burrow.colony.tunnels, edit rng))
     for _ in 0..1 + rng.below(4) { world.advance(seconds) }
 
-    tunnels = world.colony.tunnels
+    tunnels = world.burrow.colony.tunnels
     passages = tunnels.open_spots()
       .flat_map(spot => tunnels.exits[spot]
         .filter(to => to > spot)
@@ -204,16 +209,16 @@ test "no ribbon or badger is left in a passage that closes behind it" {
   dig_elsewhere(edit world, until: 200)
   for _ in 0..6 {
     // These have to wait for their badgers, and so close while their ribbons are still fading.
-    passages = world.colony.contested_chains()
+    passages = world.burrow.colony.contested_chains()
       .map(chain => Passage(chain.spots[chain.spots.size - 2], chain.spots[chain.spots.size - 1]))
-    for passage in passages.filter(p => not world.marks.waiting.has(p)) {
+    for passage in passages.filter(p => not world.burrow.marks.waiting.has(p)) {
       world.toggle_mark(passage)
     }
 
-    beat = world.colony.beat
-    while world.colony.beat < beat + 2 {
+    beat = world.burrow.colony.beat
+    while world.burrow.colony.beat < beat + 2 {
       world.advance(seconds)
-      for passage in passages.filter(p => not world.colony.tunnels.has(p)) {
+      for passage in passages.filter(p => not world.burrow.colony.tunnels.has(p)) {
         middle = between(passage.a, passage.b)
         expect ribbon_at(world.pushes.links.values(), middle) < 0.05
         expect world.poses.all(pose => (pose.at - middle).length() > 0.15)
@@ -231,10 +236,10 @@ test "a step of the ring is one stroke, even if it has to dig its way out to the
   var world = scene_in_full_view()
   world.ring_spot = at(14, 16)
   for _ in 0..2 { world.dig_by_ring(:down) }
-  expect world.colony.heap == 4
+  expect world.burrow.colony.heap == 4
   for barrows in [3, 0] {
     world.undo()
-    expect world.colony.heap == barrows
+    expect world.burrow.colony.heap == barrows
   }
 }
 
@@ -265,10 +270,10 @@ test "a burrow in which Undo is never pressed plays just as it did" {
   for _ in 0..300 {
     stroke_at_random(edit world, edit rng)
     world.advance(0.5)
-    waited += world.marks.waiting.size
+    waited += world.burrow.marks.waiting.size
   }
 
-  scene = world.colony
+  scene = world.burrow.colony
   places = scene.crowd.strides.sum(stride => stride.to)
   expect (scene.deliveries, scene.wear.polish.sum(), places, scene.heap, waited)
     == (1421, 14481370, 293498, 78, 1679)
@@ -299,28 +304,30 @@ test "with no beat in between, each press leaves things just as they were before
   expect undone > 60
 }
 
+fn forget_strokes(edit world: World) { world.burrow = Burrow(world.burrow.colony) }
+
 test "with beats in between, undoing every stroke still leads back to the burrow as it was" {
   set_time_limit(240s)
   (seed, barrows) = (each(1, 2, 3), each(0, 195))
   var world = scene_in_full_view(), rng = random.new(seed), waits = 0
   dig_elsewhere(edit world, until: barrows)
+  forget_strokes(edit world)
   first = see(world)
   for _ in 0..3 {
-    world.history = History()
-    while world.history.strokes.size < 20 {
-      if rng.chance(0.2) and world.history.strokes.size > 1 { world.undo() }
+    while world.burrow.history.size < 20 {
+      if rng.chance(0.2) and world.burrow.history.size > 1 { world.undo() }
       stroke_at_random(edit world, edit rng)
       world.advance(rng.float() * 2.0)
     }
 
-    while world.can_undo() {
+    while world.burrow.can_undo() {
       world.undo()
-      if world.history.unfinished is not none { waits += 1 }
+      if world.burrow.rewind is not none { waits += 1 }
       world.advance(rng.float() / 2.0)
     }
 
     for _ in 0..200 {
-      if world.history.unfinished is not none { world.advance(0.5) }
+      if world.burrow.rewind is not none { world.advance(0.5) }
     }
 
     expect see(world) == first
@@ -335,13 +342,15 @@ test "a passage that stays closed through an undo keeps its wall" {
   door = Passage(at(13, 28), at(14, 29))
   drag_spade_through(edit world, [at(7, 23), at(9, 23)])
   world.advance(0.01)
-  while not world.colony.has_badger_in(door) { world.advance(0.5) }
+  while not world.burrow.colony.has_badger_in(door) { world.advance(0.5) }
   world.toggle_mark(door)
   world.toggle_mark(Passage(at(0, 4), at(1, 4)))
-  while world.colony.tunnels.has(door) { world.advance(0.5) }
-  walls = copy world.walls
+  while world.burrow.colony.tunnels.has(door) { world.advance(0.5) }
+  walls = copy world.burrow.walls
   world.undo()
-  expect world.walls == walls and walls != Walls() and not world.colony.tunnels.has(door)
+  expect world.burrow.walls == walls
+    and walls != Walls()
+    and not world.burrow.colony.tunnels.has(door)
 }
 
 fn undo_a_room_with_a_badger() -> World {
@@ -350,7 +359,7 @@ fn undo_a_room_with_a_badger() -> World {
   drag_spade_through(edit world, [at(12, 16), at(13, 16)])
   world.advance(0.5)
   world.undo()
-  expect world.history.unfinished is not none
+  expect world.burrow.rewind is not none
   world
 }
 
@@ -362,9 +371,10 @@ test "a passage that a later stroke closed while an undo waited keeps its wall" 
   var world = undo_a_room_with_a_badger()
   drag_spade_through(edit world, [at(8, 23), at(8, 24), at(7, 24)])
   world.toggle_mark(Passage(at(8, 23), at(8, 24)))
-  walls = copy world.walls
-  while world.history.unfinished is not none { world.advance(0.5) }
-  (kept, drawn) = (drawing_of(walls, world.colony), drawing_of(world.walls, world.colony))
+  walls = copy world.burrow.walls
+  while world.burrow.rewind is not none { world.advance(0.5) }
+  (kept, drawn) =
+    (drawing_of(walls, world.burrow.colony), drawing_of(world.burrow.walls, world.burrow.colony))
   expect walls != Walls() and kept.size > 0
   expect kept.all(wall => drawn.has(wall))
 }
@@ -373,13 +383,9 @@ test "an undo that can't finish leaves the badgers to play as they would without
   var world = undo_a_room_with_a_badger()
   drag_spade_through(edit world, [at(13, 16), at(14, 16)])
   world.advance(2.0)
-  var plain = World { ..world, history: History() }
-  for _ in 0..60 {
-    world.advance(0.5)
-    plain.advance(0.5)
-  }
-
-  expect world.history.unfinished is not none and world.colony.crowd == plain.colony.crowd
+  plain = after(60, world.burrow.colony)
+  play_beats(edit world, 60)
+  expect world.burrow.rewind is not none and world.burrow.colony.crowd == plain.crowd
 }
 
 type Redrawing = one_sweep | small_moves | backward | ring
@@ -392,7 +398,7 @@ test "however the spade goes through what an undo has yet to fill in, it stays" 
   world.advance(2.0)
   world.undo()
   if is_heap_full { dig_elsewhere(edit world, until: 200) }
-  crossed = copy world.marks.waiting
+  crossed = copy world.burrow.marks.waiting
   expect crossed.size > 1
 
   // The undone shaft goes down from its mouth, and so do its spots' numbers.
@@ -416,7 +422,7 @@ test "however the spade goes through what an undo has yet to fill in, it stays" 
     }
   }
 
-  expect world.marks.waiting == []
+  expect world.burrow.marks.waiting == []
   world.advance(20.0)
-  expect crossed.all(passage => world.colony.tunnels.has(passage))
+  expect crossed.all(passage => world.burrow.colony.tunnels.has(passage))
 }

@@ -53,48 +53,49 @@ pub fn drag_spade_through(edit world: World, spots: [Spot]) {
 pub fn dig_elsewhere(edit world: World, until: Int) -> ignorable List<List<Spot>> {
   var gestures = List<List<Spot>>()
   for row in 18..30 {
-    if world.colony.heap + 45 > until { break }
+    if world.burrow.colony.heap + 45 > until { break }
     gestures.push([at(row, 30), at(row, 63)])
     drag_spade_through(edit world, gestures[gestures.size - 1])
   }
 
   for spot in grid.all_spots()[at(25, 0)..at(30, 0)] {
-    tunnels = world.colony.tunnels
+    tunnels = world.burrow.colony.tunnels
     is_next = not tunnels.is_open(spot) and grid.neighbors(spot).any(near => tunnels.is_open(near))
-    if world.colony.heap < until and is_next {
+    if world.burrow.colony.heap < until and is_next {
       gestures.push([spot])
       world.tap(center_of(spot))
     }
   }
 
-  expect world.colony.heap == until
+  expect world.burrow.colony.heap == until
   gestures
 }
 
 // ## Reading the world back
 
 pub fn waiting_in(world: World) -> (Int, Text?) {
-  (world.marks.waiting.size, report.holdup(world.marks, world.colony))
+  (world.burrow.marks.waiting.size, report.holdup(world.burrow.marks, world.burrow.colony))
 }
 
 // All that a stroke can change, and that Undo has to put back.
 pub data Seen { tunnels: Tunnels, heap: Int, marks: List<Passage>, walls: Walls }
 
 pub fn see(world: World) -> Seen {
-  (scene, marks) = (world.colony, world.marks.waiting)
-  Seen { tunnels: scene.tunnels, heap: scene.heap, marks, walls: world.walls }
+  (scene, marks) = (world.burrow.colony, world.burrow.marks.waiting)
+  Seen { tunnels: scene.tunnels, heap: scene.heap, marks, walls: world.burrow.walls }
 }
 
 // Nothing is waiting, and the heap has so many barrows. The same passages are open as in `like`.
 pub fn expect_settled(world: World, barrows: Int, like: Tunnels? = none) {
-  passages = passages_of(world.colony.tunnels)
+  passages = passages_of(world.burrow.colony.tunnels)
   expect waiting_in(world) == (0, none)
-  expect world.colony.heap == barrows and passages.size == 970 + barrows
+  expect world.burrow.colony.heap == barrows and passages.size == 970 + barrows
   if like is some(tunnels) { expect Set.of(passages) == Set.of(passages_of(tunnels)) }
 }
 
 // Even the exits are in their first order, and there's nothing left to undo.
 pub fn expect_as_it_began(world: World) {
   expect_settled(world, 0)
-  expect world.colony.tunnels == opening_scene().colony.tunnels and not world.can_undo()
+  expect world.burrow.colony.tunnels == opening_scene().burrow.colony.tunnels
+    and not world.burrow.can_undo()
 }

@@ -6,17 +6,18 @@ import ../rules/counting { count_up }
 import ../rules/grid { spot_count }
 import ../rules/layout { Site }
 import ../rules/marks { Marks }
-import ../rules/snapshot { Snapshot }
 import ../rules/survey { Survey, has_room_for }
 import ../rules/tour
 import ../rules/tunnels { Passage, Tunnels }
+import ./walls { Walls }
 
-// It's going back to these tunnels and marks, except that it leaves `touched` passages as they are.
+// It's going back to these tunnels, marks and walls, but leaves `touched` passages as they are.
 pub type Rewind {
-  pub readonly tunnels: Tunnels,
+  tunnels: Tunnels,
   waiting: List<Passage>,
+  pub readonly walls: Walls,
   // Later strokes have dug, marked or unmarked these.
-  pub readonly touched: Set<Passage> = Set(),
+  touched: Set<Passage> = Set(),
   // An earlier undo had yet to fill these in, so they come back if this one can't do without them.
   spare: List<Passage> = [],
   // It has done all that's safe, and can do no more until these tunnels change.
@@ -24,25 +25,37 @@ pub type Rewind {
 }
   claim every passage in @spare { not @tunnels.has(passage) }
 
-pub fn Rewind.new(record: Snapshot) -> Rewind {
-  Rewind { tunnels: record.survey.tunnels, waiting: record.waiting }
+pub fn Rewind.new(tunnels: Tunnels, waiting: [Passage], walls: Walls) -> Rewind {
+  Rewind { tunnels, waiting, walls }
 }
 
-// The undo of a stroke that was made while this one waited, which does this one's work too.
-pub fn Rewind.along_with(self, record: Snapshot) -> Rewind {
-  was = record.survey.tunnels
+// The undo of a stroke that was made while this one waited, which does this one's work too. It's
+// given the tunnels and marks from just before that stroke.
+pub fn Rewind.along_with(self, was: Tunnels, was_marked: [Passage]) -> Rewind {
   aim = @aim(was)
-  Rewind { tunnels: aim, waiting: @marks_between([], record.waiting), spare: @unwanted(was, aim) }
+  var walls = copy @walls
+  walls.add(@closed_by_later_strokes(was), was)
+  Rewind {
+    tunnels: aim,
+    waiting: @marks_between([], was_marked),
+    walls,
+    spare: @unwanted(was, aim),
+  }
 }
 
 // Takes note of what a later stroke has just done. A mark that it only let close isn't its own.
-pub fn Rewind.leave_alone(edit self, before: Snapshot, now: Tunnels, marks: Marks) {
-  was = before.survey.tunnels
-  (was_marked, is_marked) = (Set.of(before.waiting), Set.of(marks.waiting))
+pub fn Rewind.leave_alone(
+  edit self,
+  was: Tunnels,
+  was_marked: [Passage],
+  now: Tunnels,
+  marked: [Passage],
+) {
+  (old_marks, new_marks) = (Set.of(was_marked), Set.of(marked))
   @touched.extend(now.passages_not_in(was))
-  @touched.extend(before.waiting.filter(passage => now.has(passage) and not is_marked.has(passage)))
-  for passage in marks.waiting + was.passages_not_in(now) {
-    if not was_marked.has(passage) { @touched.add(passage) }
+  @touched.extend(was_marked.filter(passage => now.has(passage) and not new_marks.has(passage)))
+  for passage in marked + was.passages_not_in(now) {
+    if not old_marks.has(passage) { @touched.add(passage) }
   }
 
   @stuck_at = none
@@ -53,6 +66,17 @@ pub fn Rewind.would_fill_in(self, passage: Passage) -> Bool {
 }
 
 pub fn Rewind.is_stuck(self, now: Tunnels) -> Bool { @stuck_at == now }
+
+// What stays closed once it's done, by a later stroke or else by an older mark.
+pub fn Rewind.left_closed(self, now: Tunnels) -> List<Passage> {
+  @closed_by_later_strokes(now) + @tunnels.passages_not_in(now)
+}
+
+fn Rewind.closed_by_later_strokes(self, now: Tunnels) -> List<Passage> {
+  @touched.keys().filter(passage => not now.has(passage))
+}
+
+// ## One try
 
 // Does as much as the badgers and the later strokes allow, and returns whether that was all of it.
 // What's still to be filled in is marked.

@@ -31,10 +31,16 @@ pub fn after(beats: Int, take colony: Colony) -> Colony {
   colony
 }
 
+// An open spot and one of its neighbors, which may be joined already.
+pub fn any_dig(tunnels: Tunnels, edit rng: random.Rng) -> [Spot; 2] {
+  from = rng.choice(tunnels.open_spots()) else panic("nothing is open")
+  [from, rng.choice(grid.neighbors(from)) else panic("a spot has no neighbors")]
+}
+
 pub fn dig_anywhere(edit colony: Colony, edit rng: random.Rng, tries: Int = 1) {
   for _ in 0..tries {
-    from = rng.choice(colony.tunnels.open_spots()) else panic("nothing is open")
-    colony.dig(from, rng.choice(grid.neighbors(from)) else panic("a spot has no neighbors"))
+    ends = any_dig(colony.tunnels, edit rng)
+    colony.dig(ends[0], ends[1])
   }
 }
 

@@ -1,8 +1,9 @@
 // Turns what the pointer does into paths to dig. Every path begins at a spot that's already open,
 // so whatever is dug is part of the burrow.
 import shading { Vec2 }
+import ../burrow/burrow { Burrow }
 import ../rules/grid { Spot }
-import ../rules/tunnels { Tunnels }
+import ../rules/tunnels { Passage, Tunnels }
 import ./land { center_of }
 
 // A drag gets this far ahead of the spade, so that a shaky hand still digs a clean tunnel.
@@ -56,4 +57,53 @@ pub fn path_to_finish(point: Vec2, trail: [Spot], tunnels: Tunnels) -> List<Spot
   others = grid.neighbors(tip).filter(spot => tunnels.is_open(spot) and not drag.has(spot))
   if nearest(others, point) is some(other) { path.push(other) }
   path
+}
+
+// ## Dragging
+
+// The spots that a drag has been through. It `has_run_out` once it has met a full heap.
+pub type Trail { spots: List<Spot> = [], has_run_out: Bool = false }
+
+pub fn Trail.new() -> Trail { Trail {} }
+
+// A mark may close behind a spade that's resting, and leave it in the earth, where it can't dig.
+pub fn Trail.has_spade_down(self, burrow: Burrow) -> Bool {
+  claim if result { not @spots.is_empty() }
+
+  @spots.last() is some(tip) and (@has_run_out or burrow.colony.tunnels.is_open(tip))
+}
+
+pub fn Trail.dig_to(edit self, from: Vec2, to: Vec2, edit burrow: Burrow) {
+  if not @has_spade_down(burrow) {
+    @spots = path_toward(from, start_near(from, burrow.colony.tunnels))
+    burrow.dig(@spots)
+  }
+
+  path = path_toward(to, @spots[@spots.size - 1])
+  @spots.extend(path[1..])
+  @go_along(path, edit burrow)
+
+  // The rest of this drag would be out of the spade's reach, even if the heap had room again.
+  if burrow.colony.is_heap_full() { @has_run_out = true }
+}
+
+pub fn Trail.finish(self, point: Vec2, edit burrow: Burrow) {
+  path = path_to_finish(point, @spots, burrow.colony.tunnels)
+  @keep_breakthrough(point, edit burrow)
+  @go_along(path, edit burrow)
+}
+
+// A loop that's drawn again keeps the passage that it would otherwise have had to break through.
+fn Trail.keep_breakthrough(self, point: Vec2, edit burrow: Burrow) {
+  undo = burrow.rewind else return
+  var undone = copy burrow.colony.tunnels
+  for passage in burrow.marks.waiting {
+    if undo.would_fill_in(passage) { undone = undone.without(passage) }
+  }
+
+  burrow.keep(path_to_finish(point, @spots, undone))
+}
+
+fn Trail.go_along(self, path: [Spot], edit burrow: Burrow) {
+  if @has_run_out { burrow.keep(path) } else { burrow.dig(path) }
 }
