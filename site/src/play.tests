@@ -6,7 +6,7 @@ import ./page_helpers {
 }
 import ./rules/helpers { at }
 import ./scene/land { center_of }
-import ./scene/spade
+import ./toolbox/spade
 
 with test_tabs
 
@@ -69,7 +69,7 @@ test "a burrow that can't be seen can't be dug" {
 
 // The room that a click on this pixel would dig is paler than any earth.
 fn expect_outline(tab: BrowserTab, same: World, x: F64, y: F64) {
-  room = spade.path_for_tap(same.camera.point_under(x, y), same.burrow.colony.tunnels).last()
+  room = spade.plan_tap(same.camera.point_under(x, y), same.burrow.colony).last()
     else panic("there's nothing to dig")
   expect color_of(tab, same, center_of(room)).r > 170
 }

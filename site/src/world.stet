@@ -3,7 +3,7 @@ import browser
 import graphics { Frame, RenderPass }
 import shading { Vec2 }
 import ./burrow/burrow { Burrow, takes_back_latest }
-import ./rules/colony { Colony, beats_per_second, full_heap, keeps_time }
+import ./rules/colony { Colony, beats_per_second, keeps_time }
 import ./rules/counting { count_up }
 import ./rules/grid { Spot }
 import ./rules/tunnels { Passage }
@@ -22,11 +22,11 @@ import ./scene/meadow { Meadow }
 import ./scene/poses { Pose }
 import ./scene/pushes { Pushes }
 import ./scene/sky { Sky }
-import ./scene/spade { Trail }
+import ./toolbox/spade { Trail }
 import ./scene/spoil { Spoil }
 import ./scene/spotlight { Spotlight }
 import ./scene/strokes
-import ./scene/trowel
+import ./toolbox/trowel
 import ./scene/rammed_earth
 
 // The burrow has been lived in before anyone looks, so it opens busy and with some polish.
@@ -137,16 +137,13 @@ pub fn World.badger_at(self, point: Vec2, within: F32 = 0.8) -> Size? {
 pub fn World.hover(edit self, point: Vec2?) {
   claim never panics
 
-  @planned = if point is some(at) { spade.path_for_tap(at, @burrow.colony.tunnels) } else { [] }
-
-  // Each step of a tap is a new passage, and the heap may not have room for them all.
-  @planned.truncate(1 + full_heap - @burrow.colony.heap)
+  @planned = if point is some(at) { spade.plan_tap(at, @burrow.colony) } else { [] }
 }
 
 pub fn World.tap(edit self, point: Vec2) {
   claim never panics
 
-  @as_stroke((edit it) => it.dig(spade.path_for_tap(point, it.colony.tunnels)))
+  @as_stroke((edit it) => spade.tap(point, edit it))
 }
 
 pub fn World.drag_spade(edit self, from: Vec2, to: Vec2) {
@@ -191,7 +188,7 @@ pub fn World.drag_trowel(edit self, from: Vec2, to: Vec2) {
   claim never panics
 
   @followed = none
-  passages = trowel.drag(edit @trowel_tip, from, to, @burrow.colony.tunnels)
+  passages = trowel.passages_along(edit @trowel_tip, from, to, @burrow.colony.tunnels)
   @has_counted_drag = @as_stroke((edit it) => it.mark_all(passages))
 }
 
@@ -238,10 +235,7 @@ pub fn World.move_ring(edit self, heading: Heading) -> ignorable (Spot, Spot)? {
 pub fn World.dig_by_ring(edit self, heading: Heading) {
   (from, to) = @move_ring(heading) else return
   @as_stroke((edit it) => {
-    if not it.colony.tunnels.is_open(from) {
-      it.dig(spade.path_for_tap(center_of(from), it.colony.tunnels))
-    }
-
+    if not it.colony.tunnels.is_open(from) { spade.tap(center_of(from), edit it) }
     it.dig([from, to])
   })
 }
@@ -277,7 +271,7 @@ pub fn World.draw(self, canvas: HTMLCanvasElement) {
     @draw_hill(edit pass, sky, blur)
     hollows.draw(edit pass, map, sky, blur)
     @draw_colony(edit pass, sky, blur)
-    strokes.draw(edit pass, spoil.preview(@planned) + @spoil.crumbs(), blur)
+    strokes.draw(edit pass, spade.outline(@planned) + @spoil.crumbs(), blur)
     if @ring_spot is some(spot) { strokes.draw(edit pass, ring.around(spot), blur) }
   })
 }

@@ -51,6 +51,12 @@ pub fn Burrow.dig(edit self, path: [Spot]) {
   }
 }
 
+// The marked passages that an undo has yet to fill in.
+pub fn Burrow.undone(self) -> List<Passage> {
+  undo = @rewind else return []
+  @marks.waiting.filter(passage => undo.would_fill_in(passage))
+}
+
 // Takes an undo's crosses off the passages along a path, which needs no room on the heap.
 pub fn Burrow.keep(edit self, path: [Spot]) {
   undo = @rewind else return

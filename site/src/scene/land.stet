@@ -2,6 +2,7 @@
 // down from about the level of the meadow.
 import shading { Vec2, exp, noise, sin, vec2 }
 import ../rules/grid { Spot }
+import ../rules/tunnels { Tunnels }
 
 const row_height: F32 = 0.9
 const margin: F32 = 1.2
@@ -28,3 +29,15 @@ pub fn center_of(spot: Spot) -> Vec2 {
 }
 
 pub fn ends_of(row: [Spot]) -> (Vec2, Vec2) { (center_of(row[0]), center_of(row[row.size - 1])) }
+
+pub fn gap(spot: Spot, point: Vec2) -> F32 { (center_of(spot) - point).length() }
+
+pub fn nearest(spots: [Spot], point: Vec2) -> Spot? { spots.min_by(spot => gap(spot, point)) }
+
+pub fn open_spot_near(point: Vec2, tunnels: Tunnels) -> Spot {
+  proved require any spot: Spot { tunnels.is_open(spot) }
+  claim never panics
+  claim tunnels.is_open(result)
+
+  nearest(tunnels.open_spots(), point) else panic("there's no burrow to dig from")
+}

@@ -5,7 +5,7 @@ import ../rules/grid { Spot }
 import ./land { center_of }
 import ./strokes { Stroke, dot, glow }
 
-const dust = srgb(0xe0b884)
+pub const dust = srgb(0xe0b884)
 const clod = srgb(0x4d3020)
 const crumbs_per_burst = 14
 const burst_seconds: F32 = 0.8
@@ -42,16 +42,4 @@ fn crumb(center: Vec2, age: F32, seed: Int) -> Stroke {
     (1 - age) * (0.05 + random(seed + 1) * 0.07),
     color,
   )
-}
-
-// A pale outline of what a tap would dig.
-pub fn preview(path: [Spot]) -> List<Stroke> {
-  var dots = List<Stroke>()
-  for k in 1..path.size {
-    (from, to) = (center_of(path[k - 1]), center_of(path[k]))
-    dots.push(dot(from.mix(to, 0.5), 0.07, dust.with_alpha(0.6)))
-    dots.push(dot(to, if k == path.size - 1 { 0.36 } else { 0.07 }, dust.with_alpha(0.6)))
-  }
-
-  dots
 }

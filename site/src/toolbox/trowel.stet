@@ -1,12 +1,11 @@
-// Turns what the pointer does into passages to mark, and draws the marks.
+// The trowel, which turns taps and drags into passages to mark, and draws the marks.
 import shading { Vec2, srgb, vec2, white }
 import ../rules/colony { Colony }
 import ../rules/grid { Spot }
 import ../rules/tunnels { Passage, Tunnels }
-import ./land { center_of }
-import ./shapes
-import ./spade { gap, nearest }
-import ./strokes { Stroke }
+import ../scene/land { center_of, gap, nearest, open_spot_near }
+import ../scene/shapes
+import ../scene/strokes { Stroke }
 
 const scarlet = srgb(0xe8141e)
 
@@ -19,7 +18,7 @@ const doorstep: F32 = 0.25
 
 pub fn passage_under(point: Vec2, colony: Colony) -> Passage? {
   if not land.is_underground(point) { return none }
-  start = spade.start_near(point, colony.tunnels)
+  start = open_spot_near(point, colony.tunnels)
   passages = (grid.neighbors(start) + [start]).flat_map(
     spot => colony.tunnels.exits[spot].map(exit => Passage(spot, exit))
   )
@@ -45,7 +44,7 @@ const left: F32 = 0.85
 const lost: F32 = 1.5
 
 // Returns the passages that a drag runs along, and moves `tip` to the last spot that it came to.
-pub fn drag(edit tip: Spot?, from: Vec2, to: Vec2, tunnels: Tunnels) -> List<Passage> {
+pub fn passages_along(edit tip: Spot?, from: Vec2, to: Vec2, tunnels: Tunnels) -> List<Passage> {
   spots = tunnels.open_spots().filter(spot => shapes.stroke(center_of(spot), from, to, near) < 0)
   steps = ((to - from).length() * 10).to_int_clamped(1, 1000)
   var passages = List<Passage>()

@@ -32,6 +32,19 @@ test "a long drag breaks through to make a loop, and a short one stays a side ro
     == [beneath(3), along(4)]
 }
 
+test "a loop that's drawn again ends by its old breakthrough, if an undo has yet to fill that in" {
+  var tunnels = corridor(9)
+  trail = [along(1), beneath(1), beneath(2), beneath(3)]
+  tunnels.dig_along(trail + [along(4)])
+  undone = tunnels.passages_not_in(corridor(9))
+  near_door = center_of(beneath(3)) + vec2(0.2, 0)
+  expect path_to_finish(near_door, trail, tunnels, undone: undone) == [beneath(3), along(4)]
+  expect path_to_finish(near_door, trail, tunnels) == [beneath(3)]
+
+  // It doesn't break through a second time, to a tunnel that's now nearer.
+  expect path_to_finish(near_door - vec2(0.4, 0), trail, tunnels, undone: undone) == [beneath(3)]
+}
+
 test "a drag that's let go in a side room doesn't break out of its far side" {
   var tunnels = corridor(9)
   trail = [along(1), beneath(1), beneath(2), beneath(3), beneath(4)]
@@ -44,7 +57,7 @@ test "a drag that's let go in a side room doesn't break out of its far side" {
 test "a drag that's let go in any part of the burrow ends just there" (from: Spot, to: Spot) {
   set_time_limit(120s)
   var tunnels = copy old_tunnels
-  (start, end) = (start_near(center_of(from), tunnels), start_near(center_of(to), tunnels))
+  (start, end) = (open_spot_near(center_of(from), tunnels), open_spot_near(center_of(to), tunnels))
   trail = path_toward(center_of(end), start, within: 1.5)
   tunnels.dig_along(trail)
   expect path_to_finish(center_of(end), trail, tunnels).last() == end
