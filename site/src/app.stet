@@ -52,7 +52,7 @@ view Page() {
       inert={@has_gpu != true}
       on.mount={@screen = element}
       on.pointerdown={play.press(event)}
-      on.pointermove={play.drag(event)}
+      on.pointermove={play.move(event)}
       on.pointerup={play.lift(event)}
       on.pointercancel={play.cancel(event)}
       on.pointerleave={play.leave()}

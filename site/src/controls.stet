@@ -73,7 +73,7 @@ fn run(control: Control) {
     :hurry => play.toggle_hurry()
     :start_over => play.start_over()
     :help => {
-      play.end_drag()
+      play.abandon_drag()
       @shows_help = true
     }
   }

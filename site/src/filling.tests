@@ -1,7 +1,7 @@
 // The heap and the trowel, played in the opening scene's world.
 import ./world_helpers {
-  badger_named, dig_elsewhere, drag_spade_through, expect_settled, opening_scene, play_beats,
-  waiting_in,
+  badger_named, dig_elsewhere, drag_spade_through, expect_settled, hold_drag, move_through,
+  opening_scene, play_beats, waiting_in,
 }
 import ./report
 import ./rules/grid { Spot }
@@ -78,9 +78,10 @@ test "a tunnel closes between two spots that stay open, and can be dug again" {
 test "filling one passage in makes room for one more, but not for the drag that filled the heap" {
   var world = opening_scene()
   dig_elsewhere(edit world, until: 198)
-  world.drag_spade(center_of(at(12, 16)), center_of(at(17, 16)))
+  hold_drag(edit world, :spade, [at(12, 16), at(17, 16)])
   world.toggle_mark(door_of(at(14, 16), world.burrow.colony))
-  drag_spade_through(edit world, [at(17, 16), at(20, 16)])
+  move_through(edit world, [at(17, 16), at(20, 16)])
+  world.let_go(center_of(at(20, 16)))
   expect world.burrow.colony.heap == 199
 
   drag_spade_through(edit world, [at(13, 16), at(17, 16)])
@@ -89,10 +90,11 @@ test "filling one passage in makes room for one more, but not for the drag that 
 
 test "a spade whose tunnel closes round it starts again from the burrow" {
   var world = opening_scene()
-  world.drag_spade(center_of(at(12, 16)), center_of(at(13, 16)))
+  hold_drag(edit world, :spade, [at(12, 16), at(13, 16)])
   world.toggle_mark(door_of(at(13, 16), world.burrow.colony))
   expect_settled(world, 0)
-  drag_spade_through(edit world, [at(13, 16), at(14, 16)])
+  move_through(edit world, [at(13, 16), at(14, 16)])
+  world.let_go(center_of(at(14, 16)))
   expect world.burrow.colony.tunnels.is_open(at(14, 16))
     and not cuts_off_a_tunnel(world.burrow.colony.tunnels)
 }

@@ -1,8 +1,8 @@
 // Undo, played in the opening scene's world.
 import random
 import ./world_helpers {
-  between, dig_elsewhere, drag_spade_through, expect_as_it_began, expect_settled, opening_scene,
-  play_beats, waiting_in,
+  between, dig_elsewhere, drag_spade_through, expect_as_it_began, expect_settled, hold_drag,
+  move_through, opening_scene, play_beats, waiting_in,
 }
 import ./rules/grid { Spot }
 import ./rules/helpers { at, door_of, passages_of }
@@ -10,7 +10,7 @@ import ./rules/tunnels { Passage, Tunnels }
 import ./scene/land { center_of }
 import ./world { World }
 
-fn tap_between(edit world: World, a: Spot, b: Spot) { world.tap_trowel(between(a, b)) }
+fn tap_between(edit world: World, a: Spot, b: Spot) { world.tap(:trowel, between(a, b)) }
 
 test "one press takes back a whole drag, and then there's nothing to undo" {
   var world = opening_scene()
@@ -60,7 +60,7 @@ test "marks that were cleared or unmarked come back in their old order" {
 
 test "time doesn't go back" {
   var world = opening_scene()
-  world.tap(center_of(at(8, 23)))
+  world.tap(:spade, center_of(at(8, 23)))
   for _ in 0..40 {
     play_beats(edit world, 1)
     expect world.burrow.colony.crowd.is_free(at(8, 23))
@@ -78,9 +78,9 @@ test "time doesn't go back" {
 test "twenty strokes can be undone, and one that changed nothing doesn't count" {
   var world = opening_scene(), trial = opening_scene()
   rooms = dig_elsewhere(edit trial, until: 21).map(spots => spots[0])
-  world.tap(center_of(rooms[0]))
+  world.tap(:spade, center_of(rooms[0]))
   first = copy world.burrow.colony.tunnels
-  for room in rooms[1..] { world.tap(center_of(room)) }
+  for room in rooms[1..] { world.tap(:spade, center_of(room)) }
   tap_between(edit world, at(0, 26), at(0, 27))
   drag_spade_through(edit world, [at(7, 22), at(7, 23)])
   world.clear_marks()
@@ -99,7 +99,7 @@ test "undoing the drag that filled the heap makes room again" {
   dig_elsewhere(edit world, until: 198)
   before = copy world.burrow.colony.tunnels
   drag_spade_through(edit world, [at(12, 16), at(17, 16)])
-  world.tap(center_of(at(15, 16)))
+  world.tap(:spade, center_of(at(15, 16)))
   expect world.burrow.colony.is_heap_full()
   world.undo()
   expect world.burrow.colony.heap == 198 and world.burrow.colony.tunnels == before
@@ -107,10 +107,11 @@ test "undoing the drag that filled the heap makes room again" {
 
 test "a drag is one stroke, whatever beats and keys come in the middle of it" {
   var world = opening_scene()
-  world.drag_spade(center_of(at(7, 23)), center_of(at(9, 23)))
+  hold_drag(edit world, :spade, [at(7, 23), at(9, 23)])
   play_beats(edit world, 1)
   tap_between(edit world, at(0, 4), at(1, 4))
-  drag_spade_through(edit world, [at(9, 23), at(10, 23)])
+  move_through(edit world, [at(9, 23), at(10, 23)])
+  world.let_go(center_of(at(10, 23)))
   expect world.burrow.colony.heap >= 3 and world.burrow.marks.waiting.size == 1
   world.undo()
   expect_as_it_began(world)
@@ -150,7 +151,7 @@ test "a mark that took the room's barrow is reopened once the room has been left
 test "an undo that's waiting never takes back a later stroke" {
   var world = dig_room_for_a_badger()
   world.undo()
-  world.tap(center_of(at(8, 23)))
+  world.tap(:spade, center_of(at(8, 23)))
   play_beats(edit world, 20)
   expect world.burrow.colony.tunnels.is_open(at(8, 23))
     and not world.burrow.colony.tunnels.is_open(at(13, 16))
@@ -190,7 +191,7 @@ fn expect_the_old_entrance_back(world: World) {
 
 test "an undo that's waiting outlasts a tap far away" {
   var world = undo_a_new_entrance()
-  world.tap(center_of(at(8, 23)))
+  world.tap(:spade, center_of(at(8, 23)))
   play_beats(edit world, 40)
   expect_the_old_entrance_back(world)
   expect world.burrow.colony.tunnels.is_open(at(8, 23)) and world.burrow.colony.heap == 1
@@ -198,7 +199,7 @@ test "an undo that's waiting outlasts a tap far away" {
 
 test "an undo that's waiting outlasts the undoing of a later tap, whenever that comes" {
   var world = undo_a_new_entrance()
-  world.tap(center_of(at(8, 23)))
+  world.tap(:spade, center_of(at(8, 23)))
   play_beats(edit world, each(0, 1, 40))
   world.undo()
   play_beats(edit world, 40)
@@ -240,7 +241,7 @@ test "undoing a dig that let an undone room close reopens the room, and marks it
   world.undo()
   tap_between(edit world, at(7, 23), at(7, 24))
   before = copy world.burrow.colony.tunnels
-  world.tap(center_of(at(8, 23)))
+  world.tap(:spade, center_of(at(8, 23)))
   play_beats(edit world, 20)
   expect not world.burrow.colony.tunnels.is_open(at(13, 16))
   world.undo()

@@ -7,13 +7,11 @@ import extra/gestures { Motion }
 import widgets/dialog
 import ./scene/land
 import ./scene/ring { Heading }
-import ./world { World }
+import ./world { Tool, World }
 
 pub const first_seed = 2
 const hurried_pace = 4.0
 const warning = "All that you've dug will be lost."
-
-pub type Tool = spade | trowel | hand
 
 // The world keeps nothing on the GPU, so it outlasts the loss of one.
 pub var world = World(first_seed)
@@ -22,8 +20,6 @@ pub var is_hurried = false
 pub var tool = Tool.spade
 var pointers = gestures.Pointers()
 var gesture = Gesture {}
-var is_working = false
-var pressed_id = 0
 var hovered_pixel: (F64, F64)? = none
 var first_drawn: F64? = none
 
@@ -33,9 +29,7 @@ pub fn show_frame(canvas: HTMLCanvasElement, seconds: F64) {
   @world.advance(if @is_hurried { seconds * hurried_pace } else { seconds }, is_paused: @is_paused)
 
   // The view can move under a pointer that's at rest.
-  point = @hovered_pixel.map(((x, y)) => point_under(x, y))
-  @world.hover(if @tool == :spade { point } else { none })
-  @world.hover_trowel(if @tool == :trowel { point } else { none })
+  @world.hover(@tool, @hovered_pixel.map(((x, y)) => point_under(x, y)))
   @world.draw(canvas)
 
   // A frame's own time may be from before the page was busy laying out the burrow.
@@ -47,23 +41,24 @@ fn was_drawn_by(time_stamp: F64) -> Bool { @first_drawn is some(time) and time <
 
 // ## Commands
 
+// The rest of a drag moves the view, as a drag with no tool does.
 pub fn hold(next: Tool) {
-  if next != @tool { stop_working() }
+  if next != @tool { @world.end_drag() }
   @tool = next
 }
 
 pub fn clear_marks() { @world.clear_marks() }
 
-pub fn is_dragging() -> Bool { @is_working and @pointers.count() > 0 }
+pub fn is_dragging() -> Bool { @world.drag is not none }
 
-// A pointer that's at work is forgotten, so the rest of its drag doesn't move the view instead.
-pub fn end_drag() {
+// Ends a drag and forgets its pointer, so that the rest of it doesn't move the view instead.
+pub fn abandon_drag() {
   if is_dragging() { @pointers = gestures.Pointers() }
-  stop_working()
+  @world.end_drag()
 }
 
 pub fn undo() {
-  end_drag()
+  abandon_drag()
   @world.undo()
 }
 
@@ -73,7 +68,7 @@ pub fn toggle_hurry() { @is_hurried = not @is_hurried }
 pub action start_over() {
   skip if running
 
-  end_drag()
+  abandon_drag()
   if @world.burrow.has_been_dug {
     is_sure = await dialog.confirm(
       "Start a new burrow?",
@@ -114,7 +109,7 @@ pub fn zoom_by(factor: F64) { @world.camera.zoom_by(factor) }
 pub fn steer(command: fn()) {
   view = @world.camera.view()
   command()
-  if @world.camera.view() != view or @world.followed is not none { end_drag() }
+  if @world.camera.view() != view or @world.followed is not none { abandon_drag() }
 }
 
 pub fn move_ring(heading: Heading, works: Bool, time_stamp: F64) {
@@ -147,29 +142,27 @@ fn point_under(x: F64, y: F64) -> Vec2 { @world.camera.point_under(x, y) }
 pub fn press(event: PointerEvent) {
   if not was_drawn_by(event.time_stamp) { return }
   @pointers.press(event)
-  @pressed_id = event.id
   @gesture = Gesture {}
   @hovered_pixel = none
   @world.hide_ring()
-  @world.end_drag()
   is_plain = @pointers.count() == 1 and event.button == 0 and not event.shift
-  @is_working = @tool != :hand and is_plain and land.is_underground(point_under(event.x, event.y))
+  is_work = is_plain and land.is_underground(point_under(event.x, event.y))
+  @world.begin_drag(if is_work { @tool } else { :hand }, event.id)
 }
 
 // There's no `pointerup` while another button is held, and none if the release was lost.
 fn has_let_go(event: PointerEvent) -> Bool {
   raw = browser.event_of(event.handle)?.as<MouseEvent>() else return false
-  event.id == @pressed_id and raw.buttons & 1 == 0
+  event.id == @world.drag?.pointer and raw.buttons & 1 == 0
 }
 
-pub fn drag(event: PointerEvent) {
-  if is_dragging() and has_let_go(event) { end_drag() }
+pub fn move(event: PointerEvent) {
+  if is_dragging() and has_let_go(event) { abandon_drag() }
   point = point_under(event.x, event.y)
   if @pointers.count() == 0 { @hovered_pixel = (event.x, event.y) }
   motion = @pointers.move(event) else return
-  if @is_working {
-    from = point_under(motion.x - motion.dx, motion.y - motion.dy)
-    if @tool == :trowel { @world.drag_trowel(from, point) } else { @world.drag_spade(from, point) }
+  if is_dragging() {
+    @world.move_drag(point_under(motion.x - motion.dx, motion.y - motion.dy), point)
   } else {
     @gesture.add(motion)
     if @gesture.is_pan() { follow(none) }
@@ -179,21 +172,19 @@ pub fn drag(event: PointerEvent) {
 
 pub fn lift(event: PointerEvent) {
   (is_tap, point) = (@pointers.lift(event), point_under(event.x, event.y))
-  if is_tap and @is_working {
-    if @tool == :trowel { @world.tap_trowel(point) } else { @world.tap(point) }
+  if is_tap {
+    @world.tap(if is_dragging() { @tool } else { :hand }, point)
   }
 
-  if is_tap and not @is_working { follow(@world.badger_at(point)) }
-  @world.lift_spade(point)
+  holder = @world.drag?.pointer else return
+  @world.let_go(point)
+
+  // If that was some other pointer, the drag's own is still down, and begins a new stroke.
+  if holder != event.id { @world.begin_drag(@tool, holder) }
 }
 
 pub fn cancel(event: PointerEvent) {
   @pointers.cancel(event)
-  stop_working()
-}
-
-fn stop_working() {
-  @is_working = false
   @world.end_drag()
 }
 

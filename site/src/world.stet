@@ -29,6 +29,8 @@ import ./scene/strokes
 import ./toolbox/trowel
 import ./scene/rammed_earth
 
+part toolbox/drag, toolbox/tool
+
 // The burrow has been lived in before anyone looks, so it opens busy and with some polish.
 const head_start = 600
 
@@ -42,12 +44,9 @@ pub type World {
   pub readonly buried: List<Spot>,
   pushes: Pushes,
   spoil: Spoil = Spoil(),
-  trail: Trail = Trail(),
-  planned: List<Spot> = [],        // These are the spots that a tap would dig through.
-  has_counted_drag: Bool = false,  // The latest stroke is a drag that's still going on.
-  trowel_tip: Spot? = none,        // This is the last spot that the trowel's drag came to.
-  hovered: Passage? = none,        // This is the passage that a tap would mark.
-  ring_spot: Spot? = none,         // This is where the keys' ring is.
+  pub readonly drag: Drag? = none,
+  hint: Hint = :nothing,
+  ring_spot: Spot? = none,  // This is where the keys' ring is.
   phase: F32 = 1,
   time: F64 = 0.0,
 }
@@ -132,89 +131,6 @@ pub fn World.badger_at(self, point: Vec2, within: F32 = 0.8) -> Size? {
   if least < within { gaps.find(least) } else { none }
 }
 
-// ## Digging
-
-pub fn World.hover(edit self, point: Vec2?) {
-  claim never panics
-
-  @planned = if point is some(at) { spade.plan_tap(at, @burrow.colony) } else { [] }
-}
-
-pub fn World.tap(edit self, point: Vec2) {
-  claim never panics
-
-  @as_stroke((edit it) => spade.tap(point, edit it))
-}
-
-pub fn World.drag_spade(edit self, from: Vec2, to: Vec2) {
-  claim never panics
-
-  // The view has to hold still under the spade.
-  @followed = none
-  var trail = copy @trail
-  @has_counted_drag = @as_stroke((edit it) => trail.dig_to(from, to, edit it))
-  @trail = trail
-}
-
-pub fn World.lift_spade(edit self, point: Vec2) {
-  claim never panics
-
-  trail = copy @trail
-  if trail.has_spade_down(@burrow) { @as_stroke((edit it) => trail.finish(point, edit it)) }
-  @end_drag()
-}
-
-pub fn World.end_drag(edit self) {
-  @trail = Trail()
-  @trowel_tip = none
-  @has_counted_drag = false
-}
-
-// ## Filling in
-
-pub fn World.hover_trowel(edit self, point: Vec2?) {
-  claim never panics
-
-  @hovered = if point is some(at) { trowel.passage_under(at, @burrow.colony) } else { none }
-}
-
-pub fn World.tap_trowel(edit self, point: Vec2) {
-  claim never panics
-
-  if trowel.passage_under(point, @burrow.colony) is some(passage) { @toggle_mark(passage) }
-}
-
-pub fn World.drag_trowel(edit self, from: Vec2, to: Vec2) {
-  claim never panics
-
-  @followed = none
-  passages = trowel.passages_along(edit @trowel_tip, from, to, @burrow.colony.tunnels)
-  @has_counted_drag = @as_stroke((edit it) => it.mark_all(passages))
-}
-
-pub fn World.toggle_mark(edit self, passage: Passage) {
-  claim never panics
-
-  @as_stroke((edit it) => it.toggle_mark(passage))
-}
-
-pub fn World.clear_marks(edit self) { @as_stroke((edit it) => it.clear_marks()) }
-
-// ## Undoing
-
-// Once a drag has changed something, all that follows is part of its stroke until it ends.
-fn World.as_stroke(edit self, work: fn(edit Burrow)) -> ignorable Bool {
-  @burrow.as_stroke(work, joins: @has_counted_drag)
-}
-
-pub fn World.undo(edit self) {
-  claim never panics except [count_up]
-  claim takes_back_latest(old @burrow, @burrow) and keeps_time(old @burrow.colony, @burrow.colony)
-
-  @end_drag()
-  @burrow.undo()
-}
-
 // ## The ring
 
 // Returns the step that the ring took. One that can't be seen only comes to the middle of the
@@ -271,7 +187,8 @@ pub fn World.draw(self, canvas: HTMLCanvasElement) {
     @draw_hill(edit pass, sky, blur)
     hollows.draw(edit pass, map, sky, blur)
     @draw_colony(edit pass, sky, blur)
-    strokes.draw(edit pass, spade.outline(@planned) + @spoil.crumbs(), blur)
+    outline = if @hint is :would_dig(path) { spade.outline(path) } else { [] }
+    strokes.draw(edit pass, outline + @spoil.crumbs(), blur)
     if @ring_spot is some(spot) { strokes.draw(edit pass, ring.around(spot), blur) }
   })
 }
@@ -299,7 +216,7 @@ fn World.draw_colony(self, edit pass: RenderPass, sky: Sky, blur: F32) {
     rammed_earth.strokes_of(@burrow.walls, @burrow.colony.tunnels, @burrow.colony.sites, sky),
     blur,
   )
-  if @hovered is some(passage) { strokes.draw(edit pass, [trowel.highlight(passage)], blur) }
+  if @hint is :would_mark(passage) { strokes.draw(edit pass, [trowel.highlight(passage)], blur) }
   strokes.draw(edit pass, @burrow.marks.waiting.flat_map(trowel.cross), blur)
   strokes.draw(edit pass, drifters.snores(@poses, time) + drifters.fireflies(sky), blur)
   for k, light in lights {

@@ -1,8 +1,8 @@
 import random
 import ./burrow/walls { Walls }
 import ./world_helpers {
-  Seen, between, dig_elsewhere, drag_spade_through, opening_scene, play_beats, scene_in_full_view,
-  see,
+  Seen, between, dig_elsewhere, drag_spade_through, hold_drag, opening_scene, play_beats,
+  scene_in_full_view, see,
 }
 import ./rules/helpers { after, any_dig, at, chains_seen, passages_of }
 import ./rules/routes
@@ -108,7 +108,7 @@ test "a drag that fills the heap digs no further, and then nor does a tap or the
     and not world.burrow.colony.tunnels.is_open(at(15, 16))
 
   full = copy world.burrow.colony.tunnels
-  world.tap(center_of(at(15, 16)))
+  world.tap(:spade, center_of(at(15, 16)))
   for heading in Heading.all { world.dig_by_ring(heading) }
   expect world.burrow.colony.tunnels == full
 }
@@ -120,9 +120,9 @@ test "the outline is just what a tap then digs, however little room the heap has
   for _ in 0..60 {
     var world = copy nearly_full
     point = shading.vec2(F32(rng.float()) * 66, F32(rng.float()) * 36)
-    world.hover(point)
-    path = copy world.planned
-    world.tap(point)
+    world.hover(:spade, point)
+    :would_dig(path) = copy world.hint else panic("there's no outline")
+    world.tap(:spade, point)
     expect world.burrow.colony.heap - nearly_full.burrow.colony.heap == max(path.size - 1, 0)
     for k in 1..path.size {
       expect world.burrow.colony.tunnels.joins(path[k - 1], path[k])
@@ -250,12 +250,12 @@ fn stroke_at_random(edit world: World, edit rng: random.Rng) {
   heading = Heading.all[rng.below(6)]
   world.ring_spot = spots[0]
   match rng.below(13) {
-    0 | 1 => world.tap(points[0])
+    0 | 1 => world.tap(:spade, points[0])
     2 | 3 => drag_spade_through(edit world, spots[..2])
-    4 | 5 => world.tap_trowel(points[0])
+    4 | 5 => world.tap(:trowel, points[0])
     6..=9 => {
-      for k in 1..3 { world.drag_trowel(points[k - 1], points[k]) }
-      world.lift_spade(points[2])
+      hold_drag(edit world, :trowel, spots)
+      world.let_go(points[2])
     }
     10 => world.dig_by_ring(heading)
     11 => world.mark_by_ring(heading)
@@ -355,7 +355,7 @@ test "a passage that stays closed through an undo keeps its wall" {
 
 fn undo_a_room_with_a_badger() -> World {
   var world = opening_scene()
-  world.tap(center_of(at(8, 23)))
+  world.tap(:spade, center_of(at(8, 23)))
   drag_spade_through(edit world, [at(12, 16), at(13, 16)])
   world.advance(0.5)
   world.undo()
@@ -408,12 +408,13 @@ test "however the spade goes through what an undo has yet to fill in, it stays" 
     :one_sweep => drag_spade_through(edit world, spots)
     :backward => drag_spade_through(edit world, spots.reversed())
     :small_moves => {
+      world.begin_drag(:spade, 1)
       for k in 0..10 * (points.size - 1) {
         (from, to, share) = (points[k / 10], points[k / 10 + 1], F32(k % 10) / 10)
-        world.drag_spade(from.mix(to, share), from.mix(to, share + 0.1))
+        world.move_drag(from.mix(to, share), from.mix(to, share + 0.1))
       }
 
-      world.lift_spade(points[points.size - 1])
+      world.let_go(points[points.size - 1])
     }
     :ring => for passage in crossed {
       world.ring_spot = passage.b

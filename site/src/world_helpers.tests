@@ -8,7 +8,7 @@ import ./rules/grid { Spot }
 import ./rules/helpers { at, passages_of }
 import ./rules/tunnels { Passage, Tunnels }
 import ./scene/land { center_of }
-import ./world { World }
+import ./world { Tool, World }
 
 pub const window_width = 1280
 pub const window_height = 800
@@ -40,12 +40,21 @@ pub fn play_beats(edit world: World, count: Int) {
   }
 }
 
-pub fn drag_spade_through(edit world: World, spots: [Spot]) {
+// Goes on with a drag that's under way.
+pub fn move_through(edit world: World, spots: [Spot]) {
   for k in 1..spots.size {
-    world.drag_spade(center_of(spots[k - 1]), center_of(spots[k]))
+    world.move_drag(center_of(spots[k - 1]), center_of(spots[k]))
   }
+}
 
-  world.lift_spade(center_of(spots[spots.size - 1]))
+pub fn hold_drag(edit world: World, tool: Tool, spots: [Spot]) {
+  world.begin_drag(tool, 1)
+  move_through(edit world, spots)
+}
+
+pub fn drag_spade_through(edit world: World, spots: [Spot]) {
+  hold_drag(edit world, :spade, spots)
+  world.let_go(center_of(spots[spots.size - 1]))
 }
 
 // Digs in the lower right of the hill, until the heap has so many barrows. Returns the spots that
@@ -63,7 +72,7 @@ pub fn dig_elsewhere(edit world: World, until: Int) -> ignorable List<List<Spot>
     is_next = not tunnels.is_open(spot) and grid.neighbors(spot).any(near => tunnels.is_open(near))
     if world.burrow.colony.heap < until and is_next {
       gestures.push([spot])
-      world.tap(center_of(spot))
+      world.tap(:spade, center_of(spot))
     }
   }
 
