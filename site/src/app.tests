@@ -41,7 +41,7 @@ test "there's sky above, earth with fossils below, dark tunnels and lit chambers
   expect sand.size > 1
   for spot in sand { expect not is_dark(color_of(tab, same, center_of(spot))) }
 
-  buried = same.buried.filter(spot => is_in_view(same, spot))
+  buried = same.hill.buried.filter(spot => is_in_view(same, spot))
   expect buried.size >= 3
   for spot in buried {
     across =

@@ -6,7 +6,7 @@ import extra/zoomable/buttons as zoom
 import widgets/shortcuts { Command }
 import ./help { Help }
 import ./play
-import ./scene/ring { Heading }
+import ./world { Heading }
 
 table Control | label: Str       | shortcut: Str {
   dig         | "Dig"            | "d"

@@ -8,7 +8,7 @@ import ./report
 import ./rules/grid { Spot, column_of, row_of }
 import ./rules/helpers { at }
 import ./scene/land { center_of }
-import ./scene/ring
+import ./world { spot_near }
 import ./world_helpers { between }
 
 with test_tabs
@@ -124,7 +124,7 @@ test "someone with only a keyboard can mark either slant of passage, and clear t
   show_all(tab, edit same)
   tab.press("t")
   tab.press("k")
-  move_ring(tab, ring.spot_near(same.camera.middle()), at(1, 4))
+  move_ring(tab, spot_near(same.camera.middle()), at(1, 4))
   tab.press("shift+u")
   expect tab.texts(css(".notices p")) == ["1 waiting", "Chambers and haystacks need two ways in."]
 

@@ -5,8 +5,7 @@ import ./rules/colony { full_heap }
 import ./rules/grid { Spot }
 import ./rules/helpers { at, can_be_parted, cuts_off_a_tunnel, passages_of }
 import ./rules/tunnels { Passage, Tunnels }
-import ./scene/ring { Heading }
-import ./world { World }
+import ./world { Heading, World, spot_toward }
 
 // What the strokes that haven't been undone ask for. A passage is to stay `open`, or has been
 // `marked` by the trowel, or else is to be earth. `owed` are the marks that an undo may reopen.
@@ -61,7 +60,7 @@ fn Session.pick_spot(edit self) -> Spot {
 fn Session.pick_line(edit self) -> List<Spot> {
   (start, heading) = (@pick_spot(), [Heading.left, :right, :up_left, :up_right][@rng.below(4)])
   var line: List<Spot> = [start]
-  for _ in 0..1 + @rng.below(3) { line.push_unique(ring.step(line[line.size - 1], heading)) }
+  for _ in 0..1 + @rng.below(3) { line.push_unique(spot_toward(line[line.size - 1], heading)) }
   if @rng.chance(0.3) { line.reverse() }
   line
 }

@@ -104,7 +104,11 @@ test "some taps mark nothing, a second tap unmarks, and marks can be cleared" {
   var same = twin()
   tab = open_with_trowel(edit same)
   (left, right) = land.ends_of(same.burrow.colony.sites[1].floor)
-  for point in [between(at(0, 26), at(0, 27)), left.mix(right, 0.5), center_of(same.buried[0])] {
+  for point in [
+    between(at(0, 26), at(0, 27)),
+    left.mix(right, 0.5),
+    center_of(same.hill.buried[0]),
+  ] {
     click_at(tab, same, point)
     expect_page_says(tab, 0)
   }

@@ -6,8 +6,7 @@ import shading { Vec2 }
 import extra/gestures { Motion }
 import widgets/dialog
 import ./scene/land
-import ./scene/ring { Heading }
-import ./world { Tool, World }
+import ./world { Heading, Tool, World }
 
 pub const first_seed = 2
 const hurried_pace = 4.0

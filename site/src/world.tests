@@ -89,7 +89,7 @@ test "the ring can mark every passage that the pointer can, and unmark it" {
   for expected in [passages.filter(passage => world.burrow.colony.can_mark(passage)), []] {
     for passage in passages {
       world.ring_spot = passage.b
-      heading = Heading.all.first_where(way => ring.step(passage.b, way) == passage.a)
+      heading = Heading.all.first_where(way => spot_toward(passage.b, way) == passage.a)
       world.mark_by_ring(heading else panic("no key goes that way"))
     }
 
@@ -418,7 +418,7 @@ test "however the spade goes through what an undo has yet to fill in, it stays" 
     }
     :ring => for passage in crossed {
       world.ring_spot = passage.b
-      heading = Heading.all.first_where(next => ring.step(passage.b, next) == passage.a)
+      heading = Heading.all.first_where(next => spot_toward(passage.b, next) == passage.a)
       world.dig_by_ring(heading else panic("no key goes that way"))
     }
   }

@@ -1,11 +1,8 @@
 // A ring that the keys move from spot to spot, for someone who has no pointer.
-import math { tau }
-import shading { Vec2, direction, white }
-import ../rules/grid { Spot }
-import ./land { center_of }
-import ./strokes { Stroke }
+part of world
 
-const sides = 20
+import math { tau }
+import shading { direction, white }
 
 // A step up or down zigzags, since every other row is shifted. That misses half of the slanting
 // passages, so two more headings take those from their lower ends.
@@ -18,7 +15,7 @@ pub table Heading | shortcut: Str | columns: Int | rows: Int | is_slanting: Bool
   up_right        | "o"           | 0            | -1        | true
 }
 
-pub fn step(from: Spot, heading: Heading) -> Spot {
+pub fn spot_toward(from: Spot, heading: Heading) -> Spot {
   claim result == from or grid.are_neighbors(from, result)
 
   shift = if heading.is_slanting { grid.row_of(from) % 2 } else { 0 }
@@ -29,7 +26,9 @@ pub fn step(from: Spot, heading: Heading) -> Spot {
 // The ring can go through any passage, from one end or the other.
 pub proof fn takes_every_passage(a: Spot, b: Spot) {
   require grid.are_neighbors(a, b) and a < b
-  claim step(b, :left) == a or step(b, :up_left) == a or step(b, :up_right) == a
+  claim spot_toward(b, :left) == a
+    or spot_toward(b, :up_left) == a
+    or spot_toward(b, :up_right) == a
 }
 
 pub fn spot_near(point: Vec2) -> Spot {
@@ -37,7 +36,51 @@ pub fn spot_near(point: Vec2) -> Spot {
     else panic("there are no spots")
 }
 
-pub fn around(spot: Spot) -> List<Stroke> {
+// ## The keys
+
+// Returns the step that the ring took. One that can't be seen only comes to the middle of the
+// view, so nothing is dug or marked unseen.
+pub fn World.move_ring(edit self, heading: Heading) -> ignorable (Spot, Spot)? {
+  @followed = none
+  from = @ring_in_view() else {
+    @ring_spot = spot_near(@camera.middle())
+    return none
+  }
+
+  to = spot_toward(from, heading)
+  @ring_spot = to
+  if not @camera.shows(center_of(to), share: 0.6) { @camera.drift_toward(center_of(to), 0.5) }
+  (from, to)
+}
+
+pub fn World.dig_by_ring(edit self, heading: Heading) {
+  (from, to) = @move_ring(heading) else return
+  @as_stroke((edit it) => {
+    if not it.colony.tunnels.is_open(from) { spade.tap(center_of(from), edit it) }
+    it.dig([from, to])
+  })
+}
+
+pub fn World.mark_by_ring(edit self, heading: Heading) {
+  (from, to) = @move_ring(heading) else return
+  @toggle_mark(Passage(from, to))
+}
+
+pub fn World.follow_from_ring(edit self) {
+  point = @ring_in_view().map(center_of) else @camera.middle()
+  @follow(@badger_at(point, within: land.size.length()))
+}
+
+pub fn World.hide_ring(edit self) { @ring_spot = none }
+
+fn World.ring_in_view(self) -> Spot? {
+  if @camera.shows(center_of(try @ring_spot)) { @ring_spot } else { none }
+}
+
+// ## Drawing
+
+fn ring_around(spot: Spot) -> List<Stroke> {
+  sides = 20
   corners =
     List.filled_by(sides + 1, k => center_of(spot) + direction(F32(k) * tau / F32(sides)) * 0.5)
   List.filled_by(sides, k => Stroke {
