@@ -1,4 +1,5 @@
 // Helpers that play the opening scene without a page.
+import random
 import shading { Vec2 }
 import ./burrow/walls { Walls }
 import ./play { first_seed }
@@ -8,7 +9,7 @@ import ./rules/grid { Spot }
 import ./rules/helpers { at, passages_of }
 import ./rules/tunnels { Passage, Tunnels }
 import ./scene/land { center_of }
-import ./world { Tool, World }
+import ./world { Heading, Tool, World, put_ring_at }
 
 pub const window_width = 1280
 pub const window_height = 800
@@ -39,6 +40,8 @@ pub fn play_beats(edit world: World, count: Int) {
     world.advance(0.5, is_paused: true)
   }
 }
+
+pub fn tap_trowel_between(edit world: World, a: Spot, b: Spot) { world.tap(:trowel, between(a, b)) }
 
 // Goes on with a drag that's under way.
 pub fn move_through(edit world: World, spots: [Spot]) {
@@ -78,6 +81,45 @@ pub fn dig_elsewhere(edit world: World, until: Int) -> ignorable List<List<Spot>
 
   expect world.burrow.colony.heap == until
   gestures
+}
+
+// Makes any kind of stroke, in a part of the hill that's small enough for them to meet.
+pub fn stroke_at_random(edit world: World, edit rng: random.Rng) {
+  spots = List.filled_by(3, _ => at(rng.below(14), 10 + rng.below(16)))
+  points = spots.map(center_of)
+  heading = Heading.all[rng.below(6)]
+  put_ring_at(edit world, spots[0])
+  match rng.below(13) {
+    0 | 1 => world.tap(:spade, points[0])
+    2 | 3 => drag_spade_through(edit world, spots[..2])
+    4 | 5 => world.tap(:trowel, points[0])
+    6..=9 => {
+      hold_drag(edit world, :trowel, spots)
+      world.let_go(points[2])
+    }
+    10 => world.dig_by_ring(heading)
+    11 => world.mark_by_ring(heading)
+    else => world.clear_marks()
+  }
+}
+
+pub fn dig_room_for_a_badger() -> World {
+  var world = opening_scene()
+  drag_spade_through(edit world, [at(12, 16), at(13, 16)])
+  play_beats(edit world, 1)
+  expect not world.burrow.colony.crowd.is_free(at(13, 16))
+  world
+}
+
+// An older stroke has left a barrow on the heap.
+pub fn undo_a_room_with_a_badger() -> World {
+  var world = opening_scene()
+  world.tap(:spade, center_of(at(8, 23)))
+  drag_spade_through(edit world, [at(12, 16), at(13, 16)])
+  world.advance(0.5)
+  world.undo()
+  expect world.burrow.rewind is not none
+  world
 }
 
 // ## Reading the world back

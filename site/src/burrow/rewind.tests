@@ -1,8 +1,175 @@
+// Undos that are made after a beat, and so may have to wait.
 import random
 import ../rules/helpers {
   after, any_dig, at, can_be_parted, cuts_off_a_tunnel, door_of, passages_of,
 }
+import ../scene/land { center_of }
+import ../world { World }
+import ../world_helpers {
+  dig_elsewhere, dig_room_for_a_badger, drag_spade_through, expect_as_it_began, opening_scene,
+  play_beats, tap_trowel_between, undo_a_room_with_a_badger, waiting_in,
+}
 import ./burrow { Burrow }
+
+// ## When a badger has moved in
+
+test "a room that a badger has entered is marked, and filled in once it has left" {
+  var world = dig_room_for_a_badger()
+  world.undo()
+  expect waiting_in(world) == (1, "A badger is in the way.") and not world.burrow.can_undo()
+  play_beats(edit world, 20)
+  expect_as_it_began(world)
+}
+
+test "a mark that took the room's barrow is reopened once the room has been left" {
+  var world = opening_scene()
+  door = door_of(at(2, 11), world.burrow.colony)
+  world.toggle_mark(door)
+  drag_spade_through(edit world, [at(12, 16), at(13, 16)])
+  play_beats(edit world, 1)
+  world.undo()
+  expect world.burrow.colony.tunnels.is_open(at(13, 16))
+  play_beats(edit world, 40)
+  expect world.burrow.marks.waiting == [door]
+    and world.burrow.colony.tunnels == opening_scene().burrow.colony.tunnels
+}
+
+test "an undo that's waiting never takes back a later stroke" {
+  var world = dig_room_for_a_badger()
+  world.undo()
+  world.tap(:spade, center_of(at(8, 23)))
+  play_beats(edit world, 20)
+  expect world.burrow.colony.tunnels.is_open(at(8, 23))
+    and not world.burrow.colony.tunnels.is_open(at(13, 16))
+  world.undo()
+  expect_as_it_began(world)
+}
+
+test "clearing the marks keeps a room that an undo was waiting for" {
+  var world = dig_room_for_a_badger()
+  world.undo()
+  world.clear_marks()
+  play_beats(edit world, 20)
+  expect world.burrow.colony.heap == 1 and waiting_in(world) == (0, none)
+}
+
+// ## Strokes that are made while an undo waits
+
+const old_entrance = Passage(at(0, 4), at(1, 4))
+const new_entrance = Passage(at(0, 5), at(1, 4))
+
+fn undo_a_new_entrance() -> World {
+  var world = opening_scene()
+  world.toggle_mark(old_entrance)
+  drag_spade_through(edit world, [at(1, 4), at(0, 5)])
+  play_beats(edit world, 2)
+  world.undo()
+  expect world.burrow.marks.waiting == [new_entrance]
+    and not world.burrow.colony.tunnels.has(old_entrance)
+  world
+}
+
+fn expect_the_old_entrance_back(world: World) {
+  expect not world.burrow.colony.tunnels.has(new_entrance)
+    and world.burrow.marks.waiting == [old_entrance]
+  expect waiting_in(world) == (1, "Chambers and haystacks need two ways in.")
+}
+
+test "an undo that's waiting outlasts a tap far away" {
+  var world = undo_a_new_entrance()
+  world.tap(:spade, center_of(at(8, 23)))
+  play_beats(edit world, 40)
+  expect_the_old_entrance_back(world)
+  expect world.burrow.colony.tunnels.is_open(at(8, 23)) and world.burrow.colony.heap == 1
+}
+
+test "an undo that's waiting outlasts the undoing of a later tap, whenever that comes" {
+  var world = undo_a_new_entrance()
+  world.tap(:spade, center_of(at(8, 23)))
+  play_beats(edit world, each(0, 1, 40))
+  world.undo()
+  play_beats(edit world, 40)
+  expect_the_old_entrance_back(world)
+  expect world.burrow.colony.tunnels == opening_scene().burrow.colony.tunnels
+    and world.burrow.colony.heap == 0
+  world.undo()
+  expect_as_it_began(world)
+}
+
+test "the entrances change back even if later strokes have filled the heap" {
+  var world = undo_a_new_entrance()
+  dig_elsewhere(edit world, until: 200)
+  play_beats(edit world, 40)
+  expect_the_old_entrance_back(world)
+  expect world.burrow.colony.heap == 200
+}
+
+test "an entrance that's unmarked while an undo waits stays open" {
+  var world = undo_a_new_entrance()
+  world.toggle_mark(new_entrance)
+  play_beats(edit world, 40)
+  expect world.burrow.colony.tunnels.has(new_entrance)
+    and not world.burrow.colony.tunnels.has(old_entrance)
+  expect waiting_in(world) == (0, none)
+}
+
+test "a tunnel that the trowel closed with an undone room's earth stays closed" {
+  var world = dig_room_for_a_badger()
+  world.undo()
+  tap_trowel_between(edit world, at(7, 23), at(7, 24))
+  play_beats(edit world, 40)
+  expect not world.burrow.colony.tunnels.joins(at(7, 23), at(7, 24))
+  expect waiting_in(world) == (1, "No earth on the heap.")
+}
+
+test "undoing a dig that let an undone room close reopens the room, and marks it again" {
+  var world = dig_room_for_a_badger()
+  world.undo()
+  tap_trowel_between(edit world, at(7, 23), at(7, 24))
+  before = copy world.burrow.colony.tunnels
+  world.tap(:spade, center_of(at(8, 23)))
+  play_beats(edit world, 20)
+  expect not world.burrow.colony.tunnels.is_open(at(13, 16))
+  world.undo()
+  play_beats(edit world, 20)
+  expect passages_of(world.burrow.colony.tunnels) == passages_of(before)
+  expect waiting_in(world) == (1, "No earth on the heap.")
+}
+
+test "a room that a new tunnel hangs from stays marked, and the rest of the undo is done" {
+  var world = opening_scene()
+  world.toggle_mark(old_entrance)
+  drag_spade_through(edit world, [at(1, 4), at(0, 5)])
+  play_beats(edit world, 1)
+  drag_spade_through(edit world, [at(12, 16), at(13, 16)])
+  play_beats(edit world, 1)
+  for _ in 0..2 { world.undo() }
+  (room, beyond) = (Passage(at(12, 16), at(13, 16)), Passage(at(13, 16), at(14, 16)))
+  expect Set.of(world.burrow.marks.waiting).has_all(Set.of([room, new_entrance]))
+
+  drag_spade_through(edit world, [beyond.a, beyond.b])
+  play_beats(edit world, 40)
+  expect world.burrow.marks.waiting == [old_entrance, room]
+    and not world.burrow.colony.tunnels.has(new_entrance)
+  world.toggle_mark(old_entrance)
+  expect waiting_in(world) == (1, "That would cut off a tunnel.")
+
+  world.toggle_mark(beyond)
+  play_beats(edit world, 40)
+  expect world.burrow.colony.tunnels == opening_scene().burrow.colony.tunnels
+    and waiting_in(world) == (0, none)
+}
+
+test "an undo that can't finish leaves the badgers to play as they would without it" {
+  var world = undo_a_room_with_a_badger()
+  drag_spade_through(edit world, [at(13, 16), at(14, 16)])
+  world.advance(2.0)
+  plain = after(60, world.burrow.colony)
+  play_beats(edit world, 60)
+  expect world.burrow.rewind is not none and world.burrow.colony.crowd == plain.crowd
+}
+
+// ## Strokes that no one tool could make
 
 fn lived_in(seed: Int = 2, beats: Int = 600) -> Burrow { Burrow(after(beats, Colony(seed))) }
 
@@ -50,10 +217,9 @@ test "a mark that has closed by itself stays closed through an undo, though an o
 
   rooms = [slow else panic("nobody stays"), at(34, 34)].map(room => door_of(room, scene.colony))
   for room in rooms { scene.toggle_mark(room) }
-  entrance = Passage(at(0, 4), at(1, 4))
-  scene.as_stroke((edit it) => it.toggle_mark(entrance))
+  scene.as_stroke((edit it) => it.toggle_mark(old_entrance))
   scene.play_until(it => it.colony.heap == 0 and not it.colony.has_badger_in(rooms[0]))
-  expect scene.marks.waiting == [rooms[0], entrance]
+  expect scene.marks.waiting == [rooms[0], old_entrance]
   tunnels = copy scene.colony.tunnels
   scene.undo()
   expect scene.rewind is none

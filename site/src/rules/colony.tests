@@ -215,8 +215,8 @@ test "nothing is dug that wouldn't open off the burrow" {
   expect colony.heap == 1
 }
 
-// These numbers were taken before there was a heap or a trowel.
-test "an untouched burrow plays just as it always has" {
+// These numbers were recorded, so that no change to how the badgers play goes unnoticed.
+test "2,000 beats of an untouched burrow give the recorded numbers" {
   set_time_limit(120s)
   (seed, sums) = each((2, (3541, 12_114_452, 292_875)), (7, (3379, 10_354_759, 278_676)))
   colony = after(2000, Colony(seed))
