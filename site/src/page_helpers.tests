@@ -205,6 +205,13 @@ pub fn drag_through(tab: BrowserTab, same: World, spots: [Spot]) {
   tab.pointer_up()
 }
 
+// Digs with the spade, and takes up the trowel.
+pub fn dig_and_take_trowel(tab: BrowserTab, same: World, spots: [Spot]) {
+  tab.press("d")
+  drag_through(tab, same, spots)
+  tab.press("t")
+}
+
 pub fn show_all(tab: BrowserTab, edit same: World) {
   tab.press("0")
   same.camera.zoom_by(0.0)

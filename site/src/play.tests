@@ -1,62 +1,12 @@
-import test_tabs { BrowserTab, css, open_tab, wait }
-import extra/gestures { Motion }
+import test_tabs { css, open_tab }
 import ./page_helpers {
-  asks_at_reload, color_of, expect_badgers_as_in, expect_page_says, hold_drag_through, look,
-  look_lower, open_without_looking, pixel_of, tunnel_spots_in_view, twin,
+  asks_at_reload, click_at, drag_through, expect_page_says, open_without_looking, solid_row, twin,
 }
 import ./rules/helpers { at }
 import ./scene/land { center_of }
-import ./toolbox/spade
+import ./world_helpers { between }
 
 with test_tabs
-
-// The finger goes too far for a tap, but not far enough to dig.
-fn begin_drag(tab: BrowserTab) {
-  same = twin()
-  (x, y) = pixel_of(same, center_of(tunnel_spots_in_view(same)[0]))
-  tab.finger_down(css("canvas"), x, y)
-  tab.finger_move(css("canvas"), x + 20.0, y)
-}
-
-fn slide_mouse_off_tally(tab: BrowserTab) {
-  tab.hover(css("h1"))
-  tab.pointer_down()
-  tab.point_at(css("canvas"), 900.0, 600.0)
-  tab.pointer_up()
-}
-
-test "a drag that the browser has canceled isn't finished by a later release" {
-  set_time_limit(240s)
-  tab = open_without_looking()
-  begin_drag(tab)
-  tab.cancel_touch()
-  slide_mouse_off_tally(tab)
-  expect not asks_at_reload(tab)
-}
-
-type Interruption = nothing | second_finger | hand | trowel | new_burrow
-
-test "a drag goes on digging only if nothing has interrupted it" {
-  set_time_limit(480s)
-  (interruption, tab) = (each(Interruption.all), open_without_looking())
-  begin_drag(tab)
-  match interruption {
-    :nothing => {}
-    :second_finger => {
-      tab.finger_down(css("canvas"), 600.0, 300.0, finger: 2)
-      tab.finger_up(finger: 2)
-    }
-    :hand => tab.press("m")
-    :trowel => tab.press("t")
-    :new_burrow => tab.press("n")
-  }
-
-  wait(100ms)
-  tab.finger_move(css("canvas"), 800.0, 500.0)
-  tab.finger_up()
-  slide_mouse_off_tally(tab)
-  expect asks_at_reload(tab) == (interruption == :nothing)
-}
 
 test "a burrow that can't be seen can't be dug" {
   tab = open_tab("/")
@@ -67,125 +17,44 @@ test "a burrow that can't be seen can't be dug" {
   expect not asks_at_reload(tab)
 }
 
-// The room that a click on this pixel would dig is paler than any earth.
-fn expect_outline(tab: BrowserTab, same: World, x: F64, y: F64) {
-  room = spade.plan_tap(same.camera.point_under(x, y), same.burrow.colony).last()
-    else panic("there's nothing to dig")
-  expect color_of(tab, same, center_of(room)).r > 170
-}
-
-test "the outline stays under a resting pointer when the arrow keys pan" {
-  set_time_limit(480s)
-  tab = open_without_looking()
-  var same = twin()
-  tab.point_at(css("canvas"), 900.0, 500.0)
-  look_lower(tab, edit same, 2)
-  expect_outline(tab, same, 900.0, 500.0)
-}
-
-type ViewChange = zoom | follow | show_all
-
-test "the outline shows what a click would dig, whatever else moves the view" {
-  set_time_limit(480s)
-  tab = open_without_looking()
-  var same = twin()
-  tab.point_at(css("canvas"), 900.0, 500.0)
-  for change in ViewChange.all {
-    match change {
-      :zoom => {
-        tab.press_in("Zoom in", "enter")
-        same.camera.zoom_by(2.0)
-      }
-      :follow => {
-        tab.press_in("Follow", "enter")
-        same.follow(same.burrow.colony.eldest())
-      }
-      :show_all => {
-        tab.press_in("Show all", "enter")
-        same.camera.zoom_by(0.0)
-      }
-    }
-
-    wait(4s)
-    same.advance(4.0, is_paused: true)
-    look(tab)
-    expect_outline(tab, same, 900.0, 500.0)
-  }
-}
-
-// Follows the eldest, moves two fingers by so many pixels each, and says if it's still followed.
-fn keeps_following(tab: BrowserTab, first: (F64, F64), second: (F64, F64)) -> Bool {
-  if tab.is_visible("Follow") { tab.click("Follow") }
-  tab.finger_down(css("canvas"), 500.0, 400.0)
-  tab.finger_down(css("canvas"), 650.0, 430.0, finger: 2)
-  for share in [0.5, 1.0] {
-    tab.finger_move(css("canvas"), 500.0 + first.0 * share, 400.0 + first.1 * share)
-    tab.finger_move(css("canvas"), 650.0 + second.0 * share, 430.0 + second.1 * share, finger: 2)
-  }
-
-  tab.finger_up(finger: 2)
-  tab.finger_up()
-  tab.is_visible("Let go")
-}
-
-test "two fingers can pan away from a badger that's being followed" {
-  set_time_limit(240s)
-  expect not keeps_following(open_without_looking(), (100.0, 0.0), (100.0, 0.0))
-}
-
-test "two fingers let a badger go if they pan in any direction, and not if they pinch" {
-  set_time_limit(480s)
-  tab = open_without_looking()
-  for (dx, dy) in [(-100.0, 0.0), (0.0, 100.0), (80.0, -80.0)] {
-    expect not keeps_following(tab, (dx, dy), (dx + 6.0, dy - 4.0))
-  }
-
-  for (first, second) in [(-60.0, 60.0), (40.0, -40.0), (0.0, 150.0), (80.0, 0.0)] {
-    expect keeps_following(tab, (first, 0.0), (second, 0.0))
-  }
-}
-
-fn barrows_shown(tab: BrowserTab) -> Int {
-  tab.texts(css("#heap b"))[0].cut(' ').0.to_int() else panic("the heap has no count")
-}
-
-test "the wheel zooms under a drag without digging, and the drag goes on as one stroke" {
+test "a slip from M to N doesn't throw away what was dug" {
   set_time_limit(240s)
   (tab, same) = (open_without_looking(), twin())
-  hold_drag_through(tab, same, [at(12, 16), at(14, 16)])
-  while tab.is_enabled("Zoom in") { tab.scroll_by(css("canvas"), 0.0, -100.0) }
-  expect_page_says(tab, 2)
-  (x, y) = pixel_of(same, center_of(at(14, 16)))
-  tab.point_at(css("canvas"), x, y + 80.0)
-  tab.pointer_up()
-  expect barrows_shown(tab) > 2
-  tab.click("Undo")
-  expect_page_says(tab, 0)
+  tally = tab.texts(css("#straws"))
+  click_at(tab, same, center_of(solid_row(same)[0]))
+  tab.press("n")
+  tab.press("escape")
+  expect tab.texts(css("#straws")) == tally
 }
 
-test "a drag with Shift held, or one that begins in the sky, pans and digs nothing" {
-  set_time_limit(480s)
-  (tab, has_shift) = (open_without_looking(), each(true, false))
-  var same = twin()
-  (x, y) = if has_shift { pixel_of(same, center_of(at(12, 16))) } else { (640.0, 130.0) }
-  if has_shift { tab.key_down("shift") }
-  tab.point_at(css("canvas"), x, y)
-  tab.pointer_down()
-  tab.point_at(css("canvas"), x + 100.0, y + 150.0)
-  tab.pointer_up()
-  expect_page_says(tab, 0)
-  same.camera.follow(Motion { x, y, dx: 100.0, dy: 150.0 })
-  expect_badgers_as_in(tab, same)
-}
-
-test "a finger's drag goes on digging after the mouse is let go over the hill" {
+test "once the viewer has agreed to a new burrow, there's nothing more to ask about" {
   set_time_limit(240s)
-  (tab, same) = (open_without_looking(has_touch_screen: true), twin())
-  (x, y) = pixel_of(same, center_of(at(12, 16)))
-  tab.finger_down(css("canvas"), x, y)
-  tab.finger_move(css("canvas"), x, y + 90.0)
-  slide_mouse_off_tally(tab)
-  barrows = barrows_shown(tab)
-  tab.finger_move(css("canvas"), x, y + 180.0)
-  expect barrows_shown(tab) > barrows
+  (tab, same) = (open_without_looking(), twin())
+  tally = tab.texts(css("#straws"))
+  click_at(tab, same, center_of(solid_row(same)[0]))
+  tab.click("New burrow")
+  tab.click("Start over")
+  expect tab.texts(css("#straws")) != tally
+  expect not asks_at_reload(tab)
+}
+
+test "the page asks before a new burrow even if all the digging has been undone" {
+  set_time_limit(240s)
+  (tab, same) = (open_without_looking(), twin())
+  drag_through(tab, same, [at(12, 16), at(15, 16)])
+  tab.press("z")
+  expect_page_says(tab, 0)
+  tab.press("n")
+  expect tab.is_visible("Start a new burrow?")
+}
+
+test "marks alone are lost to a new burrow without a question" {
+  set_time_limit(240s)
+  (tab, same) = (open_without_looking(), twin())
+  tab.press("t")
+  click_at(tab, same, between(at(7, 23), at(7, 24)))
+  expect_page_says(tab, 0, ["1 waiting", "No earth on the heap."])
+  tab.press("n")
+  expect not tab.is_visible("Start a new burrow?")
+  expect_page_says(tab, 0)
 }
