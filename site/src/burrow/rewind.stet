@@ -122,6 +122,12 @@ spec fn Rewind.wants_open(self, passage: Passage, marked: [Passage]) -> Bool {
 data Goal { survey: Survey, waiting: List<Passage>, is_whole: Bool }
 
 fn Rewind.choose_goal(self, now: Survey, marked: [Passage]) -> Goal {
+  claim every passage: Passage {
+    if now.tunnels.has(passage) and @wants_open(passage, marked) {
+      result.survey.tunnels.has(passage) and not result.waiting.has(passage)
+    }
+  }
+
   aim = @aim(now.tunnels)
   if now.with_tunnels(aim) is some(survey) and survey.heap <= full_heap {
     return Goal { survey, waiting: @marks_between([], marked), is_whole: true }
