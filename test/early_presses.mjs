@@ -15,12 +15,12 @@ await test("a drag that begins while the page is busy digs nothing", async () =>
   await expectPage(0, false);
 });
 
-await test("nor does a click on the sky", async () => {
+await test("a click on the sky while the page is busy digs nothing", async () => {
   await Promise.all([key("n"), click(sky)]);
   await expectPage(0, false);
 });
 
-await test("nor does the second click on Start over", async () => {
+await test("the second click on Start over digs nothing", async () => {
   await click(earth);
   await key("n");
   await frames();
