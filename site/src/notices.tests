@@ -3,8 +3,8 @@ import ./page_helpers {
   click_at, drag_through, expect_page_says, expect_panels_fit, heap_is_full, open_without_looking,
   show_all, twin,
 }
-import ./world_helpers { between, dig_elsewhere }
 import ./rules/helpers { at }
+import ./world_helpers { between, dig_elsewhere }
 
 with test_tabs
 

@@ -1,6 +1,6 @@
 import random
-import ./world_helpers { badger_named, opening_scene }
 import ./rules/helpers { after, dig_anywhere, line_to }
+import ./world_helpers { badger_named, opening_scene }
 
 test "every badger has a name of its own" {
   expect Set.of(List.filled_by(colony.badger_count, badger => name_of(badger))).size

@@ -1,8 +1,8 @@
 // The clock, and what glides by it from beat to beat.
 import random
-import ./world_helpers { between, dig_elsewhere, opening_scene }
 import ./rules/helpers { any_dig, chains_seen }
 import ./scene/shapes
+import ./world_helpers { between, dig_elsewhere, opening_scene }
 
 const frame = 1.0 / 60.0
 

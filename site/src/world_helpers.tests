@@ -103,22 +103,13 @@ pub fn stroke_at_random(edit world: World, edit rng: random.Rng) {
   }
 }
 
-pub fn dig_room_for_a_badger() -> World {
+// Digs a room, and plays until a badger is in it. A spare barrow comes from an older stroke.
+pub fn dig_room_for_a_badger(has_spare_barrow: Bool = false) -> World {
   var world = opening_scene()
+  if has_spare_barrow { world.tap(:spade, center_of(at(8, 23))) }
   drag_spade_through(edit world, [at(12, 16), at(13, 16)])
   play_beats(edit world, 1)
   expect not world.burrow.colony.crowd.is_free(at(13, 16))
-  world
-}
-
-// An older stroke has left a barrow on the heap.
-pub fn undo_a_room_with_a_badger() -> World {
-  var world = opening_scene()
-  world.tap(:spade, center_of(at(8, 23)))
-  drag_spade_through(edit world, [at(12, 16), at(13, 16)])
-  world.advance(0.5)
-  world.undo()
-  expect world.burrow.rewind is not none
   world
 }
 

@@ -7,7 +7,7 @@ import ../scene/land { center_of }
 import ../world { World }
 import ../world_helpers {
   dig_elsewhere, dig_room_for_a_badger, drag_spade_through, expect_as_it_began, opening_scene,
-  play_beats, tap_trowel_between, undo_a_room_with_a_badger, waiting_in,
+  play_beats, tap_trowel_between, waiting_in,
 }
 import ./burrow { Burrow }
 
@@ -161,7 +161,9 @@ test "a room that a new tunnel hangs from stays marked, and the rest of the undo
 }
 
 test "an undo that can't finish leaves the badgers to play as they would without it" {
-  var world = undo_a_room_with_a_badger()
+  var world = dig_room_for_a_badger(has_spare_barrow: true)
+  world.undo()
+  expect world.burrow.rewind is not none
   drag_spade_through(edit world, [at(13, 16), at(14, 16)])
   world.advance(2.0)
   plain = after(60, world.burrow.colony)

@@ -1,11 +1,11 @@
 // Strokes, undos and beats at random, beside a plain model of what the viewer has asked for.
 import random { Rng }
-import ../world_helpers { dig_elsewhere, drag_spade_through, opening_scene, play_beats, see }
 import ../rules/colony { full_heap }
 import ../rules/grid { Spot }
 import ../rules/helpers { at, can_be_parted, cuts_off_a_tunnel, passages_of }
 import ../rules/tunnels { Passage, Tunnels }
 import ../world { Heading, World, spot_toward }
+import ../world_helpers { dig_elsewhere, drag_spade_through, opening_scene, play_beats, see }
 
 // What the strokes that haven't been undone ask for. A passage is to stay `open`, or has been
 // `marked` by the trowel, or else is to be earth. `owed` are the marks that an undo may reopen.

@@ -4,9 +4,9 @@ import ../page_helpers {
   click_at, color_of, drag_through, expect_page_says, heap_is_full, hold_drag_through, is_dark,
   is_earth, look, open_without_looking, pixel_of, point_at, show_all, twin,
 }
-import ../world_helpers { between, dig_elsewhere }
 import ../rules/helpers { at }
 import ../scene/land { center_of }
+import ../world_helpers { between, dig_elsewhere }
 
 with test_tabs
 

@@ -4,7 +4,7 @@ import ../rules/helpers { at }
 import ../scene/rammed_earth
 import ../scene/sky { Sky }
 import ../scene/strokes { Stroke }
-import ../world_helpers { drag_spade_through, opening_scene, undo_a_room_with_a_badger }
+import ../world_helpers { dig_room_for_a_badger, drag_spade_through, opening_scene }
 
 test "a passage that stays closed through an undo keeps its wall" {
   var world = opening_scene()
@@ -27,7 +27,9 @@ fn drawing_of(walls: Walls, scene: Colony) -> List<Stroke> {
 }
 
 test "a passage that a later stroke closed while an undo waited keeps its wall" {
-  var world = undo_a_room_with_a_badger()
+  var world = dig_room_for_a_badger(has_spare_barrow: true)
+  world.undo()
+  expect world.burrow.rewind is not none
   drag_spade_through(edit world, [at(8, 23), at(8, 24), at(7, 24)])
   world.toggle_mark(Passage(at(8, 23), at(8, 24)))
   walls = copy world.burrow.walls

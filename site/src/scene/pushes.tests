@@ -1,3 +1,4 @@
+// world.tests has more of the ribbons, as they move with the clock.
 import ../rules/helpers { after, chains_seen }
 
 test "the glow falls at each badger from the leader to the last, however long the chain is" {

@@ -2,8 +2,7 @@
 // pointer lets go, which the spade rounds off, or when something ends it where it is.
 part of world
 
-// What the tool remembers from one move to the next. For the trowel, that's the last spot that it
-// came to.
+// What the tool remembers from one move to the next. The trowel only needs its last spot.
 type Progress = digging(Trail) | marking(Spot?)
 
 // It `is_stroke` once it has changed something.
